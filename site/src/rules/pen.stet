@@ -1,0 +1,60 @@
+// The pen and the paper, and how dots turn into millimeters.
+import ./dots { Hundredths, Length, quarters_per_dot }
+
+// The nib's width, in hundredths of a millimeter.
+pub type Nib = Int where 50 <= it <= 3000
+
+// The room between the margins, in hundredths of a millimeter.
+pub type Room = Int where 3000 <= it <= 300_000
+
+// The distance from one baseline to the next, in quarters of a dot.
+pub type Spacing = Length where it >= 4 * quarters_per_dot
+
+// The nib makes a rhombus. Some masters count along its side, and others set the dots corner to
+// corner, which makes each one longer by the square root of two.
+pub table DotRule | label: Str         | per_thousand: Int {
+  side            | "Side by side"     | 1000
+  diagonal        | "Corner to corner" | 1414
+}
+
+pub data Pen {
+  nib: Nib = 300,
+  dot_rule: DotRule = :side,
+  room: Room = 24_000,
+  gap: Length = 4,
+  spacing: Spacing = 64,
+}
+
+// All that the planner needs to know of the pen. `measure` is the length of every line and `gap` is
+// the space between two words, both in quarters of a dot.
+pub data Ruler { measure: Measure, gap: Length }
+pub type Measure = Int where 0 <= it <= 24_000
+
+const nanometers_per_hundredth = 10_000
+
+fn Pen.dot_nanometers(self) -> Int { @nib * @dot_rule.per_thousand * 10 }
+
+// The margin is ruled at the last quarter dot that fits in the room.
+pub fn Pen.ruler(self) -> Ruler {
+  spec room = @room * nanometers_per_hundredth * quarters_per_dot
+  claim result.measure * @dot_nanometers() <= room < (result.measure + 1) * @dot_nanometers()
+  claim result.gap == @gap
+
+  measure = @room * nanometers_per_hundredth * quarters_per_dot / @dot_nanometers()
+  Ruler { measure, gap: @gap }
+}
+
+// How long a number of quarter dots is on paper.
+pub fn Pen.millimeters(self, quarters: Int) -> F64 {
+  F64(quarters) * F64(@dot_nanometers()) / F64(quarters_per_dot * 1_000_000)
+}
+
+// The same to a tenth of a millimeter, such as "187.5".
+pub fn Pen.millimeters_text(self, quarters: Int) -> Text {
+  @millimeters(quarters).to_fixed(1).without_trailing_zeros()
+}
+
+// Writes a Nib or a Room in millimeters, such as "2.75".
+pub fn hundredths_text(hundredths: Int) -> Text {
+  Hundredths.units(hundredths).text().without_trailing_zeros()
+}
