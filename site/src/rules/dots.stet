@@ -4,9 +4,10 @@ pub const quarters_per_dot = 4
 
 // No one word, stretch or gap is longer than this, which keeps the planner's tables small.
 pub const max_dots = 200
+pub const max_length = max_dots * quarters_per_dot
 
 // A measurement that the calligrapher enters, in quarters of a dot.
-pub type Length = Int where 0 <= it <= max_dots * quarters_per_dot
+pub type Length = Int where 0 <= it <= max_length
 
 const fractions: List<Text> = ["", "¼", "½", "¾"]
 

@@ -1,0 +1,117 @@
+// One line of a panel: which words are on it, how each is written, and where that puts it.
+// Positions are in quarters of a dot from the right margin, where the writing begins.
+import ./dots { Length }
+import ./words { Word }
+
+// How one word is written. It has a stretch for each of the form's joins, which is 0 for a join
+// that's left as it is.
+pub data Setting { form: Size, stretches: List<Length> }
+
+// A run of words that begins at the word whose index is `first`.
+pub data Line { first: Size, settings: List<Setting> }
+
+pub fn Line.end(self) -> Int { @first + @settings.size }
+
+pub fn Line.has(self, word: Int) -> Bool { @first <= word < @end() }
+
+// Whether this is one of the word's own forms, with every stretch inside its join's range.
+pub fn Setting.is_permitted(self, word: Word) -> Bool {
+  @form < word.forms.size
+    and @stretches.size == word.forms[@form].joins.size
+    and every j in 0..@stretches.size { word.forms[@form].joins[j].permits(@stretches[j]) }
+}
+
+pub fn Line.is_permitted(self, words: [Word]) -> Bool {
+  @first < @end() <= words.size
+    and every i in 0..@settings.size { @settings[i].is_permitted(words[@first + i]) }
+}
+
+// The part of a line from `start` up to `end`.
+pub data Span { start: Int, end: Int }
+
+pub fn Span.length(self) -> Int { @end - @start }
+
+pub fn Span.overlaps(self, other: Span) -> Bool { max(@start, other.start) < min(@end, other.end) }
+
+// A join that's stretched. `place` is the number of letters before it.
+pub data Stretch { place: Size, span: Span }
+
+// A word in its place on the line.
+pub data Block { word: Size, form: Size, span: Span, stretches: List<Stretch> }
+
+fn place_word(index: Size, word: Word, setting: Setting, start: Int) -> Block {
+  require setting.is_permitted(word)
+  claim result.word == index and result.span.start == start and is_true_to(result, word)
+
+  form = word.forms[setting.form]
+  var stretches = List<Stretch>(), added = 0
+  for j, length in setting.stretches {
+    from = start + form.joins[j].at + added
+    if length > 0 {
+      stretches.push(Stretch {
+        place: form.joins[j].place,
+        span: Span { start: from, end: from + length },
+      })
+    }
+
+    added += length
+  }
+
+  Block {
+    word: index,
+    form: setting.form,
+    span: Span { start, end: start + form.width + added },
+    stretches,
+  }
+}
+
+// A block is its word's form, made wider only by stretches that the form permits.
+pub spec fn is_true_to(block: Block, word: Word) -> Bool {
+  block.form < word.forms.size
+    and block.span.length()
+      == word.forms[block.form].width + block.stretches.sum(it => it.span.length())
+    and every stretch in block.stretches {
+      any join in word.forms[block.form].joins {
+        join.place == stretch.place and join.least <= stretch.span.length() <= join.most
+      }
+    }
+}
+
+// Sets the words down one after another, from the right margin.
+pub fn Line.blocks(self, words: [Word], gap: Length) -> List<Block> {
+  require @is_permitted(words)
+  claim result.size == @settings.size
+  claim every i in 0..result.size {
+    result[i].word == @first + i and is_true_to(result[i], words[@first + i])
+  }
+
+  claim result[0].span.start == 0
+  claim every i in 1..result.size { result[i].span.start == result[i - 1].span.end + gap }
+
+  var blocks = List<Block>(), start = 0
+  for i, setting in @settings {
+    block = place_word(@first + i, words[@first + i], setting, start)
+    start = block.span.end + gap
+    blocks.push(block)
+  }
+
+  blocks
+}
+
+pub fn Line.width(self, words: [Word], gap: Length) -> Int {
+  require @is_permitted(words)
+
+  @blocks(words, gap)[@settings.size - 1].span.end
+}
+
+// Where the line is stretched.
+pub fn Line.stretch_spans(self, words: [Word], gap: Length) -> List<Span> {
+  require @is_permitted(words)
+
+  @blocks(words, gap).flat_map(block => block.stretches.map(stretch => stretch.span))
+}
+
+// How many pairs of stretches, one from each of two lines, would stand above one another.
+pub fn count_stacks(upper: [Span], lower: [Span]) -> Int {
+  upper.sum(above => lower.count(below => above.overlaps(below)))
+}

@@ -1,0 +1,23 @@
+// Words for tests, which are described by their measurements alone.
+import ./dots { Length }
+import ./words { Form, Join, Link, Width, Word }
+
+// Each join is given as its position, its shortest stretch and its longest.
+pub fn form(width: Width, joins: [(Length, Length, Length)] = []) -> Form {
+  Form {
+    name: "Sample",
+    width,
+    joins: List.filled_by(joins.size, i => {
+      (at, least, most) = joins[i]
+      Join { place: i + 1, at, least, most }
+    }),
+  }
+}
+
+pub fn word_of(forms: List<Form>, link: Link = :open) -> Word {
+  Word { text: "مستقيم", forms, link }
+}
+
+pub fn word(width: Width, joins: [(Length, Length, Length)] = [], link: Link = :open) -> Word {
+  word_of([form(width, joins)], link: link)
+}

@@ -1,0 +1,92 @@
+// What the page knows of Arabic script: where letters join, and roughly how wide they are.
+import unicode
+
+const tatweel = "ـ"
+const non_joiner = '\u{200c}'
+
+// These join the letter before them, and never the one after.
+const final_letters = "اآأإٱدذڈرزژڑوؤۆۇۈۋةۀەے"
+const alifs = "اآأإٱ"
+
+// Splits a word into its letters, each with its vowel marks.
+pub fn letters(word: Str) -> List<Text> {
+  var found = List<Text>()
+  for c in word.chars {
+    is_mark = unicode.mark_category(c) is not none or unicode.is_default_ignorable(c)
+    if is_mark and not found.is_empty() {
+      found[found.size - 1].push_char(c)
+    } else {
+      found.push("{c}")
+    }
+  }
+
+  found
+}
+
+// A stretch that's typed into the text is dropped, since stretching is the planner's job.
+pub fn without_stretches(text: Str) -> Text { text.replace(tatweel, "") }
+
+fn base(letter: Str) -> Char { letter.char_list().first() else ' ' }
+
+fn is_among(letter: Str, group: Str) -> Bool { group.contains("{base(letter)}") }
+
+fn takes_a_join(letter: Str) -> Bool {
+  c = base(letter)
+  c is '\u{622}'..='\u{6d5}' | '\u{750}'..='\u{77f}' and unicode.is_letter(c)
+}
+
+fn are_joined(letter: Str, next: Str) -> Bool {
+  takes_a_join(letter)
+    and takes_a_join(next)
+    and not is_among(letter, final_letters)
+    and not letter.contains("{non_joiner}")
+}
+
+// The places where a word could be stretched, each as the number of letters before it. Lam and alif
+// are written as one shape, so there's no such place between them.
+pub fn join_places(word: Str) -> List<Size> {
+  all = letters(word)
+  var places = List<Size>()
+  for place in 1..all.size {
+    (letter, next) = (all[place - 1], all[place])
+    is_lam_alif = is_among(letter, "ل") and is_among(next, alifs)
+    if are_joined(letter, next) and not is_lam_alif { places.push(place) }
+  }
+
+  places
+}
+
+// Widths in quarters of a dot, for a letter that joins the next one and for one that doesn't.
+table Shape | letters: Str | joined: Int | ending: Int {
+  upright   | "اآأإٱ"      | 6           | 6
+  tooth     | "بتثپ"       | 8           | 20
+  bowl      | "نيىئی"      | 8           | 17
+  lam       | "ل"          | 7           | 16
+  hook      | "جحخچعغ"     | 15          | 16
+  teeth     | "سش"         | 19          | 28
+  loop      | "صض"         | 20          | 28
+  mast      | "طظ"         | 17          | 19
+  knot      | "فقڤ"        | 11          | 20
+  kaf       | "كکگڭ"       | 14          | 19
+  eye       | "مهةۀەھ"     | 12          | 12
+  tail      | "دذرزژوؤء"   | 11          | 11
+}
+
+const unknown_width = 10
+
+fn guess_letter_widths(word: Str) -> List<Int> {
+  all = letters(word)
+  List.filled_by(all.size, i => {
+    shape = Shape.all.first_where(it => is_among(all[i], it.letters)) else return unknown_width
+    if i + 1 < all.size and are_joined(all[i], all[i + 1]) { shape.joined } else { shape.ending }
+  })
+}
+
+// A first guess at a word's width in quarters of a dot, for use until it has been measured.
+pub fn guess_width(word: Str) -> Int { guess_letter_widths(word).sum() }
+
+// A guess at how far a join is from the start of a word that's `width` wide.
+pub fn guess_position(word: Str, place: Size, width: Int) -> Int {
+  widths = guess_letter_widths(word)
+  width * widths[..place].sum() / widths.sum()
+}

@@ -1,0 +1,28 @@
+test "vowel marks stay with their letters" {
+  expect letters("قَلَمٌ") == ["قَ", "لَ", "مٌ"]
+  expect join_places("قَلَمٌ") == [1, 2]
+}
+
+test "there's no join after a letter that only joins backward" {
+  expect join_places("دولت") == [3]
+  expect join_places("ورد") == []
+}
+
+test "lam and alif can't be pulled apart" { expect join_places("سلام") == [1] }
+
+test "Ottoman letters join, and a non-joiner or a hamza stops them" {
+  expect join_places("ایچنده") == [2, 3, 4]
+  expect join_places("نامه\u{200c}سی") == [1, 3, 5]
+  expect join_places("شيء") == [1]
+}
+
+test "digits, punctuation and other scripts have no joins" {
+  expect join_places(each("kalem", "١٤٤٨", "ب،", "")) == []
+}
+
+test "a width is guessed from the shapes of the letters" {
+  expect guess_width("بب") == 8 + 20
+  expect guess_position("بب", 1, 56) == 16
+}
+
+expect without_stretches("قـــلم") == "قلم"

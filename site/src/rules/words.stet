@@ -1,0 +1,130 @@
+// A word as the calligrapher describes it: its forms, and the joins in each that may be stretched.
+import ./dots { Length }
+import ./script
+
+// A join that may be stretched, by anything from `least` to `most`. `place` is the number of
+// letters before it, and `at` is its distance from the start of the unstretched word.
+pub data Join { place: Size, at: Length, least: Length, most: Length } where 0 < least <= most
+
+// A join may always be left as it is.
+pub fn Join.permits(self, stretch: Int) -> Bool { stretch == 0 or @least <= stretch <= @most }
+
+pub type Width = Length where it > 0
+
+// One way to write a word.
+pub data Form { name: Text, width: Width, joins: List<Join> = [] } where are_in_order(joins, width)
+
+fn are_in_order(joins: [Join], width: Int) -> Bool {
+  joins.all(join => join.at <= width) and every i in 1..joins.size {
+    joins[i - 1].place < joins[i].place and joins[i - 1].at <= joins[i].at
+  }
+}
+
+// What may happen between a word and the next one.
+pub table Link | label: Str {
+  open         | "May break"
+  tied         | "Keep together"
+  line_end     | "Always break"
+}
+
+// The first form is the usual one, and the others are its alternates.
+pub data Word { text: Text, forms: List<Form>, link: Link = :open, is_measured: Bool = false }
+  where forms.size > 0 and joins_exist(text, forms)
+
+fn joins_exist(text: Str, forms: [Form]) -> Bool {
+  places = script.join_places(text)
+  forms.all(form => form.joins.all(join => places.has(join.place)))
+}
+
+// A word that has just been typed. Its width is a guess, and nothing in it may be stretched.
+pub fn Word.new(text: Str) -> Word {
+  width = script.guess_width(text).clamp(1, dots.max_length)
+  Word { text, forms: [Form { name: "Usual", width }] }
+}
+
+pub type Change = add_form | remove_form(Size) | change_form(Size, FormChange)
+
+pub type FormChange =
+  | set_width(Length)
+  | rename(Text)
+  | permit(place: Size)
+  | forbid(place: Size)
+  | set_range(place: Size, least: Length, most: Length)
+  | move_join(place: Size, at: Length)
+
+pub table Refusal | message: Str {
+  no_width        | "A word has to be wider than nothing."
+  too_narrow      | "One of its joins is further in than that. Move the join first."
+  no_name         | "Give the form a name."
+  bad_range       | "The shortest stretch has to be above 0, and no longer than the longest."
+  out_of_order    | "A join has to be inside its word, and in the order of its letters."
+  missing         | "That part of the word isn't there any more."
+}
+
+// Returns the word as it is after one change.
+pub fn Word.after(self, change: Change) -> Word {
+  claim if succeeds { result.text == @text and result.link == @link }
+
+  var forms = @forms
+  match change {
+    :add_form => forms.push(Form { name: @unused_form_name(), width: @forms[0].width })
+    :remove_form(index) if 0 < index < forms.size => _ = forms.remove(index)
+    :change_form(index, how) if index < forms.size => forms[index] = @forms[index].after(how, @text)
+    else => fail Refusal.missing
+  }
+
+  Word { ..self, forms, is_measured: @is_measured or change is :change_form(0, :set_width(_)) }
+}
+
+fn Form.after(self, change: FormChange, text: Str) -> Form {
+  match change {
+    :set_width(width) => @with_width(width)
+    :rename(name) => @with_name(name)
+    :permit(place) => @with_join(@first_guess(text, place))
+    :forbid(place) => Form { ..self, joins: @joins.filter(join => join.place != place) }
+    :set_range(place, least, most) if 0 < least <= most =>
+      @with_join(Join { ..@join(place), least, most })
+    :set_range(_, _, _) => fail Refusal.bad_range
+    :move_join(place, at) => @with_join(Join { ..@join(place), at })
+  }
+}
+
+fn Word.unused_form_name(self) -> Text {
+  var number = 1
+  while @forms.any(form => form.name == "Alternate {number}") { number += 1 }
+  "Alternate {number}"
+}
+
+// A newly permitted join begins with a range that's common in practice.
+const usual_least = 3 * dots.quarters_per_dot
+const usual_most = 9 * dots.quarters_per_dot
+
+fn Form.first_guess(self, text: Str, place: Size) -> Join {
+  if not script.join_places(text).has(place) { fail Refusal.missing }
+  earliest = @joins.last_where(join => join.place < place)?.at else 0
+  latest = @joins.first_where(join => join.place > place)?.at else @width
+  at = script.guess_position(text, place, @width).clamp(earliest, latest)
+  Join { place, at, least: usual_least, most: usual_most }
+}
+
+fn Form.join(self, place: Size) -> Join {
+  @joins.first_where(join => join.place == place) else fail Refusal.missing
+}
+
+fn Form.with_width(self, width: Length) -> Form {
+  if width == 0 { fail Refusal.no_width }
+  if not are_in_order(@joins, width) { fail Refusal.too_narrow }
+  Form { ..self, width }
+}
+
+fn Form.with_name(self, name: Str) -> Form {
+  if name.is_blank() { fail Refusal.no_name }
+  Form { ..self, name: name.trim() }
+}
+
+fn Form.with_join(self, join: Join) -> Form {
+  joins =
+    @joins.filter(it => it.place < join.place) + [join] + @joins.filter(it => it.place > join.place)
+  if not are_in_order(joins, @width) { fail Refusal.out_of_order }
+  Form { ..self, joins }
+}
