@@ -42,6 +42,10 @@ pub fn Word.new(text: Str) -> Word {
   Word { text, forms: [Form { name: "Usual", width }] }
 }
 
+pub fn Word.narrowest(self) -> Int {
+  @forms.map(form => Int(form.width)).min() else panic("every word has a form")
+}
+
 pub type Change = add_form | remove_form(Size) | change_form(Size, FormChange)
 
 pub type FormChange =
