@@ -1,0 +1,94 @@
+// Everything that the calligrapher has decided about a panel. The plan is worked out from this.
+import ./line { Line }
+import ./pen { Pen, Ruler }
+import ./words { Change, Link, Word }
+
+// A line that she has settled, with the ruler that it was fitted to.
+pub data Lock { line: Line, ruler: Ruler }
+
+pub type Panel {
+  pub readonly words: List<Word>,
+  pub readonly locks: List<Lock>,
+  pub readonly pen: Pen,
+}
+  // The locks never contradict the words or each other, so a plan can always keep them all.
+  claim @locks.all(lock => is_sound(@words, lock.line))
+  claim every j in 0..@locks.size {
+    every i in 0..j { are_apart(@locks[i].line, @locks[j].line) }
+  }
+
+// Whether one line may end, and the next begin, just before the word at `index`.
+pub fn may_break_at(words: [Word], index: Int) -> Bool {
+  index <= 0 or index >= words.size or words[index - 1].link != :tied
+}
+
+// Whether a line uses only what's permitted, splits no phrase, and runs over no break that she set.
+pub fn is_sound(words: [Word], line: Line) -> Bool {
+  line.is_permitted(words)
+    and may_break_at(words, line.first)
+    and may_break_at(words, line.end())
+    and every i in line.first..line.end() - 1 { words[i].link != :line_end }
+}
+
+pub fn are_apart(a: Line, b: Line) -> Bool { a.end() <= b.first or b.end() <= a.first }
+
+pub fn Panel.new(take words: List<Word>, pen: Pen = Pen {}) -> Panel {
+  Panel { words, locks: [], pen }
+}
+
+pub fn Panel.is_locked(self, word: Int) -> Bool { @locks.any(lock => lock.line.has(word)) }
+
+pub table Conflict | message: Str {
+  locked           | "Unlock the line first."
+  out_of_date      | "That part of the panel has changed."
+}
+
+pub fn Panel.set_pen(edit self, pen: Pen) {
+  claim @pen == pen and @words == old @words and @locks == old @locks
+
+  @pen = pen
+}
+
+pub fn Panel.change_word(edit self, index: Size, change: Change) {
+  claim @locks == old @locks
+  claim if old @is_locked(index) { fails }
+  claim if fails { identical(self, old self) }
+
+  if index >= @words.size { fail Conflict.out_of_date }
+  if @is_locked(index) { fail Conflict.locked }
+  @words[index] = @words[index].after(change)
+}
+
+// Says what may happen after a word. It's refused if a locked line would have to change.
+pub fn Panel.set_link(edit self, index: Size, link: Link) {
+  claim @locks == old @locks
+  claim if succeeds { @words[index].link == link } else { identical(self, old self) }
+
+  if index >= @words.size { fail Conflict.out_of_date }
+  var words = @words
+  words[index].link = link
+  if not @locks.all(lock => is_sound(words, lock.line)) { fail Conflict.locked }
+  @words = words
+}
+
+// Locks a line as it is, in place of any lock that has the same first word.
+pub fn Panel.lock(edit self, line: Line) {
+  claim @words == old @words
+  claim if succeeds { @locks.any(lock => lock.line == line) } else { identical(self, old self) }
+  claim every lock in old @locks { lock.line.first == line.first or @locks.has(lock) }
+
+  others = @locks.filter(lock => lock.line.first != line.first)
+  is_clear = others.all(lock => are_apart(lock.line, line))
+  if not (is_clear and is_sound(@words, line)) { fail Conflict.out_of_date }
+  @locks = others + [Lock { line, ruler: @pen.ruler() }]
+}
+
+// Unlocks the line that has this word.
+pub fn Panel.unlock(edit self, word: Size) {
+  claim @words == old @words
+  claim @locks == (old @locks).filter(lock => not lock.line.has(word))
+
+  @locks = @locks.filter(lock => not lock.line.has(word))
+}
+
+pub fn Panel.unlock_all(edit self) { @locks = [] }
