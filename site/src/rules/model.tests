@@ -83,7 +83,18 @@ fn settings_of(word: Word) -> List<Setting> {
   all
 }
 
-// Every way that comes as close to the margin as these words can, without crossing it if they can.
+// How close these words can come to the margin, without crossing it if they can help it.
+pub fn closest_width(words: [Word], gap: Length, measure: Int) -> Int {
+  var widths: List<Int> = [-gap]
+  for word in words {
+    own = settings_of(word).map(setting => Int(draw([word], [setting], 0).size))
+    widths = Set.of(widths.flat_map(before => own.map(width => before + gap + width))).keys()
+  }
+
+  widths.filter(width => width <= measure).max() else widths.min() else 0
+}
+
+// Every way to write them at that width.
 pub fn closest_ways(words: [Word], gap: Length, measure: Int) -> List<Way> {
   var lists: List<List<Setting>> = [[]]
   for word in words {
@@ -91,8 +102,53 @@ pub fn closest_ways(words: [Word], gap: Length, measure: Int) -> List<Way> {
     lists = lists.flat_map(list => options.map(setting => list + [setting]))
   }
 
+  best = closest_width(words, gap, measure)
   ways = lists.map(settings => Way { settings, marks: draw(words, settings, gap) })
-  widths = ways.map(way => Int(way.marks.size))
-  best = widths.filter(width => width <= measure).max() else widths.min() else 0
   ways.filter(way => way.marks.size == best)
+}
+
+// How many of these words the first line may take. It crosses the margin only if it has to.
+fn first_line_sizes(words: [Word], gap: Length, measure: Int) -> List<Int> {
+  var sizes = List<Int>()
+  for size in 1..=words.size {
+    link = words[size - 1].link
+    if link == :tied and size < words.size { continue }
+    if sizes.is_empty() or closest_width(words[..size], gap, measure) <= measure {
+      sizes.push(size)
+    }
+
+    if link == :line_end { break }
+  }
+
+  sizes
+}
+
+fn squares_with(size: Int, words: [Word], gap: Length, measure: Int) -> Int {
+  (measure - closest_width(words[..size], gap, measure)).pow(2)
+    + least_squares(words[size..], gap, measure)
+}
+
+// The least sum of squared shortfalls that any plan has.
+pub fn least_squares(words: [Word], gap: Length, measure: Int) -> Int {
+  first_line_sizes(words, gap, measure).map(size => squares_with(size, words, gap, measure)).min()
+    else 0
+}
+
+// Each way to begin such a plan, with the fewest stacked pairs that it can lead to.
+fn openings(words: [Word], gap: Length, measure: Int) -> List<(Way, Int)> {
+  var found = List<(Way, Int)>()
+  for size in first_line_sizes(words, gap, measure) {
+    if squares_with(size, words, gap, measure) > least_squares(words, gap, measure) { continue }
+    below = openings(words[size..], gap, measure)
+    for way in closest_ways(words[..size], gap, measure) {
+      stacks = below.map(((next, rest)) => stacked_pairs(way.marks, next.marks) + rest).min() else 0
+      found.push((way, stacks))
+    }
+  }
+
+  found
+}
+
+pub fn fewest_stacks(words: [Word], gap: Length, measure: Int) -> Int {
+  openings(words, gap, measure).map(it => it.1).min() else 0
 }

@@ -46,6 +46,9 @@ pub fn Word.narrowest(self) -> Int {
   @forms.map(form => Int(form.width)).min() else panic("every word has a form")
 }
 
+// The word with no other form but this one.
+pub fn Word.in_form(self, index: Size) -> Word { Word { ..self, forms: [@forms[index]] } }
+
 pub type Change = add_form | remove_form(Size) | change_form(Size, FormChange)
 
 pub type FormChange =

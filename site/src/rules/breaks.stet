@@ -1,0 +1,81 @@
+// Chooses where lines may end, by their widths alone.
+import ./panel { Panel, may_break_at }
+import ./pen { Ruler }
+import ./reach { Reach }
+
+// A place for a line to end, and how far that line would be from the margin.
+data Ending { end: Size, shortfall: Int }
+
+// Whether the words from `first` up to `end` may make a line, if one may begin at `first`.
+pub spec fn may_run(panel: Panel, first: Int, end: Int) -> Bool {
+  0 <= first < end <= panel.words.size
+    and may_break_at(panel.words, end)
+    and (every i in first..end - 1 { panel.words[i].link != :line_end })
+    and every lock in panel.locks {
+      end <= lock.line.first
+        or lock.line.end() <= first
+        or (first == lock.line.first and end == lock.line.end())
+    }
+}
+
+// For each word, the places where a line that begins there can end in one of the best plans. Those
+// are the plans with the least sum of squared shortfalls, so that two lines a little short are
+// preferred to one that's very short. The list is empty for a word that begins no such line.
+pub fn best_ends(panel: Panel, ruler: Ruler) -> List<List<Size>> {
+  claim result.size == panel.words.size
+  claim every first in 0..result.size {
+    every end in result[first] { may_run(panel, first, end) }
+  }
+
+  count = panel.words.size
+  var least = List.filled(count + 1, 0), ends = List.filled(count, List<Size>())
+  for first in reverse 0..count {
+    totals = endings(panel, ruler, first).map(it => (it.end, it.shortfall.pow(2) + least[it.end]))
+    least[first] = totals.map(it => it.1).min() else continue
+    ends[first] = totals.filter(it => it.1 == least[first]).map(it => it.0)
+  }
+
+  drop_unreached(edit ends)
+  ends
+}
+
+fn endings(panel: Panel, ruler: Ruler, first: Size) -> List<Ending> {
+  claim every ending in result { may_run(panel, first, ending.end) }
+
+  if panel.locks.first_where(lock => lock.line.has(first)) is some(lock) {
+    if first > lock.line.first { return [] }
+    return [Ending { end: lock.line.end(), shortfall: 0 }]
+  }
+
+  var found = List<Ending>(), reach = Reach(ruler.gap)
+  for end in first + 1..=panel.words.size {
+    invariant every ending in found { may_run(panel, first, ending.end) }
+    invariant every i in first..end - 1 { panel.words[i].link != :line_end }
+    invariant every lock in panel.locks {
+      end <= lock.line.first or lock.line.end() <= first or end > panel.words.size
+    }
+
+    word = panel.words[end - 1]
+    reach = reach.with_word(word, ruler.gap)
+
+    // A word or a phrase that's too wide for any line gets one to itself.
+    shortfall = ruler.measure - reach.closest(ruler.measure)
+    if may_break_at(panel.words, end) and (shortfall >= 0 or found.is_empty()) {
+      found.push(Ending { end, shortfall })
+    }
+
+    is_full = shortfall < 0 and not found.is_empty()
+    if is_full or word.link == :line_end or panel.is_locked(end) { break }
+  }
+
+  found
+}
+
+fn drop_unreached(edit ends: List<List<Size>>) {
+  var is_reached = List.filled(ends.size + 1, false)
+  is_reached[0] = true
+  for first in 0..ends.size {
+    if not is_reached[first] { ends[first].clear() }
+    for end in ends[first] { is_reached[end] = true }
+  }
+}

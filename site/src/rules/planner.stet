@@ -1,0 +1,153 @@
+// Plans a whole panel. Of the line breaks that come closest to the margin, it looks for those whose
+// stretches can be kept from standing above one another.
+import ./breaks
+import ./costs { stack_cost }
+import ./fitting { fit }
+import ./line { Line, Setting, Span, count_stacks }
+import ./outlines { Outline }
+import ./panel { Lock, Panel, are_apart, is_sound, may_break_at }
+import ./pen { Ruler }
+import ./words { Word }
+
+// A locked line keeps its words and their forms. It keeps its stretches too, unless the ruler has
+// changed, since it could then no longer reach the margin with them.
+pub spec fn honors(line: Line, lock: Lock, ruler: Ruler) -> Bool {
+  line.first == lock.line.first
+    and line.settings.size == lock.line.settings.size
+    and (every i in 0..line.settings.size { line.settings[i].form == lock.line.settings[i].form })
+    and (ruler != lock.ruler or line == lock.line)
+}
+
+pub spec fn is_allowed(line: Line, panel: Panel, ruler: Ruler) -> Bool {
+  is_sound(panel.words, line)
+    and every lock in panel.locks { are_apart(line, lock.line) or honors(line, lock, ruler) }
+}
+
+// The lines follow on from each other, from the first word up to `end`.
+pub spec fn run_to(lines: [Line], end: Int) -> Bool {
+  if lines.is_empty() { return end == 0 }
+  lines[0].first == 0
+    and lines[lines.size - 1].end() == end
+    and every i in 1..lines.size { lines[i].first == lines[i - 1].end() }
+}
+
+// Each line is fitted between the one that's settled above it and the best draft for the one below.
+pub fn break_lines(panel: Panel, ruler: Ruler) -> List<Line> {
+  claim run_to(result, panel.words.size)
+  claim every line in result { is_allowed(line, panel, ruler) }
+
+  drafts = draft_backward(panel, ruler)
+
+  var lines = List<Line>(), above = List<Span>(), first: Size = 0
+  while first < panel.words.size {
+    draft = cheapest_under(above, drafts[first]) else panic("a best plan goes on")
+    end = draft.end
+    below = cheapest_under(draft.spans, drafts[end])?.spans else []
+    line = fit_line(panel, ruler, first, end, above + below)
+    (above, first) = (line.stretch_spans(panel.words, ruler.gap), end)
+    lines.push(line)
+  }
+
+  lines
+}
+
+// One way to write a line. `cost` is the least that was found for it and all the lines below it.
+data Draft { end: Size, spans: List<Span>, cost: Int }
+
+fn Draft.cost_under(self, above: [Span]) -> Int { @cost + stack_cost * count_stacks(above, @spans) }
+
+// The drafts have to be sorted with the cheapest first.
+fn cheapest_under(above: [Span], drafts: [Draft]) -> read Draft? {
+  // Nothing after the first draft that's clear can be cheaper than it.
+  last = drafts.find_where(draft => count_stacks(above, draft.spans) == 0) else drafts.size - 1
+  drafts[..last + 1].min_by(draft => draft.cost_under(above))
+}
+
+// Gives the drafts for a line that begins at each word, with the cheapest first.
+fn draft_backward(panel: Panel, ruler: Ruler) -> List<List<Draft>> {
+  claim every first in 0..result.size {
+    every draft in result[first] { breaks.may_run(panel, first, draft.end) }
+  }
+
+  ends = breaks.best_ends(panel, ruler)
+  var drafts = List.filled(panel.words.size + 1, List<Draft>())
+  for first in reverse 0..panel.words.size {
+    invariant every start in 0..drafts.size {
+      every draft in drafts[start] { breaks.may_run(panel, start, draft.end) }
+    }
+
+    var found = List<Draft>()
+    for end in ends[first] {
+      invariant every draft in found { breaks.may_run(panel, first, draft.end) }
+
+      found.append(drafts_over(drafts[end], panel, ruler, first, end))
+    }
+
+    drafts[first] = found.sorted_by(draft => draft.cost)
+  }
+
+  drafts
+}
+
+fn drafts_over(below: [Draft], panel: Panel, ruler: Ruler, first: Size, end: Size) -> List<Draft> {
+  claim every draft in result { draft.end == end }
+
+  outlines_over(below, panel, ruler, first, end).map(outline => {
+    rest = cheapest_under(outline.spans, below)?.cost_under(outline.spans) else 0
+    Draft { end, spans: outline.spans, cost: outline.cost + rest }
+  })
+}
+
+// The search is exhaustive as long as no line can be written in more ways than this.
+const ways_tried = 60
+
+// A draft can't know what will be above it. So beside the plainest way to write the line, and the
+// one that best suits the line below, there's a spread of others.
+fn outlines_over(
+  below: [Draft],
+  panel: Panel,
+  ruler: Ruler,
+  first: Size,
+  end: Size,
+) -> List<Outline> {
+  words = match lock_at(panel, first) {
+    some(lock) if lock.ruler == ruler => return [Outline.of(lock.line, panel.words, ruler.gap)]
+    some(lock) => pin_forms(panel.words, lock.line)
+    none => copy panel.words[first..end]
+  }
+
+  var found = outlines.sample(words, ruler, ways_tried)
+  for avoid in [List<Span>(), below.first()?.spans else []] {
+    found.push(Outline.of(Line { first: 0, settings: fit(words, ruler, avoid) }, words, ruler.gap))
+  }
+
+  found
+}
+
+fn lock_at(panel: Panel, first: Size) -> Lock? {
+  panel.locks.first_where(lock => lock.line.first == first)
+}
+
+fn fit_line(panel: Panel, ruler: Ruler, first: Size, end: Size, avoid: [Span]) -> Line {
+  proved require may_break_at(panel.words, first) and breaks.may_run(panel, first, end)
+  claim result.first == first and result.end() == end and is_allowed(result, panel, ruler)
+
+  if lock_at(panel, first) is some(lock) { return refit(panel.words, lock, ruler, avoid) }
+  Line { first, settings: fit(panel.words[first..end], ruler, avoid) }
+}
+
+fn refit(words: [Word], lock: Lock, ruler: Ruler, avoid: [Span]) -> Line {
+  proved require lock.line.is_permitted(words)
+  claim result.is_permitted(words) and honors(result, lock, ruler)
+
+  if ruler == lock.ruler { return lock.line }
+  fitted = fit(pin_forms(words, lock.line), ruler, avoid)
+  settings =
+    List.filled_by(fitted.size, i => Setting { ..fitted[i], form: lock.line.settings[i].form })
+  Line { first: lock.line.first, settings }
+}
+
+// The line's words, each with no other form than the one that it has there.
+fn pin_forms(words: [Word], line: Line) -> List<Word> {
+  List.filled_by(line.settings.size, i => words[line.first + i].in_form(line.settings[i].form))
+}
