@@ -38,6 +38,11 @@ pub fn Panel.new(take words: List<Word>, pen: Pen = Pen {}) -> Panel {
 
 pub fn Panel.is_locked(self, word: Int) -> Bool { @locks.any(lock => lock.line.has(word)) }
 
+// The lock on the line that begins at this word.
+pub fn Panel.lock_at(self, first: Size) -> read Lock? {
+  @locks.first_where(lock => lock.line.first == first)
+}
+
 pub table Conflict | message: Str {
   locked           | "Unlock the line first."
   out_of_date      | "That part of the panel has changed."

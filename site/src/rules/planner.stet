@@ -110,7 +110,7 @@ fn outlines_over(
   first: Size,
   end: Size,
 ) -> List<Outline> {
-  words = match lock_at(panel, first) {
+  words = match panel.lock_at(first) {
     some(lock) if lock.ruler == ruler => return [Outline.of(lock.line, panel.words, ruler.gap)]
     some(lock) => pin_forms(panel.words, lock.line)
     none => copy panel.words[first..end]
@@ -124,15 +124,11 @@ fn outlines_over(
   found
 }
 
-fn lock_at(panel: Panel, first: Size) -> Lock? {
-  panel.locks.first_where(lock => lock.line.first == first)
-}
-
 fn fit_line(panel: Panel, ruler: Ruler, first: Size, end: Size, avoid: [Span]) -> Line {
   proved require may_break_at(panel.words, first) and breaks.may_run(panel, first, end)
   claim result.first == first and result.end() == end and is_allowed(result, panel, ruler)
 
-  if lock_at(panel, first) is some(lock) { return refit(panel.words, lock, ruler, avoid) }
+  if panel.lock_at(first) is some(lock) { return refit(panel.words, lock, ruler, avoid) }
   Line { first, settings: fit(panel.words[first..end], ruler, avoid) }
 }
 

@@ -1,0 +1,118 @@
+// The finished plan, as the page draws and prints it. The brief's rules are claimed here, of the
+// very blocks that are drawn.
+import ./line { Block, Line, Span, count_stacks, is_true_to }
+import ./panel { Panel, are_apart }
+import ./pen { Pen, Ruler }
+import ./planner { honors }
+import ./words { Word }
+
+// A line that's `refitted` was locked under another ruler, so its stretches were chosen afresh.
+pub type Hold = free | locked | refitted
+
+// `shortfall` is the distance from the end of the last word to the margin, in quarters of a dot.
+// It's negative for a line that crosses the margin.
+pub data Row { line: Line, blocks: List<Block>, shortfall: Int, hold: Hold }
+
+pub data Plan { words: List<Word>, pen: Pen, measure: Int, rows: List<Row> }
+
+spec fn words_on(rows: [Row]) -> [Int] { rows.flat_map(row => row.blocks.map(it => Int(it.word))) }
+
+spec fn is_drawn_from_its_line(row: Row, words: [Word], ruler: Ruler) -> Bool {
+  blocks = row.blocks
+  blocks.size == row.line.settings.size
+    and blocks.size > 0
+    and (every i in 0..blocks.size {
+      blocks[i].word == row.line.first + i and is_true_to(blocks[i], words[row.line.first + i])
+    })
+    and blocks[0].span.start == 0
+    and (every i in 1..blocks.size { blocks[i].span.start == blocks[i - 1].span.end + ruler.gap })
+    and blocks[blocks.size - 1].span.end + row.shortfall == ruler.measure
+}
+
+pub fn Plan.of(panel: Panel) -> Plan {
+  spec words = panel.words
+  claim result.words == words and result.pen == panel.pen
+  claim result.measure == panel.pen.ruler().measure
+
+  // Every word appears once, and in its original order.
+  claim words_on(result.rows) == range_list(0, words.size)
+
+  // Only permitted joins are stretched, and only within their range. The blocks follow each other
+  // from the right margin, and the shortfall is exactly what they leave.
+  claim every row in result.rows { is_drawn_from_its_line(row, words, panel.pen.ruler()) }
+
+  // A word that's tied to the next one is on its line, and one that has to end a line does.
+  claim every row in result.rows {
+    every word in row.line.first..min(row.line.end(), words.size - 1) {
+      match words[word].link {
+        :tied => row.line.has(word + 1)
+        :line_end => not row.line.has(word + 1)
+        :open => true
+      }
+    }
+  }
+
+  // Any line that has a word of a locked line is that line.
+  claim every row in result.rows {
+    every lock in panel.locks {
+      are_apart(row.line, lock.line) or honors(row.line, lock, panel.pen.ruler())
+    }
+  }
+
+  ruler = panel.pen.ruler()
+  lines = planner.break_lines(panel, ruler)
+  var rows = List<Row>()
+  for i, line in lines {
+    invariant words_on(rows) == range_list(0, if i == 0 { 0 } else { lines[i - 1].end() })
+
+    rows.push(Row.of(line, panel, ruler))
+  }
+
+  Plan { words: panel.words, pen: panel.pen, measure: ruler.measure, rows }
+}
+
+fn Row.of(line: Line, panel: Panel, ruler: Ruler) -> Row {
+  proved require line.is_permitted(panel.words)
+  claim result.line == line and is_drawn_from_its_line(result, panel.words, ruler)
+  claim result.blocks.map(it => Int(it.word)) == range_list(line.first, line.end())
+
+  blocks = line.blocks(panel.words, ruler.gap)
+  hold: Hold = match panel.lock_at(line.first) {
+    some(lock) if lock.ruler == ruler => :locked
+    some(_) => :refitted
+    none => :free
+  }
+
+  Row { line, blocks, shortfall: ruler.measure - blocks[blocks.size - 1].span.end, hold }
+}
+
+pub fn Row.spans(self) -> List<Span> {
+  @blocks.flat_map(block => block.stretches.map(it => it.span))
+}
+
+// The stretches on the lines just above and just below a row.
+pub fn Plan.spans_around(self, row: Size) -> List<Span> {
+  (@rows.get(row - 1)?.spans() else []) + (@rows.get(row + 1)?.spans() else [])
+}
+
+pub fn Plan.row_of(self, word: Size) -> Size? { @rows.find_where(row => row.line.has(word)) }
+
+// The figures by which one plan is compared with another.
+pub data Summary { lines: Int, short_lines: Int, shortfall: Int, long_lines: Int, stacks: Int }
+
+pub fn Plan.summary(self) -> Summary {
+  var stacks = 0
+  for i in 1..@rows.size {
+    stacks += count_stacks(@rows[i - 1].spans(), @rows[i].spans())
+  }
+
+  Summary {
+    lines: @rows.size,
+    short_lines: @rows.count(row => row.shortfall > 0),
+    shortfall: @rows.sum(row => max(row.shortfall, 0)),
+    long_lines: @rows.count(row => row.shortfall < 0),
+    stacks,
+  }
+}
+
+pub fn Summary.is_flawless(self) -> Bool { @short_lines == 0 and @long_lines == 0 and @stacks == 0 }
