@@ -20,9 +20,9 @@ pub table DotRule | label: Str         | per_thousand: Int {
 pub data Pen {
   nib: Nib = 300,
   dot_rule: DotRule = :side,
-  room: Room = 24_000,
+  room: Room = 21_000,
   gap: Length = 4,
-  spacing: Spacing = 64,
+  spacing: Spacing = 48,
 }
 
 // All that the planner needs to know of the pen. `measure` is the length of every line and `gap` is

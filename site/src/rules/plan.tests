@@ -1,4 +1,3 @@
-import ./dots { Length }
 import ./model { Sketch }
 import ./samples { word }
 

@@ -1,0 +1,31 @@
+// Cuts a word's text at its stretches, so that each part can be drawn in its measured place.
+import ./line { Block, Span }
+import ./script
+
+pub data Piece { text: Text, span: Span }
+
+// This keeps a letter in the shape that it has when it's joined.
+const joiner = "\u{200d}"
+
+pub fn pieces(word: Str, block: Block) -> List<Piece> {
+  letters = script.letters(word)
+  var found = List<Piece>(), place: Size = 0, start = block.span.start, lead = ""
+  for stretch in block.stretches {
+    text = "{lead}{letters[place..stretch.place].join("")}{joiner}"
+    found.push(Piece { text, span: Span { start, end: stretch.span.start } })
+    (place, start, lead) = (stretch.place, stretch.span.end, joiner)
+  }
+
+  text = "{lead}{letters[place..].join("")}"
+  found.push(Piece { text, span: Span { start, end: block.span.end } })
+  found
+}
+
+test "a word is cut on both sides of a stretch" {
+  stretch = line.Stretch { place: 2, span: Span { start: 14, end: 20 } }
+  block = Block { word: 0, form: 0, span: Span { start: 10, end: 25 }, stretches: [stretch] }
+  expect pieces("قَلم", block) == [
+    Piece { text: "قَل\u{200d}", span: Span { start: 10, end: 14 } },
+    Piece { text: "\u{200d}م", span: Span { start: 20, end: 25 } },
+  ]
+}

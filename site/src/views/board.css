@@ -1,0 +1,37 @@
+.verdict { display: flex; flex-wrap: wrap; align-items: baseline; gap: 0.25rem 0.75rem; }
+.verdict h2 { margin: 0; font-size: 1.35rem; }
+
+.paper { container-type: inline-size; border-radius: 4px; box-shadow: 0 1px 2px rgb(60 40 10 / 0.2), 0 8px 28px rgb(60 40 10 / 0.16); }
+
+/* The frame is a cetvel, the gold and ink rules that border a finished panel. */
+.ruled {
+  --start: 6.2rem;
+  --end: 3.6rem;
+  width: 100cqw;
+  padding: 2rem 1.25rem 3.25rem;
+  color: var(--ink);
+  background: radial-gradient(ellipse at 50% 40%, #fdf8ea, var(--paper) 85%);
+  box-shadow:
+    inset 0 0 0 8px var(--paper), inset 0 0 0 9px #5b4a2c, inset 0 0 0 12px #d2ae58, inset 0 0 0 13px #5b4a2c;
+}
+
+svg { display: block; width: 100%; overflow: visible; }
+
+.scale { width: calc(100% - var(--start) - var(--end)); margin-left: var(--start); }
+.scale path, .rules { fill: none; stroke: var(--faded-ink); stroke-width: 0.25; }
+.scale text { font-size: 4px; fill: var(--faded-ink); text-anchor: middle; }
+
+.lines { margin: 0; padding: 0; list-style: none; }
+.lines li { display: grid; grid-template-columns: var(--start) 1fr var(--end); align-items: center; margin: 0; }
+.track { position: relative; }
+
+.fill { padding-right: 0.75rem; font-size: 0.8rem; line-height: 1.25; text-align: right; color: var(--faded-ink); }
+.fill.missed { color: var(--red); font-weight: 600; }
+.head { justify-self: end; }
+
+@media (max-width: 640px) {
+  .ruled { --start: 0px; --end: 0px; padding-inline: 1.4rem; }
+  .lines li { grid-template-columns: 1fr auto; }
+  .track { grid-area: 2 / 1 / 3 / 3; }
+  .fill { text-align: left; }
+}

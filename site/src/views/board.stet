@@ -1,0 +1,82 @@
+// The panel on the screen, a line at a time.
+import extra/zoomable { Zoomable }
+import ../desk
+import ../rules/dots { quarters_per_dot }
+import ../rules/plan { Plan, Row }
+import ../wording
+import ./drawing { LineDrawing, ascent, descent }
+
+// The least height that leaves room for a line's captions.
+const least_height = ascent + descent + 12
+
+// How much is drawn, from the right margin leftward. Every line has the same scale.
+fn extent(plan: Plan) -> Int {
+  max(1, plan.measure - min(0, plan.rows.map(row => row.shortfall).min() else 0))
+}
+
+pub view Board() {
+  <Verdict plan={desk.plan}/>
+  <Zoomable label="The panel" class="paper light">
+    <div class="ruled">
+      <Scale plan={desk.plan}/>
+      <ol class="lines">
+        for index, row in desk.plan.rows key index {
+          <BoardLine plan={desk.plan} index={index} row={row}/>
+        }
+      </ol>
+    </div>
+  </Zoomable>
+}
+
+view Verdict(plan: Plan) {
+  summary = plan.summary()
+  height = plan.pen.millimeters_text(summary.lines * plan.pen.spacing)
+
+  <div class="verdict" role="status">
+    <h2>"{summary.lines.with_noun("line", "lines")} of {dots.with_unit(plan.measure)}"</h2>
+    <span class="muted size">"{plan.pen.millimeters_text(plan.measure)} × {height} mm"</span>
+    <span class="row end">
+      if summary.is_flawless() { <span class="badge success">"Every line is full"</span> }
+      for flaw in wording.flaws(summary) { <span class="badge danger">{flaw}</span> }
+    </span>
+  </div>
+}
+
+view Scale(plan: Plan) {
+  step = if plan.measure > 200 * quarters_per_dot { 50 } else { 10 }
+
+  <svg class="scale" viewBox="{-extent(plan)} -10 {extent(plan)} 10" aria-hidden="true">
+    <path d={tick_path(plan.measure)}/>
+    for dot in 0..=plan.measure / quarters_per_dot by step {
+      <text x={-dot * quarters_per_dot} y="-5">"{dot}"</text>
+    }
+  </svg>
+}
+
+fn tick_path(measure: Int) -> Text {
+  var path = ""
+  for dot in 0..=measure / quarters_per_dot {
+    path.add("M{-dot * quarters_per_dot} 0v{if dot % 5 == 0 { -3.5 } else { -1.8 }}")
+  }
+
+  path
+}
+
+view BoardLine(plan: Plan, index: Size, row: Row) {
+  height = max(plan.pen.spacing, least_height)
+  top = -ascent - (height - least_height) / 2 - 4
+
+  <li>
+    <span class="fill" class.missed={row.shortfall != 0}>{wording.fill(row)}</span>
+    <div class="track">
+      <svg viewBox="{-extent(plan)} {top} {extent(plan)} {height}" aria-hidden="true">
+        <path
+          class="rules"
+          d="M0 {top}v{height}M{-plan.measure} {top}v{height}M0 0H{-plan.measure}"
+        />
+        <LineDrawing plan={plan} index={index}/>
+      </svg>
+    </div>
+    <span class="head">"{index + 1}"</span>
+  </li>
+}

@@ -1,0 +1,33 @@
+.script {
+  font: 24px var(--font-arabic);
+  fill: var(--ink);
+  text-anchor: middle;
+  direction: rtl;
+}
+
+.caption {
+  font: 4.2px var(--font-sans);
+  fill: var(--faded-ink);
+  text-anchor: middle;
+}
+
+.block {
+  fill: rgb(120 90 40 / 0.07);
+  stroke: rgb(120 90 40 / 0.4);
+  stroke-width: 0.25;
+}
+
+.guessed .block { fill: none; stroke-dasharray: 1.2 1.2; }
+.alternate .block { fill: rgb(20 110 125 / 0.11); stroke: var(--turquoise); }
+.alternate .caption { fill: var(--turquoise); font-weight: 600; }
+
+.stretch rect { fill: rgb(226 168 38 / 0.3); }
+.stretch .stroke { fill: var(--ink); }
+.stretch .dots { fill: var(--gold); }
+.stretch .caption { fill: var(--gold); font-weight: 700; }
+
+.stacked rect { fill: rgb(190 45 30 / 0.16); stroke: var(--red); stroke-width: 0.4; stroke-dasharray: 1.5 1; }
+.stacked .dots, .stacked .caption { fill: var(--red); }
+
+.shortfall .dots { fill: none; stroke: var(--red); stroke-width: 0.45; }
+.overrun { fill: rgb(190 45 30 / 0.25); }

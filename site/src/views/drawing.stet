@@ -1,0 +1,100 @@
+// Draws one line as measured blocks, for the screen and for the printed guide. A unit is a quarter
+// of a dot. The origin is where the baseline meets the right margin, so the writing runs toward
+// negative x.
+import ../rules/dots { quarters_per_dot }
+import ../rules/lettering
+import ../rules/line { Block, Span }
+import ../rules/plan { Plan }
+import ../rules/words { Word }
+
+// How far a block rises above the baseline, and falls below it.
+pub const ascent = 22
+pub const descent = 10
+
+pub view LineDrawing(plan: Plan, index: Size) {
+  row = plan.rows.get(index) else return
+  around = plan.spans_around(index)
+
+  <g class="line-drawing">
+    for block in row.blocks key block.word {
+      word = plan.words.get(block.word) else continue
+      <WordBlock word={word} block={block}/>
+      for stretch in block.stretches key stretch.place {
+        <StretchMark span={stretch.span} is_stacked={around.any(it => it.overlaps(stretch.span))}/>
+      }
+    }
+    if row.shortfall > 0 {
+      <g class="shortfall">
+        <DotRow span={Span { start: plan.measure - row.shortfall, end: plan.measure }} y={-4}/>
+      </g>
+    }
+    if row.shortfall < 0 {
+      <Band class="overrun" span={Span { start: plan.measure, end: plan.measure - row.shortfall }}/>
+    }
+  </g>
+}
+
+fn middle(span: Span) -> F64 { -F64(span.start + span.end) / 2.0 }
+
+view Band(span: Span, ...rect) {
+  <rect x={-span.end} y={-ascent} width={span.length()} height={ascent + descent} .../>
+}
+
+view WordBlock(word: Word, block: Block) {
+  form = word.forms.get(block.form) else return
+  is_guess = block.form == 0 and not word.is_measured
+
+  <g class="word" class.alternate={block.form > 0} class.guessed={is_guess}>
+    <Band class="block" span={block.span}/>
+    for i, piece in lettering.pieces(word.text, block) key i {
+      if piece.span.length() == 0 { continue }
+      <text
+        class="script"
+        lang="ar"
+        x={middle(piece.span)}
+        textLength={piece.span.length()}
+        lengthAdjust="spacingAndGlyphs"
+      >
+        {piece.text}
+      </text>
+    }
+    <text class="caption" x={middle(block.span)} y={descent + 5}>
+      if block.form > 0 { "{form.name} · " }
+      if is_guess { "≈" }
+      {dots.text(form.width)}
+    </text>
+  </g>
+}
+
+view StretchMark(span: Span, is_stacked: Bool) {
+  <g class="stretch" class.stacked={is_stacked}>
+    <Band span={span}/>
+    <path class="stroke" d={stroke_path(span)}/>
+    <DotRow span={span} y={-9}/>
+    <text class="caption" x={middle(span)} y={-14}>"+{dots.text(span.length())}"</text>
+  </g>
+}
+
+// A stretch sags and thickens toward its end, as it does under a reed pen.
+fn stroke_path(span: Span) -> Text {
+  (right, left) = (0.3 - F64(span.start), -0.3 - F64(span.end))
+  length = right - left
+  sag = min(length / 10.0, 3.5)
+  (near, far) = (right - length * 0.3, left + length * 0.15)
+  "M{right} -2.2 C{near} {sag - 2.2} {far} {sag - 2.2} {left} -2.2 V0 C{far} {sag * 1.5} {near} {sag * 1.1} {right} 0Z"
+}
+
+// Counts a length off in the pen's own rhombic dots. The last one is narrower if it's only a part.
+view DotRow(span: Span, y: Int) {
+  <path class="dots" d={dots_path(span, y)}/>
+}
+
+fn dots_path(span: Span, y: Int) -> Text {
+  var path = ""
+  for start in span.start..span.end by quarters_per_dot {
+    half = F64(min(quarters_per_dot, span.end - start)) / 2.0
+    path.add("M{-start} {y}l{-half} {-half} {-half} {half} {half} {half}z")
+  }
+
+  path
+}

@@ -1,0 +1,23 @@
+// How the page puts a plan's figures into words.
+import ./rules/dots
+import ./rules/plan { Row, Summary }
+
+pub fn fill(row: Row) -> Text {
+  if row.shortfall == 0 { return "Full" }
+  "{dots.with_unit(row.shortfall.abs())} {if row.shortfall > 0 { "short" } else { "over" }}"
+}
+
+// What's wrong with a plan, with the worst first.
+pub fn flaws(summary: Summary) -> List<Text> {
+  var found = List<Text>()
+  if summary.long_lines > 0 {
+    found.push("{summary.long_lines.with_noun("line", "lines")} too long")
+  }
+
+  if summary.shortfall > 0 { found.push("{dots.with_unit(summary.shortfall)} short") }
+  if summary.stacks > 0 {
+    found.push("{summary.stacks.with_noun("stacked pair", "stacked pairs")}")
+  }
+
+  found
+}
