@@ -1,13 +1,66 @@
 // Plans the lines of a handwritten panel in Arabic script.
+import icons { Icon }
+import widgets/shortcuts { Command }
+import widgets/toasts
+import widgets/tooltips
+import ./desk
 import ./views/board { Board }
 
+type Action = undo | redo
+
+const commands: List<Command<Action>> = [
+  Command { id: :undo, label: "Undo", keys: "mod+z" },
+  Command { id: :redo, label: "Redo", keys: "mod+shift+z" },
+  Command { id: :redo, label: "Redo", keys: "mod+y" },
+]
+
+fn run(chosen: Action) {
+  match chosen {
+    :undo => desk.undo()
+    :redo => desk.redo()
+  }
+}
+
 view Page() {
-  <div class="app">
-    <header class="masthead">
-      <h1><Emblem/>"Calligraphy Line Planner"</h1>
-    </header>
+  var listener = shortcuts.Listener()
+
+  <div class="app" on.keydown={if @listener.press(event, commands) is some(chosen) { run(chosen) }}>
+    <Masthead/>
+    if desk.is_saved_panel_unreadable {
+      <p class="alert warning" role="alert">
+        "The panel that was saved in this browser couldn’t be read, so this is an example."
+      </p>
+    }
     <main class="stack"><Board/></main>
+    <toasts.ToastList/>
+    <tooltips.Tooltips/>
   </div>
+}
+
+view Masthead() {
+  <header class="masthead">
+    <h1><Emblem/>"Calligraphy Line Planner"</h1>
+    <div class="row end">
+      <button
+        class="ghost icon"
+        aria-label="Undo"
+        data-tip="Undo"
+        disabled={not desk.can_undo}
+        on.click={desk.undo()}
+      >
+        <Icon name={icons.undo_2}/>
+      </button>
+      <button
+        class="ghost icon"
+        aria-label="Redo"
+        data-tip="Redo"
+        disabled={not desk.can_redo}
+        on.click={desk.redo()}
+      >
+        <Icon name={icons.redo_2}/>
+      </button>
+    </div>
+  </header>
 }
 
 // Three pen dots.

@@ -1,4 +1,5 @@
-import test_tabs { css, open_tab }
+import test_tabs { css, open_blank_tab, open_tab }
+import ./helpers { fills, is_locked, open_with, stretches, widths }
 
 with test_tabs
 
@@ -7,4 +8,65 @@ test "the page opens on an example whose lines are full" {
   expect tab.texts(css(".verdict h2")) == ["4 lines of 70 dots"]
   expect tab.texts(css(".verdict .size")) == ["210 × 144 mm"]
   expect tab.texts(css(".fill")) == ["Full", "Full", "Full", "Full"]
+}
+
+test "blocks are drawn from right to left, at their measured widths" {
+  tab = open_with()
+  expect (widths(tab, 1), widths(tab, 2)) == (["10", "12"], ["15", "11"])
+  expect stretches(tab) == ["+7"] and fills(tab) == ["Full", "3 dots short"]
+  expect tab.texts(css(".verdict .badge")) == ["3 dots short"]
+
+  place = [".word:first-child .block", ".stretch rect", ".word:last-child .block"].map(part => {
+    shape = css(".lines li:first-child {part}")
+    "{tab.attribute(shape, "x") else ""} {tab.attribute(shape, "width") else ""}"
+  })
+
+  expect place == ["-68 68", "-52 28", "-120 48"]
+  expect tab.attribute(css(".lines .shortfall path"), "d")
+    == "M-108 -4l-2 -2 -2 2 2 2zM-112 -4l-2 -2 -2 2 2 2zM-116 -4l-2 -2 -2 2 2 2z"
+}
+
+test "a lock outlasts a reload" {
+  tab = open_with()
+  tab.click("Lock line 2")
+  tab.reload()
+  expect is_locked(tab, 2) and not is_locked(tab, 1)
+  tab.click("Lock line 2")
+  expect not is_locked(tab, 2)
+}
+
+test "changes can be undone and redone" {
+  tab = open_with()
+  expect tab.is_disabled("Undo")
+  tab.click("Lock line 1")
+  tab.click("Lock line 2")
+  tab.click("Unlock all")
+  expect not is_locked(tab, 1) and not is_locked(tab, 2)
+  tab.click("Undo")
+  tab.press("ctrl+z")
+  expect is_locked(tab, 1) and not is_locked(tab, 2)
+  tab.click("Redo")
+  expect is_locked(tab, 2)
+}
+
+test "two tabs share the panel, and neither can undo the other's work" {
+  (first, second) = (open_with(), open_tab("/"))
+  first.click("Lock line 1")
+  second.click("Lock line 2")
+  expect is_locked(first, 1) and is_locked(first, 2) and is_locked(second, 1)
+  expect first.is_disabled("Undo")
+}
+
+test "the work goes on when the browser can't save it" {
+  tab = open_with()
+  tab.set_storage_full(true)
+  tab.click("Lock line 1")
+  expect is_locked(tab, 1)
+}
+
+test "a saved panel that can't be read is reported" {
+  tab = open_blank_tab()
+  tab.store(:local, "panel", `{"words": 7}`)
+  tab.visit("/")
+  expect tab.has_text(css(".alert"), "couldn’t be read")
 }

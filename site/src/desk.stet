@@ -1,6 +1,46 @@
-// The panel that's being worked on, and its plan.
+// The panel that's being worked on, and its plan. Every change goes through here, so each one is
+// saved and can be undone.
+import storage
+import extra/undo { History }
+import widgets/toasts
 import ./examples { Example }
+import ./rules/line { Line }
+import ./rules/panel { Panel }
 import ./rules/plan { Plan }
 
-pub var panel = Example.poem.panel()
+var history = History<Panel>.new(max_steps: 200)
+
+// Once another tab has changed the panel, Undo here would erase that work.
+live store = storage.slot("panel", Example.poem.panel(), on.outside_change: @history.clear())
+
+pub live panel = @store.value
 pub live plan = Plan.of(@panel)
+pub live is_saved_panel_unreadable = @store.is_unreadable
+pub live can_undo = @history.can_undo()
+pub live can_redo = @history.can_redo()
+
+fn change<E>(make_change: fn(edit Panel) fails E) fails E {
+  var changed = copy @panel
+  @history.change(edit changed, it => make_change(edit it))
+  @store.set(changed)
+}
+
+pub fn undo() {
+  var earlier = copy @panel
+  if @history.undo(edit earlier) { @store.set(earlier) }
+}
+
+pub fn redo() {
+  var later = copy @panel
+  if @history.redo(edit later) { @store.set(later) }
+}
+
+pub fn toggle_lock(line: Line) {
+  if @panel.is_locked(line.first) { change(it => it.unlock(line.first)) } else { lock(line) }
+}
+
+pub fn lock(line: Line) {
+  change(it => it.lock(line)) catch conflict { toasts.show(conflict.message, kind: :warning) }
+}
+
+pub fn unlock_all() { change(it => it.unlock_all()) }

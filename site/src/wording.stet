@@ -1,6 +1,6 @@
 // How the page puts a plan's figures into words.
 import ./rules/dots
-import ./rules/plan { Row, Summary }
+import ./rules/plan { Hold, Row, Summary }
 
 pub fn fill(row: Row) -> Text {
   if row.shortfall == 0 { return "Full" }
@@ -20,4 +20,10 @@ pub fn flaws(summary: Summary) -> List<Text> {
   }
 
   found
+}
+
+pub table hold(hold: Hold) -> Str {
+  :free     => "Lock this line"
+  :locked   => "Locked exactly as it is"
+  :refitted => "Its words and forms are locked. Its stretches were refitted to this pen."
 }

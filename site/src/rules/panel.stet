@@ -1,4 +1,5 @@
 // Everything that the calligrapher has decided about a panel. The plan is worked out from this.
+import json { Json }
 import ./line { Line }
 import ./pen { Pen, Ruler }
 import ./words { Change, Link, Word }
@@ -13,9 +14,12 @@ pub type Panel {
 }
   // The locks never contradict the words or each other, so a plan can always keep them all.
   claim @locks.all(lock => is_sound(@words, lock.line))
+  // allow(slow-guard): There is at most one lock for each line of a handwritten panel.
   claim every j in 0..@locks.size {
     every i in 0..j { are_apart(@locks[i].line, @locks[j].line) }
   }
+
+pub Panel is Json
 
 // Whether one line may end, and the next begin, just before the word at `index`.
 pub fn may_break_at(words: [Word], index: Int) -> Bool {

@@ -25,13 +25,17 @@ svg { display: block; width: 100%; overflow: visible; }
 .lines li { display: grid; grid-template-columns: var(--start) 1fr var(--end); align-items: center; margin: 0; }
 .track { position: relative; }
 
-.fill { padding-right: 0.75rem; font-size: 0.8rem; line-height: 1.25; text-align: right; color: var(--faded-ink); }
+.note { padding-right: 0.75rem; font-size: 0.8rem; line-height: 1.25; text-align: right; color: var(--faded-ink); }
 .fill.missed { color: var(--red); font-weight: 600; }
-.head { justify-self: end; }
+.note small { display: block; }
+
+.head { justify-self: end; gap: 0.25rem; padding-inline: 0.4rem; color: var(--faded-ink); }
+.head[aria-pressed="true"] { color: #fff; background: var(--turquoise); }
+.locked { border-radius: 6px; background: rgb(18 100 111 / 0.08); }
 
 @media (max-width: 640px) {
   .ruled { --start: 0px; --end: 0px; padding-inline: 1.4rem; }
   .lines li { grid-template-columns: 1fr auto; }
   .track { grid-area: 2 / 1 / 3 / 3; }
-  .fill { text-align: left; }
+  .note { text-align: left; }
 }

@@ -1,4 +1,5 @@
 // The panel on the screen, a line at a time.
+import icons { Icon }
 import extra/zoomable { Zoomable }
 import ../desk
 import ../rules/dots { quarters_per_dot }
@@ -38,6 +39,9 @@ view Verdict(plan: Plan) {
     <span class="row end">
       if summary.is_flawless() { <span class="badge success">"Every line is full"</span> }
       for flaw in wording.flaws(summary) { <span class="badge danger">{flaw}</span> }
+      if plan.rows.any(row => row.hold != :free) {
+        <button class="ghost small" on.click={desk.unlock_all()}>"Unlock all"</button>
+      }
     </span>
   </div>
 }
@@ -65,9 +69,13 @@ fn tick_path(measure: Int) -> Text {
 view BoardLine(plan: Plan, index: Size, row: Row) {
   height = max(plan.pen.spacing, least_height)
   top = -ascent - (height - least_height) / 2 - 4
+  is_locked = row.hold != :free
 
-  <li>
-    <span class="fill" class.missed={row.shortfall != 0}>{wording.fill(row)}</span>
+  <li class.locked={is_locked}>
+    <span class="note">
+      <span class="fill" class.missed={row.shortfall != 0}>{wording.fill(row)}</span>
+      if row.hold == :refitted { <small>"refitted"</small> }
+    </span>
     <div class="track">
       <svg viewBox="{-extent(plan)} {top} {extent(plan)} {height}" aria-hidden="true">
         <path
@@ -77,6 +85,15 @@ view BoardLine(plan: Plan, index: Size, row: Row) {
         <LineDrawing plan={plan} index={index}/>
       </svg>
     </div>
-    <span class="head">"{index + 1}"</span>
+    <button
+      class="head ghost small"
+      aria-label="Lock line {index + 1}"
+      aria-pressed={is_locked}
+      data-tip={wording.hold(row.hold)}
+      on.click={desk.toggle_lock(row.line)}
+    >
+      <Icon name={if is_locked { icons.lock } else { icons.lock_open }}/>
+      "{index + 1}"
+    </button>
   </li>
 }

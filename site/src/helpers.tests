@@ -1,0 +1,43 @@
+// Opens the page on a small panel whose plans can be worked out by hand, and reads it back.
+import json
+import test_tabs { BrowserTab, css, open_blank_tab }
+import ./rules/panel { Panel }
+import ./rules/pen { Pen }
+import ./rules/words { Form, Join, Word }
+
+fn word(text: Str, dots: Int, joins: List<Join> = []) -> Word {
+  Word { text, forms: [Form { name: "Usual", width: dots * 4, joins }], is_measured: true }
+}
+
+// The line is 30 dots long, with a gap of 1. The first two words make 23 dots and can stretch
+// to 30. The last two make 27, and can't stretch.
+pub fn small_panel() -> Panel {
+  words = [
+    word("قلم", 10, joins: [Join { place: 2, at: 6 * 4, least: 3 * 4, most: 9 * 4 }]),
+    word("حسن", 12),
+    word("كتاب", 15),
+    word("خط", 11),
+  ]
+
+  Panel(words, pen: Pen { nib: 400, room: 12_000 })
+}
+
+pub fn open_with(panel: Panel = small_panel()) -> BrowserTab {
+  tab = open_blank_tab()
+  tab.store(:local, "panel", json.encode(panel))
+  tab.visit("/")
+  tab
+}
+
+pub fn fills(tab: BrowserTab) -> List<Text> { tab.texts(css(".fill")) }
+
+pub fn stretches(tab: BrowserTab) -> List<Text> { tab.texts(css(".lines .stretch .caption")) }
+
+// The captions under the words of one line, which give their widths.
+pub fn widths(tab: BrowserTab, line: Int) -> List<Text> {
+  tab.texts(css(".lines li:nth-child({line}) .word .caption"))
+}
+
+pub fn is_locked(tab: BrowserTab, line: Int) -> Bool {
+  tab.attribute("Lock line {line}", "aria-pressed") == "true"
+}
