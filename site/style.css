@@ -25,6 +25,20 @@
 .masthead h1 { display: flex; align-items: center; gap: 0.6rem; margin: 0; font-size: 1.45rem; }
 .emblem { width: 1.6rem; fill: light-dark(#b32b1b, #e0705f); }
 
+.workspace { display: grid; grid-template-columns: minmax(0, 1fr) 23rem; gap: 1.5rem; align-items: start; }
+.workspace > aside { padding: 1rem; }
+.workspace h3 { margin: 0; font-size: 0.95rem; }
+.hint { margin: 0; font-size: 0.85rem; color: var(--muted-foreground); }
+.fields { display: grid; grid-auto-flow: column; grid-auto-columns: minmax(0, 1fr); gap: 0.6rem; }
+
+@media screen and (min-width: 961px) {
+  .workspace > aside { position: sticky; top: 0.75rem; max-height: calc(100dvh - 5.25rem); overflow-y: auto; }
+}
+
+@media (max-width: 960px) {
+  .workspace { grid-template-columns: minmax(0, 1fr); }
+}
+
 @media (max-width: 640px) {
   .app { padding-inline: 0.6rem; }
   .masthead h1 { font-size: 1.2rem; }

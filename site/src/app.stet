@@ -5,6 +5,7 @@ import widgets/toasts
 import widgets/tooltips
 import ./desk
 import ./views/board { Board }
+import ./views/pen_settings { PenSettings }
 
 type Action = undo | redo
 
@@ -31,7 +32,10 @@ view Page() {
         "The panel that was saved in this browser couldn’t be read, so this is an example."
       </p>
     }
-    <main class="stack"><Board/></main>
+    <main class="workspace">
+      <section class="stack" aria-label="Plan"><Board/></section>
+      <aside class="card stack"><PenSettings/></aside>
+    </main>
     <toasts.ToastList/>
     <tooltips.Tooltips/>
   </div>

@@ -6,6 +6,7 @@ import widgets/toasts
 import ./examples { Example }
 import ./rules/line { Line }
 import ./rules/panel { Panel }
+import ./rules/pen { Pen }
 import ./rules/plan { Plan }
 
 var history = History<Panel>.new(max_steps: 200)
@@ -25,6 +26,9 @@ fn change<E>(make_change: fn(edit Panel) fails E) fails E {
   @store.set(changed)
 }
 
+// Says why nothing was changed.
+pub fn refuse(reason: Str) { toasts.show(reason, kind: :warning) }
+
 pub fn undo() {
   var earlier = copy @panel
   if @history.undo(edit earlier) { @store.set(earlier) }
@@ -40,7 +44,9 @@ pub fn toggle_lock(line: Line) {
 }
 
 pub fn lock(line: Line) {
-  change(it => it.lock(line)) catch conflict { toasts.show(conflict.message, kind: :warning) }
+  change(it => it.lock(line)) catch conflict { refuse(conflict.message) }
 }
 
 pub fn unlock_all() { change(it => it.unlock_all()) }
+
+pub fn set_pen(pen: Pen) { change(it => it.set_pen(pen)) }

@@ -26,10 +26,10 @@ fn poem() -> List<Word> {
     word("من", 7, stretch: (1, 3, 8)),
     word("يريد", 9.5, stretch: (3, 3, 7)),
     word("إجادة", 12.5),
-    word("التحرير", 16.5, stretch: (4, 4, 10), alternate: ("Stacked", 14)),
+    word("التحرير", 16.5, stretch: (4, 4, 10), alternate: ("Compact", 14)),
     word("ويروم", 13.5),
     word("حسن", 12.5, stretch: (2, 4, 11), link: :tied),
-    word("الخط", 11.5, stretch: (3, 3, 9), alternate: ("Stacked", 10)),
+    word("الخط", 11.5, stretch: (3, 3, 9), alternate: ("Compact", 10)),
     word("والتصوير", 21, stretch: (4, 3, 8)),
     word("إن", 6),
     word("كان", 9.5, alternate: ("Long kaf", 13)),
@@ -73,7 +73,7 @@ fn prayer() -> List<Word> {
     word("تعسر", 13, stretch: (3, 4, 11)),
     word("رب", 8, alternate: ("Long ba", 12), link: :tied),
     word("تمم", 8, stretch: (2, 3, 11)),
-    word("بالخير", 13.5, stretch: (4, 3, 11), alternate: ("Stacked", 11.5)),
+    word("بالخير", 13.5, stretch: (4, 3, 11), alternate: ("Compact", 11.5)),
   ]
 }
 

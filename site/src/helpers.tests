@@ -41,3 +41,10 @@ pub fn widths(tab: BrowserTab, line: Int) -> List<Text> {
 pub fn is_locked(tab: BrowserTab, line: Int) -> Bool {
   tab.attribute("Lock line {line}", "aria-pressed") == "true"
 }
+
+pub fn enter(tab: BrowserTab, field: Str, text: Str) {
+  tab.type(field, text)
+  tab.press("enter")
+}
+
+pub fn toasts(tab: BrowserTab) -> Text { tab.texts(css(".toast")).join(" ") }

@@ -1,11 +1,13 @@
 // How the page puts a plan's figures into words.
 import ./rules/dots
-import ./rules/plan { Hold, Row, Summary }
+import ./rules/plan { Hold, Plan, Row, Summary }
 
 pub fn fill(row: Row) -> Text {
   if row.shortfall == 0 { return "Full" }
   "{dots.with_unit(row.shortfall.abs())} {if row.shortfall > 0 { "short" } else { "over" }}"
 }
+
+pub fn height(plan: Plan) -> Text { plan.pen.millimeters_text(plan.rows.size * plan.pen.spacing) }
 
 // What's wrong with a plan, with the worst first.
 pub fn flaws(summary: Summary) -> List<Text> {
@@ -15,9 +17,7 @@ pub fn flaws(summary: Summary) -> List<Text> {
   }
 
   if summary.shortfall > 0 { found.push("{dots.with_unit(summary.shortfall)} short") }
-  if summary.stacks > 0 {
-    found.push("{summary.stacks.with_noun("stacked pair", "stacked pairs")}")
-  }
+  if summary.stacks > 0 { found.push("{summary.stacks.with_noun("stack", "stacks")}") }
 
   found
 }

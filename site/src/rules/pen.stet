@@ -8,7 +8,7 @@ pub type Nib = Int where 50 <= it <= 3000
 pub type Room = Int where 3000 <= it <= 300_000
 
 // The distance from one baseline to the next, in quarters of a dot.
-pub type Spacing = Length where it >= 4 * quarters_per_dot
+pub type Spacing = Length where it >= 8 * quarters_per_dot
 
 // The nib makes a rhombus. Some masters count along its side, and others set the dots corner to
 // corner, which makes each one longer by the square root of two.

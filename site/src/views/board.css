@@ -3,12 +3,14 @@
 
 .paper { container-type: inline-size; border-radius: 4px; box-shadow: 0 1px 2px rgb(60 40 10 / 0.2), 0 8px 28px rgb(60 40 10 / 0.16); }
 
+.paper :global(:has(> [aria-label="Zoom in"])) { margin: 0.7rem; }
+
 /* The frame is a cetvel, the gold and ink rules that border a finished panel. */
 .ruled {
   --start: 6.2rem;
   --end: 3.6rem;
   width: 100cqw;
-  padding: 2rem 1.25rem 3.25rem;
+  padding: 2rem 1.5rem 3.5rem;
   color: var(--ink);
   background: radial-gradient(ellipse at 50% 40%, #fdf8ea, var(--paper) 85%);
   box-shadow:

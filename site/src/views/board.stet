@@ -31,11 +31,12 @@ pub view Board() {
 
 view Verdict(plan: Plan) {
   summary = plan.summary()
-  height = plan.pen.millimeters_text(summary.lines * plan.pen.spacing)
 
   <div class="verdict" role="status">
     <h2>"{summary.lines.with_noun("line", "lines")} of {dots.with_unit(plan.measure)}"</h2>
-    <span class="muted size">"{plan.pen.millimeters_text(plan.measure)} × {height} mm"</span>
+    <span class="muted size">
+      "{plan.pen.millimeters_text(plan.measure)} × {wording.height(plan)} mm"
+    </span>
     <span class="row end">
       if summary.is_flawless() { <span class="badge success">"Every line is full"</span> }
       for flaw in wording.flaws(summary) { <span class="badge danger">{flaw}</span> }

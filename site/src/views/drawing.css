@@ -1,5 +1,5 @@
 .script {
-  font: 24px var(--font-arabic);
+  font: 22.5px var(--font-arabic);
   fill: var(--ink);
   text-anchor: middle;
   direction: rtl;

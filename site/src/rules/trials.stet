@@ -1,0 +1,25 @@
+// Plans the same panel with other nibs.
+import ./panel { Panel }
+import ./pen { Nib, Pen }
+import ./plan { Plan }
+
+const steps_each_way = 3
+
+// This nib and its neighbors. Reeds are cut in finer steps the narrower they are.
+pub fn nibs_around(nib: Nib) -> List<Nib> {
+  claim result.has(nib)
+
+  step = if nib <= 150 { 10 } else if nib <= 400 { 25 } else if nib <= 1000 { 50 } else { 100 }
+  narrower = List.filled_by(steps_each_way, i => nib - (steps_each_way - i) * step)
+  wider = List.filled_by(steps_each_way, i => nib + (i + 1) * step)
+  narrower.filter_map(it => Nib.of(it)) + [nib] + wider.filter_map(it => Nib.of(it))
+}
+
+pub fn plan_with(panel: Panel, nib: Nib) -> Plan {
+  var trial = copy panel
+  trial.set_pen(Pen { ..panel.pen, nib })
+  Plan.of(trial)
+}
+
+expect nibs_around(300) == [225, 250, 275, 300, 325, 350, 375]
+expect nibs_around(60) == [50, 60, 70, 80, 90]

@@ -1,0 +1,65 @@
+// Fields for measurements. Each one turns down what it can't read, says why, and goes back to the
+// value that's in use, so the page never shows a figure that the plan doesn't have.
+import ../desk
+import ../rules/dots { Length }
+import ../rules/pen
+
+// The up and down arrows step by a quarter of a dot. `name` is for screen readers, where several
+// fields have the same label.
+pub view DotsField(
+  label: Str,
+  quarters: Length,
+  on.set: Length,
+  name: Str? = none,
+  id: HtmlName? = none,
+) {
+  fn enter(typed: Str) {
+    if dots.read(typed) is some(length) { return on.set(length) }
+    desk.refuse(
+      "“{typed}” isn’t a length. Use whole quarters of a dot, such as 7½ or 7.25, up to {dots.max_dots}."
+    )
+  }
+
+  fn step(typed: Str, change: Int) {
+    if Length.of((dots.read(typed) else quarters) + change) is some(length) { on.set(length) }
+  }
+
+  <label>
+    {label}
+    <span class="input">
+      <input
+        id={id}
+        aria-label={name else label}
+        inputmode="decimal"
+        autocomplete="off"
+        value={dots.text(quarters)}
+        on.change={enter(value)}
+        on.keydown.up.prevent={step(value, 1)}
+        on.keydown.down.prevent={step(value, -1)}
+      />
+      <span class="muted">"dots"</span>
+    </span>
+  </label>
+}
+
+// The length is in hundredths of a millimeter.
+pub view MillimetersField(label: Str, hundredths: Int, on.set: Int) {
+  fn enter(typed: Str) {
+    if dots.read_number(typed) is some(number) { return on.set(number.units) }
+    desk.refuse("“{typed}” isn’t a length. Use millimeters, such as 3 or 2.75.")
+  }
+
+  <label>
+    {label}
+    <span class="input">
+      <input
+        aria-label={label}
+        inputmode="decimal"
+        autocomplete="off"
+        value={pen.hundredths_text(hundredths)}
+        on.change={enter(value)}
+      />
+      <span class="muted">"mm"</span>
+    </span>
+  </label>
+}

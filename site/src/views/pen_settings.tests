@@ -1,0 +1,70 @@
+import test_tabs { BrowserTab, css, wait }
+import ../helpers { enter, fills, open_with, stretches, toasts, widths }
+
+with test_tabs
+
+fn open_pen() -> BrowserTab {
+  tab = open_with()
+  tab
+}
+
+test "another nib changes how many dots there are to a line" {
+  tab = open_pen()
+  enter(tab, "Nib width", "3,5")  // 120 mm is 34.29 of its dots.
+  expect tab.texts(css(".verdict h2")) == ["2 lines of 34¼ dots"]
+  expect tab.texts(css(".verdict .size")) == ["119.9 × 84 mm"]
+  expect fills(tab) == ["2¼ dots short", "7¼ dots short"] and stretches(tab) == ["+9"]
+}
+
+test "the gap, the length, the spacing and the way of counting all take effect" {
+  tab = open_pen()
+  enter(tab, "Gap between words", "2½")
+  expect fills(tab) == ["Full", "1½ dots short"] and stretches(tab) == ["+5½"]
+  tab.press_in("Gap between words", "up")
+  expect tab.value("Gap between words") == "2¾"
+  enter(tab, "Line length", "200")
+  enter(tab, "Line spacing", "10")
+  tab.type("Dots are counted", "diagonal")  // A dot is now 5.656 mm.
+  expect tab.texts(css(".verdict h2")) == ["2 lines of 35¼ dots"]
+  expect tab.texts(css(".verdict .size")) == ["199.4 × 113.1 mm"]
+}
+
+test "a mistaken entry is turned down with a reason, and changes nothing" {
+  (field, typed, kept, reason) = each(
+    ("Nib width", "0", "4", "from 0.5 to 30 mm"),
+    ("Nib width", "wide", "4", "isn’t a length"),
+    ("Line length", "", "120", "isn’t a length"),
+    ("Line length", "9000", "120", "from 30 to 3000 mm"),
+    ("Gap between words", "1.1", "1", "whole quarters"),
+    ("Line spacing", "7", "12", "at least 8 dots"),
+  )
+  tab = open_pen()
+  enter(tab, field, typed)
+  expect tab.value(field) == kept and toasts(tab).contains(reason) and tab.is_disabled("Undo")
+}
+
+test "each nib in the list says how the panel would come out, and can be picked" {
+  tab = open_pen()
+  wait(1s)
+  nibs: List<Text> = ["3.25 mm", "3.5 mm", "3.75 mm", "4 mm", "4.25 mm", "4.5 mm", "4.75 mm"]
+  expect tab.texts(css(".trial strong")) == nibs
+  expect tab.texts(css(".trial .danger"))[1..5]
+    == ["9½ dots short", "5 dots short", "3 dots short", "1 dot short"]
+  expect tab.texts(css(".trial small"))[4] == "2 lines, 102 mm high"
+
+  tab.click(css(".trial:nth-child(5)"))
+  wait(1s)
+  expect tab.value("Nib width") == "4.25" and fills(tab) == ["Full", "1 dot short"]
+  expect tab.texts(css(".trial strong")) == nibs
+}
+
+test "a locked line keeps its words under a wider nib, and says how far it's over" {
+  tab = open_pen()
+  tab.click("Lock line 2")
+  enter(tab, "Nib width", "5")
+  expect widths(tab, 2) == ["15", "11"] and fills(tab) == ["1 dot short", "3 dots over"]
+  expect tab.texts(css(".verdict .badge")) == ["1 line too long", "1 dot short"]
+  expect tab.is_visible("refitted")
+  enter(tab, "Nib width", "4")
+  expect fills(tab) == ["Full", "3 dots short"] and not tab.is_visible("refitted")
+}
