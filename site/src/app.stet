@@ -1,11 +1,14 @@
 // Plans the lines of a handwritten panel in Arabic script.
 import icons { Icon }
 import widgets/shortcuts { Command }
+import widgets/tabs
 import widgets/toasts
 import widgets/tooltips
 import ./desk
+import ./focus { Step }
 import ./views/board { Board }
 import ./views/pen_settings { PenSettings }
+import ./views/word_editor { WordEditor }
 
 type Action = undo | redo
 
@@ -34,11 +37,31 @@ view Page() {
     }
     <main class="workspace">
       <section class="stack" aria-label="Plan"><Board/></section>
-      <aside class="card stack"><PenSettings/></aside>
+      <Sidebar/>
     </main>
     <toasts.ToastList/>
     <tooltips.Tooltips/>
   </div>
+}
+
+view Sidebar() {
+  <aside class="card stack">
+    <tabs.Tabs
+      id="steps"
+      aria-label="Steps"
+      items={Step.all}
+      selected={focus.step}
+      on.select={focus.go_to(value)}
+    >
+      view label(step) { {step.label} }
+    </tabs.Tabs>
+    <tabs.Panel id="steps" class="stack">
+      match focus.step {
+        :words => <WordEditor key={focus.word} index={focus.word}/>
+        :pen => <PenSettings/>
+      }
+    </tabs.Panel>
+  </aside>
 }
 
 view Masthead() {

@@ -5,9 +5,10 @@ import extra/undo { History }
 import widgets/toasts
 import ./examples { Example }
 import ./rules/line { Line }
-import ./rules/panel { Panel }
+import ./rules/panel { Conflict, Panel }
 import ./rules/pen { Pen }
 import ./rules/plan { Plan }
+import ./rules/words { Change, Link, Refusal }
 
 var history = History<Panel>.new(max_steps: 200)
 
@@ -40,13 +41,28 @@ pub fn redo() {
 }
 
 pub fn toggle_lock(line: Line) {
-  if @panel.is_locked(line.first) { change(it => it.unlock(line.first)) } else { lock(line) }
+  if @panel.is_locked(line.first) { unlock(line.first) } else { lock(line) }
 }
 
 pub fn lock(line: Line) {
   change(it => it.lock(line)) catch conflict { refuse(conflict.message) }
 }
 
+pub fn unlock(word: Size) { change(it => it.unlock(word)) }
+
 pub fn unlock_all() { change(it => it.unlock_all()) }
 
 pub fn set_pen(pen: Pen) { change(it => it.set_pen(pen)) }
+
+pub fn change_word(index: Size, how: Change) {
+  change(it => it.change_word(index, how)) catch problem {
+    refuse(match problem {
+      Conflict(conflict) => conflict.message
+      Refusal(refusal) => refusal.message
+    })
+  }
+}
+
+pub fn set_link(index: Size, link: Link) {
+  change(it => it.set_link(index, link)) catch conflict { refuse(conflict.message) }
+}

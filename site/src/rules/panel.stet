@@ -48,7 +48,7 @@ pub fn Panel.lock_at(self, first: Size) -> read Lock? {
 }
 
 pub table Conflict | message: Str {
-  locked           | "Unlock the line first."
+  locked           | "That would change a locked line. Unlock it first."
   out_of_date      | "That part of the panel has changed."
 }
 

@@ -56,6 +56,11 @@ pub fn join_places(word: Str) -> List<Size> {
   places
 }
 
+// The two letters of a join, with a stretch between them.
+pub fn show_join(word: Str, place: Size) -> Text {
+  letters(word)[place - 1..place + 1].join(tatweel.repeat(2))
+}
+
 // Widths in quarters of a dot, for a letter that joins the next one and for one that doesn't.
 table Shape | letters: Str | joined: Int | ending: Int {
   upright   | "اآأإٱ"      | 6           | 6

@@ -26,3 +26,4 @@ test "a width is guessed from the shapes of the letters" {
 }
 
 expect without_stretches("قـــلم") == "قلم"
+expect show_join("قلم", 2) == "لــم"

@@ -63,7 +63,7 @@ pub table Refusal | message: Str {
   no_width        | "A word has to be wider than nothing."
   too_narrow      | "One of its joins is further in than that. Move the join first."
   no_name         | "Give the form a name."
-  bad_range       | "The shortest stretch has to be above 0, and no longer than the longest."
+  bad_range       | "A stretch has to be longer than 0. To have none, press the join’s dot."
   out_of_order    | "A join has to be inside its word, and in the order of its letters."
   missing         | "That part of the word isn't there any more."
 }

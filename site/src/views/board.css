@@ -27,6 +27,10 @@ svg { display: block; width: 100%; overflow: visible; }
 .lines li { display: grid; grid-template-columns: var(--start) 1fr var(--end); align-items: center; margin: 0; }
 .track { position: relative; }
 
+.pick { position: absolute; top: 6%; height: 90%; min-height: 0; padding: 0; border-radius: 4px; cursor: pointer; }
+.pick:hover { background: rgb(18 100 111 / 0.08); }
+.pick[aria-pressed="true"] { box-shadow: 0 0 0 2px var(--turquoise); }
+
 .note { padding-right: 0.75rem; font-size: 0.8rem; line-height: 1.25; text-align: right; color: var(--faded-ink); }
 .fill.missed { color: var(--red); font-weight: 600; }
 .note small { display: block; }

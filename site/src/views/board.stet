@@ -2,7 +2,9 @@
 import icons { Icon }
 import extra/zoomable { Zoomable }
 import ../desk
+import ../focus
 import ../rules/dots { quarters_per_dot }
+import ../rules/line { Block }
 import ../rules/plan { Plan, Row }
 import ../wording
 import ./drawing { LineDrawing, ascent, descent }
@@ -31,6 +33,7 @@ pub view Board() {
 
 view Verdict(plan: Plan) {
   summary = plan.summary()
+  guesses = plan.words.count(word => not word.is_measured)
 
   <div class="verdict" role="status">
     <h2>"{summary.lines.with_noun("line", "lines")} of {dots.with_unit(plan.measure)}"</h2>
@@ -40,6 +43,11 @@ view Verdict(plan: Plan) {
     <span class="row end">
       if summary.is_flawless() { <span class="badge success">"Every line is full"</span> }
       for flaw in wording.flaws(summary) { <span class="badge danger">{flaw}</span> }
+      if guesses > 0 {
+        <button class="small guesses" on.click={focus.select_unmeasured()}>
+          "{guesses.with_noun("word", "words")} to measure"
+        </button>
+      }
       if plan.rows.any(row => row.hold != :free) {
         <button class="ghost small" on.click={desk.unlock_all()}>"Unlock all"</button>
       }
@@ -85,6 +93,7 @@ view BoardLine(plan: Plan, index: Size, row: Row) {
         />
         <LineDrawing plan={plan} index={index}/>
       </svg>
+      for block in row.blocks key block.word { <WordButton plan={plan} block={block}/> }
     </div>
     <button
       class="head ghost small"
@@ -97,4 +106,19 @@ view BoardLine(plan: Plan, index: Size, row: Row) {
       "{index + 1}"
     </button>
   </li>
+}
+
+// An unseen button that lies over a word's block.
+view WordButton(plan: Plan, block: Block) {
+  word = plan.words.get(block.word) else return
+  percent = 100.0 / F64(extent(plan))
+
+  <button
+    class="plain pick"
+    aria-label="Word {block.word + 1}, {word.text}"
+    aria-pressed={focus.step == :words and focus.word == block.word}
+    style.right="{F64(block.span.start) * percent}%"
+    style.width="{F64(block.span.length()) * percent}%"
+    on.click={focus.select(block.word)}
+  ></button>
 }

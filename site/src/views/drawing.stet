@@ -19,6 +19,12 @@ pub view LineDrawing(plan: Plan, index: Size) {
     for block in row.blocks key block.word {
       word = plan.words.get(block.word) else continue
       <WordBlock word={word} block={block}/>
+      if word.link == :tied and row.line.has(block.word + 1) {
+        <path
+          class="tie"
+          d="M{3 - block.span.end} {descent}q{-3 - plan.pen.gap / 2} 5 {-6 - plan.pen.gap} 0"
+        />
+      }
       for stretch in block.stretches key stretch.place {
         <StretchMark span={stretch.span} is_stacked={around.any(it => it.overlaps(stretch.span))}/>
       }

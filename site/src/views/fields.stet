@@ -5,11 +5,13 @@ import ../rules/dots { Length }
 import ../rules/pen
 
 // The up and down arrows step by a quarter of a dot. `name` is for screen readers, where several
-// fields have the same label.
+// fields have the same label. A guess is shown in an empty field, so that it can be typed over.
 pub view DotsField(
   label: Str,
   quarters: Length,
   on.set: Length,
+  on.guess_replaced,
+  is_guess: Bool = false,
   name: Str? = none,
   id: HtmlName? = none,
 ) {
@@ -32,7 +34,15 @@ pub view DotsField(
         aria-label={name else label}
         inputmode="decimal"
         autocomplete="off"
-        value={dots.text(quarters)}
+        value={if is_guess { "" } else { dots.text(quarters) }}
+        placeholder={if is_guess { "about {dots.text(quarters)}" } else { "" }}
+        on.keydown.enter={
+          if is_guess and dots.read(value) is some(length) {
+            event.prevent_default()
+            on.set(length)
+            on.guess_replaced()
+          }
+        }
         on.change={enter(value)}
         on.keydown.up.prevent={step(value, 1)}
         on.keydown.down.prevent={step(value, -1)}

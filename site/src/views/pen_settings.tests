@@ -5,6 +5,7 @@ with test_tabs
 
 fn open_pen() -> BrowserTab {
   tab = open_with()
+  tab.click("Pen")
   tab
 }
 

@@ -1,0 +1,108 @@
+import test_tabs { css }
+import ../helpers { enter, fills, is_locked, open_with, stretches, toasts, widths }
+import ../rules/panel { Panel }
+
+with test_tabs
+
+test "a word is chosen on the panel, or by the arrows" {
+  tab = open_with()
+  expect tab.is_disabled("Previous word")
+  tab.click("Word 3, كتاب")
+  expect tab.is_visible("Word 3 of 4, on line 2") and tab.value("Width") == "15"
+  tab.click("Next word")
+  expect tab.value("Width") == "11" and tab.is_disabled("Next word")
+}
+
+test "a width that's left half entered goes to its own word" {
+  tab = open_with()
+  tab.type("Width", "11.5")
+  tab.click("Next word")
+  expect widths(tab, 1) == ["11½", "12"]
+    and stretches(tab) == ["+5½"]
+    and tab.value("Width") == "12"
+}
+
+test "a join is stretched once it's permitted, and only within its range" {
+  tab = open_with()
+  tab.click("Word 4, خط")
+  tab.click("Permit stretch after letter 1 of Usual")
+  expect fills(tab) == ["Full", "Full"] and stretches(tab) == ["+7", "+3"]
+  enter(tab, "Longest stretch after letter 1 of Usual", "2¼")
+  expect fills(tab)[1] == "¾ dot short" and stretches(tab) == ["+7", "+2¼"]
+  enter(tab, "Shortest stretch after letter 1 of Usual", "3¼")
+  expect tab.value("Longest stretch after letter 1 of Usual") == "3¼"
+  expect fills(tab)[1] == "3 dots short" and stretches(tab) == ["+7"]
+  tab.click("Permit stretch after letter 1 of Usual")
+  expect tab.count(css(".range")) == 0
+}
+
+test "a stack that can't be avoided is marked, until the join is moved" {
+  tab = open_with()
+  tab.click("Word 3, كتاب")
+  tab.click("Permit stretch after letter 2 of Usual")
+  enter(tab, "Starts at, after letter 2 of Usual", "3¼")
+  expect tab.texts(css(".verdict .badge")) == ["1 stack"] and tab.count(css(".lines .stacked")) == 2
+  enter(tab, "Starts at, after letter 2 of Usual", "3")
+  expect tab.texts(css(".verdict .badge")) == ["Every line is full"]
+  expect tab.count(css(".lines .stacked")) == 0
+}
+
+test "an alternate form is used where it fills the line" {
+  tab = open_with()
+  tab.click("Word 3, كتاب")
+  tab.click("Add an alternate form")
+  enter(tab, "Name of alternate 1", "Long kaf")
+  enter(tab, "Width of Long kaf", "18")
+  expect widths(tab, 2) == ["Long kaf · 18", "11"] and fills(tab) == ["Full", "Full"]
+  tab.click("Remove Long kaf")
+  expect widths(tab, 2) == ["15", "11"]
+}
+
+test "a phrase that's kept together moves as one, and a set break is kept" {
+  tab = open_with()
+  tab.click("Word 2, حسن")
+  tab.click("Keep together")
+  expect (widths(tab, 1), widths(tab, 2), widths(tab, 3)) == (["10"], ["12", "15"], ["11"])
+  expect tab.count(css(".lines .tie")) == 1
+  tab.click("May break")
+  tab.click("Next word")
+  tab.click("Always break")
+
+  // Lines that are 11 and 2 dots short are more nearly equal than a full one and one 15 short.
+  expect fills(tab) == ["11 dots short", "2 dots short", "19 dots short"]
+}
+
+test "a mistaken measurement is turned down" {
+  (field, typed, kept, reason) = each(
+    ("Width", "0", "10", "wider than nothing"),
+    ("Width", "5", "10", "Move the join first"),
+    ("Shortest stretch after letter 2 of Usual", "0", "3", "longer than 0"),
+    ("Starts at, after letter 2 of Usual", "11", "6", "inside its word"),
+  )
+  tab = open_with()
+  enter(tab, field, typed)
+  expect tab.value(field) == kept and toasts(tab).contains(reason) and tab.is_disabled("Undo")
+}
+
+test "a locked line has to be unlocked before its words are changed" {
+  tab = open_with()
+  tab.click("Lock line 1")
+  expect tab.is_disabled("Width")
+  tab.click("Always break")
+  expect toasts(tab).contains("Unlock it first") and fills(tab).size == 2
+  tab.click("Unlock")
+  expect not tab.is_disabled("Width") and not is_locked(tab, 1)
+}
+
+test "Enter goes through the words that haven't been measured" {
+  tab = open_with(panel: Panel([Word("قلم"), Word("حسن"), Word("خط")]))
+  tab.click("Word 2, حسن")
+  tab.click("3 words to measure")
+  expect widths(tab, 1) == ["≈7½", "≈12¾", "≈8½"]
+  for typed in ["0", "12¾", "9", "8"] {
+    expect tab.is_focused("Width")
+    enter(tab, "Width", typed)
+  }
+
+  expect widths(tab, 1) == ["8", "12¾", "9"] and tab.count(css(".guesses")) == 0
+}
