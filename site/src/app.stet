@@ -1,5 +1,4 @@
 // Plans the lines of a handwritten panel in Arabic script.
-import icons { Icon }
 import widgets/shortcuts { Command }
 import widgets/tabs
 import widgets/toasts
@@ -7,6 +6,7 @@ import widgets/tooltips
 import ./desk
 import ./focus { Step }
 import ./views/board { Board }
+import ./views/masthead { Masthead }
 import ./views/pen_settings { PenSettings }
 import ./views/word_editor { WordEditor }
 
@@ -62,37 +62,4 @@ view Sidebar() {
       }
     </tabs.Panel>
   </aside>
-}
-
-view Masthead() {
-  <header class="masthead">
-    <h1><Emblem/>"Calligraphy Line Planner"</h1>
-    <div class="row end">
-      <button
-        class="ghost icon"
-        aria-label="Undo"
-        data-tip="Undo"
-        disabled={not desk.can_undo}
-        on.click={desk.undo()}
-      >
-        <Icon name={icons.undo_2}/>
-      </button>
-      <button
-        class="ghost icon"
-        aria-label="Redo"
-        data-tip="Redo"
-        disabled={not desk.can_redo}
-        on.click={desk.redo()}
-      >
-        <Icon name={icons.redo_2}/>
-      </button>
-    </div>
-  </header>
-}
-
-// Three pen dots.
-view Emblem() {
-  <svg class="emblem" viewBox="0 0 24 20" aria-hidden="true">
-    <path d="M12 0l6 6-6 6-6-6zM6 8l6 6-6 6-6-6zM18 8l6 6-6 6-6-6z"/>
-  </svg>
 }

@@ -40,6 +40,8 @@ pub fn redo() {
   if @history.redo(edit later) { @store.set(later) }
 }
 
+pub fn replace_panel(other: Panel) { change(it => it = other) }
+
 pub fn toggle_lock(line: Line) {
   if @panel.is_locked(line.first) { unlock(line.first) } else { lock(line) }
 }

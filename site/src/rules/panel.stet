@@ -7,11 +7,14 @@ import ./words { Change, Link, Word }
 // A line that she has settled, with the ruler that it was fitted to.
 pub data Lock { line: Line, ruler: Ruler }
 
+// The plan is worked out again at every change, which would be slow for a whole book.
+pub const max_words = 400
+
 pub type Panel {
   pub readonly words: List<Word>,
   pub readonly locks: List<Lock>,
   pub readonly pen: Pen,
-}
+} where words.size <= max_words
   // The locks never contradict the words or each other, so a plan can always keep them all.
   claim @locks.all(lock => is_sound(@words, lock.line))
   // allow(slow-guard): There is at most one lock for each line of a handwritten panel.
@@ -80,16 +83,19 @@ pub fn Panel.set_link(edit self, index: Size, link: Link) {
   @words = words
 }
 
-// Locks a line as it is, in place of any lock that has the same first word.
-pub fn Panel.lock(edit self, line: Line) {
-  claim @words == old @words
-  claim if succeeds { @locks.any(lock => lock.line == line) } else { identical(self, old self) }
-  claim every lock in old @locks { lock.line.first == line.first or @locks.has(lock) }
+// Locks a line as it is under the present pen.
+pub fn Panel.lock(edit self, line: Line) { @keep(Lock { line, ruler: @pen.ruler() }) }
 
-  others = @locks.filter(lock => lock.line.first != line.first)
-  is_clear = others.all(lock => are_apart(lock.line, line))
-  if not (is_clear and is_sound(@words, line)) { fail Conflict.out_of_date }
-  @locks = others + [Lock { line, ruler: @pen.ruler() }]
+// Adds a lock, in place of any that has the same first word.
+pub fn Panel.keep(edit self, lock: Lock) {
+  claim @words == old @words
+  claim if succeeds { @locks.has(lock) } else { identical(self, old self) }
+  claim every other in old @locks { other.line.first == lock.line.first or @locks.has(other) }
+
+  others = @locks.filter(other => other.line.first != lock.line.first)
+  is_clear = others.all(other => are_apart(other.line, lock.line))
+  if not (is_clear and is_sound(@words, lock.line)) { fail Conflict.out_of_date }
+  @locks = others + [lock]
 }
 
 // Unlocks the line that has this word.

@@ -2,7 +2,7 @@
 import unicode
 
 const tatweel = "ـ"
-const non_joiner = '\u{200c}'
+const non_joiner = "\u{200c}"
 
 // These join the letter before them, and never the one after.
 const final_letters = "اآأإٱدذڈرزژڑوؤۆۇۈۋةۀەے"
@@ -28,6 +28,13 @@ pub fn without_stretches(text: Str) -> Text { text.replace(tatweel, "") }
 
 fn base(letter: Str) -> Char { letter.char_list().first() else ' ' }
 
+// A word without its vowel marks. Two words with the same skeleton have the same joins.
+pub fn skeleton(word: Str) -> Text {
+  letters(word)
+    .map(it => if it.contains(non_joiner) { "{base(it)}{non_joiner}" } else { "{base(it)}" })
+    .join("")
+}
+
 fn is_among(letter: Str, group: Str) -> Bool { group.contains("{base(letter)}") }
 
 fn takes_a_join(letter: Str) -> Bool {
@@ -39,7 +46,7 @@ fn are_joined(letter: Str, next: Str) -> Bool {
   takes_a_join(letter)
     and takes_a_join(next)
     and not is_among(letter, final_letters)
-    and not letter.contains("{non_joiner}")
+    and not letter.contains(non_joiner)
 }
 
 // The places where a word could be stretched, each as the number of letters before it. Lam and alif

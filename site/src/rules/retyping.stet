@@ -1,0 +1,108 @@
+// Changes a panel's text, and keeps as much as it can of the work that has been done on it.
+import diff
+import unicode
+import ./line { Line }
+import ./panel { Lock, Panel, max_words }
+import ./script
+import ./words { Link, Word }
+
+// The text as she would type it, with a new line wherever a break is set.
+pub fn text_of(words: [Word]) -> Text {
+  words.map(word => "{word.text}{if word.link == :line_end { "\n" } else { " " }}").join("").trim()
+}
+
+pub data Typed { text: Text, ends_line: Bool }
+
+pub fn read(text: Str) -> List<Typed> {
+  var found = List<Typed>()
+  for line in script.without_stretches(text).lines() {
+    // A pasted text often has direction marks between its words, which aren't words themselves.
+    for word in unicode.words(line) {
+      visible = unicode.trim_where(word, unicode.is_default_ignorable)
+      if not visible.is_empty() { found.push(Typed { text: visible, ends_line: false }) }
+    }
+
+    if not found.is_empty() { found[found.size - 1].ends_line = true }
+  }
+
+  if not found.is_empty() { found[found.size - 1].ends_line = false }
+  found
+}
+
+// A word keeps its measurements if the old text had it anywhere, whatever its vowel marks. A tie or
+// a lock is kept if its words still follow each other. Returns none if there are too many words.
+pub fn retype(panel: Panel, typed: [Typed]) -> Panel? {
+  claim (result is none) == (typed.size > max_words)
+  claim if result is some(retyped) { retyped.words.map(it => it.text) == typed.map(it => it.text) }
+
+  if typed.size > max_words { return none }
+  before = panel.words.map(word => script.skeleton(word.text))
+  after = typed.map(word => script.skeleton(word.text))
+  sources = find_sources(before, after)
+
+  words = List.filled_by(typed.size, i => {
+    model = sources[i] else find_twin(panel.words, before, after[i])
+    word = model.map(at => panel.words[at]) else Word(typed[i].text)
+    link: Link = if typed[i].ends_line { :line_end } else { kept_tie(panel.words, sources, i) }
+    Word { ..word, text: typed[i].text, link }
+  })
+
+  var retyped = Panel(words, pen: panel.pen)
+  for lock in panel.locks { carry_over(edit retyped, lock, sources) }
+  retyped
+}
+
+fn kept_tie(old_words: [Word], sources: [Size?], index: Size) -> Link {
+  source = sources[index] else return :open
+  if old_words[source].link == :tied and are_in_a_row(sources, index, 2) { :tied } else { :open }
+}
+
+fn carry_over(edit panel: Panel, lock: Lock, sources: [Size?]) {
+  claim panel.words == old panel.words
+
+  first = sources.find(some(lock.line.first)) else return
+  if not are_in_a_row(sources, first, lock.line.settings.size) { return }
+
+  // The lock is refused if a new break runs through it, and the line is then free again.
+  panel.keep(Lock { ..lock, line: Line { ..lock.line, first } }) catch _ {}
+}
+
+// For each new word, the old one that stood in its place.
+fn find_sources(before: [Text], after: [Text]) -> List<Size?> {
+  var sources: List<Size?> = List.filled(after.size, none)
+  for change in diff.items(before, after) {
+    if change is :same(source, at) { sources[at] = source }
+  }
+
+  sources
+}
+
+fn find_twin(words: [Word], skeletons: [Text], skeleton: Str) -> Size? {
+  for i, word in words {
+    if skeletons[i] == skeleton and word.is_measured { return i }
+  }
+
+  skeletons.find_where(other => other == skeleton)
+}
+
+// Whether the `count` words from `first` on were next to each other in the old text too.
+fn are_in_a_row(sources: [Size?], first: Size, count: Size) -> Bool {
+  start = sources[first] else return false
+  first + count <= sources.size and every i in 0..count { sources[first + i] == some(start + i) }
+}
+
+// What a new text would cost her.
+pub data Losses { measured_words: Int, ties: Int, locks: Int }
+
+pub fn losses(before: Panel, after: Panel) -> Losses {
+  kept = Set.of(after.words.map(word => script.skeleton(word.text)))
+  Losses {
+    measured_words: before.words.count(
+      it => it.is_measured and not kept.has(script.skeleton(it.text))
+    ),
+    ties: count_ties(before) - count_ties(after),
+    locks: before.locks.size - after.locks.size,
+  }
+}
+
+fn count_ties(panel: Panel) -> Int { panel.words.count(word => word.link == :tied) }

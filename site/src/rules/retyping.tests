@@ -1,0 +1,56 @@
+import ./line { Setting }
+
+fn retyped(panel: Panel, text: Str) -> Panel { retype(panel, read(text)) else panic("too long") }
+
+// The words are 11, 12, 13 and 14 wide. The first two are tied, and the last two are a locked line.
+fn sample() -> Panel {
+  var panel = retyped(Panel([]), "قلم حسن كتاب خط")
+  for i in 0..4 { panel.change_word(i, :change_form(0, :set_width(11 + i))) }
+  panel.set_link(0, :tied)
+  panel.lock(Line { first: 2, settings: List.filled(2, Setting { form: 0, stretches: [] }) })
+  panel
+}
+
+fn measured(panel: Panel) -> List<Int> {
+  panel.words.map(word => if word.is_measured { Int(word.forms[0].width) } else { 0 })
+}
+
+test "spaces, blank lines, direction marks and typed stretches are tidied away" {
+  words = retyped(Panel([]), "\n قـــلم\u{a0}\u{200f} حسن \r\n\n ــ خط\n").words
+  expect text_of(words) == "قلم حسن\nخط"
+  expect words.map(word => word.link) == [:open, :line_end, :open]
+}
+
+test "the same text changes nothing" {
+  expect retyped(sample(), text_of(sample().words)) == sample()
+}
+
+test "a word that's added in front moves the tie and the lock along" {
+  panel = retyped(sample(), "نون قَلَم حسن كتاب خط")
+  expect measured(panel) == [0, 11, 12, 13, 14] and panel.words[1].text == "قَلَم"
+  expect panel.words[1].link == :tied and panel.locks.map(lock => lock.line.first) == [3]
+  expect losses(sample(), panel) == Losses { measured_words: 0, ties: 0, locks: 0 }
+}
+
+test "a word that's moved or repeated keeps its measurements" {
+  expect measured(retyped(sample(), "خط قلم حسن كتاب قلم")) == [14, 11, 12, 13, 11]
+}
+
+test "a tie or a lock goes when its words are parted" {
+  panel = retyped(sample(), each("قلم نون حسن كتاب نون خط", "قلم\nحسن كتاب\nخط"))
+  expect losses(sample(), panel) == Losses { measured_words: 0, ties: 1, locks: 1 }
+  expect losses(sample(), retyped(sample(), "قلم كتاب"))
+    == Losses { measured_words: 2, ties: 1, locks: 1 }
+}
+
+test "any text reads back as the words that it was read as" (text: Text) {
+  match retype(sample(), read(text)) {
+    some(panel) => expect read(text_of(panel.words)) == read(text)
+    none => expect read(text).size > 400
+  }
+}
+
+test "a panel takes 400 words, and no more" {
+  expect retype(sample(), read("خط\n".repeat(400)))?.words.size == 400
+  expect retype(sample(), read("خط\n".repeat(401))) is none
+}

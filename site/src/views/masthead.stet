@@ -1,0 +1,70 @@
+// The page's title, and the commands that act on the whole panel.
+import icons { Icon }
+import widgets/menus
+import widgets/toasts
+import ../desk
+import ../examples { Example }
+import ../focus
+import ../rules/panel { Panel }
+import ./text_dialog { TextDialog }
+
+type Typing = new_panel | same_panel
+
+fn open(panel: Panel, name: Str) {
+  desk.replace_panel(panel)
+  focus.select(0)
+  toasts.show("Opened {name}. Undo brings back the panel before it.")
+}
+
+pub view Masthead() {
+  var typing: Typing? = none
+
+  <header class="masthead">
+    <h1><Emblem/>"Calligraphy Line Planner"</h1>
+    <div class="row end">
+      <button
+        class="ghost icon"
+        aria-label="Undo"
+        data-tip="Undo"
+        disabled={not desk.can_undo}
+        on.click={desk.undo()}
+      >
+        <Icon name={icons.undo_2}/>
+      </button>
+      <button
+        class="ghost icon"
+        aria-label="Redo"
+        data-tip="Redo"
+        disabled={not desk.can_redo}
+        on.click={desk.redo()}
+      >
+        <Icon name={icons.redo_2}/>
+      </button>
+      <PanelMenu on.new={@typing = :new_panel}/>
+      <button on.click={@typing = :same_panel}><Icon name={icons.pen_line}/>"Edit text"</button>
+    </div>
+  </header>
+  if @typing is some(typing) {
+    <TextDialog is_new={typing == :new_panel} on.close={@typing = none}/>
+  }
+}
+
+view PanelMenu(on.new) {
+  <menus.Menu class="ghost">
+    view label() { "Panel" <Icon name={icons.chevron_down}/> }
+    <menus.MenuItem on.click={on.new()}>"New panel…"</menus.MenuItem>
+    <hr/>
+    for example in Example.all {
+      <menus.MenuItem on.click={open(example.panel(), "the example")}>
+        {example.label}
+      </menus.MenuItem>
+    }
+  </menus.Menu>
+}
+
+// Three pen dots.
+view Emblem() {
+  <svg class="emblem" viewBox="0 0 24 20" aria-hidden="true">
+    <path d="M12 0l6 6-6 6-6-6zM6 8l6 6-6 6-6-6zM18 8l6 6-6 6-6-6z"/>
+  </svg>
+}

@@ -1,0 +1,78 @@
+// Where the text is typed. Nothing changes until she accepts it, since a word that's half typed
+// would lose its measurements.
+import widgets/dialog
+import ../desk
+import ../focus
+import ../rules/panel { Panel, max_words }
+import ../rules/retyping { Losses }
+
+// With `is_new`, the text starts a panel of its own, and only the pen is kept.
+pub view TextDialog(is_new: Bool, on.close) {
+  var text = if is_new { "" } else { retyping.text_of(desk.panel.words) }
+
+  live base = if is_new { Panel([], pen: desk.panel.pen) } else { desk.panel }
+  live typed = retyping.read(@text)
+  live retyped = retyping.retype(@base, @typed)
+
+  fn accept() {
+    desk.replace_panel(@retyped else return)
+    focus.select(0)
+    on.close()
+    focus.select_unmeasured()
+  }
+
+  title = if is_new { "A new panel" } else { "The text" }
+
+  <dialog.AlertDialog aria-label={title} on.close={on.close()}>
+    <form on.submit={accept()}>
+      <h2>{title}</h2>
+      <textarea
+        aria-label="Text"
+        lang="ar"
+        dir="rtl"
+        rows="4"
+        spellcheck="false"
+        autofocus
+        value={edit @text}
+      ></textarea>
+      <p class="hint">
+        "Let the text run on, and the page will break it. Begin a new line only where the panel has to, as in verse."
+      </p>
+      <div role="status" class="effects">
+        if @retyped is some(retyped) {
+          <Effects before={@base} after={retyped}/>
+        } else {
+          <p class="danger">"That’s {@typed.size} words, and a panel can have {max_words}."</p>
+        }
+        if is_new {
+          <p class="hint">"It replaces the present panel, which Undo brings back."</p>
+        }
+      </div>
+      <footer>
+        <button type="button" on.click={on.close()}>"Cancel"</button>
+        <button class="primary" disabled={@typed.is_empty() or @retyped is none}>
+          "Use this text"
+        </button>
+      </footer>
+    </form>
+  </dialog.AlertDialog>
+}
+
+view Effects(before: Panel, after: Panel) {
+  guesses = after.words.count(word => not word.is_measured)
+  lost = list_losses(retyping.losses(before, after))
+
+  <p>"{after.words.size.with_noun("word", "words")}, {guesses} to measure."</p>
+  if not lost.is_empty() { <p class="danger">"This drops {lost.join(", ")}."</p> }
+}
+
+fn list_losses(losses: Losses) -> List<Text> {
+  var found = List<Text>()
+  if losses.measured_words > 0 {
+    found.push(losses.measured_words.with_noun("measured word", "measured words"))
+  }
+
+  if losses.ties > 0 { found.push(losses.ties.with_noun("tie", "ties")) }
+  if losses.locks > 0 { found.push(losses.locks.with_noun("lock", "locks")) }
+  found
+}
