@@ -16,6 +16,7 @@
 }
 
 @media screen {
+  .print-only { display: none; }
   html, body { background: light-dark(#efe9dd, #191613); }
 }
 
@@ -37,11 +38,26 @@
   .workspace > aside { position: sticky; top: 0.75rem; max-height: calc(100dvh - 5.25rem); overflow-y: auto; }
 }
 
-@media (max-width: 960px) {
+@media screen and (max-width: 960px) {
   .workspace { grid-template-columns: minmax(0, 1fr); }
 }
 
-@media (max-width: 640px) {
+@media screen and (max-width: 640px) {
   .app { padding-inline: 0.6rem; }
   .masthead h1 { font-size: 1.2rem; }
+}
+
+/* rules/sheets.stet allows for the same margin. */
+@page a4 { size: A4 landscape; margin: 10mm; }
+@page a3 { size: A3 landscape; margin: 10mm; }
+@page letter { size: letter landscape; margin: 10mm; }
+
+@media print {
+  body { margin: 0; }
+  body:has(.paper-a4) { page: a4; }
+  body:has(.paper-a3) { page: a3; }
+  body:has(.paper-letter) { page: letter; }
+
+  .app, .workspace { display: block; max-width: none; padding: 0; }
+  .app > :not(.workspace), .workspace > aside { display: none; }
 }

@@ -6,22 +6,26 @@ import widgets/tooltips
 import ./desk
 import ./focus { Step }
 import ./views/board { Board }
+import ./views/guide_settings { GuideSettings }
+import ./views/guide_sheets { GuideSheets }
 import ./views/masthead { Masthead }
 import ./views/pen_settings { PenSettings }
 import ./views/word_editor { WordEditor }
 
-type Action = undo | redo
+type Action = undo | redo | print
 
 const commands: List<Command<Action>> = [
   Command { id: :undo, label: "Undo", keys: "mod+z" },
   Command { id: :redo, label: "Redo", keys: "mod+shift+z" },
   Command { id: :redo, label: "Redo", keys: "mod+y" },
+  Command { id: :print, label: "Print the guide", keys: "mod+p" },
 ]
 
 fn run(chosen: Action) {
   match chosen {
     :undo => desk.undo()
     :redo => desk.redo()
+    :print => guide_settings.print_guide()
   }
 }
 
@@ -36,7 +40,16 @@ view Page() {
       </p>
     }
     <main class="workspace">
-      <section class="stack" aria-label="Plan"><Board/></section>
+      if focus.step == :guide {
+        <section aria-label="Ruling guide"><GuideSheets/></section>
+      } else {
+        <section class="stack" aria-label="Plan">
+          <p class="print-only">
+            "This isn’t to scale. For a full-size ruling, print from the Guide tab."
+          </p>
+          <Board/>
+        </section>
+      }
       <Sidebar/>
     </main>
     <toasts.ToastList/>
@@ -59,6 +72,7 @@ view Sidebar() {
       match focus.step {
         :words => <WordEditor key={focus.word} index={focus.word}/>
         :pen => <PenSettings/>
+        :guide => <GuideSettings/>
       }
     </tabs.Panel>
   </aside>

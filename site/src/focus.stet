@@ -4,6 +4,7 @@ import ./desk
 pub table Step | label: Str {
   words        | "Words"
   pen          | "Pen"
+  guide        | "Guide"
 }
 
 pub var step = Step.words

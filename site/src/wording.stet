@@ -7,7 +7,7 @@ pub fn fill(row: Row) -> Text {
   "{dots.with_unit(row.shortfall.abs())} {if row.shortfall > 0 { "short" } else { "over" }}"
 }
 
-pub fn height(plan: Plan) -> Text { plan.pen.millimeters_text(plan.rows.size * plan.pen.spacing) }
+pub fn height(plan: Plan) -> Text { plan.pen.millimeters_text(plan.height()) }
 
 // What's wrong with a plan, with the worst first.
 pub fn flaws(summary: Summary) -> List<Text> {

@@ -95,6 +95,13 @@ pub fn Plan.spans_around(self, row: Size) -> List<Span> {
   (@rows.get(row - 1)?.spans() else []) + (@rows.get(row + 1)?.spans() else [])
 }
 
+// How far the plan reaches from the right margin, with any line that crosses the left one.
+pub fn Plan.extent(self) -> Int {
+  @measure - min(0, @rows.map(row => row.shortfall).min() else 0)
+}
+
+pub fn Plan.height(self) -> Int { @rows.size * @pen.spacing }
+
 pub fn Plan.row_of(self, word: Size) -> Size? { @rows.find_where(row => row.line.has(word)) }
 
 // The figures by which one plan is compared with another.

@@ -12,11 +12,6 @@ import ./drawing { LineDrawing, ascent, descent }
 // The least height that leaves room for a line's captions.
 const least_height = ascent + descent + 12
 
-// How much is drawn, from the right margin leftward. Every line has the same scale.
-fn extent(plan: Plan) -> Int {
-  max(1, plan.measure - min(0, plan.rows.map(row => row.shortfall).min() else 0))
-}
-
 pub view Board() {
   <Verdict plan={desk.plan}/>
   <Zoomable label="The panel" class="paper light">
@@ -58,7 +53,7 @@ view Verdict(plan: Plan) {
 view Scale(plan: Plan) {
   step = if plan.measure > 200 * quarters_per_dot { 50 } else { 10 }
 
-  <svg class="scale" viewBox="{-extent(plan)} -10 {extent(plan)} 10" aria-hidden="true">
+  <svg class="scale" viewBox="{-plan.extent()} -10 {plan.extent()} 10" aria-hidden="true">
     <path d={tick_path(plan.measure)}/>
     for dot in 0..=plan.measure / quarters_per_dot by step {
       <text x={-dot * quarters_per_dot} y="-5">"{dot}"</text>
@@ -86,7 +81,7 @@ view BoardLine(plan: Plan, index: Size, row: Row) {
       if row.hold == :refitted { <small>"refitted"</small> }
     </span>
     <div class="track">
-      <svg viewBox="{-extent(plan)} {top} {extent(plan)} {height}" aria-hidden="true">
+      <svg viewBox="{-plan.extent()} {top} {plan.extent()} {height}" aria-hidden="true">
         <path
           class="rules"
           d="M0 {top}v{height}M{-plan.measure} {top}v{height}M0 0H{-plan.measure}"
@@ -111,7 +106,7 @@ view BoardLine(plan: Plan, index: Size, row: Row) {
 // An unseen button that lies over a word's block.
 view WordButton(plan: Plan, block: Block) {
   word = plan.words.get(block.word) else return
-  percent = 100.0 / F64(extent(plan))
+  percent = 100.0 / F64(plan.extent())
 
   <button
     class="plain pick"

@@ -1,0 +1,44 @@
+// Divides a full-size guide among sheets of printer paper. Lengths here are in whole millimeters.
+
+// Each is turned to be wider than it's high.
+pub table Paper | label: Str  | width: Int | height: Int {
+  a4            | "A4"        | 297        | 210
+  a3            | "A3"        | 420        | 297
+  letter        | "US Letter" | 279        | 215
+}
+
+// Printers can't reach the edge of the paper. style.css gives its pages the same margin.
+const printer_margin = 10
+
+// The strip at the foot of each sheet, which names it and has a bar to check the scale by.
+pub const footer_height = 11
+
+// Neighboring sheets share a strip this wide, by which they're lined up.
+pub const overlap = 10
+
+// How much of the guide one sheet shows.
+pub fn Paper.window_width(self) -> Int { @width - 2 * printer_margin }
+
+// A millimeter is kept spare, so that rounding can't push the footer onto a sheet of its own.
+pub fn Paper.window_height(self) -> Int { @height - 2 * printer_margin - footer_height - 1 }
+
+// Where each sheet begins, along one side of a guide that's `total` long.
+pub fn starts(total: Size, window: Int) -> List<Int> {
+  require overlap < window <= 1000
+
+  // The sheets cover the whole length, with none to spare.
+  claim result.size > 0 and result[0] == 0 and result[result.size - 1] + window >= total
+  claim every i in 1..result.size { result[i] == result[i - 1] + window - overlap }
+  claim every i in 1..result.size { result[i - 1] + window < total }
+
+  var found: List<Int> = [0]
+  while found[found.size - 1] + window < total {
+    found.push(found[found.size - 1] + window - overlap)
+  }
+
+  found
+}
+
+expect starts(277, 277) == [0]
+expect starts(278, 277) == [0, 267]
+expect starts(545, 277) == [0, 267, 534]

@@ -1,0 +1,56 @@
+// How the ruling guide is printed.
+import icons { Icon }
+import ../desk
+import ../focus
+import ../guide { Printing }
+import ../rules/sheets { Paper }
+
+pub action print_guide() {
+  skip if running
+
+  focus.go_to(:guide)
+  await next_draw()
+  if guide.is_printable { Window.print() }
+}
+
+pub view GuideSettings() {
+  guesses = desk.panel.words.count(word => not word.is_measured)
+
+  <p class="hint">
+    "The guide has the margins, the baselines, and every word and stretch at full size. Lay it under your paper on a light box, or prick the marks through."
+  </p>
+  <label>
+    "Printer paper"
+    <select
+      value={guide.printing.paper}
+      on.change={guide.set(Printing { ..guide.printing, paper: value })}
+    >
+      for paper in Paper.all { <option value={paper.name}>{paper.label}</option> }
+    </select>
+  </label>
+  <label>
+    <input
+      type="checkbox"
+      role="switch"
+      checked={guide.printing.shows_letters}
+      on.change={guide.set(Printing { ..guide.printing, shows_letters: checked })}
+    />
+    "Show the words in pale type"
+  </label>
+  if guesses > 0 {
+    <p class="alert warning">
+      "The width of {guesses.with_noun("word", "words")} is only a guess."
+    </p>
+  }
+  <button class="primary" disabled={not guide.is_printable} on.click={print_guide()}>
+    <Icon name={icons.printer}/>"Print {guide.sheet_count.with_noun("sheet", "sheets")}"
+  </button>
+  <p class="hint">
+    "Print at 100%, and not “fit to page”. Then check the 100 mm bar with a ruler."
+  </p>
+  if guide.sheet_count > 1 {
+    <p class="hint">
+      "Overlap the sheets so that their dashed lines meet, beginning at the top right."
+    </p>
+  }
+}

@@ -1,0 +1,69 @@
+import test_tabs { BrowserTab, css }
+import ../helpers { enter, open_with, small_panel }
+import ../rules/pen { Pen }
+
+with test_tabs
+
+fn open_guide(pen: Pen = small_panel().pen) -> BrowserTab {
+  var panel = small_panel()
+  panel.set_pen(pen)
+  tab = open_with(panel: panel)
+  tab.click("Guide")
+  tab
+}
+
+// An element's box on its sheet as left, top, width and height. These are in millimeters as they'd
+// be printed, and are measured from the sheet's top right corner.
+fn printed_box(tab: BrowserTab, selector: Str) -> List<Text> {
+  sheet = tab.bounding_box(css(".sheet > svg"))
+  part = tab.bounding_box(css(selector))
+  pixels = [sheet.x + sheet.width - part.x - part.width, part.y - sheet.y, part.width, part.height]
+  pixels.map(it => (it * 277.0 / sheet.width).to_fixed(0))
+}
+
+test "the guide is drawn at full size" {
+  tab = open_guide(pen: Pen { nib: 500, room: 15_000 })
+  expect tab.attribute(css(".sheet > svg"), "width") == "277mm"
+  expect tab.attribute(css(".sheet > svg"), "viewBox") == "0 0 277 189"
+  expect tab.texts(css(".sheet .facts"))
+    == ["Nib 5 mm · lines of 30 dots, 150 mm · baselines 60 mm apart"]
+
+  // The stretch begins 6 dots inside the 12 mm border, and is 7 dots long.
+  expect printed_box(tab, ".sheet .stretch rect") == ["42", "22", "35", "40"]
+  expect printed_box(tab, ".sheet .ruled-line:last-child .word:first-child .block")
+    == ["12", "82", "75", "40"]
+  expect tab.texts(css(".sheet .shortfall")) == ["3 short"]
+}
+
+test "a large guide runs over several sheets, which share their seams" {
+  tab = open_guide(pen: Pen { nib: 1000, room: 30_000 })  // That's 324 by 284 mm in all.
+  expect tab.is_visible("Print 4 sheets")
+  expect tab.texts(css(".sheet .name"))[1] == "Sheet 2 of 4: row 1, column 2 from the right"
+  windows =
+    [1, 2, 3, 4].map(n => tab.attribute(css(".sheet:nth-child({n}) .window"), "viewBox") else "")
+  expect windows == ["-277 0 277 178", "-544 0 277 178", "-277 168 277 178", "-544 168 277 178"]
+  expect tab.attribute(css(".sheet:nth-child(4) .seam"), "d") == "M-272 0V346M0 173H-544"
+
+  // The second line's blocks run from 152 to 232 mm down, so they're on both rows of sheets.
+  expect tab.texts(css(".sheet:nth-child(1) .number")) == ["1", "2"]
+  expect tab.texts(css(".sheet:nth-child(3) .number")).has("2")
+
+  tab.type("Printer paper", "a3")
+  tab.reload()
+  tab.click("Guide")
+  expect tab.is_visible("Print 2 sheets")
+}
+
+test "a line that crosses the margin isn't cut off" {
+  tab = open_with()
+  tab.click("Word 3, كتاب")
+  enter(tab, "Width", "70")
+  tab.click("Guide")
+  expect tab.texts(css(".sheet .name")).size == 2
+}
+
+test "a guide of hundreds of sheets is refused" {
+  tab = open_guide(pen: Pen { nib: 3000, room: 90_000, spacing: 800 })
+  expect tab.has_text(css(".alert"), "would take 288 sheets")
+    and tab.is_disabled("Print 288 sheets")
+}
