@@ -2,6 +2,7 @@
 import ./panel { Panel, may_break_at }
 import ./pen { Ruler }
 import ./reach { Reach }
+import ./shortlist { shortlist }
 
 // A place for a line to end, and how far that line would be from the margin.
 data Ending { end: Size, shortfall: Int }
@@ -35,8 +36,7 @@ pub fn best_ends(panel: Panel, ruler: Ruler) -> List<List<Size>> {
     ends[first] = totals.filter(it => it.1 == least[first]).map(it => it.0)
   }
 
-  drop_unreached(edit ends)
-  ends
+  shortlist(ends, panel.words, ruler)
 }
 
 fn endings(panel: Panel, ruler: Ruler, first: Size) -> List<Ending> {
@@ -69,13 +69,4 @@ fn endings(panel: Panel, ruler: Ruler, first: Size) -> List<Ending> {
   }
 
   found
-}
-
-fn drop_unreached(edit ends: List<List<Size>>) {
-  var is_reached = List.filled(ends.size + 1, false)
-  is_reached[0] = true
-  for first in 0..ends.size {
-    if not is_reached[first] { ends[first].clear() }
-    for end in ends[first] { is_reached[end] = true }
-  }
 }

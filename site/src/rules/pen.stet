@@ -23,12 +23,17 @@ pub data Pen {
   room: Room = 21_000,
   gap: Length = 4,
   spacing: Spacing = 48,
-}
+} where can_rule(nib, room)
+
+// A line of thousands of dots can only be a slip, and would take minutes to plan.
+pub const max_nibs_per_line = 600
+
+pub fn can_rule(nib: Nib, room: Room) -> Bool { room <= nib * max_nibs_per_line }
 
 // All that the planner needs to know of the pen. `measure` is the length of every line and `gap` is
 // the space between two words, both in quarters of a dot.
 pub data Ruler { measure: Measure, gap: Length }
-pub type Measure = Int where 0 <= it <= 24_000
+pub type Measure = Int where 0 <= it <= max_nibs_per_line * quarters_per_dot
 
 const nanometers_per_hundredth = 10_000
 

@@ -86,3 +86,8 @@ test "on small crowded panels, no other plan stacks less" {
 
   expect stacked > 0
 }
+
+test "a long text with many ways to break it is still planned without a flaw" {
+  words = List.filled_by(120, i => word(36 + i * 7 % 31, joins: [(8, 12, 36), (28, 12, 44)]))
+  expect score(words, Ruler { measure: 280, gap: 4 }) == (0, 0)
+}

@@ -44,10 +44,9 @@ test "a tie or a lock goes when its words are parted" {
 }
 
 test "any text reads back as the words that it was read as" (text: Text) {
-  match retype(sample(), read(text)) {
-    some(panel) => expect read(text_of(panel.words)) == read(text)
-    none => expect read(text).size > 400
-  }
+  typed = read(text)
+  again = retype(sample(), typed).map(panel => read(text_of(panel.words)))
+  expect again == if typed.size <= 400 { some(typed) } else { none }
 }
 
 test "a panel takes 400 words, and no more" {

@@ -1,6 +1,6 @@
 // Plans the same panel with other nibs.
 import ./panel { Panel }
-import ./pen { Nib, Pen }
+import ./pen { Nib, Pen, can_rule }
 import ./plan { Plan }
 
 const steps_each_way = 3
@@ -15,7 +15,9 @@ pub fn nibs_around(nib: Nib) -> List<Nib> {
   narrower.filter_map(it => Nib.of(it)) + [nib] + wider.filter_map(it => Nib.of(it))
 }
 
-pub fn plan_with(panel: Panel, nib: Nib) -> Plan {
+// Returns none if the nib is too fine for so long a line.
+pub fn plan_with(panel: Panel, nib: Nib) -> Plan? {
+  if not can_rule(nib, panel.pen.room) { return none }
   var trial = copy panel
   trial.set_pen(Pen { ..panel.pen, nib })
   Plan.of(trial)

@@ -11,12 +11,17 @@ import ./fields { DotsField, MillimetersField }
 
 fn set_nib(hundredths: Int) {
   nib = Nib.of(hundredths) else return desk.refuse("A nib can be from 0.5 to 30 mm wide.")
-  desk.set_pen(Pen { ..desk.panel.pen, nib })
+  set_scale(nib, desk.panel.pen.room)
 }
 
 fn set_room(hundredths: Int) {
   room = Room.of(hundredths) else return desk.refuse("A line can be from 30 to 3000 mm long.")
-  desk.set_pen(Pen { ..desk.panel.pen, room })
+  set_scale(desk.panel.pen.nib, room)
+}
+
+fn set_scale(nib: Nib, room: Room) {
+  if pen.can_rule(nib, room) { return desk.set_pen(Pen { ..desk.panel.pen, nib, room }) }
+  desk.refuse("A line can be up to {pen.max_nibs_per_line} times as long as the nib is wide.")
 }
 
 fn set_spacing(length: Length) {
@@ -64,7 +69,7 @@ view NibTrials() {
     panel = desk.panel
     if not trials.nibs_around(@middle).has(panel.pen.nib) { @middle = panel.pen.nib }
     nibs = trials.nibs_around(@middle)
-    @plans = await worker.run(() => nibs.map(nib => trials.plan_with(panel, nib))) else []
+    @plans = await worker.run(() => nibs.filter_map(nib => trials.plan_with(panel, nib))) else []
     @is_working = false
   }
 

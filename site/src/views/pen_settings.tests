@@ -36,6 +36,7 @@ test "a mistaken entry is turned down with a reason, and changes nothing" {
     ("Nib width", "wide", "4", "isn’t a length"),
     ("Line length", "", "120", "isn’t a length"),
     ("Line length", "9000", "120", "from 30 to 3000 mm"),
+    ("Line length", "2401", "120", "up to 600 times"),
     ("Gap between words", "1.1", "1", "whole quarters"),
     ("Line spacing", "7", "12", "at least 8 dots"),
   )
