@@ -2,8 +2,9 @@
 // and whatever is taken comes from the choices that the word permits.
 import ./costs { Prospect, best_form, best_stretch, find_prospects, form_cost, stretch_cost }
 import ./dots { Length }
-import ./line { Setting, Span }
+import ./line { Setting, Span, is_closest, width_of }
 import ./pen { Ruler }
+import ./reach { Reach }
 import ./words { Word }
 
 // How far a line strays from plain writing.
@@ -16,14 +17,23 @@ pub fn ornament_cost(settings: [Setting]) -> Int {
 pub fn fit(words: [Word], ruler: Ruler, avoid: [Span]) -> List<Setting> {
   claim result.size == words.size
   claim every i in 0..words.size { result[i].is_permitted(words[i]) }
+  claim is_closest(width_of(words, result, ruler.gap, words.size), words, ruler)
 
   prospects = find_prospects(words, ruler, avoid)
 
   var settings = List<Setting>(), start = 0
   for i, word in words {
+    invariant settings.size == i and start == width_of(words, settings, ruler.gap, i) + ruler.gap
+
     setting = choose_setting(word, start, prospects[i], avoid)
     start += word.forms[setting.form].width + setting.stretches.sum(it => Int(it)) + ruler.gap
+    proof width_ignores_the_rest(words, settings, setting, ruler.gap, i)
     settings.push(setting)
+  }
+
+  // That the costs lead to the closest width isn't proved, so it's checked.
+  if start - ruler.gap != Reach.of(words, ruler.gap).closest(ruler.measure) {
+    panic("a line didn't come as close to the margin as it could")
   }
 
   settings
@@ -42,4 +52,20 @@ fn choose_setting(word: Word, start: Int, by_form: [Prospect], avoid: [Span]) ->
   }
 
   Setting { form, stretches }
+}
+
+proof fn width_ignores_the_rest(
+  words: [Word],
+  settings: [Setting],
+  next: Setting,
+  gap: Int,
+  count: Int,
+) {
+  require 0 <= count <= settings.size
+  decreases count
+  claim width_of(words, settings + [next], gap, count) == width_of(words, settings, gap, count)
+
+  if count > 0 {
+    width_ignores_the_rest(words, settings, next, gap, count - 1)
+  }
 }

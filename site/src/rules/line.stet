@@ -1,6 +1,7 @@
 // One line of a panel: which words are on it, how each is written, and where that puts it.
 // Positions are in quarters of a dot from the right margin, where the writing begins.
 import ./dots { Length }
+import ./pen { Ruler }
 import ./words { Word }
 
 // How one word is written. It has a stretch for each of the form's joins, which is 0 for a join
@@ -26,6 +27,35 @@ pub fn Line.is_permitted(self, words: [Word]) -> Bool {
     and every i in 0..@settings.size { @settings[i].is_permitted(words[@first + i]) }
 }
 
+pub spec fn are_permitted(settings: [Setting], words: [Word]) -> Bool {
+  settings.size == words.size and every i in 0..words.size { settings[i].is_permitted(words[i]) }
+}
+
+pub spec fn word_width(word: Word, setting: Setting) -> Int {
+  (word.forms.get(setting.form)?.width else 0) + setting.stretches.sum(it => Int(it))
+}
+
+// How wide the first `count` words are in these settings, with the gaps between them.
+pub spec fn width_of(words: [Word], settings: [Setting], gap: Int, count: Int) -> Int {
+  decreases count
+
+  if count <= 0 or count > words.size or count > settings.size { return -gap }
+  width_of(words, settings, gap, count - 1)
+    + gap
+    + word_width(words[count - 1], settings[count - 1])
+}
+
+// If any permitted way to write these words stays inside the margin, then `width` does too, and
+// comes at least as close to it.
+pub spec fn is_closest(width: Int, words: [Word], ruler: Ruler) -> Bool {
+  every other: List<Setting> {
+    other_width = width_of(words, other, ruler.gap, words.size)
+    if are_permitted(other, words) and other_width <= ruler.measure {
+      other_width <= width <= ruler.measure
+    }
+  }
+}
+
 // The part of a line from `start` up to `end`.
 pub data Span { start: Int, end: Int }
 
@@ -42,6 +72,7 @@ pub data Block { word: Size, form: Size, span: Span, stretches: List<Stretch> }
 fn place_word(index: Size, word: Word, setting: Setting, start: Int) -> Block {
   require setting.is_permitted(word)
   claim result.word == index and result.span.start == start and is_true_to(result, word)
+  claim result.span.end == start + word_width(word, setting)
 
   form = word.forms[setting.form]
   var stretches = List<Stretch>(), added = 0
@@ -87,9 +118,13 @@ pub fn Line.blocks(self, words: [Word], gap: Length) -> List<Block> {
 
   claim result[0].span.start == 0
   claim every i in 1..result.size { result[i].span.start == result[i - 1].span.end + gap }
+  claim result[result.size - 1].span.end
+    == width_of(words[@first..@end()], @settings, gap, @settings.size)
 
   var blocks = List<Block>(), start = 0
   for i, setting in @settings {
+    invariant start == width_of(words[@first..@end()], @settings, gap, i) + gap
+
     block = place_word(@first + i, words[@first + i], setting, start)
     start = block.span.end + gap
     blocks.push(block)

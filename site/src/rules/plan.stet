@@ -1,6 +1,6 @@
 // The finished plan, as the page draws and prints it. The brief's rules are claimed here, of the
 // very blocks that are drawn.
-import ./line { Block, Line, Span, count_stacks, is_true_to }
+import ./line { Block, Line, Span, count_stacks, is_closest, is_true_to }
 import ./panel { Panel, are_apart }
 import ./pen { Pen, Ruler }
 import ./planner { honors }
@@ -41,6 +41,17 @@ pub fn Plan.of(panel: Panel) -> Plan {
   // from the right margin, and the shortfall is exactly what they leave.
   claim every row in result.rows { is_drawn_from_its_line(row, words, panel.pen.ruler()) }
 
+  // Unless a line is locked, no permitted way to write its words falls less short, and it crosses
+  // the margin only if they all do.
+  claim every row in result.rows {
+    row.hold != :free
+      or is_closest(
+        result.measure - row.shortfall,
+        words[row.line.first..row.line.end()],
+        panel.pen.ruler(),
+      )
+  }
+
   // A word that's tied to the next one is on its line, and one that has to end a line does.
   claim every row in result.rows {
     every word in row.line.first..min(row.line.end(), words.size - 1) {
@@ -72,7 +83,9 @@ pub fn Plan.of(panel: Panel) -> Plan {
 }
 
 fn Row.of(line: Line, panel: Panel, ruler: Ruler) -> Row {
-  proved require line.is_permitted(panel.words)
+  proved require line.is_permitted(panel.words) and planner.is_well_filled(line, panel, ruler)
+  claim result.hold != :free
+    or is_closest(ruler.measure - result.shortfall, panel.words[line.first..line.end()], ruler)
   claim result.line == line and is_drawn_from_its_line(result, panel.words, ruler)
   claim result.blocks.map(it => Int(it.word)) == range_list(line.first, line.end())
 

@@ -3,7 +3,7 @@
 import ./breaks
 import ./costs { stack_cost }
 import ./fitting { fit }
-import ./line { Line, Setting, Span, count_stacks }
+import ./line { Line, Setting, Span, count_stacks, is_closest, width_of }
 import ./outlines { Outline }
 import ./panel { Lock, Panel, are_apart, is_sound, may_break_at }
 import ./pen { Ruler }
@@ -23,6 +23,14 @@ pub spec fn is_allowed(line: Line, panel: Panel, ruler: Ruler) -> Bool {
     and every lock in panel.locks { are_apart(line, lock.line) or honors(line, lock, ruler) }
 }
 
+// A line that isn't locked comes as close to the margin as its words can.
+pub spec fn is_well_filled(line: Line, panel: Panel, ruler: Ruler) -> Bool {
+  if line.end() > panel.words.size { return false }
+  words = panel.words[line.first..line.end()]
+  panel.lock_at(line.first) is not none
+    or is_closest(width_of(words, line.settings, ruler.gap, words.size), words, ruler)
+}
+
 // The lines follow on from each other, from the first word up to `end`.
 pub spec fn run_to(lines: [Line], end: Int) -> Bool {
   if lines.is_empty() { return end == 0 }
@@ -35,6 +43,7 @@ pub spec fn run_to(lines: [Line], end: Int) -> Bool {
 pub fn break_lines(panel: Panel, ruler: Ruler) -> List<Line> {
   claim run_to(result, panel.words.size)
   claim every line in result { is_allowed(line, panel, ruler) }
+  claim every line in result { is_well_filled(line, panel, ruler) }
 
   drafts = draft_backward(panel, ruler)
 
@@ -127,6 +136,7 @@ fn outlines_over(
 fn fit_line(panel: Panel, ruler: Ruler, first: Size, end: Size, avoid: [Span]) -> Line {
   proved require may_break_at(panel.words, first) and breaks.may_run(panel, first, end)
   claim result.first == first and result.end() == end and is_allowed(result, panel, ruler)
+  claim is_well_filled(result, panel, ruler)
 
   if panel.lock_at(first) is some(lock) { return refit(panel.words, lock, ruler, avoid) }
   Line { first, settings: fit(panel.words[first..end], ruler, avoid) }
