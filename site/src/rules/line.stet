@@ -8,6 +8,11 @@ import ./words { Word }
 // that's left as it is.
 pub data Setting { form: Size, stretches: List<Length> }
 
+// One of a word's forms, with nothing stretched.
+pub fn Setting.plain(word: Word, form: Size) -> Setting {
+  Setting { form, stretches: List.filled(word.forms[form].joins.size, 0) }
+}
+
 // A run of words that begins at the word whose index is `first`.
 pub data Line { first: Size, settings: List<Setting> }
 

@@ -5,18 +5,14 @@ import ../focus
 import ../rules/script
 import ../rules/words { Form, FormChange, Join, Link, Word }
 import ./fields { DotsField }
+import ./hand_setting { HandSetting }
 
 pub view WordEditor(index: Size) {
   word = desk.panel.words.get(index) else return
   is_locked = desk.panel.is_locked(index)
 
   <WordHeading index={index} word={word}/>
-  if is_locked {
-    <p class="alert row">
-      "This word’s line is locked."
-      <button class="small end" on.click={desk.unlock(index)}>"Unlock"</button>
-    </p>
-  }
+  if is_locked { <HandSetting index={index} word={word}/> }
   <fieldset class="forms" disabled={is_locked}>
     for number, form in word.forms key number {
       <FormEditor index={index} word={word} number={number} form={form}/>
