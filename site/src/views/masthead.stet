@@ -1,5 +1,7 @@
 // The page's title, and the commands that act on the whole panel.
 import icons { Icon }
+import json
+import uploads
 import widgets/menus
 import widgets/toasts
 import ../desk
@@ -14,6 +16,21 @@ fn open(panel: Panel, name: Str) {
   desk.replace_panel(panel)
   focus.select(0)
   toasts.show("Opened {name}. Undo brings back the panel before it.")
+}
+
+action open_file(file: File) {
+  queue if running
+
+  name = Files.name(file)
+  if json.try_decode<Panel>(await Files.read_text(file) else "") is some(panel) {
+    open(panel, name)
+  } else {
+    desk.refuse("{name} isn’t a panel that was saved from this page, or it’s damaged.")
+  }
+}
+
+fn save_file() {
+  Files.download(Files.from_bytes("panel.json", "application/json", json.encode(desk.panel)))
 }
 
 pub view Masthead() {
@@ -39,6 +56,24 @@ pub view Masthead() {
         on.click={desk.redo()}
       >
         <Icon name={icons.redo_2}/>
+      </button>
+      <uploads.FileButton
+        class="ghost icon"
+        aria-label="Open a file"
+        data-tip="Open a saved panel"
+        accept=".json"
+        multiple={false}
+        on.files={for file in value { open_file(file) }}
+      >
+        <Icon name={icons.folder_open}/>
+      </uploads.FileButton>
+      <button
+        class="ghost icon"
+        aria-label="Save to a file"
+        data-tip="Save this panel to a file"
+        on.click={save_file()}
+      >
+        <Icon name={icons.download}/>
       </button>
       <PanelMenu on.new={@typing = :new_panel}/>
       <button on.click={@typing = :same_panel}><Icon name={icons.pen_line}/>"Edit text"</button>

@@ -1,0 +1,44 @@
+import test_tabs { BrowserTab, css }
+import ../helpers { fills, is_locked, open_with, small_panel, toasts }
+import ../rules/plan { Plan }
+
+with test_tabs
+
+fn choose_file(tab: BrowserTab, contents: [u8]) {
+  tab.add_file("panel.json", "application/json", contents)
+  tab.type(css("input[type=file]"), "panel.json")
+}
+
+test "a panel that's saved to a file opens as it was" {
+  tab = open_with()
+  tab.click("Lock line 2")
+  tab.click("Save to a file")
+  saved = tab.downloads()[0].body
+  tab.click("Panel")
+  tab.click("Ibn al-Bawwab, on writing")
+  expect fills(tab).size == 4
+  choose_file(tab, saved)
+  expect fills(tab) == ["Full", "3 dots short"] and is_locked(tab, 2)
+}
+
+test "a file that's damaged, or that breaks a rule, is refused" {
+  var panel = small_panel()
+  panel.lock(Plan.of(panel).rows[0].line)
+  (part, damaged) = each(
+    ("\{", ""),
+    (`"stretches":[28]`, `"stretches":[37]`),
+    (`"first":0`, `"first":3`),
+    (`"place":2`, `"place":9`),
+    (`"nib":400`, `"nib":0`),
+  )
+  tab = open_with()
+  choose_file(tab, json.encode(panel).replace(part, damaged).bytes)
+  expect toasts(tab).contains("isn’t a panel") and tab.is_disabled("Undo")
+}
+
+test "a file with no words shows an empty panel" {
+  tab = open_with()
+  choose_file(tab, json.encode(Panel([])).bytes)
+  expect tab.texts(css(".verdict h2")) == ["0 lines of 70 dots"]
+  tab.click(each("Pen", "Guide"))
+}
