@@ -27,10 +27,13 @@
 .emblem { width: 1.6rem; fill: light-dark(#b32b1b, #e0705f); }
 
 .workspace { display: grid; grid-template-columns: minmax(0, 1fr) 23rem; gap: 1.5rem; align-items: start; }
+.workspace > section { --gap: 0.7rem; }
 .workspace > aside { padding: 1rem; }
 .workspace [role="tab"] { flex: 1; justify-content: center; }
 .workspace [role="tabpanel"] { --gap: 0.75rem; padding: 0; }
 .workspace h3 { margin: 0; font-size: 0.95rem; }
+.disclosure { align-self: start; justify-self: start; }
+.measurements { padding-inline: 1rem; border-radius: var(--radius); background: var(--background); }
 .hint { margin: 0; font-size: 0.85rem; color: var(--muted-foreground); }
 .fields { display: grid; grid-auto-flow: column; grid-auto-columns: minmax(0, 1fr); gap: 0.6rem; }
 

@@ -9,6 +9,7 @@ import ./views/board { Board }
 import ./views/guide_settings { GuideSettings }
 import ./views/guide_sheets { GuideSheets }
 import ./views/masthead { Masthead }
+import ./views/measurements { Measurements }
 import ./views/pen_settings { PenSettings }
 import ./views/word_editor { WordEditor }
 
@@ -48,6 +49,7 @@ view Page() {
             "This isn’t to scale. For a full-size ruling, print from the Guide tab."
           </p>
           <Board/>
+          <Measurements/>
         </section>
       }
       <Sidebar/>

@@ -39,6 +39,15 @@ svg { display: block; width: 100%; overflow: visible; }
 .head[aria-pressed="true"] { color: #fff; background: var(--turquoise); }
 .locked { border-radius: 6px; background: rgb(18 100 111 / 0.08); }
 
+.legend { display: flex; flex-wrap: wrap; gap: 0.25rem 1.25rem; margin: 0; padding: 0; list-style: none; }
+.legend li { display: flex; align-items: center; gap: 0.4rem; margin: 0; font-size: 0.85rem; color: var(--muted-foreground); }
+.legend li::before { content: ""; width: 1.1rem; height: 0.8rem; box-sizing: border-box; }
+.key-stretch::before { background: #ecce85; }
+.key-alternate::before { border: 1px solid var(--turquoise); background: #dfe6da; }
+.key-stack::before { border: 1px dashed var(--red); background: #f0d0bc; }
+.legend .key-tie::before { height: 0.5rem; border-bottom: 2px solid light-dark(var(--turquoise), #6cc3cf); border-radius: 0 0 50% 50% / 0 0 100% 100%; }
+.legend .key-short::before { width: 0.55rem; height: 0.55rem; border: 1.5px solid light-dark(var(--red), #e0705f); rotate: 45deg; }
+
 @media (max-width: 640px) {
   .ruled { --start: 0px; --end: 0px; padding-inline: 1.4rem; }
   .lines li { grid-template-columns: 1fr auto; }

@@ -24,6 +24,20 @@ pub view Board() {
       </ol>
     </div>
   </Zoomable>
+  <Legend/>
+}
+
+view Legend() {
+  <p class="hint">
+    "Press a word to measure it and say what may be done to it. Lock a line to keep it while you try other nibs."
+  </p>
+  <ul class="legend" aria-label="Key">
+    <li class="key-stretch">"Stretch (keşide)"</li>
+    <li class="key-alternate">"Alternate form"</li>
+    <li class="key-tie">"Kept together"</li>
+    <li class="key-short">"Dots short"</li>
+    <li class="key-stack">"Stacked stretches"</li>
+  </ul>
 }
 
 view Verdict(plan: Plan) {

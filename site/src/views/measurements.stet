@@ -1,0 +1,82 @@
+// Every word's place in figures, for marking the paper with a ruler.
+import fields
+import icons { Icon }
+import extra/data_table
+import ../desk
+import ../rules/dots
+import ../rules/line { Block, Span }
+import ../rules/plan { Plan }
+
+pub data Entry {
+  id: Text,
+  word: Text,
+  line: Int,
+  form: Text,
+  width: Text,
+  place: Text,
+  stretches: Text,
+}
+
+pub Entry is fields.Fields
+
+fn entry(plan: Plan, line: Int, block: Block) -> Entry {
+  word = plan.words[block.word]
+  Entry {
+    id: "{block.word}",
+    word: word.text,
+    line,
+    form: word.forms[block.form].name,
+    width: dots.text(block.span.length()),
+    place: place(plan, block.span),
+    stretches: block.stretches
+      .map(it => "{dots.with_unit(it.span.length())} at {place(plan, it.span)}")
+      .join("; "),
+  }
+}
+
+fn place(plan: Plan, span: Span) -> Text {
+  "{plan.pen.millimeters_text(span.start)}–{plan.pen.millimeters_text(span.end)} mm"
+}
+
+fn entries(plan: Plan) -> List<Entry> {
+  var found = List<Entry>()
+  for i, row in plan.rows {
+    found.append(row.blocks.map(block => entry(plan, i + 1, block)))
+  }
+
+  found
+}
+
+pub view Measurements() {
+  var is_open = false
+
+  <button
+    class="ghost small disclosure"
+    aria-expanded={@is_open}
+    on.click={@is_open = not @is_open}
+  >
+    <Icon name={if @is_open { icons.chevron_down } else { icons.chevron_right }}/>
+    "Measurements in millimeters"
+  </button>
+  if @is_open { <MeasurementTable/> }
+}
+
+// The words' order is the point of the table, so it can't be sorted.
+view MeasurementTable() {
+  live columns = [
+    data_table.column("word", "Word", sortable: false, width: 120),
+    data_table.column("line", "Line", sortable: false, width: 70),
+    data_table.column("form", "Form", sortable: false, width: 150),
+    data_table.column("width", "Dots in all", sortable: false, width: 100, numeric: true),
+    data_table.column("place", "From the right margin", sortable: false, width: 170, numeric: true),
+    data_table.column("stretches", "Stretches", sortable: false, cell_class: "wrap"),
+  ]
+  live table = data_table.table(entries(desk.plan), it => it.id, @columns, is_paged: false)
+
+  <data_table.Table
+    table={@table}
+    label="Measurements"
+    class="measurements"
+    style.max-height="70vh"
+  />
+}
