@@ -104,3 +104,11 @@ fn word(
 test "every example fills its lines" {
   expect plan.Plan.of(each(Example.all).panel()).summary().is_flawless()
 }
+
+test "under any nearby nib, locking a line of an example moves no other line" {
+  var panel = each(Example.all).panel()
+  panel.set_pen(Pen { ..panel.pen, nib: panel.pen.nib + 25 * each(-3..=4) })
+  before = plan.Plan.of(panel).rows.map(row => row.line)
+  panel.lock(before[each(0..before.size)])
+  expect plan.Plan.of(panel).rows.map(row => row.line) == before
+}

@@ -106,4 +106,10 @@ pub fn Panel.unlock(edit self, word: Size) {
   @locks = @locks.filter(lock => not lock.line.has(word))
 }
 
+pub fn Panel.without_newest_lock(self) -> Panel {
+  require @locks.size > 0
+
+  Panel { ..self, locks: @locks[..@locks.size - 1] }
+}
+
 pub fn Panel.unlock_all(edit self) { @locks = [] }

@@ -1,5 +1,5 @@
 import ./model { Sketch }
-import ./samples { word }
+import ./samples { form, word, word_of }
 
 // With a nib of 4 mm, a quarter dot is a millimeter.
 fn pen_for(measure: Int) -> Pen { Pen { nib: 400, room: measure * 100, gap: 2 } }
@@ -43,4 +43,27 @@ test "a locked line comes back as it was after another nib is tried" (
       == [(locked.line.first, locked.line.end(), hold)]
     if hold == :locked { expect held[0].blocks == locked.blocks }
   }
+}
+
+test "locking a line of the plan moves no other line" (
+  sketches: [Sketch; 12],
+  chosen: [u8; 3],
+  measure: SmallMeasure,
+) {
+  var panel = Panel(sketches.map(it => it.word()), pen: pen_for(measure))
+  before = Plan.of(panel).rows.map(row => row.line)
+  for choice in chosen {
+    panel.lock(before[choice % before.size])
+    expect Plan.of(panel).rows.map(row => row.line) == before
+  }
+}
+
+// Here the first two lines can swap their stretches at no cost.
+test "a lock doesn't swap one plan for another that's just as good" {
+  (either, plain) = (word_of([form(8), form(8, joins: [(3, 4, 4)])]), word(6))
+  words = [either, plain, either, either, plain, either, word(8), either, plain]
+  var panel = Panel(words, pen: pen_for(30))
+  before = Plan.of(panel).rows.map(row => row.line)
+  panel.lock(before[each(0..3)])
+  expect Plan.of(panel).rows.map(row => row.line) == before
 }

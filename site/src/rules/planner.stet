@@ -39,8 +39,24 @@ pub spec fn run_to(lines: [Line], end: Int) -> Bool {
     and every i in 1..lines.size { lines[i].first == lines[i - 1].end() }
 }
 
-// Each line is fitted between the one that's settled above it and the best draft for the one below.
 pub fn break_lines(panel: Panel, ruler: Ruler) -> List<Line> {
+  decreases panel.locks.size
+  claim run_to(result, panel.words.size)
+  claim every line in result { is_allowed(line, panel, ruler) }
+  claim every line in result { is_well_filled(line, panel, ruler) }
+
+  // Several plans may be equally good. So that locking a line moves no other, the plan that she
+  // locked it from is kept for as long as it has that line.
+  if panel.locks.last() is some(newest) and newest.ruler == ruler {
+    lines = break_lines(panel.without_newest_lock(), ruler)
+    if lines.all(line => line == newest.line or are_apart(line, newest.line)) { return lines }
+  }
+
+  search(panel, ruler)
+}
+
+// Each line is fitted between the one that's settled above it and the best draft for the one below.
+fn search(panel: Panel, ruler: Ruler) -> List<Line> {
   claim run_to(result, panel.words.size)
   claim every line in result { is_allowed(line, panel, ruler) }
   claim every line in result { is_well_filled(line, panel, ruler) }
