@@ -29,6 +29,7 @@
 .workspace { display: grid; grid-template-columns: minmax(0, 1fr) 23rem; gap: 1.5rem; align-items: start; }
 .workspace > section { --gap: 0.7rem; }
 .workspace > aside { padding: 1rem; }
+.workspace > aside > * { flex-shrink: 0; }
 .workspace [role="tab"] { flex: 1; justify-content: center; }
 .workspace [role="tabpanel"] { --gap: 0.75rem; padding: 0; }
 .workspace h3 { margin: 0; font-size: 0.95rem; }

@@ -60,7 +60,7 @@ view Page() {
 }
 
 view Sidebar() {
-  <aside class="card stack">
+  <aside id="sidebar" class="card stack">
     <tabs.Tabs
       id="steps"
       aria-label="Steps"

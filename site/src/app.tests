@@ -1,4 +1,4 @@
-import test_tabs { css, open_blank_tab, open_tab }
+import test_tabs { css, open_blank_tab, open_tab, wait }
 import ./helpers { fills, is_locked, open_with, stretches, widths }
 
 with test_tabs
@@ -69,4 +69,41 @@ test "a saved panel that can't be read is reported" {
   tab.store(:local, "panel", `{"words": 7}`)
   tab.visit("/")
   expect tab.has_text(css(".alert"), "couldn’t be read")
+}
+
+test "the page fits a phone, and brings a word's editor into sight" {
+  tab = open_tab("/")
+  tab.resize(390, 800)
+  tab.click("Word 7, حسن")
+  expect 0.0 < tab.bounding_box("Width").y < 760.0
+  for step in ["Words", "Pen", "Guide"] {
+    tab.click(step)
+    wait(1s)
+    expect not tab.overflows_horizontally(css("html"))
+  }
+}
+
+test "the steps stay in sight when a word's editor is taller than the window" {
+  tab = open_tab("/")
+  tab.resize(1280, 500)
+  expect tab.bounding_box(css("[role=tablist]")).height > 30.0
+}
+
+test "pressing a lock twice, quickly, doesn't zoom the panel" {
+  tab = open_with()
+  tab.double_click("Lock line 1")
+  wait(1s)
+  expect not is_locked(tab, 1) and tab.is_disabled("Zoom out")
+}
+
+test "the keys for printing go to the full-size guide" {
+  tab = open_with()
+  tab.press("ctrl+p")
+  expect tab.is_visible("Print 1 sheet")
+}
+
+test "nothing that's done at random breaks the page" {
+  set_time_limit(120s)
+  tab = open_with()
+  tab.run_random_steps(150)
 }

@@ -8,7 +8,9 @@ pub table Step | label: Str {
 }
 
 pub var step = Step.words
-var wanted_word: Size = 0
+
+// The page opens on a word that has a join to show.
+var wanted_word: Size = desk.panel.words.find_where(it => not it.forms[0].joins.is_empty()) else 0
 
 // The text may have become shorter since the word was chosen.
 pub live word: Size = max(0, min(@wanted_word, desk.panel.words.size - 1))

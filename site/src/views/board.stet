@@ -104,17 +104,26 @@ view BoardLine(plan: Plan, index: Size, row: Row) {
       </svg>
       for block in row.blocks key block.word { <WordButton plan={plan} block={block}/> }
     </div>
+    // Its presses are kept from the frame, where a double click would zoom.
     <button
       class="head ghost small"
       aria-label="Lock line {index + 1}"
       aria-pressed={is_locked}
       data-tip={wording.hold(row.hold)}
       on.click={desk.toggle_lock(row.line)}
+      on.pointerdown={event.stop_propagation()}
+      on.dblclick={event.stop_propagation()}
     >
       <Icon name={if is_locked { icons.lock } else { icons.lock_open }}/>
       "{index + 1}"
     </button>
   </li>
+}
+
+// On a phone the word's editor is below the panel, and may be out of sight.
+fn pick(word: Size) {
+  focus.select(word)
+  Window.scroll_into_view("sidebar")
 }
 
 // An unseen button that lies over a word's block.
@@ -128,6 +137,6 @@ view WordButton(plan: Plan, block: Block) {
     aria-pressed={focus.step == :words and focus.word == block.word}
     style.right="{F64(block.span.start) * percent}%"
     style.width="{F64(block.span.length()) * percent}%"
-    on.click={focus.select(block.word)}
+    on.click={pick(block.word)}
   ></button>
 }

@@ -32,4 +32,3 @@
 .shortfall .dots { fill: none; stroke: var(--red); stroke-width: 0.45; }
 .overrun { fill: rgb(190 45 30 / 0.25); }
 .tie { fill: none; stroke: var(--turquoise); stroke-width: 0.8; stroke-linecap: round; }
-.shortfall .caption { fill: var(--red); font-weight: 700; text-anchor: start; }

@@ -32,9 +32,6 @@ pub view LineDrawing(plan: Plan, index: Size) {
     if row.shortfall > 0 {
       <g class="shortfall">
         <DotRow span={Span { start: plan.measure - row.shortfall, end: plan.measure }} y={-4}/>
-        <text class="caption" x={-plan.measure + 1} y={-ascent - 1}>
-          "{dots.text(row.shortfall)} short"
-        </text>
       </g>
     }
     if row.shortfall < 0 {

@@ -5,6 +5,7 @@ import ../rules/dots
 import ../rules/pen { hundredths_text }
 import ../rules/plan { Plan }
 import ../rules/sheets { footer_height, overlap }
+import ../wording
 import ./drawing { LineDrawing, ascent, descent }
 
 pub view GuideSheets() {
@@ -88,15 +89,24 @@ view Ruling(plan: Plan, from: Int, to: Int) {
       stroke-width={0.25 / plan.pen.millimeters(1)}
       d="M0 0V{plan.height()}M{-plan.measure} 0V{plan.height()}"
     />
-    for index in 0..plan.rows.size {
+    for index, row in plan.rows key index {
       down = F64(border) + plan.pen.millimeters(baseline(plan, index))
       if down + reach < F64(from) or down - reach > F64(to) { continue }
       <g class="ruled-line" transform="translate(0 {baseline(plan, index)})">
         <LineDrawing plan={plan} index={index}/>
-        // The baseline and its number are the same size on paper, whatever the nib.
+        // The baseline and its labels are the same size on paper, whatever the nib.
         <g transform="scale({1.0 / plan.pen.millimeters(1)})">
           <path class="baseline" d="M4 0H{-plan.pen.millimeters(plan.measure) - 4.0}"/>
           <text class="number" x="5" y="1">"{index + 1}"</text>
+          if row.shortfall != 0 {
+            <text
+              class="missed"
+              x={1.0 - plan.pen.millimeters(plan.measure)}
+              y={-1.0 - plan.pen.millimeters(ascent)}
+            >
+              {wording.fill(row)}
+            </text>
+          }
         </g>
       </g>
     }

@@ -32,7 +32,7 @@ test "the guide is drawn at full size" {
   expect printed_box(tab, ".sheet .stretch rect") == ["42", "22", "35", "40"]
   expect printed_box(tab, ".sheet .ruled-line:last-child .word:first-child .block")
     == ["12", "82", "75", "40"]
-  expect tab.texts(css(".sheet .shortfall")) == ["3 short"]
+  expect tab.texts(css(".sheet .missed")) == ["3 dots short"]
 }
 
 test "a large guide runs over several sheets, which share their seams" {
@@ -60,6 +60,7 @@ test "a line that crosses the margin isn't cut off" {
   enter(tab, "Width", "70")
   tab.click("Guide")
   expect tab.texts(css(".sheet .name")).size == 2
+  expect tab.texts(css(".sheet:first-child .missed"))[0] == "40 dots over"
 }
 
 test "a guide of hundreds of sheets is refused" {

@@ -106,6 +106,9 @@ view FormEditor(index: Size, word: Word, number: Size, form: Form) {
     for join in form.joins key join.place {
       <JoinEditor text={word.text} form={form} join={join} on.pick={change(value)}/>
     }
+    if not form.joins.is_empty() {
+      <p class="hint">"In dots. “Starts at” is from the word’s right edge."</p>
+    }
   </div>
 }
 
