@@ -1,5 +1,5 @@
 import test_tabs { css, open_blank_tab, open_tab, wait }
-import ./helpers { fills, is_locked, open_with, stretches, widths }
+import ./helpers { attributes, fills, is_locked, open_with, small_panel, stretches, widths }
 
 with test_tabs
 
@@ -24,6 +24,24 @@ test "blocks are drawn from right to left, at their measured widths" {
   expect place == ["-68 68", "-52 28", "-120 48"]
   expect tab.attribute(css(".lines .shortfall path"), "d")
     == "M-108 -4l-2 -2 -2 2 2 2zM-112 -4l-2 -2 -2 2 2 2zM-116 -4l-2 -2 -2 2 2 2z"
+}
+
+test "the letters, the scale and the buttons line up with the blocks" {
+  tab = open_with()
+  word = ".lines li:first-child .word:first-child"
+  expect attributes(tab, "{word} .script:nth-of-type(1)", ["x", "textLength"]) == "-12 24"
+  expect attributes(tab, "{word} .script:nth-of-type(2)", ["x", "textLength"]) == "-60 16"
+  expect tab.attribute(css(".scale text", text: "20"), "x") == "-80"
+
+  block = tab.bounding_box(css(".lines li:last-child .word:first-child .block"))
+  button = tab.bounding_box("Word 3, كتاب")
+  expect (block.x - button.x).abs() < 2.0 and (block.width - button.width).abs() < 2.0
+}
+
+test "the part of a line that crosses the margin is marked" {
+  var panel = small_panel()
+  panel.change_word(3, :change_form(0, :set_width(33 * 4)))
+  expect attributes(open_with(panel: panel), ".overrun", ["x", "width"]) == "-132 12"
 }
 
 test "a lock outlasts a reload" {

@@ -48,3 +48,7 @@ pub fn enter(tab: BrowserTab, field: Str, text: Str) {
 }
 
 pub fn toasts(tab: BrowserTab) -> Text { tab.texts(css(".toast")).join(" ") }
+
+pub fn attributes(tab: BrowserTab, selector: Str, names: [Str]) -> Text {
+  names.map(name => tab.attribute(css(selector), name) else "").join(" ")
+}

@@ -58,11 +58,12 @@ test "locking a line of the plan moves no other line" (
   }
 }
 
-// Here the first two lines can swap their stretches at no cost.
 test "a lock doesn't swap one plan for another that's just as good" {
-  (either, plain) = (word_of([form(8), form(8, joins: [(3, 4, 4)])]), word(6))
-  words = [either, plain, either, either, plain, either, word(8), either, plain]
-  var panel = Panel(words, pen: pen_for(30))
+  plain = word(6)
+  stiff = word_of([form(6), form(6, joins: [(0, 1, 1)])])
+  supple = word_of([form(6), form(6, joins: [(0, 2, 5)])])
+  words = [plain, plain, plain, plain, stiff, stiff, supple, plain, plain, stiff, stiff, supple]
+  var panel = Panel(words, pen: pen_for(36))
   before = Plan.of(panel).rows.map(row => row.line)
   panel.lock(before[each(0..3)])
   expect Plan.of(panel).rows.map(row => row.line) == before

@@ -1,5 +1,5 @@
 import test_tabs { BrowserTab, css }
-import ../helpers { enter, open_with, small_panel }
+import ../helpers { attributes, enter, open_with, small_panel }
 import ../rules/pen { Pen }
 
 with test_tabs
@@ -27,6 +27,9 @@ test "the guide is drawn at full size" {
   expect tab.attribute(css(".sheet > svg"), "viewBox") == "0 0 277 189"
   expect tab.texts(css(".sheet .facts"))
     == ["Nib 5 mm · lines of 30 dots, 150 mm · baselines 60 mm apart"]
+
+  expect attributes(tab, ".margins", ["d"]) == "M0 0V96M-120 0V96"
+  expect attributes(tab, ".ruled-line:last-child .baseline", ["d"]) == "M4 0H-154"
 
   // The stretch begins 6 dots inside the 12 mm border, and is 7 dots long.
   expect printed_box(tab, ".sheet .stretch rect") == ["42", "22", "35", "40"]
@@ -67,4 +70,21 @@ test "a guide of hundreds of sheets is refused" {
   tab = open_guide(pen: Pen { nib: 3000, room: 90_000, spacing: 800 })
   expect tab.has_text(css(".alert"), "would take 288 sheets")
     and tab.is_disabled("Print 288 sheets")
+}
+
+test "the type can be left off the guide" {
+  tab = open_guide()
+  expect tab.count(css(".no-letters")) == 0
+  tab.click("Show the words in pale type")
+  expect tab.count(css(".no-letters")) == 1
+}
+
+test "she's warned before printing a width that's only a guess" {
+  tab = open_guide()
+  expect tab.count(css(".alert")) == 0
+  tab.click("Edit text")
+  tab.type("Text", "قلم حسن نون")
+  tab.click("Use this text")
+  tab.click("Guide")
+  expect tab.texts(css(".alert")) == ["The width of 1 word is only a guess."]
 }

@@ -70,3 +70,12 @@ test "a locked line keeps its words under a wider nib, and says how far it's ove
   enter(tab, "Nib width", "4")
   expect fills(tab) == ["Full", "3 dots short"] and not tab.is_visible("refitted")
 }
+
+test "the list of nibs follows the locks" {
+  tab = open_pen()
+  wait(1s)
+  expect not tab.texts(css(".trial .danger"))[6].contains("too long")
+  tab.click("Lock line 2")
+  wait(1s)
+  expect tab.texts(css(".trial .danger"))[6] == "1 line too long, 2¼ dots short"
+}
