@@ -77,6 +77,7 @@ pub data Block { word: Size, form: Size, span: Span, stretches: List<Stretch> }
 fn place_word(index: Size, word: Word, setting: Setting, start: Int) -> Block {
   require setting.is_permitted(word)
   claim result.word == index and result.span.start == start and is_true_to(result, word)
+  claim follows(result, setting)
   claim result.span.end == start + word_width(word, setting)
 
   form = word.forms[setting.form]
@@ -101,9 +102,12 @@ fn place_word(index: Size, word: Word, setting: Setting, start: Int) -> Block {
   }
 }
 
-// A block is its word's form, made wider only by stretches that the form permits.
+// A block is its word's form, made wider only by stretches that the form permits. No join has two.
 pub spec fn is_true_to(block: Block, word: Word) -> Bool {
   block.form < word.forms.size
+    and (every i in 1..block.stretches.size {
+      block.stretches[i - 1].place < block.stretches[i].place
+    })
     and block.span.length()
       == word.forms[block.form].width + block.stretches.sum(it => it.span.length())
     and every stretch in block.stretches {
@@ -113,12 +117,20 @@ pub spec fn is_true_to(block: Block, word: Word) -> Bool {
     }
 }
 
+pub spec fn follows(block: Block, setting: Setting) -> Bool {
+  block.form == setting.form
+    and block.stretches.map(it => it.span.end - it.span.start)
+      == setting.stretches.filter(it => it > 0).map(it => Int(it))
+}
+
 // Sets the words down one after another, from the right margin.
 pub fn Line.blocks(self, words: [Word], gap: Length) -> List<Block> {
   require @is_permitted(words)
   claim result.size == @settings.size
   claim every i in 0..result.size {
-    result[i].word == @first + i and is_true_to(result[i], words[@first + i])
+    result[i].word == @first + i
+      and is_true_to(result[i], words[@first + i])
+      and follows(result[i], @settings[i])
   }
 
   claim result[0].span.start == 0

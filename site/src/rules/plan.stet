@@ -1,6 +1,6 @@
 // The finished plan, as the page draws and prints it. The brief's rules are claimed here, of the
 // very blocks that are drawn.
-import ./line { Block, Line, Span, count_stacks, is_closest, is_true_to }
+import ./line { Block, Line, Span, count_stacks, follows, is_closest, is_true_to }
 import ./panel { Panel, are_apart }
 import ./pen { Pen, Ruler }
 import ./planner { honors }
@@ -22,7 +22,9 @@ spec fn is_drawn_from_its_line(row: Row, words: [Word], ruler: Ruler) -> Bool {
   blocks.size == row.line.settings.size
     and blocks.size > 0
     and (every i in 0..blocks.size {
-      blocks[i].word == row.line.first + i and is_true_to(blocks[i], words[row.line.first + i])
+      blocks[i].word == row.line.first + i
+        and is_true_to(blocks[i], words[row.line.first + i])
+        and follows(blocks[i], row.line.settings[i])
     })
     and blocks[0].span.start == 0
     and (every i in 1..blocks.size { blocks[i].span.start == blocks[i - 1].span.end + ruler.gap })
@@ -40,6 +42,11 @@ pub fn Plan.of(panel: Panel) -> Plan {
   // Only permitted joins are stretched, and only within their range. The blocks follow each other
   // from the right margin, and the shortfall is exactly what they leave.
   claim every row in result.rows { is_drawn_from_its_line(row, words, panel.pen.ruler()) }
+
+  // A line is shown as locked just when it is.
+  claim every row in result.rows {
+    (row.hold == :free) == (panel.lock_at(row.line.first) is none)
+  }
 
   // Unless a line is locked, no permitted way to write its words falls less short, and it crosses
   // the margin only if they all do.
