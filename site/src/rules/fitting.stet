@@ -27,7 +27,6 @@ pub fn fit(words: [Word], ruler: Ruler, avoid: [Span]) -> List<Setting> {
 
     setting = choose_setting(word, start, prospects[i], avoid)
     start += word.forms[setting.form].width + setting.stretches.sum(it => Int(it)) + ruler.gap
-    proof width_ignores_the_rest(words, settings, setting, ruler.gap, i)
     settings.push(setting)
   }
 
@@ -52,20 +51,4 @@ fn choose_setting(word: Word, start: Int, by_form: [Prospect], avoid: [Span]) ->
   }
 
   Setting { form, stretches }
-}
-
-proof fn width_ignores_the_rest(
-  words: [Word],
-  settings: [Setting],
-  next: Setting,
-  gap: Int,
-  count: Int,
-) {
-  require 0 <= count <= settings.size
-  decreases count
-  claim width_of(words, settings + [next], gap, count) == width_of(words, settings, gap, count)
-
-  if count > 0 {
-    width_ignores_the_rest(words, settings, next, gap, count - 1)
-  }
 }

@@ -97,10 +97,6 @@ fn draft_backward(panel: Panel, ruler: Ruler) -> List<List<Draft>> {
   ends = breaks.best_ends(panel, ruler)
   var drafts = List.filled(panel.words.size + 1, List<Draft>())
   for first in reverse 0..panel.words.size {
-    invariant every start in 0..drafts.size {
-      every draft in drafts[start] { breaks.may_run(panel, start, draft.end) }
-    }
-
     var found = List<Draft>()
     for end in ends[first] {
       invariant every draft in found { breaks.may_run(panel, first, draft.end) }

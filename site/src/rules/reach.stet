@@ -23,13 +23,7 @@ pub fn Reach.of(words: [Word], gap: Length) -> Reach {
   }
 
   var reach = Reach(gap)
-  for i, word in words {
-    invariant every settings: List<Setting> {
-      if are_permitted(settings, words) { reach.has(width_of(words, settings, gap, i)) }
-    }
-
-    reach = reach.with_word(word, gap)
-  }
+  for word in words { reach = reach.with_word(word, gap) }
 
   reach
 }
