@@ -72,15 +72,15 @@ export async function withPage(work) {
   const chromium = spawn(process.env.CHROME_PATH ?? "chromium", flags, {
     stdio: ["ignore", "ignore", "ignore", "pipe", "pipe"],
   });
-  const server = createServer(serve).listen(Number(process.env.PORT), "127.0.0.1");
+  const server = createServer(serve).listen(0, "127.0.0.1");
   const deadline = setTimeout(() => { console.error("Out of time."); chromium.kill(); process.exit(1); }, 180_000);
 
   try {
-    await once(chromium, "spawn");
+    await Promise.all([once(chromium, "spawn"), once(server, "listening")]);
     const command = connect(chromium);
     const closed = once(chromium, "close");
     try {
-      await work(await openPage(command, `http://127.0.0.1:${process.env.PORT}/`));
+      await work(await openPage(command, `http://127.0.0.1:${server.address().port}/`));
     } finally {
       command("Browser.close");
       await closed;
