@@ -150,12 +150,6 @@ pub fn Line.blocks(self, words: [Word], gap: Length) -> List<Block> {
   blocks
 }
 
-pub fn Line.width(self, words: [Word], gap: Length) -> Int {
-  require @is_permitted(words)
-
-  @blocks(words, gap)[@settings.size - 1].span.end
-}
-
 // Where the line is stretched.
 pub fn Line.stretch_spans(self, words: [Word], gap: Length) -> List<Span> {
   require @is_permitted(words)

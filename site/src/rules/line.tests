@@ -18,7 +18,6 @@ test "a stretch pushes along everything after it" {
     == [(0, 17), (18, 28)]
   expect line.stretch_spans(sample(), 1).map(it => (it.start, it.end))
     == [(2, 5), (10, 14), (22, 24)]
-  expect line.width(sample(), 1) == 28
 }
 
 test "only a word's own forms and ranges are permitted" {
