@@ -1,5 +1,6 @@
 #!/usr/bin/env node
 // Plans a panel of 400 words, each with two joins and an alternate, on short lines and on long ones.
+// It's planned with no locks, and then with many locked lines that were set by hand.
 import assert from "node:assert/strict";
 import { withPage } from "./support/browser.mjs";
 
@@ -9,14 +10,51 @@ const words = Array.from({ length: 400 }, (_, i) => {
   return { text: "مستقيم", forms: [{ name: "Usual", width, joins }, { name: "Compact", width: width - 6 }] };
 });
 
+// Locks the first lines of a plan that has this many words on each, with their stretches taken out.
+function unstretched(counts, ruler) {
+  let end = 0;
+  return counts.map(count => {
+    const settings = Array(count).fill({ form: 0, stretches: [0, 0] });
+    end += count;
+    return { line: { first: end - count, settings }, ruler };
+  });
+}
+
+const count = (page, selector) => page.evaluate(`document.querySelectorAll("${selector}").length`);
+
+// Each line's words and stretches, as they're drawn.
+const drawn = page => page.evaluate(`[...document.querySelectorAll(".lines .line-drawing")].map(it => it.innerHTML)`);
+
+// Opens the panel and locks its last line, which has to move nothing. Returns how long both took.
+async function openAndLock(page, panel) {
+  const began = performance.now();
+  await page.visit({ panel });
+  const before = await drawn(page);
+  await page.click(`Lock line ${before.length}`);
+  await page.waitFor(".lines li:last-child.locked");
+  const took = Math.round(performance.now() - began);
+
+  assert.deepEqual(await drawn(page), before);
+  assert.equal(await count(page, ".lines .word"), 400);
+  assert.equal(await count(page, ".locked"), panel.locks.length + 1);
+  await page.evaluate("localStorage.clear()");
+  return took;
+}
+
 await withPage(async page => {
-  for (const pen of [{ nib: 300, room: 21000 }, { nib: 50, room: 30000 }]) {
-    await page.visit({ panel: { words, locks: [], pen } });
-    const began = performance.now();
-    await page.click("Lock line 1");
-    await page.waitFor(".locked");
-    console.log(`${pen.room / pen.nib} dots to a line: ${Math.round(performance.now() - began)} ms`);
-    assert.equal(await page.evaluate(`document.querySelectorAll(".lines .word").length`), 400);
+  for (const [pen, locked] of [[{ nib: 300, room: 21000 }, 40], [{ nib: 50, room: 30000 }, 8]]) {
+    const dots = pen.room / pen.nib;
+    const free = await openAndLock(page, { words, locks: [], pen });
     assert.equal(await page.evaluate(`document.querySelector(".badge").textContent`), "Every line is full");
+
+    const counts = await page.evaluate(
+      `[...document.querySelectorAll(".lines li")].map(it => it.querySelectorAll(".word").length)`);
+    const locks = unstretched(counts.slice(0, locked), { measure: dots * 4, gap: 4 });
+    const byHand = await openAndLock(page, { words, locks, pen });
+    assert.equal(await count(page, `.lines li:nth-child(-n+${locked}) .stretch`), 0);
+
+    // The times are compared with each other, so that a slow machine passes too.
+    console.log(`${dots} dots to a line: ${free} ms, and ${byHand} ms with ${locked} lines set by hand`);
+    assert.ok(byHand < 4 * free, "Lines that were set by hand made the page slow.");
   }
 });

@@ -1,5 +1,10 @@
+import json
 import test_tabs { css, open_blank_tab, open_tab, wait }
 import ./helpers { attributes, fills, is_locked, open_with, small_panel, stretches, widths }
+import ./rules/line { Line, Setting }
+import ./rules/panel { Panel }
+import ./rules/pen { Pen }
+import ./rules/samples { form, word, word_of }
 
 with test_tabs
 
@@ -51,6 +56,36 @@ test "a lock outlasts a reload" {
   expect is_locked(tab, 2) and not is_locked(tab, 1)
   tab.click("Lock line 2")
   expect not is_locked(tab, 2)
+}
+
+// The first twelve words can be broken in several ways that are just as good.
+test "beside a line that was set by hand, locking another moves nothing, even after a reload" {
+  plain = word(6)
+  stiff = word_of([form(6), form(6, joins: [(0, 1, 1)])])
+  supple = word_of([form(6), form(6, joins: [(0, 2, 5)])])
+  words = [plain, plain, plain, plain, stiff, stiff, supple, plain, plain, stiff, stiff, supple]
+  last = word(30, joins: [(5, 1, 9)])
+  var panel = Panel(words + [last], pen: Pen { nib: 400, room: 3600, gap: 2 })
+  panel.lock(Line { first: 12, settings: [Setting.plain(last, 0)] })
+
+  tab = open_with(panel: panel)
+  before = tab.texts(css(".line-drawing"))
+  tab.click("Lock line {each(1..=3)}")
+  expect tab.count(css(".locked")) == 2 and tab.texts(css(".line-drawing")) == before
+  tab.reload()
+  expect tab.texts(css(".line-drawing")) == before
+}
+
+test "a panel that was saved before locks had a basis opens with its locks" {
+  var panel = small_panel()
+  panel.lock(Line { first: 0, settings: panel.words[..2].map(it => Setting.plain(it, 0)) })
+  saved = json.encode(panel).replace(`,"basis":0`, "")
+  expect not saved.contains("basis")
+
+  tab = open_blank_tab()
+  tab.store(:local, "panel", saved)
+  tab.visit("/")
+  expect is_locked(tab, 1) and fills(tab) == ["7 dots short", "3 dots short"]
 }
 
 test "changes can be undone and redone" {

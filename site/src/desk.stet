@@ -47,7 +47,8 @@ pub fn toggle_lock(line: Line) {
 }
 
 pub fn lock(line: Line) {
-  change(it => it.lock(line)) catch conflict { refuse(conflict.message) }
+  basis = @plan.basis
+  change(it => it.lock(line, basis: basis)) catch conflict { refuse(conflict.message) }
 }
 
 pub fn unlock(word: Size) { change(it => it.unlock(word)) }

@@ -4,8 +4,9 @@ import ./line { Line }
 import ./pen { Pen, Ruler }
 import ./words { Change, Link, Word }
 
-// A line that she has settled, with the ruler that it was fitted to.
-pub data Lock { line: Line, ruler: Ruler }
+// A line that she has settled, with the ruler that it was fitted to. `basis` is that of the plan
+// that she locked it from, by which the planner finds that plan again.
+pub data Lock { line: Line, ruler: Ruler, basis: Size = 0 }
 
 // The plan is worked out again at every change, which would be slow for a whole book.
 pub const max_words = 400
@@ -84,11 +85,22 @@ pub fn Panel.set_link(edit self, index: Size, link: Link) {
 }
 
 // Locks a line as it is under the present pen.
-pub fn Panel.lock(edit self, line: Line) { @keep(Lock { line, ruler: @pen.ruler() }) }
+pub fn Panel.lock(edit self, line: Line, basis: Size = 0) {
+  spec lock = Lock { line, ruler: (old @pen).ruler(), basis }
+  claim identical(@words, old @words) and identical(@pen, old @pen)
+  claim if succeeds { @locks.has(lock) } else { identical(self, old self) }
+
+  // A sound line that has no locked word is never refused, and becomes the newest lock.
+  claim if is_sound(@words, line) and (old @locks).all(other => are_apart(other.line, line)) {
+    succeeds and identical(@locks, old @locks + [lock])
+  }
+
+  @keep(Lock { line, ruler: @pen.ruler(), basis })
+}
 
 // Adds a lock, in place of any that has the same first word.
 pub fn Panel.keep(edit self, lock: Lock) {
-  claim @words == old @words
+  claim identical(self, Panel { ..old self, locks: @locks })
   claim if succeeds { @locks.has(lock) } else { identical(self, old self) }
   claim every other in old @locks { other.line.first == lock.line.first or @locks.has(other) }
 
@@ -106,10 +118,10 @@ pub fn Panel.unlock(edit self, word: Size) {
   @locks = @locks.filter(lock => not lock.line.has(word))
 }
 
-pub fn Panel.without_newest_lock(self) -> Panel {
-  require @locks.size > 0
+pub fn Panel.with_oldest_locks(self, count: Size) -> Panel {
+  require count <= @locks.size
 
-  Panel { ..self, locks: @locks[..@locks.size - 1] }
+  Panel { ..self, locks: @locks[..count] }
 }
 
 pub fn Panel.unlock_all(edit self) { @locks = [] }

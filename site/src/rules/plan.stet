@@ -3,7 +3,7 @@
 import ./line { Block, Line, Span, count_stacks, follows, is_closest, is_true_to }
 import ./panel { Panel, are_apart }
 import ./pen { Pen, Ruler }
-import ./planner { honors }
+import ./planner { Layout, honors }
 import ./words { Word }
 
 // A line that's `refitted` was locked under another ruler, so its stretches were chosen afresh.
@@ -13,7 +13,8 @@ pub type Hold = free | locked | refitted
 // It's negative for a line that crosses the margin.
 pub data Row { line: Line, blocks: List<Block>, shortfall: Int, hold: Hold }
 
-pub data Plan { words: List<Word>, pen: Pen, measure: Int, rows: List<Row> }
+// To lock a row and move no other, pass `basis` to Panel.lock.
+pub data Plan { words: List<Word>, pen: Pen, measure: Int, rows: List<Row>, basis: Size }
 
 spec fn words_on(rows: [Row]) -> [Int] { rows.flat_map(row => row.blocks.map(it => Int(it.word))) }
 
@@ -78,7 +79,7 @@ pub fn Plan.of(panel: Panel) -> Plan {
   }
 
   ruler = panel.pen.ruler()
-  lines = planner.break_lines(panel, ruler)
+  Layout { lines, basis } = planner.break_lines(panel, ruler)
   var rows = List<Row>()
   for i, line in lines {
     invariant words_on(rows) == range_list(0, if i == 0 { 0 } else { lines[i - 1].end() })
@@ -86,7 +87,7 @@ pub fn Plan.of(panel: Panel) -> Plan {
     rows.push(Row.of(line, panel, ruler))
   }
 
-  Plan { words: panel.words, pen: panel.pen, measure: ruler.measure, rows }
+  Plan { words: panel.words, pen: panel.pen, measure: ruler.measure, rows, basis }
 }
 
 fn Row.of(line: Line, panel: Panel, ruler: Ruler) -> Row {

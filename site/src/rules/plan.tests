@@ -1,3 +1,4 @@
+import ./line { Setting }
 import ./model { Sketch }
 import ./samples { form, word, word_of }
 
@@ -67,4 +68,45 @@ test "a lock doesn't swap one plan for another that's just as good" {
   before = Plan.of(panel).rows.map(row => row.line)
   panel.lock(before[each(0..3)])
   expect Plan.of(panel).rows.map(row => row.line) == before
+}
+
+fn lines_in(plan: Plan) -> List<Line> { plan.rows.map(row => row.line) }
+
+fn unstretched(line: Line, words: [Word]) -> Line {
+  settings = List.filled_by(line.settings.size, i => {
+    Setting.plain(words[line.first + i], line.settings[i].form)
+  })
+
+  Line { ..line, settings }
+}
+
+type Step = lock(u8) | set_by_hand(u8) | unlock(u8) | add_form(u8) | set_measure(SmallMeasure)
+type Steps = List<Step> where it.size <= 12
+
+test "whatever was done before, locking a line and unlocking it again move no other" (
+  sketches: [Sketch; 16],
+  steps: Steps,
+) {
+  var panel = Panel(sketches.map(it => it.word()), pen: pen_for(36))
+  for step in steps {
+    plan = Plan.of(panel)
+    lines = lines_in(plan)
+    match step {
+      :lock(n) => panel.lock(lines[n % lines.size], basis: plan.basis)
+      :set_by_hand(n) =>
+        panel.lock(unstretched(lines[n % lines.size], panel.words), basis: plan.basis)
+      :unlock(n) => panel.unlock(n % 16)
+      :add_form(n) => if not panel.is_locked(n % 16) { panel.change_word(n % 16, :add_form) }
+      :set_measure(measure) => panel.set_pen(pen_for(measure))
+    }
+  }
+
+  before = Plan.of(panel)
+  for row in before.rows.filter(it => it.hold == :free) {
+    var locked = copy panel
+    locked.lock(row.line, basis: before.basis)
+    expect lines_in(Plan.of(locked)) == lines_in(before)
+    locked.unlock(row.line.first)
+    expect Plan.of(locked) == before
+  }
 }

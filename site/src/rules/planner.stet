@@ -39,20 +39,54 @@ pub spec fn run_to(lines: [Line], end: Int) -> Bool {
     and every i in 1..lines.size { lines[i].first == lines[i - 1].end() }
 }
 
-pub fn break_lines(panel: Panel, ruler: Ruler) -> List<Line> {
-  decreases panel.locks.size
-  claim run_to(result, panel.words.size)
-  claim every line in result { is_allowed(line, panel, ruler) }
-  claim every line in result { is_well_filled(line, panel, ruler) }
+// `basis` is how many of the panel's locks, from the oldest on, these lines were searched for with.
+// They keep the newer locks without having been told of them.
+pub data Layout { lines: List<Line>, basis: Size }
+
+pub fn break_lines(panel: Panel, ruler: Ruler) -> Layout {
+  claim run_to(result.lines, panel.words.size)
+  claim every line in result.lines { is_allowed(line, panel, ruler) }
+  claim every line in result.lines { is_well_filled(line, panel, ruler) }
+
+  // A search is slow on a long panel, so their number mustn't grow with the locks.
+  claim search.calls.size <= 2
 
   // Several plans may be equally good. So that locking a line moves no other, the plan that she
-  // locked it from is kept for as long as it has that line.
-  if panel.locks.last() is some(newest) and newest.ruler == ruler {
-    lines = break_lines(panel.without_newest_lock(), ruler)
-    if lines.all(line => line == newest.line or are_apart(line, newest.line)) { return lines }
+  // locked it from is searched for again, and is kept for as long as it has the newer locks' lines.
+  basis = last_basis(panel.locks, ruler)
+  lines = search(panel.with_oldest_locks(basis), ruler)
+  if panel.locks[basis..].all(lock => lines.has(lock.line)) { return Layout { lines, basis } }
+
+  Layout { lines: search(panel, ruler), basis: panel.locks.size }
+}
+
+// Locking a line of a plan leaves every line of that plan as it was.
+pub proof fn locking_moves_no_line(panel: Panel, locked: Panel, lock: Lock) {
+  require identical(locked.words, panel.words) and identical(locked.pen, panel.pen)
+  require identical(locked.locks, panel.locks + [lock])
+  claim if break_lines(panel, lock.ruler) returns before {
+    if before.lines.has(lock.line) and lock.basis == before.basis {
+      if break_lines(locked, lock.ruler) returns after { after == before }
+    }
   }
 
-  search(panel, ruler)
+  if break_lines(panel, lock.ruler) returns before {
+    if before.lines.has(lock.line) and lock.basis == before.basis {
+      prove last_basis(locked.locks, lock.ruler) == before.basis
+      prove identical(locked.with_oldest_locks(before.basis), panel.with_oldest_locks(before.basis))
+      prove identical(panel.with_oldest_locks(panel.locks.size), panel)
+      prove search(panel.with_oldest_locks(before.basis), lock.ruler) == before.lines
+      prove every newer in locked.locks[before.basis..] { before.lines.has(newer.line) }
+    }
+  }
+}
+
+// The basis of the plan that the newest lock was made from. It takes in any lock that has to be
+// refitted, since only the search does that.
+fn last_basis(locks: [Lock], ruler: Ruler) -> Size {
+  newest = locks.last() else return 0
+  last_refitted = locks.find_last_where(lock => lock.ruler != ruler) else -1
+  max(min(newest.basis, locks.size), last_refitted + 1)
 }
 
 // Each line is fitted between the one that's settled above it and the best draft for the one below.
@@ -60,6 +94,9 @@ fn search(panel: Panel, ruler: Ruler) -> List<Line> {
   claim run_to(result, panel.words.size)
   claim every line in result { is_allowed(line, panel, ruler) }
   claim every line in result { is_well_filled(line, panel, ruler) }
+  claim every j in 0..result.size {
+    every i in 0..j { result[i].end() <= result[j].first }
+  }
 
   drafts = draft_backward(panel, ruler)
 

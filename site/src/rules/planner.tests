@@ -4,7 +4,7 @@ import ./model { Sketch }
 import ./samples { form, word, word_of }
 
 fn lines_of(panel: Panel, measure: Length) -> List<Line> {
-  break_lines(panel, Ruler { measure, gap: 0 })
+  break_lines(panel, Ruler { measure, gap: 0 }).lines
 }
 
 fn counts(words: List<Word>, measure: Length) -> List<Int> {
@@ -43,7 +43,7 @@ test "a locked line is kept as it is, and keeps its words and forms under anothe
   var panel = Panel([word(10), either, word(10)])
   locked = Line { first: 1, settings: [Setting { form: 1, stretches: [7] }] }
   panel.lock(locked)
-  expect break_lines(panel, panel.pen.ruler())[1] == locked
+  expect break_lines(panel, panel.pen.ruler()).lines[1] == locked
   expect lines_of(panel, 50)[1].settings == [Setting { form: 1, stretches: [10] }]
   expect lines_of(panel, 30)[1].settings == [Setting { form: 1, stretches: [0] }]
 }
@@ -51,7 +51,7 @@ test "a locked line is kept as it is, and keeps its words and forms under anothe
 // A plan's sum of squared shortfalls, and its number of stacked pairs.
 fn score(words: List<Word>, ruler: Ruler) -> (Int, Int) {
   var squares = 0, stacks = 0, above = List<Int>()
-  for line in break_lines(Panel(words), ruler) {
+  for line in break_lines(Panel(words), ruler).lines {
     marks = model.draw(words[line.first..line.end()], line.settings, ruler.gap)
     squares += (ruler.measure - marks.size).pow(2)
     stacks += model.stacked_pairs(above, marks)
