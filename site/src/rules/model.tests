@@ -63,7 +63,7 @@ pub fn stacked_pairs(upper: [Int], lower: [Int]) -> Int {
   pairs.size
 }
 
-fn settings_of(word: Word) -> List<Setting> {
+pub fn settings_of(word: Word) -> List<Setting> {
   var all = List<Setting>()
   for index, form in word.forms {
     var lists: List<List<Length>> = [[]]

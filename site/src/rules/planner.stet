@@ -156,7 +156,8 @@ fn drafts_over(below: [Draft], panel: Panel, ruler: Ruler, first: Size, end: Siz
   })
 }
 
-// The search is exhaustive as long as no line can be written in more ways than this.
+// The search is exhaustive as long as no line can be written in more ways than this, and the
+// shortlist has left no line out.
 const ways_tried = 60
 
 // A draft can't know what will be above it. So beside the plainest way to write the line, and the

@@ -1,0 +1,127 @@
+// Draws panels like the ones that a calligrapher would enter, and compares their plans with a
+// model.
+import random { Rng }
+import ../examples { Example }
+import ./dots { Length }
+import ./line { Line, Setting }
+import ./panel { Panel }
+import ./panel_model { Best, could_unstack_one, squares_in, stacks_in }
+import ./pen { Pen }
+import ./plan { Plan }
+import ./samples
+import ./words { Form, Link, Word }
+import ./model
+
+fn draw_form(edit rng: Rng, width: Int, chance_of_join: F64) -> Form {
+  var joins = List<(Length, Length, Length)>()
+  for (from, chance) in [(0, chance_of_join), (width / 2, chance_of_join / 4.0)] {
+    if not rng.chance(chance) { continue }
+    least = 12 + 4 * rng.below(3)
+    joins.push((from + rng.below(width / 2), least, least + 4 * rng.below(8)))
+  }
+
+  samples.form(width, joins: joins)
+}
+
+fn draw_word(edit rng: Rng, chance_of_join: F64) -> Word {
+  width = 20 + 2 * rng.below(32)
+  var forms: List<Form> = [draw_form(edit rng, width, chance_of_join)]
+  if rng.chance(0.25) {
+    forms.push(draw_form(edit rng, width - 8 + 2 * rng.below(13), 0.2))
+  }
+
+  link: Link = match rng.below(30) {
+    0 => :line_end
+    1..=3 => :tied
+    else => :open
+  }
+
+  samples.word_of(forms, link: link)
+}
+
+// Gives one of the line's words another form or other stretches.
+fn set_by_hand(edit rng: Rng, take line: Line, words: [Word]) -> Line {
+  at = rng.below(line.settings.size)
+  line.settings[at] = rng.choice(model.settings_of(words[line.first + at])) else panic("no form")
+  line
+}
+
+// A panel of 15 to 50 words, on lines of 40 to 80 dots. Up to three lines are locked, as they were
+// proposed or after a change by hand, and the nib may have been changed since.
+fn draw_panel(seed: Int) -> Panel {
+  var rng = random.new(seed)
+  chance_of_join = 0.3 + 0.4 * rng.float()
+  words = List.filled_by(15 + rng.below(36), _ => draw_word(edit rng, chance_of_join))
+  var panel = Panel(words, pen: Pen { nib: 300, room: 12_000 + 500 * rng.below(25) })
+  for _ in 0..rng.below(4) {
+    plan = Plan.of(panel)
+    proposed = plan.rows[rng.below(plan.rows.size)].line
+    line = if rng.chance(0.5) { proposed } else { set_by_hand(edit rng, proposed, words) }
+    panel.lock(line, basis: plan.basis)
+    if rng.chance(0.3) {
+      panel.set_pen(Pen { ..panel.pen, nib: 275 + 25 * rng.below(3) })
+    }
+  }
+
+  panel
+}
+
+fn planned_lines(panel: Panel) -> List<Line> { Plan.of(panel).rows.map(row => row.line) }
+
+test "on a real panel, no other breaks come closer to the margin" (seed: u32) {
+  set_time_limit(120s)
+  panel = draw_panel(seed)
+  (lines, best) = (planned_lines(panel), Best.of(panel))
+  expect squares_in(lines, panel) == best.squares
+
+  // Within these limits, the planner tries everything.
+  if best.most_ways() <= 60 and best.line_count() <= 24 {
+    expect stacks_in(lines, panel) == best.fewest_stacks()
+  }
+}
+
+// The model would take too long over a line that has more ways than this.
+const most_listed = 20_000
+
+// Each of these panels has a line with more ways than the planner tries, and is left with one stack
+// that could have been avoided by changing several lines at once. The list may shrink, but not
+// grow.
+const known_misses: List<Int> = [497, 516]
+
+test "on real panels, no other plan stacks less, apart from the known misses" {
+  set_time_limit(180s)
+  var compared = 0, stacked = 0, refitted = 0
+  for seed in 400..600 {
+    panel = draw_panel(seed)
+    (lines, best) = (planned_lines(panel), Best.of(panel))
+    expect squares_in(lines, panel) == best.squares
+    if best.most_ways() > most_listed { continue }
+
+    fewest = best.fewest_stacks()
+    expect fewest <= stacks_in(lines, panel) <= fewest + Int(known_misses.has(seed))
+    expect not could_unstack_one(lines, panel)
+    compared += 1
+    stacked += Int(fewest > 0)
+    refitted += Int(panel.locks.any(lock => lock.ruler != panel.pen.ruler()))
+  }
+
+  expect compared >= 190 and stacked >= 100 and refitted >= 20
+}
+
+test "an example with a line locked gets the best plan under each nearby nib" {
+  set_time_limit(180s)
+  var panel = each(Example.all).panel()
+  proposed = planned_lines(panel)
+  panel.lock(proposed[each(0..proposed.size)])
+  panel.set_pen(Pen { ..panel.pen, nib: panel.pen.nib + 25 * each(-3..=3) })
+  (lines, best) = (planned_lines(panel), Best.of(panel))
+  expect squares_in(lines, panel) == best.squares
+
+  // Only the couplet under a nib of 2 mm has both a stack, and too many ways to list.
+  stacks = stacks_in(lines, panel)
+  if stacks > 0 and best.most_ways() > most_listed {
+    expect panel.pen.nib == 200 and stacks == 1
+  } else {
+    expect stacks == 0 or stacks == best.fewest_stacks()
+  }
+}
