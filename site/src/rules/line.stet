@@ -77,7 +77,7 @@ pub data Block { word: Size, form: Size, span: Span, stretches: List<Stretch> }
 fn place_word(index: Size, word: Word, setting: Setting, start: Int) -> Block {
   require setting.is_permitted(word)
   claim result.word == index and result.span.start == start and is_true_to(result, word)
-  claim follows(result, setting)
+  claim follows(result, word, setting) and holds_its_stretches(result)
   claim result.span.end == start + word_width(word, setting)
 
   form = word.forms[setting.form]
@@ -103,24 +103,45 @@ fn place_word(index: Size, word: Word, setting: Setting, start: Int) -> Block {
 }
 
 // A block is its word's form, made wider only by stretches that the form permits. No join has two.
+// Each begins at its join, which the word's earlier stretches have pushed along.
 pub spec fn is_true_to(block: Block, word: Word) -> Bool {
   block.form < word.forms.size
     and (every i in 1..block.stretches.size {
       block.stretches[i - 1].place < block.stretches[i].place
     })
-    and block.span.length()
-      == word.forms[block.form].width + block.stretches.sum(it => it.span.length())
-    and every stretch in block.stretches {
+    and block.span.end == block.span.start + word.forms[block.form].width + total(block.stretches)
+    and every i, stretch in block.stretches {
       any join in word.forms[block.form].joins {
-        join.place == stretch.place and join.least <= stretch.span.length() <= join.most
+        join.place == stretch.place
+          and join.least <= stretch.span.end - stretch.span.start <= join.most
+          and stretch.span.start == block.span.start + join.at + total(block.stretches[..i])
       }
     }
 }
 
-pub spec fn follows(block: Block, setting: Setting) -> Bool {
+spec fn total(stretches: [Stretch]) -> Int { stretches.sum(it => it.span.end - it.span.start) }
+
+// No stretch sticks out of its word, or runs into the next one.
+pub spec fn holds_its_stretches(block: Block) -> Bool {
+  (every it in block.stretches {
+    block.span.start <= it.span.start < it.span.end <= block.span.end
+  })
+    and every i in 1..block.stretches.size {
+      block.stretches[i - 1].span.end <= block.stretches[i].span.start
+    }
+}
+
+// A block has its setting's form, and each of its stretches at the join that it was set for.
+pub spec fn follows(block: Block, word: Word, setting: Setting) -> Bool {
   block.form == setting.form
+    and setting.is_permitted(word)
     and block.stretches.map(it => it.span.end - it.span.start)
       == setting.stretches.filter(it => it > 0).map(it => Int(it))
+    and every j, length in setting.stretches {
+      length == 0 or any it in block.stretches {
+        it.place == word.forms[block.form].joins[j].place and it.span.end == it.span.start + length
+      }
+    }
 }
 
 // Sets the words down one after another, from the right margin.
@@ -130,7 +151,8 @@ pub fn Line.blocks(self, words: [Word], gap: Length) -> List<Block> {
   claim every i in 0..result.size {
     result[i].word == @first + i
       and is_true_to(result[i], words[@first + i])
-      and follows(result[i], @settings[i])
+      and follows(result[i], words[@first + i], @settings[i])
+      and holds_its_stretches(result[i])
   }
 
   claim result[0].span.start == 0

@@ -1,6 +1,8 @@
 // The finished plan, as the page draws and prints it. The brief's rules are claimed here, of the
 // very blocks that are drawn.
-import ./line { Block, Line, Span, count_stacks, follows, is_closest, is_true_to }
+import ./line {
+  Block, Line, Span, count_stacks, follows, holds_its_stretches, is_closest, is_true_to,
+}
 import ./panel { Panel, are_apart }
 import ./pen { Pen, Ruler }
 import ./planner { Layout, honors }
@@ -25,7 +27,8 @@ spec fn is_drawn_from_its_line(row: Row, words: [Word], ruler: Ruler) -> Bool {
     and (every i in 0..blocks.size {
       blocks[i].word == row.line.first + i
         and is_true_to(blocks[i], words[row.line.first + i])
-        and follows(blocks[i], row.line.settings[i])
+        and follows(blocks[i], words[row.line.first + i], row.line.settings[i])
+        and holds_its_stretches(blocks[i])
     })
     and blocks[0].span.start == 0
     and (every i in 1..blocks.size { blocks[i].span.start == blocks[i - 1].span.end + ruler.gap })
@@ -40,8 +43,9 @@ pub fn Plan.of(panel: Panel) -> Plan {
   // Every word appears once, and in its original order.
   claim words_on(result.rows) == range_list(0, words.size)
 
-  // Only permitted joins are stretched, and only within their range. The blocks follow each other
-  // from the right margin, and the shortfall is exactly what they leave.
+  // Only permitted joins are stretched, only within their range, and just where they are in the
+  // word. The blocks follow each other from the right margin, and the shortfall is exactly what
+  // they leave.
   claim every row in result.rows { is_drawn_from_its_line(row, words, panel.pen.ruler()) }
 
   // A line is shown as locked just when it is.
