@@ -66,7 +66,21 @@ pub data Span { start: Int, end: Int }
 
 pub fn Span.length(self) -> Int { @end - @start }
 
-pub fn Span.overlaps(self, other: Span) -> Bool { max(@start, other.start) < min(@end, other.end) }
+// Whether some quarter dot is in both.
+pub spec fn share_a_place(a: Span, b: Span) -> Bool {
+  any at in a.start..a.end { b.start <= at < b.end }
+}
+
+pub fn Span.overlaps(self, other: Span) -> Bool {
+  claim result == share_a_place(self, other)
+
+  spec first = max(@start, other.start)
+  prove if first < min(@end, other.end) {
+    @start <= first < @end and other.start <= first < other.end
+  }
+
+  max(@start, other.start) < min(@end, other.end)
+}
 
 // A join that's stretched. `place` is the number of letters before it.
 pub data Stretch { place: Size, span: Span }
@@ -181,5 +195,10 @@ pub fn Line.stretch_spans(self, words: [Word], gap: Length) -> List<Span> {
 
 // How many pairs of stretches, one from each of two lines, would stand above one another.
 pub fn count_stacks(upper: [Span], lower: [Span]) -> Int {
+  claim result >= 0
+  claim (result == 0) == every above in upper {
+    every below in lower { not share_a_place(above, below) }
+  }
+
   upper.sum(above => lower.count(below => above.overlaps(below)))
 }

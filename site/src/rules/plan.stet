@@ -2,6 +2,7 @@
 // very blocks that are drawn.
 import ./line {
   Block, Line, Span, count_stacks, follows, holds_its_stretches, is_closest, is_true_to,
+  share_a_place,
 }
 import ./panel { Panel, are_apart }
 import ./pen { Pen, Ruler }
@@ -111,12 +112,25 @@ fn Row.of(line: Line, panel: Panel, ruler: Ruler) -> Row {
   Row { line, blocks, shortfall: ruler.measure - blocks[blocks.size - 1].span.end, hold }
 }
 
+spec fn Row.is_stretched_at(self, span: Span) -> Bool {
+  any block in @blocks {
+    any stretch in block.stretches { stretch.span == span }
+  }
+}
+
 pub fn Row.spans(self) -> List<Span> {
+  claim every span: Span { result.has(span) == @is_stretched_at(span) }
+
   @blocks.flat_map(block => block.stretches.map(it => it.span))
 }
 
 // The stretches on the lines just above and just below a row.
 pub fn Plan.spans_around(self, row: Size) -> List<Span> {
+  claim every span: Span {
+    result.has(span)
+      == any i, other in @rows { (i - row).abs() == 1 and other.is_stretched_at(span) }
+  }
+
   (@rows.get(row - 1)?.spans() else []) + (@rows.get(row + 1)?.spans() else [])
 }
 
@@ -132,9 +146,23 @@ pub fn Plan.row_of(self, word: Size) -> Size? { @rows.find_where(row => row.line
 // The figures by which one plan is compared with another.
 pub data Summary { lines: Int, short_lines: Int, shortfall: Int, long_lines: Int, stacks: Int }
 
+spec fn are_stacked(upper: Row, lower: Row) -> Bool {
+  any above: Span, below: Span {
+    upper.is_stretched_at(above) and lower.is_stretched_at(below) and share_a_place(above, below)
+  }
+}
+
 pub fn Plan.summary(self) -> Summary {
+  claim (result.stacks > 0) == any i in 1..@rows.size { are_stacked(@rows[i - 1], @rows[i]) }
+
+  // The page says that every line is full just when that's so, and nothing is stacked.
+  claim result.is_flawless() == (result.stacks == 0 and every row in @rows { row.shortfall == 0 })
+
   var stacks = 0
   for i in 1..@rows.size {
+    invariant stacks >= 0
+    invariant (stacks > 0) == any k in 1..i { are_stacked(@rows[k - 1], @rows[k]) }
+
     stacks += count_stacks(@rows[i - 1].spans(), @rows[i].spans())
   }
 

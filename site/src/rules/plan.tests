@@ -110,3 +110,11 @@ test "whatever was done before, locking a line and unlocking it again move no ot
     expect Plan.of(locked) == before
   }
 }
+
+test "a line is marked against the lines on both sides of it, and no others" {
+  words = [2, 12, 22, 2].map(at => word(30, joins: [(at, 5, 5)], link: :line_end))
+  plan = Plan.of(Panel(words, pen: pen_for(35)))
+  expect List.filled_by(4, row => plan.spans_around(row).map(it => it.start))
+    == [[12], [2, 22], [12, 2], [22]]
+  expect plan.summary().is_flawless()
+}

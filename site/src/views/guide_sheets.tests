@@ -1,6 +1,8 @@
 import test_tabs { BrowserTab, css }
 import ../helpers { attributes, enter, open_with, small_panel }
+import ../rules/panel { Panel }
 import ../rules/pen { Pen }
+import ../rules/samples { word }
 
 with test_tabs
 
@@ -36,6 +38,17 @@ test "the guide is drawn at full size" {
   expect printed_box(tab, ".sheet .ruled-line:last-child .word:first-child .block")
     == ["12", "82", "75", "40"]
   expect tab.texts(css(".sheet .missed")) == ["3 dots short"]
+}
+
+// A quarter dot is a millimeter. The first word's second join is at 24, and its first stretch
+// pushes it to 36, where it stands over the stretch on the next line.
+test "a word's second stretch is printed, and marked as stacked, where the first has pushed it" {
+  words = [word(92, joins: [(8, 12, 12), (24, 16, 16)]), word(100, joins: [(40, 20, 20)])]
+  tab = open_with(panel: Panel(words, pen: small_panel().pen))
+  tab.click("Guide")
+  expect tab.texts(css(".sheet .stacked .caption")) == ["+4", "+5"]
+  box = printed_box(tab, ".sheet .ruled-line:not(:last-child) .stacked rect")
+  expect (box[0], box[2]) == ("48", "16")  // That's with the border of 12 mm.
 }
 
 test "a large guide runs over several sheets, which share their seams" {
