@@ -50,15 +50,31 @@ pub spec fn width_of(words: [Word], settings: [Setting], gap: Int, count: Int) -
     + word_width(words[count - 1], settings[count - 1])
 }
 
-// If any permitted way to write these words stays inside the margin, then `width` does too, and
-// comes at least as close to it.
+// Any width inside the margin is better than one that crosses it, and then the nearer the better.
+pub spec fn is_as_close(width: Int, other: Int, measure: Int) -> Bool {
+  if other <= measure { other <= width <= measure } else { width <= other }
+}
+
+// No permitted way to write these words is better than `width`.
 pub spec fn is_closest(width: Int, words: [Word], ruler: Ruler) -> Bool {
   every other: List<Setting> {
-    other_width = width_of(words, other, ruler.gap, words.size)
-    if are_permitted(other, words) and other_width <= ruler.measure {
-      other_width <= width <= ruler.measure
+    if are_permitted(other, words) {
+      is_as_close(width, width_of(words, other, ruler.gap, words.size), ruler.measure)
     }
   }
+}
+
+// The same, of the ways that keep the forms of these settings.
+pub spec fn is_closest_in_forms(width: Int, words: [Word], kept: [Setting], ruler: Ruler) -> Bool {
+  every other: List<Setting> {
+    if are_permitted(other, words) and have_same_forms(other, kept) {
+      is_as_close(width, width_of(words, other, ruler.gap, words.size), ruler.measure)
+    }
+  }
+}
+
+pub spec fn have_same_forms(a: [Setting], b: [Setting]) -> Bool {
+  a.size == b.size and every i in 0..a.size { a[i].form == b[i].form }
 }
 
 // The part of a line from `start` up to `end`.

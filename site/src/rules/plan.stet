@@ -1,8 +1,8 @@
 // The finished plan, as the page draws and prints it. The brief's rules are claimed here, of the
 // very blocks that are drawn.
 import ./line {
-  Block, Line, Span, count_stacks, follows, holds_its_stretches, is_closest, is_true_to,
-  share_a_place,
+  Block, Line, Span, count_stacks, follows, holds_its_stretches, is_closest, is_closest_in_forms,
+  is_true_to, share_a_place,
 }
 import ./panel { Panel, are_apart }
 import ./pen { Pen, Ruler }
@@ -36,6 +36,18 @@ spec fn is_drawn_from_its_line(row: Row, words: [Word], ruler: Ruler) -> Bool {
     and blocks[blocks.size - 1].span.end + row.shortfall == ruler.measure
 }
 
+// No permitted way to write a free line's words falls less short. It crosses the margin only if
+// they all do, and then by the least. That goes for a refitted line too, of the ways that keep its
+// forms.
+spec fn is_as_full_as_it_may_be(row: Row, words: [Word], ruler: Ruler) -> Bool {
+  (own, width) = (words[row.line.first..row.line.end()], ruler.measure - row.shortfall)
+  match row.hold {
+    :free => is_closest(width, own, ruler)
+    :refitted => is_closest_in_forms(width, own, row.line.settings, ruler)
+    :locked => true
+  }
+}
+
 pub fn Plan.of(panel: Panel) -> Plan {
   spec words = panel.words
   claim result.words == words and result.pen == panel.pen
@@ -49,21 +61,16 @@ pub fn Plan.of(panel: Panel) -> Plan {
   // they leave.
   claim every row in result.rows { is_drawn_from_its_line(row, words, panel.pen.ruler()) }
 
-  // A line is shown as locked just when it is.
+  // A line is shown as locked just when it is, and as refitted just when its ruler has changed.
   claim every row in result.rows {
-    (row.hold == :free) == (panel.lock_at(row.line.first) is none)
+    match panel.lock_at(row.line.first) {
+      none => row.hold == :free
+      some(lock) => row.hold
+        == if lock.ruler == panel.pen.ruler() { Hold.locked } else { :refitted }
+    }
   }
 
-  // Unless a line is locked, no permitted way to write its words falls less short, and it crosses
-  // the margin only if they all do.
-  claim every row in result.rows {
-    row.hold != :free
-      or is_closest(
-        result.measure - row.shortfall,
-        words[row.line.first..row.line.end()],
-        panel.pen.ruler(),
-      )
-  }
+  claim every row in result.rows { is_as_full_as_it_may_be(row, words, panel.pen.ruler()) }
 
   // A word that's tied to the next one is on its line, and one that has to end a line does.
   claim every row in result.rows {
@@ -97,8 +104,7 @@ pub fn Plan.of(panel: Panel) -> Plan {
 
 fn Row.of(line: Line, panel: Panel, ruler: Ruler) -> Row {
   proved require line.is_permitted(panel.words) and planner.is_well_filled(line, panel, ruler)
-  claim result.hold != :free
-    or is_closest(ruler.measure - result.shortfall, panel.words[line.first..line.end()], ruler)
+  claim is_as_full_as_it_may_be(result, panel.words, ruler)
   claim result.line == line and is_drawn_from_its_line(result, panel.words, ruler)
   claim result.blocks.map(it => Int(it.word)) == range_list(line.first, line.end())
 

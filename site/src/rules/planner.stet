@@ -3,7 +3,10 @@
 import ./breaks
 import ./costs { stack_cost }
 import ./fitting { fit }
-import ./line { Line, Setting, Span, count_stacks, is_closest, width_of }
+import ./line {
+  Line, Setting, Span, are_permitted, count_stacks, have_same_forms, is_closest,
+  is_closest_in_forms, width_of, is_as_close, word_width,
+}
 import ./outlines { Outline }
 import ./panel { Lock, Panel, are_apart, is_sound, may_break_at }
 import ./pen { Ruler }
@@ -23,12 +26,16 @@ pub spec fn is_allowed(line: Line, panel: Panel, ruler: Ruler) -> Bool {
     and every lock in panel.locks { are_apart(line, lock.line) or honors(line, lock, ruler) }
 }
 
-// A line that isn't locked comes as close to the margin as its words can.
+// A line that isn't locked comes as close to the margin as its words can, and one that's refitted
+// as close as their forms can.
 pub spec fn is_well_filled(line: Line, panel: Panel, ruler: Ruler) -> Bool {
   if line.end() > panel.words.size { return false }
   words = panel.words[line.first..line.end()]
-  panel.lock_at(line.first) is not none
-    or is_closest(width_of(words, line.settings, ruler.gap, words.size), words, ruler)
+  width = width_of(words, line.settings, ruler.gap, words.size)
+  match panel.lock_at(line.first) {
+    none => is_closest(width, words, ruler)
+    some(lock) => lock.ruler == ruler or is_closest_in_forms(width, words, line.settings, ruler)
+  }
 }
 
 // The lines follow on from each other, from the first word up to `end`.
@@ -194,13 +201,46 @@ fn fit_line(panel: Panel, ruler: Ruler, first: Size, end: Size, avoid: [Span]) -
 
 fn refit(words: [Word], lock: Lock, ruler: Ruler, avoid: [Span]) -> Line {
   proved require lock.line.is_permitted(words)
+  spec own = words[lock.line.first..lock.line.end()]
   claim result.is_permitted(words) and honors(result, lock, ruler)
+  claim ruler == lock.ruler
+    or is_closest_in_forms(
+      width_of(own, result.settings, ruler.gap, own.size),
+      own,
+      result.settings,
+      ruler,
+    )
 
   if ruler == lock.ruler { return lock.line }
-  fitted = fit(pin_forms(words, lock.line), ruler, avoid)
+  pinned = pin_forms(words, lock.line)
+  fitted = fit(pinned, ruler, avoid)
   settings =
     List.filled_by(fitted.size, i => Setting { ..fitted[i], form: lock.line.settings[i].form })
+
+  // Each way to write the line in these forms is a way to write the pinned words, at the same
+  // width.
+  proof same_width(own, settings, pinned, fitted, ruler.gap, own.size)
+  prove every other: List<Setting> {
+    if are_permitted(other, own) and have_same_forms(other, settings) {
+      is_as_close(
+        width_of(own, settings, ruler.gap, own.size),
+        width_of(own, other, ruler.gap, own.size),
+        ruler.measure,
+      )
+    }
+  } by {
+    spec twin = other.map(it => Setting { ..it, form: 0 })
+    prove are_permitted(twin, pinned)
+    same_width(own, other, pinned, twin, ruler.gap, own.size)
+  }
+
   Line { first: lock.line.first, settings }
+}
+
+proof fn same_width(a: [Word], in_a: [Setting], b: [Word], in_b: [Setting], gap: Int, count: Int) {
+  require a.size == in_a.size == b.size == in_b.size
+  require every i in 0..a.size { word_width(a[i], in_a[i]) == word_width(b[i], in_b[i]) }
+  claim width_of(a, in_a, gap, count) == width_of(b, in_b, gap, count)
 }
 
 // The line's words, each with no other form than the one that it has there.

@@ -1,7 +1,7 @@
 // The widths that a run of words can be written at. They needn't be one unbroken range, since a
 // join can't be stretched by less than its shortest stretch.
 import ./dots { Length }
-import ./line { Setting, are_permitted, width_of, word_width }
+import ./line { Setting, are_permitted, is_as_close, width_of, word_width }
 import ./words { Form, Word }
 
 data Range { low: Int, high: Int }
@@ -113,7 +113,7 @@ fn Reach.union(self, other: Reach) -> Reach {
 // The greatest width that stays inside the margin, or the narrowest of all if none does.
 pub fn Reach.closest(self, measure: Int) -> Int {
   claim every width: Int {
-    if @has(width) and width <= measure { width <= result <= measure }
+    if @has(width) { is_as_close(result, width, measure) }
   }
 
   inside = @ranges.filter(range => range.low <= measure).map(range => min(range.high, measure))
