@@ -1,4 +1,5 @@
 // Chooses where lines may end, by their widths alone.
+import ./line { least_width }
 import ./panel { Panel, may_break_at }
 import ./pen { Ruler }
 import ./reach { Reach }
@@ -19,13 +20,24 @@ pub spec fn may_run(panel: Panel, first: Int, end: Int) -> Bool {
     }
 }
 
+// Whether those words can be written inside the margin, or else can't be parted.
+pub spec fn fits_or_is_whole(panel: Panel, ruler: Ruler, first: Int, end: Int) -> Bool {
+  require 0 <= first < end <= panel.words.size
+
+  panel.lock_at(first) is not none
+    or least_width(panel.words[first..end], ruler.gap) <= ruler.measure
+    or every i in first..end - 1 { panel.words[i].link == :tied }
+}
+
 // For each word, the places where a line that begins there can end in one of the best plans. Those
 // are the plans with the least sum of squared shortfalls, so that two lines a little short are
 // preferred to one that's very short. The list is empty for a word that begins no such line.
 pub fn best_ends(panel: Panel, ruler: Ruler) -> List<List<Size>> {
   claim result.size == panel.words.size
   claim every first in 0..result.size {
-    every end in result[first] { may_run(panel, first, end) }
+    every end in result[first] {
+      may_run(panel, first, end) and fits_or_is_whole(panel, ruler, first, end)
+    }
   }
 
   count = panel.words.size
@@ -40,7 +52,9 @@ pub fn best_ends(panel: Panel, ruler: Ruler) -> List<List<Size>> {
 }
 
 fn endings(panel: Panel, ruler: Ruler, first: Size) -> List<Ending> {
+  proved require first < panel.words.size
   claim every ending in result { may_run(panel, first, ending.end) }
+  claim every ending in result { fits_or_is_whole(panel, ruler, first, ending.end) }
 
   if panel.locks.first_where(lock => lock.line.has(first)) is some(lock) {
     if first > lock.line.first { return [] }
@@ -50,6 +64,12 @@ fn endings(panel: Panel, ruler: Ruler, first: Size) -> List<Ending> {
   var found = List<Ending>(), reach = Reach(ruler.gap)
   for end in first + 1..=panel.words.size {
     invariant every ending in found { may_run(panel, first, ending.end) }
+    invariant every ending in found { fits_or_is_whole(panel, ruler, first, ending.end) }
+    invariant reach.is_at_least(least_width(panel.words[first..end - 1], ruler.gap))
+    invariant if found.is_empty() {
+      every i in first..end - 1 { panel.words[i].link == :tied }
+    }
+
     invariant every i in first..end - 1 { panel.words[i].link != :line_end }
     invariant every lock in panel.locks {
       end <= lock.line.first or lock.line.end() <= first or end > panel.words.size

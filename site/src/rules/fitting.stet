@@ -2,7 +2,7 @@
 // and whatever is taken comes from the choices that the word permits.
 import ./costs { Prospect, best_form, best_stretch, find_prospects, form_cost, stretch_cost }
 import ./dots { Length }
-import ./line { Setting, Span, is_closest, width_of }
+import ./line { Setting, Span, is_closest, least_width, width_of }
 import ./pen { Ruler }
 import ./reach { Reach }
 import ./words { Word }
@@ -18,6 +18,9 @@ pub fn fit(words: [Word], ruler: Ruler, avoid: [Span]) -> List<Setting> {
   claim result.size == words.size
   claim every i in 0..words.size { result[i].is_permitted(words[i]) }
   claim is_closest(width_of(words, result, ruler.gap, words.size), words, ruler)
+  claim if least_width(words, ruler.gap) <= ruler.measure {
+    width_of(words, result, ruler.gap, words.size) <= ruler.measure
+  }
 
   prospects = find_prospects(words, ruler, avoid)
 

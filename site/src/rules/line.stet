@@ -50,6 +50,15 @@ pub spec fn width_of(words: [Word], settings: [Setting], gap: Int, count: Int) -
     + word_width(words[count - 1], settings[count - 1])
 }
 
+pub spec fn narrowest_form(word: Word) -> Int {
+  word.forms.map(form => Int(form.width)).min() else 0
+}
+
+// How wide these words are in their narrowest forms, with nothing stretched.
+pub spec fn least_width(words: [Word], gap: Int) -> Int {
+  words.sum(word => narrowest_form(word) + gap) - gap
+}
+
 // Any width inside the margin is better than one that crosses it, and then the nearer the better.
 pub spec fn is_as_close(width: Int, other: Int, measure: Int) -> Bool {
   if other <= measure { other <= width <= measure } else { width <= other }

@@ -72,6 +72,13 @@ pub fn Plan.of(panel: Panel) -> Plan {
 
   claim every row in result.rows { is_as_full_as_it_may_be(row, words, panel.pen.ruler()) }
 
+  // Unless a line is locked, it crosses the margin only if it's one word or one phrase.
+  claim every row in result.rows {
+    if row.hold == :free and row.shortfall < 0 {
+      every word in row.line.first..row.line.end() - 1 { words[word].link == :tied }
+    }
+  }
+
   // A word that's tied to the next one is on its line, and one that has to end a line does.
   claim every row in result.rows {
     every word in row.line.first..min(row.line.end(), words.size - 1) {
@@ -105,6 +112,10 @@ pub fn Plan.of(panel: Panel) -> Plan {
 fn Row.of(line: Line, panel: Panel, ruler: Ruler) -> Row {
   proved require line.is_permitted(panel.words) and planner.is_well_filled(line, panel, ruler)
   claim is_as_full_as_it_may_be(result, panel.words, ruler)
+  claim if result.hold == :free and result.shortfall < 0 {
+    every word in line.first..line.end() - 1 { panel.words[word].link == :tied }
+  }
+
   claim result.line == line and is_drawn_from_its_line(result, panel.words, ruler)
   claim result.blocks.map(it => Int(it.word)) == range_list(line.first, line.end())
 

@@ -26,14 +26,16 @@ pub spec fn is_allowed(line: Line, panel: Panel, ruler: Ruler) -> Bool {
     and every lock in panel.locks { are_apart(line, lock.line) or honors(line, lock, ruler) }
 }
 
-// A line that isn't locked comes as close to the margin as its words can, and one that's refitted
-// as close as their forms can.
+// A line that isn't locked comes as close to the margin as its words can, and crosses it only if
+// they can't be parted. One that's refitted comes as close as their forms can.
 pub spec fn is_well_filled(line: Line, panel: Panel, ruler: Ruler) -> Bool {
   if line.end() > panel.words.size { return false }
   words = panel.words[line.first..line.end()]
   width = width_of(words, line.settings, ruler.gap, words.size)
   match panel.lock_at(line.first) {
     none => is_closest(width, words, ruler)
+      and (width <= ruler.measure
+        or every i in line.first..line.end() - 1 { panel.words[i].link == :tied })
     some(lock) => lock.ruler == ruler or is_closest_in_forms(width, words, line.settings, ruler)
   }
 }
@@ -135,7 +137,10 @@ fn cheapest_under(above: [Span], drafts: [Draft]) -> read Draft? {
 // Gives the drafts for a line that begins at each word, with the cheapest first.
 fn draft_backward(panel: Panel, ruler: Ruler) -> List<List<Draft>> {
   claim every first in 0..result.size {
-    every draft in result[first] { breaks.may_run(panel, first, draft.end) }
+    every draft in result[first] {
+      breaks.may_run(panel, first, draft.end)
+        and breaks.fits_or_is_whole(panel, ruler, first, draft.end)
+    }
   }
 
   ends = breaks.best_ends(panel, ruler)
@@ -143,7 +148,10 @@ fn draft_backward(panel: Panel, ruler: Ruler) -> List<List<Draft>> {
   for first in reverse 0..panel.words.size {
     var found = List<Draft>()
     for end in ends[first] {
-      invariant every draft in found { breaks.may_run(panel, first, draft.end) }
+      invariant every draft in found {
+        breaks.may_run(panel, first, draft.end)
+          and breaks.fits_or_is_whole(panel, ruler, first, draft.end)
+      }
 
       found.append(drafts_over(drafts[end], panel, ruler, first, end))
     }
@@ -192,6 +200,7 @@ fn outlines_over(
 
 fn fit_line(panel: Panel, ruler: Ruler, first: Size, end: Size, avoid: [Span]) -> Line {
   proved require may_break_at(panel.words, first) and breaks.may_run(panel, first, end)
+  proved require breaks.fits_or_is_whole(panel, ruler, first, end)
   claim result.first == first and result.end() == end and is_allowed(result, panel, ruler)
   claim is_well_filled(result, panel, ruler)
 

@@ -1,7 +1,9 @@
 // The widths that a run of words can be written at. They needn't be one unbroken range, since a
 // join can't be stretched by less than its shortest stretch.
 import ./dots { Length }
-import ./line { Setting, are_permitted, is_as_close, width_of, word_width }
+import ./line {
+  Setting, are_permitted, is_as_close, least_width, narrowest_form, width_of, word_width,
+}
 import ./words { Form, Word }
 
 data Range { low: Int, high: Int }
@@ -14,6 +16,14 @@ spec fn covers(ranges: [Range], width: Int) -> Bool {
 
 pub spec fn Reach.has(self, width: Int) -> Bool { covers(@ranges, width) }
 
+// No width is less than `least`, so the reach has none that's too narrow to be written.
+pub spec fn Reach.is_at_least(self, least: Int) -> Bool {
+  every range in @ranges { least <= range.low <= range.high }
+}
+
+// Unlike an Int, its width has no limit, so a claim can add to it.
+spec data Bound { width: Int }
+
 // The reach of a line that has no words yet. The first word makes up for the gap.
 pub fn Reach.new(gap: Length) -> Reach { Reach { ranges: [Range { low: -gap, high: -gap }] } }
 
@@ -21,6 +31,8 @@ pub fn Reach.of(words: [Word], gap: Length) -> Reach {
   claim every settings: List<Setting> {
     if are_permitted(settings, words) { result.has(width_of(words, settings, gap, words.size)) }
   }
+
+  claim result.has(least_width(words, gap))
 
   var reach = Reach(gap)
   for word in words { reach = reach.with_word(word, gap) }
@@ -35,12 +47,24 @@ pub fn Reach.with_word(self, word: Word, gap: Length) -> Reach {
     }
   }
 
+  claim every before: Int {
+    if @has(before) { result.has(before + gap + narrowest_form(word)) }
+  }
+
+  claim every bound: Bound {
+    if @is_at_least(bound.width) { result.is_at_least(bound.width + gap + narrowest_form(word)) }
+  }
+
   var reach = Reach { ranges: [] }
   for index, form in word.forms {
     invariant every before: Int, setting: Setting {
       if @has(before) and setting.is_permitted(word) and setting.form < index {
         reach.has(before + gap + word_width(word, setting))
       }
+    }
+
+    invariant every bound: Bound {
+      if @is_at_least(bound.width) { reach.is_at_least(bound.width + gap + narrowest_form(word)) }
     }
 
     reach = reach.union(@with_form(form, gap))
@@ -59,6 +83,14 @@ fn Reach.with_form(self, form: Form, gap: Length) -> Reach {
     if @has(before) and suit(stretches, form) {
       result.has(before + gap + form.width + stretches.sum(it => Int(it)))
     }
+  }
+
+  claim every before: Int {
+    if @has(before) { result.has(before + gap + form.width) }
+  }
+
+  claim every bound: Bound {
+    if @is_at_least(bound.width) { result.is_at_least(bound.width + gap + form.width) }
   }
 
   var reach = @plus(gap + form.width, gap + form.width)
@@ -89,6 +121,12 @@ fn Reach.union(self, other: Reach) -> Reach {
     if @has(width) or other.has(width) { result.has(width) }
   }
 
+  claim every bound: Bound {
+    if @is_at_least(bound.width) and other.is_at_least(bound.width) {
+      result.is_at_least(bound.width)
+    }
+  }
+
   var ranges = List<Range>()
   sorted = (@ranges + other.ranges).sorted_by(it => it.low)
   for i, range in sorted {
@@ -114,6 +152,10 @@ fn Reach.union(self, other: Reach) -> Reach {
 pub fn Reach.closest(self, measure: Int) -> Int {
   claim every width: Int {
     if @has(width) { is_as_close(result, width, measure) }
+  }
+
+  claim every bound: Bound {
+    if @is_at_least(bound.width) { result >= bound.width }
   }
 
   inside = @ranges.filter(range => range.low <= measure).map(range => min(range.high, measure))
