@@ -62,9 +62,15 @@ pub fn Panel.set_pen(edit self, pen: Pen) {
   @pen = pen
 }
 
+spec fn differ_only_at(index: Size, a: [Word], b: [Word]) -> Bool {
+  index < a.size and a.size == b.size and every i in 0..a.size { i == index or a[i] == b[i] }
+}
+
 pub fn Panel.change_word(edit self, index: Size, change: Change) {
-  claim @locks == old @locks
+  claim @locks == old @locks and @pen == old @pen
   claim if old @is_locked(index) { fails }
+  claim if succeeds { differ_only_at(index, @words, old @words) }
+  claim if succeeds { @words[index] == (old @words)[index].after(change) }
   claim if fails { identical(self, old self) }
 
   if index >= @words.size { fail Conflict.out_of_date }
@@ -74,8 +80,11 @@ pub fn Panel.change_word(edit self, index: Size, change: Change) {
 
 // Says what may happen after a word. It's refused if a locked line would have to change.
 pub fn Panel.set_link(edit self, index: Size, link: Link) {
-  claim @locks == old @locks
+  claim @locks == old @locks and @pen == old @pen
   claim if succeeds { @words[index].link == link } else { identical(self, old self) }
+  claim if succeeds { differ_only_at(index, @words, old @words) }
+  claim if succeeds { @words[index] == Word { ..(old @words)[index], link } }
+  claim if index < @words.size and @locks.is_empty() { succeeds }
 
   if index >= @words.size { fail Conflict.out_of_date }
   var words = @words

@@ -153,6 +153,9 @@ pub fn Plan.spans_around(self, row: Size) -> List<Span> {
 
 // How far the plan reaches from the right margin, with any line that crosses the left one.
 pub fn Plan.extent(self) -> Int {
+  claim result >= @measure and every row in @rows { result >= @measure - row.shortfall }
+  claim result == @measure or any row in @rows { result == @measure - row.shortfall }
+
   @measure - min(0, @rows.map(row => row.shortfall).min() else 0)
 }
 

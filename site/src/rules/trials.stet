@@ -1,7 +1,8 @@
 // Plans the same panel with other nibs.
-import ./panel { Panel }
+import ./panel { Panel, are_apart }
 import ./pen { Nib, Pen, can_rule }
 import ./plan { Plan }
+import ./planner { honors }
 
 const steps_each_way = 3
 
@@ -17,6 +18,17 @@ pub fn nibs_around(nib: Nib) -> List<Nib> {
 
 // Returns none if the nib is too fine for so long a line.
 pub fn plan_with(panel: Panel, nib: Nib) -> Plan? {
+  claim (result is none) == not can_rule(nib, panel.pen.room)
+
+  // Only the nib is different, and every locked line is kept.
+  claim if result is some(plan) {
+    plan.words == panel.words and plan.pen == Pen { ..panel.pen, nib } and every row in plan.rows {
+      every lock in panel.locks {
+        are_apart(row.line, lock.line) or honors(row.line, lock, plan.pen.ruler())
+      }
+    }
+  }
+
   if not can_rule(nib, panel.pen.room) { return none }
   var trial = copy panel
   trial.set_pen(Pen { ..panel.pen, nib })

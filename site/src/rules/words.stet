@@ -72,6 +72,13 @@ pub table Refusal | message: Str {
 pub fn Word.after(self, change: Change) -> Word {
   claim if succeeds { result.text == @text and result.link == @link }
 
+  // A change to one form leaves the others alone.
+  claim if succeeds and change is :change_form(index, how) {
+    result.forms.size == @forms.size
+      and (every i in 0..@forms.size { i == index or result.forms[i] == @forms[i] })
+      and is_after(result.forms[index], @forms[index], how)
+  }
+
   var forms = @forms
   match change {
     :add_form => forms.push(Form { name: @unused_form_name(), width: @forms[0].width })
@@ -83,7 +90,34 @@ pub fn Word.after(self, change: Change) -> Word {
   Word { ..self, forms, is_measured: @is_measured or change is :change_form(0, :set_width(_)) }
 }
 
+// A form has just what she entered. No other join is permitted or forbidden, or given a new range.
+spec fn is_after(form: Form, before: Form, change: FormChange) -> Bool {
+  match change {
+    :set_width(width) => form.width == width and form.joins == before.joins
+    :rename(_) => form.width == before.width and form.joins == before.joins
+    :permit(place) => keeps_all_but(place, form, before)
+      and any it in form.joins { it.place == place }
+    :forbid(place) => keeps_all_but(place, form, before)
+      and every it in form.joins { it.place != place }
+    :set_range(place, least, most) => 0 < least <= most
+      and keeps_all_but(place, form, before)
+      and any it in before.joins {
+        it.place == place and form.joins.has(Join { ..it, least, most })
+      }
+    :move_join(place, at) => keeps_all_but(place, form, before)
+      and any it in before.joins { it.place == place and form.joins.has(Join { ..it, at }) }
+  }
+}
+
+spec fn keeps_all_but(place: Size, form: Form, before: Form) -> Bool {
+  form.width == before.width and every join: Join {
+    join.place == place or form.joins.has(join) == before.joins.has(join)
+  }
+}
+
 fn Form.after(self, change: FormChange, text: Str) -> Form {
+  claim if succeeds { is_after(result, self, change) }
+
   match change {
     :set_width(width) => @with_width(width)
     :rename(name) => @with_name(name)
