@@ -38,6 +38,17 @@ test "a line gives way to one below it that can only stretch in one place" {
   }
 }
 
+test "one very long stretch is better than two that would stack" {
+  upper = word(790, joins: [(5, 10, 10)])
+  lower = word(100, joins: [(5, 1, 700), (90, 1, 700)])
+  expect lines_of(Panel([upper, lower]), 800)[1].settings[0].stretches == [0, 700]
+}
+
+test "of two ways to fill every line, the one with no alternate forms is taken" {
+  either = word_of([form(10), form(20)])
+  expect counts([either, word(10), word(10), either], 20) == [2, 2]
+}
+
 test "a locked line is kept as it is, and keeps its words and forms under another ruler" {
   either = word_of([form(50), form(40, joins: [(5, 1, 400)])])
   var panel = Panel([word(10), either, word(10)])
