@@ -35,6 +35,13 @@ pub fn retype(panel: Panel, typed: [Typed]) -> Panel? {
   claim (result is none) == (typed.size > max_words)
   claim if result is some(retyped) { retyped.words.map(it => it.text) == typed.map(it => it.text) }
 
+  // The pen stays, and a lock may only be moved along or dropped.
+  claim if result is some(retyped) {
+    retyped.pen == panel.pen and every lock in retyped.locks {
+      any earlier in panel.locks { is_moved(lock, earlier) }
+    }
+  }
+
   if typed.size > max_words { return none }
   before = panel.words.map(word => script.skeleton(word.text))
   after = typed.map(word => script.skeleton(word.text))
@@ -52,13 +59,18 @@ pub fn retype(panel: Panel, typed: [Typed]) -> Panel? {
   retyped
 }
 
+spec fn is_moved(lock: Lock, earlier: Lock) -> Bool {
+  lock == Lock { ..earlier, line: Line { ..earlier.line, first: lock.line.first } }
+}
+
 fn kept_tie(old_words: [Word], sources: [Size?], index: Size) -> Link {
   source = sources[index] else return :open
   if old_words[source].link == :tied and are_in_a_row(sources, index, 2) { :tied } else { :open }
 }
 
 fn carry_over(edit panel: Panel, lock: Lock, sources: [Size?]) {
-  claim panel.words == old panel.words
+  claim panel.words == old panel.words and panel.pen == old panel.pen
+  claim every kept in panel.locks { (old panel.locks).has(kept) or is_moved(kept, lock) }
 
   first = sources.find(some(lock.line.first)) else return
   if not are_in_a_row(sources, first, lock.line.settings.size) { return }

@@ -1,4 +1,5 @@
 import ./line { Setting }
+import ./plan { Plan }
 
 fn retyped(panel: Panel, text: Str) -> Panel { retype(panel, read(text)) else panic("too long") }
 
@@ -36,11 +37,34 @@ test "a word that's moved or repeated keeps its measurements" {
   expect measured(retyped(sample(), "خط قلم حسن كتاب قلم")) == [14, 11, 12, 13, 11]
 }
 
+test "a new word takes the measurements of a twin that has been measured" {
+  var panel = retyped(Panel([]), "خط قلم خط")
+  panel.change_word(2, :change_form(0, :set_width(9)))
+  expect measured(retyped(panel, "خط قلم خط خط")) == [0, 0, 9, 9]
+}
+
 test "a tie or a lock goes when its words are parted" {
   panel = retyped(sample(), each("قلم نون حسن كتاب نون خط", "قلم\nحسن كتاب\nخط"))
   expect losses(sample(), panel) == Losses { measured_words: 0, ties: 1, locks: 1 }
   expect losses(sample(), retyped(sample(), "قلم كتاب"))
     == Losses { measured_words: 2, ties: 1, locks: 1 }
+}
+
+// The shortest are one letter long, and the last has a non-joiner inside it.
+const vocabulary: List<Text> = ["و", "بِ", "قَلَم", "خط", "١٤٤٨", "۝", "نامه\u{200c}سی"]
+const separators: List<Text> = [" ", "  ", "\t", "\u{a0}", " \u{200f}", "\n", "\r\n\n"]
+
+test "every word that's typed is in the plan once, and in its order" (choices: List<(u8, u8)>) {
+  typed = choices[..min(choices.size, 400)].map(((word, separator)) => {
+    (vocabulary[word % vocabulary.size], separators[separator % separators.size])
+  })
+
+  plan = Plan.of(retyped(sample(), typed.map(((word, separator)) => word + separator).join("")))
+  drawn = plan.rows.flat_map(row => row.blocks.map(block => plan.words[block.word].text))
+  expect drawn == typed.map(it => it.0)
+  for i in 1..typed.size {
+    expect (plan.words[i - 1].link == :line_end) == typed[i - 1].1.contains("\n")
+  }
 }
 
 test "any text reads back as the words that it was read as" (text: Text) {
