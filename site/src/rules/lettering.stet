@@ -29,3 +29,14 @@ test "a word is cut on both sides of a stretch" {
     Piece { text: "\u{200d}م", span: Span { start: 20, end: 25 } },
   ]
 }
+
+test "a word with two stretches has each letter in one piece" {
+  stretches = [(1, 12, 15), (3, 21, 30)].map(((place, start, end)) => {
+    line.Stretch { place, span: Span { start, end } }
+  })
+
+  block = Block { word: 0, form: 0, span: Span { start: 10, end: 34 }, stretches }
+  expect pieces("مستقيم", block)
+      .map(it => (it.text.replace(joiner, "-"), it.span.start, it.span.end))
+    == [("م-", 10, 12), ("-ست-", 15, 21), ("-قيم", 30, 34)]
+}

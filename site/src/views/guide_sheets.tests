@@ -51,6 +51,24 @@ test "a word's second stretch is printed, and marked as stacked, where the first
   expect (box[0], box[2]) == ("48", "16")  // That's with the border of 12 mm.
 }
 
+test "dots that are counted corner to corner are printed at their full size" {
+  // A dot is 7.07 mm. The stretch begins 6 dots inside the 12 mm border, and is 7 dots long.
+  tab = open_guide(pen: Pen { nib: 500, room: 21_210, dot_rule: :diagonal, spacing: 32 })
+  box = printed_box(tab, ".sheet .stretch rect")
+  expect (box[0], box[2]) == ("54", "49")
+}
+
+test "a guide takes a second sheet as soon as its border wouldn't fit on one" {
+  (room, button) = each((25_300, "Print 1 sheet"), (25_400, "Print 2 sheets"))
+  expect open_guide(pen: Pen { nib: 400, room }).is_visible(button)
+}
+
+// The first baseline is 162 mm down, and its blocks reach to 187. The second sheet begins at 168.
+test "a line that only hangs down onto a sheet is printed there too" {
+  tab = open_guide(pen: Pen { nib: 1000, room: 25_000, spacing: 108 })
+  expect tab.texts(css(".sheet:nth-child(2) .number")).has("1")
+}
+
 test "a large guide runs over several sheets, which share their seams" {
   tab = open_guide(pen: Pen { nib: 1000, room: 30_000 })  // That's 324 by 284 mm in all.
   expect tab.is_visible("Print 4 sheets")

@@ -1,5 +1,8 @@
 import test_tabs { css }
-import ../helpers { open_with }
+import ../helpers { open_with, small_panel }
+import ../rules/panel { Panel }
+import ../rules/samples { form, word_of }
+import ../rules/words { Form }
 
 test "each word and stretch is listed with its place on the paper" with test_tabs {
   tab = open_with()
@@ -11,4 +14,12 @@ test "each word and stretch is listed with its place on the paper" with test_tab
       "كتاب | 2 | Usual | 15 | 0–60 mm | ",
       "خط | 2 | Usual | 11 | 64–108 mm | ",
     ]
+}
+
+test "an alternate form is listed by its name, with both of its stretches" with test_tabs {
+  long = Form { ..form(92, joins: [(8, 12, 12), (24, 16, 16)]), name: "Long" }
+  tab = open_with(panel: Panel([word_of([form(40), long])], pen: small_panel().pen))
+  tab.click("Measurements in millimeters")
+  expect tab.texts(css(".measurements tbody :is(th, td)")).join(" | ")
+    == "مستقيم | 1 | Long | 30 | 0–120 mm | 3 dots at 8–20 mm; 4 dots at 36–52 mm"
 }
