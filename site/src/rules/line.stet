@@ -99,11 +99,6 @@ pub spec fn share_a_place(a: Span, b: Span) -> Bool {
 pub fn Span.overlaps(self, other: Span) -> Bool {
   claim result == share_a_place(self, other)
 
-  spec first = max(@start, other.start)
-  prove if first < min(@end, other.end) {
-    @start <= first < @end and other.start <= first < other.end
-  }
-
   max(@start, other.start) < min(@end, other.end)
 }
 

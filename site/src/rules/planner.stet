@@ -83,7 +83,6 @@ pub proof fn locking_moves_no_line(panel: Panel, locked: Panel, lock: Lock) {
     if before.lines.has(lock.line) and lock.basis == before.basis {
       prove last_basis(locked.locks, lock.ruler) == before.basis
       prove identical(locked.with_oldest_locks(before.basis), panel.with_oldest_locks(before.basis))
-      prove identical(panel.with_oldest_locks(panel.locks.size), panel)
       prove search(panel.with_oldest_locks(before.basis), lock.ruler) == before.lines
       prove every newer in locked.locks[before.basis..] { before.lines.has(newer.line) }
     }

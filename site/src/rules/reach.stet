@@ -56,19 +56,7 @@ pub fn Reach.with_word(self, word: Word, gap: Length) -> Reach {
   }
 
   var reach = Reach { ranges: [] }
-  for index, form in word.forms {
-    invariant every before: Int, setting: Setting {
-      if @has(before) and setting.is_permitted(word) and setting.form < index {
-        reach.has(before + gap + word_width(word, setting))
-      }
-    }
-
-    invariant every bound: Bound {
-      if @is_at_least(bound.width) { reach.is_at_least(bound.width + gap + narrowest_form(word)) }
-    }
-
-    reach = reach.union(@with_form(form, gap))
-  }
+  for form in word.forms { reach = reach.union(@with_form(form, gap)) }
 
   reach
 }
