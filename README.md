@@ -46,32 +46,56 @@ only plausible, and the type on the page only shows which word goes where.
 These are **proved** of every plan that's returned, by the claims on `Plan.of` in
 [plan.stet](site/src/rules/plan.stet):
 
-- Every word appears once, in its original order.
+- Every word of the panel appears once, in its original order.
 - Words that are kept together stay on one line, and a break that's set is kept.
 - Each word has one of its own forms. Only permitted joins are stretched, each within its range.
+- A stretch begins at its join's "Starts at", pushed along by the word's earlier stretches, and stays
+  inside its word.
 - The words follow each other from the right margin, a gap apart, and a line's shortfall is exactly
   what they leave.
 - A locked line keeps its words and forms. It keeps its stretches too, while the line's length in
-  dots and the gap are those that it was locked with.
+  dots and the gap are those that it was locked with, and otherwise it's marked as refitted.
 
-It's also proved that the margin is the last quarter dot that fits, and that the guide's sheets cover
-the length that they're given. Working out that length is only tested.
+These are **proved** too, each as far as it says:
 
-One rule is **checked on every call**: an unlocked line comes as close to the margin as its words
-can. It's proved that no permitted way comes closer than the width that the planner aims for, and
-the planner panics if it misses that width.
+- Locking a free line moves no line, whatever else is locked. That's proved of the planner, when the
+  lock records its plan's `basis`. That the page hands the basis on is only tested.
+- Making a plan takes at most two searches, however many lines are locked. How long a search takes
+  is only measured.
+- Two stretches count as stacked just when they share a quarter dot on neighboring lines. A plan is
+  called flawless just when it has no stack and every line is full. The other figures in the summary,
+  and drawing the red marks, are only tested.
+- Changing a word's width, join or tie stores what was entered, and leaves its other forms and joins
+  and the other words alone. Reading the number that's typed is only tested.
+- A trial of another nib has the same words and keeps the locks. Editing the text keeps the pen, and
+  can only move a lock along or drop it. Where the lock goes is only tested.
+- The margin is the last quarter dot that fits, and the guide's sheets cover the length that they're
+  given. Turning dots into millimeters, and working out that length, are only tested.
+
+These are **checked on every call**. They're proved of the width that the planner aims for, and it
+panics if it misses that width:
+
+- An unlocked line comes as close to the margin as its words can, and a refitted line as close as
+  its locked forms can. If either has to cross the margin, it does so by the least.
+- An unlocked line crosses the margin only if it's one word, or one phrase that's kept together.
 
 These are **only tested**:
 
-- That a plan is always returned, that its breaks are the best ones, and that a line crosses the
-  margin only if it's locked or can't be broken. Small panels are compared with a model that lists
-  every way to write them.
-- Avoiding and marking stacks. The search matches that model on 300 small, crowded panels. On larger
-  ones it tries only some of the ways, so it may leave a stack that could have been avoided.
-- That locking a line moves no other, and how well a locked line is refitted.
-- Which letters join, reading a typed text, and what's kept when the text is edited.
-- All that's drawn, saved and printed. One script measures the guide in a real PDF, and another plans
-  400 words in the built page. It hasn't been tried on a real printer.
+- That a plan is always returned, and that its breaks are the best ones. Plans are compared with a
+  model that tries every break, on small panels and on several hundred of 15 to 50 words, whose lines
+  may be locked as proposed, set by hand or refitted.
+- Avoiding stacks. The search matches that model wherever no line can be written in more than 60
+  ways, and the best breaks give no more than 24 lines to choose from. Beyond that it tries only some
+  of the ways, so it may leave a stack that could have been avoided. It did in 22 of 2,926 random
+  panels of real size, and in none of those could a change to one line have undone it. The gate
+  repeats 200 of them. Lines with over 20,000 ways are too much for the model.
+- Preferring plain writing, among plans that are otherwise as good.
+- Which letters join, splitting a typed text into words, and which measurements and ties are kept
+  when the text is edited.
+- All that's drawn, saved and printed. One script measures the guide in a real PDF, which hasn't been
+  tried on a real printer.
+- Speed. Another script plans 400 words in the built page, with and without lines that were set by
+  hand. A search takes about 0.2 s on lines of 70 dots, and 1 to 2.5 s on lines of 600.
 
 ## The code
 
