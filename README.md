@@ -88,7 +88,7 @@ These are **only tested**:
   ways, and the best breaks give no more than 24 lines to choose from. Beyond that it tries only some
   of the ways, so it may leave a stack that could have been avoided. It did in 22 of 2,926 random
   panels of real size, and in none of those could a change to one line have undone it. The gate
-  repeats 200 of them. Lines with over 20,000 ways are too much for the model.
+  repeats about 200 of them. Lines with over 20,000 ways are too much for the model.
 - Preferring plain writing, among plans that are otherwise as good.
 - Which letters join, splitting a typed text into words, and which measurements and ties are kept
   when the text is edited.
