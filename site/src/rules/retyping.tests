@@ -1,3 +1,4 @@
+import ../examples { Example }
 import ./line { Setting }
 import ./plan { Plan }
 
@@ -41,6 +42,16 @@ test "a new word takes the measurements of a twin that has been measured" {
   var panel = retyped(Panel([]), "خط قلم خط")
   panel.change_word(2, :change_form(0, :set_width(9)))
   expect measured(retyped(panel, "خط قلم خط خط")) == [0, 0, 9, 9]
+}
+
+// The prayer has رب twice, and each is tied to the word after it.
+test "a word that the text has twice keeps its own measurements and its own tie" {
+  var panel = Example.prayer.panel()
+  panel.change_word(4, :change_form(0, :set_width(40)))
+  (opening, close) = (panel.words[..4], panel.words[4..])
+  expect retyped(panel, "رب تمم بالخير").words == close
+  expect retyped(panel, "رب تمم بالخير رب يسر ولا تعسر").words == close + opening
+  expect retyped(panel, "رب اغفر {text_of(panel.words)}").words[2..] == panel.words
 }
 
 test "a tie or a lock goes when its words are parted" {
