@@ -1,6 +1,8 @@
+import random { Rng }
 import ../examples { Example }
 import ./line { Setting }
 import ./plan { Plan }
+import ./words { Form }
 
 fn retyped(panel: Panel, text: Str) -> Panel { retype(panel, read(text)) else panic("too long") }
 
@@ -59,6 +61,68 @@ test "a tie or a lock goes when its words are parted" {
   expect losses(sample(), panel) == Losses { measured_words: 0, ties: 1, locks: 1 }
   expect losses(sample(), retyped(sample(), "قلم كتاب"))
     == Losses { measured_words: 2, ties: 1, locks: 1 }
+}
+
+const common_words: List<Text> = ["رب", "في", "من"]
+
+fn draw_common(edit rng: Rng) -> List<Text> {
+  List.filled_by(rng.below(3), _ => common_words[rng.below(common_words.size)])
+}
+
+type Bond = loose | phrase | locked_line
+data Verse { words: List<Word>, bond: Bond }
+
+// Verses share their common words, but no two have the same widths. Each has a word of its own too,
+// and a loose one has one at each end, so there's just one way to read any edit that keeps it
+// whole.
+fn draw_verse(edit rng: Rng, number: Int) -> Verse {
+  bond = Bond.all[rng.below(Bond.all.size)]
+  own: List<Text> = ["قلم{number}"]
+  texts = if bond == :loose {
+    own + draw_common(edit rng) + ["خط{number}"]
+  } else {
+    draw_common(edit rng) + own + draw_common(edit rng)
+  }
+
+  words = List.filled_by(texts.size, i => Word {
+    text: texts[i],
+    forms: [Form { name: "Usual", width: 10 * number + i + 1 }],
+    link: if bond == :phrase and i + 1 < texts.size { :tied } else { :open },
+    is_measured: true,
+  })
+
+  Verse { words, bond }
+}
+
+fn Verse.line(self, first: Size) -> Line {
+  Line { first, settings: @words.map(word => Setting.plain(word, 0)) }
+}
+
+test "a verse keeps its measurements, ties and lock, whatever is cut, moved or added" (seed: u32) {
+  var rng = random.new(seed)
+  verses = List.filled_by(1 + rng.below(8), number => draw_verse(edit rng, number))
+  var panel = Panel(verses.flat_map(verse => verse.words))
+  for i, verse in verses {
+    if verse.bond == :locked_line { panel.lock(verse.line(verses[..i].sum(it => it.words.size))) }
+  }
+
+  var kept = verses.filter(_ => rng.chance(0.7))
+  if rng.chance(0.5) { rng.shuffle(edit kept) }
+  var texts = List<Text>(), firsts = List<Size>()
+  for verse in kept {
+    if rng.chance(0.3) { texts.append(draw_common(edit rng)) }
+    firsts.push(texts.size)
+    texts.append(verse.words.map(word => word.text))
+  }
+
+  edited = retyped(panel, texts.join(" "))
+  expect edited.locks.size == kept.count(verse => verse.bond == :locked_line)
+  for i, verse in kept {
+    expect edited.words[firsts[i]..firsts[i] + verse.words.size] == verse.words
+    if verse.bond == :locked_line {
+      expect edited.lock_at(firsts[i])?.line == verse.line(firsts[i])
+    }
+  }
 }
 
 // The shortest are one letter long, and the last has a non-joiner inside it.
