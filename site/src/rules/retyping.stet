@@ -1,7 +1,7 @@
 // Changes a panel's text, and keeps as much as it can of the work that has been done on it.
-import diff
 import unicode
 import ./line { Line }
+import ./matching { find_sources }
 import ./panel { Lock, Panel, max_words }
 import ./script
 import ./words { Link, Word }
@@ -30,7 +30,8 @@ pub fn read(text: Str) -> List<Typed> {
 }
 
 // A word keeps its measurements if the old text had it anywhere, whatever its vowel marks. A tie or
-// a lock is kept if its words still follow each other. Returns none if there are too many words.
+// a lock goes along with its words, if they still follow each other. Returns none if there are too
+// many words.
 pub fn retype(panel: Panel, typed: [Typed]) -> Panel? {
   claim (result is none) == (typed.size > max_words)
   claim if result is some(retyped) { retyped.words.map(it => it.text) == typed.map(it => it.text) }
@@ -45,7 +46,7 @@ pub fn retype(panel: Panel, typed: [Typed]) -> Panel? {
   if typed.size > max_words { return none }
   before = panel.words.map(word => script.skeleton(word.text))
   after = typed.map(word => script.skeleton(word.text))
-  sources = find_sources(before, after)
+  sources = find_sources(panel, before, after)
 
   words = List.filled_by(typed.size, i => {
     model = sources[i] else find_twin(panel.words, before, after[i])
@@ -77,16 +78,6 @@ fn carry_over(edit panel: Panel, lock: Lock, sources: [Size?]) {
 
   // The lock is refused if a new break runs through it, and the line is then free again.
   panel.keep(Lock { ..lock, line: Line { ..lock.line, first } }) catch _ {}
-}
-
-// For each new word, the old one that stood in its place.
-fn find_sources(before: [Text], after: [Text]) -> List<Size?> {
-  var sources: List<Size?> = List.filled(after.size, none)
-  for change in diff.items(before, after) {
-    if change is :same(source, at) { sources[at] = source }
-  }
-
-  sources
 }
 
 fn find_twin(words: [Word], skeletons: [Text], skeleton: Str) -> Size? {

@@ -56,6 +56,12 @@ test "a word that the text has twice keeps its own measurements and its own tie"
   expect retyped(panel, "رب اغفر {text_of(panel.words)}").words[2..] == panel.words
 }
 
+test "a locked line is kept, though its first word also ends a longer run of words that were cut" {
+  var panel = retyped(Panel([]), "نون في من رب حسن رب قلم")
+  panel.lock(Line { first: 5, settings: List.filled(2, Setting { form: 0, stretches: [] }) })
+  expect retyped(panel, "في من رب قلم").locks.map(lock => lock.line.first) == [2]
+}
+
 test "a tie or a lock goes when its words are parted" {
   panel = retyped(sample(), each("قلم نون حسن كتاب نون خط", "قلم\nحسن كتاب\nخط"))
   expect losses(sample(), panel) == Losses { measured_words: 0, ties: 1, locks: 1 }
