@@ -69,6 +69,18 @@ test "a tie or a lock goes when its words are parted" {
     == Losses { measured_words: 2, ties: 1, locks: 1 }
 }
 
+test "she's warned of dropping a word's own width, though another like it stays" {
+  var panel = Example.prayer.panel()
+  panel.change_word(4, :change_form(0, :set_width(40)))
+  expect losses(panel, retyped(panel, "رب يسر ولا تعسر تمم بالخير")).measured_words == 1
+}
+
+test "she's warned of dropping a word's joins, though its width is still a guess" {
+  var panel = retyped(Panel([]), "قلم خط نون")
+  panel.change_word(0, :change_form(0, :permit(1)))
+  expect losses(panel, retyped(panel, "خط")).measured_words == 1
+}
+
 const common_words: List<Text> = ["رب", "في", "من"]
 
 fn draw_common(edit rng: Rng) -> List<Text> {
