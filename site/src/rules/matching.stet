@@ -36,7 +36,10 @@ fn shared_runs(before: [Text], after: [Text]) -> List<Run> {
   var runs = List<Run>()
   for source, word in before {
     for at, other in after {
-      if word != other or (source > 0 and at > 0 and before[source - 1] == after[at - 1]) { continue }
+      if word != other or (source > 0 and at > 0 and before[source - 1] == after[at - 1]) {
+        continue
+      }
+
       var size = 1
       while source + size < before.size and after.get(at + size) == before[source + size] {
         size += 1

@@ -98,6 +98,15 @@ fn are_in_a_row(sources: [Size?], first: Size, count: Size) -> Bool {
 pub data Losses { measured_words: Int, ties: Int, locks: Int }
 
 pub fn losses(before: Panel, after: Panel) -> Losses {
+  // She's warned just when something that she entered for a word is in no word of the new text.
+  claim (result.measured_words > 0) == any word in before.words {
+    word.has_entries() and not any other in after.words {
+      script.skeleton(other.text) == script.skeleton(word.text)
+        and other.forms == word.forms
+        and other.is_measured == word.is_measured
+    }
+  }
+
   kept = Set.of(after.words.map(word => script.skeleton(word.text)))
   Losses {
     measured_words: before.words.count(

@@ -42,6 +42,11 @@ pub fn Word.new(text: Str) -> Word {
   Word { text, forms: [Form { name: "Usual", width }] }
 }
 
+// Whether she has given it a width, an alternate or a join.
+pub fn Word.has_entries(self) -> Bool {
+  @is_measured or @forms.size > 1 or not @forms[0].joins.is_empty()
+}
+
 pub fn Word.narrowest(self) -> Int {
   @forms.map(form => Int(form.width)).min() else panic("every word has a form")
 }
