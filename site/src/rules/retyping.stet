@@ -4,7 +4,7 @@ import ./line { Line }
 import ./matching { find_sources }
 import ./panel { Lock, Panel, max_words }
 import ./script
-import ./words { Link, Word }
+import ./words { Form, Link, Word }
 
 // The text as she would type it, with a new line wherever a break is set.
 pub fn text_of(words: [Word]) -> Text {
@@ -107,14 +107,18 @@ pub fn losses(before: Panel, after: Panel) -> Losses {
     }
   }
 
-  kept = Set.of(after.words.map(word => script.skeleton(word.text)))
+  kept = Set.of(after.words.map(entries_of))
   Losses {
     measured_words: before.words.count(
-      it => it.is_measured and not kept.has(script.skeleton(it.text))
+      word => word.has_entries() and not kept.has(entries_of(word))
     ),
     ties: count_ties(before) - count_ties(after),
     locks: before.locks.size - after.locks.size,
   }
+}
+
+fn entries_of(word: Word) -> (Text, List<Form>, Bool) {
+  (script.skeleton(word.text), word.forms, word.is_measured)
 }
 
 fn count_ties(panel: Panel) -> Int { panel.words.count(word => word.link == :tied) }
