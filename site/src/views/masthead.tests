@@ -42,3 +42,13 @@ test "a file with no words shows an empty panel" {
   expect tab.texts(css(".verdict h2")) == ["0 lines of 70 dots"]
   tab.click(each("Pen", "Guide"))
 }
+
+test "a panel that an example replaced can be brought back after a reload" {
+  tab = open_with()
+  tab.click("Panel")
+  tab.click("Ibn al-Bawwab, on writing")
+  tab.reload()
+  tab.click("Panel")
+  tab.click("قلم حسن كتاب خط, with a 4 mm nib")
+  expect fills(tab) == ["Full", "3 dots short"]
+}
