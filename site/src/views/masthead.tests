@@ -1,6 +1,7 @@
-import test_tabs { BrowserTab, css }
+import test_tabs { BrowserTab, css, open_tab }
 import ../helpers { fills, is_locked, open_with, small_panel, toasts }
 import ../rules/plan { Plan }
+import ../rules/words { Word }
 
 with test_tabs
 
@@ -51,4 +52,33 @@ test "a panel that an example replaced can be brought back after a reload" {
   tab.click("Panel")
   tab.click("قلم حسن كتاب خط, with a 4 mm nib")
   expect fills(tab) == ["Full", "3 dots short"]
+}
+
+type Replacement = example | file | new_panel
+
+fn replace_by(tab: BrowserTab, how: Replacement) {
+  if how == :file {
+    return choose_file(tab, json.encode(Panel([Word("نون")])).bytes)
+  }
+
+  tab.click("Panel")
+  if how == :example { return tab.click("Ibn al-Bawwab, on writing") }
+  tab.click("New panel…")
+  tab.type("Text", "بسم")
+  tab.click("Use this text")
+}
+
+test "however a panel is replaced, and replaced again, it can be brought back as it was" {
+  tab = open_with()
+  tab.click("Lock line 2")
+  saved = tab.stored(:local, "panel")
+  replace_by(tab, each(Replacement.all))
+  replace_by(tab, each(Replacement.all))
+  tab.close()
+
+  later = open_tab("/")
+  expect later.stored(:local, "panel") != saved
+  later.click("Panel")
+  later.click("قلم حسن كتاب خط, with a 4 mm nib")
+  expect later.stored(:local, "panel") == saved
 }
