@@ -8,15 +8,19 @@ import ./rules/line { Line }
 import ./rules/panel { Conflict, Panel }
 import ./rules/pen { Pen }
 import ./rules/plan { Plan }
+import ./rules/retyping { Typed }
+import ./rules/shelf { Shelf }
 import ./rules/words { Change, Link, Refusal }
 
 var history = History<Panel>.new(max_steps: 200)
 
 // Once another tab has changed the panel, Undo here would erase that work.
 live store = storage.slot("panel", Example.poem.panel(), on.outside_change: @history.clear())
+live shelf = storage.slot("shelf", Shelf {})
 
 pub live panel = @store.value
 pub live plan = Plan.of(@panel)
+pub live earlier_panels = @shelf.value.panels.filter(earlier => earlier != @panel)
 pub live is_saved_panel_unreadable = @store.is_unreadable
 pub live can_undo = @history.can_undo()
 pub live can_redo = @history.can_redo()
@@ -40,7 +44,17 @@ pub fn redo() {
   if @history.redo(edit later) { @store.set(later) }
 }
 
-pub fn replace_panel(other: Panel) { change(it => it = other) }
+// Puts the present panel on the shelf, unless it's an example just as it came.
+pub fn open(other: Panel) {
+  present = copy @panel
+  if not Example.all.any(it => it.panel() == present) { @shelf.change(it => it.add(present)) }
+  change(it => it = other)
+}
+
+pub fn set_text(typed: [Typed]) {
+  retyped = retyping.retype(@panel, typed) else panic("the dialog refuses too long a text")
+  change(it => it = retyped)
+}
 
 pub fn toggle_lock(line: Line) {
   if @panel.is_locked(line.first) { unlock(line.first) } else { lock(line) }

@@ -8,12 +8,13 @@ import ../desk
 import ../examples { Example }
 import ../focus
 import ../rules/panel { Panel }
+import ../rules/pen { hundredths_text }
 import ./text_dialog { TextDialog }
 
 type Typing = new_panel | same_panel
 
 fn open(panel: Panel, name: Str) {
-  desk.replace_panel(panel)
+  desk.open(panel)
   focus.select(0)
   toasts.show("Opened {name}. Undo brings back the panel before it.")
 }
@@ -94,7 +95,20 @@ view PanelMenu(on.new) {
         {example.label}
       </menus.MenuItem>
     }
+    if not desk.earlier_panels.is_empty() { <hr/> }
+    for i, earlier in desk.earlier_panels key i {
+      <menus.MenuItem on.click={open(earlier, "your earlier panel")}>
+        <span>
+          <bdi lang="ar">{opening_words(earlier)}</bdi>
+          ", with a {hundredths_text(earlier.pen.nib)} mm nib"
+        </span>
+      </menus.MenuItem>
+    }
   </menus.Menu>
+}
+
+fn opening_words(panel: Panel) -> Text {
+  panel.words[..min(panel.words.size, 4)].map(word => word.text).join(" ")
 }
 
 // Three pen dots.

@@ -82,3 +82,14 @@ test "however a panel is replaced, and replaced again, it can be brought back as
   later.click("قلم حسن كتاب خط, with a 4 mm nib")
   expect later.stored(:local, "panel") == saved
 }
+
+test "looking through the examples adds only her own panel to the menu" {
+  tab = open_with()
+  for example in Example.all {
+    tab.click("Panel")
+    tab.click(example.label)
+  }
+
+  tab.click("Panel")
+  expect tab.texts(css("[role=menuitem] bdi")) == ["قلم حسن كتاب خط"]
+}

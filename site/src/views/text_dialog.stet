@@ -15,7 +15,8 @@ pub view TextDialog(is_new: Bool, on.close) {
   live retyped = retyping.retype(@base, @typed)
 
   fn accept() {
-    desk.replace_panel(@retyped else return)
+    panel = @retyped else return
+    if is_new { desk.open(panel) } else { desk.set_text(@typed) }
     focus.select(0)
     on.close()
     focus.select_unmeasured()
@@ -45,7 +46,7 @@ pub view TextDialog(is_new: Bool, on.close) {
           <p class="danger">"That’s {@typed.size} words, and a panel can have {max_words}."</p>
         }
         if is_new {
-          <p class="hint">"It replaces the present panel, which Undo brings back."</p>
+          <p class="hint">"It replaces the present panel, which is kept in the Panel menu."</p>
         }
       </div>
       <footer>
