@@ -155,6 +155,14 @@ test "the keys for printing go to the full-size guide" {
   expect tab.is_visible("Print 1 sheet")
 }
 
+test "the keys for printing take the nib that she has just typed" {
+  tab = open_with()
+  tab.click("Pen")
+  tab.type("Nib width", "5")
+  tab.press("ctrl+p")
+  expect tab.has_text(css(".sheet .facts"), "Nib 5 mm")
+}
+
 test "nothing that's done at random breaks the page" {
   set_time_limit(120s)
   tab = open_with()
