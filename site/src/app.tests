@@ -1,6 +1,6 @@
 import json
 import test_tabs { css, open_blank_tab, open_tab, wait }
-import ./helpers { attributes, fills, is_locked, open_with, small_panel, stretches, widths }
+import ./helpers { attributes, enter, fills, is_locked, open_with, small_panel, stretches, widths }
 import ./rules/line { Line, Setting }
 import ./rules/panel { Panel }
 import ./rules/pen { Pen }
@@ -161,6 +161,34 @@ test "the keys for printing take the nib that she has just typed" {
   tab.type("Nib width", "5")
   tab.press("ctrl+p")
   expect tab.has_text(css(".sheet .facts"), "Nib 5 mm")
+}
+
+test "whatever she types in a field is kept, however she leaves it" {
+  (step, field, typed) = each(
+    ("Words", "Width", "11"),
+    ("Words", "Shortest stretch after letter 2 of Usual", "4"),
+    ("Words", "Longest stretch after letter 2 of Usual", "5"),
+    ("Words", "Starts at, after letter 2 of Usual", "5"),
+    ("Words", "Name of alternate 1", "Long"),
+    ("Words", "Width of Alternate 1", "17"),
+    ("Pen", "Nib width", "5"),
+    ("Pen", "Line length", "150"),
+    ("Pen", "Gap between words", "2"),
+    ("Pen", "Line spacing", "10"),
+  )
+  tab = open_with()
+  tab.click("Add an alternate form")
+  tab.click(step)
+  before = tab.stored(:local, "panel")
+  enter(tab, field, typed)
+  entered = tab.stored(:local, "panel")
+  tab.click("Undo")
+  expect entered != before and tab.stored(:local, "panel") == before
+
+  tab.type(field, typed)
+  way_out = each("ctrl+p", "Guide", "Word 3, كتاب", "Edit text", "Save to a file")
+  if way_out == "ctrl+p" { tab.press(way_out) } else { tab.click(way_out) }
+  expect tab.stored(:local, "panel") == entered
 }
 
 test "nothing that's done at random breaks the page" {
