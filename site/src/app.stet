@@ -60,7 +60,7 @@ view Page() {
 }
 
 view Sidebar() {
-  <aside id="sidebar" class="card stack">
+  <aside id="sidebar" class="card stack" tabindex="-1">
     <tabs.Tabs
       id="steps"
       aria-label="Steps"

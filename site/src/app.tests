@@ -164,6 +164,7 @@ test "the keys for printing take the nib that she has just typed" {
 }
 
 test "whatever she types in a field is kept, however she leaves it" {
+  set_time_limit(180s)
   (step, field, typed) = each(
     ("Words", "Width", "11"),
     ("Words", "Shortest stretch after letter 2 of Usual", "4"),

@@ -8,6 +8,10 @@ import ../rules/sheets { Paper }
 pub action print_guide() {
   skip if running
 
+  // A field only reports what was typed in it if it loses the focus before it's removed.
+  Window.focus("sidebar")
+  await next_draw()
+
   focus.go_to(:guide)
   await next_draw()
   if guide.is_printable { Window.print() }
