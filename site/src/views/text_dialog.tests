@@ -52,3 +52,12 @@ test "an example can be opened" {
   tab.click("Muhibbi’s couplet on health")
   expect tab.texts(css(".verdict h2")) == ["2 lines of 102 dots"]
 }
+
+test "Escape doesn't throw away a text that she has typed" {
+  tab = open_with()
+  tab.click("Edit text")
+  tab.type("Text", "بسم الله")
+  tab.press("escape")
+  tab.click("Keep typing")
+  expect tab.value("Text") == "بسم الله"
+}
