@@ -61,3 +61,23 @@ test "Escape doesn't throw away a text that she has typed" {
   tab.click("Keep typing")
   expect tab.value("Text") == "بسم الله"
 }
+
+test "she's asked before Escape or a reload, just when a typed text would be lost" {
+  (is_new, has_typed) = (each(false, true), each(false, true))
+  tab = open_with()
+  for label in if is_new { ["Panel", "New panel…"][..] } else { ["Edit text"][..] } {
+    tab.click(label)
+  }
+
+  if has_typed { tab.type("Text", "بسم الله") }
+  if each("escape", "reload") == "reload" {
+    tab.reload()
+    expect tab.browser_messages().has("Leave site?") == has_typed
+  } else {
+    tab.press("escape")
+    expect tab.is_visible("Discard") == has_typed
+    if has_typed { tab.click("Discard") }
+  }
+
+  expect tab.count(css("dialog")) == 0 and widths(tab, 1) == ["10", "12"]
+}
