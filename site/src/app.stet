@@ -1,4 +1,5 @@
 // Plans the lines of a handwritten panel in Arabic script.
+import widgets/dialog
 import widgets/shortcuts { Command }
 import widgets/tabs
 import widgets/toasts
@@ -54,6 +55,7 @@ view Page() {
       }
       <Sidebar/>
     </main>
+    <dialog.ConfirmDialog/>
     <toasts.ToastList/>
     <tooltips.Tooltips/>
   </div>

@@ -1,15 +1,23 @@
 // Where the text is typed. Nothing changes until she accepts it, since a word that's half typed
 // would lose its measurements.
+import router
 import widgets/dialog
 import ../desk
 import ../focus
 import ../rules/panel { Panel, max_words }
 import ../rules/retyping { Losses }
 
+const question = "Discard the text that you’ve typed?"
+
+fn opening_text(is_new: Bool) -> Text {
+  if is_new { "" } else { retyping.text_of(desk.panel.words) }
+}
+
 // With `is_new`, the text starts a panel of its own, and only the pen is kept.
 pub view TextDialog(is_new: Bool, on.close) {
-  var text = if is_new { "" } else { retyping.text_of(desk.panel.words) }
+  var text = opening_text(is_new)
 
+  live has_typed = @text != opening_text(is_new)
   live base = if is_new { Panel([], pen: desk.panel.pen) } else { desk.panel }
   live typed = retyping.read(@text)
   live retyped = retyping.retype(@base, @typed)
@@ -22,9 +30,31 @@ pub view TextDialog(is_new: Bool, on.close) {
     focus.select_unmeasured()
   }
 
+  action dismiss() {
+    skip if running
+
+    if @has_typed {
+      is_sure = await dialog.confirm(
+        question,
+        accept: "Discard",
+        decline: "Keep typing",
+        is_destructive: true,
+      )
+      if not is_sure { return }
+    }
+
+    await on.close()
+  }
+
+  task guard_text {
+    run while @has_typed
+
+    await router.ask_before_leaving(question)
+  }
+
   title = if is_new { "A new panel" } else { "The text" }
 
-  <dialog.AlertDialog aria-label={title} on.close={on.close()}>
+  <dialog.AlertDialog aria-label={title} on.close={dismiss()}>
     <form on.submit={accept()}>
       <h2>{title}</h2>
       <textarea
