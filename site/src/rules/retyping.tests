@@ -25,6 +25,10 @@ test "spaces, blank lines, direction marks and typed stretches are tidied away" 
   expect words.map(word => word.link) == [:open, :line_end, :open]
 }
 
+test "a hamza that's written between two letters isn't moved onto one of them" {
+  expect read("شَيْ\u{640}\u{654}\u{64b}ا")[0].text == "شَيْ\u{640}\u{654}\u{64b}ا"
+}
+
 test "the same text changes nothing" {
   expect retyped(sample(), text_of(sample().words)) == sample()
 }
