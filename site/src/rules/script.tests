@@ -27,3 +27,18 @@ test "a width is guessed from the shapes of the letters" {
 
 expect without_stretches("قـــلم") == "قلم"
 expect show_join("قلم", 2) == "لــم"
+
+const seats: List<Char> = ['ب', 'ل', 'ا', 'ي', '\u{640}']
+const marks: List<Text> = ["", "", "\u{64e}", "\u{654}\u{64b}", "\u{670}", "\u{6e7}"]
+
+test "only a tatweel that carries nothing is dropped, and one that stays moves no join" (
+  choices: List<(u8, u8)>,
+) {
+  parts = choices.map(((seat, mark)) => (seats[seat % seats.size], marks[mark % marks.size]))
+  spelled = parts.map(((seat, mark)) => "{seat}{mark}")
+  tidied = without_stretches("ق{spelled.join("")}")
+  expect tidied == "ق{spelled.filter(part => part != tatweel).join("")}"
+
+  bare = "ق{parts.filter(it => it.0 != '\u{640}').map(it => "{it.0}").join("")}"
+  expect skeleton(tidied) == bare and join_places(tidied) == join_places(bare)
+}
