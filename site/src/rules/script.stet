@@ -8,12 +8,12 @@ const non_joiner = "\u{200c}"
 const final_letters = "اآأإٱدذڈرزژڑوؤۆۇۈۋةۀەے"
 const alifs = "اآأإٱ"
 
-// Splits a word into its letters, each with its vowel marks.
+// Splits a word into its letters, each with its vowel marks, and any tatweel that carries them.
 pub fn letters(word: Str) -> List<Text> {
   var found = List<Text>()
   for c in word.chars {
-    is_mark = unicode.mark_category(c) is not none or unicode.is_default_ignorable(c)
-    if is_mark and not found.is_empty() {
+    is_attached = is_visible_mark(c) or unicode.is_default_ignorable(c) or "{c}" == tatweel
+    if is_attached and not found.is_empty() {
       found[found.size - 1].push_char(c)
     } else {
       found.push("{c}")
@@ -23,8 +23,21 @@ pub fn letters(word: Str) -> List<Text> {
   found
 }
 
-// A stretch that's typed into the text is dropped, since stretching is the planner's job.
-pub fn without_stretches(text: Str) -> Text { text.replace(tatweel, "") }
+fn is_visible_mark(c: Char) -> Bool {
+  unicode.mark_category(c) is not none and not unicode.is_default_ignorable(c)
+}
+
+// A stretch that's typed into the text is dropped, since stretching is the planner's job. A tatweel
+// that carries a mark, such as a hamza with no seat, is part of the spelling and stays.
+pub fn without_stretches(text: Str) -> Text {
+  var kept = ""
+  for i, part in text.split_text(tatweel) {
+    if i > 0 and is_visible_mark(base(part)) { kept.add(tatweel) }
+    kept.add(part)
+  }
+
+  kept
+}
 
 fn base(letter: Str) -> Char { letter.char_list().first() else ' ' }
 
