@@ -16,6 +16,10 @@ test "Ottoman letters join, and a non-joiner or a hamza stops them" {
   expect join_places("شيء") == [1]
 }
 
+test "there's no join after the marked waws of Ottoman dictionaries" {
+  expect join_places(each("قۉل", "قۏل", "قۅل")) == [1]
+}
+
 test "digits, punctuation and other scripts have no joins" {
   expect join_places(each("kalem", "١٤٤٨", "ب،", "")) == []
 }
