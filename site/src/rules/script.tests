@@ -1,3 +1,5 @@
+import unicode
+
 test "vowel marks stay with their letters" {
   expect letters("قَلَمٌ") == ["قَ", "لَ", "مٌ"]
   expect join_places("قَلَمٌ") == [1, 2]
@@ -18,6 +20,26 @@ test "Ottoman letters join, and a non-joiner or a hamza stops them" {
 
 test "there's no join after the marked waws of Ottoman dictionaries" {
   expect join_places(each("قۉل", "قۏل", "قۅل")) == [1]
+}
+
+// Unicode has a character for each shape of most letters. One that joins both ways has four shapes,
+// and one that only joins backward has two.
+test "a letter joins the next one just when it has a shape for doing so" {
+  var shapes = Map<Text, Int>()
+  for code in 0xfb50..=0xfef4 {
+    letter = unicode.nfkc("{Char.of(code) else panic("not a character")}")
+    if 0xfc00 <= code < 0xfe80 { continue }  // These are ligatures and marks.
+    if letter.char_count() == 1 { shapes.get_or_insert(letter, 0) += 1 }
+  }
+
+  // Noon ghunna joins both ways, though it was only given two shapes.
+  shapes["ں"] = 4
+  expect shapes.count((_, count) => count == 2) == 27
+  for letter, count in shapes {
+    if count > 1 {
+      expect join_places("ب{letter}ب") == if count == 4 { [1, 2][..] } else { [1][..] }
+    }
+  }
 }
 
 test "digits, punctuation and other scripts have no joins" {
