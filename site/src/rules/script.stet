@@ -4,8 +4,9 @@ import unicode
 const tatweel = "ـ"
 const non_joiner = "\u{200c}"
 
-// These join the letter before them, and never the one after.
-const final_letters = "اآأإٱدذڈرزژڑوؤۆۇۈۋةۀەے"
+// These join the letter before them, and never the one after. They're Unicode's right-joining
+// letters, of those that `takes_a_join` knows.
+const final_letters = "آأؤإاةدذرزوٱٲٳٵٶٷڈډڊڋڌڍڎڏڐڑڒړڔڕږڗژڙۀۃۄۅۆۇۈۉۊۋۍۏےۓەݙݚݛݫݬݱݳݴݸݹ"
 const alifs = "اآأإٱ"
 
 // Splits a word into its letters, each with its vowel marks, and any tatweel that carries them.

@@ -31,9 +31,10 @@ pub table Link | label: Str {
 pub data Word { text: Text, forms: List<Form>, link: Link = :open, is_measured: Bool = false }
   where forms.size > 0 and joins_exist(text, forms)
 
+// This doesn't ask which letters join, or correcting that would make saved panels unreadable.
 fn joins_exist(text: Str, forms: [Form]) -> Bool {
-  places = script.join_places(text)
-  forms.all(form => form.joins.all(join => places.has(join.place)))
+  letters = script.letters(text).size
+  forms.all(form => form.joins.all(join => 0 < join.place < letters))
 }
 
 // A word that has just been typed. Its width is a guess, and nothing in it may be stretched.

@@ -112,9 +112,10 @@ view FormEditor(index: Size, word: Word, number: Size, form: Form) {
   </div>
 }
 
-// The word's letters, with a switch at each place where two of them join.
+// The word's letters, with a switch at each place where two of them join. A saved word may have a
+// stretch somewhere else, which gets a switch so that it can be taken away.
 view JoinPicker(text: Str, form: Form, on.pick: FormChange) {
-  places = script.join_places(text)
+  places = script.join_places(text) + form.joins.map(join => join.place)
 
   if places.is_empty() {
     <p class="hint">"This word has no join that could be stretched."</p>

@@ -106,3 +106,12 @@ test "Enter goes through the words that haven't been measured" {
 
   expect widths(tab, 1) == ["8", "12¾", "9"] and tab.count(css(".guesses")) == 0
 }
+
+test "a panel that was saved with a stretch where letters don't join opens, and it can be removed" {
+  join = Join { place: 1, at: 4, least: 4, most: 8 }
+  word = Word { text: "ۉل", forms: [Form { name: "Usual", width: 20, joins: [join] }] }
+  tab = open_with(panel: Panel([word]))
+  expect stretches(tab) == ["+2"]
+  tab.click("Permit stretch after letter 1 of Usual")
+  expect stretches(tab) == [] and tab.count(css(".join")) == 0
+}
