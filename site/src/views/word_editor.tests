@@ -115,3 +115,10 @@ test "a panel that was saved with a stretch where letters don't join opens, and 
   tab.click("Permit stretch after letter 1 of Usual")
   expect stretches(tab) == [] and tab.count(css(".join")) == 0
 }
+
+test "a guessed width doesn't live on in an alternate once the word is measured" {
+  tab = open_with(panel: Panel([Word("قلم")]))
+  tab.click("Add an alternate form")
+  enter(tab, "Width", "6")
+  expect tab.count(css(".guesses")) == 0 and widths(tab, 1) == ["6"]
+}
