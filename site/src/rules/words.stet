@@ -78,6 +78,16 @@ pub table Refusal | message: Str {
 pub fn Word.after(self, change: Change) -> Word {
   claim if succeeds { result.text == @text and result.link == @link }
 
+  // Only the usual form is ever marked as a guess, so an alternate's width has to be one that she
+  // has entered, unless an alternate had it already.
+  claim if succeeds {
+    every form in result.forms[1..] {
+      (@is_measured and form.width == @forms[0].width)
+        or (change is :change_form(_, :set_width(width)) and form.width == width)
+        or any earlier in @forms[1..] { earlier.width == form.width }
+    }
+  }
+
   // A change to one form leaves the others alone.
   claim if succeeds and change is :change_form(index, how) {
     result.forms.size == @forms.size
