@@ -1,13 +1,11 @@
 // Where the text is typed. Nothing changes until she accepts it, since a word that's half typed
 // would lose its measurements.
-import router
+import browser
 import widgets/dialog
 import ../desk
 import ../focus
 import ../rules/panel { Panel, max_words }
 import ../rules/retyping { Losses }
-
-const question = "Discard the text that you’ve typed?"
 
 fn opening_text(is_new: Bool) -> Text {
   if is_new { "" } else { retyping.text_of(desk.panel.words) }
@@ -35,7 +33,7 @@ pub view TextDialog(is_new: Bool, on.close) {
 
     if @has_typed {
       is_sure = await dialog.confirm(
-        question,
+        "Discard the text that you’ve typed?",
         accept: "Discard",
         decline: "Keep typing",
         is_destructive: true,
@@ -46,10 +44,12 @@ pub view TextDialog(is_new: Bool, on.close) {
     await on.close()
   }
 
+  // The browser asks before the page is closed or reloaded.
   task guard_text {
     run while @has_typed
 
-    await router.ask_before_leaving(question)
+    window.on_beforeunload(leaving => leaving.prevent_default())
+    await until not @has_typed
   }
 
   title = if is_new { "A new panel" } else { "The text" }

@@ -81,3 +81,12 @@ test "she's asked before Escape or a reload, just when a typed text would be los
 
   expect tab.count(css("dialog")) == 0 and widths(tab, 1) == ["10", "12"]
 }
+
+test "once a text has been used or canceled, a reload asks nothing" {
+  tab = open_with()
+  tab.click("Edit text")
+  tab.type("Text", "بسم الله")
+  tab.click(each("Use this text", "Cancel"))
+  tab.reload()
+  expect tab.browser_messages() == []
+}
