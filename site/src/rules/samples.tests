@@ -15,7 +15,7 @@ pub fn form(width: Width, joins: [(Length, Length, Length)] = []) -> Form {
 }
 
 pub fn word_of(forms: List<Form>, link: Link = :open) -> Word {
-  Word { text: "مستقيم", forms, link }
+  Word { text: "مستقيم", forms, link, is_measured: true }
 }
 
 pub fn word(width: Width, joins: [(Length, Length, Length)] = [], link: Link = :open) -> Word {

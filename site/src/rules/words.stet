@@ -68,6 +68,7 @@ pub type FormChange =
 pub table Refusal | message: Str {
   no_width        | "A word has to be wider than nothing."
   too_narrow      | "One of its joins is further in than that. Move the join first."
+  not_measured    | "Type the word’s own width first. An alternate form starts from it."
   no_name         | "Give the form a name."
   bad_range       | "A stretch has to be longer than 0. To have none, press the join’s dot."
   out_of_order    | "A join has to be inside its word, and in the order of its letters."
@@ -97,6 +98,7 @@ pub fn Word.after(self, change: Change) -> Word {
 
   var forms = @forms
   match change {
+    :add_form if not @is_measured => fail Refusal.not_measured
     :add_form => forms.push(Form { name: @unused_form_name(), width: @forms[0].width })
     :remove_form(index) if 0 < index < forms.size => _ = forms.remove(index)
     :change_form(index, how) if index < forms.size => forms[index] = @forms[index].after(how, @text)

@@ -37,7 +37,7 @@ test "alternates get names of their own, and the usual form stays" {
 }
 
 test "any changes are either made or refused" (changes: List<Change>) {
-  var word = Word("مستقيم")
+  var word = each(Word("مستقيم"), Word("مستقيم").usual(:set_width(60)))
   for change in changes {
     word = word.after(change) catch _ { continue }
   }

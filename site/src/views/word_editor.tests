@@ -119,6 +119,7 @@ test "a panel that was saved with a stretch where letters don't join opens, and 
 test "a guessed width doesn't live on in an alternate once the word is measured" {
   tab = open_with(panel: Panel([Word("قلم")]))
   tab.click("Add an alternate form")
+  expect toasts(tab).contains("own width first")
   enter(tab, "Width", "6")
   expect tab.count(css(".guesses")) == 0 and widths(tab, 1) == ["6"]
 }
