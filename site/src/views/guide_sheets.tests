@@ -119,3 +119,10 @@ test "she's warned before printing a width that's only a guess" {
   tab.click("Guide")
   expect tab.texts(css(".alert")) == ["The width of 1 word is only a guess."]
 }
+
+test "a word is printed whole, though its join is said to start at its very edge" {
+  tab = open_with()
+  enter(tab, "Starts at, after letter 2 of Usual", each("0", "10"))
+  tab.click("Guide")
+  expect tab.texts(css(".sheet .script")).join("").replace("\u{200d}", "") == "قلمحسنكتابخط"
+}
