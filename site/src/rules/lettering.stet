@@ -40,3 +40,19 @@ test "a word with two stretches has each letter in one piece" {
       .map(it => (it.text.replace(joiner, "-"), it.span.start, it.span.end))
     == [("م-", 10, 12), ("-ست-", 15, 21), ("-قيم", 30, 34)]
 }
+
+// The first four joins of مستقيم are at any of the positions in a word that's 3 wide.
+test "each letter is in just one piece, in order, and every piece has room" (joins: [u8?; 4]) {
+  ats = joins.map(join => (join else 0) % 4).sorted()
+  var stretches = List<line.Stretch>()
+  for i, join in joins {
+    if join is none { continue }
+    start = ats[i] + 5 * stretches.size
+    stretches.push(line.Stretch { place: i + 1, span: Span { start, end: start + 5 } })
+  }
+
+  span = Span { start: 0, end: 3 + 5 * stretches.size }
+  found = pieces("مستقيم", Block { word: 0, form: 0, span, stretches })
+  expect found.map(it => it.text).join("").replace(joiner, "") == "مستقيم"
+  expect found.all(it => it.span.length() > 0) and found.sum(it => it.span.length()) == 3
+}
