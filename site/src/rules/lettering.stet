@@ -7,17 +7,27 @@ pub data Piece { text: Text, span: Span }
 // This keeps a letter in the shape that it has when it's joined.
 const joiner = "\u{200d}"
 
+// Letters that their join's position leaves no room for go into a neighboring piece.
 pub fn pieces(word: Str, block: Block) -> List<Piece> {
   letters = script.letters(word)
   var found = List<Piece>(), place: Size = 0, start = block.span.start, lead = ""
   for stretch in block.stretches {
-    text = "{lead}{letters[place..stretch.place].join("")}{joiner}"
-    found.push(Piece { text, span: Span { start, end: stretch.span.start } })
-    (place, start, lead) = (stretch.place, stretch.span.end, joiner)
+    if start < stretch.span.start {
+      text = "{lead}{letters[place..stretch.place].join("")}{joiner}"
+      found.push(Piece { text, span: Span { start, end: stretch.span.start } })
+      (place, lead) = (stretch.place, joiner)
+    }
+
+    start = stretch.span.end
   }
 
-  text = "{lead}{letters[place..].join("")}"
-  found.push(Piece { text, span: Span { start, end: block.span.end } })
+  rest = letters[place..].join("")
+  if start < block.span.end {
+    found.push(Piece { text: "{lead}{rest}", span: Span { start, end: block.span.end } })
+  } else {
+    found[found.size - 1].text.add(rest)
+  }
+
   found
 }
 

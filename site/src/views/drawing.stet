@@ -53,7 +53,6 @@ view WordBlock(word: Word, block: Block) {
   <g class="word" class.alternate={block.form > 0} class.guessed={is_guess}>
     <Band class="block" span={block.span}/>
     for i, piece in lettering.pieces(word.text, block) key i {
-      if piece.span.length() == 0 { continue }
       <text
         class="script"
         lang="ar"
