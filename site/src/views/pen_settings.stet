@@ -3,6 +3,7 @@ import worker
 import ../desk
 import ../rules/dots { Length }
 import ../rules/line { Span }
+import ../rules/panel { Panel }
 import ../rules/pen { DotRule, Nib, Pen, Room, Spacing, hundredths_text }
 import ../rules/plan { Plan }
 import ../rules/trials
@@ -56,6 +57,10 @@ pub view PenSettings() {
   <NibTrials/>
 }
 
+fn plans_with(panel: Panel, nibs: [Nib]) -> List<Plan> {
+  nibs.filter_map(nib => trials.plan_with(panel, nib))
+}
+
 view NibTrials() {
   // The list stays still while she picks from it, and moves only for a nib that isn't in it.
   var middle = desk.panel.pen.nib
@@ -69,7 +74,9 @@ view NibTrials() {
     panel = desk.panel
     if not trials.nibs_around(@middle).has(panel.pen.nib) { @middle = panel.pen.nib }
     nibs = trials.nibs_around(@middle)
-    @plans = await worker.run(() => nibs.filter_map(nib => trials.plan_with(panel, nib))) else []
+
+    // Without a connection the worker may not load, and the page has to do the work itself.
+    @plans = await worker.run(() => plans_with(panel, nibs)) else plans_with(panel, nibs)
     @is_working = false
   }
 
