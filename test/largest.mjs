@@ -1,6 +1,7 @@
 #!/usr/bin/env node
 // Plans a panel of 400 words, each with two joins and an alternate, on short lines and on long ones.
 // It's planned with no locks, and then with many locked lines that were set by hand.
+// Then come two panels whose alternates are as wide as a word may be.
 import assert from "node:assert/strict";
 import { withPage } from "./support/browser.mjs";
 
@@ -56,5 +57,14 @@ await withPage(async page => {
     // The times are compared with each other, so that a slow machine passes too.
     console.log(`${dots} dots to a line: ${free} ms, and ${byHand} ms with ${locked} lines set by hand`);
     assert.ok(byHand < 4 * free, "Lines that were set by hand made the page slow.");
+  }
+
+  const pen = { nib: 50, room: 30000, gap: 0 };
+  const usual = await openAndLock(page, { words, locks: [], pen });
+  for (const [width, most, link] of [[6, 36, "open"], [40, 12, "tied"]]) {
+    const forms = [{ name: "Usual", width, joins: [{ place: 1, at: 2, least: 12, most }] }, { name: "Long", width: 800 }];
+    const took = await openAndLock(page, { words: Array(400).fill({ text: "قلم", forms, link }), locks: [], pen });
+    console.log(`400 ${link} words with very wide alternates: ${took} ms, against ${usual} ms`);
+    assert.ok(took < 8 * usual, "Wide alternates made the page slow.");
   }
 });
