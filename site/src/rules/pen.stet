@@ -33,7 +33,8 @@ pub fn can_rule(nib: Nib, room: Room) -> Bool { room <= nib * max_nibs_per_line 
 // All that the planner needs to know of the pen. `measure` is the length of every line and `gap` is
 // the space between two words, both in quarters of a dot.
 pub data Ruler { measure: Measure, gap: Length }
-pub type Measure = Int where 0 <= it <= max_nibs_per_line * quarters_per_dot
+pub type Measure = Int where 0 <= it <= max_measure
+pub const max_measure = max_nibs_per_line * quarters_per_dot
 
 const nanometers_per_hundredth = 10_000
 
