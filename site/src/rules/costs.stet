@@ -45,7 +45,7 @@ pub fn find_prospects(words: [Word], ruler: Ruler, avoid: [Span]) -> List<List<P
   for word in reverse words {
     earliest -= word.narrowest() + gap
     by_form = word.forms.map(form => find_prospect(form, gap, rest, earliest, avoid))
-    rest = cheapest_of(by_form)
+    rest = cheapest_of(by_form, earliest)
     prospects.push(by_form)
   }
 
@@ -65,8 +65,9 @@ fn find_prospect(form: Form, gap: Length, rest: Costs, earliest: Int, avoid: [Sp
   Prospect { stages }
 }
 
-fn cheapest_of(by_form: [Prospect]) -> Costs {
-  from = by_form.map(it => it.stages[0].from).min() else 0
+// No word can start before `earliest`, where the narrowest forms of those before it would put it.
+fn cheapest_of(by_form: [Prospect], earliest: Int) -> Costs {
+  from = max(earliest, by_form.map(it => it.stages[0].from).min() else 0)
   end = by_form.map(it => it.stages[0].end()).max() else 0
   Costs { from, costs: List.filled_by(end - from, i => best_form(by_form, from + i).1) }
 }

@@ -4,6 +4,7 @@ import ./dots { Length }
 import ./line {
   Setting, are_permitted, is_as_close, least_width, narrowest_form, width_of, word_width,
 }
+import ./pen { max_measure }
 import ./words { Form, Word }
 
 data Range { low: Int, high: Int }
@@ -103,7 +104,8 @@ fn Reach.plus(self, least: Int, most: Int) -> Reach {
   Reach { ranges: @ranges.map(range => Range { low: range.low + least, high: range.high + most }) }
 }
 
-// Ranges that meet are merged, or their number would double at every join.
+// Ranges that meet are merged, or their number would double at every join. So are those beyond the
+// longest line, where only the least width matters.
 fn Reach.union(self, other: Reach) -> Reach {
   claim every width: Int {
     if @has(width) or other.has(width) { result.has(width) }
@@ -126,7 +128,7 @@ fn Reach.union(self, other: Reach) -> Reach {
       every later in sorted[i..] { last.low <= later.low }
     }
 
-    if ranges.last() is some(last) and range.low <= last.high + 1 {
+    if ranges.last() is some(last) and (range.low <= last.high + 1 or last.high > max_measure) {
       ranges[ranges.size - 1] = Range { low: last.low, high: max(last.high, range.high) }
     } else {
       ranges.push(range)

@@ -1,4 +1,3 @@
-import ./pen { max_measure }
 import ./samples { form, word_of }
 import ./words { Width }
 
