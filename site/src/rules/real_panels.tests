@@ -108,6 +108,11 @@ test "on real panels, no other plan stacks less, apart from the known misses" {
   expect compared >= 190 and stacked >= 100 and refitted >= 20
 }
 
+test "a stack that only goes if several lines change at once is avoided" {
+  panel = draw_panel(each(1256, 1529, 1664, 1787))
+  expect stacks_in(planned_lines(panel), panel) == 0
+}
+
 test "an example with a line locked gets the best plan under each nearby nib" {
   set_time_limit(180s)
   var panel = each(Example.all).panel()
