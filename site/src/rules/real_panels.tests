@@ -83,29 +83,28 @@ test "on a real panel, no other breaks come closer to the margin" (seed: u32) {
 // The model would take too long over a line that has more ways than this.
 const most_listed = 20_000
 
-// Each of these panels has a line with more ways than the planner tries, and is left with one stack
-// that could have been avoided by changing several lines at once. The list may shrink, but not
-// grow.
-const known_misses: List<Int> = [497, 516]
+// This panel has a line with over 7,000 ways, far more than the planner tries. It's left with two
+// stacks, and could have had none. No other may be added.
+const known_miss = 952
 
-test "on real panels, no other plan stacks less, apart from the known misses" {
+test "on real panels, no other plan stacks less, apart from the known miss" {
   set_time_limit(180s)
   var compared = 0, stacked = 0, refitted = 0
-  for seed in 400..600 {
+  for seed in 400..1400 {
     panel = draw_panel(seed)
     (lines, best) = (planned_lines(panel), Best.of(panel))
     expect squares_in(lines, panel) == best.squares
     if best.most_ways() > most_listed { continue }
 
     fewest = best.fewest_stacks()
-    expect fewest <= stacks_in(lines, panel) <= fewest + Int(known_misses.has(seed))
+    expect stacks_in(lines, panel) == if seed == known_miss { 2 } else { fewest }
     expect not could_unstack_one(lines, panel)
     compared += 1
     stacked += Int(fewest > 0)
     refitted += Int(panel.locks.any(lock => lock.ruler != panel.pen.ruler()))
   }
 
-  expect compared >= 190 and stacked >= 100 and refitted >= 20
+  expect compared >= 950 and stacked >= 500 and refitted >= 100
 }
 
 test "a stack that only goes if several lines change at once is avoided" {
