@@ -29,16 +29,20 @@ pub spec fn fits_or_is_whole(panel: Panel, ruler: Ruler, first: Int, end: Int) -
     or every i in first..end - 1 { panel.words[i].link == :tied }
 }
 
+// `ends` has a list for each word, and a line that begins there may end at any place in it.
+pub spec fn are_usable(ends: [List<Size>], panel: Panel, ruler: Ruler) -> Bool {
+  ends.size == panel.words.size and every first in 0..ends.size {
+    every end in ends[first] {
+      may_run(panel, first, end) and fits_or_is_whole(panel, ruler, first, end)
+    }
+  }
+}
+
 // For each word, the places where a line that begins there can end in one of the best plans. Those
 // are the plans with the least sum of squared shortfalls, so that two lines a little short are
 // preferred to one that's very short. The list is empty for a word that begins no such line.
 pub fn best_ends(panel: Panel, ruler: Ruler) -> List<List<Size>> {
-  claim result.size == panel.words.size
-  claim every first in 0..result.size {
-    every end in result[first] {
-      may_run(panel, first, end) and fits_or_is_whole(panel, ruler, first, end)
-    }
-  }
+  claim are_usable(result, panel, ruler)
 
   count = panel.words.size
   var least = List.filled(count + 1, 0), ends = List.filled(count, List<Size>())

@@ -97,8 +97,49 @@ fn last_basis(locks: [Lock], ruler: Ruler) -> Size {
   max(min(newest.basis, locks.size), last_refitted + 1)
 }
 
-// Each line is fitted between the one that's settled above it and the best draft for the one below.
+// A search is exhaustive as long as no line can be written in more ways than this, and the
+// shortlist has left no line out.
+const first_ways = 60
+
+// If that leaves a stack, there's a second look at more of the ways. Its work goes by their number
+// times the joins on the lines that it tries, so this is the most that the product may be.
+const second_effort = 15_000
+const max_second_ways = 600
+
 fn search(panel: Panel, ruler: Ruler) -> List<Line> {
+  claim run_to(result, panel.words.size)
+  claim every line in result { is_allowed(line, panel, ruler) }
+  claim every line in result { is_well_filled(line, panel, ruler) }
+
+  ends = breaks.best_ends(panel, ruler)
+  lines = search_among(ends, first_ways, panel, ruler)
+  stacks = stacks_in(lines, panel, ruler)
+  if stacks == 0 { return lines }
+
+  ways = min(max_second_ways, second_effort / count_joins(ends, panel.words))
+  if ways < 2 * first_ways { return lines }
+  others = search_among(ends, ways, panel, ruler)
+  if stacks_in(others, panel, ruler) < stacks { others } else { lines }
+}
+
+fn stacks_in(lines: [Line], panel: Panel, ruler: Ruler) -> Int {
+  spans = lines.map(line => line.stretch_spans(panel.words, ruler.gap))
+  var stacks = 0
+  for i in 1..spans.size { stacks += count_stacks(spans[i - 1], spans[i]) }
+  stacks
+}
+
+// A join counts once for each of these lines that it's on.
+fn count_joins(ends: [List<Size>], words: [Word]) -> Int {
+  joins = words.map(word => word.forms.sum(form => form.joins.size))
+  var count = 0
+  for first, found in ends { count += found.sum(end => joins[first..end].sum()) }
+  count
+}
+
+// Each line is fitted between the one that's settled above it and the best draft for the one below.
+fn search_among(ends: [List<Size>], ways: Size, panel: Panel, ruler: Ruler) -> List<Line> {
+  proved require breaks.are_usable(ends, panel, ruler)
   claim run_to(result, panel.words.size)
   claim every line in result { is_allowed(line, panel, ruler) }
   claim every line in result { is_well_filled(line, panel, ruler) }
@@ -106,7 +147,7 @@ fn search(panel: Panel, ruler: Ruler) -> List<Line> {
     every i in 0..j { result[i].end() <= result[j].first }
   }
 
-  drafts = draft_backward(panel, ruler)
+  drafts = draft_backward(ends, ways, panel, ruler)
 
   var lines = List<Line>(), above = List<Span>(), first: Size = 0
   while first < panel.words.size {
@@ -134,7 +175,8 @@ fn cheapest_under(above: [Span], drafts: [Draft]) -> read Draft? {
 }
 
 // Gives the drafts for a line that begins at each word, with the cheapest first.
-fn draft_backward(panel: Panel, ruler: Ruler) -> List<List<Draft>> {
+fn draft_backward(ends: [List<Size>], ways: Size, panel: Panel, ruler: Ruler) -> List<List<Draft>> {
+  proved require breaks.are_usable(ends, panel, ruler)
   claim every first in 0..result.size {
     every draft in result[first] {
       breaks.may_run(panel, first, draft.end)
@@ -142,7 +184,6 @@ fn draft_backward(panel: Panel, ruler: Ruler) -> List<List<Draft>> {
     }
   }
 
-  ends = breaks.best_ends(panel, ruler)
   var drafts = List.filled(panel.words.size + 1, List<Draft>())
   for first in reverse 0..panel.words.size {
     var found = List<Draft>()
@@ -152,7 +193,7 @@ fn draft_backward(panel: Panel, ruler: Ruler) -> List<List<Draft>> {
           and breaks.fits_or_is_whole(panel, ruler, first, draft.end)
       }
 
-      found.append(drafts_over(drafts[end], panel, ruler, first, end))
+      found.append(drafts_over(drafts[end], panel, ruler, first, end, ways))
     }
 
     drafts[first] = found.sorted_by(draft => draft.cost)
@@ -161,18 +202,21 @@ fn draft_backward(panel: Panel, ruler: Ruler) -> List<List<Draft>> {
   drafts
 }
 
-fn drafts_over(below: [Draft], panel: Panel, ruler: Ruler, first: Size, end: Size) -> List<Draft> {
+fn drafts_over(
+  below: [Draft],
+  panel: Panel,
+  ruler: Ruler,
+  first: Size,
+  end: Size,
+  ways: Size,
+) -> List<Draft> {
   claim every draft in result { draft.end == end }
 
-  outlines_over(below, panel, ruler, first, end).map(outline => {
+  outlines_over(below, panel, ruler, first, end, ways).map(outline => {
     rest = cheapest_under(outline.spans, below)?.cost_under(outline.spans) else 0
     Draft { end, spans: outline.spans, cost: outline.cost + rest }
   })
 }
-
-// The search is exhaustive as long as no line can be written in more ways than this, and the
-// shortlist has left no line out.
-const ways_tried = 60
 
 // A draft can't know what will be above it. So beside the plainest way to write the line, and the
 // one that best suits the line below, there's a spread of others.
@@ -182,6 +226,7 @@ fn outlines_over(
   ruler: Ruler,
   first: Size,
   end: Size,
+  ways: Size,
 ) -> List<Outline> {
   words = match panel.lock_at(first) {
     some(lock) if lock.ruler == ruler => return [Outline.of(lock.line, panel.words, ruler.gap)]
@@ -189,7 +234,7 @@ fn outlines_over(
     none => copy panel.words[first..end]
   }
 
-  var found = outlines.sample(words, ruler, ways_tried)
+  var found = outlines.sample(words, ruler, ways)
   for avoid in [List<Span>(), below.first()?.spans else []] {
     found.push(Outline.of(Line { first: 0, settings: fit(words, ruler, avoid) }, words, ruler.gap))
   }
