@@ -69,6 +69,10 @@ spec fn differ_only_at(index: Size, a: [Word], b: [Word]) -> Bool {
 pub fn Panel.change_word(edit self, index: Size, change: Change) {
   claim @locks == old @locks and @pen == old @pen
   claim if old @is_locked(index) { fails }
+  claim if index < @words.size and not old @is_locked(index) {
+    if (old @words)[index].after(change) returns _ { succeeds }
+  }
+
   claim if succeeds { differ_only_at(index, @words, old @words) }
   claim if succeeds { @words[index] == (old @words)[index].after(change) }
   claim if fails { identical(self, old self) }
@@ -121,7 +125,7 @@ pub fn Panel.keep(edit self, lock: Lock) {
 
 // Unlocks the line that has this word.
 pub fn Panel.unlock(edit self, word: Size) {
-  claim @words == old @words
+  claim @words == old @words and @pen == old @pen
   claim @locks == (old @locks).filter(lock => not lock.line.has(word))
 
   @locks = @locks.filter(lock => not lock.line.has(word))
@@ -133,4 +137,8 @@ pub fn Panel.with_oldest_locks(self, count: Size) -> Panel {
   Panel { ..self, locks: @locks[..count] }
 }
 
-pub fn Panel.unlock_all(edit self) { @locks = [] }
+pub fn Panel.unlock_all(edit self) {
+  claim @words == old @words and @pen == old @pen and @locks.is_empty()
+
+  @locks = []
+}

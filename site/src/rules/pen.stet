@@ -38,7 +38,16 @@ pub const max_measure = max_nibs_per_line * quarters_per_dot
 
 const nanometers_per_hundredth = 10_000
 
-fn Pen.dot_nanometers(self) -> Int { @nib * @dot_rule.per_thousand * 10 }
+fn Pen.dot_nanometers(self) -> Int {
+  // A dot is the side of a square as wide as the nib, or its diagonal to within a thousandth.
+  spec side = @nib * 10_000
+  claim match @dot_rule {
+    :side => result == side
+    :diagonal => 1998 * side * side <= 1000 * result * result <= 2000 * side * side
+  }
+
+  @nib * @dot_rule.per_thousand * 10
+}
 
 // The margin is ruled at the last quarter dot that fits in the room.
 pub fn Pen.ruler(self) -> Ruler {

@@ -83,8 +83,8 @@ pub fn Plan.of(panel: Panel) -> Plan {
   claim every row in result.rows {
     every word in row.line.first..min(row.line.end(), words.size - 1) {
       match words[word].link {
-        :tied => row.line.has(word + 1)
-        :line_end => not row.line.has(word + 1)
+        :tied => row.blocks.any(it => it.word == word + 1)
+        :line_end => not row.blocks.any(it => it.word == word + 1)
         :open => true
       }
     }

@@ -89,6 +89,22 @@ pub fn Word.after(self, change: Change) -> Word {
     }
   }
 
+  // Adding a form permits no stretch, and removing one removes no other.
+  claim if succeeds and change is :add_form {
+    result.forms.size == @forms.size + 1
+      and result.forms[..@forms.size] == @forms
+      and result.forms[@forms.size].joins.is_empty()
+  }
+
+  claim if succeeds and change is :remove_form(index) {
+    0 < index < @forms.size and result.forms == @forms[..index] + @forms[index + 1..]
+  }
+
+  // A word counts as measured just when she has entered its width.
+  claim if succeeds {
+    result.is_measured == (@is_measured or change is :change_form(0, :set_width(_)))
+  }
+
   // A change to one form leaves the others alone.
   claim if succeeds and change is :change_form(index, how) {
     result.forms.size == @forms.size
