@@ -10,20 +10,33 @@ It's written in Stet, whose pages are experimental. It has only been tried in Ch
     stet prove --thorough && stet test --thorough --scripts
     stet release        # writes the site to site/dist
 
+## Questions for the owner
+
+- **Should a line fall a little short to avoid a stack?** Today the margin always wins, even by a
+  quarter dot, and about four in five of the tests' random panels have a stack.
+- **Should "Starts at" be marked as a guess?** The page fills it in from the letters' shapes, and it
+  stays put when the width changes. Stacks are judged by it, and the guide prints it.
+- **Should text that's pasted from a PDF be turned into plain letters?** Unicode's presentation
+  forms, such as ﻗﻠﻢ, are kept as they are, and have no joins to stretch.
+- **Is a minute's work worth moving where panels are saved?** A browser that's killed can lose its
+  last minute of saves. The safer place has another key, which an older release wouldn't read.
+
 ## Using it
 
 1. **Text.** Choose Panel, then New panel, and type the text. Edit text changes it later. A word
-   that the panel already has keeps its measurements, whatever its vowel marks.
+   that the panel already has keeps its measurements, whatever its vowel marks, and a phrase or a
+   locked line can be moved. The dialog says first what would be dropped.
 2. **Words.** Type each word's width in dots. Until then it's a guess, and is drawn dashed. Press the
-   dot between two letters to permit a stretch there, and give its range. Add alternate forms, and
-   mark phrases with Keep together.
+   dot between two letters to permit a stretch there, and give its range. Once it's measured, add its
+   alternate forms. Mark phrases with Keep together.
 3. **Pen.** Set the nib and the length of the line. The list shows how the nearby nibs would do.
 4. **Locks.** Lock a line that you like. You can then set its forms and stretches by hand.
 5. **Guide.** Print at 100%. A large guide runs over several overlapping sheets, and each has a
    100 mm bar to check the printer by.
 
-Changes to the panel can be undone, and it can be saved to a file. The examples' measurements are
-only plausible, and the type on the page only shows which word goes where.
+Changes to the panel can be undone until the page is closed, and it can be saved to a file. The Panel
+menu keeps the last ten panels that were replaced by a new one, an example or a file. The examples'
+measurements are only plausible, and the type on the page only shows which word goes where.
 
 ## What the brief left open
 
@@ -35,6 +48,10 @@ only plausible, and the type on the page only shows which word goes where.
   and come back as they were when the nib does. The same goes for another line length or gap.
 - **What if a word, a phrase or a locked line is too wide?** It gets a line to itself, which says how
   many dots it's over.
+- **Which of two like words does an edit keep?** The one whose neighbors still match for longest,
+  with phrases and locked lines placed first. Where the text can't tell, that may not be the one
+  that she meant.
+- **What of a tatweel in the text?** It's dropped, unless it carries a mark, as in شَيْـًٔا.
 - **How long is a dot?** One nib width, or 1.414 of them if dots are counted corner to corner.
   Lengths are whole quarters of a dot. The margin is ruled at the last quarter that fits the line's
   length, and shortfalls are measured to that margin.
@@ -60,15 +77,22 @@ These are **proved** too, each as far as it says:
 
 - Locking a free line moves no line, whatever else is locked. That's proved of the planner, when the
   lock records its plan's `basis`. That the page hands the basis on is only tested.
-- Making a plan takes at most two searches, however many lines are locked. How long a search takes
-  is only measured.
+- Making a plan takes at most two searches, however many lines are locked. A search may take a
+  second look at its stacks, and how long it takes is only measured.
 - Two stretches count as stacked just when they share a quarter dot on neighboring lines. A plan is
   called flawless just when it has no stack and every line is full. The other figures in the summary,
   and drawing the red marks, are only tested.
-- Changing a word's width, join or tie stores what was entered, and leaves its other forms and joins
-  and the other words alone. Reading the number that's typed is only tested.
+- A change to a word's width, join or tie that's accepted stores what was entered, and leaves its
+  other forms and joins and the other words alone. So does adding or removing a form, and a new
+  alternate never takes a guessed width. Unlocking changes neither the words nor the pen. Reading the
+  number that's typed, and which entries are refused, are only tested.
 - A trial of another nib has the same words and keeps the locks. Editing the text keeps the pen, and
   can only move a lock along or drop it. Where the lock goes is only tested.
+- An edited text is counted as dropping a measured word just when some word's widths, forms and
+  joins are on no like word afterward. Showing that warning, and counting the ties and locks that
+  are dropped, are only tested.
+- Keeping a replaced panel pushes out no other but the oldest of ten. That the page keeps each one
+  is only tested.
 - The margin is the last quarter dot that fits, and the guide's sheets cover the length that they're
   given. Turning dots into millimeters, and working out that length, are only tested.
 
@@ -86,21 +110,24 @@ These are **only tested**:
   may be locked as proposed, set by hand or refitted.
 - Avoiding stacks. The search matches that model wherever no line can be written in more than 60
   ways, and the best breaks give no more than 24 lines to choose from. Beyond that it tries only some
-  of the ways, so it may leave a stack that could have been avoided. It did in 22 of 2,926 random
-  panels of real size, and in none of those could a change to one line have undone it. The gate
-  repeats about 200 of them. Lines with over 20,000 ways are too much for the model.
+  of the ways, so it may leave a stack that could have been avoided. If a stack is left, it looks
+  again at up to 600 ways, unless the panel has too many joins, as a long one usually does. It still
+  missed in 10 of 6,000 random panels of 15 to 50 words, and the gate repeats about 1,000 of them.
+  Lines with over 20,000 ways are too much for the model, so those panels weren't compared.
 - Preferring plain writing, among plans that are otherwise as good.
 - Which letters join, splitting a typed text into words, and which measurements and ties are kept
   when the text is edited.
 - All that's drawn, saved and printed. One script measures the guide in a real PDF, which hasn't been
   tried on a real printer.
 - Speed. Another script plans 400 words in the built page, with and without lines that were set by
-  hand. A search takes about 0.2 s on lines of 70 dots, and 1 to 2.5 s on lines of 600.
+  hand. A search takes about 0.2 s on lines of 70 dots, and 1 to 2.5 s on lines of 600. The slowest
+  panels that were tried took 4 s, and the page doesn't answer meanwhile.
 
 ## The code
 
 - site/src/rules/ has no state and no views. `breaks` finds where lines may end, `fitting` fills one
-  line, `planner` keeps the stretches apart, and `plan` is what's drawn.
+  line, `planner` keeps the stretches apart, and `plan` is what's drawn. `retyping` and `matching`
+  carry her work over to an edited text.
 - site/src/desk.stet has the panel, its saving and Undo, and site/src/views/ has what's on the screen.
 
 The page uses Stet's look, zoomable, data_table, undo, uploads, icons, dialog, menus, tabs, toasts,
