@@ -10,17 +10,6 @@ It's written in Stet, whose pages are experimental. It has only been tried in Ch
     stet prove --thorough && stet test --thorough --scripts
     stet release        # writes the site to site/dist
 
-## Questions for the owner
-
-- **Should a line fall a little short to avoid a stack?** Today the margin always wins, even by a
-  quarter dot, and about four in five of the tests' random panels have a stack.
-- **Should "Starts at" be marked as a guess?** The page fills it in from the letters' shapes, and it
-  stays put when the width changes. Stacks are judged by it, and the guide prints it.
-- **Should text that's pasted from a PDF be turned into plain letters?** Unicode's presentation
-  forms, such as ﻗﻠﻢ, are kept as they are, and have no joins to stretch.
-- **Is a minute's work worth moving where panels are saved?** A browser that's killed can lose its
-  last minute of saves. The safer place has another key, which an older release wouldn't read.
-
 ## Using it
 
 1. **Text.** Choose Panel, then New panel, and type the text. Edit text changes it later. A word
@@ -36,7 +25,39 @@ It's written in Stet, whose pages are experimental. It has only been tried in Ch
 
 Changes to the panel can be undone until the page is closed, and it can be saved to a file. The Panel
 menu keeps the last ten panels that were replaced by a new one, an example or a file. The examples'
-measurements are only plausible, and the type on the page only shows which word goes where.
+measurements are only plausible, and the type on the page only shows which word goes where. A browser
+that's killed can lose its last minute of changes.
+
+### Guesses
+
+A guess never passes for a measurement, and no figure that she entered is moved or refused because of
+one.
+
+- A join's "Starts at" is a guess until she enters it, even as the same figure. Positions in the
+  examples, and in panels that were saved before guesses were marked, count as entered.
+- When a form's width changes, its guesses become what they'd be had she permitted those joins
+  afterward. An entered position never moves.
+- A position that she enters pushes along any guess that's in its way, which stays inside its word
+  and in the order of the letters. A width that's still a guess grows to take that position in.
+- A stretch that starts at a guess has "≈" before its place in the table of millimeters. The Guide
+  tab and each printed sheet say how many of the plan's stretches do, if any.
+
+### Pasted text
+
+When a text is accepted, Unicode's Arabic presentation forms, which a PDF often has, become their
+plain letters and marks. That never adds, drops or reorders a word.
+
+- A mark stays on the letter before it. A sign for one word, such as ﷲ, is spelled out, and a sign
+  for a whole phrase, such as ﷺ, ﷻ or ﷽, stays as it is.
+- A saved panel is left alone until its text is next accepted. Its words then keep their
+  measurements, ties and locks, and each join stays between the same two letters.
+- Text that a PDF gave backward stays backward, and has to be typed again. A non-joiner that the PDF
+  left out isn't put back either.
+
+### Joins
+
+A stretch can be newly permitted only between letters that join. A saved word that has one elsewhere
+keeps it until she takes it away, and doesn't pass it on to a like word that's added to the text.
 
 ## What the brief left open
 
