@@ -1,6 +1,6 @@
 // Opens the page on a small panel whose plans can be worked out by hand, and reads it back.
 import json
-import test_tabs { BrowserTab, css, open_blank_tab }
+import test_tabs { BrowserTab, css, open_blank_tab, wait }
 import ./rules/panel { Panel }
 import ./rules/pen { Pen }
 import ./rules/words { Form, Join, Word }
@@ -27,6 +27,26 @@ pub fn open_with(panel: Panel = small_panel()) -> BrowserTab {
   tab.store(:local, "panel", json.encode(panel))
   tab.visit("/")
   tab
+}
+
+// A new panel, with a 3 mm nib, a line of 210 mm and a gap of 1 dot.
+pub fn open_new(text: Str) -> BrowserTab {
+  tab = open_with(panel: Panel([]))
+  tab.click("Panel")
+  tab.click("New panel…")
+  tab.type("Text", text)
+  tab.click("Use this text")
+  tab
+}
+
+// Presses the mouse on the target's middle, and lets go a moment later without moving it. Measuring
+// the target moves the test to Chromium, since nothing moves in the simulated browser.
+pub fn click_slowly(tab: BrowserTab, target: Str) {
+  box = tab.bounding_box(target)
+  tab.point_at(target, box.width / 2.0, box.height / 2.0)
+  tab.pointer_down()
+  wait(100ms)
+  tab.pointer_up()
 }
 
 pub fn fills(tab: BrowserTab) -> List<Text> { tab.texts(css(".fill")) }

@@ -1,5 +1,7 @@
 import test_tabs { css }
-import ../helpers { enter, fills, is_locked, open_with, stretches, toasts, widths }
+import ../helpers {
+  click_slowly, enter, fills, is_locked, open_new, open_with, stretches, toasts, widths,
+}
 import ../rules/panel { Panel }
 
 with test_tabs
@@ -20,6 +22,13 @@ test "a width that's left half entered goes to its own word" {
   expect widths(tab, 1) == ["11½", "12"]
     and stretches(tab) == ["+5½"]
     and tab.value("Width") == "12"
+}
+
+test "the word that she presses is selected, though the width that she has typed moves it" {
+  tab = open_new("بسم الله الرحمن الرحيم")
+  tab.type("Width", "20")
+  click_slowly(tab, "Word 2, الله")
+  expect tab.texts(css(".place")) == ["Word 2 of 4, on line 1"] and widths(tab, 1)[0] == "20"
 }
 
 test "a join is stretched once it's permitted, and only within its range" {
