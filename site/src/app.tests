@@ -1,10 +1,13 @@
 import json
-import test_tabs { css, open_blank_tab, open_tab, wait }
-import ./helpers { attributes, enter, fills, is_locked, open_with, small_panel, stretches, widths }
+import test_tabs { BrowserTab, css, open_blank_tab, open_tab, wait }
+import ./helpers {
+  attributes, click_slowly, enter, fills, is_locked, open_with, small_panel, stretches, widths,
+}
 import ./rules/line { Line, Setting }
 import ./rules/panel { Panel }
 import ./rules/pen { Pen }
 import ./rules/samples { form, word, word_of }
+import ./rules/words { Word }
 
 with test_tabs
 
@@ -190,6 +193,39 @@ test "whatever she types in a field is kept, however she leaves it" {
   way_out = each("ctrl+p", "Guide", "Word 3, كتاب", "Edit text", "Save to a file")
   if way_out == "ctrl+p" { tab.press(way_out) } else { tab.click(way_out) }
   expect tab.stored(:local, "panel") == entered
+}
+
+// These words fit on one line, and a first word of 40 dots pushes the last two onto another.
+fn open_and_type_width(browser: Str) -> BrowserTab {
+  words = ["بسم", "الله", "الرحمن", "الرحيم"].map(text => Word(text))
+  tab = open_with(panel: Panel(words), browser: browser)
+  tab.type("Width", "40")
+  tab
+}
+
+test "pressing a button while she's typing does just what it does once the figure is entered" {
+  set_time_limit(180s)
+  button = each(
+    "Word 1, بسم",
+    "Word 2, الله",
+    "Word 4, الرحيم",
+    "Lock line 1",
+    "Zoom in",
+    "Measurements in millimeters",
+    "Next word",
+    "Permit stretch after letter 2 of Usual",
+    "Add an alternate form",
+    "Keep together",
+    "Pen",
+  )
+  careful = open_and_type_width("careful")
+  careful.press("tab")
+  careful.click(button)
+
+  hasty = open_and_type_width("hasty")
+  if each("mouse", "finger") == "mouse" { click_slowly(hasty, button) } else { hasty.tap(button) }
+  wait(1s)
+  expect hasty.screen() == careful.screen()
 }
 
 test "nothing that's done at random breaks the page" {

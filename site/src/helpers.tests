@@ -22,8 +22,8 @@ pub fn small_panel() -> Panel {
   Panel(words, pen: Pen { nib: 400, room: 12_000 })
 }
 
-pub fn open_with(panel: Panel = small_panel()) -> BrowserTab {
-  tab = open_blank_tab()
+pub fn open_with(panel: Panel = small_panel(), browser: Str = "tab") -> BrowserTab {
+  tab = open_blank_tab(browser: browser)
   tab.store(:local, "panel", json.encode(panel))
   tab.visit("/")
   tab
