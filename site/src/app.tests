@@ -1,5 +1,5 @@
 import json
-import test_tabs { BrowserTab, css, open_blank_tab, open_tab, wait }
+import test_tabs { BrowserTab, becomes_true, css, open_blank_tab, open_tab, wait }
 import ./helpers {
   attributes, click_slowly, enter, fills, is_locked, open_with, small_panel, stretches, widths,
 }
@@ -203,6 +203,12 @@ fn open_and_type_width(browser: Str) -> BrowserTab {
   tab
 }
 
+// The other nibs are tried in a worker, which takes a moment.
+fn settled_screen(tab: BrowserTab) -> Text {
+  expect becomes_true(10s, () => tab.count(css(".trials.working")) == 0)
+  tab.screen()
+}
+
 test "pressing a button while she's typing does just what it does once the figure is entered" {
   set_time_limit(180s)
   button = each(
@@ -224,8 +230,7 @@ test "pressing a button while she's typing does just what it does once the figur
 
   hasty = open_and_type_width("hasty")
   if each("mouse", "finger") == "mouse" { click_slowly(hasty, button) } else { hasty.tap(button) }
-  wait(1s)
-  expect hasty.screen() == careful.screen()
+  expect settled_screen(hasty) == settled_screen(careful)
 }
 
 test "nothing that's done at random breaks the page" {

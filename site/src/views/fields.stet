@@ -1,8 +1,31 @@
 // Fields for measurements. Each one turns down what it can't read, says why, and goes back to the
 // value that's in use, so the page never shows a figure that the plan doesn't have.
+import browser
 import ../desk
 import ../rules/dots { Length }
 import ../rules/pen
+
+// A figure is entered when its field loses the focus, and the new plan may move any button. If that
+// came between a press and its release, the click would be lost. So a field keeps the focus through
+// a press on a button, and gives it up just before the button's own handler runs.
+task enter_on_click {
+  window.on_mousedown(
+    press => if button_pressed_from_field(press) is not none { press.prevent_default() },
+    capture: true,
+  )
+  window.on_click(
+    click => if button_pressed_from_field(click) is some(button) {
+      button.focus(focus_visible: false, prevent_scroll: true)
+    },
+    capture: true,
+  )
+  await until false  // The listeners last as long as the task.
+}
+
+fn button_pressed_from_field(press: MouseEvent) -> Element? {
+  if document.active_element?.as<HTMLInputElement>() is none { return none }
+  try (try press.target?.as<Element>()).closest("button")
+}
 
 // The up and down arrows step by a quarter of a dot. `name` is for screen readers, where several
 // fields have the same label. A guess is shown in an empty field, so that it can be typed over.
