@@ -15,6 +15,13 @@ test "a word is chosen on the panel, or by the arrows" {
   expect tab.value("Width") == "11" and tab.is_disabled("Next word")
 }
 
+test "Enter on Next word goes through the text, and then Previous word has the focus" {
+  tab = open_new("بسم الله الرحمن الرحيم")
+  tab.focus("Next word")
+  for _ in 0..3 { tab.press("enter") }
+  expect tab.texts(css(".place")) == ["Word 4 of 4, on line 1"] and tab.is_focused("Previous word")
+}
+
 test "a width that's left half entered goes to its own word" {
   tab = open_with()
   tab.type("Width", "11.5")
