@@ -233,6 +233,25 @@ test "pressing a button while she's typing does just what it does once the figur
   expect settled_screen(hasty) == settled_screen(careful)
 }
 
+test "a button that's still there to press keeps the focus after Enter" {
+  button = each(
+    "Next word",
+    "Previous word",
+    "Word 1, يا",
+    "Lock line 1",
+    "Permit stretch after letter 2 of Usual",
+    "Add an alternate form",
+    "Keep together",
+    "Measurements in millimeters",
+    "Save to a file",
+    "Pen",
+  )
+  tab = open_tab("/")
+  tab.click("Word 7, حسن")
+  tab.press_in(button, "enter")
+  expect tab.is_focused(button)
+}
+
 test "nothing that's done at random breaks the page" {
   set_time_limit(120s)
   tab = open_with()

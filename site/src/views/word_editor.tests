@@ -22,6 +22,23 @@ test "Enter on Next word goes through the text, and then Previous word has the f
   expect tab.texts(css(".place")) == ["Word 4 of 4, on line 1"] and tab.is_focused("Previous word")
 }
 
+test "an arrow keeps the focus, and hands it to the other just where the text ends" {
+  count = each(2..=4)
+  (from, is_forward) = (each(0..count - 1), each(true, false))
+  (start, end) = if is_forward { (from, from + 1) } else { (from + 1, from) }
+  (arrow, other) = if is_forward {
+    ("Next word", "Previous word")
+  } else {
+    ("Previous word", "Next word")
+  }
+
+  tab = open_with(panel: Panel(List.filled(count, Word("خط"))))
+  tab.click("Word {start + 1}, خط")
+  tab.press_in(arrow, each("enter", "space"))
+  expect tab.is_visible("Word {end + 1} of {count}, on line 1")
+  expect tab.is_focused(if 0 < end < count - 1 { arrow } else { other })
+}
+
 test "a width that's left half entered goes to its own word" {
   tab = open_with()
   tab.type("Width", "11.5")
