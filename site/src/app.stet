@@ -74,7 +74,7 @@ view Sidebar() {
     </tabs.Tabs>
     <tabs.Panel id="steps" class="stack">
       match focus.step {
-        :words => <WordEditor key={focus.word} index={focus.word}/>
+        :words => <WordEditor index={focus.word}/>
         :pen => <PenSettings/>
         :guide => <GuideSettings/>
       }

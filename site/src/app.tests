@@ -249,7 +249,7 @@ test "a button that's still there to press keeps the focus after Enter" {
   tab = open_tab("/")
   tab.click("Word 7, حسن")
   tab.press_in(button, "enter")
-  expect tab.is_focused(button)
+  expect tab.name_of(css(":focus")) == button
 }
 
 test "nothing that's done at random breaks the page" {

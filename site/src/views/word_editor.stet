@@ -7,11 +7,17 @@ import ../rules/words { Form, FormChange, Join, Link, Word }
 import ./fields { DotsField }
 import ./hand_setting { HandSetting }
 
+// The fields start afresh for each word. The heading stays, so that its arrows keep the focus.
 pub view WordEditor(index: Size) {
   word = desk.panel.words.get(index) else return
-  is_locked = desk.panel.is_locked(index)
 
   <WordHeading index={index} word={word}/>
+  <WordFields key={index} index={index} word={word}/>
+}
+
+view WordFields(index: Size, word: Word) {
+  is_locked = desk.panel.is_locked(index)
+
   if is_locked { <HandSetting index={index} word={word}/> }
   <fieldset class="forms" disabled={is_locked}>
     for number, form in word.forms key number {
@@ -30,13 +36,21 @@ pub view WordEditor(index: Size) {
 view WordHeading(index: Size, word: Word) {
   count = desk.panel.words.size
 
+  // At either end of the text one arrow is disabled, so the other takes the focus.
+  fn step_to(chosen: Size) {
+    focus.select(chosen)
+    if chosen == 0 { Window.focus("next-word") }
+    if chosen == desk.panel.words.size - 1 { Window.focus("previous-word") }
+  }
+
   <div class="heading">
     <button
+      id="next-word"
       class="ghost icon"
       aria-label="Next word"
       data-tip="Next word"
       disabled={index + 1 >= count}
-      on.click={focus.select(index + 1)}
+      on.click={step_to(index + 1)}
     >
       <Icon name={icons.chevron_left}/>
     </button>
@@ -47,11 +61,12 @@ view WordHeading(index: Size, word: Word) {
       </p>
     </div>
     <button
+      id="previous-word"
       class="ghost icon"
       aria-label="Previous word"
       data-tip="Previous word"
       disabled={index == 0}
-      on.click={focus.select(index - 1)}
+      on.click={step_to(index - 1)}
     >
       <Icon name={icons.chevron_right}/>
     </button>

@@ -1,4 +1,4 @@
-import test_tabs { css }
+import test_tabs { css, role }
 import ../helpers {
   click_slowly, enter, fills, is_locked, open_new, open_with, stretches, toasts, widths,
 }
@@ -19,7 +19,8 @@ test "Enter on Next word goes through the text, and then Previous word has the f
   tab = open_new("بسم الله الرحمن الرحيم")
   tab.focus("Next word")
   for _ in 0..3 { tab.press("enter") }
-  expect tab.texts(css(".place")) == ["Word 4 of 4, on line 1"] and tab.is_focused("Previous word")
+  expect tab.texts(css(".place")) == ["Word 4 of 4, on line 1"]
+    and tab.is_focused(role(:button, "Previous word"))
 }
 
 test "an arrow keeps the focus, and hands it to the other just where the text ends" {
@@ -36,7 +37,7 @@ test "an arrow keeps the focus, and hands it to the other just where the text en
   tab.click("Word {start + 1}, خط")
   tab.press_in(arrow, each("enter", "space"))
   expect tab.is_visible("Word {end + 1} of {count}, on line 1")
-  expect tab.is_focused(if 0 < end < count - 1 { arrow } else { other })
+  expect tab.is_focused(role(:button, if 0 < end < count - 1 { arrow } else { other }))
 }
 
 test "a width that's left half entered goes to its own word" {
