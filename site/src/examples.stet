@@ -105,6 +105,10 @@ test "every example fills its lines" {
   expect plan.Plan.of(each(Example.all).panel()).summary().is_flawless()
 }
 
+test "no example has a stretch between letters that don't join" {
+  expect not each(Example.all).panel().words.any(word => word.has_stray_join())
+}
+
 test "under any nearby nib, locking a line of an example moves no other line" {
   var panel = each(Example.all).panel()
   panel.set_pen(Pen { ..panel.pen, nib: panel.pen.nib + 25 * each(-3..=4) })

@@ -2,7 +2,7 @@
 import json { Json }
 import ./line { Line }
 import ./pen { Pen, Ruler }
-import ./words { Change, Link, Word }
+import ./words { Change, Link, Word, adds_no_stray_join }
 
 // A line that she has settled, with the ruler that it was fitted to. `basis` is that of the plan
 // that she locked it from, by which the planner finds that plan again.
@@ -21,6 +21,11 @@ pub type Panel {
   // allow(slow-guard): There is at most one lock for each line of a handwritten panel.
   claim every j in 0..@locks.size {
     every i in 0..j { are_apart(@locks[i].line, @locks[j].line) }
+  }
+  // No change, even one that's written later, permits a stretch between letters that don't join.
+  claim every method {
+    @words.size == old @words.size
+      and every i in 0..@words.size { adds_no_stray_join(@words[i], (old @words)[i]) }
   }
 
 pub Panel is Json

@@ -43,6 +43,14 @@ pub fn retype(panel: Panel, typed: [Typed]) -> Panel? {
     }
   }
 
+  // A stretch between letters that don't join is only ever on a word that had one.
+  claim if result is some(retyped) {
+    every word in retyped.words {
+      not word.has_stray_join()
+        or any earlier in panel.words { earlier.has_stray_join() and word.forms == earlier.forms }
+    }
+  }
+
   if typed.size > max_words { return none }
   before = panel.words.map(word => script.skeleton(word.text))
   after = typed.map(word => script.skeleton(word.text))
@@ -52,7 +60,12 @@ pub fn retype(panel: Panel, typed: [Typed]) -> Panel? {
     model = sources[i] else find_twin(panel.words, before, after[i])
     word = model.map(at => panel.words[at]) else Word(typed[i].text)
     link: Link = if typed[i].ends_line { :line_end } else { kept_tie(panel.words, sources, i) }
-    Word { ..word, text: typed[i].text, link }
+    renamed = Word { ..word, text: typed[i].text, link }
+
+    // A word keeps its own stray joins, which its locked line may need, but a twin doesn't get
+    // them.
+    had_stray_join = sources[i] is some(at) and panel.words[at].has_stray_join()
+    if had_stray_join { renamed } else { renamed.without_stray_joins() }
   })
 
   var retyped = Panel(words, pen: panel.pen)

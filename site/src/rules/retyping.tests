@@ -2,7 +2,7 @@ import random { Rng }
 import ../examples { Example }
 import ./line { Setting }
 import ./plan { Plan }
-import ./words { Form }
+import ./words { Form, Join }
 
 fn retyped(panel: Panel, text: Str) -> Panel { retype(panel, read(text)) else panic("too long") }
 
@@ -48,6 +48,13 @@ test "a new word takes the measurements of a twin that has been measured" {
   var panel = retyped(Panel([]), "خط قلم خط")
   panel.change_word(2, :change_form(0, :set_width(9)))
   expect measured(retyped(panel, "خط قلم خط خط")) == [0, 0, 9, 9]
+}
+
+test "a saved join between letters that don't join stays on its own word, and goes to no twin" {
+  joins = [1, 3].map(place => Join { place, at: 4 * place, least: 4, most: 8 })
+  word = Word { text: "دولت", forms: [Form { name: "Usual", width: 30, joins }] }
+  expect retyped(Panel([word]), "دولت دولت").words.map(it => it.forms[0].joins)
+    == [joins, [joins[1]]]
 }
 
 // The prayer has رب twice, and each is tied to the word after it.

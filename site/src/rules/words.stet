@@ -20,6 +20,8 @@ fn are_in_order(joins: [Join], width: Int) -> Bool {
   }
 }
 
+pub fn Form.has_join(self, place: Size) -> Bool { @joins.any(join => join.place == place) }
+
 // What may happen between a word and the next one.
 pub table Link | label: Str {
   open         | "May break"
@@ -32,9 +34,32 @@ pub data Word { text: Text, forms: List<Form>, link: Link = :open, is_measured: 
   where forms.size > 0 and joins_exist(text, forms)
 
 // This doesn't ask which letters join, or correcting that would make saved panels unreadable.
+// So a saved word may have a stray join, between letters that don't, but no change may add one.
 fn joins_exist(text: Str, forms: [Form]) -> Bool {
   letters = script.letters(text).size
   forms.all(form => form.joins.all(join => 0 < join.place < letters))
+}
+
+pub spec fn adds_no_stray_join(word: Word, before: Word) -> Bool {
+  word.text == before.text and every place: Size {
+    script.join_places(word.text).has(place)
+      or word.forms.count(it => it.has_join(place)) <= before.forms.count(it => it.has_join(place))
+  }
+}
+
+pub fn Word.has_stray_join(self) -> Bool {
+  @forms.any(form => form.joins.any(join => not script.join_places(@text).has(join.place)))
+}
+
+pub fn Word.without_stray_joins(self) -> Word {
+  claim not result.has_stray_join() and result.text == @text
+
+  forms = @forms.map(form => Form {
+    ..form,
+    joins: form.joins.filter(join => script.join_places(@text).has(join.place)),
+  })
+
+  Word { ..self, forms }
 }
 
 // A word that has just been typed. Its width is a guess, and nothing in it may be stretched.
@@ -78,6 +103,9 @@ pub table Refusal | message: Str {
 // Returns the word as it is after one change.
 pub fn Word.after(self, change: Change) -> Word {
   claim if succeeds { result.text == @text and result.link == @link }
+
+  // Whatever the change, a stretch is newly permitted only between letters that join.
+  claim if succeeds { adds_no_stray_join(result, self) }
 
   // Only the usual form is ever marked as a guess, so an alternate's width has to be one that she
   // has entered, unless an alternate had it already.
@@ -151,6 +179,11 @@ spec fn keeps_all_but(place: Size, form: Form, before: Form) -> Bool {
 
 fn Form.after(self, change: FormChange, text: Str) -> Form {
   claim if succeeds { is_after(result, self, change) }
+  claim if succeeds {
+    every join in result.joins {
+      script.join_places(text).has(join.place) or @has_join(join.place)
+    }
+  }
 
   match change {
     :set_width(width) => @with_width(width)

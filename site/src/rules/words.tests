@@ -18,7 +18,16 @@ test "joins are kept in the order of their letters" {
 }
 
 test "a join is only permitted where the letters join" {
-  expect Word("ورد").usual(:permit(1)) fails :missing
+  expect Word("ورد").usual(:permit(each(1, 2))) fails :missing
+}
+
+test "a saved join between letters that don't join can be changed or removed, but not permitted" {
+  join = Join { place: 1, at: 4, least: 4, most: 8 }
+  forms: List<Form> = [Form { name: "Usual", width: 30, joins: [join] }]
+  word = Word { text: "ورد", forms, is_measured: true }
+  expect word.usual(:set_range(1, 4, 9)).usual(:set_width(40)).has_stray_join()
+  expect word.usual(:forbid(1)).usual(:permit(1)) fails :missing
+  expect word.after(:add_form).after(:change_form(1, :permit(1))) fails :missing
 }
 
 test "a range can't be empty" {

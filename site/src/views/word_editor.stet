@@ -140,7 +140,7 @@ view JoinPicker(text: Str, form: Form, on.pick: FormChange) {
   <div class="letters" dir="rtl">
     for place, letter in script.letters(text) key place {
       if places.has(Size(place)) {
-        is_permitted = form.joins.any(join => join.place == place)
+        is_permitted = form.has_join(place)
         <button
           class="plain join"
           aria-label="Permit stretch after letter {place} of {form.name}"

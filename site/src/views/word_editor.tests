@@ -141,9 +141,15 @@ test "Enter goes through the words that haven't been measured" {
   expect widths(tab, 1) == ["8", "12¾", "9"] and tab.count(css(".guesses")) == 0
 }
 
+test "no stretch is offered in a word whose letters don't join" {
+  tab = open_new("ورد")
+  expect tab.count(css(".join")) == 0
+  expect tab.is_visible("This word has no join that could be stretched.")
+}
+
 test "a panel that was saved with a stretch where letters don't join opens, and it can be removed" {
   join = Join { place: 1, at: 4, least: 4, most: 8 }
-  word = Word { text: "ۉل", forms: [Form { name: "Usual", width: 20, joins: [join] }] }
+  word = Word { text: each("ۉل", "ورد"), forms: [Form { name: "Usual", width: 20, joins: [join] }] }
   tab = open_with(panel: Panel([word]))
   expect stretches(tab) == ["+2"]
   tab.click("Permit stretch after letter 1 of Usual")
