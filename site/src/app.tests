@@ -91,6 +91,18 @@ test "a panel that was saved before locks had a basis opens with its locks" {
   expect is_locked(tab, 1) and fills(tab) == ["7 dots short", "3 dots short"]
 }
 
+test "a panel that was saved before positions could be guesses has them as entered" {
+  saved = json.encode(small_panel()).replace(`,"is_guess":false`, "")
+  expect not saved.contains("is_guess")
+
+  tab = open_blank_tab()
+  tab.store(:local, "panel", saved)
+  tab.visit("/")
+  expect stretches(tab) == ["+7"] and fills(tab) == ["Full", "3 dots short"]
+  enter(tab, "Width", "12")
+  expect tab.value("Starts at, after letter 2 of Usual") == "6"
+}
+
 test "changes can be undone and redone" {
   tab = open_with()
   expect tab.is_disabled("Undo")

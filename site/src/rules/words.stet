@@ -3,8 +3,10 @@ import ./dots { Length }
 import ./script
 
 // A join that may be stretched, by anything from `least` to `most`. `place` is the number of
-// letters before it, and `at` is its distance from the start of the unstretched word.
-pub data Join { place: Size, at: Length, least: Length, most: Length } where 0 < least <= most
+// letters before it, and `at` is its distance from the start of the unstretched word. That's a
+// guess until she enters it. A join that was saved without `is_guess` counts as entered.
+pub data Join { place: Size, at: Length, least: Length, most: Length, is_guess: Bool = false }
+  where 0 < least <= most
 
 // A join may always be left as it is.
 pub fn Join.permits(self, stretch: Int) -> Bool { stretch == 0 or @least <= stretch <= @most }
@@ -73,6 +75,8 @@ pub fn Word.has_entries(self) -> Bool {
   @is_measured or @forms.size > 1 or not @forms[0].joins.is_empty()
 }
 
+fn Word.has_guessed_width(self, form: Size) -> Bool { form == 0 and not @is_measured }
+
 pub fn Word.narrowest(self) -> Int {
   @forms.map(form => Int(form.width)).min() else panic("every word has a form")
 }
@@ -137,7 +141,12 @@ pub fn Word.after(self, change: Change) -> Word {
   claim if succeeds and change is :change_form(index, how) {
     result.forms.size == @forms.size
       and (every i in 0..@forms.size { i == index or result.forms[i] == @forms[i] })
-      and is_after(result.forms[index], @forms[index], how)
+      and is_after(result.forms[index], @forms[index], how, @has_guessed_width(index))
+  }
+
+  // A width or a position is refused only over a figure that she entered, and never over a guess.
+  claim if change is :change_form(index, how) and index < @forms.size {
+    if agrees_with_entries(how, @forms[index], @has_guessed_width(index)) { succeeds }
   }
 
   var forms = @forms
@@ -145,20 +154,25 @@ pub fn Word.after(self, change: Change) -> Word {
     :add_form if not @is_measured => fail Refusal.not_measured
     :add_form => forms.push(Form { name: @unused_form_name(), width: @forms[0].width })
     :remove_form(index) if 0 < index < forms.size => _ = forms.remove(index)
-    :change_form(index, how) if index < forms.size => forms[index] = @forms[index].after(how, @text)
+    :change_form(index, how) if index < forms.size =>
+      forms[index] = @forms[index].after(how, @text, @has_guessed_width(index))
     else => fail Refusal.missing
   }
 
   Word { ..self, forms, is_measured: @is_measured or change is :change_form(0, :set_width(_)) }
 }
 
-// A form has just what she entered. No other join is permitted or forbidden, or given a new range.
-spec fn is_after(form: Form, before: Form, change: FormChange) -> Bool {
+// A form has just what she entered. No other join is permitted or forbidden, or given a new range,
+// and only a guess ever moves by itself.
+spec fn is_after(form: Form, before: Form, change: FormChange, is_width_guessed: Bool) -> Bool {
   match change {
-    :set_width(width) => form.width == width and form.joins == before.joins
+    :set_width(width) => form.width == width
+      and form.joins.size == before.joins.size
+      and every i, it in before.joins { is_kept(form.joins[i], it) }
     :rename(_) => form.width == before.width and form.joins == before.joins
+    :permit(place) if before.has_join(place) => form == before
     :permit(place) => keeps_all_but(place, form, before)
-      and any it in form.joins { it.place == place }
+      and any it in form.joins { it.place == place and it.is_guess }
     :forbid(place) => keeps_all_but(place, form, before)
       and every it in form.joins { it.place != place }
     :set_range(place, least, most) => 0 < least <= most
@@ -166,8 +180,33 @@ spec fn is_after(form: Form, before: Form, change: FormChange) -> Bool {
       and any it in before.joins {
         it.place == place and form.joins.has(Join { ..it, least, most })
       }
-    :move_join(place, at) => keeps_all_but(place, form, before)
-      and any it in before.joins { it.place == place and form.joins.has(Join { ..it, at }) }
+    :move_join(place, at) => before.has_join(place)
+      and form.width == (if is_width_guessed { max(before.width, at) } else { before.width })
+      and form.joins.size == before.joins.size
+      and every i, it in before.joins {
+        if it.place == place {
+          form.joins[i] == Join { ..it, at, is_guess: false }
+        } else {
+          is_kept(form.joins[i], it)
+        }
+      }
+  }
+}
+
+spec fn is_kept(join: Join, before: Join) -> Bool {
+  join == if before.is_guess { Join { ..before, at: join.at } } else { before }
+}
+
+// Whether this is a width or a position that fits with all of the figures that she has entered.
+spec fn agrees_with_entries(change: FormChange, form: Form, is_width_guessed: Bool) -> Bool {
+  match change {
+    :set_width(width) => width > 0 and every it in form.joins { it.is_guess or it.at <= width }
+    :move_join(place, at) => form.has_join(place)
+      and (is_width_guessed or at <= form.width)
+      and every it in form.joins {
+        it.is_guess or it.place == place or if it.place < place { it.at <= at } else { at <= it.at }
+      }
+    else => false
   }
 }
 
@@ -177,8 +216,9 @@ spec fn keeps_all_but(place: Size, form: Form, before: Form) -> Bool {
   }
 }
 
-fn Form.after(self, change: FormChange, text: Str) -> Form {
-  claim if succeeds { is_after(result, self, change) }
+fn Form.after(self, change: FormChange, text: Str, is_width_guessed: Bool) -> Form {
+  claim if succeeds { is_after(result, self, change, is_width_guessed) }
+  claim if agrees_with_entries(change, self, is_width_guessed) { succeeds }
   claim if succeeds {
     every join in result.joins {
       script.join_places(text).has(join.place) or @has_join(join.place)
@@ -186,14 +226,17 @@ fn Form.after(self, change: FormChange, text: Str) -> Form {
   }
 
   match change {
-    :set_width(width) => @with_width(width)
+    :set_width(width) => @with_width(width, text)
     :rename(name) => @with_name(name)
+    :permit(place) if @has_join(place) => self
     :permit(place) => @with_join(@first_guess(text, place))
     :forbid(place) => Form { ..self, joins: @joins.filter(join => join.place != place) }
     :set_range(place, least, most) if 0 < least <= most =>
       @with_join(Join { ..@join(place), least, most })
     :set_range(_, _, _) => fail Refusal.bad_range
-    :move_join(place, at) => @with_join(Join { ..@join(place), at })
+    :move_join(place, at) if is_width_guessed and at > @width =>
+      @with_width(at, text).with_position(place, at)
+    :move_join(place, at) => @with_position(place, at)
   }
 }
 
@@ -209,20 +252,48 @@ const usual_most = 9 * dots.quarters_per_dot
 
 fn Form.first_guess(self, text: Str, place: Size) -> Join {
   if not script.join_places(text).has(place) { fail Refusal.missing }
-  earliest = @joins.last_where(join => join.place < place)?.at else 0
-  latest = @joins.first_where(join => join.place > place)?.at else @width
-  at = script.guess_position(text, place, @width).clamp(earliest, latest)
-  Join { place, at, least: usual_least, most: usual_most }
+  at = guess_among(@joins, text, place, @width)
+  Join { place, at, least: usual_least, most: usual_most, is_guess: true }
+}
+
+// Where the letters' shapes put a join, as far as the joins on either side of it allow.
+fn guess_among(joins: [Join], text: Str, place: Size, width: Length) -> Length {
+  earliest = joins.last_where(join => join.place < place)?.at else 0
+  latest = joins.first_where(join => join.place > place)?.at else width
+  script.guess_position(text, place, width).clamp(earliest, latest)
 }
 
 fn Form.join(self, place: Size) -> Join {
   @joins.first_where(join => join.place == place) else fail Refusal.missing
 }
 
-fn Form.with_width(self, width: Length) -> Form {
+// The guesses are made afresh, among the positions that she has entered.
+fn Form.with_width(self, width: Length, text: Str) -> Form {
+  entered = @joins.filter(join => not join.is_guess)
   if width == 0 { fail Refusal.no_width }
-  if not are_in_order(@joins, width) { fail Refusal.too_narrow }
-  Form { ..self, width }
+  if entered.any(join => join.at > width) { fail Refusal.too_narrow }
+  joins = @joins.map(join => {
+    if join.is_guess {
+      Join { ..join, at: guess_among(entered, text, join.place, width) }
+    } else {
+      join
+    }
+  })
+
+  Form { ..self, width, joins }
+}
+
+// Enters a join's position, which pushes along any guess that's in its way.
+fn Form.with_position(self, place: Size, at: Length) -> Form {
+  if not @has_join(place) { fail Refusal.missing }
+  joins = @joins.map(join => {
+    if join.place == place { return Join { ..join, at, is_guess: false } }
+    if not join.is_guess { return join }
+    Join { ..join, at: if join.place < place { min(join.at, at) } else { max(join.at, at) } }
+  })
+
+  if not are_in_order(joins, @width) { fail Refusal.out_of_order }
+  Form { ..self, joins }
 }
 
 fn Form.with_name(self, name: Str) -> Form {

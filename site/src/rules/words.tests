@@ -1,3 +1,5 @@
+import random { Rng }
+
 fn Word.usual(self, change: FormChange) -> Word { @after(:change_form(0, change)) }
 
 fn pen_word() -> Word { Word("قلم").usual(:set_width(32)) }
@@ -12,9 +14,79 @@ test "joins are kept in the order of their letters" {
   word = pen_word().usual(:permit(2)).usual(:permit(1))
   expect word.forms[0].joins.map(join => (join.place, join.at)) == [(1, 11), (2, 19)]
   expect word.usual(:forbid(1)).forms[0].joins.map(join => join.place) == [2]
-  expect word.usual(:move_join(1, 20)) fails :out_of_order
   expect word.usual(:move_join(2, 33)) fails :out_of_order
-  expect word.usual(:set_width(18)) fails :too_narrow
+
+  entered = word.usual(:move_join(2, 19))
+  expect entered.usual(:move_join(1, 20)) fails :out_of_order
+  expect entered.usual(:set_width(18)) fails :too_narrow
+}
+
+// Each join's position in dots, with a sign before a guess.
+fn Word.positions(self) -> List<Text> {
+  @forms[0].joins.map(join => "{if join.is_guess { "≈" } else { "" }}{dots.text(join.at)}")
+}
+
+test "a guess follows the width, and an entered position stays" {
+  word = Word("الرحيم").usual(:permit(5))
+  expect word.positions() == ["≈11¾"]
+  expect word.usual(:set_width(11 * 4)).positions() == ["≈8¾"]
+  expect word.usual(:set_range(5, 4, 8)).usual(:set_width(20 * 4)).positions() == ["≈15¾"]
+  expect word.usual(:move_join(5, 47)).usual(:set_width(20 * 4)).positions() == ["11¾"]
+  expect word.usual(:move_join(5, 47)).usual(:permit(5)).positions() == ["11¾"]
+}
+
+test "a guess gives way to a position on either side of it" {
+  word = Word("قلم").usual(:set_width(30)).usual(:permit(1)).usual(:permit(2))
+  expect word.positions() == ["≈2¾", "≈4½"]
+  expect word.usual(:move_join(1, 6 * 4)).positions() == ["6", "≈6"]
+  expect word.usual(:move_join(2, 1 * 4)).positions() == ["≈1", "1"]
+  expect word.usual(:move_join(1, 3 * 4)).positions() == ["3", "≈4½"]
+}
+
+test "a guessed width gives way to a position, and is still a guess" {
+  word = Word("قلم").usual(:permit(1)).usual(:permit(2)).usual(:move_join(2, 15 * 4))
+  expect word.forms[0].width == 15 * 4 and not word.is_measured
+  expect word.positions() == ["≈5½", "15"]
+}
+
+// A form of مستقيم, whose five joins are each permitted or not, and entered or not.
+fn draw_form(edit rng: Rng) -> (Word, Size) {
+  var word = Word("مستقيم")
+  if rng.chance(0.7) {
+    word = word.usual(:set_width(1 + rng.below(80))).after(:add_form)
+  }
+
+  index: Size = rng.below(word.forms.size)
+  for _ in 0..rng.below(12) {
+    place: Size = 1 + rng.below(5)
+    how: FormChange = if rng.chance(0.6) {
+      :permit(place)
+    } else {
+      :move_join(place, rng.below(90))
+    }
+
+    word = word.after(:change_form(index, how)) catch _ { continue }
+  }
+
+  (word, index)
+}
+
+test "a new width leaves the guesses as if she had permitted those joins afterward" (seed: u32) {
+  var rng = random.new(seed)
+  (word, index) = draw_form(edit rng)
+  resize: Change = :change_form(index, :set_width(1 + rng.below(120)))
+  var guessed = word.forms[index].joins.filter(it => it.is_guess).map(it => it.place)
+  rng.shuffle(edit guessed)
+
+  var model = word
+  for place in guessed { model = model.after(:change_form(index, :forbid(place))) }
+  model = model.after(resize) catch _ {
+    expect word.after(resize) fails :too_narrow
+    return
+  }
+
+  for place in guessed { model = model.after(:change_form(index, :permit(place))) }
+  expect word.after(resize) == model
 }
 
 test "a join is only permitted where the letters join" {

@@ -23,9 +23,11 @@ task enter_on_click {
 }
 
 fn button_pressed_from_field(press: MouseEvent) -> Element? {
-  if document.active_element?.as<HTMLInputElement>() is none { return none }
+  if focused_field() is none { return none }
   try (try press.target?.as<Element>()).closest("button")
 }
+
+fn focused_field() -> HTMLInputElement? { try (try document.active_element).as<HTMLInputElement>() }
 
 // The up and down arrows step by a quarter of a dot. `name` is for screen readers, where several
 // fields have the same label. A guess is shown in an empty field, so that it can be typed over.
@@ -62,6 +64,9 @@ pub view DotsField(
         on.keydown.enter={
           if is_guess and dots.read(value) is some(length) {
             event.prevent_default()
+
+            // If the figure is refused, the guess has to show again.
+            if focused_field() is some(field) { field.value = "" }
             on.set(length)
             on.guess_replaced()
           }

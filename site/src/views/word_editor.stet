@@ -180,6 +180,7 @@ view JoinEditor(text: Str, form: Form, join: Join, on.pick: FormChange) {
       label="Starts at"
       name="Starts at, {which}"
       quarters={join.at}
+      is_guess={join.is_guess}
       on.set={on.pick(:move_join(place, value))}
     />
   </div>

@@ -1,4 +1,4 @@
-import test_tabs { css, role }
+import test_tabs { BrowserTab, css, open_tab, role }
 import ../helpers {
   click_slowly, enter, fills, is_locked, open_new, open_with, stretches, toasts, widths,
 }
@@ -134,7 +134,7 @@ test "Enter goes through the words that haven't been measured" {
   tab.click("3 words to measure")
   expect widths(tab, 1) == ["≈7½", "≈12¾", "≈8½"]
   for typed in ["0", "12¾", "9", "8"] {
-    expect tab.is_focused("Width")
+    expect tab.is_focused("Width") and tab.value("Width") == ""
     enter(tab, "Width", typed)
   }
 
@@ -162,4 +162,46 @@ test "a guessed width doesn't live on in an alternate once the word is measured"
   expect toasts(tab).contains("own width first")
   enter(tab, "Width", "6")
   expect tab.count(css(".guesses")) == 0 and widths(tab, 1) == ["6"]
+}
+
+// What the field for a join's position holds, and what it shows while it's empty.
+fn starts_at(tab: BrowserTab, place: Int) -> (Text, Text) {
+  field = "Starts at, after letter {place} of Usual"
+  (tab.value(field), tab.attribute(field, "placeholder") else "")
+}
+
+test "a position is shown as a guess, and follows the width, even after a reload" {
+  tab = open_new("الرحيم")
+  tab.click("Permit stretch after letter 5 of Usual")
+  expect starts_at(tab, 5) == ("", "about 11¾")
+  enter(tab, "Width", "11")
+  expect widths(tab, 1) == ["11"] and starts_at(tab, 5) == ("", "about 8¾")
+  tab.reload()
+  enter(tab, "Width", "20")
+  expect starts_at(tab, 5) == ("", "about 15¾")
+}
+
+test "a position is no guess once she enters it, even as the same figure" {
+  tab = open_new("الرحيم")
+  tab.click("Permit stretch after letter 5 of Usual")
+  tab.type("Starts at, after letter 5 of Usual", "11¾")
+  tab.press(each("enter", "tab"))
+  expect starts_at(tab, 5) == ("11¾", "")
+  tab.click("Undo")
+  expect starts_at(tab, 5) == ("", "about 11¾")
+}
+
+test "a guess gives way to a position that she enters, and stays if that's refused" {
+  tab = open_new("قلم")
+  enter(tab, "Width", "7½")
+  for place in 1..=2 { tab.click("Permit stretch after letter {place} of Usual") }
+  enter(tab, "Starts at, after letter 1 of Usual", "8")
+  expect toasts(tab).contains("inside its word")
+  expect (starts_at(tab, 1), starts_at(tab, 2)) == (("", "about 2¾"), ("", "about 4½"))
+  enter(tab, "Starts at, after letter 1 of Usual", "6")
+  expect (starts_at(tab, 1), starts_at(tab, 2)) == (("6", ""), ("", "about 6"))
+}
+
+test "the positions in an example count as entered" {
+  expect starts_at(open_tab("/"), 1) == ("2¾", "")
 }
