@@ -22,6 +22,13 @@ pub fn flaws(summary: Summary) -> List<Text> {
   found
 }
 
+// Returns none if no stretch starts at a guess.
+pub fn guessed_stretches(plan: Plan) -> Text? {
+  count = plan.guessed_stretches()
+  if count == 0 { return none }
+  "{count.with_noun("stretch starts", "stretches start")} at a guess."
+}
+
 pub table hold(hold: Hold) -> Str {
   :free     => "Lock this line"
   :locked   => "Locked exactly as it is"

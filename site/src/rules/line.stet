@@ -103,7 +103,7 @@ pub fn Span.overlaps(self, other: Span) -> Bool {
 }
 
 // A join that's stretched. `place` is the number of letters before it.
-pub data Stretch { place: Size, span: Span }
+pub data Stretch { place: Size, span: Span, starts_at_guess: Bool = false }
 
 // A word in its place on the line.
 pub data Block { word: Size, form: Size, span: Span, stretches: List<Stretch> }
@@ -122,6 +122,7 @@ fn place_word(index: Size, word: Word, setting: Setting, start: Int) -> Block {
       stretches.push(Stretch {
         place: form.joins[j].place,
         span: Span { start: from, end: from + length },
+        starts_at_guess: form.joins[j].is_guess,
       })
     }
 
@@ -137,7 +138,8 @@ fn place_word(index: Size, word: Word, setting: Setting, start: Int) -> Block {
 }
 
 // A block is its word's form, made wider only by stretches that the form permits. No join has two.
-// Each begins at its join, which the word's earlier stretches have pushed along.
+// Each begins at its join, which the word's earlier stretches have pushed along, and is marked
+// just when that join's position is a guess.
 pub spec fn is_true_to(block: Block, word: Word) -> Bool {
   block.form < word.forms.size
     and (every i in 1..block.stretches.size {
@@ -147,6 +149,7 @@ pub spec fn is_true_to(block: Block, word: Word) -> Bool {
     and every i, stretch in block.stretches {
       any join in word.forms[block.form].joins {
         join.place == stretch.place
+          and join.is_guess == stretch.starts_at_guess
           and join.least <= stretch.span.end - stretch.span.start <= join.most
           and stretch.span.start == block.span.start + join.at + total(block.stretches[..i])
       }

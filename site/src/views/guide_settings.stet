@@ -4,6 +4,7 @@ import ../desk
 import ../focus
 import ../guide { Printing }
 import ../rules/sheets { Paper }
+import ../wording
 
 pub action print_guide() {
   skip if running
@@ -46,6 +47,7 @@ pub view GuideSettings() {
       "The width of {guesses.with_noun("word", "words")} is only a guess."
     </p>
   }
+  if wording.guessed_stretches(desk.plan) is some(warning) { <p class="alert warning">{warning}</p> }
   <button class="primary" disabled={not guide.is_printable} on.click={print_guide()}>
     <Icon name={icons.printer}/>"Print {guide.sheet_count.with_noun("sheet", "sheets")}"
   </button>

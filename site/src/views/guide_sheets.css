@@ -3,8 +3,8 @@
 
 text { font: 2.8px var(--font-sans); fill: #333; }
 .end { text-anchor: end; }
-.missed { fill: var(--red); }
-.name, .missed { font-weight: 700; }
+.missed, .guess-count { fill: var(--red); }
+.name, .missed, .guess-count { font-weight: 700; }
 
 .margins, .baseline, .bar, .seam { fill: none; stroke: #000; }
 .baseline, .bar { stroke-width: 0.25; }

@@ -1,5 +1,7 @@
 import test_tabs { BrowserTab, css }
-import ../helpers { attributes, enter, open_with, small_panel }
+import ../helpers {
+  attributes, enter, fills, open_new, open_with, small_panel, stretches, toasts, widths,
+}
 import ../rules/panel { Panel }
 import ../rules/pen { Pen }
 import ../rules/samples { word }
@@ -125,4 +127,53 @@ test "a word is printed whole, though its join is said to start at its very edge
   enter(tab, "Starts at, after letter 2 of Usual", each("0", "10"))
   tab.click("Guide")
   expect tab.texts(css(".sheet .script")).join("").replace("\u{200d}", "") == "قلمحسنكتابخط"
+}
+
+// The stretches in the table of millimeters, then the warnings in the Guide tab and on its sheets.
+fn guess_marks(tab: BrowserTab) -> (List<Text>, List<Text>, List<Text>) {
+  tab.click("Measurements in millimeters")
+  listed = tab.texts(css(".measurements tbody td:last-child")).filter(it => not it.is_empty())
+  tab.click("Guide")
+  marks = (listed, tab.texts(css(".alert")), tab.texts(css(".sheet .guess-count")))
+  tab.click("Words")
+  marks
+}
+
+test "a stretch that starts at a guess is marked, until she enters its position" {
+  tab = open_new("الرحيم")
+  tab.click("Permit stretch after letter 5 of Usual")
+  enter(tab, "Width", "20")
+  expect fills(tab) == ["41 dots short"] and stretches(tab) == ["+9"]
+  warning: List<Text> = ["1 stretch starts at a guess."]
+  expect guess_marks(tab) == (["9 dots at ≈47.3–74.3 mm"], warning, warning)
+
+  enter(tab, "Starts at, after letter 5 of Usual", "15")
+  expect guess_marks(tab) == (["9 dots at 45–72 mm"], [], [])
+  enter(tab, "Width", "18")
+  expect widths(tab, 1) == ["18"] and tab.value("Starts at, after letter 5 of Usual") == "15"
+  enter(tab, "Width", "14")
+  expect widths(tab, 1) == ["18"] and toasts(tab).contains("Move the join first")
+}
+
+// A quarter dot is 2½ mm. The last word fills its line as it is, so its guess isn't stretched.
+test "only the guesses that the plan stretches are counted, on every sheet" {
+  words = [
+    word(92, joins: [(8, 12, 12), (24, 16, 16)]),
+    word(100, joins: [(80, 20, 20)]),
+    word(120, joins: [(40, 20, 20)]),
+  ]
+  guessed = words.map(it => {
+    var marked = copy it
+    for edit join in marked.forms[0].joins { join.is_guess = join.at > 8 }
+    marked
+  })
+
+  tab = open_with(panel: Panel(guessed, pen: Pen { nib: 1000, room: 30_000 }))
+  warning = "2 stretches start at a guess."
+  expect guess_marks(tab)
+    == (
+      ["3 dots at 20–50 mm; 4 dots at ≈90–130 mm", "5 dots at ≈200–250 mm"],
+      [warning],
+      List.filled(6, warning),
+    )
 }

@@ -4,7 +4,7 @@ import icons { Icon }
 import extra/data_table
 import ../desk
 import ../rules/dots
-import ../rules/line { Block, Span }
+import ../rules/line { Block, Span, Stretch }
 import ../rules/plan { Plan }
 
 pub data Entry {
@@ -28,10 +28,13 @@ fn entry(plan: Plan, line: Int, block: Block) -> Entry {
     form: word.forms[block.form].name,
     width: dots.text(block.span.length()),
     place: place(plan, block.span),
-    stretches: block.stretches
-      .map(it => "{dots.with_unit(it.span.length())} at {place(plan, it.span)}")
-      .join("; "),
+    stretches: block.stretches.map(it => describe(plan, it)).join("; "),
   }
+}
+
+fn describe(plan: Plan, stretch: Stretch) -> Text {
+  sign = if stretch.starts_at_guess { "≈" } else { "" }
+  "{dots.with_unit(stretch.span.length())} at {sign}{place(plan, stretch.span)}"
 }
 
 fn place(plan: Plan, span: Span) -> Text {

@@ -18,7 +18,7 @@ bdi { font-size: 1.1rem; color: var(--foreground); }
 .join::before { content: ""; width: 0.65rem; height: 0.65rem; border: 1.5px solid var(--muted-foreground); rotate: 45deg; }
 .join[aria-pressed="true"]::before { border-color: #a97710; background: #e2a826; scale: 1.25; }
 
-.range { display: grid; grid-template-columns: 2.8rem repeat(3, minmax(0, 1fr)); align-items: end; gap: 0.35rem; }
+.range { display: grid; grid-template-columns: 2.8rem repeat(2, minmax(0, 1fr)) minmax(0, 1.5fr); align-items: end; gap: 0.35rem; }
 .range :global(label) { font-size: 0.8rem; }
 .range :global(.input .muted) { display: none; }
 .pair { padding-block: 0.15rem; border-radius: var(--radius); background: rgb(226 168 38 / 0.25); text-align: center; line-height: 1.75rem; white-space: nowrap; }
