@@ -164,7 +164,9 @@ pub fn Plan.height(self) -> Int { @rows.size * @pen.spacing }
 // How many of the plan's stretches start at a guess.
 pub fn Plan.guessed_stretches(self) -> Int {
   claim (result > 0) == any row in @rows {
-    any block in row.blocks { any stretch in block.stretches { stretch.starts_at_guess } }
+    any block in row.blocks {
+      any stretch in block.stretches { stretch.starts_at_guess }
+    }
   }
 
   @rows.sum(row => row.blocks.sum(block => block.stretches.count(it => it.starts_at_guess)))

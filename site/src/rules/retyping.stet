@@ -15,7 +15,7 @@ pub data Typed { text: Text, ends_line: Bool }
 
 pub fn read(text: Str) -> List<Typed> {
   var found = List<Typed>()
-  for line in script.without_stretches(text).lines() {
+  for line in script.without_stretches(script.plain(text)).lines() {
     // A pasted text often has direction marks between its words, which aren't words themselves.
     for word in unicode.words(line) {
       visible = unicode.trim_where(word, unicode.is_default_ignorable)
@@ -29,9 +29,9 @@ pub fn read(text: Str) -> List<Typed> {
   found
 }
 
-// A word keeps its measurements if the old text had it anywhere, whatever its vowel marks. A tie or
-// a lock goes along with its words, if they still follow each other. Returns none if there are too
-// many words.
+// A word keeps its measurements if the old text had it anywhere, whatever its vowel marks, and even
+// in presentation forms. A tie or a lock goes along with its words, if they still follow each
+// other. Returns none if there are too many words.
 pub fn retype(panel: Panel, typed: [Typed]) -> Panel? {
   claim (result is none) == (typed.size > max_words)
   claim if result is some(retyped) { retyped.words.map(it => it.text) == typed.map(it => it.text) }
@@ -46,19 +46,21 @@ pub fn retype(panel: Panel, typed: [Typed]) -> Panel? {
   // A stretch between letters that don't join is only ever on a word that had one.
   claim if result is some(retyped) {
     every word in retyped.words {
-      not word.has_stray_join()
-        or any earlier in panel.words { earlier.has_stray_join() and word.forms == earlier.forms }
+      not word.has_stray_join() or any earlier in panel.words {
+        earlier.has_stray_join() and word.forms == earlier.plain().forms
+      }
     }
   }
 
   if typed.size > max_words { return none }
-  before = panel.words.map(word => script.skeleton(word.text))
+  models = panel.words.map(word => word.plain())
+  before = models.map(word => script.skeleton(word.text))
   after = typed.map(word => script.skeleton(word.text))
   sources = find_sources(panel, before, after)
 
   words = List.filled_by(typed.size, i => {
     model = sources[i] else find_twin(panel.words, before, after[i])
-    word = model.map(at => panel.words[at]) else Word(typed[i].text)
+    word = model.map(at => models[at]) else Word(typed[i].text)
     link: Link = if typed[i].ends_line { :line_end } else { kept_tie(panel.words, sources, i) }
     renamed = Word { ..word, text: typed[i].text, link }
 
@@ -114,8 +116,8 @@ pub fn losses(before: Panel, after: Panel) -> Losses {
   // She's warned just when something that she entered for a word is in no word of the new text.
   claim (result.measured_words > 0) == any word in before.words {
     word.has_entries() and not any other in after.words {
-      script.skeleton(other.text) == script.skeleton(word.text)
-        and other.forms == word.forms
+      script.skeleton(other.plain().text) == script.skeleton(word.plain().text)
+        and other.plain().forms == word.plain().forms
         and other.is_measured == word.is_measured
     }
   }
@@ -131,7 +133,8 @@ pub fn losses(before: Panel, after: Panel) -> Losses {
 }
 
 fn entries_of(word: Word) -> (Text, List<Form>, Bool) {
-  (script.skeleton(word.text), word.forms, word.is_measured)
+  plain = word.plain()
+  (script.skeleton(plain.text), plain.forms, word.is_measured)
 }
 
 fn count_ties(panel: Panel) -> Int { panel.words.count(word => word.link == :tied) }

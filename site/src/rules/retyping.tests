@@ -1,4 +1,5 @@
 import random { Rng }
+import unicode
 import ../examples { Example }
 import ./line { Setting }
 import ./plan { Plan }
@@ -175,6 +176,72 @@ test "any text reads back as the words that it was read as" (text: Text) {
   typed = read(text)
   again = retype(sample(), typed).map(panel => read(text_of(panel.words)))
   expect again == if typed.size <= 400 { some(typed) } else { none }
+}
+
+// Every character of the two blocks, but for the byte order mark.
+fn presentation_forms() -> List<Text> {
+  var found = List<Text>()
+  for (first, last) in [(0xfb50, 0xfdff), (0xfe70, 0xfefe)] {
+    for code in first..=last { found.push("{Char.of(code) else panic("not a character")}") }
+  }
+
+  found
+}
+
+test "no presentation form adds, drops or reorders a word, wherever in one it stands" {
+  for form in presentation_forms() {
+    spelled = script.plain(form)
+    typed = read("1 {form} 2{form}\n{form}3 4{form}5")
+    expect typed.map(it => it.text) == ["1", spelled, "2{spelled}", "{spelled}3", "4{spelled}5"]
+    expect typed.map(it => it.ends_line) == [false, false, true, false, false]
+    expect spelled == unicode.nfkc(spelled) or form == "ﷺ" or form == "ﷻ"
+  }
+}
+
+test "a join stays between its own two letters when its word is made plain" {
+  // The ligature was one letter and becomes two, and the mark was a letter and becomes none.
+  (saved, place, spelled, plain_place) =
+    each(("ا\u{fef9}سلام", 3, "الإسلام", 4), ("ر\u{fe76}حم", 3, "رَحم", 2))
+  join = Join { place, at: 20, least: 4, most: 8 }
+  word = Word { text: saved, forms: [Form { name: "Usual", width: 40, joins: [join] }] }
+  edited = retyped(Panel([word]), saved).words[0]
+  expect edited.text == spelled and edited.forms[0].joins == [Join { ..join, place: plain_place }]
+}
+
+test "she's warned of losing a word that a file gave a join before a mark" {
+  join = Join { place: 1, at: 20, least: 4, most: 8 }
+  word = Word { text: "ب\u{fe76}", forms: [Form { name: "Usual", width: 40, joins: [join] }] }
+  expect losses(Panel([word]), retyped(Panel([word]), word.text)).measured_words == 1
+}
+
+// A word of plain letters and presentation forms, with every join that the page would offer.
+fn draw_pasted(edit rng: Rng, forms: [Text]) -> Word {
+  parts: List<Text> = ["ب", "س", "م", "\u{fe76}", "\u{fefc}", forms[rng.below(forms.size)]]
+  text = List.filled_by(1 + rng.below(6), _ => parts[rng.below(parts.size)]).join("")
+  var word = Word(text).after(:change_form(0, :set_width(20 + rng.below(40))))
+  for place in script.join_places(text) { word = word.after(:change_form(0, :permit(place))) }
+  Word { ..word, link: if rng.chance(0.3) { :tied } else { :open } }
+}
+
+test "accepting a saved panel's text makes it plain, and keeps all of her work" (seed: u32) {
+  var rng = random.new(seed)
+  forms = presentation_forms()
+  words = List.filled_by(rng.below(12), _ => draw_pasted(edit rng, forms))
+  var panel = Panel(words + [Word("خط")])
+  for row in Plan.of(panel).rows {
+    if rng.chance(0.5) { panel.lock(row.line) }
+  }
+
+  edited = retyped(panel, text_of(panel.words))
+  expect losses(panel, edited) == Losses { measured_words: 0, ties: 0, locks: 0 }
+  expect edited.locks == panel.locks
+  for i, word in words {
+    (now, form) = (edited.words[i], word.forms[0])
+    expect now.text == script.plain(word.text) and now.forms[0].width == form.width
+    expect now.forms[0].joins.map(
+      it => (it.at, script.skeleton(script.show_join(now.text, it.place)))
+    ) == form.joins.map(it => (it.at, script.skeleton(script.show_join(word.text, it.place))))
+  }
 }
 
 test "a panel takes 400 words, and no more" {

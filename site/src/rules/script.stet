@@ -4,6 +4,9 @@ import unicode
 const tatweel = "ـ"
 const non_joiner = "\u{200c}"
 
+// Like the usual hamza, this joins on neither side.
+const high_hamza = '\u{674}'
+
 // These join the letter before them, and never the one after. They're Unicode's right-joining
 // letters, of those that `takes_a_join` knows.
 const final_letters = "آأؤإاةدذرزوٱٲٳٵٶٷڈډڊڋڌڍڎڏڐڑڒړڔڕږڗژڙۀۃۄۅۆۇۈۉۊۋۍۏےۓەݙݚݛݫݬݱݳݴݸݹ"
@@ -40,6 +43,37 @@ pub fn without_stretches(text: Str) -> Text {
   kept
 }
 
+// Turns Unicode's Arabic presentation forms, which a PDF often has, into plain letters and marks.
+pub fn plain(text: Str) -> Text {
+  text.char_list().map(c => plain_spellings.get(c) else "{c}").join("")
+}
+
+// This is worked out when the page is built, so that it needn't download all of Unicode's tables.
+const plain_spellings: Map<Char, Text> = find_plain_spellings()
+
+fn find_plain_spellings() -> Map<Char, Text> {
+  var found = Map<Char, Text>()
+  for (first, last) in [(0xfb50, 0xfdff), (0xfe70, 0xfefc)] {
+    for code in first..=last {
+      form = Char.of(code) else panic("each of these is a character")
+      spelled = unicode.nfkc("{form}")
+
+      // Unicode seats a mark on a space or a tatweel, but it belongs on the letter before it.
+      unseated = spelled.strip_prefix(" ") else spelled.strip_prefix(tatweel) else spelled
+
+      // A sign for a whole phrase would become several words.
+      if not unseated.contains(" ") { found[form] = unseated }
+    }
+  }
+
+  found
+}
+
+// How many letters there are before a place in a word, once the word is plain.
+pub fn plain_place(word: Str, place: Size) -> Size {
+  letters(plain(letters(word)[..place].join(""))).size
+}
+
 fn base(letter: Str) -> Char { letter.char_list().first() else ' ' }
 
 // A word without its vowel marks. Two words with the same skeleton have the same joins.
@@ -53,7 +87,7 @@ fn is_among(letter: Str, group: Str) -> Bool { group.contains("{base(letter)}") 
 
 fn takes_a_join(letter: Str) -> Bool {
   c = base(letter)
-  c is '\u{622}'..='\u{6d5}' | '\u{750}'..='\u{77f}' and unicode.is_letter(c)
+  c is '\u{622}'..='\u{6d5}' | '\u{750}'..='\u{77f}' and unicode.is_letter(c) and c != high_hamza
 }
 
 fn are_joined(letter: Str, next: Str) -> Bool {

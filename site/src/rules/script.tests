@@ -68,3 +68,24 @@ test "only a tatweel that carries nothing is dropped, and one that stays moves n
   bare = "ق{parts.filter(it => it.0 != '\u{640}').map(it => "{it.0}").join("")}"
   expect skeleton(tidied) == bare and join_places(tidied) == join_places(bare)
 }
+
+test "a presentation form becomes its plain letters and marks" {
+  (pasted, spelled) = each(
+    ("\u{fed7}\u{fee0}\u{fee2}", "قلم"),
+    ("\u{fef5}", "ل\u{622}"),
+    ("\u{fb7c}\u{fbff}", "چی"),
+    ("\u{fdf2}", "الله"),
+    ("\u{fe91}\u{fe77}\u{feae}", "ب\u{64e}ر"),
+    ("\u{fead}\u{fe8f}\u{fc61}", "رب\u{64f}\u{651}"),
+  )
+  expect plain(pasted) == spelled
+}
+
+test "a sign for a whole phrase stays, and so does all that's no Arabic presentation form" {
+  text = each("ﷺ", "ﷻ", "﷽", "\u{fd47}", "﴾﴿", "ﬁ½²…", "\u{fb4f}", "\u{675}", "ب\u{651}\u{64e}")
+  expect plain(text) == text
+}
+
+test "no stretch is offered beside the high hamza that one presentation form is spelled with" {
+  expect join_places(plain("ب\u{fbdd}ب")) == [1]
+}

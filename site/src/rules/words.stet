@@ -70,6 +70,39 @@ pub fn Word.new(text: Str) -> Word {
   Word { text, forms: [Form { name: "Usual", width }] }
 }
 
+// The word in plain letters, with each join between the same two letters as before.
+pub fn Word.plain(self) -> Word {
+  claim result.link == @link and result.is_measured == @is_measured
+  claim result.forms.size == @forms.size
+    and every i, form in @forms { differs_only_in_places(result.forms[i], form) }
+
+  text = script.plain(@text)
+  if text == @text { return self }
+
+  // A file that was edited by hand may have a join before a mark, where there's no place for one.
+  is_before_mark = @forms.any(form => form.joins.any(join => {
+    script.plain_place(@text, join.place) == script.plain_place(@text, join.place + 1)
+  }))
+
+  if is_before_mark { return self }
+
+  forms = @forms.map(form => Form {
+    ..form,
+    joins: form.joins.map(join => Join { ..join, place: script.plain_place(@text, join.place) }),
+  })
+
+  Word { ..self, text, forms }
+}
+
+spec fn differs_only_in_places(form: Form, before: Form) -> Bool {
+  form.name == before.name
+    and form.width == before.width
+    and form.joins.size == before.joins.size
+    and every j, join in before.joins {
+      form.joins[j] == Join { ..join, place: form.joins[j].place }
+    }
+}
+
 // Whether she has given it a width, an alternate or a join.
 pub fn Word.has_entries(self) -> Bool {
   @is_measured or @forms.size > 1 or not @forms[0].joins.is_empty()

@@ -47,7 +47,9 @@ pub view GuideSettings() {
       "The width of {guesses.with_noun("word", "words")} is only a guess."
     </p>
   }
-  if wording.guessed_stretches(desk.plan) is some(warning) { <p class="alert warning">{warning}</p> }
+  if wording.guessed_stretches(desk.plan) is some(warning) {
+    <p class="alert warning">{warning}</p>
+  }
   <button class="primary" disabled={not guide.is_printable} on.click={print_guide()}>
     <Icon name={icons.printer}/>"Print {guide.sheet_count.with_noun("sheet", "sheets")}"
   </button>

@@ -1,5 +1,7 @@
 import test_tabs { css }
-import ../helpers { is_locked, open_with, widths }
+import ../helpers { is_locked, open_new, open_with, widths }
+import ../rules/plan { Plan }
+import ../rules/words { Form, Word }
 
 with test_tabs
 
@@ -89,4 +91,32 @@ test "once a text has been used or canceled, a reload asks nothing" {
   tab.click(each("Use this text", "Cancel"))
   tab.reload()
   expect tab.browser_messages() == []
+}
+
+test "words that are pasted from a PDF become plain, and have their joins" {
+  tab = open_new(
+    "\u{fed7}\u{fee0}\u{fee2} \u{feb3}\u{fefc}\u{fee1} \u{fead}\u{fe76}\u{fe8f} \u{fdfa}"
+  )
+  expect tab.count(css(".pick")) == 4
+  expected: List<(Text, List<Int>)> = [("قلم", [1, 2]), ("سلام", [1]), ("رَب", []), ("ﷺ", [])]
+  for i, (text, places) in expected {
+    tab.click("Word {i + 1}, {text}")
+    expect tab.count(css(".join")) == places.size
+    for place in places {
+      expect tab.is_enabled("Permit stretch after letter {place} of Usual")
+    }
+  }
+}
+
+test "a saved word stays in presentation forms until its text is accepted, and then loses nothing" {
+  pasted = "\u{fed7}\u{fee0}\u{fee2}"
+  var panel =
+    Panel([Word { text: pasted, forms: [Form { name: "Usual", width: 36 }], is_measured: true }])
+  panel.lock(Plan.of(panel).rows[0].line)
+  tab = open_with(panel: panel)
+  expect tab.texts(css(".specimen")) == [pasted] and widths(tab, 1) == ["9"] and is_locked(tab, 1)
+  tab.click("Edit text")
+  expect tab.texts(css(".effects p")) == ["1 word, 0 to measure."]
+  tab.click("Use this text")
+  expect tab.texts(css(".specimen")) == ["قلم"] and widths(tab, 1) == ["9"] and is_locked(tab, 1)
 }
