@@ -39,6 +39,7 @@ one.
   afterward. An entered position never moves.
 - A position that she enters pushes along any guess that's in its way, which stays inside its word
   and in the order of the letters. A width that's still a guess grows to take that position in.
+  A guess that was pushed stays there until the width is next entered.
 - A stretch that starts at a guess has "≈" before its place in the table of millimeters. The Guide
   tab and each printed sheet say how many of the plan's stretches do, if any.
 
@@ -88,7 +89,7 @@ These are **proved** of every plan that's returned, by the claims on `Plan.of` i
 - Words that are kept together stay on one line, and a break that's set is kept.
 - Each word has one of its own forms. Only permitted joins are stretched, each within its range.
 - A stretch begins at its join's "Starts at", pushed along by the word's earlier stretches, and stays
-  inside its word.
+  inside its word. It carries the mark of a guess just when that position is one.
 - The words follow each other from the right margin, a gap apart, and a line's shortfall is exactly
   what they leave.
 - A locked line keeps its words and forms. It keeps its stretches too, while the line's length in
@@ -104,14 +105,26 @@ These are **proved** too, each as far as it says:
   called flawless just when it has no stack and every line is full. The other figures in the summary,
   and drawing the red marks, are only tested.
 - A change to a word's width, join or tie that's accepted stores what was entered, and leaves its
-  other forms and joins and the other words alone. So does adding or removing a form, and a new
-  alternate never takes a guessed width. Unlocking changes neither the words nor the pen. Reading the
-  number that's typed, and which entries are refused, are only tested.
+  other forms and joins and the other words alone, except that a width or a position may move that
+  form's guesses. So does adding or removing a form, and a new alternate never takes a guessed width.
+  Unlocking changes neither the words nor the pen. Reading the number that's typed is only tested.
+- A new join's position is a guess, and stays one until she enters it. On an unlocked line, a width
+  or a position is never refused if it fits with the figures that she has entered. That the guesses
+  are then inside the word and in order is checked on every call. Where they go, and which other
+  entries are refused, are only tested.
+- No change to a word permits a stretch between letters that don't join, and that's claimed of every
+  method that changes a panel. After the text is edited, such a stretch is only on a word whose
+  forms came from one that had it. Which letters join, and that a like word which is added doesn't
+  get that stretch, are only tested.
+- The count of stretches that start at a guess is above 0 just when one does. Its exact figure, and
+  showing it and the "≈", are only tested.
+- Making a saved word plain changes none of its widths, positions, ranges or ties. That each join
+  stays between the same letters, and that the accepted text finds that word, are only tested.
 - A trial of another nib has the same words and keeps the locks. Editing the text keeps the pen, and
   can only move a lock along or drop it. Where the lock goes is only tested.
 - An edited text is counted as dropping a measured word just when some word's widths, forms and
-  joins are on no like word afterward. Showing that warning, and counting the ties and locks that
-  are dropped, are only tested.
+  joins are on no like word afterward, in plain letters. Showing that warning, and counting the ties
+  and locks that are dropped, are only tested.
 - Keeping a replaced panel pushes out no other but the oldest of ten. That the page keeps each one
   is only tested.
 - The margin is the last quarter dot that fits, and the guide's sheets cover the length that they're
@@ -138,6 +151,9 @@ These are **only tested**:
 - Preferring plain writing, among plans that are otherwise as good.
 - Which letters join, splitting a typed text into words, and which measurements and ties are kept
   when the text is edited.
+- Making letters plain. Every presentation form is tried alone, and at the start, the middle and the
+  end of a word, to see that no word is added, dropped or reordered.
+- That a click isn't lost to a figure that she was typing, and where the focus goes.
 - All that's drawn, saved and printed. One script measures the guide in a real PDF, which hasn't been
   tried on a real printer.
 - Speed. Another script plans 400 words in the built page, with and without lines that were set by

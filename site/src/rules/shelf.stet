@@ -3,7 +3,7 @@
 import json { Json }
 import ./panel { Panel }
 
-// Ten of the largest panels take about a fifth of what a browser lets a site save.
+// Ten of the largest panels take about a quarter of what a browser lets a site save.
 pub const max_shelved = 10
 
 // The newest is first.
