@@ -39,7 +39,7 @@ one.
   afterward. An entered position never moves.
 - A position that she enters pushes along any guess that's in its way, which stays inside its word
   and in the order of the letters. A width that's still a guess grows to take that position in.
-  A guess that was pushed stays there until the width is next entered.
+  A guess that was pushed stays there until the width changes.
 - A stretch that starts at a guess has "≈" before its place in the table of millimeters. The Guide
   tab and each printed sheet say how many of the plan's stretches do, if any.
 

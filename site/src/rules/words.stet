@@ -174,12 +174,12 @@ pub fn Word.after(self, change: Change) -> Word {
   claim if succeeds and change is :change_form(index, how) {
     result.forms.size == @forms.size
       and (every i in 0..@forms.size { i == index or result.forms[i] == @forms[i] })
-      and is_after(result.forms[index], @forms[index], how, @has_guessed_width(index))
+      and is_after(result.forms[index], @forms[index], how, index == 0 and not @is_measured)
   }
 
   // A width or a position is refused only over a figure that she entered, and never over a guess.
   claim if change is :change_form(index, how) and index < @forms.size {
-    if agrees_with_entries(how, @forms[index], @has_guessed_width(index)) { succeeds }
+    if agrees_with_entries(how, @forms[index], index == 0 and not @is_measured) { succeeds }
   }
 
   var forms = @forms
