@@ -17,8 +17,9 @@ It's written in Stet, whose pages are experimental. It has only been tried in Ch
    locked line can be moved. The dialog says first what would be dropped.
 2. **Words.** Type each word's width in dots. Until then it's a guess, and is drawn dashed. Press the
    dot between two letters to permit a stretch there, and give its range. Once it's measured, add its
-   alternate forms. Mark phrases with Keep together.
-3. **Pen.** Set the nib and the length of the line. The list shows how the nearby nibs would do.
+   alternate forms. Mark phrases with Keep together, and headings with Center this line.
+3. **Pen.** Set the nib, the length of the line, how far the gaps may give and the most stretches on
+   a line. The list shows how the nearby nibs would do.
 4. **Locks.** Lock a line that you like. You can then set its forms and stretches by hand.
 5. **Guide.** Print at 100%. A large guide runs over several overlapping sheets, and each has a
    100 mm bar to check the printer by.
@@ -27,6 +28,32 @@ Changes to the panel can be undone until the page is closed, and it can be saved
 menu keeps the last ten panels that were replaced by a new one, an example or a file. The examples'
 measurements are only plausible, and the type on the page only shows which word goes where. A browser
 that's killed can lose its last minute of changes.
+
+### Filling a line
+
+The margin comes first, then stacks, then gaps nearest the usual, then plain writing. A panel that
+has no range for its gaps, no limit and no centered line gets the plan that it always did.
+
+- **Gaps** may close and open by as much as she says, but never go below 0. A line's gaps differ by a
+  quarter dot at most, with the wider ones nearest the right margin. They give only to come closer to
+  the margin or to avoid a stack. A line shows them if they aren't the usual, and the table of
+  millimeters has the gap after each word.
+- **The limit on stretches** outranks the margin, and breaks are chosen knowing it. The guide's
+  sheets state any range and limit.
+- **A centered line** is whichever one ends with a word that's marked so. Only the text's last word
+  and a word with Always break can have the mark, and it's dropped once the word is neither. The line
+  is written plainly if it fits so, and is otherwise fitted like any other. What it leaves is spare,
+  and is split between the margins, with an odd quarter on the left. Spare dots aren't a flaw, and
+  count for nothing in choosing breaks. A line that's over starts at the right margin.
+
+### Locks
+
+- A lock keeps its words, forms, stretches and gaps. It's refitted, in its own forms, while the
+  line's length in dots or the usual gap is another, or the settings forbid its gaps or its number of
+  stretches. It comes back as it was when the settings do.
+- A centered line is kept as it was set under another length too, if it fits and is permitted.
+- Setting a form or a stretch by hand leaves the gaps alone. A stretch beyond the limit is refused.
+- Centering can't be switched on or off on a locked line.
 
 ### Guesses
 
@@ -54,6 +81,7 @@ plain letters and marks. That never adds, drops or reorders a word.
   measurements, ties and locks, and each join stays between the same two letters.
 - Text that a PDF gave backward stays backward, and has to be typed again. A non-joiner that the PDF
   left out isn't put back either.
+- The verse stop ۝ is drawn as a small rosette, whatever fonts there are.
 
 ### Joins
 
@@ -63,11 +91,15 @@ keeps it until she takes it away, and doesn't pass it on to a like word that's a
 ## What the brief left open
 
 - **Which comes first, the margin or an unstacked stretch?** The margin. Of the breaks with the least
-  sum of squared shortfalls, the planner looks for the fewest stacks, and then the plainest writing.
-  A stack is two stretches that overlap on neighboring lines, and any that's left is marked in red.
-  The last line is filled like the rest, and the gap between words never changes.
-- **What does a lock keep under another nib?** Its words and their forms. Its stretches are refitted,
-  and come back as they were when the nib does. The same goes for another line length or gap.
+  sum of squared shortfalls, the planner looks for the fewest stacks. A stack is two stretches that
+  overlap on neighboring lines, and any that's left is marked in red. The last line is filled like
+  the rest, unless it's centered.
+- **Which plan's gaps are nearest the usual?** The one whose gaps differ from it by the least in all.
+- **How is a centered lock refitted?** Its own forms stand in for the usual ones, so it's left
+  unstretched if it fits so. Another usual gap refits it, as it does any lock.
+- **What if a change would take the mark from a locked line?** Taking away its Always break is
+  refused. An edit of the text drops the lock with the mark, and the dialog warns of both.
+- **What does a centered line with nothing spare read?** "Full".
 - **What if a word, a phrase or a locked line is too wide?** It gets a line to itself, which says how
   many dots it's over.
 - **Which of two like words does an edit keep?** The one whose neighbors still match for longest,
