@@ -129,3 +129,30 @@ test "an example with a line locked gets the best plan under each nearby nib" {
     expect stacks == 0 or stacks == best.fewest_stacks()
   }
 }
+
+// A number that changes with any word's form or place, or any stretch, in these panels' plans.
+fn fingerprint(panels: [Panel]) -> Int {
+  var sum = 0
+  for row in panels.flat_map(panel => Plan.of(panel).rows) {
+    forms = row.blocks.map(it => Int(it.form))
+    spans = row.blocks.map(it => it.span) + row.spans()
+    for figure in forms + spans.flat_map(it => [it.start, it.end]) + [Int(row.hold)] {
+      sum = (sum * 31 + figure) % 1_000_000_007
+    }
+  }
+
+  sum
+}
+
+fn draw_long_panel(seed: Int) -> Panel {
+  var rng = random.new(seed)
+  Panel(List.filled_by(200, _ => draw_word(edit rng, 0.9)))
+}
+
+// These figures are from the planner as it was before gaps could give, stretches could be limited
+// or lines could be centered.
+test "a panel with no range, limit or centered line gets the plan that it always did" {
+  set_time_limit(120s)
+  expect fingerprint(List.filled_by(300, seed => draw_panel(seed))) == 520_383_759
+  expect fingerprint(List.filled_by(5, seed => draw_long_panel(seed))) == 194_572_068
+}
