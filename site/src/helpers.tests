@@ -1,9 +1,10 @@
 // Opens the page on a small panel whose plans can be worked out by hand, and reads it back.
 import json
 import test_tabs { BrowserTab, css, open_blank_tab, wait }
+import ./rules/dots { Length }
 import ./rules/panel { Panel }
 import ./rules/pen { Pen }
-import ./rules/words { Form, Join, Word }
+import ./rules/words { Form, Join, Link, Word }
 
 fn word(text: Str, dots: Int, joins: List<Join> = []) -> Word {
   Word { text, forms: [Form { name: "Usual", width: dots * 4, joins }], is_measured: true }
@@ -20,6 +21,26 @@ pub fn small_panel() -> Panel {
   ]
 
   Panel(words, pen: Pen { nib: 400, room: 12_000 })
+}
+
+// A measured قلم that's this many dots wide. Its join is given as where it starts, and its range.
+pub fn kalem(width: Str, join: (Str, Str, Str)? = none, link: Link = :open) -> Word {
+  var joins = List<Join>()
+  if join is some((at, least, most)) {
+    joins.push(Join { place: 2, at: quarters(at), least: quarters(least), most: quarters(most) })
+  }
+
+  form = Form { name: "Usual", width: quarters(width), joins }
+  Word { text: "قلم", forms: [form], link, is_measured: true }
+}
+
+fn quarters(figure: Str) -> Length { dots.read(figure) else panic("that isn't a length") }
+
+// Opens the Pen tab on these words. A line is 30 dots, and a quarter dot is a millimeter.
+pub fn open_words(words: List<Word>) -> BrowserTab {
+  tab = open_with(panel: Panel(words, pen: small_panel().pen))
+  tab.click("Pen")
+  tab
 }
 
 pub fn open_with(panel: Panel = small_panel(), browser: Str = "tab") -> BrowserTab {

@@ -80,7 +80,7 @@ fn endings(panel: Panel, ruler: Ruler, first: Size) -> List<Ending> {
     }
 
     word = panel.words[end - 1]
-    reach = reach.with_word(word, ruler.gap)
+    reach = reach.with_word(word, ruler.gap, ruler.most_stretches)
 
     // A word or a phrase that's too wide for any line gets one to itself.
     shortfall = ruler.measure - reach.closest(ruler.measure)

@@ -23,75 +23,113 @@ pub fn form_cost(index: Size) -> Int {
 const impossible = 1 << 50
 
 // The least cost of finishing the line, from each position in a window that begins at `from`.
-pub data Costs { from: Int, costs: List<Int> }
+data Costs { from: Int, costs: List<Int> }
 
 fn Costs.end(self) -> Int { @from + @costs.size }
 
 fn Costs.at(self, position: Int) -> Int { @costs.get(position - @from) else impossible }
 
-pub fn Costs.is_possible(self, position: Int) -> Bool { @at(position) < impossible }
+// The costs for each number of stretches that the line may still take, from none up. Without a
+// limit, one table serves.
+pub type Stage { tables: List<Costs> }
+
+fn Stage.table(self, allowance: Int) -> read Costs { @tables[min(allowance, @tables.size - 1)] }
+
+pub fn Stage.is_possible(self, position: Int, allowance: Int) -> Bool {
+  allowance >= 0 and @table(allowance).at(position) < impossible
+}
+
+// More stretches than any line has room for.
+const no_limit = 1 << 20
+
+// How many stretches a line may take.
+pub fn full_allowance(ruler: Ruler) -> Int { ruler.most_stretches else return no_limit }
+
+fn stage_of(ruler: Ruler, table_for: fn(Int) -> Costs) -> Stage {
+  limit = ruler.most_stretches else return Stage { tables: [table_for(no_limit)] }
+  Stage { tables: List.filled_by(limit + 1, allowance => table_for(allowance)) }
+}
 
 // For one form, the costs before each of its joins, and then the costs after the last.
-pub data Prospect { stages: List<Costs> }
+pub data Prospect { stages: List<Stage> }
 
 // Gives a Prospect for each form of each word. The line has to end as close to the margin as it
 // can.
 pub fn find_prospects(words: [Word], ruler: Ruler, avoid: [Span]) -> List<List<Prospect>> {
   gap = ruler.gap
-  target = Reach.of(words, gap).closest(ruler.measure)
+  target = Reach.of(words, ruler).closest(ruler.measure)
   var prospects = List<List<Prospect>>()
-  var rest = Costs { from: target + gap, costs: [0] }
+  var rest = stage_of(ruler, _ => Costs { from: target + gap, costs: [0] })
   var earliest = words.sum(word => word.narrowest() + gap)
   for word in reverse words {
     earliest -= word.narrowest() + gap
-    by_form = word.forms.map(form => find_prospect(form, gap, rest, earliest, avoid))
-    rest = cheapest_of(by_form, earliest)
+    by_form = word.forms.map(form => find_prospect(form, ruler, rest, earliest, avoid))
+    rest = stage_of(ruler, allowance => cheapest_of(by_form, allowance, earliest))
     prospects.push(by_form)
   }
 
   prospects.reversed()
 }
 
-fn find_prospect(form: Form, gap: Length, rest: Costs, earliest: Int, avoid: [Span]) -> Prospect {
-  var stages: List<Costs> = [Costs { ..rest, from: rest.from - gap - form.width }]
+fn find_prospect(form: Form, ruler: Ruler, rest: Stage, earliest: Int, avoid: [Span]) -> Prospect {
+  tables = rest.tables.map(it => Costs { ..it, from: it.from - ruler.gap - form.width })
+  var stages: List<Stage> = [Stage { tables }]
   for join in reverse form.joins {
-    after = stages[0]
-    from = max(earliest, after.from - join.most)
-    costs =
-      List.filled_by(max(0, after.end() - from), i => best_stretch(join, from + i, after, avoid).1)
-    stages.insert(0, Costs { from, costs })
+    before = stage_of(ruler, allowance => costs_before(join, allowance, stages[0], earliest, avoid))
+    stages.insert(0, before)
   }
 
   Prospect { stages }
 }
 
-// No word can start before `earliest`, where the narrowest forms of those before it would put it.
-fn cheapest_of(by_form: [Prospect], earliest: Int) -> Costs {
-  from = max(earliest, by_form.map(it => it.stages[0].from).min() else 0)
-  end = by_form.map(it => it.stages[0].end()).max() else 0
-  Costs { from, costs: List.filled_by(end - from, i => best_form(by_form, from + i).1) }
+fn costs_before(join: Join, allowance: Int, after: Stage, earliest: Int, avoid: [Span]) -> Costs {
+  plain = after.table(allowance)
+  if allowance == 0 { return plain }
+  from = max(earliest, min(plain.from, after.table(allowance - 1).from - join.most))
+  costs = List.filled_by(
+    max(0, plain.end() - from),
+    i => best_stretch(join, from + i, allowance, after, avoid).1,
+  )
+  Costs { from, costs }
 }
 
-pub fn best_form(by_form: [Prospect], start: Int) -> (Size, Int) {
+// No word can start before `earliest`, where the narrowest forms of those before it would put it.
+fn cheapest_of(by_form: [Prospect], allowance: Int, earliest: Int) -> Costs {
+  from = max(earliest, by_form.map(it => it.stages[0].table(allowance).from).min() else 0)
+  end = by_form.map(it => it.stages[0].table(allowance).end()).max() else 0
+  Costs { from, costs: List.filled_by(end - from, i => best_form(by_form, from + i, allowance).1) }
+}
+
+pub fn best_form(by_form: [Prospect], start: Int, allowance: Int) -> (Size, Int) {
   claim result.0 < by_form.size or by_form.is_empty()
 
   var best: Size = 0, least = impossible
   for index, prospect in by_form {
-    cost = form_cost(index) + prospect.stages[0].at(start)
+    cost = form_cost(index) + prospect.stages[0].table(allowance).at(start)
     if cost < least { (best, least) = (index, cost) }
   }
 
   (best, least)
 }
 
-// `position` is where the word starts, plus the stretches that it already has.
-pub fn best_stretch(join: Join, position: Int, after: Costs, avoid: [Span]) -> (Length, Int) {
-  claim join.permits(result.0)
+// `position` is where the word starts, plus the stretches that it already has. `allowance` is how
+// many more the line may take.
+pub fn best_stretch(
+  join: Join,
+  position: Int,
+  allowance: Int,
+  after: Stage,
+  avoid: [Span],
+) -> (Length, Int) {
+  claim join.permits(result.0) and (allowance > 0 or result.0 == 0)
 
-  var best: Length = 0, least = after.at(position)
+  var best: Length = 0, least = after.table(allowance).at(position)
+  if allowance <= 0 { return (best, least) }
+
+  rest = after.table(allowance - 1)
   start = position + join.at
-  for length in max(join.least, after.from - position)..min(join.most + 1, after.end() - position) {
-    plain_cost = stretch_cost(length) + after.at(position + length)
+  for length in max(join.least, rest.from - position)..min(join.most + 1, rest.end() - position) {
+    plain_cost = stretch_cost(length) + rest.at(position + length)
     if plain_cost >= least { continue }
     span = Span { start, end: start + length }
     cost = plain_cost + stack_cost * avoid.count(other => other.overlaps(span))

@@ -5,13 +5,15 @@ import ./words { Width }
 test "no table is longer than the line's slack, however the forms differ" (
   widths: [(Width, Width, Width); 6],
   measure: pen.Measure,
+  most_stretches: pen.StretchLimit?,
 ) {
   words = widths.map(((usual, other, most)) => {
     word_of([form(usual, joins: [(0, most, most)]), form(other)])
   })
 
   slack = max(0, measure - words.sum(word => word.narrowest()))
-  for by_form in find_prospects(words, Ruler { measure, gap: 0 }, []) {
-    expect by_form.all(prospect => prospect.stages.all(stage => stage.costs.size <= slack + 1))
+  for by_form in find_prospects(words, Ruler { measure, gap: 0, most_stretches }, []) {
+    tables = by_form.flat_map(prospect => prospect.stages.flat_map(stage => stage.tables))
+    expect tables.all(it => it.costs.size <= slack + 1)
   }
 }

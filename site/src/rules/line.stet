@@ -32,6 +32,18 @@ pub fn Line.is_permitted(self, words: [Word]) -> Bool {
     and every i in 0..@settings.size { @settings[i].is_permitted(words[@first + i]) }
 }
 
+pub fn count_stretches(settings: [Setting]) -> Int {
+  settings.sum(setting => setting.stretches.count(length => length > 0))
+}
+
+pub fn keep_to_limit(settings: [Setting], ruler: Ruler) -> Bool {
+  limit = ruler.most_stretches else return true
+  count_stretches(settings) <= limit
+}
+
+// Whether the line keeps to what she has set for every line.
+pub fn Line.obeys(self, ruler: Ruler) -> Bool { keep_to_limit(@settings, ruler) }
+
 pub spec fn are_permitted(settings: [Setting], words: [Word]) -> Bool {
   settings.size == words.size and every i in 0..words.size { settings[i].is_permitted(words[i]) }
 }
@@ -67,7 +79,7 @@ pub spec fn is_as_close(width: Int, other: Int, measure: Int) -> Bool {
 // No permitted way to write these words is better than `width`.
 pub spec fn is_closest(width: Int, words: [Word], ruler: Ruler) -> Bool {
   every other: List<Setting> {
-    if are_permitted(other, words) {
+    if are_permitted(other, words) and keep_to_limit(other, ruler) {
       is_as_close(width, width_of(words, other, ruler.gap, words.size), ruler.measure)
     }
   }
@@ -76,7 +88,9 @@ pub spec fn is_closest(width: Int, words: [Word], ruler: Ruler) -> Bool {
 // The same, of the ways that keep the forms of these settings.
 pub spec fn is_closest_in_forms(width: Int, words: [Word], kept: [Setting], ruler: Ruler) -> Bool {
   every other: List<Setting> {
-    if are_permitted(other, words) and have_same_forms(other, kept) {
+    if are_permitted(other, words)
+        and keep_to_limit(other, ruler)
+        and have_same_forms(other, kept) {
       is_as_close(width, width_of(words, other, ruler.gap, words.size), ruler.measure)
     }
   }

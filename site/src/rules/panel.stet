@@ -1,12 +1,17 @@
 // Everything that the calligrapher has decided about a panel. The plan is worked out from this.
 import json { Json }
-import ./line { Line }
+import ./line { Line, keep_to_limit }
 import ./pen { Pen, Ruler }
 import ./words { Change, Link, Word, adds_no_stray_join }
 
 // A line that she has settled, with the ruler that it was fitted to. `basis` is that of the plan
 // that she locked it from, by which the planner finds that plan again.
 pub data Lock { line: Line, ruler: Ruler, basis: Size = 0 }
+
+// Whether the line stands just as she locked it. If it doesn't, it's refitted.
+pub fn Lock.holds(self, ruler: Ruler) -> Bool {
+  ruler.measure == @ruler.measure and ruler.gap == @ruler.gap and @line.obeys(ruler)
+}
 
 // The plan is worked out again at every change, which would be slow for a whole book.
 pub const max_words = 400
@@ -59,6 +64,7 @@ pub fn Panel.lock_at(self, first: Size) -> read Lock? {
 pub table Conflict | message: Str {
   locked           | "That would change a locked line. Unlock it first."
   out_of_date      | "That part of the panel has changed."
+  over_limit       | "That’s more stretches than “Most stretches on a line” allows. Take another out first, or raise the limit in the Pen tab."
 }
 
 pub fn Panel.set_pen(edit self, pen: Pen) {
@@ -108,11 +114,17 @@ pub fn Panel.lock(edit self, line: Line, basis: Size = 0) {
   claim identical(@words, old @words) and identical(@pen, old @pen)
   claim if succeeds { @locks.has(lock) } else { identical(self, old self) }
 
-  // A sound line that has no locked word is never refused, and becomes the newest lock.
-  claim if is_sound(@words, line) and (old @locks).all(other => are_apart(other.line, line)) {
+  // A line that the pen forbids is always refused, so a new lock holds.
+  claim if succeeds { lock.holds(@pen.ruler()) }
+
+  // Any other sound line that has no locked word is never refused, and becomes the newest lock.
+  claim if is_sound(@words, line)
+      and line.obeys(@pen.ruler())
+      and (old @locks).all(other => are_apart(other.line, line)) {
     succeeds and identical(@locks, old @locks + [lock])
   }
 
+  if not keep_to_limit(line.settings, @pen.ruler()) { fail Conflict.over_limit }
   @keep(Lock { line, ruler: @pen.ruler(), basis })
 }
 

@@ -3,7 +3,7 @@
 import ./dots { Length }
 import ./line { Line, Setting }
 import ./model { Sketch }
-import ./panel { Panel }
+import ./panel { Lock, Panel }
 import ./pen { Pen }
 import ./words { Word }
 
@@ -35,43 +35,66 @@ fn stacked_pairs(upper: Shape, lower: Shape) -> Int {
   upper.runs.sum(a => lower.runs.count(b => a.first <= b.last and b.first <= a.last))
 }
 
-// The shapes that a word may take. A lock leaves it one form, and under its own ruler one setting.
+fn is_within_limit(stretches: Int, pen: Pen) -> Bool {
+  stretches <= (pen.most_stretches else stretches)
+}
+
+pub fn is_kept_as_set(lock: Lock, panel: Panel) -> Bool {
+  shape = shapes_of([lock.line], panel)[0]
+  lock.ruler.measure == panel.pen.ruler().measure
+    and lock.ruler.gap == panel.pen.gap
+    and is_within_limit(shape.runs.size, panel.pen)
+}
+
+// The shapes that a word may take. A lock leaves it one form, and unless it's refitted one setting.
 fn word_shapes(panel: Panel, index: Size) -> List<Shape> {
   word = panel.words[index]
   var settings = model.settings_of(word)
   if panel.locks.first_where(it => it.line.has(index)) is some(lock) {
     kept = lock.line.settings[index - lock.line.first]
-    settings.retain(it => if lock.ruler == panel.pen.ruler() {
-      it == kept
-    } else {
-      it.form == kept.form
-    })
+    is_as_set = is_kept_as_set(lock, panel)
+    settings.retain(it => if is_as_set { it == kept } else { it.form == kept.form })
   }
 
   settings.map(setting => shape_of([word], [setting], 0))
 }
 
-// The widths that a line can have once it has one more word.
-fn widened(widths: Set<Int>, shapes: [Shape], gap: Length) -> Set<Int> {
-  var wider = Set<Int>()
-  for own in Set.of(shapes.map(shape => shape.width)) {
-    for width in widths { wider.add(width + gap + own) }
+// A width, and the stretches that it takes. Those are only counted if there's a limit.
+data Tally { width: Int, stretches: Int = 0 }
+
+fn Tally.then(self, shape: Shape, pen: Pen) -> Tally? {
+  stretches = if pen.most_stretches is none { 0 } else { @stretches + shape.runs.size }
+  if not is_within_limit(stretches, pen) { return none }
+  Tally { width: @width + pen.gap + shape.width, stretches }
+}
+
+// The tallies that a line can have once it has one more word.
+fn widened(tallies: Set<Tally>, shapes: [Shape], pen: Pen) -> Set<Tally> {
+  var wider = Set<Tally>(), seen = Set<(Int, Int)>()
+  for shape in shapes {
+    if seen.has((shape.width, shape.runs.size)) { continue }
+    seen.add((shape.width, shape.runs.size))
+    for tally in tallies {
+      if tally.then(shape, pen) is some(longer) { wider.add(longer) }
+    }
   }
 
   wider
 }
 
 // Every way to write some words at just this width. `options` has the shapes of each word.
-fn line_shapes(options: [List<Shape>], gap: Length, width: Int) -> List<Shape> {
-  var rests: List<Set<Int>> = [Set.of([0])]
-  for shapes in reverse options[1..] { rests.insert(0, widened(rests[0], shapes, gap)) }
+fn line_shapes(options: [List<Shape>], pen: Pen, width: Int) -> List<Shape> {
+  var rests: List<Set<Tally>> = [Set.of([Tally { width: 0 }])]
+  for shapes in reverse options[1..] { rests.insert(0, widened(rests[0], shapes, pen)) }
 
-  var found: List<Shape> = [Shape { width: -gap, runs: [] }]
+  var found: List<Shape> = [Shape { width: -pen.gap, runs: [] }]
   for i, shapes in options {
+    widths = Set.of(rests[i].keys().map(it => it.width))
     found = found.flat_map(before => {
       shapes
-        .filter(next => rests[i].has(width - before.width - gap - next.width))
-        .map(next => before.then(gap, next))
+        .filter(next => widths.has(width - before.width - pen.gap - next.width))
+        .filter(next => is_within_limit(before.runs.size + next.runs.size, pen))
+        .map(next => before.then(pen.gap, next))
     })
   }
 
@@ -79,19 +102,21 @@ fn line_shapes(options: [List<Shape>], gap: Length, width: Int) -> List<Shape> {
 }
 
 // How many there are, without listing them.
-fn count_ways(options: [List<Shape>], gap: Length, width: Int) -> Int {
-  var counts = Map<Int, Int>()
-  counts[-gap] = 1
+fn count_ways(options: [List<Shape>], pen: Pen, width: Int) -> Int {
+  var counts = Map<Tally, Int>()
+  counts[Tally { width: -pen.gap }] = 1
   for shapes in options {
-    var longer = Map<Int, Int>()
+    var longer = Map<Tally, Int>()
     for before, count in counts {
-      for shape in shapes { longer.get_or_insert(before + gap + shape.width, 0) += count }
+      for shape in shapes {
+        if before.then(shape, pen) is some(tally) { longer.get_or_insert(tally, 0) += count }
+      }
     }
 
     counts = longer
   }
 
-  counts.get(width) else 0
+  counts.map((tally, count) => if tally.width == width { count } else { 0 }).sum()
 }
 
 // A line that may begin at some word, at the width that's closest to the margin.
@@ -100,11 +125,12 @@ data Choice { end: Size, width: Int }
 fn choices(panel: Panel, options: [List<Shape>], first: Size) -> List<Choice> {
   ruler = panel.pen.ruler()
   lock = panel.locks.first_where(it => it.line.has(first))
-  var found = List<Choice>(), widths = Set.of([-ruler.gap])
+  var found = List<Choice>(), tallies = Set.of([Tally { width: -ruler.gap }])
   for end in first + 1..=panel.words.size {
-    widths = widened(widths, options[end - 1], ruler.gap)
-    inside = widths.keys().filter(width => width <= ruler.measure).max()
-    choice = Choice { end, width: inside else widths.keys().min() else 0 }
+    tallies = widened(tallies, options[end - 1], panel.pen)
+    widths = tallies.keys().map(it => it.width)
+    inside = widths.filter(width => width <= ruler.measure).max()
+    choice = Choice { end, width: inside else widths.min() else 0 }
     if lock is some(kept) {
       if end == kept.line.end() { return [choice] }
       continue
@@ -136,12 +162,7 @@ fn fewest_under(shape: Shape, below: [Opening]) -> Int {
 
 // The plans that have the least sum of squared shortfalls. For each word, `lines` has the lines of
 // those plans that begin there.
-pub type Best {
-  pub squares: Int,
-  lines: List<List<Choice>>,
-  options: List<List<Shape>>,
-  gap: Length,
-}
+pub type Best { pub squares: Int, lines: List<List<Choice>>, options: List<List<Shape>>, pen: Pen }
 
 pub fn Best.of(panel: Panel) -> Best {
   (count, ruler) = (panel.words.size, panel.pen.ruler())
@@ -159,7 +180,7 @@ pub fn Best.of(panel: Panel) -> Best {
     if not lines[..first].any(above => above.any(it => it.end == first)) { lines[first] = [] }
   }
 
-  Best { squares: squares[0], lines, options, gap: ruler.gap }
+  Best { squares: squares[0], lines, options, pen: panel.pen }
 }
 
 pub fn Best.line_count(self) -> Int { @lines.sum(found => found.size) }
@@ -169,7 +190,7 @@ pub fn Best.most_ways(self) -> Int {
   var most = 0
   for first, found in @lines {
     for choice in found {
-      most = max(most, count_ways(@options[first..choice.end], @gap, choice.width))
+      most = max(most, count_ways(@options[first..choice.end], @pen, choice.width))
     }
   }
 
@@ -180,7 +201,7 @@ pub fn Best.fewest_stacks(self) -> Int {
   var openings = List.filled(@lines.size + 1, List<Opening>())
   for first in reverse 0..@lines.size {
     found = @lines[first].flat_map(choice => {
-      line_shapes(@options[first..choice.end], @gap, choice.width)
+      line_shapes(@options[first..choice.end], @pen, choice.width)
         .map(shape => Opening { shape, stacks: fewest_under(shape, openings[choice.end]) })
     })
 
@@ -214,7 +235,7 @@ pub fn could_unstack_one(lines: [Line], panel: Panel) -> Bool {
     if stacks == 0 { continue }
 
     options = List.filled_by(line.settings.size, at => word_shapes(panel, line.first + at))
-    others = line_shapes(options, panel.pen.gap, shapes[i].width)
+    others = line_shapes(options, panel.pen, shapes[i].width)
     if others.any(other => neighbors.sum(it => stacked_pairs(it, other)) < stacks) { return true }
   }
 

@@ -17,12 +17,17 @@ pub table DotRule | label: Str         | per_thousand: Int {
   diagonal        | "Corner to corner" | 1414
 }
 
+// The most stretches that one line may have.
+pub type StretchLimit = Int where 0 <= it <= max_stretch_limit
+pub const max_stretch_limit = 9
+
 pub data Pen {
   nib: Nib = 300,
   dot_rule: DotRule = :side,
   room: Room = 21_000,
   gap: Length = 4,
   spacing: Spacing = 48,
+  most_stretches: StretchLimit? = none,
 } where can_rule(nib, room)
 
 // A line of thousands of dots can only be a slip, and would take minutes to plan.
@@ -32,7 +37,7 @@ pub fn can_rule(nib: Nib, room: Room) -> Bool { room <= nib * max_nibs_per_line 
 
 // All that the planner needs to know of the pen. `measure` is the length of every line and `gap` is
 // the space between two words, both in quarters of a dot.
-pub data Ruler { measure: Measure, gap: Length }
+pub data Ruler { measure: Measure, gap: Length, most_stretches: StretchLimit? = none }
 pub type Measure = Int where 0 <= it <= max_measure
 pub const max_measure = max_nibs_per_line * quarters_per_dot
 
@@ -53,10 +58,10 @@ fn Pen.dot_nanometers(self) -> Int {
 pub fn Pen.ruler(self) -> Ruler {
   spec room = @room * nanometers_per_hundredth * quarters_per_dot
   claim result.measure * @dot_nanometers() <= room < (result.measure + 1) * @dot_nanometers()
-  claim result.gap == @gap
+  claim result.gap == @gap and result.most_stretches == @most_stretches
 
   measure = @room * nanometers_per_hundredth * quarters_per_dot / @dot_nanometers()
-  Ruler { measure, gap: @gap }
+  Ruler { measure, gap: @gap, most_stretches: @most_stretches }
 }
 
 // How long a number of quarter dots is on paper.

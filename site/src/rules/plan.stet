@@ -9,7 +9,7 @@ import ./pen { Pen, Ruler }
 import ./planner { Layout, honors }
 import ./words { Word }
 
-// A line that's `refitted` was locked under another ruler, so its stretches were chosen afresh.
+// A line that's `refitted` has a lock that doesn't hold, so its stretches were chosen afresh.
 pub type Hold = free | locked | refitted
 
 // `shortfall` is the distance from the end of the last word to the margin, in quarters of a dot.
@@ -61,12 +61,16 @@ pub fn Plan.of(panel: Panel) -> Plan {
   // they leave.
   claim every row in result.rows { is_drawn_from_its_line(row, words, panel.pen.ruler()) }
 
-  // A line is shown as locked just when it is, and as refitted just when its ruler has changed.
+  // No line, locked or free, has more stretches than her limit.
+  claim every row in result.rows {
+    if panel.pen.most_stretches is some(limit) { row.blocks.sum(it => it.stretches.size) <= limit }
+  }
+
+  // A line is shown as locked just when it is, and as refitted just when its lock doesn't hold.
   claim every row in result.rows {
     match panel.lock_at(row.line.first) {
       none => row.hold == :free
-      some(lock) => row.hold
-        == if lock.ruler == panel.pen.ruler() { Hold.locked } else { :refitted }
+      some(lock) => row.hold == if lock.holds(panel.pen.ruler()) { Hold.locked } else { :refitted }
     }
   }
 
@@ -121,7 +125,7 @@ fn Row.of(line: Line, panel: Panel, ruler: Ruler) -> Row {
 
   blocks = line.blocks(panel.words, ruler.gap)
   hold: Hold = match panel.lock_at(line.first) {
-    some(lock) if lock.ruler == ruler => :locked
+    some(lock) if lock.holds(ruler) => :locked
     some(_) => :refitted
     none => :free
   }

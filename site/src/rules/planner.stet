@@ -5,24 +5,25 @@ import ./costs { stack_cost }
 import ./fitting { fit }
 import ./line {
   Line, Setting, Span, are_permitted, count_stacks, have_same_forms, is_closest,
-  is_closest_in_forms, width_of, is_as_close, word_width,
+  is_closest_in_forms, width_of, is_as_close, keep_to_limit, word_width,
 }
 import ./outlines { Outline }
 import ./panel { Lock, Panel, are_apart, is_sound, may_break_at }
 import ./pen { Ruler }
 import ./words { Word }
 
-// A locked line keeps its words and their forms. It keeps its stretches too, unless the ruler has
-// changed, since it could then no longer reach the margin with them.
+// A locked line keeps its words and their forms. It keeps its stretches too, for as long as its
+// lock holds.
 pub spec fn honors(line: Line, lock: Lock, ruler: Ruler) -> Bool {
   line.first == lock.line.first
     and line.settings.size == lock.line.settings.size
     and (every i in 0..line.settings.size { line.settings[i].form == lock.line.settings[i].form })
-    and (ruler != lock.ruler or line == lock.line)
+    and (not lock.holds(ruler) or line == lock.line)
 }
 
 pub spec fn is_allowed(line: Line, panel: Panel, ruler: Ruler) -> Bool {
   is_sound(panel.words, line)
+    and line.obeys(ruler)
     and every lock in panel.locks { are_apart(line, lock.line) or honors(line, lock, ruler) }
 }
 
@@ -36,7 +37,7 @@ pub spec fn is_well_filled(line: Line, panel: Panel, ruler: Ruler) -> Bool {
     none => is_closest(width, words, ruler)
       and (width <= ruler.measure
         or every i in line.first..line.end() - 1 { panel.words[i].link == :tied })
-    some(lock) => lock.ruler == ruler or is_closest_in_forms(width, words, line.settings, ruler)
+    some(lock) => lock.holds(ruler) or is_closest_in_forms(width, words, line.settings, ruler)
   }
 }
 
@@ -93,7 +94,7 @@ pub proof fn locking_moves_no_line(panel: Panel, locked: Panel, lock: Lock) {
 // refitted, since only the search does that.
 fn last_basis(locks: [Lock], ruler: Ruler) -> Size {
   newest = locks.last() else return 0
-  last_refitted = locks.find_last_where(lock => lock.ruler != ruler) else -1
+  last_refitted = locks.find_last_where(lock => not lock.holds(ruler)) else -1
   max(min(newest.basis, locks.size), last_refitted + 1)
 }
 
@@ -229,7 +230,7 @@ fn outlines_over(
   ways: Size,
 ) -> List<Outline> {
   words = match panel.lock_at(first) {
-    some(lock) if lock.ruler == ruler => return [Outline.of(lock.line, panel.words, ruler.gap)]
+    some(lock) if lock.holds(ruler) => return [Outline.of(lock.line, panel.words, ruler.gap)]
     some(lock) => pin_forms(panel.words, lock.line)
     none => copy panel.words[first..end]
   }
@@ -255,8 +256,8 @@ fn fit_line(panel: Panel, ruler: Ruler, first: Size, end: Size, avoid: [Span]) -
 fn refit(words: [Word], lock: Lock, ruler: Ruler, avoid: [Span]) -> Line {
   proved require lock.line.is_permitted(words)
   spec own = words[lock.line.first..lock.line.end()]
-  claim result.is_permitted(words) and honors(result, lock, ruler)
-  claim ruler == lock.ruler
+  claim result.is_permitted(words) and result.obeys(ruler) and honors(result, lock, ruler)
+  claim lock.holds(ruler)
     or is_closest_in_forms(
       width_of(own, result.settings, ruler.gap, own.size),
       own,
@@ -264,7 +265,7 @@ fn refit(words: [Word], lock: Lock, ruler: Ruler, avoid: [Span]) -> Line {
       ruler,
     )
 
-  if ruler == lock.ruler { return lock.line }
+  if lock.holds(ruler) { return lock.line }
   pinned = pin_forms(words, lock.line)
   fitted = fit(pinned, ruler, avoid)
   settings =
@@ -274,7 +275,9 @@ fn refit(words: [Word], lock: Lock, ruler: Ruler, avoid: [Span]) -> Line {
   // width.
   proof same_width(own, settings, pinned, fitted, ruler.gap, own.size)
   prove every other: List<Setting> {
-    if are_permitted(other, own) and have_same_forms(other, settings) {
+    if are_permitted(other, own)
+        and keep_to_limit(other, ruler)
+        and have_same_forms(other, settings) {
       is_as_close(
         width_of(own, settings, ruler.gap, own.size),
         width_of(own, other, ruler.gap, own.size),

@@ -2,20 +2,31 @@
 // join can't be stretched by less than its shortest stretch.
 import ./dots { Length }
 import ./line {
-  Setting, are_permitted, is_as_close, least_width, narrowest_form, width_of, word_width,
+  Setting, are_permitted, count_stretches, is_as_close, keep_to_limit, least_width, narrowest_form,
+  width_of, word_width,
 }
-import ./pen { max_measure }
-import ./words { Form, Word }
+import ./pen { Ruler, StretchLimit, max_measure }
+import ./words { Form, Join, Word }
 
-data Range { low: Int, high: Int }
+// Widths that take this many stretches. Those are only counted if there's a limit on them.
+data Range { low: Int, high: Int, stretches: Int = 0 }
 
 pub type Reach { ranges: List<Range> }
 
-spec fn covers(ranges: [Range], width: Int) -> Bool {
-  any range in ranges { range.low <= width <= range.high }
+spec fn covers(ranges: [Range], width: Int, stretches: Int) -> Bool {
+  any range in ranges {
+    range.low <= width <= range.high and range.stretches <= stretches
+  }
 }
 
-pub spec fn Reach.has(self, width: Int) -> Bool { covers(@ranges, width) }
+pub spec fn Reach.has(self, width: Int, stretches: Int) -> Bool {
+  covers(@ranges, width, stretches)
+}
+
+spec fn is_within(stretches: Int, limit: StretchLimit?) -> Bool {
+  most = limit else return true
+  stretches <= most
+}
 
 // No width is less than `least`, so the reach has none that's too narrow to be written.
 pub spec fn Reach.is_at_least(self, least: Int) -> Bool {
@@ -28,28 +39,33 @@ spec data Bound { width: Int }
 // The reach of a line that has no words yet. The first word makes up for the gap.
 pub fn Reach.new(gap: Length) -> Reach { Reach { ranges: [Range { low: -gap, high: -gap }] } }
 
-pub fn Reach.of(words: [Word], gap: Length) -> Reach {
+pub fn Reach.of(words: [Word], ruler: Ruler) -> Reach {
   claim every settings: List<Setting> {
-    if are_permitted(settings, words) { result.has(width_of(words, settings, gap, words.size)) }
+    if are_permitted(settings, words) and keep_to_limit(settings, ruler) {
+      result.has(width_of(words, settings, ruler.gap, words.size), count_stretches(settings))
+    }
   }
 
-  claim result.has(least_width(words, gap))
+  claim result.has(least_width(words, ruler.gap), 0)
 
-  var reach = Reach(gap)
-  for word in words { reach = reach.with_word(word, gap) }
+  var reach = Reach(ruler.gap)
+  for word in words {
+    reach = reach.with_word(word, ruler.gap, ruler.most_stretches)
+  }
 
   reach
 }
 
-pub fn Reach.with_word(self, word: Word, gap: Length) -> Reach {
-  claim every before: Int, setting: Setting {
-    if @has(before) and setting.is_permitted(word) {
-      result.has(before + gap + word_width(word, setting))
+pub fn Reach.with_word(self, word: Word, gap: Length, limit: StretchLimit?) -> Reach {
+  claim every before: Int, used: Int, setting: Setting {
+    stretches = used + setting.stretches.count(it => it > 0)
+    if @has(before, used) and setting.is_permitted(word) and is_within(stretches, limit) {
+      result.has(before + gap + word_width(word, setting), stretches)
     }
   }
 
   claim every before: Int {
-    if @has(before) { result.has(before + gap + narrowest_form(word)) }
+    if @has(before, 0) { result.has(before + gap + narrowest_form(word), 0) }
   }
 
   claim every bound: Bound {
@@ -57,7 +73,7 @@ pub fn Reach.with_word(self, word: Word, gap: Length) -> Reach {
   }
 
   var reach = Reach { ranges: [] }
-  for form in word.forms { reach = reach.union(@with_form(form, gap)) }
+  for form in word.forms { reach = reach.union(@with_form(form, gap, limit)) }
 
   reach
 }
@@ -67,15 +83,16 @@ spec fn suit(stretches: [Length], form: Form) -> Bool {
     and every j in 0..stretches.size { form.joins[j].permits(stretches[j]) }
 }
 
-fn Reach.with_form(self, form: Form, gap: Length) -> Reach {
-  claim every before: Int, stretches: List<Length> {
-    if @has(before) and suit(stretches, form) {
-      result.has(before + gap + form.width + stretches.sum(it => Int(it)))
+fn Reach.with_form(self, form: Form, gap: Length, limit: StretchLimit?) -> Reach {
+  claim every before: Int, used: Int, lengths: List<Length> {
+    stretches = used + lengths.count(it => it > 0)
+    if @has(before, used) and suit(lengths, form) and is_within(stretches, limit) {
+      result.has(before + gap + form.width + lengths.sum(it => Int(it)), stretches)
     }
   }
 
   claim every before: Int {
-    if @has(before) { result.has(before + gap + form.width) }
+    if @has(before, 0) { result.has(before + gap + form.width, 0) }
   }
 
   claim every bound: Bound {
@@ -84,31 +101,39 @@ fn Reach.with_form(self, form: Form, gap: Length) -> Reach {
 
   var reach = @plus(gap + form.width, gap + form.width)
   for j, join in form.joins {
-    invariant every before: Int, stretches: List<Length> {
-      if @has(before) and suit(stretches, form) {
-        reach.has(before + gap + form.width + stretches[..j].sum(it => Int(it)))
+    invariant every before: Int, used: Int, lengths: List<Length> {
+      stretches = used + lengths[..j].count(it => it > 0)
+      if @has(before, used) and suit(lengths, form) and is_within(stretches, limit) {
+        reach.has(before + gap + form.width + lengths[..j].sum(it => Int(it)), stretches)
       }
     }
 
-    reach = reach.union(reach.plus(join.least, join.most))
+    reach = reach.union(reach.with_one_more_stretch(limit).plus(join.least, join.most))
   }
 
   reach
 }
 
+// Counts a stretch, and leaves out the widths that have none to spare.
+fn Reach.with_one_more_stretch(self, limit: StretchLimit?) -> Reach {
+  most = limit else return self
+  spare = @ranges.filter(range => range.stretches < most)
+  Reach { ranges: spare.map(range => Range { ..range, stretches: range.stretches + 1 }) }
+}
+
 fn Reach.plus(self, least: Int, most: Int) -> Reach {
-  claim every width: Int, added: Int {
-    if @has(width) and least <= added <= most { result.has(width + added) }
+  claim every width: Int, stretches: Int, added: Int {
+    if @has(width, stretches) and least <= added <= most { result.has(width + added, stretches) }
   }
 
-  Reach { ranges: @ranges.map(range => Range { low: range.low + least, high: range.high + most }) }
+  Reach { ranges: @ranges.map(it => Range { ..it, low: it.low + least, high: it.high + most }) }
 }
 
 // Ranges that meet are merged, or their number would double at every join. So are those beyond the
 // longest line, where only the least width matters.
 fn Reach.union(self, other: Reach) -> Reach {
-  claim every width: Int {
-    if @has(width) or other.has(width) { result.has(width) }
+  claim every width: Int, stretches: Int {
+    if @has(width, stretches) or other.has(width, stretches) { result.has(width, stretches) }
   }
 
   claim every bound: Bound {
@@ -118,18 +143,20 @@ fn Reach.union(self, other: Reach) -> Reach {
   }
 
   var ranges = List<Range>()
-  sorted = (@ranges + other.ranges).sorted_by(it => it.low)
+  sorted = (@ranges + other.ranges).sorted_by(it => (it.stretches, it.low))
   for i, range in sorted {
-    invariant every width: Int {
-      if covers(sorted[..i], width) { covers(ranges, width) }
+    invariant every width: Int, stretches: Int {
+      if covers(sorted[..i], width, stretches) { covers(ranges, width, stretches) }
     }
 
     invariant if ranges.last() is some(last) {
-      every later in sorted[i..] { last.low <= later.low }
+      every later in sorted[i..] { (last.stretches, last.low) <= (later.stretches, later.low) }
     }
 
-    if ranges.last() is some(last) and (range.low <= last.high + 1 or last.high > max_measure) {
-      ranges[ranges.size - 1] = Range { low: last.low, high: max(last.high, range.high) }
+    if ranges.last() is some(last)
+        and last.stretches == range.stretches
+        and (range.low <= last.high + 1 or last.high > max_measure) {
+      ranges[ranges.size - 1] = Range { ..last, high: max(last.high, range.high) }
     } else {
       ranges.push(range)
     }
@@ -140,8 +167,8 @@ fn Reach.union(self, other: Reach) -> Reach {
 
 // The greatest width that stays inside the margin, or the narrowest of all if none does.
 pub fn Reach.closest(self, measure: Int) -> Int {
-  claim every width: Int {
-    if @has(width) { is_as_close(result, width, measure) }
+  claim every width: Int, stretches: Int {
+    if @has(width, stretches) { is_as_close(result, width, measure) }
   }
 
   claim every bound: Bound {

@@ -6,7 +6,7 @@ import ./dots { Length }
 import ./line { Line, Setting }
 import ./panel { Panel }
 import ./panel_model { Best, could_unstack_one, squares_in, stacks_in }
-import ./pen { Pen }
+import ./pen { Pen, StretchLimit }
 import ./plan { Plan }
 import ./samples
 import ./words { Form, Link, Word }
@@ -75,6 +75,23 @@ test "on a real panel, no other breaks come closer to the margin" (seed: u32) {
   expect squares_in(lines, panel) == best.squares
 
   // Within these limits, the planner tries everything.
+  if best.most_ways() <= 60 and best.line_count() <= 24 {
+    expect stacks_in(lines, panel) == best.fewest_stacks()
+  }
+}
+
+// The same, once she has said how its lines may be filled.
+fn draw_styled_panel(seed: Int) -> Panel {
+  var panel = draw_panel(seed), rng = random.new(seed + 1)
+  panel.set_pen(Pen { ..panel.pen, most_stretches: StretchLimit.of(rng.below(5) - 1) })
+  panel
+}
+
+test "however lines may be filled, no other breaks come closer to the margin" (seed: u32) {
+  set_time_limit(120s)
+  panel = draw_styled_panel(seed)
+  (lines, best) = (planned_lines(panel), Best.of(panel))
+  expect squares_in(lines, panel) == best.squares
   if best.most_ways() <= 60 and best.line_count() <= 24 {
     expect stacks_in(lines, panel) == best.fewest_stacks()
   }

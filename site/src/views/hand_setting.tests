@@ -1,5 +1,7 @@
 import test_tabs { css }
-import ../helpers { enter, fills, open_with, small_panel, stretches, widths }
+import ../helpers {
+  enter, fills, kalem, open_with, open_words, small_panel, stretches, toasts, widths,
+}
 import ../rules/line { Line, Setting }
 import ../rules/panel { Panel }
 import ../rules/samples { word }
@@ -48,4 +50,24 @@ test "a locked word's form can be chosen by hand, and stays under another nib" {
   tab.click("Pen")
   enter(tab, "Nib width", "3.75")
   expect widths(tab, 1) == ["Alternate 1 · 10", "12"] and fills(tab)[0] == "9 dots short"
+}
+
+test "a stretch beyond the limit is refused, and a lower limit refits the line for a while" {
+  tab = open_words(List.filled(3, kalem("7", join: ("3", "3", "4"))))
+  tab.type("Most stretches on a line", "2")
+  tab.click("Lock line 1")
+  locked = tab.texts(css(".line-drawing"))
+  expect stretches(tab) == ["+3¼", "+3¾"]
+
+  tab.click("Word 1, قلم")
+  tab.type("Stretch after letter 2", "12")
+  tab.press("enter")
+  expect toasts(tab).contains("Most stretches on a line") and stretches(tab) == ["+3¼", "+3¾"]
+  expect tab.value("Stretch after letter 2") == "11" and tab.texts(css("output")) == ["none"]
+
+  tab.click("Pen")
+  tab.type("Most stretches on a line", "1")
+  expect tab.is_visible("refitted") and stretches(tab) == ["+4"] and fills(tab) == ["3 dots short"]
+  tab.type("Most stretches on a line", each("2", "3", "none"))
+  expect not tab.is_visible("refitted") and tab.texts(css(".line-drawing")) == locked
 }

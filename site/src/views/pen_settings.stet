@@ -4,7 +4,7 @@ import ../desk
 import ../rules/dots { Length }
 import ../rules/line { Span }
 import ../rules/panel { Panel }
-import ../rules/pen { DotRule, Nib, Pen, Room, Spacing, hundredths_text }
+import ../rules/pen { DotRule, Nib, Pen, Room, Spacing, StretchLimit, hundredths_text }
 import ../rules/plan { Plan }
 import ../rules/trials
 import ../wording
@@ -30,6 +30,12 @@ fn set_spacing(length: Length) {
   desk.set_pen(Pen { ..desk.panel.pen, spacing })
 }
 
+// "No limit" isn't a number.
+fn set_limit(chosen: Str) {
+  most_stretches = StretchLimit.of(chosen.to_int() else -1)
+  desk.set_pen(Pen { ..desk.panel.pen, most_stretches })
+}
+
 pub view PenSettings() {
   now = desk.panel.pen
 
@@ -45,15 +51,27 @@ pub view PenSettings() {
     />
     <DotsField label="Line spacing" quarters={now.spacing} on.set={set_spacing(value)}/>
   </div>
-  <label>
-    "Dots are counted"
-    <select
-      value={now.dot_rule}
-      on.change={desk.set_pen(Pen { ..desk.panel.pen, dot_rule: value })}
-    >
-      for rule in DotRule.all { <option value={rule.name}>{rule.label}</option> }
-    </select>
-  </label>
+  <div class="fields">
+    <label>
+      "Most stretches on a line"
+      <select
+        value={now.most_stretches.map(limit => "{limit}") else "none"}
+        on.change={set_limit(value)}
+      >
+        <option value="none">"No limit"</option>
+        for limit in 0..=pen.max_stretch_limit { <option value="{limit}">"{limit}"</option> }
+      </select>
+    </label>
+    <label>
+      "Dots are counted"
+      <select
+        value={now.dot_rule}
+        on.change={desk.set_pen(Pen { ..desk.panel.pen, dot_rule: value })}
+      >
+        for rule in DotRule.all { <option value={rule.name}>{rule.label}</option> }
+      </select>
+    </label>
+  </div>
   <NibTrials/>
 }
 

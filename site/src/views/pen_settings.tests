@@ -1,5 +1,5 @@
 import test_tabs { BrowserTab, css, wait }
-import ../helpers { enter, fills, open_with, stretches, toasts, widths }
+import ../helpers { enter, fills, kalem, open_with, open_words, stretches, toasts, widths }
 
 with test_tabs
 
@@ -78,4 +78,32 @@ test "the list of nibs follows the locks" {
   tab.click("Lock line 2")
   wait(1s)
   expect tab.texts(css(".trial .danger"))[6] == "1 line too long, 2¼ dots short"
+}
+
+const limit_field = "Most stretches on a line"
+
+test "a limit on stretches outranks the margin, is saved and can be undone" {
+  tab = open_words(List.filled(3, kalem("7", join: ("3", "3", "4"))))
+  expect tab.value(limit_field) == "none" and fills(tab) == ["Full"] and stretches(tab).size == 2
+  tab.type(limit_field, "0")
+  expect fills(tab) == ["7 dots short"] and stretches(tab) == []
+  tab.type(limit_field, "1")
+  expect fills(tab) == ["3 dots short"] and stretches(tab) == ["+4"]
+  tab.click("Undo")
+  tab.reload()
+  tab.click("Pen")
+  expect tab.value(limit_field) == "0" and fills(tab) == ["7 dots short"]
+  tab.type(limit_field, "none")
+  expect fills(tab) == ["Full"]
+}
+
+test "breaks are chosen knowing the limit, and so are the other nibs' plans" {
+  short = kalem("10", join: ("4", "3", "5"))
+  tab = open_words([short, short, kalem("6"), kalem("23", join: ("12", "3", "9"))])
+  expect fills(tab) == ["Full", "Full"] and widths(tab, 1) == ["10", "10"]
+  tab.type(limit_field, "1")
+  expect fills(tab) == ["2 dots short", "Full"] and widths(tab, 1) == ["10", "10", "6"]
+  expect stretches(tab) == ["+7"] and tab.count(css(".lines li:first-child .stretch")) == 0
+  wait(1s)
+  expect tab.texts(css(".trial:nth-child(4) .danger")) == ["2 dots short"]
 }
