@@ -191,6 +191,8 @@ test "whatever she types in a field is kept, however she leaves it" {
     ("Pen", "Line length", "150"),
     ("Pen", "Gap between words", "2"),
     ("Pen", "Line spacing", "10"),
+    ("Pen", "Gaps may close by", "½"),
+    ("Pen", "Gaps may open by", "½"),
   )
   tab = open_with()
   tab.click("Add an alternate form")

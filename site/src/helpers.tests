@@ -79,6 +79,16 @@ pub fn widths(tab: BrowserTab, line: Int) -> List<Text> {
   tab.texts(css(".lines li:nth-child({line}) .word .caption"))
 }
 
+// Where each word of a line starts and ends, in quarters of a dot from the right margin.
+pub fn places(tab: BrowserTab, line: Int) -> List<(Int, Int)> {
+  within = ".lines li:nth-child({line})"
+  List.filled_by(tab.count(css("{within} .word")), i => {
+    box = attributes(tab, "{within} :nth-child({i + 1} of .word) .block", ["x", "width"])
+    [some(x), some(width)] = box.split(' ').list().map(it => it.to_int()) else panic("no block")
+    (-x - width, -x)
+  })
+}
+
 pub fn is_locked(tab: BrowserTab, line: Int) -> Bool {
   tab.attribute("Lock line {line}", "aria-pressed") == "true"
 }

@@ -32,5 +32,5 @@ pub fn guessed_stretches(plan: Plan) -> Text? {
 pub table hold(hold: Hold) -> Str {
   :free     => "Lock this line"
   :locked   => "Locked exactly as it is"
-  :refitted => "Its words and forms are locked. Its stretches were refitted to this pen."
+  :refitted => "Its words and forms are locked. Its stretches and gaps were refitted to this pen."
 }

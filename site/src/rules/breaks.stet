@@ -25,7 +25,7 @@ pub spec fn fits_or_is_whole(panel: Panel, ruler: Ruler, first: Int, end: Int) -
   require 0 <= first < end <= panel.words.size
 
   panel.lock_at(first) is not none
-    or least_width(panel.words[first..end], ruler.gap) <= ruler.measure
+    or least_width(panel.words[first..end], ruler.least_gap()) <= ruler.measure
     or every i in first..end - 1 { panel.words[i].link == :tied }
 }
 
@@ -65,11 +65,11 @@ fn endings(panel: Panel, ruler: Ruler, first: Size) -> List<Ending> {
     return [Ending { end: lock.line.end(), shortfall: 0 }]
   }
 
-  var found = List<Ending>(), reach = Reach(ruler.gap)
+  var found = List<Ending>(), reach = Reach(ruler.least_gap())
   for end in first + 1..=panel.words.size {
     invariant every ending in found { may_run(panel, first, ending.end) }
     invariant every ending in found { fits_or_is_whole(panel, ruler, first, ending.end) }
-    invariant reach.is_at_least(least_width(panel.words[first..end - 1], ruler.gap))
+    invariant reach.is_at_least(least_width(panel.words[first..end - 1], ruler.least_gap()))
     invariant if found.is_empty() {
       every i in first..end - 1 { panel.words[i].link == :tied }
     }
@@ -80,10 +80,10 @@ fn endings(panel: Panel, ruler: Ruler, first: Size) -> List<Ending> {
     }
 
     word = panel.words[end - 1]
-    reach = reach.with_word(word, ruler.gap, ruler.most_stretches)
+    reach = reach.with_word(word, ruler.least_gap(), ruler.most_stretches)
 
     // A word or a phrase that's too wide for any line gets one to itself.
-    shortfall = ruler.measure - reach.closest(ruler.measure)
+    shortfall = ruler.measure - reach.closest(ruler, end - first - 1)
     if may_break_at(panel.words, end) and (shortfall >= 0 or found.is_empty()) {
       found.push(Ending { end, shortfall })
     }

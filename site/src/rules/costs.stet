@@ -1,13 +1,15 @@
 // What each choice on a line costs. Working back from the margin, this finds for each position the
 // least that the rest of the line can cost from there.
+import ./aims { Frame }
 import ./dots { Length }
 import ./line { Span }
 import ./pen { Ruler }
-import ./reach { Reach }
 import ./words { Form, Join, Word }
 
-// Any amount of ornament is better than one stacked pair of stretches.
+// Any amount of ornament is better than one stacked pair of stretches, or than gaps that give by
+// another quarter of a dot.
 pub const stack_cost = 1_000_000
+pub const give_cost = stack_cost
 
 const alternate_cost = 60
 
@@ -53,26 +55,31 @@ fn stage_of(ruler: Ruler, table_for: fn(Int) -> Costs) -> Stage {
 // For one form, the costs before each of its joins, and then the costs after the last.
 pub data Prospect { stages: List<Stage> }
 
-// Gives a Prospect for each form of each word. The line has to end as close to the margin as it
-// can.
-pub fn find_prospects(words: [Word], ruler: Ruler, avoid: [Span]) -> List<List<Prospect>> {
-  gap = ruler.gap
-  target = Reach.of(words, ruler).closest(ruler.measure)
+// Gives a Prospect for each form of each word. The line has to fill its frame.
+pub fn find_prospects(words: [Word], frame: Frame, avoid: [Span]) -> List<List<Prospect>> {
   var prospects = List<List<Prospect>>()
-  var rest = stage_of(ruler, _ => Costs { from: target + gap, costs: [0] })
-  var earliest = words.sum(word => word.narrowest() + gap)
-  for word in reverse words {
+  var rest = stage_of(frame.ruler, _ => Costs { from: frame.end, costs: [0] })
+  var earliest = words.sum(word => word.narrowest()) + frame.gaps.sum()
+  for i, word in reverse words {
+    gap = frame.gaps[i]
     earliest -= word.narrowest() + gap
-    by_form = word.forms.map(form => find_prospect(form, ruler, rest, earliest, avoid))
-    rest = stage_of(ruler, allowance => cheapest_of(by_form, allowance, earliest))
+    by_form = word.forms.map(form => find_prospect(form, gap, frame.ruler, rest, earliest, avoid))
+    rest = stage_of(frame.ruler, allowance => cheapest_of(by_form, allowance, earliest))
     prospects.push(by_form)
   }
 
   prospects.reversed()
 }
 
-fn find_prospect(form: Form, ruler: Ruler, rest: Stage, earliest: Int, avoid: [Span]) -> Prospect {
-  tables = rest.tables.map(it => Costs { ..it, from: it.from - ruler.gap - form.width })
+fn find_prospect(
+  form: Form,
+  gap: Int,
+  ruler: Ruler,
+  rest: Stage,
+  earliest: Int,
+  avoid: [Span],
+) -> Prospect {
+  tables = rest.tables.map(it => Costs { ..it, from: it.from - gap - form.width })
   var stages: List<Stage> = [Stage { tables }]
   for join in reverse form.joins {
     before = stage_of(ruler, allowance => costs_before(join, allowance, stages[0], earliest, avoid))

@@ -1,12 +1,15 @@
-// Chooses the forms and stretches for one line, once its words are known. The costs only advise,
-// and whatever is taken comes from the choices that the word permits.
+// Chooses the forms, stretches and gaps for one line, once its words are known. The costs only
+// advise, and whatever is taken comes from the choices that the word permits.
+import ./aims { Aim }
 import ./costs {
   Prospect, best_form, best_stretch, find_prospects, form_cost, full_allowance, stretch_cost,
 }
 import ./dots { Length }
-import ./line { Setting, Span, count_stretches, is_closest, keep_to_limit, least_width, width_of }
+import ./line {
+  Line, Setting, Span, are_permitted, count_stacks, count_stretches, is_closest, keep_to_limit,
+  least_width, line_width,
+}
 import ./pen { Ruler }
-import ./reach { Reach }
 import ./words { Word }
 
 // How far a line strays from plain writing.
@@ -14,35 +17,69 @@ pub fn ornament_cost(settings: [Setting]) -> Int {
   settings.sum(it => form_cost(it.form) + it.stretches.sum(length => stretch_cost(length)))
 }
 
-// Returns a setting for each word, which together come as close to the margin as they can. Among
-// those, it takes one whose stretches overlap the fewest of the spans in `avoid`.
-pub fn fit(words: [Word], ruler: Ruler, avoid: [Span]) -> List<Setting> {
-  claim result.size == words.size
-  claim every i in 0..words.size { result[i].is_permitted(words[i]) }
-  claim keep_to_limit(result, ruler)
-  claim is_closest(width_of(words, result, ruler.gap, words.size), words, ruler)
-  claim if least_width(words, ruler.gap) <= ruler.measure {
-    width_of(words, result, ruler.gap, words.size) <= ruler.measure
+// Writes these words as a line that begins at the first of them, and comes as close to the margin
+// as it can.
+pub fn fit(words: [Word], ruler: Ruler, avoid: [Span]) -> Line {
+  require not words.is_empty()
+  claim result.first == 0 and are_permitted(result.settings, words) and result.obeys(ruler)
+  claim is_closest(line_width(result, words, ruler), words, ruler)
+  claim if least_width(words, ruler.least_gap()) <= ruler.measure {
+    line_width(result, words, ruler) <= ruler.measure
   }
 
-  prospects = find_prospects(words, ruler, avoid)
-
-  var settings = List<Setting>(), start = 0
-  for i, word in words {
-    invariant settings.size == i and start == width_of(words, settings, ruler.gap, i) + ruler.gap
-
-    allowance = full_allowance(ruler) - count_stretches(settings)
-    setting = choose_setting(word, start, allowance, prospects[i], avoid)
-    start += word.forms[setting.form].width + setting.stretches.sum(it => Int(it)) + ruler.gap
-    settings.push(setting)
-  }
+  aim = Aim.of(words, ruler)
+  line = fit_to(words, aim, avoid)
 
   // That the costs lead to the closest width isn't proved, so it's checked.
-  if start - ruler.gap != Reach.of(words, ruler).closest(ruler.measure) {
+  if line.width(words, ruler) != aim.width {
     panic("a line didn't come as close to the margin as it could")
   }
 
-  settings
+  line
+}
+
+// Of the ways that meet the aim, this takes one whose stretches overlap the fewest of the spans in
+// `avoid`, then one whose gaps are nearest the usual, and then the plainest.
+pub fn fit_to(words: [Word], aim: Aim, avoid: [Span]) -> Line {
+  claim result.first == 0 and are_permitted(result.settings, words)
+  claim keep_to_limit(result.settings, aim.ruler) and aim.eases.has(result.ease)
+
+  var best = fit_with_ease(words, aim, aim.eases[0], avoid)
+  if aim.eases.size == 1 { return best }
+
+  var least = score(best, words, aim.ruler, avoid)
+  for ease in aim.eases[1..] {
+    if least.0 == 0 and ease.abs() > least.1 { break }
+    other = fit_with_ease(words, aim, ease, avoid)
+    found = score(other, words, aim.ruler, avoid)
+    if found < least { (best, least) = (other, found) }
+  }
+
+  best
+}
+
+fn score(line: Line, words: [Word], ruler: Ruler, avoid: [Span]) -> (Int, Int, Int) {
+  stacks = count_stacks(avoid, line.stretch_spans(words, ruler))
+  (stacks, line.ease.abs(), ornament_cost(line.settings))
+}
+
+fn fit_with_ease(words: [Word], aim: Aim, ease: Int, avoid: [Span]) -> Line {
+  claim result.first == 0 and result.ease == ease and are_permitted(result.settings, words)
+  claim keep_to_limit(result.settings, aim.ruler)
+
+  frame = aim.frame(words.size, ease)
+  prospects = find_prospects(words, frame, avoid)
+  var settings = List<Setting>(), start = 0, allowance = full_allowance(aim.ruler)
+  for i, word in words {
+    invariant allowance == full_allowance(aim.ruler) - count_stretches(settings) and allowance >= 0
+
+    setting = choose_setting(word, start, allowance, prospects[i], avoid)
+    start += word.forms[setting.form].width + setting.stretches.sum(it => Int(it)) + frame.gaps[i]
+    allowance -= setting.stretches.count(it => it > 0)
+    settings.push(setting)
+  }
+
+  Line { first: 0, settings, ease }
 }
 
 fn choose_setting(

@@ -2,7 +2,7 @@ import ./model { Sketch }
 import ./samples { form, word, word_of }
 
 fn stretches(words: [Word], measure: Length, avoid: [Span] = []) -> List<List<Length>> {
-  fit(words, Ruler { measure, gap: 2 }, avoid).map(setting => setting.stretches)
+  fit(words, Ruler { measure, gap: 2 }, avoid).settings.map(setting => setting.stretches)
 }
 
 fn pair() -> List<Word> {
@@ -34,7 +34,8 @@ test "reaching the margin comes before avoiding a stack" {
 
 test "an alternate form is used only where it helps" {
   words = [word_of([form(20), form(14), form(30)])]
-  forms = [20, 25, 30, 19, 5].map(measure => fit(words, Ruler { measure, gap: 2 }, [])[0].form)
+  forms =
+    [20, 25, 30, 19, 5].map(measure => fit(words, Ruler { measure, gap: 2 }, []).settings[0].form)
   expect forms == [0, 0, 2, 1, 1]
 }
 
@@ -49,10 +50,10 @@ test "no other way comes closer, or stacks less, or is plainer" (
 ) {
   ruler = Ruler { measure, gap }
   (words, upper_words) = (sketches.map(it => it.word()), above.map(it => it.word()))
-  upper = line.Line { first: 0, settings: fit(upper_words, ruler, []) }
+  upper = fit(upper_words, ruler, [])
   upper_marks = model.draw(upper_words, upper.settings, gap)
 
-  settings = fit(words, ruler, upper.stretch_spans(upper_words, gap))
+  settings = fit(words, ruler, upper.stretch_spans(upper_words, ruler)).settings
   ways = model.closest_ways(words, gap, measure)
   scores =
     ways.map(way => (model.stacked_pairs(upper_marks, way.marks), ornament_cost(way.settings)))

@@ -13,8 +13,9 @@ pub fn Setting.plain(word: Word, form: Size) -> Setting {
   Setting { form, stretches: List.filled(word.forms[form].joins.size, 0) }
 }
 
-// A run of words that begins at the word whose index is `first`.
-pub data Line { first: Size, settings: List<Setting> }
+// A run of words that begins at the word whose index is `first`. Its gaps share `ease` among
+// them, on top of the usual gap.
+pub data Line { first: Size, settings: List<Setting>, ease: Int = 0 }
 
 pub fn Line.end(self) -> Int { @first + @settings.size }
 
@@ -42,7 +43,19 @@ pub fn keep_to_limit(settings: [Setting], ruler: Ruler) -> Bool {
 }
 
 // Whether the line keeps to what she has set for every line.
-pub fn Line.obeys(self, ruler: Ruler) -> Bool { keep_to_limit(@settings, ruler) }
+pub fn Line.obeys(self, ruler: Ruler) -> Bool {
+  keep_to_limit(@settings, ruler) and ruler.permits_ease(@ease, @settings.size - 1)
+}
+
+// The gap after each of a line's words, with the wider ones first. The last word has none.
+pub fn gaps_after(words: Size, usual: Length, ease: Int) -> List<Int> {
+  claim result.size == words
+
+  List.filled_by(words, i => {
+    if i == words - 1 { return 0 }
+    usual + ease.floor_div(words - 1) + Int(i < ease.floor_mod(words - 1))
+  })
+}
 
 pub spec fn are_permitted(settings: [Setting], words: [Word]) -> Bool {
   settings.size == words.size and every i in 0..words.size { settings[i].is_permitted(words[i]) }
@@ -62,6 +75,11 @@ pub spec fn width_of(words: [Word], settings: [Setting], gap: Int, count: Int) -
     + word_width(words[count - 1], settings[count - 1])
 }
 
+// How wide a line is, from the start of its first word to the end of its last. `own` has its words.
+pub spec fn line_width(line: Line, own: [Word], ruler: Ruler) -> Int {
+  width_of(own, line.settings, ruler.gap, own.size) + line.ease
+}
+
 pub spec fn narrowest_form(word: Word) -> Int {
   word.forms.map(form => Int(form.width)).min() else 0
 }
@@ -76,11 +94,22 @@ pub spec fn is_as_close(width: Int, other: Int, measure: Int) -> Bool {
   if other <= measure { other <= width <= measure } else { width <= other }
 }
 
+// However the gaps open from their narrowest, these settings do no better than `width`.
+pub spec fn is_no_worse(width: Int, words: [Word], other: [Setting], ruler: Ruler) -> Bool {
+  every opening in 0..=ruler.play(words.size - 1) {
+    is_as_close(
+      width,
+      width_of(words, other, ruler.least_gap(), words.size) + opening,
+      ruler.measure,
+    )
+  }
+}
+
 // No permitted way to write these words is better than `width`.
 pub spec fn is_closest(width: Int, words: [Word], ruler: Ruler) -> Bool {
   every other: List<Setting> {
     if are_permitted(other, words) and keep_to_limit(other, ruler) {
-      is_as_close(width, width_of(words, other, ruler.gap, words.size), ruler.measure)
+      is_no_worse(width, words, other, ruler)
     }
   }
 }
@@ -91,7 +120,7 @@ pub spec fn is_closest_in_forms(width: Int, words: [Word], kept: [Setting], rule
     if are_permitted(other, words)
         and keep_to_limit(other, ruler)
         and have_same_forms(other, kept) {
-      is_as_close(width, width_of(words, other, ruler.gap, words.size), ruler.measure)
+      is_no_worse(width, words, other, ruler)
     }
   }
 }
@@ -195,9 +224,36 @@ pub spec fn follows(block: Block, word: Word, setting: Setting) -> Bool {
     }
 }
 
-// Sets the words down one after another, from the right margin.
-pub fn Line.blocks(self, words: [Word], gap: Length) -> List<Block> {
+pub fn gap_between(block: Block, next: Block) -> Int { next.span.start - block.span.end }
+
+// Each gap is in her range. None is wider than an earlier one, or narrower by more than a quarter.
+pub spec fn are_evenly_spaced(blocks: [Block], ruler: Ruler) -> Bool {
+  every j in 1..blocks.size {
+    gap = blocks[j].span.start - blocks[j - 1].span.end
+    max(0, ruler.gap - ruler.closes_by) <= gap <= ruler.gap + ruler.opens_by and every i in 1..j {
+      gap <= blocks[i].span.start - blocks[i - 1].span.end <= gap + 1
+    }
+  }
+}
+
+pub fn Line.width(self, words: [Word], ruler: Ruler) -> Int {
   require @is_permitted(words)
+  claim result == line_width(self, words[@first..@end()], ruler)
+
+  var width = -ruler.gap
+  for i, setting in @settings {
+    invariant width == width_of(words[@first..@end()], @settings, ruler.gap, i)
+
+    form = words[@first + i].forms[setting.form]
+    width += ruler.gap + form.width + setting.stretches.sum(it => Int(it))
+  }
+
+  width + @ease
+}
+
+// Sets the words down one after another, from the right margin.
+pub fn Line.blocks(self, words: [Word], ruler: Ruler) -> List<Block> {
+  require @is_permitted(words) and @obeys(ruler)
   claim result.size == @settings.size
   claim every i in 0..result.size {
     result[i].word == @first + i
@@ -207,16 +263,14 @@ pub fn Line.blocks(self, words: [Word], gap: Length) -> List<Block> {
   }
 
   claim result[0].span.start == 0
-  claim every i in 1..result.size { result[i].span.start == result[i - 1].span.end + gap }
-  claim result[result.size - 1].span.end
-    == width_of(words[@first..@end()], @settings, gap, @settings.size)
+  claim are_evenly_spaced(result, ruler)
+  claim result[result.size - 1].span.end == line_width(self, words[@first..@end()], ruler)
 
+  gaps = gaps_after(@settings.size, ruler.gap, @ease)
   var blocks = List<Block>(), start = 0
   for i, setting in @settings {
-    invariant start == width_of(words[@first..@end()], @settings, gap, i) + gap
-
     block = place_word(@first + i, words[@first + i], setting, start)
-    start = block.span.end + gap
+    start = block.span.end + gaps[i]
     blocks.push(block)
   }
 
@@ -224,10 +278,10 @@ pub fn Line.blocks(self, words: [Word], gap: Length) -> List<Block> {
 }
 
 // Where the line is stretched.
-pub fn Line.stretch_spans(self, words: [Word], gap: Length) -> List<Span> {
+pub fn Line.stretch_spans(self, words: [Word], ruler: Ruler) -> List<Span> {
   require @is_permitted(words)
 
-  @blocks(words, gap).flat_map(block => block.stretches.map(stretch => stretch.span))
+  @blocks(words, ruler).flat_map(block => block.stretches.map(stretch => stretch.span))
 }
 
 // How many pairs of stretches, one from each of two lines, would stand above one another.

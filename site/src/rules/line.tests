@@ -13,10 +13,10 @@ fn line_of(stretches: List<Length>, form: Size, last: List<Length>) -> Line {
 }
 
 test "a stretch pushes along everything after it" {
-  line = line_of([3, 4], 1, [2])
-  expect line.blocks(sample(), 1).map(block => (block.span.start, block.span.end))
+  (line, ruler) = (line_of([3, 4], 1, [2]), Ruler { measure: 30, gap: 1 })
+  expect line.blocks(sample(), ruler).map(block => (block.span.start, block.span.end))
     == [(0, 17), (18, 28)]
-  expect line.stretch_spans(sample(), 1).map(it => (it.start, it.end))
+  expect line.stretch_spans(sample(), ruler).map(it => (it.start, it.end))
     == [(2, 5), (10, 14), (22, 24)]
 }
 
@@ -31,4 +31,12 @@ test "stretches that only touch aren't stacked" {
   upper = [Span { start: 0, end: 5 }, Span { start: 8, end: 12 }]
   expect count_stacks(upper, [Span { start: 5, end: 8 }]) == 0
   expect count_stacks(upper, [Span { start: 4, end: 9 }]) == 2
+}
+
+test gaps_after {
+  1, 4, 0   => [0]
+  4, 4, 0   => [4, 4, 4, 0]
+  4, 4, 5   => [6, 6, 5, 0]
+  4, 4, -1  => [4, 4, 3, 0]
+  4, 4, -12 => [0, 0, 0, 0]
 }

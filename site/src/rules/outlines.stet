@@ -1,6 +1,8 @@
 // Lists different ways to write one line, for the planner to try against its neighbors.
-import ./costs { Prospect, Stage, find_prospects, form_cost, full_allowance, stretch_cost }
-import ./dots { Length }
+import ./aims { Aim }
+import ./costs {
+  Prospect, Stage, find_prospects, form_cost, full_allowance, give_cost, stretch_cost,
+}
 import ./fitting { ornament_cost }
 import ./line { Line, Span }
 import ./pen { Ruler }
@@ -9,24 +11,25 @@ import ./words { Join, Word }
 // All that its neighbors need to know of a line: where it's stretched, and what that costs.
 pub data Outline { spans: List<Span>, cost: Int }
 
-pub fn Outline.of(line: Line, words: [Word], gap: Length) -> Outline {
-  Outline { spans: line.stretch_spans(words, gap), cost: ornament_cost(line.settings) }
+pub fn Outline.of(line: Line, words: [Word], ruler: Ruler) -> Outline {
+  cost = give_cost * line.ease.abs() + ornament_cost(line.settings)
+  Outline { spans: line.stretch_spans(words, ruler), cost }
 }
 
 // A line that has been written as far as `position`, and may take `allowance` more stretches.
 data Partial { position: Int, allowance: Int, spans: List<Span>, cost: Int }
 
-// Returns every way that comes as close to the margin as these words can. If there are more than
-// `limit`, it returns that many, spread among them.
-pub fn sample(words: [Word], ruler: Ruler, limit: Size) -> List<Outline> {
-  prospects = find_prospects(words, ruler, [])
-  var partials: List<Partial> = [
-    Partial { position: 0, allowance: full_allowance(ruler), spans: [], cost: 0 },
-  ]
+// Returns every way to meet the aim with this ease. If there are more than `limit`, it returns that
+// many, spread among them.
+pub fn sample(words: [Word], aim: Aim, ease: Int, limit: Size) -> List<Outline> {
+  frame = aim.frame(words.size, ease)
+  prospects = find_prospects(words, frame, [])
+  (allowance, cost) = (full_allowance(aim.ruler), give_cost * ease.abs())
+  var partials: List<Partial> = [Partial { position: 0, allowance, spans: [], cost }]
   for i, word in words {
     var longer = List<Partial>()
     for form, prospect in prospects[i] {
-      longer.append(write_form(partials, word, form, prospect, ruler.gap, limit))
+      longer.append(write_form(partials, word, form, prospect, frame.gaps[i], limit))
     }
 
     partials = thinned(longer, limit)
@@ -40,7 +43,7 @@ fn write_form(
   word: Word,
   index: Size,
   prospect: Prospect,
-  gap: Length,
+  gap: Int,
   limit: Size,
 ) -> List<Partial> {
   form = word.forms[index]

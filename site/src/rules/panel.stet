@@ -125,6 +125,7 @@ pub fn Panel.lock(edit self, line: Line, basis: Size = 0) {
   }
 
   if not keep_to_limit(line.settings, @pen.ruler()) { fail Conflict.over_limit }
+  if not line.obeys(@pen.ruler()) { fail Conflict.out_of_date }
   @keep(Lock { line, ruler: @pen.ruler(), basis })
 }
 

@@ -1,6 +1,5 @@
 // A model that finds the best plans for a panel of real size, with its locks. It tries every break
 // and every way to write each line, as model.tests does, but keeps its answers in tables.
-import ./dots { Length }
 import ./line { Line, Setting }
 import ./model { Sketch }
 import ./panel { Lock, Panel }
@@ -11,10 +10,10 @@ import ./words { Word }
 data Run { first: Int, last: Int }
 
 // One way to write some words.
-data Shape { width: Int, runs: List<Run> }
+data Shape { width: Int, runs: List<Run>, give: Int = 0 }
 
-fn shape_of(words: [Word], settings: [Setting], gap: Length) -> Shape {
-  marks = model.draw(words, settings, gap)
+fn shape_of(word: Word, setting: Setting) -> Shape {
+  marks = model.draw([word], [setting], 0)
   var runs = List<Run>()
   for at, mark in marks {
     if mark == 0 { continue }
@@ -25,10 +24,40 @@ fn shape_of(words: [Word], settings: [Setting], gap: Length) -> Shape {
   Shape { width: marks.size, runs }
 }
 
-fn Shape.then(self, gap: Length, next: Shape) -> Shape {
+fn Shape.then(self, gap: Int, next: Shape) -> Shape {
   start = @width + gap
   moved = next.runs.map(run => Run { first: start + run.first, last: start + run.last })
-  Shape { width: start + next.width, runs: @runs + moved }
+  Shape { ..self, width: start + next.width, runs: @runs + moved }
+}
+
+// A spacing has the gap before each of a line's words, which is 0 for the first. A quarter dot at a
+// time is handed to each gap in turn, beginning at the right margin.
+fn spacings_between(least: Int, most: Int, words: Size) -> List<List<Int>> {
+  var spacing = List.filled_by(words, i => if i == 0 { 0 } else { least })
+  var found: List<List<Int>> = [spacing]
+  for _ in least..most {
+    for i in 1..words {
+      spacing[i] += 1
+      found.push(spacing)
+    }
+  }
+
+  found
+}
+
+fn permitted_spacings(pen: Pen, words: Size) -> List<List<Int>> {
+  spacings_between(max(0, pen.gap - pen.closes_by), pen.gap + pen.opens_by, words)
+}
+
+// None if the pen forbids the line's gaps.
+fn spacing_of(line: Line, pen: Pen) -> List<Int>? {
+  total = (line.settings.size - 1) * pen.gap + line.ease
+  permitted_spacings(pen, line.settings.size).first_where(it => it.sum() == total)
+}
+
+// The shape of a line that has no words yet.
+fn empty_shape(spacing: [Int], pen: Pen) -> Shape {
+  Shape { width: 0, runs: [], give: spacing[1..].sum(gap => (gap - pen.gap).abs()) }
 }
 
 fn stacked_pairs(upper: Shape, lower: Shape) -> Int {
@@ -40,10 +69,22 @@ fn is_within_limit(stretches: Int, pen: Pen) -> Bool {
 }
 
 pub fn is_kept_as_set(lock: Lock, panel: Panel) -> Bool {
-  shape = shapes_of([lock.line], panel)[0]
+  stretches = lock.line.settings.flat_map(it => it.stretches).count(it => it != 0)
   lock.ruler.measure == panel.pen.ruler().measure
     and lock.ruler.gap == panel.pen.gap
-    and is_within_limit(shape.runs.size, panel.pen)
+    and is_within_limit(stretches, panel.pen)
+    and spacing_of(lock.line, panel.pen) is not none
+}
+
+// The spacings that a line may take. A lock leaves it one, unless it's refitted.
+fn spacings(panel: Panel, first: Size, end: Size) -> List<List<Int>> {
+  if panel.locks.first_where(it => it.line.first == first) is some(lock) {
+    if is_kept_as_set(lock, panel) {
+      return [spacing_of(lock.line, panel.pen) else panic("it's kept")]
+    }
+  }
+
+  permitted_spacings(panel.pen, end - first)
 }
 
 // The shapes that a word may take. A lock leaves it one form, and unless it's refitted one setting.
@@ -56,16 +97,17 @@ fn word_shapes(panel: Panel, index: Size) -> List<Shape> {
     settings.retain(it => if is_as_set { it == kept } else { it.form == kept.form })
   }
 
-  settings.map(setting => shape_of([word], [setting], 0))
+  settings.map(setting => shape_of(word, setting))
 }
 
-// A width, and the stretches that it takes. Those are only counted if there's a limit.
+// The width of some words without their gaps, and the stretches that it takes. Those are only
+// counted if there's a limit.
 data Tally { width: Int, stretches: Int = 0 }
 
 fn Tally.then(self, shape: Shape, pen: Pen) -> Tally? {
   stretches = if pen.most_stretches is none { 0 } else { @stretches + shape.runs.size }
   if not is_within_limit(stretches, pen) { return none }
-  Tally { width: @width + pen.gap + shape.width, stretches }
+  Tally { width: @width + shape.width, stretches }
 }
 
 // The tallies that a line can have once it has one more word.
@@ -82,41 +124,46 @@ fn widened(tallies: Set<Tally>, shapes: [Shape], pen: Pen) -> Set<Tally> {
   wider
 }
 
-// Every way to write some words at just this width. `options` has the shapes of each word.
-fn line_shapes(options: [List<Shape>], pen: Pen, width: Int) -> List<Shape> {
+// Every way to write the line from `first` at just this width. `options` has the shapes of each of
+// its words.
+fn line_shapes(panel: Panel, first: Size, options: [List<Shape>], width: Int) -> List<Shape> {
   var rests: List<Set<Tally>> = [Set.of([Tally { width: 0 }])]
-  for shapes in reverse options[1..] { rests.insert(0, widened(rests[0], shapes, pen)) }
+  for shapes in reverse options[1..] { rests.insert(0, widened(rests[0], shapes, panel.pen)) }
+  rest_widths = rests.map(tallies => Set.of(tallies.keys().map(it => it.width)))
 
-  var found: List<Shape> = [Shape { width: -pen.gap, runs: [] }]
-  for i, shapes in options {
-    widths = Set.of(rests[i].keys().map(it => it.width))
-    found = found.flat_map(before => {
-      shapes
-        .filter(next => widths.has(width - before.width - pen.gap - next.width))
-        .filter(next => is_within_limit(before.runs.size + next.runs.size, pen))
-        .map(next => before.then(pen.gap, next))
-    })
-  }
+  spacings(panel, first, first + options.size).flat_map(spacing => {
+    var found: List<Shape> = [empty_shape(spacing, panel.pen)]
+    for i, shapes in options {
+      room = width - spacing[i..].sum()
+      found = found.flat_map(before => {
+        shapes
+          .filter(next => rest_widths[i].has(room - before.width - next.width))
+          .filter(next => is_within_limit(before.runs.size + next.runs.size, panel.pen))
+          .map(next => before.then(spacing[i], next))
+      })
+    }
 
-  found
+    found
+  })
 }
 
 // How many there are, without listing them.
-fn count_ways(options: [List<Shape>], pen: Pen, width: Int) -> Int {
+fn count_ways(panel: Panel, first: Size, options: [List<Shape>], width: Int) -> Int {
   var counts = Map<Tally, Int>()
-  counts[Tally { width: -pen.gap }] = 1
+  counts[Tally { width: 0 }] = 1
   for shapes in options {
     var longer = Map<Tally, Int>()
     for before, count in counts {
       for shape in shapes {
-        if before.then(shape, pen) is some(tally) { longer.get_or_insert(tally, 0) += count }
+        if before.then(shape, panel.pen) is some(tally) { longer.get_or_insert(tally, 0) += count }
       }
     }
 
     counts = longer
   }
 
-  counts.map((tally, count) => if tally.width == width { count } else { 0 }).sum()
+  totals = spacings(panel, first, first + options.size).map(it => it.sum())
+  counts.map((tally, count) => if totals.has(width - tally.width) { count } else { 0 }).sum()
 }
 
 // A line that may begin at some word, at the width that's closest to the margin.
@@ -125,10 +172,11 @@ data Choice { end: Size, width: Int }
 fn choices(panel: Panel, options: [List<Shape>], first: Size) -> List<Choice> {
   ruler = panel.pen.ruler()
   lock = panel.locks.first_where(it => it.line.has(first))
-  var found = List<Choice>(), tallies = Set.of([Tally { width: -ruler.gap }])
+  var found = List<Choice>(), tallies = Set.of([Tally { width: 0 }])
   for end in first + 1..=panel.words.size {
     tallies = widened(tallies, options[end - 1], panel.pen)
-    widths = tallies.keys().map(it => it.width)
+    totals = spacings(panel, first, end).map(it => it.sum())
+    widths = tallies.keys().flat_map(it => totals.map(total => it.width + total))
     inside = widths.filter(width => width <= ruler.measure).max()
     choice = Choice { end, width: inside else widths.min() else 0 }
     if lock is some(kept) {
@@ -162,7 +210,12 @@ fn fewest_under(shape: Shape, below: [Opening]) -> Int {
 
 // The plans that have the least sum of squared shortfalls. For each word, `lines` has the lines of
 // those plans that begin there.
-pub type Best { pub squares: Int, lines: List<List<Choice>>, options: List<List<Shape>>, pen: Pen }
+pub type Best {
+  pub squares: Int,
+  lines: List<List<Choice>>,
+  options: List<List<Shape>>,
+  panel: Panel,
+}
 
 pub fn Best.of(panel: Panel) -> Best {
   (count, ruler) = (panel.words.size, panel.pen.ruler())
@@ -180,7 +233,7 @@ pub fn Best.of(panel: Panel) -> Best {
     if not lines[..first].any(above => above.any(it => it.end == first)) { lines[first] = [] }
   }
 
-  Best { squares: squares[0], lines, options, pen: panel.pen }
+  Best { squares: squares[0], lines, options, panel }
 }
 
 pub fn Best.line_count(self) -> Int { @lines.sum(found => found.size) }
@@ -190,7 +243,7 @@ pub fn Best.most_ways(self) -> Int {
   var most = 0
   for first, found in @lines {
     for choice in found {
-      most = max(most, count_ways(@options[first..choice.end], @pen, choice.width))
+      most = max(most, count_ways(@panel, first, @options[first..choice.end], choice.width))
     }
   }
 
@@ -201,7 +254,7 @@ pub fn Best.fewest_stacks(self) -> Int {
   var openings = List.filled(@lines.size + 1, List<Opening>())
   for first in reverse 0..@lines.size {
     found = @lines[first].flat_map(choice => {
-      line_shapes(@options[first..choice.end], @pen, choice.width)
+      line_shapes(@panel, first, @options[first..choice.end], choice.width)
         .map(shape => Opening { shape, stacks: fewest_under(shape, openings[choice.end]) })
     })
 
@@ -212,7 +265,15 @@ pub fn Best.fewest_stacks(self) -> Int {
 }
 
 fn shapes_of(lines: [Line], panel: Panel) -> List<Shape> {
-  lines.map(it => shape_of(panel.words[it.first..it.end()], it.settings, panel.pen.gap))
+  lines.map(line => {
+    spacing = spacing_of(line, panel.pen) else panic("a gap is out of range")
+    var shape = empty_shape(spacing, panel.pen)
+    for i, setting in line.settings {
+      shape = shape.then(spacing[i], shape_of(panel.words[line.first + i], setting))
+    }
+
+    shape
+  })
 }
 
 pub fn squares_in(lines: [Line], panel: Panel) -> Int {
@@ -235,7 +296,7 @@ pub fn could_unstack_one(lines: [Line], panel: Panel) -> Bool {
     if stacks == 0 { continue }
 
     options = List.filled_by(line.settings.size, at => word_shapes(panel, line.first + at))
-    others = line_shapes(options, panel.pen, shapes[i].width)
+    others = line_shapes(panel, line.first, options, shapes[i].width)
     if others.any(other => neighbors.sum(it => stacked_pairs(it, other)) < stacks) { return true }
   }
 

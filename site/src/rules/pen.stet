@@ -27,6 +27,8 @@ pub data Pen {
   room: Room = 21_000,
   gap: Length = 4,
   spacing: Spacing = 48,
+  closes_by: Length = 0,
+  opens_by: Length = 0,
   most_stretches: StretchLimit? = none,
 } where can_rule(nib, room)
 
@@ -36,10 +38,37 @@ pub const max_nibs_per_line = 600
 pub fn can_rule(nib: Nib, room: Room) -> Bool { room <= nib * max_nibs_per_line }
 
 // All that the planner needs to know of the pen. `measure` is the length of every line and `gap` is
-// the space between two words, both in quarters of a dot.
-pub data Ruler { measure: Measure, gap: Length, most_stretches: StretchLimit? = none }
+// the usual space between two words, which may close or open by so much. All are in quarters of a
+// dot.
+pub data Ruler {
+  measure: Measure,
+  gap: Length,
+  closes_by: Length = 0,
+  opens_by: Length = 0,
+  most_stretches: StretchLimit? = none,
+}
+
 pub type Measure = Int where 0 <= it <= max_measure
 pub const max_measure = max_nibs_per_line * quarters_per_dot
+
+pub fn Ruler.least_gap(self) -> Length { max(0, @gap - @closes_by) }
+
+pub fn Ruler.most_gap(self) -> Int { @gap + @opens_by }
+
+pub fn Ruler.has_range(self) -> Bool { @least_gap() < @most_gap() }
+
+// A line's ease is how much wider its gaps are than usual, all together. It's negative if they're
+// narrower, and its size either way is the line's give.
+pub fn Ruler.least_ease(self, gaps: Int) -> Int { gaps * (@least_gap() - @gap) }
+
+pub fn Ruler.most_ease(self, gaps: Int) -> Int { gaps * @opens_by }
+
+pub fn Ruler.permits_ease(self, ease: Int, gaps: Int) -> Bool {
+  @least_ease(gaps) <= ease <= @most_ease(gaps)
+}
+
+// How much wider this many gaps can be than they are at their narrowest.
+pub fn Ruler.play(self, gaps: Int) -> Int { @most_ease(gaps) - @least_ease(gaps) }
 
 const nanometers_per_hundredth = 10_000
 
@@ -59,9 +88,16 @@ pub fn Pen.ruler(self) -> Ruler {
   spec room = @room * nanometers_per_hundredth * quarters_per_dot
   claim result.measure * @dot_nanometers() <= room < (result.measure + 1) * @dot_nanometers()
   claim result.gap == @gap and result.most_stretches == @most_stretches
+  claim result.closes_by == @closes_by and result.opens_by == @opens_by
 
   measure = @room * nanometers_per_hundredth * quarters_per_dot / @dot_nanometers()
-  Ruler { measure, gap: @gap, most_stretches: @most_stretches }
+  Ruler {
+    measure,
+    gap: @gap,
+    closes_by: @closes_by,
+    opens_by: @opens_by,
+    most_stretches: @most_stretches,
+  }
 }
 
 // How long a number of quarter dots is on paper.

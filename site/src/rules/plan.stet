@@ -1,15 +1,16 @@
 // The finished plan, as the page draws and prints it. The brief's rules are claimed here, of the
 // very blocks that are drawn.
 import ./line {
-  Block, Line, Span, count_stacks, follows, holds_its_stretches, is_closest, is_closest_in_forms,
-  is_true_to, share_a_place,
+  Block, Line, Span, are_evenly_spaced, count_stacks, follows, holds_its_stretches, is_closest,
+  is_closest_in_forms, is_true_to, share_a_place,
 }
 import ./panel { Panel, are_apart }
 import ./pen { Pen, Ruler }
 import ./planner { Layout, honors }
 import ./words { Word }
 
-// A line that's `refitted` has a lock that doesn't hold, so its stretches were chosen afresh.
+// A line that's `refitted` has a lock that doesn't hold, so its stretches and gaps were chosen
+// afresh.
 pub type Hold = free | locked | refitted
 
 // `shortfall` is the distance from the end of the last word to the margin, in quarters of a dot.
@@ -32,7 +33,7 @@ spec fn is_drawn_from_its_line(row: Row, words: [Word], ruler: Ruler) -> Bool {
         and holds_its_stretches(blocks[i])
     })
     and blocks[0].span.start == 0
-    and (every i in 1..blocks.size { blocks[i].span.start == blocks[i - 1].span.end + ruler.gap })
+    and are_evenly_spaced(blocks, ruler)
     and blocks[blocks.size - 1].span.end + row.shortfall == ruler.measure
 }
 
@@ -57,8 +58,8 @@ pub fn Plan.of(panel: Panel) -> Plan {
   claim words_on(result.rows) == range_list(0, words.size)
 
   // Only permitted joins are stretched, only within their range, and just where they are in the
-  // word. The blocks follow each other from the right margin, and the shortfall is exactly what
-  // they leave.
+  // word. The blocks follow each other from the right margin, with even gaps that are in her range,
+  // and the shortfall is exactly what they leave.
   claim every row in result.rows { is_drawn_from_its_line(row, words, panel.pen.ruler()) }
 
   // No line, locked or free, has more stretches than her limit.
@@ -114,7 +115,8 @@ pub fn Plan.of(panel: Panel) -> Plan {
 }
 
 fn Row.of(line: Line, panel: Panel, ruler: Ruler) -> Row {
-  proved require line.is_permitted(panel.words) and planner.is_well_filled(line, panel, ruler)
+  proved require line.is_permitted(panel.words) and line.obeys(ruler)
+  proved require planner.is_well_filled(line, panel, ruler)
   claim is_as_full_as_it_may_be(result, panel.words, ruler)
   claim if result.hold == :free and result.shortfall < 0 {
     every word in line.first..line.end() - 1 { panel.words[word].link == :tied }
@@ -123,7 +125,7 @@ fn Row.of(line: Line, panel: Panel, ruler: Ruler) -> Row {
   claim result.line == line and is_drawn_from_its_line(result, panel.words, ruler)
   claim result.blocks.map(it => Int(it.word)) == range_list(line.first, line.end())
 
-  blocks = line.blocks(panel.words, ruler.gap)
+  blocks = line.blocks(panel.words, ruler)
   hold: Hold = match panel.lock_at(line.first) {
     some(lock) if lock.holds(ruler) => :locked
     some(_) => :refitted

@@ -1,19 +1,20 @@
 // Plans a whole panel. Of the line breaks that come closest to the margin, it looks for those whose
 // stretches can be kept from standing above one another.
+import ./aims { Aim }
 import ./breaks
 import ./costs { stack_cost }
-import ./fitting { fit }
+import ./fitting { fit, fit_to }
 import ./line {
   Line, Setting, Span, are_permitted, count_stacks, have_same_forms, is_closest,
-  is_closest_in_forms, width_of, is_as_close, keep_to_limit, word_width,
+  is_closest_in_forms, width_of, is_no_worse, keep_to_limit, line_width, word_width,
 }
 import ./outlines { Outline }
 import ./panel { Lock, Panel, are_apart, is_sound, may_break_at }
 import ./pen { Ruler }
 import ./words { Word }
 
-// A locked line keeps its words and their forms. It keeps its stretches too, for as long as its
-// lock holds.
+// A locked line keeps its words and their forms. It keeps its stretches and gaps too, for as long
+// as its lock holds.
 pub spec fn honors(line: Line, lock: Lock, ruler: Ruler) -> Bool {
   line.first == lock.line.first
     and line.settings.size == lock.line.settings.size
@@ -32,7 +33,7 @@ pub spec fn is_allowed(line: Line, panel: Panel, ruler: Ruler) -> Bool {
 pub spec fn is_well_filled(line: Line, panel: Panel, ruler: Ruler) -> Bool {
   if line.end() > panel.words.size { return false }
   words = panel.words[line.first..line.end()]
-  width = width_of(words, line.settings, ruler.gap, words.size)
+  width = line_width(line, words, ruler)
   match panel.lock_at(line.first) {
     none => is_closest(width, words, ruler)
       and (width <= ruler.measure
@@ -124,7 +125,7 @@ fn search(panel: Panel, ruler: Ruler) -> List<Line> {
 }
 
 fn stacks_in(lines: [Line], panel: Panel, ruler: Ruler) -> Int {
-  spans = lines.map(line => line.stretch_spans(panel.words, ruler.gap))
+  spans = lines.map(line => line.stretch_spans(panel.words, ruler))
   var stacks = 0
   for i in 1..spans.size { stacks += count_stacks(spans[i - 1], spans[i]) }
   stacks
@@ -156,7 +157,7 @@ fn search_among(ends: [List<Size>], ways: Size, panel: Panel, ruler: Ruler) -> L
     end = draft.end
     below = cheapest_under(draft.spans, drafts[end])?.spans else []
     line = fit_line(panel, ruler, first, end, above + below)
-    (above, first) = (line.stretch_spans(panel.words, ruler.gap), end)
+    (above, first) = (line.stretch_spans(panel.words, ruler), end)
     lines.push(line)
   }
 
@@ -230,14 +231,15 @@ fn outlines_over(
   ways: Size,
 ) -> List<Outline> {
   words = match panel.lock_at(first) {
-    some(lock) if lock.holds(ruler) => return [Outline.of(lock.line, panel.words, ruler.gap)]
+    some(lock) if lock.holds(ruler) => return [Outline.of(lock.line, panel.words, ruler)]
     some(lock) => pin_forms(panel.words, lock.line)
     none => copy panel.words[first..end]
   }
 
-  var found = outlines.sample(words, ruler, ways)
+  aim = Aim.of(words, ruler)
+  var found = aim.eases.flat_map(ease => outlines.sample(words, aim, ease, ways))
   for avoid in [List<Span>(), below.first()?.spans else []] {
-    found.push(Outline.of(Line { first: 0, settings: fit(words, ruler, avoid) }, words, ruler.gap))
+    found.push(Outline.of(fit_to(words, aim, avoid), words, ruler))
   }
 
   found
@@ -250,7 +252,7 @@ fn fit_line(panel: Panel, ruler: Ruler, first: Size, end: Size, avoid: [Span]) -
   claim is_well_filled(result, panel, ruler)
 
   if panel.lock_at(first) is some(lock) { return refit(panel.words, lock, ruler, avoid) }
-  Line { first, settings: fit(panel.words[first..end], ruler, avoid) }
+  Line { ..fit(panel.words[first..end], ruler, avoid), first }
 }
 
 fn refit(words: [Word], lock: Lock, ruler: Ruler, avoid: [Span]) -> Line {
@@ -258,39 +260,32 @@ fn refit(words: [Word], lock: Lock, ruler: Ruler, avoid: [Span]) -> Line {
   spec own = words[lock.line.first..lock.line.end()]
   claim result.is_permitted(words) and result.obeys(ruler) and honors(result, lock, ruler)
   claim lock.holds(ruler)
-    or is_closest_in_forms(
-      width_of(own, result.settings, ruler.gap, own.size),
-      own,
-      result.settings,
-      ruler,
-    )
+    or is_closest_in_forms(line_width(result, own, ruler), own, result.settings, ruler)
 
   if lock.holds(ruler) { return lock.line }
   pinned = pin_forms(words, lock.line)
   fitted = fit(pinned, ruler, avoid)
-  settings =
-    List.filled_by(fitted.size, i => Setting { ..fitted[i], form: lock.line.settings[i].form })
+  settings = List.filled_by(pinned.size, i => Setting {
+    ..fitted.settings[i],
+    form: lock.line.settings[i].form,
+  })
 
   // Each way to write the line in these forms is a way to write the pinned words, at the same
   // width.
-  proof same_width(own, settings, pinned, fitted, ruler.gap, own.size)
+  proof same_width(own, settings, pinned, fitted.settings, ruler.gap, own.size)
   prove every other: List<Setting> {
     if are_permitted(other, own)
         and keep_to_limit(other, ruler)
         and have_same_forms(other, settings) {
-      is_as_close(
-        width_of(own, settings, ruler.gap, own.size),
-        width_of(own, other, ruler.gap, own.size),
-        ruler.measure,
-      )
+      is_no_worse(line_width(fitted, pinned, ruler), own, other, ruler)
     }
   } by {
     spec twin = other.map(it => Setting { ..it, form: 0 })
     prove are_permitted(twin, pinned)
-    same_width(own, other, pinned, twin, ruler.gap, own.size)
+    same_width(own, other, pinned, twin, ruler.least_gap(), own.size)
   }
 
-  Line { first: lock.line.first, settings }
+  Line { first: lock.line.first, settings, ease: fitted.ease }
 }
 
 proof fn same_width(a: [Word], in_a: [Setting], b: [Word], in_b: [Setting], gap: Int, count: Int) {

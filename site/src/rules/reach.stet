@@ -1,5 +1,5 @@
-// The widths that a run of words can be written at. They needn't be one unbroken range, since a
-// join can't be stretched by less than its shortest stretch.
+// The widths that a run of words can be written at, with its gaps at their narrowest. They needn't
+// be one unbroken range, since a join can't be stretched by less than its shortest stretch.
 import ./dots { Length }
 import ./line {
   Setting, are_permitted, count_stretches, is_as_close, keep_to_limit, least_width, narrowest_form,
@@ -42,15 +42,18 @@ pub fn Reach.new(gap: Length) -> Reach { Reach { ranges: [Range { low: -gap, hig
 pub fn Reach.of(words: [Word], ruler: Ruler) -> Reach {
   claim every settings: List<Setting> {
     if are_permitted(settings, words) and keep_to_limit(settings, ruler) {
-      result.has(width_of(words, settings, ruler.gap, words.size), count_stretches(settings))
+      result.has(
+        width_of(words, settings, ruler.least_gap(), words.size),
+        count_stretches(settings),
+      )
     }
   }
 
-  claim result.has(least_width(words, ruler.gap), 0)
+  claim result.has(least_width(words, ruler.least_gap()), 0)
 
-  var reach = Reach(ruler.gap)
+  var reach = Reach(ruler.least_gap())
   for word in words {
-    reach = reach.with_word(word, ruler.gap, ruler.most_stretches)
+    reach = reach.with_word(word, ruler.least_gap(), ruler.most_stretches)
   }
 
   reach
@@ -165,16 +168,51 @@ fn Reach.union(self, other: Reach) -> Reach {
   Reach { ranges }
 }
 
-// The greatest width that stays inside the margin, or the narrowest of all if none does.
-pub fn Reach.closest(self, measure: Int) -> Int {
-  claim every width: Int, stretches: Int {
-    if @has(width, stretches) { is_as_close(result, width, measure) }
+// The greatest width that stays inside the margin, or the narrowest of all if none does. The line
+// has this many gaps to open.
+pub fn Reach.closest(self, ruler: Ruler, gaps: Size) -> Int {
+  claim every width: Int, stretches: Int, opening: Int {
+    if @has(width, stretches) and 0 <= opening <= ruler.play(gaps) {
+      is_as_close(result, width + opening, ruler.measure)
+    }
   }
 
   claim every bound: Bound {
     if @is_at_least(bound.width) { result >= bound.width }
   }
 
-  inside = @ranges.filter(range => range.low <= measure).map(range => min(range.high, measure))
+  (measure, play) = (ruler.measure, ruler.play(gaps))
+  inside =
+    @ranges.filter(range => range.low <= measure).map(range => min(range.high + play, measure))
   inside.max() else @ranges.map(range => range.low).min() else panic("every word has a form")
+}
+
+// The eases with which the line can be just this wide.
+fn Reach.ease_ranges(self, width: Int, ruler: Ruler, gaps: Size) -> List<Range> {
+  (least, most) = (ruler.least_ease(gaps), ruler.most_ease(gaps))
+  @ranges
+    .map(it => Range {
+      low: least + max(0, width - it.high),
+      high: min(most, least + width - it.low),
+    })
+    .filter(it => it.low <= it.high)
+}
+
+// Each of them, with those that are nearest the usual first.
+pub fn Reach.eases(self, width: Int, ruler: Ruler, gaps: Size) -> List<Int> {
+  claim every ease in result { ruler.permits_ease(ease, gaps) }
+
+  var found = List<Int>(), next = ruler.least_ease(gaps)
+  for range in @ease_ranges(width, ruler, gaps).sorted_by(it => it.low) {
+    for ease in max(next, range.low)..=range.high { found.push(ease) }
+    next = max(next, range.high + 1)
+  }
+
+  found.sorted_by(ease => ease.abs())
+}
+
+// The least that the gaps have to give for the line to be this wide.
+pub fn Reach.least_give(self, width: Int, ruler: Ruler, gaps: Size) -> Int {
+  gives = @ease_ranges(width, ruler, gaps).map(it => max(0, max(it.low, -it.high)))
+  gives.min() else panic("the line can be this wide")
 }

@@ -83,7 +83,9 @@ test "on a real panel, no other breaks come closer to the margin" (seed: u32) {
 // The same, once she has said how its lines may be filled.
 fn draw_styled_panel(seed: Int) -> Panel {
   var panel = draw_panel(seed), rng = random.new(seed + 1)
-  panel.set_pen(Pen { ..panel.pen, most_stretches: StretchLimit.of(rng.below(5) - 1) })
+  (closes_by, opens_by) = ([0, 1, 2, 6][rng.below(4)], rng.below(4))
+  most_stretches = StretchLimit.of(rng.below(5) - 1)
+  panel.set_pen(Pen { ..panel.pen, closes_by, opens_by, most_stretches })
   panel
 }
 
@@ -92,7 +94,7 @@ test "however lines may be filled, no other breaks come closer to the margin" (s
   panel = draw_styled_panel(seed)
   (lines, best) = (planned_lines(panel), Best.of(panel))
   expect squares_in(lines, panel) == best.squares
-  if best.most_ways() <= 60 and best.line_count() <= 24 {
+  if not panel.pen.ruler().has_range() and best.most_ways() <= 60 and best.line_count() <= 24 {
     expect stacks_in(lines, panel) == best.fewest_stacks()
   }
 }

@@ -1,6 +1,6 @@
 import test_tabs { css }
 import ../helpers {
-  enter, fills, kalem, open_with, open_words, small_panel, stretches, toasts, widths,
+  enter, fills, kalem, open_with, open_words, places, small_panel, stretches, toasts, widths,
 }
 import ../rules/line { Line, Setting }
 import ../rules/panel { Panel }
@@ -66,8 +66,28 @@ test "a stretch beyond the limit is refused, and a lower limit refits the line f
   expect tab.value("Stretch after letter 2") == "11" and tab.texts(css("output")) == ["none"]
 
   tab.click("Pen")
+  enter(tab, "Gaps may open by", "1")
+  expect not tab.is_visible("refitted") and tab.texts(css(".line-drawing")) == locked
+  expect places(tab, 1) == [(0, 28), (32, 73), (77, 120)]
   tab.type("Most stretches on a line", "1")
-  expect tab.is_visible("refitted") and stretches(tab) == ["+4"] and fills(tab) == ["3 dots short"]
+  expect tab.is_visible("refitted") and stretches(tab) == ["+4"] and fills(tab) == ["1 dot short"]
+  expect places(tab, 1) == [(0, 28), (36, 64), (72, 116)]
   tab.type("Most stretches on a line", each("2", "3", "none"))
   expect not tab.is_visible("refitted") and tab.texts(css(".line-drawing")) == locked
+  expect places(tab, 1) == [(0, 28), (32, 73), (77, 120)]
+}
+
+test "a lock keeps its gaps, through a stretch by hand, and while the range permits them" {
+  tab = open_words([kalem("14", join: ("4", "3", "9")), kalem("14½")])
+  enter(tab, "Gaps may open by", "½")
+  tab.click("Lock line 1")
+  enter(tab, "Gaps may open by", "¼")
+  expect tab.is_visible("refitted") and places(tab, 1) == [(0, 56), (61, 119)]
+  enter(tab, "Gaps may open by", "2")
+  expect not tab.is_visible("refitted") and places(tab, 1) == [(0, 56), (62, 120)]
+
+  tab.click("Word 1, قلم")
+  tab.type("Stretch after letter 2", "12")
+  tab.press("enter")
+  expect places(tab, 1) == [(0, 68), (74, 132)] and fills(tab) == ["3 dots over"]
 }

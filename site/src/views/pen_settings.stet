@@ -52,6 +52,18 @@ pub view PenSettings() {
     <DotsField label="Line spacing" quarters={now.spacing} on.set={set_spacing(value)}/>
   </div>
   <div class="fields">
+    <DotsField
+      label="Gaps may close by"
+      quarters={now.closes_by}
+      on.set={desk.set_pen(Pen { ..desk.panel.pen, closes_by: value })}
+    />
+    <DotsField
+      label="Gaps may open by"
+      quarters={now.opens_by}
+      on.set={desk.set_pen(Pen { ..desk.panel.pen, opens_by: value })}
+    />
+  </div>
+  <div class="fields">
     <label>
       "Most stretches on a line"
       <select

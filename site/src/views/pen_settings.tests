@@ -1,5 +1,5 @@
 import test_tabs { BrowserTab, css, wait }
-import ../helpers { enter, fills, kalem, open_with, open_words, stretches, toasts, widths }
+import ../helpers { enter, fills, kalem, open_with, open_words, places, stretches, toasts, widths }
 
 with test_tabs
 
@@ -38,6 +38,8 @@ test "a mistaken entry is turned down with a reason, and changes nothing" {
     ("Line length", "9000", "120", "from 30 to 3000 mm"),
     ("Line length", "2401", "120", "up to 600 times"),
     ("Gap between words", "1.1", "1", "whole quarters"),
+    ("Gaps may close by", "-1", "0", "whole quarters"),
+    ("Gaps may open by", "0.3", "0", "whole quarters"),
     ("Line spacing", "7", "12", "at least 8 dots"),
   )
   tab = open_pen()
@@ -106,4 +108,38 @@ test "breaks are chosen knowing the limit, and so are the other nibs' plans" {
   expect stretches(tab) == ["+7"] and tab.count(css(".lines li:first-child .stretch")) == 0
   wait(1s)
   expect tab.texts(css(".trial:nth-child(4) .danger")) == ["2 dots short"]
+}
+
+test "gaps open to reach the margin, with the wider one on the right" {
+  tab = open_words([kalem("9"), kalem("9"), kalem("9¼")])
+  expect tab.value("Gaps may open by") == "0" and fills(tab) == ["¾ dot short"]
+  enter(tab, "Gaps may open by", "¼")
+  expect fills(tab) == ["¼ dot short"] and places(tab, 1) == [(0, 36), (41, 77), (82, 119)]
+  enter(tab, "Gaps may open by", "½")
+  expect fills(tab) == ["Full"] and places(tab, 1) == [(0, 36), (42, 78), (83, 120)]
+  tab.reload()
+  expect fills(tab) == ["Full"] and places(tab, 1) == [(0, 36), (42, 78), (83, 120)]
+}
+
+test "gaps close to take in another word, and Undo brings back the two lines" {
+  tab = open_words([kalem("10"), kalem("9½"), kalem("9")])
+  expect fills(tab) == ["20 dots short", "10½ dots short"]
+  enter(tab, "Gaps may close by", "¼")
+  expect fills(tab) == ["Full"] and places(tab, 1) == [(0, 40), (43, 81), (84, 120)]
+  tab.click("Undo")
+  expect fills(tab) == ["20 dots short", "10½ dots short"]
+}
+
+test "no gap closes below 0, even on a line that's over" {
+  tab = open_words([kalem("16", link: :tied), kalem("15")])
+  enter(tab, "Gaps may close by", "5")
+  expect fills(tab) == ["1 dot over"] and places(tab, 1) == [(0, 64), (64, 124)]
+}
+
+test "gaps make up what the limit leaves" {
+  tab = open_words(List.filled(3, kalem("7", join: ("3", "3", "4"))))
+  tab.type(limit_field, "1")
+  enter(tab, "Gaps may open by", "1½")
+  expect fills(tab) == ["Full"] and stretches(tab) == ["+4"]
+  expect places(tab, 1) == [(0, 28), (38, 66), (76, 120)]
 }

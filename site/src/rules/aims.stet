@@ -1,0 +1,30 @@
+// What a line's words aim for: the width that's closest to the margin, and the gaps with which they
+// can be written at it.
+import ./line { gaps_after, is_closest, least_width }
+import ./pen { Ruler }
+import ./reach { Reach }
+import ./words { Word }
+
+// `eases` has the ones that are nearest the usual first.
+pub data Aim { ruler: Ruler, width: Int, eases: List<Int> }
+
+pub fn Aim.of(words: [Word], ruler: Ruler) -> Aim {
+  require not words.is_empty()
+  claim result.ruler == ruler and is_closest(result.width, words, ruler)
+  claim every ease in result.eases { ruler.permits_ease(ease, words.size - 1) }
+  claim if least_width(words, ruler.least_gap()) <= ruler.measure { result.width <= ruler.measure }
+
+  reach = Reach.of(words, ruler)
+  width = reach.closest(ruler, words.size - 1)
+  give = reach.least_give(width, ruler, words.size - 1)
+  eases = reach.eases(width, ruler, words.size - 1).filter(ease => ease.abs() == give)
+  Aim { ruler, width, eases }
+}
+
+// A line whose gaps are settled, so that only its forms and stretches are left to choose. It has to
+// stop at `end`, and `gaps` has the one after each word.
+pub data Frame { ruler: Ruler, end: Int, gaps: List<Int> }
+
+pub fn Aim.frame(self, words: Size, ease: Int) -> Frame {
+  Frame { ruler: @ruler, end: @width, gaps: gaps_after(words, @ruler.gap, ease) }
+}
