@@ -79,14 +79,18 @@ pub fn widths(tab: BrowserTab, line: Int) -> List<Text> {
   tab.texts(css(".lines li:nth-child({line}) .word .caption"))
 }
 
-// Where each word of a line starts and ends, in quarters of a dot from the right margin.
+// Where a rectangle starts and ends, in quarters of a dot from the right margin.
+pub fn span_of(tab: BrowserTab, selector: Str) -> (Int, Int) {
+  figures = attributes(tab, selector, ["x", "width"]).split(' ').list().map(it => it.to_int())
+  [some(x), some(width)] = figures else panic("that isn't a rectangle")
+  (-x - width, -x)
+}
+
+// The same, of each word on a line.
 pub fn places(tab: BrowserTab, line: Int) -> List<(Int, Int)> {
   within = ".lines li:nth-child({line})"
-  List.filled_by(tab.count(css("{within} .word")), i => {
-    box = attributes(tab, "{within} :nth-child({i + 1} of .word) .block", ["x", "width"])
-    [some(x), some(width)] = box.split(' ').list().map(it => it.to_int()) else panic("no block")
-    (-x - width, -x)
-  })
+  count = tab.count(css("{within} .word"))
+  List.filled_by(count, i => span_of(tab, "{within} :nth-child({i + 1} of .word) .block"))
 }
 
 pub fn is_locked(tab: BrowserTab, line: Int) -> Bool {

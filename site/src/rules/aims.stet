@@ -8,7 +8,8 @@ import ./words { Word }
 // `eases` has the ones that are nearest the usual first.
 pub data Aim { ruler: Ruler, width: Int, eases: List<Int> }
 
-pub fn Aim.of(words: [Word], ruler: Ruler) -> Aim {
+// If the width can be met with more than `tries` eases, the furthest are left out.
+pub fn Aim.of(words: [Word], ruler: Ruler, tries: Size) -> Aim {
   require not words.is_empty()
   claim result.ruler == ruler and is_closest(result.width, words, ruler)
   claim every ease in result.eases { ruler.permits_ease(ease, words.size - 1) }
@@ -16,8 +17,8 @@ pub fn Aim.of(words: [Word], ruler: Ruler) -> Aim {
 
   reach = Reach.of(words, ruler)
   width = reach.closest(ruler, words.size - 1)
-  give = reach.least_give(width, ruler, words.size - 1)
-  eases = reach.eases(width, ruler, words.size - 1).filter(ease => ease.abs() == give)
+  var eases = reach.eases(width, ruler, words.size - 1)
+  eases.truncate(tries)
   Aim { ruler, width, eases }
 }
 

@@ -5,8 +5,9 @@ import ./pen { Ruler }
 import ./reach { Reach }
 import ./shortlist { shortlist }
 
-// A place for a line to end, and how far that line would be from the margin.
-data Ending { end: Size, shortfall: Int }
+// A place for a line to end, how far that line would be from the margin, and the least that its
+// gaps would have to give for that.
+data Ending { end: Size, shortfall: Int, give: Int = 0 }
 
 // Whether the words from `first` up to `end` may make a line, if one may begin at `first`.
 pub spec fn may_run(panel: Panel, first: Int, end: Int) -> Bool {
@@ -46,13 +47,18 @@ pub fn best_ends(panel: Panel, ruler: Ruler) -> List<List<Size>> {
 
   count = panel.words.size
   var least = List.filled(count + 1, 0), ends = List.filled(count, List<Size>())
+  var gives = Map<(Int, Int), Int>()
   for first in reverse 0..count {
-    totals = endings(panel, ruler, first).map(it => (it.end, it.shortfall.pow(2) + least[it.end]))
+    totals = endings(panel, ruler, first).map(it => (it, it.shortfall.pow(2) + least[it.end]))
     least[first] = totals.map(it => it.1).min() else continue
-    ends[first] = totals.filter(it => it.1 == least[first]).map(it => it.0)
+    best = totals.filter(it => it.1 == least[first]).map(it => it.0)
+    ends[first] = best.map(it => it.end)
+    for ending in best {
+      if ending.give > 0 { gives[(first, ending.end)] = ending.give }
+    }
   }
 
-  shortlist(ends, panel.words, ruler)
+  shortlist(ends, gives, panel.words, ruler)
 }
 
 fn endings(panel: Panel, ruler: Ruler, first: Size) -> List<Ending> {
@@ -83,9 +89,10 @@ fn endings(panel: Panel, ruler: Ruler, first: Size) -> List<Ending> {
     reach = reach.with_word(word, ruler.least_gap(), ruler.most_stretches)
 
     // A word or a phrase that's too wide for any line gets one to itself.
-    shortfall = ruler.measure - reach.closest(ruler, end - first - 1)
+    width = reach.closest(ruler, end - first - 1)
+    shortfall = ruler.measure - width
     if may_break_at(panel.words, end) and (shortfall >= 0 or found.is_empty()) {
-      found.push(Ending { end, shortfall })
+      found.push(Ending { end, shortfall, give: reach.least_give(width, ruler, end - first - 1) })
     }
 
     is_full = shortfall < 0 and not found.is_empty()

@@ -38,7 +38,12 @@ pub type Stage { tables: List<Costs> }
 fn Stage.table(self, allowance: Int) -> read Costs { @tables[min(allowance, @tables.size - 1)] }
 
 pub fn Stage.is_possible(self, position: Int, allowance: Int) -> Bool {
-  allowance >= 0 and @table(allowance).at(position) < impossible
+  @table(allowance).at(position) < impossible
+}
+
+// The positions outside of which nothing is possible.
+pub fn Stage.window(self, allowance: Int) -> Span {
+  Span { start: @table(allowance).from, end: @table(allowance).end() }
 }
 
 // More stretches than any line has room for.
@@ -133,13 +138,16 @@ pub fn best_stretch(
   var best: Length = 0, least = after.table(allowance).at(position)
   if allowance <= 0 { return (best, least) }
 
+  // A longer stretch has every stack that a shorter one has.
   rest = after.table(allowance - 1)
+  var stacks = 0
   start = position + join.at
   for length in max(join.least, rest.from - position)..min(join.most + 1, rest.end() - position) {
     plain_cost = stretch_cost(length) + rest.at(position + length)
-    if plain_cost >= least { continue }
+    if plain_cost + stack_cost * stacks >= least { continue }
     span = Span { start, end: start + length }
-    cost = plain_cost + stack_cost * avoid.count(other => other.overlaps(span))
+    stacks = avoid.count(other => other.overlaps(span))
+    cost = plain_cost + stack_cost * stacks
     if cost < least { (best, least) = (length, cost) }
   }
 

@@ -18,8 +18,8 @@ pub fn ornament_cost(settings: [Setting]) -> Int {
 }
 
 // Writes these words as a line that begins at the first of them, and comes as close to the margin
-// as it can.
-pub fn fit(words: [Word], ruler: Ruler, avoid: [Span]) -> Line {
+// as it can. It tries up to `tries` eases.
+pub fn fit(words: [Word], ruler: Ruler, avoid: [Span], tries: Size = 1) -> Line {
   require not words.is_empty()
   claim result.first == 0 and are_permitted(result.settings, words) and result.obeys(ruler)
   claim is_closest(line_width(result, words, ruler), words, ruler)
@@ -27,7 +27,7 @@ pub fn fit(words: [Word], ruler: Ruler, avoid: [Span]) -> Line {
     line_width(result, words, ruler) <= ruler.measure
   }
 
-  aim = Aim.of(words, ruler)
+  aim = Aim.of(words, ruler, tries)
   line = fit_to(words, aim, avoid)
 
   // That the costs lead to the closest width isn't proved, so it's checked.

@@ -19,9 +19,23 @@ pub fn Outline.of(line: Line, words: [Word], ruler: Ruler) -> Outline {
 // A line that has been written as far as `position`, and may take `allowance` more stretches.
 data Partial { position: Int, allowance: Int, spans: List<Span>, cost: Int }
 
+// However many ways have been listed, each further ease gets this many.
+const least_ways = 4
+
+// Lists ways to meet the aim with this many of its eases, and the most for those that are nearest
+// the usual. It has every way if there are no more than `limit`.
+pub fn sample(words: [Word], aim: Aim, eases: Size, limit: Size) -> List<Outline> {
+  var found = List<Outline>()
+  for ease in aim.eases[..eases] {
+    found.append(sample_with_ease(words, aim, ease, max(least_ways, limit - found.size / 2)))
+  }
+
+  found
+}
+
 // Returns every way to meet the aim with this ease. If there are more than `limit`, it returns that
 // many, spread among them.
-pub fn sample(words: [Word], aim: Aim, ease: Int, limit: Size) -> List<Outline> {
+fn sample_with_ease(words: [Word], aim: Aim, ease: Int, limit: Size) -> List<Outline> {
   frame = aim.frame(words.size, ease)
   prospects = find_prospects(words, frame, [])
   (allowance, cost) = (full_allowance(aim.ruler), give_cost * ease.abs())
@@ -67,7 +81,10 @@ fn possible_steps(partials: [Partial], join: Join, after: Stage) -> List<(Size, 
   var steps = List<(Size, Int)>()
   for from, partial in partials {
     if after.is_possible(partial.position, partial.allowance) { steps.push((from, 0)) }
-    for length in join.least..=join.most {
+    if partial.allowance == 0 { continue }
+    window = after.window(partial.allowance - 1)
+    (least, end) = (window.start - partial.position, window.end - partial.position)
+    for length in max(join.least, least)..min(join.most + 1, end) {
       if after.is_possible(partial.position + length, partial.allowance - 1) {
         steps.push((from, length))
       }

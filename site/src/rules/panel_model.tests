@@ -194,18 +194,24 @@ fn choices(panel: Panel, options: [List<Shape>], first: Size) -> List<Choice> {
   found
 }
 
-// A way to write a line, with the fewest stacked pairs that there can be from it down.
-data Opening { shape: Shape, stacks: Int }
+// The stacked pairs of some lines, and then how far their gaps are from the usual in all.
+pub data Flaws { stacks: Int = 0, give: Int = 0 }
+pub Flaws is Ordered
 
-// The openings have to be sorted with the fewest stacks first.
-fn fewest_under(shape: Shape, below: [Opening]) -> Int {
-  var fewest: Int? = none
+// A way to write a line, with the fewest flaws that there can be from it down.
+data Opening { shape: Shape, flaws: Flaws }
+
+// The openings have to be sorted with the fewest flaws first.
+fn fewest_from(shape: Shape, below: [Opening]) -> Flaws {
+  var fewest: Flaws? = none
   for next in below {
-    if fewest is some(stacks) and stacks <= next.stacks { break }
-    fewest = min(next.stacks + stacked_pairs(shape, next.shape), fewest else Int.max_value())
+    if fewest is some(flaws) and flaws <= next.flaws { break }
+    found = Flaws { ..next.flaws, stacks: next.flaws.stacks + stacked_pairs(shape, next.shape) }
+    if found <= (fewest else found) { fewest = found }
   }
 
-  fewest else 0
+  rest = fewest else Flaws {}
+  Flaws { ..rest, give: rest.give + shape.give }
 }
 
 // The plans that have the least sum of squared shortfalls. For each word, `lines` has the lines of
@@ -250,18 +256,20 @@ pub fn Best.most_ways(self) -> Int {
   most
 }
 
-pub fn Best.fewest_stacks(self) -> Int {
+pub fn Best.fewest_stacks(self) -> Int { @fewest_flaws().stacks }
+
+pub fn Best.fewest_flaws(self) -> Flaws {
   var openings = List.filled(@lines.size + 1, List<Opening>())
   for first in reverse 0..@lines.size {
     found = @lines[first].flat_map(choice => {
       line_shapes(@panel, first, @options[first..choice.end], choice.width)
-        .map(shape => Opening { shape, stacks: fewest_under(shape, openings[choice.end]) })
+        .map(shape => Opening { shape, flaws: fewest_from(shape, openings[choice.end]) })
     })
 
-    openings[first] = found.sorted_by(it => it.stacks)
+    openings[first] = found.sorted_by(it => it.flaws)
   }
 
-  openings[0].first()?.stacks else 0
+  openings[0].first()?.flaws else Flaws {}
 }
 
 fn shapes_of(lines: [Line], panel: Panel) -> List<Shape> {
@@ -287,17 +295,26 @@ pub fn stacks_in(lines: [Line], panel: Panel) -> Int {
   stacks
 }
 
-// Whether writing just one of these lines in another way, at the same width, would undo a stack.
-pub fn could_unstack_one(lines: [Line], panel: Panel) -> Bool {
+pub fn flaws_in(lines: [Line], panel: Panel) -> Flaws {
+  Flaws { stacks: stacks_in(lines, panel), give: shapes_of(lines, panel).sum(it => it.give) }
+}
+
+fn flaws_between(neighbors: [Shape], shape: Shape) -> Flaws {
+  Flaws { stacks: neighbors.sum(it => stacked_pairs(it, shape)), give: shape.give }
+}
+
+// Whether writing just one of these lines in another way, at the same width, would undo a stack, or
+// bring its gaps nearer the usual without making one.
+pub fn could_improve_one(lines: [Line], panel: Panel) -> Bool {
   shapes = shapes_of(lines, panel)
   for i, line in lines {
     neighbors = [i - 1, i + 1].filter_map(at => shapes.get(at))
-    stacks = neighbors.sum(it => stacked_pairs(it, shapes[i]))
-    if stacks == 0 { continue }
+    flaws = flaws_between(neighbors, shapes[i])
+    if flaws == Flaws {} { continue }
 
     options = List.filled_by(line.settings.size, at => word_shapes(panel, line.first + at))
     others = line_shapes(panel, line.first, options, shapes[i].width)
-    if others.any(other => neighbors.sum(it => stacked_pairs(it, other)) < stacks) { return true }
+    if others.any(other => flaws_between(neighbors, other) < flaws) { return true }
   }
 
   false

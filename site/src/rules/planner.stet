@@ -2,7 +2,7 @@
 // stretches can be kept from standing above one another.
 import ./aims { Aim }
 import ./breaks
-import ./costs { stack_cost }
+import ./costs { give_cost, stack_cost }
 import ./fitting { fit, fit_to }
 import ./line {
   Line, Setting, Span, are_permitted, count_stacks, have_same_forms, is_closest,
@@ -108,39 +108,73 @@ const first_ways = 60
 const second_effort = 15_000
 const max_second_ways = 600
 
+// Each ease that's tried takes another pass over a line. Its work goes by the lengths that its
+// joins may have, its own length and the limit on stretches. This is the most that may be spent so.
+const easing_effort = 300_000_000
+
+// If gaps may give, the second look is also taken whenever this many eases can be afforded.
+const least_second_eases = 16
+
+// There are always the nearest two, since a line may be able to open or to close by as little.
+fn affordable_eases(lengths: Int, ruler: Ruler) -> Size {
+  work = lengths * ruler.measure * max(1, ruler.most_stretches else 1)
+  max(2, easing_effort / max(1, work))
+}
+
+fn count_lengths(word: Word) -> Int {
+  word.forms.sum(form => form.joins.sum(join => join.most - join.least + 1))
+}
+
+// How hard one look at the stacks tries. It lists up to `ways` for each line. With `lists_eases`,
+// those have all of the `eases` that a line tries, and otherwise just the nearest.
+data Look { ways: Size, eases: Size, lists_eases: Bool, stack_cost: Int }
+
 fn search(panel: Panel, ruler: Ruler) -> List<Line> {
   claim run_to(result, panel.words.size)
   claim every line in result { is_allowed(line, panel, ruler) }
   claim every line in result { is_well_filled(line, panel, ruler) }
 
   ends = breaks.best_ends(panel, ruler)
-  lines = search_among(ends, first_ways, panel, ruler)
-  stacks = stacks_in(lines, panel, ruler)
-  if stacks == 0 { return lines }
 
-  ways = min(max_second_ways, second_effort / count_joins(ends, panel.words))
-  if ways < 2 * first_ways { return lines }
-  others = search_among(ends, ways, panel, ruler)
-  if stacks_in(others, panel, ruler) < stacks { others } else { lines }
+  // One stack is worse than all the give that the panel's gaps have.
+  look = Look {
+    ways: first_ways,
+    eases: affordable_eases(sum_over(ends, panel.words.map(count_lengths)), ruler),
+    lists_eases: false,
+    stack_cost: stack_cost + give_cost * ruler.play(panel.words.size),
+  }
+
+  lines = search_among(ends, look, panel, ruler)
+  flaws = flaws_in(lines, panel, ruler)
+  if flaws == (0, 0) { return lines }
+
+  joins = sum_over(ends, panel.words.map(word => word.forms.sum(form => form.joins.size)))
+  ways = (second_effort / max(1, joins)).clamp(first_ways, max_second_ways)
+  if ways < 2 * first_ways and not (ruler.has_range() and look.eases >= least_second_eases) {
+    return lines
+  }
+
+  others = search_among(ends, Look { ..look, ways, lists_eases: true }, panel, ruler)
+  if flaws_in(others, panel, ruler) < flaws { others } else { lines }
 }
 
-fn stacks_in(lines: [Line], panel: Panel, ruler: Ruler) -> Int {
+// The stacks, and how much the gaps give in all.
+fn flaws_in(lines: [Line], panel: Panel, ruler: Ruler) -> (Int, Int) {
   spans = lines.map(line => line.stretch_spans(panel.words, ruler))
   var stacks = 0
   for i in 1..spans.size { stacks += count_stacks(spans[i - 1], spans[i]) }
-  stacks
+  (stacks, lines.sum(line => line.ease.abs()))
 }
 
-// A join counts once for each of these lines that it's on.
-fn count_joins(ends: [List<Size>], words: [Word]) -> Int {
-  joins = words.map(word => word.forms.sum(form => form.joins.size))
-  var count = 0
-  for first, found in ends { count += found.sum(end => joins[first..end].sum()) }
-  count
+// Adds up a figure for each word, which counts once for each of these lines that it's on.
+fn sum_over(ends: [List<Size>], figures: [Int]) -> Int {
+  var total = 0
+  for first, found in ends { total += found.sum(end => figures[first..end].sum()) }
+  total
 }
 
 // Each line is fitted between the one that's settled above it and the best draft for the one below.
-fn search_among(ends: [List<Size>], ways: Size, panel: Panel, ruler: Ruler) -> List<Line> {
+fn search_among(ends: [List<Size>], look: Look, panel: Panel, ruler: Ruler) -> List<Line> {
   proved require breaks.are_usable(ends, panel, ruler)
   claim run_to(result, panel.words.size)
   claim every line in result { is_allowed(line, panel, ruler) }
@@ -149,35 +183,70 @@ fn search_among(ends: [List<Size>], ways: Size, panel: Panel, ruler: Ruler) -> L
     every i in 0..j { result[i].end() <= result[j].first }
   }
 
-  drafts = draft_backward(ends, ways, panel, ruler)
+  drafts = draft_backward(ends, look, panel, ruler)
 
   var lines = List<Line>(), above = List<Span>(), first: Size = 0
   while first < panel.words.size {
-    draft = cheapest_under(above, drafts[first]) else panic("a best plan goes on")
+    draft = cheapest_under(above, drafts[first], look) else panic("a best plan goes on")
     end = draft.end
-    below = cheapest_under(draft.spans, drafts[end])?.spans else []
-    line = fit_line(panel, ruler, first, end, above + below)
+    below = cheapest_under(draft.spans, drafts[end], look)?.spans else []
+    line = fit_line(panel, ruler, first, end, above + below, look.eases)
     (above, first) = (line.stretch_spans(panel.words, ruler), end)
     lines.push(line)
   }
 
+  if ruler.has_range() { settle(edit lines, panel, ruler) }
   lines
+}
+
+// A line may have given way to a draft that wasn't taken. So each is fitted again between its real
+// neighbors, until none can undo a stack or bring its gaps nearer the usual.
+fn settle(edit lines: List<Line>, panel: Panel, ruler: Ruler) {
+  tries = affordable_eases(panel.words.sum(count_lengths), ruler)
+  var i = 0
+  while i < lines.size {
+    line = lines[i]
+    around = [i - 1, i + 1].flat_map(at => lines.get(at)?.stretch_spans(panel.words, ruler) else [])
+    flaws = flaws_between(around, line, panel, ruler)
+    if flaws != (0, 0) {
+      other = fit_line(panel, ruler, line.first, line.end(), around, tries)
+      if flaws_between(around, other, panel, ruler) < flaws {
+        lines[i] = other
+        i = max(0, i - 1)
+        continue
+      }
+    }
+
+    i += 1
+  }
+}
+
+fn flaws_between(around: [Span], line: Line, panel: Panel, ruler: Ruler) -> (Int, Int) {
+  (count_stacks(around, line.stretch_spans(panel.words, ruler)), line.ease.abs())
 }
 
 // One way to write a line. `cost` is the least that was found for it and all the lines below it.
 data Draft { end: Size, spans: List<Span>, cost: Int }
 
-fn Draft.cost_under(self, above: [Span]) -> Int { @cost + stack_cost * count_stacks(above, @spans) }
+fn Draft.cost_under(self, above: [Span], look: Look) -> Int {
+  @cost + look.stack_cost * count_stacks(above, @spans)
+}
 
 // The drafts have to be sorted with the cheapest first.
-fn cheapest_under(above: [Span], drafts: [Draft]) -> read Draft? {
-  // Nothing after the first draft that's clear can be cheaper than it.
-  last = drafts.find_where(draft => count_stacks(above, draft.spans) == 0) else drafts.size - 1
-  drafts[..last + 1].min_by(draft => draft.cost_under(above))
+fn cheapest_under(above: [Span], drafts: [Draft], look: Look) -> read Draft? {
+  var best = 0, least = (try drafts.first()).cost_under(above, look)
+  for i, draft in drafts {
+    // Stacks only add to a draft's cost, so no later one can do better.
+    if draft.cost >= least { break }
+    cost = draft.cost_under(above, look)
+    if cost < least { (best, least) = (i, cost) }
+  }
+
+  drafts.get(best)
 }
 
 // Gives the drafts for a line that begins at each word, with the cheapest first.
-fn draft_backward(ends: [List<Size>], ways: Size, panel: Panel, ruler: Ruler) -> List<List<Draft>> {
+fn draft_backward(ends: [List<Size>], look: Look, panel: Panel, ruler: Ruler) -> List<List<Draft>> {
   proved require breaks.are_usable(ends, panel, ruler)
   claim every first in 0..result.size {
     every draft in result[first] {
@@ -195,7 +264,7 @@ fn draft_backward(ends: [List<Size>], ways: Size, panel: Panel, ruler: Ruler) ->
           and breaks.fits_or_is_whole(panel, ruler, first, draft.end)
       }
 
-      found.append(drafts_over(drafts[end], panel, ruler, first, end, ways))
+      found.append(drafts_over(drafts[end], panel, ruler, first, end, look))
     }
 
     drafts[first] = found.sorted_by(draft => draft.cost)
@@ -210,12 +279,12 @@ fn drafts_over(
   ruler: Ruler,
   first: Size,
   end: Size,
-  ways: Size,
+  look: Look,
 ) -> List<Draft> {
   claim every draft in result { draft.end == end }
 
-  outlines_over(below, panel, ruler, first, end, ways).map(outline => {
-    rest = cheapest_under(outline.spans, below)?.cost_under(outline.spans) else 0
+  outlines_over(below, panel, ruler, first, end, look).map(outline => {
+    rest = cheapest_under(outline.spans, below, look)?.cost_under(outline.spans, look) else 0
     Draft { end, spans: outline.spans, cost: outline.cost + rest }
   })
 }
@@ -228,7 +297,7 @@ fn outlines_over(
   ruler: Ruler,
   first: Size,
   end: Size,
-  ways: Size,
+  look: Look,
 ) -> List<Outline> {
   words = match panel.lock_at(first) {
     some(lock) if lock.holds(ruler) => return [Outline.of(lock.line, panel.words, ruler)]
@@ -236,26 +305,36 @@ fn outlines_over(
     none => copy panel.words[first..end]
   }
 
-  aim = Aim.of(words, ruler)
-  var found = aim.eases.flat_map(ease => outlines.sample(words, aim, ease, ways))
-  for avoid in [List<Span>(), below.first()?.spans else []] {
-    found.push(Outline.of(fit_to(words, aim, avoid), words, ruler))
+  aim = Aim.of(words, ruler, look.eases)
+  eases = if look.lists_eases { aim.eases.size } else { 1 }
+  var found = outlines.sample(words, aim, eases, look.ways)
+  plainest = Outline.of(fit_to(words, aim, []), words, ruler)
+  found.push(plainest)
+  if below.first() is some(next) and count_stacks(plainest.spans, next.spans) > 0 {
+    found.push(Outline.of(fit_to(words, aim, next.spans), words, ruler))
   }
 
   found
 }
 
-fn fit_line(panel: Panel, ruler: Ruler, first: Size, end: Size, avoid: [Span]) -> Line {
+fn fit_line(
+  panel: Panel,
+  ruler: Ruler,
+  first: Size,
+  end: Size,
+  avoid: [Span],
+  tries: Size,
+) -> Line {
   proved require may_break_at(panel.words, first) and breaks.may_run(panel, first, end)
   proved require breaks.fits_or_is_whole(panel, ruler, first, end)
   claim result.first == first and result.end() == end and is_allowed(result, panel, ruler)
   claim is_well_filled(result, panel, ruler)
 
-  if panel.lock_at(first) is some(lock) { return refit(panel.words, lock, ruler, avoid) }
-  Line { ..fit(panel.words[first..end], ruler, avoid), first }
+  if panel.lock_at(first) is some(lock) { return refit(panel.words, lock, ruler, avoid, tries) }
+  Line { ..fit(panel.words[first..end], ruler, avoid, tries: tries), first }
 }
 
-fn refit(words: [Word], lock: Lock, ruler: Ruler, avoid: [Span]) -> Line {
+fn refit(words: [Word], lock: Lock, ruler: Ruler, avoid: [Span], tries: Size) -> Line {
   proved require lock.line.is_permitted(words)
   spec own = words[lock.line.first..lock.line.end()]
   claim result.is_permitted(words) and result.obeys(ruler) and honors(result, lock, ruler)
@@ -264,7 +343,7 @@ fn refit(words: [Word], lock: Lock, ruler: Ruler, avoid: [Span]) -> Line {
 
   if lock.holds(ruler) { return lock.line }
   pinned = pin_forms(words, lock.line)
-  fitted = fit(pinned, ruler, avoid)
+  fitted = fit(pinned, ruler, avoid, tries: tries)
   settings = List.filled_by(pinned.size, i => Setting {
     ..fitted.settings[i],
     form: lock.line.settings[i].form,

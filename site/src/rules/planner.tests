@@ -102,3 +102,9 @@ test "a long text with many ways to break it is still planned without a flaw" {
   words = List.filled_by(120, i => word(36 + i * 7 % 31, joins: [(8, 12, 36), (28, 12, 44)]))
   expect score(words, Ruler { measure: 280, gap: 4 }) == (0, 0)
 }
+
+test "of the many ways to fill every line, one whose gaps are the usual is taken" {
+  words = List.filled_by(120, i => word(36 + i * 7 % 31, joins: [(8, 12, 36), (28, 12, 44)]))
+  ruler = Ruler { measure: 280, gap: 4, closes_by: 2, opens_by: 2 }
+  expect break_lines(Panel(words), ruler).lines.all(line => line.ease == 0)
+}

@@ -213,6 +213,7 @@ pub fn Reach.eases(self, width: Int, ruler: Ruler, gaps: Size) -> List<Int> {
 
 // The least that the gaps have to give for the line to be this wide.
 pub fn Reach.least_give(self, width: Int, ruler: Ruler, gaps: Size) -> Int {
+  if not ruler.has_range() { return 0 }
   gives = @ease_ranges(width, ruler, gaps).map(it => max(0, max(it.low, -it.high)))
   gives.min() else panic("the line can be this wide")
 }

@@ -5,7 +5,7 @@ import ../examples { Example }
 import ./dots { Length }
 import ./line { Line, Setting }
 import ./panel { Panel }
-import ./panel_model { Best, could_unstack_one, squares_in, stacks_in }
+import ./panel_model { Best, could_improve_one, flaws_in, squares_in, stacks_in }
 import ./pen { Pen, StretchLimit }
 import ./plan { Plan }
 import ./samples
@@ -94,8 +94,8 @@ test "however lines may be filled, no other breaks come closer to the margin" (s
   panel = draw_styled_panel(seed)
   (lines, best) = (planned_lines(panel), Best.of(panel))
   expect squares_in(lines, panel) == best.squares
-  if not panel.pen.ruler().has_range() and best.most_ways() <= 60 and best.line_count() <= 24 {
-    expect stacks_in(lines, panel) == best.fewest_stacks()
+  if best.most_ways() <= 60 and best.line_count() <= 24 {
+    expect flaws_in(lines, panel) == best.fewest_flaws()
   }
 }
 
@@ -117,13 +117,49 @@ test "on real panels, no other plan stacks less, apart from the known miss" {
 
     fewest = best.fewest_stacks()
     expect stacks_in(lines, panel) == if seed == known_miss { 2 } else { fewest }
-    expect not could_unstack_one(lines, panel)
+    expect not could_improve_one(lines, panel)
     compared += 1
     stacked += Int(fewest > 0)
     refitted += Int(panel.locks.any(lock => lock.ruler != panel.pen.ruler()))
   }
 
   expect compared >= 950 and stacked >= 500 and refitted >= 100
+}
+
+// Its best plans have too many ways for the planner to try, and it's left with a stack too many. No
+// other may be added.
+const known_styled_miss = 374
+
+test "however lines may be filled, no other plan stacks less or has gaps nearer the usual" {
+  set_time_limit(180s)
+  var compared = 0, stacked = 0, eased = 0
+  for seed in 0..500 {
+    panel = draw_styled_panel(seed)
+    (lines, best) = (planned_lines(panel), Best.of(panel))
+    expect squares_in(lines, panel) == best.squares
+    if best.most_ways() > most_listed / 4 { continue }
+
+    (flaws, fewest) = (flaws_in(lines, panel), best.fewest_flaws())
+    if seed == known_styled_miss {
+      expect flaws.stacks == fewest.stacks + 1
+    } else {
+      expect flaws == fewest
+    }
+
+    expect not could_improve_one(lines, panel)
+    compared += 1
+    stacked += Int(fewest.stacks > 0)
+    eased += Int(fewest.give > 0)
+  }
+
+  expect compared >= 450 and stacked >= 200 and eased >= 300
+}
+
+test "on a long panel, no line's gaps give more than they have to" (seed: u32) {
+  set_time_limit(120s)
+  var panel = draw_long_panel(seed)
+  panel.set_pen(Pen { ..panel.pen, closes_by: 2, opens_by: 2, most_stretches: 2 })
+  expect not could_improve_one(planned_lines(panel), panel)
 }
 
 test "a stack that only goes if several lines change at once is avoided" {

@@ -9,7 +9,7 @@ fn kept_of(count: Size) -> (List<List<Size>>, List<List<Size>>) {
       .filter(end => end <= count and end != count - 1)
   })
 
-  (ends, shortlist(ends, words, Ruler { measure: 100, gap: 4 }))
+  (ends, shortlist(ends, Map(), words, Ruler { measure: 100, gap: 4 }))
 }
 
 test "a short panel keeps every line that one of its plans has" {
@@ -24,4 +24,16 @@ test "a long panel keeps a few choices for each of its lines, and they all lead 
   expect 3 * 100 <= kept.sum(it => it.size) <= 4 * 100
   expect not kept[0].is_empty()
   expect kept.all(ends => ends.all(end => end == 300 or not kept[end].is_empty()))
+}
+
+test "lines that tie don't swell the list, if gaps may give" {
+  ends = List.filled_by(300, first => {
+    [first + 4, first + 5, first + 6]
+      .filter_map(end => Size.of(end))
+      .filter(end => end == 300 or end <= 296)
+  })
+
+  kept =
+    shortlist(ends, Map(), List.filled(300, word(42)), Ruler { measure: 280, gap: 4, opens_by: 2 })
+  expect kept.sum(it => it.size) <= 5 * 50
 }

@@ -1,5 +1,7 @@
 import test_tabs { BrowserTab, css, wait }
-import ../helpers { enter, fills, kalem, open_with, open_words, places, stretches, toasts, widths }
+import ../helpers {
+  enter, fills, kalem, open_with, open_words, places, span_of, stretches, toasts, widths,
+}
 
 with test_tabs
 
@@ -142,4 +144,29 @@ test "gaps make up what the limit leaves" {
   enter(tab, "Gaps may open by", "1½")
   expect fills(tab) == ["Full"] and stretches(tab) == ["+4"]
   expect places(tab, 1) == [(0, 28), (38, 66), (76, 120)]
+}
+
+// Where a line's only stretch starts and ends, in quarters of a dot.
+fn stretch_on(tab: BrowserTab, line: Int) -> (Int, Int) {
+  span_of(tab, ".lines li:nth-child({line}) .stretch rect")
+}
+
+test "two lines' gaps give together to avoid a stack, and go back once there's no need" {
+  tab = open_words([
+    kalem("14", join: ("10", "3", "9")),
+    kalem("11", link: :line_end),
+    kalem("9"),
+    kalem("16", join: ("3½", "3", "9")),
+  ])
+  expect fills(tab) == ["Full", "Full"] and tab.texts(css(".verdict .badge")) == ["1 stack"]
+
+  enter(tab, "Gaps may open by", "¼")
+  expect (places(tab, 1), places(tab, 2)) == ([(0, 71), (76, 120)], [(0, 36), (41, 120)])
+  expect (stretch_on(tab, 1), stretch_on(tab, 2)) == ((40, 55), (55, 70))
+  expect tab.texts(css(".verdict .badge")) == ["Every line is full"]
+
+  tab.click("Word 4, قلم")
+  enter(tab, "Starts at, after letter 2 of Usual", "5")
+  expect (places(tab, 1), places(tab, 2)) == ([(0, 72), (76, 120)], [(0, 36), (40, 120)])
+  expect tab.texts(css(".verdict .badge")) == ["Every line is full"]
 }
