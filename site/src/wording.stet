@@ -1,10 +1,35 @@
 // How the page puts a plan's figures into words.
 import ./rules/dots
+import ./rules/pen { Pen }
 import ./rules/plan { Hold, Plan, Row, Summary }
 
 pub fn fill(row: Row) -> Text {
   if row.shortfall == 0 { return "Full" }
   "{dots.with_unit(row.shortfall.abs())} {if row.shortfall > 0 { "short" } else { "over" }}"
+}
+
+// Returns none if the line's gaps are the usual.
+pub fn gaps(row: Row) -> Text? {
+  if row.line.ease == 0 { return none }
+  all = row.gaps()
+  (widest, narrowest) = ((try all.first()).length(), (try all.last()).length())
+  if widest > narrowest { return "gaps of {dots.text(widest)}, then {dots.text(narrowest)}" }
+  "{if all.size == 1 { "gap" } else { "gaps" }} of {dots.text(widest)}"
+}
+
+// The range of the gaps and the limit on stretches, where she has set them.
+pub fn filling(pen: Pen) -> List<Text> {
+  ruler = pen.ruler()
+  var found = List<Text>()
+  if ruler.has_range() {
+    found.push("Gaps from {dots.text(ruler.least_gap())} to {dots.with_unit(ruler.most_gap())}")
+  }
+
+  if ruler.most_stretches is some(limit) {
+    found.push("At most {limit.with_noun("stretch", "stretches")} on a line")
+  }
+
+  found
 }
 
 pub fn height(plan: Plan) -> Text { plan.pen.millimeters_text(plan.height()) }

@@ -224,8 +224,6 @@ pub spec fn follows(block: Block, word: Word, setting: Setting) -> Bool {
     }
 }
 
-pub fn gap_between(block: Block, next: Block) -> Int { next.span.start - block.span.end }
-
 // Each gap is in her range. None is wider than an earlier one, or narrower by more than a quarter.
 pub spec fn are_evenly_spaced(blocks: [Block], ruler: Ruler) -> Bool {
   every j in 1..blocks.size {

@@ -147,6 +147,11 @@ pub fn Row.spans(self) -> List<Span> {
   @blocks.flat_map(block => block.stretches.map(it => it.span))
 }
 
+// The space after each word but the last.
+pub fn Row.gaps(self) -> List<Span> {
+  List.filled_by(@blocks.size - 1, i => Span { start: @blocks[i].span.end, end: @blocks[i + 1].span.start })
+}
+
 // The stretches on the lines just above and just below a row.
 pub fn Plan.spans_around(self, row: Size) -> List<Span> {
   claim every span: Span {

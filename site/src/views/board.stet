@@ -92,6 +92,7 @@ view BoardLine(plan: Plan, index: Size, row: Row) {
   <li class.locked={is_locked}>
     <span class="note">
       <span class="fill" class.missed={row.shortfall != 0}>{wording.fill(row)}</span>
+      if wording.gaps(row) is some(gaps) { <small class="gaps">{gaps}</small> }
       if row.hold == :refitted { <small>"refitted"</small> }
     </span>
     <div class="track">

@@ -11,6 +11,8 @@
   text-anchor: middle;
 }
 
+.gap { fill: var(--turquoise); font-weight: 600; }
+
 .block {
   fill: rgb(120 90 40 / 0.07);
   stroke: rgb(120 90 40 / 0.4);

@@ -14,16 +14,22 @@ pub const descent = 10
 pub view LineDrawing(plan: Plan, index: Size) {
   row = plan.rows.get(index) else return
   around = plan.spans_around(index)
+  gaps = row.gaps()
 
   <g class="line-drawing">
-    for block in row.blocks key block.word {
+    for i, block in row.blocks key block.word {
       word = plan.words.get(block.word) else continue
       <WordBlock word={word} block={block}/>
-      if word.link == :tied and row.line.has(block.word + 1) {
-        <path
-          class="tie"
-          d="M{3 - block.span.end} {descent}q{-3 - plan.pen.gap / 2} 5 {-6 - plan.pen.gap} 0"
-        />
+      if gaps.get(i) is some(gap) {
+        if word.link == :tied {
+          <path
+            class="tie"
+            d="M{3 - gap.start} {descent}q{-3 - gap.length() / 2} 5 {-6 - gap.length()} 0"
+          />
+        }
+        if row.line.ease != 0 {
+          <text class="caption gap" x={middle(gap)} y={-ascent - 1}>{dots.text(gap.length())}</text>
+        }
       }
       for stretch in block.stretches key stretch.place {
         <StretchMark span={stretch.span} is_stacked={around.any(it => it.overlaps(stretch.span))}/>

@@ -117,9 +117,15 @@ view Footer(plan: Plan, width: Int, name: Str) {
   <path class="bar" d="M1 3v3h100v-3M51 6v-2"/>
   <text x="1" y="9.5">"This bar is 100 mm long. If it isn’t, print again at 100%."</text>
   if wording.guessed_stretches(plan) is some(warning) {
-    <text class="guess-count" x="106" y="5.5">{warning}</text>
+    <text class="guess-count" x="106" y="6">{warning}</text>
   }
-  <text class="end name" x={width - 1} y="5.5">{name}</text>
+
+  filling = wording.filling(plan.pen)
+
+  if not filling.is_empty() {
+    <text class="end filling" x={width - 1} y="2.4">{filling.join(" · ")}</text>
+  }
+  <text class="end name" x={width - 1} y="6">{name}</text>
   <text class="end facts" x={width - 1} y="9.5">
     "Nib {hundredths_text(plan.pen.nib)} mm · lines of {dots.with_unit(plan.measure)}, {plan.pen.millimeters_text(plan.measure)} mm · baselines {plan.pen.millimeters_text(plan.pen.spacing)} mm apart"
   </text>

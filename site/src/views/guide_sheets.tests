@@ -1,6 +1,7 @@
 import test_tabs { BrowserTab, css }
 import ../helpers {
-  attributes, enter, fills, open_new, open_with, small_panel, stretches, toasts, widths,
+  attributes, enter, fills, kalem, open_new, open_with, open_words, small_panel, stretches, toasts,
+  widths,
 }
 import ../rules/panel { Panel }
 import ../rules/pen { Pen }
@@ -176,4 +177,28 @@ test "only the guesses that the plan stretches are counted, on every sheet" {
       [warning],
       List.filled(6, warning),
     )
+}
+
+test "every sheet states any range and limit" {
+  large = Pen { nib: 1000, room: 30_000 }
+  (pen, stated) = each(
+    (large, ""),
+    (Pen { ..large, closes_by: 6 }, "Gaps from 0 to 1 dot"),
+    (Pen { ..large, most_stretches: 1 }, "At most 1 stretch on a line"),
+    (
+      Pen { ..large, closes_by: 1, opens_by: 2, most_stretches: 2 },
+      "Gaps from ¾ to 1½ dots · At most 2 stretches on a line",
+    ),
+  )
+  expect open_guide(pen: pen).texts(css(".sheet .filling"))
+    == List.filled(if stated.is_empty() { 0 } else { 4 }, Text(stated))
+}
+
+test "gaps that give are printed at their full size, with their figures" {
+  tab = open_words([kalem("9", link: :tied), kalem("9"), kalem("9¼")])
+  enter(tab, "Gaps may open by", "½")
+  tab.click("Guide")
+  expect tab.texts(css(".sheet .gap")) == ["1½", "1¼"]
+  expect attributes(tab, ".sheet .tie", ["d"]) == "M-33 10q-6 5 -12 0"
+  expect printed_box(tab, ".sheet :nth-child(3 of .word) .block")[0] == "95"  // 83 and the border.
 }

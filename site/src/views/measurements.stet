@@ -14,12 +14,13 @@ pub data Entry {
   form: Text,
   width: Text,
   place: Text,
+  gap: Text,
   stretches: Text,
 }
 
 pub Entry is fields.Fields
 
-fn entry(plan: Plan, line: Int, block: Block) -> Entry {
+fn entry(plan: Plan, line: Int, block: Block, gap: Span?) -> Entry {
   word = plan.words[block.word]
   Entry {
     id: "{block.word}",
@@ -28,6 +29,7 @@ fn entry(plan: Plan, line: Int, block: Block) -> Entry {
     form: word.forms[block.form].name,
     width: dots.text(block.span.length()),
     place: place(plan, block.span),
+    gap: gap.map(it => describe_gap(plan, it.length())) else "",
     stretches: block.stretches.map(it => describe(plan, it)).join("; "),
   }
 }
@@ -37,6 +39,10 @@ fn describe(plan: Plan, stretch: Stretch) -> Text {
   "{dots.with_unit(stretch.span.length())} at {sign}{place(plan, stretch.span)}"
 }
 
+fn describe_gap(plan: Plan, length: Int) -> Text {
+  "{dots.with_unit(length)}, {plan.pen.millimeters_text(length)} mm"
+}
+
 fn place(plan: Plan, span: Span) -> Text {
   "{plan.pen.millimeters_text(span.start)}–{plan.pen.millimeters_text(span.end)} mm"
 }
@@ -44,7 +50,8 @@ fn place(plan: Plan, span: Span) -> Text {
 fn entries(plan: Plan) -> List<Entry> {
   var found = List<Entry>()
   for i, row in plan.rows {
-    found.append(row.blocks.map(block => entry(plan, i + 1, block)))
+    gaps = row.gaps()
+    for at, block in row.blocks { found.push(entry(plan, i + 1, block, gaps.get(at))) }
   }
 
   found
@@ -72,6 +79,7 @@ view MeasurementTable() {
     data_table.column("form", "Form", sortable: false, width: 150),
     data_table.column("width", "Dots in all", sortable: false, width: 100, numeric: true),
     data_table.column("place", "From the right margin", sortable: false, width: 170, numeric: true),
+    data_table.column("gap", "Gap after", sortable: false, width: 140, numeric: true),
     data_table.column("stretches", "Stretches", sortable: false, cell_class: "wrap"),
   ]
   live table = data_table.table(entries(desk.plan), it => it.id, @columns, is_paged: false)

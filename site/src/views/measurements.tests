@@ -1,5 +1,5 @@
 import test_tabs { css }
-import ../helpers { open_with, small_panel }
+import ../helpers { enter, kalem, open_with, open_words, small_panel }
 import ../rules/panel { Panel }
 import ../rules/samples { form, word_of }
 import ../rules/words { Form }
@@ -7,12 +7,12 @@ import ../rules/words { Form }
 test "each word and stretch is listed with its place on the paper" with test_tabs {
   tab = open_with()
   tab.click("Measurements in millimeters")
-  expect tab.texts(css(".measurements tbody :is(th, td)")).chunks(6).map(row => row.join(" | "))
+  expect tab.texts(css(".measurements tbody :is(th, td)")).chunks(7).map(row => row.join(" | "))
     == [
-      "قلم | 1 | Usual | 17 | 0–68 mm | 7 dots at 24–52 mm",
-      "حسن | 1 | Usual | 12 | 72–120 mm | ",
-      "كتاب | 2 | Usual | 15 | 0–60 mm | ",
-      "خط | 2 | Usual | 11 | 64–108 mm | ",
+      "قلم | 1 | Usual | 17 | 0–68 mm | 1 dot, 4 mm | 7 dots at 24–52 mm",
+      "حسن | 1 | Usual | 12 | 72–120 mm |  | ",
+      "كتاب | 2 | Usual | 15 | 0–60 mm | 1 dot, 4 mm | ",
+      "خط | 2 | Usual | 11 | 64–108 mm |  | ",
     ]
 }
 
@@ -21,5 +21,20 @@ test "an alternate form is listed by its name, with both of its stretches" with 
   tab = open_with(panel: Panel([word_of([form(40), long])], pen: small_panel().pen))
   tab.click("Measurements in millimeters")
   expect tab.texts(css(".measurements tbody :is(th, td)")).join(" | ")
-    == "مستقيم | 1 | Long | 30 | 0–120 mm | 3 dots at 8–20 mm; 4 dots at 36–52 mm"
+    == "مستقيم | 1 | Long | 30 | 0–120 mm |  | 3 dots at 8–20 mm; 4 dots at 36–52 mm"
+}
+
+test "gaps that aren't the usual are listed, and shown on their line" with test_tabs {
+  tab = open_words([kalem("9"), kalem("9"), kalem("9¼")])
+  expect tab.count(css(".gaps, .gap")) == 0
+  enter(tab, "Gaps may open by", "¼")
+  expect tab.texts(css(".note .gaps")) == ["gaps of 1¼"]
+  enter(tab, "Gaps may open by", "½")
+  expect tab.texts(css(".note .gaps")) == ["gaps of 1½, then 1¼"]
+  expect tab.texts(css(".lines .gap")) == ["1½", "1¼"]
+
+  tab.click("Measurements in millimeters")
+  cells = tab.texts(css(".measurements tbody :is(th, td)")).chunks(7)
+  expect cells.map(row => row[4..6].join(" | "))
+    == ["0–36 mm | 1½ dots, 6 mm", "42–78 mm | 1¼ dots, 5 mm", "83–120 mm | "]
 }
