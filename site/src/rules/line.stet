@@ -21,6 +21,10 @@ pub fn Line.end(self) -> Int { @first + @settings.size }
 
 pub fn Line.has(self, word: Int) -> Bool { @first <= word < @end() }
 
+pub fn Line.is_centered(self, words: [Word]) -> Bool {
+  words.get(@end() - 1)?.centers_line else false
+}
+
 // Whether this is one of the word's own forms, with every stretch inside its join's range.
 pub fn Setting.is_permitted(self, word: Word) -> Bool {
   @form < word.forms.size

@@ -27,6 +27,14 @@ pub type Panel {
   claim every j in 0..@locks.size {
     every i in 0..j { are_apart(@locks[i].line, @locks[j].line) }
   }
+  // A word centers its line only if it's sure to end one.
+  claim every i, word in @words { not word.centers_line or may_center(@words, i) }
+  // No change switches centering on or off on a locked line.
+  claim every method {
+    every i in 0..min(@words.size, old @words.size) {
+      not old @is_locked(i) or @words[i].centers_line == (old @words)[i].centers_line
+    }
+  }
   // No change, even one that's written later, permits a stretch between letters that don't join.
   claim every method {
     @words.size == old @words.size
@@ -40,6 +48,11 @@ pub fn may_break_at(words: [Word], index: Int) -> Bool {
   index <= 0 or index >= words.size or words[index - 1].link != :tied
 }
 
+// Whether the word at `index` ends the text, or has Always break.
+pub fn may_center(words: [Word], index: Int) -> Bool {
+  0 <= index < words.size and (index == words.size - 1 or words[index].link == :line_end)
+}
+
 // Whether a line uses only what's permitted, splits no phrase, and runs over no break that she set.
 pub fn is_sound(words: [Word], line: Line) -> Bool {
   line.is_permitted(words)
@@ -51,6 +64,8 @@ pub fn is_sound(words: [Word], line: Line) -> Bool {
 pub fn are_apart(a: Line, b: Line) -> Bool { a.end() <= b.first or b.end() <= a.first }
 
 pub fn Panel.new(take words: List<Word>, pen: Pen = Pen {}) -> Panel {
+  require every i, word in words { not word.centers_line or may_center(words, i) }
+
   Panel { words, locks: [], pen }
 }
 
@@ -98,14 +113,38 @@ pub fn Panel.set_link(edit self, index: Size, link: Link) {
   claim @locks == old @locks and @pen == old @pen
   claim if succeeds { @words[index].link == link } else { identical(self, old self) }
   claim if succeeds { differ_only_at(index, @words, old @words) }
-  claim if succeeds { @words[index] == Word { ..(old @words)[index], link } }
+  claim if succeeds {
+    before = (old @words)[index]
+    @words[index]
+      == Word { ..before, link, centers_line: before.centers_line and may_center(@words, index) }
+  }
+
   claim if index < @words.size and @locks.is_empty() { succeeds }
 
   if index >= @words.size { fail Conflict.out_of_date }
   var words = @words
   words[index].link = link
+  if words[index].centers_line and not may_center(words, index) {
+    if @is_locked(index) { fail Conflict.locked }
+    words[index].centers_line = false
+  }
+
   if not @locks.all(lock => is_sound(words, lock.line)) { fail Conflict.locked }
   @words = words
+}
+
+// Says whether the line that ends with a word is centered.
+pub fn Panel.set_centered(edit self, index: Size, centers_line: Bool) {
+  claim @locks == old @locks and @pen == old @pen
+  claim succeeds == (may_center(old @words, index) and not old @is_locked(index))
+  claim if succeeds { differ_only_at(index, @words, old @words) } else { identical(self, old self) }
+  claim if succeeds {
+    @words[index] == Word { ..(old @words)[index], centers_line }
+  }
+
+  if not may_center(@words, index) { fail Conflict.out_of_date }
+  if @is_locked(index) { fail Conflict.locked }
+  @words[index].centers_line = centers_line
 }
 
 // Locks a line as it is under the present pen.

@@ -43,3 +43,25 @@ test "locking a line twice leaves one lock" {
   panel.lock(plain_line(1, 2))
   expect panel == sample()
 }
+
+fn marks(panel: Panel) -> List<Bool> { panel.words.map(word => word.centers_line) }
+
+test "only the last word, or one with Always break, can center its line" {
+  var panel = Panel([word(10), word(10, link: :line_end), word(10)])
+  expect panel.set_centered(each(0, 3), true) fails Conflict.out_of_date
+  panel.set_centered(1, true)
+  panel.set_centered(2, true)
+  expect marks(panel) == [false, true, true]
+  panel.set_link(1, each(Link.open, Link.tied))
+  panel.set_link(1, :line_end)
+  expect marks(panel) == [false, false, true]
+}
+
+test "centering can't be switched on a locked line, even by taking away its break" {
+  var panel = Panel([word(10), word(10, link: :line_end), word(10)])
+  is_centered = each(true, false)
+  panel.set_centered(1, is_centered)
+  panel.lock(plain_line(0, 2))
+  expect panel.set_centered(1, not is_centered) fails Conflict.locked
+  if is_centered { expect panel.set_link(1, :open) fails Conflict.locked }
+}

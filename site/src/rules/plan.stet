@@ -149,7 +149,10 @@ pub fn Row.spans(self) -> List<Span> {
 
 // The space after each word but the last.
 pub fn Row.gaps(self) -> List<Span> {
-  List.filled_by(@blocks.size - 1, i => Span { start: @blocks[i].span.end, end: @blocks[i + 1].span.start })
+  List.filled_by(@blocks.size - 1, i => Span {
+    start: @blocks[i].span.end,
+    end: @blocks[i + 1].span.start,
+  })
 }
 
 // The stretches on the lines just above and just below a row.

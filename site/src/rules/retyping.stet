@@ -31,7 +31,8 @@ pub fn read(text: Str) -> List<Typed> {
 
 // A word keeps its measurements if the old text had it anywhere, whatever its vowel marks, and even
 // in presentation forms. A tie or a lock goes along with its words, if they still follow each
-// other. Returns none if there are too many words.
+// other, and a word goes on centering its line if it's still sure to end one. Returns none if there
+// are too many words.
 pub fn retype(panel: Panel, typed: [Typed]) -> Panel? {
   claim (result is none) == (typed.size > max_words)
   claim if result is some(retyped) { retyped.words.map(it => it.text) == typed.map(it => it.text) }
@@ -62,7 +63,9 @@ pub fn retype(panel: Panel, typed: [Typed]) -> Panel? {
     model = sources[i] else find_twin(panel.words, before, after[i])
     word = model.map(at => models[at]) else Word(typed[i].text)
     link: Link = if typed[i].ends_line { :line_end } else { kept_tie(panel.words, sources, i) }
-    renamed = Word { ..word, text: typed[i].text, link }
+    was_centering = sources[i] is some(at) and panel.words[at].centers_line
+    centers_line = was_centering and (link == :line_end or i == typed.size - 1)
+    renamed = Word { ..word, text: typed[i].text, link, centers_line }
 
     // A word keeps its own stray joins, which its locked line may need, but a twin doesn't get
     // them.
@@ -71,7 +74,7 @@ pub fn retype(panel: Panel, typed: [Typed]) -> Panel? {
   })
 
   var retyped = Panel(words, pen: panel.pen)
-  for lock in panel.locks { carry_over(edit retyped, lock, sources) }
+  for lock in panel.locks { carry_over(edit retyped, lock, panel.words, sources) }
   retyped
 }
 
@@ -84,15 +87,19 @@ fn kept_tie(old_words: [Word], sources: [Size?], index: Size) -> Link {
   if old_words[source].link == :tied and are_in_a_row(sources, index, 2) { :tied } else { :open }
 }
 
-fn carry_over(edit panel: Panel, lock: Lock, sources: [Size?]) {
+fn carry_over(edit panel: Panel, lock: Lock, old_words: [Word], sources: [Size?]) {
   claim panel.words == old panel.words and panel.pen == old panel.pen
   claim every kept in panel.locks { (old panel.locks).has(kept) or is_moved(kept, lock) }
 
   first = sources.find(some(lock.line.first)) else return
   if not are_in_a_row(sources, first, lock.line.settings.size) { return }
 
+  // A locked line can't stop being centered, so its lock goes with the mark.
+  moved = Line { ..lock.line, first }
+  if moved.is_centered(panel.words) != lock.line.is_centered(old_words) { return }
+
   // The lock is refused if a new break runs through it, and the line is then free again.
-  panel.keep(Lock { ..lock, line: Line { ..lock.line, first } }) catch _ {}
+  panel.keep(Lock { ..lock, line: moved }) catch _ {}
 }
 
 fn find_twin(words: [Word], skeletons: [Text], skeleton: Str) -> Size? {
@@ -110,7 +117,7 @@ fn are_in_a_row(sources: [Size?], first: Size, count: Size) -> Bool {
 }
 
 // What a new text would cost her.
-pub data Losses { measured_words: Int, ties: Int, locks: Int }
+pub data Losses { measured_words: Int, ties: Int, locks: Int, centered_lines: Int = 0 }
 
 pub fn losses(before: Panel, after: Panel) -> Losses {
   // She's warned just when something that she entered for a word is in no word of the new text.
@@ -129,6 +136,7 @@ pub fn losses(before: Panel, after: Panel) -> Losses {
     ),
     ties: count_ties(before) - count_ties(after),
     locks: before.locks.size - after.locks.size,
+    centered_lines: count_centered(before) - count_centered(after),
   }
 }
 
@@ -138,3 +146,5 @@ fn entries_of(word: Word) -> (Text, List<Form>, Bool) {
 }
 
 fn count_ties(panel: Panel) -> Int { panel.words.count(word => word.link == :tied) }
+
+fn count_centered(panel: Panel) -> Int { panel.words.count(word => word.centers_line) }

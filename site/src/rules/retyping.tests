@@ -248,3 +248,35 @@ test "a panel takes 400 words, and no more" {
   expect retype(sample(), read("خط\n".repeat(400)))?.words.size == 400
   expect retype(sample(), read("خط\n".repeat(401))) is none
 }
+
+// The heading and the last line are centered.
+fn centered_sample() -> Panel {
+  var panel = retyped(Panel([]), "قلم حسن\nكتاب خط")
+  for last in [1, 3] { panel.set_centered(last, true) }
+  panel
+}
+
+test "a word centers its line for as long as it ends the text or has Always break" {
+  (text, marked, dropped) = each(
+    ("قلم حسن\nكتاب خط", "حسن خط", 0),
+    ("نون قلم حَسَن\nكتاب نون خط", "حَسَن خط", 0),
+    ("قلم حسن\nكتاب خط\nنون", "حسن خط", 0),
+    ("كتاب خط\nقلم حسن", "خط حسن", 0),
+    ("قلم حسن\nكتاب خط نون", "حسن", 1),
+    ("قلم حسن كتاب خط", "خط", 1),
+    ("قلم\nكتاب", "", 2),
+    ("قلم حسن\nكتاب خط\nحسن", "حسن خط", 0),
+    ("قلم حسن\nكتاب خط نون خط", "حسن", 1),
+  )
+  panel = retyped(centered_sample(), text)
+  expect panel.words.filter(it => it.centers_line).map(it => it.text).join(" ") == marked
+  expect losses(centered_sample(), panel).centered_lines == dropped
+}
+
+test "a locked line that would stop being centered is unlocked" {
+  var panel = centered_sample()
+  panel.lock(Line { first: 2, settings: List.filled(2, Setting { form: 0, stretches: [] }) })
+  expect retyped(panel, "قلم حسن\nكتاب خط\nنون").locks == panel.locks
+  expect losses(panel, retyped(panel, "قلم حسن\nكتاب خط نون"))
+    == Losses { measured_words: 0, ties: 0, locks: 1, centered_lines: 1 }
+}

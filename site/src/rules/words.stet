@@ -31,9 +31,15 @@ pub table Link | label: Str {
   line_end     | "Always break"
 }
 
-// The first form is the usual one, and the others are its alternates.
-pub data Word { text: Text, forms: List<Form>, link: Link = :open, is_measured: Bool = false }
-  where forms.size > 0 and joins_exist(text, forms)
+// The first form is the usual one, and the others are its alternates. With `centers_line`,
+// whichever line ends with this word is centered.
+pub data Word {
+  text: Text,
+  forms: List<Form>,
+  link: Link = :open,
+  is_measured: Bool = false,
+  centers_line: Bool = false,
+} where forms.size > 0 and joins_exist(text, forms)
 
 // This doesn't ask which letters join, or correcting that would make saved panels unreadable.
 // So a saved word may have a stray join, between letters that don't, but no change may add one.
@@ -140,6 +146,7 @@ pub table Refusal | message: Str {
 // Returns the word as it is after one change.
 pub fn Word.after(self, change: Change) -> Word {
   claim if succeeds { result.text == @text and result.link == @link }
+  claim if succeeds { result.centers_line == @centers_line }
 
   // Whatever the change, a stretch is newly permitted only between letters that join.
   claim if succeeds { adds_no_stray_join(result, self) }

@@ -105,5 +105,9 @@ fn list_losses(losses: Losses) -> List<Text> {
 
   if losses.ties > 0 { found.push(losses.ties.with_noun("tie", "ties")) }
   if losses.locks > 0 { found.push(losses.locks.with_noun("lock", "locks")) }
+  if losses.centered_lines > 0 {
+    found.push(losses.centered_lines.with_noun("centered line", "centered lines"))
+  }
+
   found
 }
