@@ -103,6 +103,21 @@ test "a panel that was saved before positions could be guesses has them as enter
   expect tab.value("Starts at, after letter 2 of Usual") == "6"
 }
 
+test "a panel that was saved before lines could be filled in other ways opens as it was" {
+  tab = open_blank_tab()
+  tab.store(
+    :local,
+    "panel",
+    """
+      \{"words": [\{"text": "قلم", "forms": [\{"name": "Usual", "width": 40}]}],
+      "locks": [\{"line": \{"first": 0, "settings": [\{"form": 0, "stretches": []}]},
+      "ruler": \{"measure": 120, "gap": 4}}], "pen": \{"nib": 400, "room": 12000}}
+      """,
+  )
+  tab.visit("/")
+  expect is_locked(tab, 1) and fills(tab) == ["20 dots short"] and not tab.is_visible("refitted")
+}
+
 test "changes can be undone and redone" {
   tab = open_with()
   expect tab.is_disabled("Undo")

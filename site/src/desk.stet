@@ -83,3 +83,7 @@ pub fn change_word(index: Size, how: Change) {
 pub fn set_link(index: Size, link: Link) {
   change(it => it.set_link(index, link)) catch conflict { refuse(conflict.message) }
 }
+
+pub fn set_centered(index: Size, centers_line: Bool) {
+  change(it => it.set_centered(index, centers_line)) catch conflict { refuse(conflict.message) }
+}

@@ -4,6 +4,7 @@ import ./rules/pen { Pen }
 import ./rules/plan { Hold, Plan, Row, Summary }
 
 pub fn fill(row: Row) -> Text {
+  if row.spare > 0 { return "Centered, {dots.with_unit(row.spare)} spare" }
   if row.shortfall == 0 { return "Full" }
   "{dots.with_unit(row.shortfall.abs())} {if row.shortfall > 0 { "short" } else { "over" }}"
 }
@@ -13,7 +14,10 @@ pub fn gaps(row: Row) -> Text? {
   if row.line.ease == 0 { return none }
   all = row.gaps()
   (widest, narrowest) = ((try all.first()).length(), (try all.last()).length())
-  if widest > narrowest { return "gaps of {dots.text(widest)}, then {dots.text(narrowest)}" }
+  if widest > narrowest {
+    return "gaps of {dots.text(widest)}, then {dots.text(narrowest)}"
+  }
+
   "{if all.size == 1 { "gap" } else { "gaps" }} of {dots.text(widest)}"
 }
 
@@ -33,6 +37,11 @@ pub fn filling(pen: Pen) -> List<Text> {
 }
 
 pub fn height(plan: Plan) -> Text { plan.pen.millimeters_text(plan.height()) }
+
+// What's said of a plan that has no flaw.
+pub fn praise(summary: Summary) -> Str {
+  if summary.has_spare { "Every line is full or centered" } else { "Every line is full" }
+}
 
 // What's wrong with a plan, with the worst first.
 pub fn flaws(summary: Summary) -> List<Text> {

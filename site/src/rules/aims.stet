@@ -1,6 +1,6 @@
 // What a line's words aim for: the width that's closest to the margin, and the gaps with which they
 // can be written at it.
-import ./line { gaps_after, is_closest, least_width }
+import ./line { gaps_after, indent, is_closest, least_width }
 import ./pen { Ruler }
 import ./reach { Reach }
 import ./words { Word }
@@ -23,9 +23,15 @@ pub fn Aim.of(words: [Word], ruler: Ruler, tries: Size) -> Aim {
 }
 
 // A line whose gaps are settled, so that only its forms and stretches are left to choose. It has to
-// stop at `end`, and `gaps` has the one after each word.
-pub data Frame { ruler: Ruler, end: Int, gaps: List<Int> }
+// run from `start` to `end`, and `gaps` has the one after each word.
+pub data Frame { ruler: Ruler, start: Int, end: Int, gaps: List<Int> }
 
-pub fn Aim.frame(self, words: Size, ease: Int) -> Frame {
-  Frame { ruler: @ruler, end: @width, gaps: gaps_after(words, @ruler.gap, ease) }
+pub fn Aim.frame(self, words: [Word], ease: Int) -> Frame {
+  start = indent(words, @width, @ruler)
+  Frame {
+    ruler: @ruler,
+    start,
+    end: start + @width,
+    gaps: gaps_after(words.size, @ruler.gap, ease),
+  }
 }

@@ -1,12 +1,12 @@
 // Chooses where lines may end, by their widths alone.
-import ./line { least_width }
+import ./line { least_width, stand_plain }
 import ./panel { Panel, may_break_at }
 import ./pen { Ruler }
 import ./reach { Reach }
 import ./shortlist { shortlist }
 
 // A place for a line to end, how far that line would be from the margin, and the least that its
-// gaps would have to give for that.
+// gaps would have to give for that. What a centered line has spare counts for nothing.
 data Ending { end: Size, shortfall: Int, give: Int = 0 }
 
 // Whether the words from `first` up to `end` may make a line, if one may begin at `first`.
@@ -92,7 +92,12 @@ fn endings(panel: Panel, ruler: Ruler, first: Size) -> List<Ending> {
     width = reach.closest(ruler, end - first - 1)
     shortfall = ruler.measure - width
     if may_break_at(panel.words, end) and (shortfall >= 0 or found.is_empty()) {
-      found.push(Ending { end, shortfall, give: reach.least_give(width, ruler, end - first - 1) })
+      is_plain = stand_plain(panel.words[first..end], ruler)
+      found.push(Ending {
+        end,
+        shortfall: if word.centers_line { min(shortfall, 0) } else { shortfall },
+        give: if is_plain { 0 } else { reach.least_give(width, ruler, end - first - 1) },
+      })
     }
 
     is_full = shortfall < 0 and not found.is_empty()

@@ -64,7 +64,7 @@ pub data Prospect { stages: List<Stage> }
 pub fn find_prospects(words: [Word], frame: Frame, avoid: [Span]) -> List<List<Prospect>> {
   var prospects = List<List<Prospect>>()
   var rest = stage_of(frame.ruler, _ => Costs { from: frame.end, costs: [0] })
-  var earliest = words.sum(word => word.narrowest()) + frame.gaps.sum()
+  var earliest = frame.start + words.sum(word => word.narrowest()) + frame.gaps.sum()
   for i, word in reverse words {
     gap = frame.gaps[i]
     earliest -= word.narrowest() + gap

@@ -13,7 +13,7 @@ test "no table is longer than the line's slack, however the forms differ" (
 
   slack = max(0, measure - words.sum(word => word.narrowest()))
   aim = aims.Aim.of(words, Ruler { measure, gap: 0, most_stretches }, 1)
-  for by_form in find_prospects(words, aim.frame(words.size, 0), []) {
+  for by_form in find_prospects(words, aim.frame(words, 0), []) {
     tables = by_form.flat_map(prospect => prospect.stages.flat_map(stage => stage.tables))
     expect tables.all(it => it.costs.size <= slack + 1)
   }

@@ -6,8 +6,8 @@ import ./costs {
 }
 import ./dots { Length }
 import ./line {
-  Line, Setting, Span, are_permitted, count_stacks, count_stretches, is_closest, keep_to_limit,
-  least_width, line_width,
+  Line, Setting, Span, are_permitted, count_stacks, count_stretches, is_fitted, keep_to_limit,
+  least_width, line_width, stand_plain,
 }
 import ./pen { Ruler }
 import ./words { Word }
@@ -18,13 +18,17 @@ pub fn ornament_cost(settings: [Setting]) -> Int {
 }
 
 // Writes these words as a line that begins at the first of them, and comes as close to the margin
-// as it can. It tries up to `tries` eases.
+// as it can unless it's centered and fits plainly. It tries up to `tries` eases.
 pub fn fit(words: [Word], ruler: Ruler, avoid: [Span], tries: Size = 1) -> Line {
   require not words.is_empty()
   claim result.first == 0 and are_permitted(result.settings, words) and result.obeys(ruler)
-  claim is_closest(line_width(result, words, ruler), words, ruler)
+  claim is_fitted(result, words, ruler)
   claim if least_width(words, ruler.least_gap()) <= ruler.measure {
     line_width(result, words, ruler) <= ruler.measure
+  }
+
+  if stand_plain(words, ruler) {
+    return Line { first: 0, settings: words.map(word => Setting.plain(word, 0)) }
   }
 
   aim = Aim.of(words, ruler, tries)
@@ -67,9 +71,9 @@ fn fit_with_ease(words: [Word], aim: Aim, ease: Int, avoid: [Span]) -> Line {
   claim result.first == 0 and result.ease == ease and are_permitted(result.settings, words)
   claim keep_to_limit(result.settings, aim.ruler)
 
-  frame = aim.frame(words.size, ease)
+  frame = aim.frame(words, ease)
   prospects = find_prospects(words, frame, avoid)
-  var settings = List<Setting>(), start = 0, allowance = full_allowance(aim.ruler)
+  var settings = List<Setting>(), start = frame.start, allowance = full_allowance(aim.ruler)
   for i, word in words {
     invariant allowance == full_allowance(aim.ruler) - count_stretches(settings) and allowance >= 0
 

@@ -93,6 +93,27 @@ pub spec fn least_width(words: [Word], gap: Int) -> Int {
   words.sum(word => narrowest_form(word) + gap) - gap
 }
 
+// Whether these words make a centered line.
+pub fn are_centered(words: [Word]) -> Bool { words.last()?.centers_line else false }
+
+// Whether they make one that fits in usual forms, at the usual gap, with no stretch.
+pub fn stand_plain(words: [Word], ruler: Ruler) -> Bool {
+  are_centered(words)
+    and words.sum(word => word.forms[0].width + ruler.gap) - ruler.gap <= ruler.measure
+}
+
+// Whether the line has the usual gaps, and no stretch.
+pub spec fn Line.is_bare(self) -> Bool {
+  @ease == 0 and every setting in @settings {
+    every length in setting.stretches { length == 0 }
+  }
+}
+
+// How far from the right margin these words start, if they're this wide.
+pub fn indent(words: [Word], width: Int, ruler: Ruler) -> Int {
+  if are_centered(words) { max(0, ruler.measure - width) / 2 } else { 0 }
+}
+
 // Any width inside the margin is better than one that crosses it, and then the nearer the better.
 pub spec fn is_as_close(width: Int, other: Int, measure: Int) -> Bool {
   if other <= measure { other <= width <= measure } else { width <= other }
@@ -126,6 +147,26 @@ pub spec fn is_closest_in_forms(width: Int, words: [Word], kept: [Setting], rule
         and have_same_forms(other, kept) {
       is_no_worse(width, words, other, ruler)
     }
+  }
+}
+
+// A centered line that fits plainly is written so. Any other comes as close to the margin as it
+// can.
+pub spec fn is_fitted(line: Line, own: [Word], ruler: Ruler) -> Bool {
+  if stand_plain(own, ruler) {
+    line.is_bare() and every setting in line.settings { setting.form == 0 }
+  } else {
+    is_closest(line_width(line, own, ruler), own, ruler)
+  }
+}
+
+// The same, where the line's own forms are the only ones that it may have.
+pub spec fn is_fitted_in_forms(line: Line, own: [Word], ruler: Ruler) -> Bool {
+  unstretched = line.settings.map(it => Setting { form: it.form, stretches: [] })
+  if are_centered(own) and width_of(own, unstretched, ruler.gap, own.size) <= ruler.measure {
+    line.is_bare()
+  } else {
+    is_closest_in_forms(line_width(line, own, ruler), own, line.settings, ruler)
   }
 }
 
@@ -253,7 +294,7 @@ pub fn Line.width(self, words: [Word], ruler: Ruler) -> Int {
   width + @ease
 }
 
-// Sets the words down one after another, from the right margin.
+// Sets the words down one after another, from the right margin unless they're centered.
 pub fn Line.blocks(self, words: [Word], ruler: Ruler) -> List<Block> {
   require @is_permitted(words) and @obeys(ruler)
   claim result.size == @settings.size
@@ -264,12 +305,14 @@ pub fn Line.blocks(self, words: [Word], ruler: Ruler) -> List<Block> {
       and holds_its_stretches(result[i])
   }
 
-  claim result[0].span.start == 0
+  spec own = words[@first..@end()]
+  claim result[0].span.start
+    == if are_centered(own) { max(0, ruler.measure - line_width(self, own, ruler)) / 2 } else { 0 }
   claim are_evenly_spaced(result, ruler)
-  claim result[result.size - 1].span.end == line_width(self, words[@first..@end()], ruler)
+  claim result[result.size - 1].span.end == result[0].span.start + line_width(self, own, ruler)
 
   gaps = gaps_after(@settings.size, ruler.gap, @ease)
-  var blocks = List<Block>(), start = 0
+  var blocks = List<Block>(), start = indent(words[@first..@end()], @width(words, ruler), ruler)
   for i, setting in @settings {
     block = place_word(@first + i, words[@first + i], setting, start)
     start = block.span.end + gaps[i]

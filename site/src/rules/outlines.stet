@@ -36,10 +36,10 @@ pub fn sample(words: [Word], aim: Aim, eases: Size, limit: Size) -> List<Outline
 // Returns every way to meet the aim with this ease. If there are more than `limit`, it returns that
 // many, spread among them.
 fn sample_with_ease(words: [Word], aim: Aim, ease: Int, limit: Size) -> List<Outline> {
-  frame = aim.frame(words.size, ease)
+  frame = aim.frame(words, ease)
   prospects = find_prospects(words, frame, [])
   (allowance, cost) = (full_allowance(aim.ruler), give_cost * ease.abs())
-  var partials: List<Partial> = [Partial { position: 0, allowance, spans: [], cost }]
+  var partials: List<Partial> = [Partial { position: frame.start, allowance, spans: [], cost }]
   for i, word in words {
     var longer = List<Partial>()
     for form, prospect in prospects[i] {

@@ -9,8 +9,14 @@ import ./words { Change, Link, Word, adds_no_stray_join }
 pub data Lock { line: Line, ruler: Ruler, basis: Size = 0 }
 
 // Whether the line stands just as she locked it. If it doesn't, it's refitted.
-pub fn Lock.holds(self, ruler: Ruler) -> Bool {
-  ruler.measure == @ruler.measure and ruler.gap == @ruler.gap and @line.obeys(ruler)
+pub fn Lock.holds(self, words: [Word], ruler: Ruler) -> Bool {
+  if ruler.gap != @ruler.gap or not @line.obeys(ruler) { return false }
+  if ruler.measure == @ruler.measure { return true }
+
+  // A centered line needn't reach the margin, so it only has to fit.
+  @line.is_permitted(words)
+    and @line.is_centered(words)
+    and @line.width(words, ruler) <= ruler.measure
 }
 
 // The plan is worked out again at every change, which would be slow for a whole book.
@@ -154,7 +160,7 @@ pub fn Panel.lock(edit self, line: Line, basis: Size = 0) {
   claim if succeeds { @locks.has(lock) } else { identical(self, old self) }
 
   // A line that the pen forbids is always refused, so a new lock holds.
-  claim if succeeds { lock.holds(@pen.ruler()) }
+  claim if succeeds { lock.holds(@words, @pen.ruler()) }
 
   // Any other sound line that has no locked word is never refused, and becomes the newest lock.
   claim if is_sound(@words, line)

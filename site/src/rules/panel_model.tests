@@ -4,6 +4,7 @@ import ./line { Line, Setting }
 import ./model { Sketch }
 import ./panel { Lock, Panel }
 import ./pen { Pen }
+import ./plan { Row }
 import ./words { Word }
 
 // The first and the last quarter dot of a stretch.
@@ -70,10 +71,47 @@ fn is_within_limit(stretches: Int, pen: Pen) -> Bool {
 
 pub fn is_kept_as_set(lock: Lock, panel: Panel) -> Bool {
   stretches = lock.line.settings.flat_map(it => it.stretches).count(it => it != 0)
-  lock.ruler.measure == panel.pen.ruler().measure
-    and lock.ruler.gap == panel.pen.gap
+  measure = panel.pen.ruler().measure
+  lock.ruler.gap == panel.pen.gap
     and is_within_limit(stretches, panel.pen)
     and spacing_of(lock.line, panel.pen) is not none
+    and (lock.ruler.measure == measure
+      or (is_centered(panel, lock.line.end())
+        and shapes_of([lock.line], panel)[0].width <= measure))
+}
+
+fn is_centered(panel: Panel, end: Size) -> Bool { panel.words[end - 1].centers_line }
+
+// Moves a centered line's stretches to where they stand on the paper.
+fn placed(shape: Shape, panel: Panel, end: Size) -> Shape {
+  var right = 0, left = panel.pen.ruler().measure - shape.width
+  while is_centered(panel, end) and left > right + 1 { (right, left) = (right + 1, left - 1) }
+  Shape {
+    ..shape,
+    runs: shape.runs.map(run => Run { first: right + run.first, last: right + run.last }),
+  }
+}
+
+fn squares_of(width: Int, panel: Panel, end: Size) -> Int {
+  left = panel.pen.ruler().measure - width
+  if left > 0 and is_centered(panel, end) { 0 } else { left * left }
+}
+
+// The one way to write a centered line that fits plainly. A refitted one has its locked forms.
+fn plain_shape(panel: Panel, first: Size, end: Size) -> Shape? {
+  if not is_centered(panel, end) { return none }
+  var forms = List.filled(end - first, Size(0))
+  if panel.locks.first_where(it => it.line.first == first) is some(lock) {
+    if lock.line.end() != end or is_kept_as_set(lock, panel) { return none }
+    forms = lock.line.settings.map(it => it.form)
+  }
+
+  var width = -panel.pen.gap
+  for i, form in forms {
+    width += panel.pen.gap + panel.words[first + i].forms[form].width
+  }
+
+  if width <= panel.pen.ruler().measure { Shape { width, runs: [] } } else { none }
 }
 
 // The spacings that a line may take. A lock leaves it one, unless it's refitted.
@@ -127,11 +165,14 @@ fn widened(tallies: Set<Tally>, shapes: [Shape], pen: Pen) -> Set<Tally> {
 // Every way to write the line from `first` at just this width. `options` has the shapes of each of
 // its words.
 fn line_shapes(panel: Panel, first: Size, options: [List<Shape>], width: Int) -> List<Shape> {
+  end = first + options.size
+  if plain_shape(panel, first, end) is some(plain) { return [plain] }
+
   var rests: List<Set<Tally>> = [Set.of([Tally { width: 0 }])]
   for shapes in reverse options[1..] { rests.insert(0, widened(rests[0], shapes, panel.pen)) }
   rest_widths = rests.map(tallies => Set.of(tallies.keys().map(it => it.width)))
 
-  spacings(panel, first, first + options.size).flat_map(spacing => {
+  spacings(panel, first, end).flat_map(spacing => {
     var found: List<Shape> = [empty_shape(spacing, panel.pen)]
     for i, shapes in options {
       room = width - spacing[i..].sum()
@@ -143,12 +184,13 @@ fn line_shapes(panel: Panel, first: Size, options: [List<Shape>], width: Int) ->
       })
     }
 
-    found
+    found.map(shape => placed(shape, panel, end))
   })
 }
 
 // How many there are, without listing them.
 fn count_ways(panel: Panel, first: Size, options: [List<Shape>], width: Int) -> Int {
+  if plain_shape(panel, first, first + options.size) is not none { return 1 }
   var counts = Map<Tally, Int>()
   counts[Tally { width: 0 }] = 1
   for shapes in options {
@@ -178,7 +220,11 @@ fn choices(panel: Panel, options: [List<Shape>], first: Size) -> List<Choice> {
     totals = spacings(panel, first, end).map(it => it.sum())
     widths = tallies.keys().flat_map(it => totals.map(total => it.width + total))
     inside = widths.filter(width => width <= ruler.measure).max()
-    choice = Choice { end, width: inside else widths.min() else 0 }
+    choice = Choice {
+      end,
+      width: plain_shape(panel, first, end)?.width else inside else widths.min() else 0,
+    }
+
     if lock is some(kept) {
       if end == kept.line.end() { return [choice] }
       continue
@@ -224,13 +270,13 @@ pub type Best {
 }
 
 pub fn Best.of(panel: Panel) -> Best {
-  (count, ruler) = (panel.words.size, panel.pen.ruler())
+  count = panel.words.size
   options = List.filled_by(count, i => word_shapes(panel, i))
 
   var squares = List.filled(count + 1, 0), lines = List.filled(count, List<Choice>())
   for first in reverse 0..count {
     totals = choices(panel, options, first)
-      .map(it => (it, (ruler.measure - it.width).pow(2) + squares[it.end]))
+      .map(it => (it, squares_of(it.width, panel, it.end) + squares[it.end]))
     squares[first] = totals.map(it => it.1).min() else 0
     lines[first] = totals.filter(it => it.1 == squares[first]).map(it => it.0)
   }
@@ -280,12 +326,20 @@ fn shapes_of(lines: [Line], panel: Panel) -> List<Shape> {
       shape = shape.then(spacing[i], shape_of(panel.words[line.first + i], setting))
     }
 
-    shape
+    placed(shape, panel, line.end())
   })
 }
 
 pub fn squares_in(lines: [Line], panel: Panel) -> Int {
-  shapes_of(lines, panel).sum(shape => (panel.pen.ruler().measure - shape.width).pow(2))
+  lines.sum(line => squares_of(shapes_of([line], panel)[0].width, panel, line.end()))
+}
+
+// Whether the line is as wide as it should be, and is drawn with its stretches where they stand.
+pub fn is_drawn_truly(row: Row, panel: Panel) -> Bool {
+  shape = shapes_of([row.line], panel)[0]
+  options = List.filled_by(panel.words.size, i => word_shapes(panel, i))
+  choices(panel, options, row.line.first).has(Choice { end: row.line.end(), width: shape.width })
+    and row.spans().map(it => Run { first: it.start, last: it.end - 1 }) == shape.runs
 }
 
 pub fn stacks_in(lines: [Line], panel: Panel) -> Int {

@@ -1,8 +1,8 @@
 // The finished plan, as the page draws and prints it. The brief's rules are claimed here, of the
 // very blocks that are drawn.
 import ./line {
-  Block, Line, Span, are_evenly_spaced, count_stacks, follows, holds_its_stretches, is_closest,
-  is_closest_in_forms, is_true_to, share_a_place,
+  Block, Line, Span, are_evenly_spaced, count_stacks, follows, holds_its_stretches, is_fitted,
+  is_fitted_in_forms, is_true_to, line_width, share_a_place,
 }
 import ./panel { Panel, are_apart }
 import ./pen { Pen, Ruler }
@@ -14,8 +14,9 @@ import ./words { Word }
 pub type Hold = free | locked | refitted
 
 // `shortfall` is the distance from the end of the last word to the margin, in quarters of a dot.
-// It's negative for a line that crosses the margin.
-pub data Row { line: Line, blocks: List<Block>, shortfall: Int, hold: Hold }
+// It's negative for a line that crosses the margin. What a centered line leaves, on both sides
+// together, is `spare` and not a shortfall.
+pub data Row { line: Line, blocks: List<Block>, shortfall: Int, spare: Int, hold: Hold }
 
 // To lock a row and move no other, pass `basis` to Panel.lock.
 pub data Plan { words: List<Word>, pen: Pen, measure: Int, rows: List<Row>, basis: Size }
@@ -32,19 +33,25 @@ spec fn is_drawn_from_its_line(row: Row, words: [Word], ruler: Ruler) -> Bool {
         and follows(blocks[i], words[row.line.first + i], row.line.settings[i])
         and holds_its_stretches(blocks[i])
     })
-    and blocks[0].span.start == 0
+    and blocks[0].span.start == row.spare / 2
     and are_evenly_spaced(blocks, ruler)
-    and blocks[blocks.size - 1].span.end + row.shortfall == ruler.measure
+    and blocks[blocks.size - 1].span.end - blocks[0].span.start + row.shortfall + row.spare
+      == ruler.measure
+    and if words[row.line.end() - 1].centers_line {
+      row.spare >= 0 and row.shortfall <= 0 and (row.spare == 0 or row.shortfall == 0)
+    } else {
+      row.spare == 0
+    }
 }
 
-// No permitted way to write a free line's words falls less short. It crosses the margin only if
-// they all do, and then by the least. That goes for a refitted line too, of the ways that keep its
-// forms.
+// No permitted way to write a free line's words falls less short, unless it's centered and is
+// written plainly. It crosses the margin only if they all do, and then by the least. That goes for
+// a refitted line too, of the ways that keep its forms.
 spec fn is_as_full_as_it_may_be(row: Row, words: [Word], ruler: Ruler) -> Bool {
-  (own, width) = (words[row.line.first..row.line.end()], ruler.measure - row.shortfall)
-  match row.hold {
-    :free => is_closest(width, own, ruler)
-    :refitted => is_closest_in_forms(width, own, row.line.settings, ruler)
+  own = words[row.line.first..row.line.end()]
+  line_width(row.line, own, ruler) + row.shortfall + row.spare == ruler.measure and match row.hold {
+    :free => is_fitted(row.line, own, ruler)
+    :refitted => is_fitted_in_forms(row.line, own, ruler)
     :locked => true
   }
 }
@@ -58,8 +65,8 @@ pub fn Plan.of(panel: Panel) -> Plan {
   claim words_on(result.rows) == range_list(0, words.size)
 
   // Only permitted joins are stretched, only within their range, and just where they are in the
-  // word. The blocks follow each other from the right margin, with even gaps that are in her range,
-  // and the shortfall is exactly what they leave.
+  // word. The blocks follow each other with even gaps that are in her range, and what a line says
+  // that it leaves is exactly what they do. A centered line splits that between the margins.
   claim every row in result.rows { is_drawn_from_its_line(row, words, panel.pen.ruler()) }
 
   // No line, locked or free, has more stretches than her limit.
@@ -71,7 +78,8 @@ pub fn Plan.of(panel: Panel) -> Plan {
   claim every row in result.rows {
     match panel.lock_at(row.line.first) {
       none => row.hold == :free
-      some(lock) => row.hold == if lock.holds(panel.pen.ruler()) { Hold.locked } else { :refitted }
+      some(lock) => row.hold
+        == if lock.holds(words, panel.pen.ruler()) { Hold.locked } else { :refitted }
     }
   }
 
@@ -98,7 +106,7 @@ pub fn Plan.of(panel: Panel) -> Plan {
   // Any line that has a word of a locked line is that line.
   claim every row in result.rows {
     every lock in panel.locks {
-      are_apart(row.line, lock.line) or honors(row.line, lock, panel.pen.ruler())
+      are_apart(row.line, lock.line) or honors(row.line, lock, words, panel.pen.ruler())
     }
   }
 
@@ -127,12 +135,14 @@ fn Row.of(line: Line, panel: Panel, ruler: Ruler) -> Row {
 
   blocks = line.blocks(panel.words, ruler)
   hold: Hold = match panel.lock_at(line.first) {
-    some(lock) if lock.holds(ruler) => :locked
+    some(lock) if lock.holds(panel.words, ruler) => :locked
     some(_) => :refitted
     none => :free
   }
 
-  Row { line, blocks, shortfall: ruler.measure - blocks[blocks.size - 1].span.end, hold }
+  left = ruler.measure - line.width(panel.words, ruler)
+  spare = if line.is_centered(panel.words) { max(left, 0) } else { 0 }
+  Row { line, blocks, shortfall: left - spare, spare, hold }
 }
 
 spec fn Row.is_stretched_at(self, span: Span) -> Bool {
@@ -189,7 +199,14 @@ pub fn Plan.guessed_stretches(self) -> Int {
 pub fn Plan.row_of(self, word: Size) -> Size? { @rows.find_where(row => row.line.has(word)) }
 
 // The figures by which one plan is compared with another.
-pub data Summary { lines: Int, short_lines: Int, shortfall: Int, long_lines: Int, stacks: Int }
+pub data Summary {
+  lines: Int,
+  short_lines: Int,
+  shortfall: Int,
+  long_lines: Int,
+  stacks: Int,
+  has_spare: Bool = false,
+}
 
 spec fn are_stacked(upper: Row, lower: Row) -> Bool {
   any above: Span, below: Span {
@@ -200,7 +217,8 @@ spec fn are_stacked(upper: Row, lower: Row) -> Bool {
 pub fn Plan.summary(self) -> Summary {
   claim (result.stacks > 0) == any i in 1..@rows.size { are_stacked(@rows[i - 1], @rows[i]) }
 
-  // The page says that every line is full just when that's so, and nothing is stacked.
+  // The page says that every line is full, or centered, just when that's so and nothing is stacked.
+  claim result.has_spare == any row in @rows { row.spare > 0 }
   claim result.is_flawless() == (result.stacks == 0 and every row in @rows { row.shortfall == 0 })
 
   var stacks = 0
@@ -217,6 +235,7 @@ pub fn Plan.summary(self) -> Summary {
     shortfall: @rows.sum(row => max(row.shortfall, 0)),
     long_lines: @rows.count(row => row.shortfall < 0),
     stacks,
+    has_spare: @rows.any(row => row.spare > 0),
   }
 }
 

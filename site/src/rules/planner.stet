@@ -5,8 +5,8 @@ import ./breaks
 import ./costs { give_cost, stack_cost }
 import ./fitting { fit, fit_to }
 import ./line {
-  Line, Setting, Span, are_permitted, count_stacks, have_same_forms, is_closest,
-  is_closest_in_forms, width_of, is_no_worse, keep_to_limit, line_width, word_width,
+  Line, Setting, Span, are_permitted, count_stacks, have_same_forms, is_fitted, is_fitted_in_forms,
+  is_no_worse, keep_to_limit, line_width, stand_plain, width_of, word_width,
 }
 import ./outlines { Outline }
 import ./panel { Lock, Panel, are_apart, is_sound, may_break_at }
@@ -15,30 +15,30 @@ import ./words { Word }
 
 // A locked line keeps its words and their forms. It keeps its stretches and gaps too, for as long
 // as its lock holds.
-pub spec fn honors(line: Line, lock: Lock, ruler: Ruler) -> Bool {
+pub spec fn honors(line: Line, lock: Lock, words: [Word], ruler: Ruler) -> Bool {
   line.first == lock.line.first
     and line.settings.size == lock.line.settings.size
     and (every i in 0..line.settings.size { line.settings[i].form == lock.line.settings[i].form })
-    and (not lock.holds(ruler) or line == lock.line)
+    and (not lock.holds(words, ruler) or line == lock.line)
 }
 
 pub spec fn is_allowed(line: Line, panel: Panel, ruler: Ruler) -> Bool {
-  is_sound(panel.words, line)
-    and line.obeys(ruler)
-    and every lock in panel.locks { are_apart(line, lock.line) or honors(line, lock, ruler) }
+  is_sound(panel.words, line) and line.obeys(ruler) and every lock in panel.locks {
+    are_apart(line, lock.line) or honors(line, lock, panel.words, ruler)
+  }
 }
 
-// A line that isn't locked comes as close to the margin as its words can, and crosses it only if
-// they can't be parted. One that's refitted comes as close as their forms can.
+// A line that isn't locked is fitted, and crosses the margin only if its words can't be parted. One
+// that's refitted is fitted in its own forms.
 pub spec fn is_well_filled(line: Line, panel: Panel, ruler: Ruler) -> Bool {
   if line.end() > panel.words.size { return false }
   words = panel.words[line.first..line.end()]
   width = line_width(line, words, ruler)
   match panel.lock_at(line.first) {
-    none => is_closest(width, words, ruler)
+    none => is_fitted(line, words, ruler)
       and (width <= ruler.measure
         or every i in line.first..line.end() - 1 { panel.words[i].link == :tied })
-    some(lock) => lock.holds(ruler) or is_closest_in_forms(width, words, line.settings, ruler)
+    some(lock) => lock.holds(panel.words, ruler) or is_fitted_in_forms(line, words, ruler)
   }
 }
 
@@ -64,7 +64,7 @@ pub fn break_lines(panel: Panel, ruler: Ruler) -> Layout {
 
   // Several plans may be equally good. So that locking a line moves no other, the plan that she
   // locked it from is searched for again, and is kept for as long as it has the newer locks' lines.
-  basis = last_basis(panel.locks, ruler)
+  basis = last_basis(panel, ruler)
   lines = search(panel.with_oldest_locks(basis), ruler)
   if panel.locks[basis..].all(lock => lines.has(lock.line)) { return Layout { lines, basis } }
 
@@ -83,7 +83,7 @@ pub proof fn locking_moves_no_line(panel: Panel, locked: Panel, lock: Lock) {
 
   if break_lines(panel, lock.ruler) returns before {
     if before.lines.has(lock.line) and lock.basis == before.basis {
-      prove last_basis(locked.locks, lock.ruler) == before.basis
+      prove last_basis(locked, lock.ruler) == before.basis
       prove identical(locked.with_oldest_locks(before.basis), panel.with_oldest_locks(before.basis))
       prove search(panel.with_oldest_locks(before.basis), lock.ruler) == before.lines
       prove every newer in locked.locks[before.basis..] { before.lines.has(newer.line) }
@@ -93,9 +93,10 @@ pub proof fn locking_moves_no_line(panel: Panel, locked: Panel, lock: Lock) {
 
 // The basis of the plan that the newest lock was made from. It takes in any lock that has to be
 // refitted, since only the search does that.
-fn last_basis(locks: [Lock], ruler: Ruler) -> Size {
+fn last_basis(panel: Panel, ruler: Ruler) -> Size {
+  locks = panel.locks
   newest = locks.last() else return 0
-  last_refitted = locks.find_last_where(lock => not lock.holds(ruler)) else -1
+  last_refitted = locks.find_last_where(lock => not lock.holds(panel.words, ruler)) else -1
   max(min(newest.basis, locks.size), last_refitted + 1)
 }
 
@@ -300,11 +301,13 @@ fn outlines_over(
   look: Look,
 ) -> List<Outline> {
   words = match panel.lock_at(first) {
-    some(lock) if lock.holds(ruler) => return [Outline.of(lock.line, panel.words, ruler)]
+    some(lock) if lock.holds(panel.words, ruler) =>
+      return [Outline.of(lock.line, panel.words, ruler)]
     some(lock) => pin_forms(panel.words, lock.line)
     none => copy panel.words[first..end]
   }
 
+  if stand_plain(words, ruler) { return [Outline { spans: [], cost: 0 }] }
   aim = Aim.of(words, ruler, look.eases)
   eases = if look.lists_eases { aim.eases.size } else { 1 }
   var found = outlines.sample(words, aim, eases, look.ways)
@@ -337,11 +340,10 @@ fn fit_line(
 fn refit(words: [Word], lock: Lock, ruler: Ruler, avoid: [Span], tries: Size) -> Line {
   proved require lock.line.is_permitted(words)
   spec own = words[lock.line.first..lock.line.end()]
-  claim result.is_permitted(words) and result.obeys(ruler) and honors(result, lock, ruler)
-  claim lock.holds(ruler)
-    or is_closest_in_forms(line_width(result, own, ruler), own, result.settings, ruler)
+  claim result.is_permitted(words) and result.obeys(ruler) and honors(result, lock, words, ruler)
+  claim lock.holds(words, ruler) or is_fitted_in_forms(result, own, ruler)
 
-  if lock.holds(ruler) { return lock.line }
+  if lock.holds(words, ruler) { return lock.line }
   pinned = pin_forms(words, lock.line)
   fitted = fit(pinned, ruler, avoid, tries: tries)
   settings = List.filled_by(pinned.size, i => Setting {

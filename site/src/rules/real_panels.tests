@@ -4,7 +4,7 @@ import random { Rng }
 import ../examples { Example }
 import ./dots { Length }
 import ./line { Line, Setting }
-import ./panel { Panel }
+import ./panel { Panel, may_center }
 import ./panel_model { Best, could_improve_one, flaws_in, squares_in, stacks_in }
 import ./pen { Pen, StretchLimit }
 import ./plan { Plan }
@@ -160,6 +160,67 @@ test "on a long panel, no line's gaps give more than they have to" (seed: u32) {
   var panel = draw_long_panel(seed)
   panel.set_pen(Pen { ..panel.pen, closes_by: 2, opens_by: 2, most_stretches: 2 })
   expect not could_improve_one(planned_lines(panel), panel)
+}
+
+// A styled panel with headings. It has had lines locked and set by hand under other settings.
+fn draw_centered_panel(seed: Int) -> Panel {
+  var rng = random.new(seed + 2), panel = draw_styled_panel(seed)
+  panel.unlock_all()
+  for i in 0..panel.words.size {
+    if rng.chance(0.15) { panel.set_link(i, :line_end) }
+    if may_center(panel.words, i) { panel.set_centered(i, rng.chance(0.7)) }
+  }
+
+  for _ in 0..rng.below(5) {
+    plan = Plan.of(panel)
+    proposed = plan.rows[rng.below(plan.rows.size)].line
+    line = if rng.chance(0.3) { proposed } else { set_by_hand(edit rng, proposed, panel.words) }
+    if line.obeys(panel.pen.ruler()) { panel.lock(line, basis: plan.basis) }
+    panel.set_pen(match rng.below(6) {
+      0 | 1 => Pen { ..panel.pen, nib: 250 + 25 * rng.below(5) }
+      2 => Pen { ..panel.pen, gap: 3 + rng.below(3) }
+      3 => Pen { ..panel.pen, closes_by: rng.below(3), opens_by: rng.below(3) }
+      4 => Pen { ..panel.pen, most_stretches: StretchLimit.of(rng.below(4) - 1) }
+      else => panel.pen
+    })
+  }
+
+  panel
+}
+
+test "with centered lines and locks of every kind, no other plan is better" {
+  set_time_limit(180s)
+  var compared = 0, stretched_off_margin = 0, refitted = 0
+  for seed in 0..300 {
+    panel = draw_centered_panel(seed)
+    (rows, best) = (Plan.of(panel).rows, Best.of(panel))
+    lines = rows.map(row => row.line)
+    expect squares_in(lines, panel) == best.squares
+    expect rows.all(row => panel_model.is_drawn_truly(row, panel))
+    for lock in panel.locks {
+      is_kept = rows.any(row => row.line == lock.line and row.hold == :locked)
+      expect is_kept == panel_model.is_kept_as_set(lock, panel)
+    }
+
+    if best.most_ways() > most_listed / 4 { continue }
+    expect flaws_in(lines, panel) == best.fewest_flaws()
+    compared += 1
+    stretched_off_margin += rows.count(row => row.spare > 1 and not row.spans().is_empty())
+    refitted += rows.count(row => row.spare > 0 and row.hold == :refitted)
+  }
+
+  expect compared >= 270 and stretched_off_margin >= 20 and refitted >= 20
+}
+
+test "however lines may be filled, locking one moves no other" (seed: u32) {
+  set_time_limit(120s)
+  panel = draw_centered_panel(seed)
+  before = Plan.of(panel)
+  for row in before.rows.filter(it => it.hold == :free) {
+    var locked = copy panel
+    locked.lock(row.line, basis: before.basis)
+    expect planned_lines(locked) == before.rows.map(it => it.line)
+  }
 }
 
 test "a stack that only goes if several lines change at once is avoided" {

@@ -24,7 +24,7 @@ pub fn plan_with(panel: Panel, nib: Nib) -> Plan? {
   claim if result is some(plan) {
     plan.words == panel.words and plan.pen == Pen { ..panel.pen, nib } and every row in plan.rows {
       every lock in panel.locks {
-        are_apart(row.line, lock.line) or honors(row.line, lock, plan.pen.ruler())
+        are_apart(row.line, lock.line) or honors(row.line, lock, plan.words, plan.pen.ruler())
       }
     }
   }

@@ -50,7 +50,9 @@ view Verdict(plan: Plan) {
       "{plan.pen.millimeters_text(plan.measure)} × {wording.height(plan)} mm"
     </span>
     <span class="row end">
-      if summary.is_flawless() { <span class="badge success">"Every line is full"</span> }
+      if summary.is_flawless() {
+        <span class="badge success">{wording.praise(summary)}</span>
+      }
       for flaw in wording.flaws(summary) { <span class="badge danger">{flaw}</span> }
       if guesses > 0 {
         <button class="small guesses" on.click={focus.select_unmeasured()}>

@@ -98,9 +98,9 @@ view Ruling(plan: Plan, from: Int, to: Int) {
         <g transform="scale({1.0 / plan.pen.millimeters(1)})">
           <path class="baseline" d="M4 0H{-plan.pen.millimeters(plan.measure) - 4.0}"/>
           <text class="number" x="5" y="1">"{index + 1}"</text>
-          if row.shortfall != 0 {
+          if row.shortfall != 0 or row.spare > 0 {
             <text
-              class="missed"
+              class={if row.spare > 0 { "spare" } else { "missed" }}
               x={1.0 - plan.pen.millimeters(plan.measure)}
               y={-1.0 - plan.pen.millimeters(ascent)}
             >

@@ -202,3 +202,13 @@ test "gaps that give are printed at their full size, with their figures" {
   expect attributes(tab, ".sheet .tie", ["d"]) == "M-33 10q-6 5 -12 0"
   expect printed_box(tab, ".sheet :nth-child(3 of .word) .block")[0] == "95"  // 83 and the border.
 }
+
+test "a centered line is printed where it stands" {
+  tab = open_words([kalem("9"), kalem("7¾")])
+  tab.click("Word 2, قلم")
+  tab.click("Center this line")
+  tab.click("Guide")
+  expect printed_box(tab, ".sheet .word:first-child .block")[0] == "36"  // 24 and the border.
+  expect tab.texts(css(".sheet .spare")) == ["Centered, 12¼ dots spare"]
+  expect tab.count(css(".sheet .missed")) == 0
+}

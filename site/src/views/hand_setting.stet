@@ -51,7 +51,7 @@ pub view HandSetting(index: Size, word: Word) {
     }
     <small>
       if word.forms.size > 1 or not form.joins.is_empty() { "You can adjust it by hand here. " }
-      "To change its measurements, unlock the line."
+      "To change its measurements or its centering, unlock the line."
     </small>
   </div>
 }

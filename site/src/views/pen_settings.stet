@@ -128,7 +128,7 @@ view Trial(plan: Plan) {
     <strong>"{hundredths_text(plan.pen.nib)} mm"</strong>
     <span class="outcome">
       <span class={if flaws.is_empty() { "success" } else { "danger" }}>
-        if flaws.is_empty() { "Every line is full" } else { {flaws.join(", ")} }
+        if flaws.is_empty() { {wording.praise(summary)} } else { {flaws.join(", ")} }
       </span>
       <small>"{summary.lines.with_noun("line", "lines")}, {wording.height(plan)} mm high"</small>
     </span>

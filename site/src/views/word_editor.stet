@@ -2,6 +2,7 @@
 import icons { Icon }
 import ../desk
 import ../focus
+import ../rules/panel { may_center }
 import ../rules/script
 import ../rules/words { Form, FormChange, Join, Link, Word }
 import ./fields { DotsField }
@@ -29,6 +30,18 @@ view WordFields(index: Size, word: Word) {
   </fieldset>
   if desk.panel.words.get(index + 1) is some(next) {
     <LinkChooser index={index} link={word.link} next={next.text}/>
+  }
+  if may_center(desk.panel.words, index) {
+    <label>
+      <input
+        type="checkbox"
+        role="switch"
+        checked={word.centers_line}
+        disabled={is_locked}
+        on.change={desk.set_centered(index, checked)}
+      />
+      "Center this line"
+    </label>
   }
 }
 
