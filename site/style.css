@@ -2,9 +2,14 @@
 
 @palette { color: #146e7d; gray: warm }
 
+/* Many fonts lack the verse stop. fonts/make_verse_stop.py writes this one, which has nothing else. */
+@font-face { font-family: "Verse Stop"; src: url(./fonts/verse-stop.ttf); unicode-range: U+6DD; }
+
+body, bdi { font-family: "Verse Stop", var(--font-sans); }
+
 :root {
   --font-heading: "Iowan Old Style", "Palatino Linotype", Palatino, Georgia, "Liberation Serif", serif;
-  --font-arabic: Amiri, "Scheherazade New", "Noto Naskh Arabic", "Geeza Pro", "Times New Roman", "DejaVu Sans", serif;
+  --font-arabic: "Verse Stop", Amiri, "Scheherazade New", "Noto Naskh Arabic", "Geeza Pro", "Times New Roman", "DejaVu Sans", serif;
 
   /* The paper and what's written on it look the same by day and by night. */
   --paper: #f6ecd2;

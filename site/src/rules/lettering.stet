@@ -1,8 +1,12 @@
-// Cuts a word's text at its stretches, so that each part can be drawn in its measured place.
+// Cuts a word's text at its stretches and verse stops, so that each part can be drawn in its
+// measured place.
 import ./line { Block, Span }
 import ./script
 
-pub data Piece { text: Text, span: Span }
+// A verse stop is drawn as a rosette, and its text is the number that goes inside, if any.
+pub data Piece { text: Text, span: Span, is_rosette: Bool = false }
+
+const verse_stop = "\u{6dd}"
 
 // This keeps a letter in the shape that it has when it's joined.
 const joiner = "\u{200d}"
@@ -28,7 +32,53 @@ pub fn pieces(word: Str, block: Block) -> List<Piece> {
     found[found.size - 1].text.add(rest)
   }
 
-  found
+  found.flat_map(piece => cut_at_stops(piece))
+}
+
+// The parts share the piece's room as their guessed widths would.
+fn cut_at_stops(piece: Piece) -> List<Piece> {
+  if not piece.text.contains(verse_stop) { return [piece] }
+
+  var parts = List<Text>()
+  for letter in script.letters(piece.text) {
+    is_in_stop = parts.last()?.starts_with(verse_stop) else false
+    if parts.is_empty() or letter.starts_with(verse_stop) or (is_in_stop and not is_digit(letter)) {
+      parts.push("")
+    }
+
+    parts[parts.size - 1].add(letter)
+  }
+
+  widths = parts.map(part => script.guess_width(part))
+  edges = List.filled_by(parts.size + 1, i => {
+    piece.span.start + piece.span.length() * widths[..i].sum() / widths.sum()
+  })
+
+  List.filled_by(parts.size, i => Piece {
+    text: parts[i].replace(verse_stop, ""),
+    span: Span { start: edges[i], end: edges[i + 1] },
+    is_rosette: parts[i].starts_with(verse_stop),
+  })
+}
+
+fn is_digit(letter: Str) -> Bool {
+  letter.char_list().first() is some('0'..='9' | '٠'..='٩' | '۰'..='۹')
+}
+
+test "a verse stop is a piece of its own, with its number" {
+  block = Block { word: 0, form: 0, span: Span { start: 10, end: 70 }, stretches: [] }
+  (word, expected) = each(
+    ("۝", "() 10-70"),
+    ("۝١٢", "(١٢) 10-70"),
+    ("من۝", "من 10-54, () 54-70"),
+    ("۝7من", "(7) 10-34, من 34-70"),
+    ("۝۝", "() 10-40, () 40-70"),
+  )
+  shown = pieces(word, block).map(it => {
+    "{if it.is_rosette { "({it.text})" } else { it.text }} {it.span.start}-{it.span.end}"
+  })
+
+  expect shown.join(", ") == expected
 }
 
 test "a word is cut on both sides of a stretch" {

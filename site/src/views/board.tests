@@ -1,6 +1,7 @@
 import test_tabs { BrowserTab, css, wait }
 import ../helpers {
-  attributes, enter, fills, is_locked, kalem, open_words, places, span_of, stretches, toasts,
+  attributes, enter, fills, is_locked, kalem, open_new, open_words, places, span_of, stretches,
+  toasts,
 }
 
 with test_tabs
@@ -96,4 +97,13 @@ test "a centered line that doesn't fit plainly is fitted like any other" {
   tab.click(switch)
   expect fills(tab) == [fill] and places(tab, 1) == [(0, 58), last]
   expect tab.texts(css(".verdict .badge")) == [verdict]
+}
+
+test "a verse stop is drawn as a rosette, on the board and in the guide" {
+  tab = open_new("الرحيم ۝ العالمين۝٢")
+  for (step, within) in [("Words", ".lines"), ("Guide", ".sheet")] {
+    tab.click(step)
+    expect tab.texts(css("{within} .rosette")) == ["", "٢"]
+    expect tab.texts(css("{within} .script")) == ["الرحيم", "العالمين"]
+  }
 }

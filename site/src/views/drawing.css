@@ -5,6 +5,10 @@
   direction: rtl;
 }
 
+.rosette { fill: var(--ink); }
+.rosette path { fill: none; stroke: var(--ink); stroke-width: 1.1; }
+.rosette text { font-family: var(--font-arabic); text-anchor: middle; dominant-baseline: central; }
+
 .caption {
   font: 4.2px var(--font-sans);
   fill: var(--faded-ink);

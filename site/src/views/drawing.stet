@@ -59,6 +59,10 @@ view WordBlock(word: Word, block: Block) {
   <g class="word" class.alternate={block.form > 0} class.guessed={is_guess}>
     <Band class="block" span={block.span}/>
     for i, piece in lettering.pieces(word.text, block) key i {
+      if piece.is_rosette {
+        <Rosette span={piece.span} number={piece.text}/>
+        continue
+      }
       <text
         class="script"
         lang="ar"
@@ -74,6 +78,23 @@ view WordBlock(word: Word, block: Block) {
       if is_guess { "≈" }
       {dots.text(form.width)}
     </text>
+  </g>
+}
+
+// A ring of eight petals, which is 22 across with its stroke.
+const petals = "M7.4 3.1A3.1 3.1 0 0 1 3.1 7.4A3.1 3.1 0 0 1 -3.1 7.4A3.1 3.1 0 0 1 -7.4 3.1A3.1 3.1 0 0 1 -7.4 -3.1A3.1 3.1 0 0 1 -3.1 -7.4A3.1 3.1 0 0 1 3.1 -7.4A3.1 3.1 0 0 1 7.4 -3.1A3.1 3.1 0 0 1 7.4 3.1z"
+
+// Unlike the letters, it isn't pulled out of shape to fill its place.
+view Rosette(span: Span, number: Str) {
+  scale = F64(min(span.length(), 16)) / 22.0
+
+  <g class="rosette" transform="translate({middle(span)} {(descent - ascent) / 2}) scale({scale})">
+    <path d={petals}/>
+    if number.is_empty() {
+      <circle r="2.4"/>
+    } else {
+      <text lang="ar" font-size={min(12, 22 / number.char_count())}>{number}</text>
+    }
   </g>
 }
 
