@@ -3,7 +3,7 @@
 import ./aims { Frame }
 import ./dots { Length }
 import ./line { Span }
-import ./pen { Ruler }
+import ./pen { Ruler, StretchLimit }
 import ./words { Form, Join, Word }
 
 // Any amount of ornament is better than one stacked pair of stretches, or than gaps that give by
@@ -52,64 +52,92 @@ const no_limit = 1 << 20
 // How many stretches a line may take.
 pub fn full_allowance(ruler: Ruler) -> Int { ruler.most_stretches else return no_limit }
 
-fn stage_of(ruler: Ruler, table_for: fn(Int) -> Costs) -> Stage {
-  limit = ruler.most_stretches else return Stage { tables: [table_for(no_limit)] }
-  Stage { tables: List.filled_by(limit + 1, allowance => table_for(allowance)) }
+fn stage_of(limit: StretchLimit?, table_for: fn(Int) -> Costs) -> Stage {
+  most = limit else return Stage { tables: [table_for(no_limit)] }
+  Stage { tables: List.filled_by(most + 1, allowance => table_for(allowance)) }
 }
 
 // For one form, the costs before each of its joins, and then the costs after the last.
 pub data Prospect { stages: List<Stage> }
 
+// Where a word could start, if those before it weren't stretched. `longest` is the most that any
+// one stretch of the line can add to that.
+data Starts { earliest: Int, latest: Int, longest: Int, limit: StretchLimit? }
+
+// Leaves out the positions that the line can't have come to with this allowance left.
+fn Starts.trim(self, window: Span, allowance: Int) -> Span {
+  start = max(@earliest, window.start)
+  end = match @limit {
+    some(limit) => min(window.end, @latest + (limit - allowance) * @longest + 1)
+    none => window.end
+  }
+
+  Span { start, end: max(start, end) }
+}
+
 // Gives a Prospect for each form of each word. The line has to fill its frame.
 pub fn find_prospects(words: [Word], frame: Frame, avoid: [Span]) -> List<List<Prospect>> {
+  limit = frame.ruler.most_stretches
   var prospects = List<List<Prospect>>()
-  var rest = stage_of(frame.ruler, _ => Costs { from: frame.end, costs: [0] })
-  var earliest = frame.start + words.sum(word => word.narrowest()) + frame.gaps.sum()
+  var rest = stage_of(limit, _ => Costs { from: frame.end, costs: [0] })
+  var starts = Starts {
+    earliest: frame.start + words.sum(word => word.narrowest()) + frame.gaps.sum(),
+    latest: frame.start + words.sum(word => word.widest()) + frame.gaps.sum(),
+    longest: words.map(word => word.longest_stretch()).max() else 0,
+    limit,
+  }
+
   for i, word in reverse words {
     gap = frame.gaps[i]
-    earliest -= word.narrowest() + gap
-    by_form = word.forms.map(form => find_prospect(form, gap, frame.ruler, rest, earliest, avoid))
-    rest = stage_of(frame.ruler, allowance => cheapest_of(by_form, allowance, earliest))
+    starts.earliest -= word.narrowest() + gap
+    starts.latest -= word.widest() + gap
+    by_form = word.forms.map(form => find_prospect(form, gap, rest, starts, avoid))
+    rest = stage_of(limit, allowance => cheapest_of(by_form, allowance, starts))
     prospects.push(by_form)
   }
 
   prospects.reversed()
 }
 
-fn find_prospect(
-  form: Form,
-  gap: Int,
-  ruler: Ruler,
-  rest: Stage,
-  earliest: Int,
-  avoid: [Span],
-) -> Prospect {
+fn find_prospect(form: Form, gap: Int, rest: Stage, starts: Starts, avoid: [Span]) -> Prospect {
   tables = rest.tables.map(it => Costs { ..it, from: it.from - gap - form.width })
   var stages: List<Stage> = [Stage { tables }]
   for join in reverse form.joins {
-    before = stage_of(ruler, allowance => costs_before(join, allowance, stages[0], earliest, avoid))
+    before =
+      stage_of(starts.limit, allowance => costs_before(join, allowance, stages[0], starts, avoid))
     stages.insert(0, before)
   }
 
   Prospect { stages }
 }
 
-fn costs_before(join: Join, allowance: Int, after: Stage, earliest: Int, avoid: [Span]) -> Costs {
+fn costs_before(join: Join, allowance: Int, after: Stage, starts: Starts, avoid: [Span]) -> Costs {
   plain = after.table(allowance)
   if allowance == 0 { return plain }
-  from = max(earliest, min(plain.from, after.table(allowance - 1).from - join.most))
-  costs = List.filled_by(
-    max(0, plain.end() - from),
-    i => best_stretch(join, from + i, allowance, after, avoid).1,
-  )
-  Costs { from, costs }
+  stretched = after.table(allowance - 1)
+  window = Span {
+    start: min(plain.from, stretched.from - join.most),
+    end: max(plain.end(), stretched.end()),
+  }
+
+  costs_in(starts.trim(window, allowance), at => best_stretch(join, at, allowance, after, avoid).1)
 }
 
-// No word can start before `earliest`, where the narrowest forms of those before it would put it.
-fn cheapest_of(by_form: [Prospect], allowance: Int, earliest: Int) -> Costs {
-  from = max(earliest, by_form.map(it => it.stages[0].table(allowance).from).min() else 0)
-  end = by_form.map(it => it.stages[0].table(allowance).end()).max() else 0
-  Costs { from, costs: List.filled_by(end - from, i => best_form(by_form, from + i, allowance).1) }
+fn cheapest_of(by_form: [Prospect], allowance: Int, starts: Starts) -> Costs {
+  windows = by_form.map(it => it.stages[0].window(allowance))
+  window = Span {
+    start: windows.map(it => it.start).min() else 0,
+    end: windows.map(it => it.end).max() else 0,
+  }
+
+  costs_in(starts.trim(window, allowance), at => best_form(by_form, at, allowance).1)
+}
+
+fn costs_in(window: Span, cost_at: fn(Int) -> Int) -> Costs {
+  Costs {
+    from: window.start,
+    costs: List.filled_by(window.length(), i => cost_at(window.start + i)),
+  }
 }
 
 pub fn best_form(by_form: [Prospect], start: Int, allowance: Int) -> (Size, Int) {

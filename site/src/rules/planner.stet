@@ -110,7 +110,7 @@ const second_effort = 15_000
 const max_second_ways = 600
 
 // Each ease that's tried takes another pass over a line. Its work goes by the lengths that its
-// joins may have, its own length and the limit on stretches. This is the most that may be spent so.
+// words may have, its own length and the limit on stretches. This is the most that may be spent so.
 const easing_effort = 300_000_000
 
 // If gaps may give, the second look is also taken whenever this many eases can be afforded.
@@ -118,12 +118,12 @@ const least_second_eases = 16
 
 // There are always the nearest two, since a line may be able to open or to close by as little.
 fn affordable_eases(lengths: Int, ruler: Ruler) -> Size {
-  work = lengths * ruler.measure * max(1, ruler.most_stretches else 1)
+  work = lengths * ruler.measure * (1 + (ruler.most_stretches else 0) / 3)
   max(2, easing_effort / max(1, work))
 }
 
 fn count_lengths(word: Word) -> Int {
-  word.forms.sum(form => form.joins.sum(join => join.most - join.least + 1))
+  word.forms.sum(form => 1 + form.joins.sum(join => join.most - join.least + 1))
 }
 
 // How hard one look at the stacks tries. It lists up to `ways` for each line. With `lists_eases`,

@@ -105,23 +105,33 @@ fn Reach.with_form(self, form: Form, gap: Length, limit: StretchLimit?) -> Reach
   var reach = @plus(gap + form.width, gap + form.width)
   for j, join in form.joins {
     invariant every before: Int, used: Int, lengths: List<Length> {
-      stretches = used + lengths[..j].count(it => it > 0)
-      if @has(before, used) and suit(lengths, form) and is_within(stretches, limit) {
-        reach.has(before + gap + form.width + lengths[..j].sum(it => Int(it)), stretches)
+      if @has(before, used) and suit(lengths, form) {
+        stretches = used + lengths[..j].count(it => it > 0)
+        width = before + gap + form.width + lengths[..j].sum(it => Int(it))
+        if is_within(stretches, limit) { reach.has(width, stretches) }
       }
     }
 
-    reach = reach.union(reach.with_one_more_stretch(limit).plus(join.least, join.most))
+    reach = reach.union(reach.stretched(join, limit))
   }
 
   reach
 }
 
-// Counts a stretch, and leaves out the widths that have none to spare.
-fn Reach.with_one_more_stretch(self, limit: StretchLimit?) -> Reach {
-  most = limit else return self
-  spare = @ranges.filter(range => range.stretches < most)
-  Reach { ranges: spare.map(range => Range { ..range, stretches: range.stretches + 1 }) }
+// Leaves out the widths that have no stretch to spare.
+fn Reach.stretched(self, join: Join, limit: StretchLimit?) -> Reach {
+  claim every width: Int, used: Int, added: Int {
+    if @has(width, used) and join.least <= added <= join.most and is_within(used + 1, limit) {
+      result.has(width + added, used + 1)
+    }
+  }
+
+  most = limit else return @plus(join.least, join.most)
+  ranges = @ranges.filter(it => it.stretches < most).map(it => {
+    Range { low: it.low + join.least, high: it.high + join.most, stretches: it.stretches + 1 }
+  })
+
+  Reach { ranges }
 }
 
 fn Reach.plus(self, least: Int, most: Int) -> Reach {
@@ -131,6 +141,9 @@ fn Reach.plus(self, least: Int, most: Int) -> Reach {
 
   Reach { ranges: @ranges.map(it => Range { ..it, low: it.low + least, high: it.high + most }) }
 }
+
+// Sorting by one number is much quicker than by a pair.
+const beyond_any_width = 1 << 24
 
 // Ranges that meet are merged, or their number would double at every join. So are those beyond the
 // longest line, where only the least width matters.
@@ -146,14 +159,17 @@ fn Reach.union(self, other: Reach) -> Reach {
   }
 
   var ranges = List<Range>()
-  sorted = (@ranges + other.ranges).sorted_by(it => (it.stretches, it.low))
+  sorted = (@ranges + other.ranges).sorted_by(it => it.stretches * beyond_any_width + it.low)
   for i, range in sorted {
     invariant every width: Int, stretches: Int {
       if covers(sorted[..i], width, stretches) { covers(ranges, width, stretches) }
     }
 
     invariant if ranges.last() is some(last) {
-      every later in sorted[i..] { (last.stretches, last.low) <= (later.stretches, later.low) }
+      every later in sorted[i..] {
+        last.stretches * beyond_any_width + last.low
+          <= later.stretches * beyond_any_width + later.low
+      }
     }
 
     if ranges.last() is some(last)

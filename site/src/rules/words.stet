@@ -120,6 +120,15 @@ pub fn Word.narrowest(self) -> Int {
   @forms.map(form => Int(form.width)).min() else panic("every word has a form")
 }
 
+pub fn Word.widest(self) -> Int {
+  @forms.map(form => Int(form.width)).max() else panic("every word has a form")
+}
+
+// That's 0 if it has no join.
+pub fn Word.longest_stretch(self) -> Int {
+  @forms.flat_map(form => form.joins.map(join => Int(join.most))).max() else 0
+}
+
 // The word with no other form but this one.
 pub fn Word.in_form(self, index: Size) -> Word { Word { ..self, forms: [@forms[index]] } }
 
