@@ -1,7 +1,7 @@
 // What a line's words aim for: the width that's closest to the margin, and the gaps with which they
 // can be written at it.
 import ./line { gaps_after, indent, is_closest, least_width }
-import ./pen { Ruler }
+import ./pen { Ruler, keeps_to_range }
 import ./reach { Reach }
 import ./words { Word }
 
@@ -12,7 +12,7 @@ pub data Aim { ruler: Ruler, width: Int, eases: List<Int> }
 pub fn Aim.of(words: [Word], ruler: Ruler, tries: Size) -> Aim {
   require not words.is_empty()
   claim result.ruler == ruler and is_closest(result.width, words, ruler)
-  claim every ease in result.eases { ruler.permits_ease(ease, words.size - 1) }
+  claim every ease in result.eases { keeps_to_range(ease, words.size - 1, ruler) }
   claim if least_width(words, ruler.least_gap()) <= ruler.measure { result.width <= ruler.measure }
 
   reach = Reach.of(words, ruler)
@@ -28,10 +28,5 @@ pub data Frame { ruler: Ruler, start: Int, end: Int, gaps: List<Int> }
 
 pub fn Aim.frame(self, words: [Word], ease: Int) -> Frame {
   start = indent(words, @width, @ruler)
-  Frame {
-    ruler: @ruler,
-    start,
-    end: start + @width,
-    gaps: gaps_after(words.size, @ruler.gap, ease),
-  }
+  Frame { ruler: @ruler, start, end: start + @width, gaps: gaps_after(words.size, @ruler, ease) }
 }

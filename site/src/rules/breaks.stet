@@ -1,5 +1,5 @@
 // Chooses where lines may end, by their widths alone.
-import ./line { least_width, stand_plain }
+import ./line { least_width, plain_line }
 import ./panel { Panel, may_break_at }
 import ./pen { Ruler }
 import ./reach { Reach }
@@ -92,7 +92,7 @@ fn endings(panel: Panel, ruler: Ruler, first: Size) -> List<Ending> {
     width = reach.closest(ruler, end - first - 1)
     shortfall = ruler.measure - width
     if may_break_at(panel.words, end) and (shortfall >= 0 or found.is_empty()) {
-      is_plain = stand_plain(panel.words[first..end], ruler)
+      is_plain = plain_line(panel.words[first..end], ruler) is not none
       found.push(Ending {
         end,
         shortfall: if word.centers_line { min(shortfall, 0) } else { shortfall },

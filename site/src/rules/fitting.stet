@@ -7,7 +7,7 @@ import ./costs {
 import ./dots { Length }
 import ./line {
   Line, Setting, Span, are_permitted, count_stacks, count_stretches, is_fitted, keep_to_limit,
-  least_width, line_width, stand_plain,
+  least_width, line_width, is_obedient, plain_line,
 }
 import ./pen { Ruler }
 import ./words { Word }
@@ -21,15 +21,13 @@ pub fn ornament_cost(settings: [Setting]) -> Int {
 // as it can unless it's centered and fits plainly. It tries up to `tries` eases.
 pub fn fit(words: [Word], ruler: Ruler, avoid: [Span], tries: Size = 1) -> Line {
   require not words.is_empty()
-  claim result.first == 0 and are_permitted(result.settings, words) and result.obeys(ruler)
+  claim result.first == 0 and are_permitted(result.settings, words) and is_obedient(result, ruler)
   claim is_fitted(result, words, ruler)
   claim if least_width(words, ruler.least_gap()) <= ruler.measure {
     line_width(result, words, ruler) <= ruler.measure
   }
 
-  if stand_plain(words, ruler) {
-    return Line { first: 0, settings: words.map(word => Setting.plain(word, 0)) }
-  }
+  if plain_line(words, ruler) is some(plain) { return plain }
 
   aim = Aim.of(words, ruler, tries)
   line = fit_to(words, aim, avoid)

@@ -1,7 +1,7 @@
 // One line of a panel: which words are on it, how each is written, and where that puts it.
 // Positions are in quarters of a dot from the right margin, where the writing begins.
 import ./dots { Length }
-import ./pen { Ruler }
+import ./pen { Ruler, keeps_to_range, play_of }
 import ./words { Word }
 
 // How one word is written. It has a stretch for each of the form's joins, which is 0 for a join
@@ -37,28 +37,59 @@ pub fn Line.is_permitted(self, words: [Word]) -> Bool {
     and every i in 0..@settings.size { @settings[i].is_permitted(words[@first + i]) }
 }
 
-pub fn count_stretches(settings: [Setting]) -> Int {
+pub spec fn count_stretches(settings: [Setting]) -> Int {
   settings.sum(setting => setting.stretches.count(length => length > 0))
 }
 
-pub fn keep_to_limit(settings: [Setting], ruler: Ruler) -> Bool {
+pub spec fn keep_to_limit(settings: [Setting], ruler: Ruler) -> Bool {
   limit = ruler.most_stretches else return true
   count_stretches(settings) <= limit
 }
 
 // Whether the line keeps to what she has set for every line.
+pub spec fn is_obedient(line: Line, ruler: Ruler) -> Bool {
+  keep_to_limit(line.settings, ruler) and keeps_to_range(line.ease, line.settings.size - 1, ruler)
+}
+
+pub fn Line.is_within_limit(self, ruler: Ruler) -> Bool {
+  claim result == keep_to_limit(@settings, ruler)
+
+  limit = ruler.most_stretches else return true
+  @settings.sum(setting => setting.stretches.count(length => length > 0)) <= limit
+}
+
 pub fn Line.obeys(self, ruler: Ruler) -> Bool {
-  keep_to_limit(@settings, ruler) and ruler.permits_ease(@ease, @settings.size - 1)
+  claim result == is_obedient(self, ruler)
+
+  gaps = @settings.size - 1
+  @is_within_limit(ruler) and ruler.least_ease(gaps) <= @ease <= ruler.most_ease(gaps)
 }
 
 // The gap after each of a line's words, with the wider ones first. The last word has none.
-pub fn gaps_after(words: Size, usual: Length, ease: Int) -> List<Int> {
-  claim result.size == words
+pub fn gaps_after(words: Size, ruler: Ruler, ease: Int) -> List<Int> {
+  require words > 0
+  claim result.size == words and result[words - 1] == 0
+  claim if keeps_to_range(ease, words - 1, ruler) {
+    result.sum(gap => gap - ruler.gap) == ease - ruler.gap
+      and every gap in result[..words - 1] { ruler.least_gap() <= gap <= ruler.most_gap() }
+  }
 
-  List.filled_by(words, i => {
-    if i == words - 1 { return 0 }
-    usual + ease.floor_div(words - 1) + Int(i < ease.floor_mod(words - 1))
-  })
+  claim every j in 0..words - 1 {
+    every i in 0..j { result[j] <= result[i] <= result[j] + 1 }
+  }
+
+  if words == 1 { return [0] }
+  (share, wider) = (ease.floor_div(words - 1), ease.floor_mod(words - 1))
+  var gaps = List<Int>()
+  for i in 0..words - 1 {
+    invariant gaps.size == i and gaps.sum(gap => gap - ruler.gap) == i * share + min(i, wider)
+    invariant every k in 0..i { gaps[k] == ruler.gap + share + Int(k < wider) }
+
+    gaps.push(ruler.gap + share + Int(i < wider))
+  }
+
+  gaps.push(0)
+  gaps
 }
 
 pub spec fn are_permitted(settings: [Setting], words: [Word]) -> Bool {
@@ -79,6 +110,19 @@ pub spec fn width_of(words: [Word], settings: [Setting], gap: Int, count: Int) -
     + word_width(words[count - 1], settings[count - 1])
 }
 
+pub proof fn same_width(
+  a: [Word],
+  in_a: [Setting],
+  b: [Word],
+  in_b: [Setting],
+  gap: Int,
+  count: Int,
+) {
+  require a.size == in_a.size == b.size == in_b.size
+  require every i in 0..a.size { word_width(a[i], in_a[i]) == word_width(b[i], in_b[i]) }
+  claim width_of(a, in_a, gap, count) == width_of(b, in_b, gap, count)
+}
+
 // How wide a line is, from the start of its first word to the end of its last. `own` has its words.
 pub spec fn line_width(line: Line, own: [Word], ruler: Ruler) -> Int {
   width_of(own, line.settings, ruler.gap, own.size) + line.ease
@@ -97,9 +141,27 @@ pub spec fn least_width(words: [Word], gap: Int) -> Int {
 pub fn are_centered(words: [Word]) -> Bool { words.last()?.centers_line else false }
 
 // Whether they make one that fits in usual forms, at the usual gap, with no stretch.
-pub fn stand_plain(words: [Word], ruler: Ruler) -> Bool {
-  are_centered(words)
-    and words.sum(word => word.forms[0].width + ruler.gap) - ruler.gap <= ruler.measure
+pub spec fn fit_plainly(words: [Word], ruler: Ruler) -> Bool {
+  usual = words.map(_ => Setting { form: 0, stretches: [] })
+  are_centered(words) and width_of(words, usual, ruler.gap, words.size) <= ruler.measure
+}
+
+// These words as they're written then. Returns none if they aren't centered, or don't fit so.
+pub fn plain_line(words: [Word], ruler: Ruler) -> Line? {
+  claim (result is not none) == fit_plainly(words, ruler)
+  claim if result is some(line) {
+    line.first == 0
+      and are_permitted(line.settings, words)
+      and is_obedient(line, ruler)
+      and is_fitted(line, words, ruler)
+      and line_width(line, words, ruler) <= ruler.measure
+  }
+
+  if not are_centered(words) { return none }
+  line = Line { first: 0, settings: words.map(word => Setting.plain(word, 0)) }
+  spec usual = words.map(_ => Setting { form: 0, stretches: [] })
+  proof same_width(words, line.settings, words, usual, ruler.gap, words.size)
+  if line.width(words, ruler) <= ruler.measure { line } else { none }
 }
 
 // Whether the line has the usual gaps, and no stretch.
@@ -121,7 +183,7 @@ pub spec fn is_as_close(width: Int, other: Int, measure: Int) -> Bool {
 
 // However the gaps open from their narrowest, these settings do no better than `width`.
 pub spec fn is_no_worse(width: Int, words: [Word], other: [Setting], ruler: Ruler) -> Bool {
-  every opening in 0..=ruler.play(words.size - 1) {
+  every opening in 0..=play_of(ruler, words.size - 1) {
     is_as_close(
       width,
       width_of(words, other, ruler.least_gap(), words.size) + opening,
@@ -153,7 +215,7 @@ pub spec fn is_closest_in_forms(width: Int, words: [Word], kept: [Setting], rule
 // A centered line that fits plainly is written so. Any other comes as close to the margin as it
 // can.
 pub spec fn is_fitted(line: Line, own: [Word], ruler: Ruler) -> Bool {
-  if stand_plain(own, ruler) {
+  if fit_plainly(own, ruler) {
     line.is_bare() and every setting in line.settings { setting.form == 0 }
   } else {
     is_closest(line_width(line, own, ruler), own, ruler)
@@ -201,6 +263,7 @@ fn place_word(index: Size, word: Word, setting: Setting, start: Int) -> Block {
   claim result.word == index and result.span.start == start and is_true_to(result, word)
   claim follows(result, word, setting) and holds_its_stretches(result)
   claim result.span.end == start + word_width(word, setting)
+  claim result.stretches.size == setting.stretches.count(length => length > 0)
 
   form = word.forms[setting.form]
   var stretches = List<Stretch>(), added = 0
@@ -309,11 +372,24 @@ pub fn Line.blocks(self, words: [Word], ruler: Ruler) -> List<Block> {
   claim result[0].span.start
     == if are_centered(own) { max(0, ruler.measure - line_width(self, own, ruler)) / 2 } else { 0 }
   claim are_evenly_spaced(result, ruler)
+  claim result.sum(block => block.stretches.size) == count_stretches(@settings)
   claim result[result.size - 1].span.end == result[0].span.start + line_width(self, own, ruler)
 
-  gaps = gaps_after(@settings.size, ruler.gap, @ease)
+  gaps = gaps_after(@settings.size, ruler, @ease)
   var blocks = List<Block>(), start = indent(words[@first..@end()], @width(words, ruler), ruler)
+  spec first_start = start
   for i, setting in @settings {
+    invariant blocks.size == i
+      and (if i == 0 { start } else { blocks[0].span.start }) == first_start
+    invariant if i > 0 { start == blocks[i - 1].span.end + gaps[i - 1] }
+    invariant every k in 1..i { blocks[k].span.start - blocks[k - 1].span.end == gaps[k - 1] }
+    invariant start
+      == first_start
+        + width_of(own, @settings, ruler.gap, i)
+        + ruler.gap
+        + gaps[..i].sum(gap => gap - ruler.gap)
+    invariant blocks.sum(block => block.stretches.size) == count_stretches(@settings[..i])
+
     block = place_word(@first + i, words[@first + i], setting, start)
     start = block.span.end + gaps[i]
     blocks.push(block)

@@ -33,10 +33,9 @@ test "stretches that only touch aren't stacked" {
   expect count_stacks(upper, [Span { start: 4, end: 9 }]) == 2
 }
 
-test gaps_after {
-  1, 4, 0   => [0]
-  4, 4, 0   => [4, 4, 4, 0]
-  4, 4, 5   => [6, 6, 5, 0]
-  4, 4, -1  => [4, 4, 3, 0]
-  4, 4, -12 => [0, 0, 0, 0]
+test "gaps differ by a quarter at most, with the wider ones first" {
+  ruler = Ruler { measure: 0, gap: 4, closes_by: 4, opens_by: 4 }
+  expect gaps_after(1, ruler, 0) == [0]
+  expect [0, 5, -1, -12].map(ease => gaps_after(4, ruler, ease))
+    == [[4, 4, 4, 0], [6, 6, 5, 0], [4, 4, 3, 0], [0, 0, 0, 0]]
 }

@@ -1,6 +1,6 @@
 // Everything that the calligrapher has decided about a panel. The plan is worked out from this.
 import json { Json }
-import ./line { Line, keep_to_limit }
+import ./line { Line, is_obedient, line_width }
 import ./pen { Pen, Ruler }
 import ./words { Change, Link, Word, adds_no_stray_join }
 
@@ -9,7 +9,19 @@ import ./words { Change, Link, Word, adds_no_stray_join }
 pub data Lock { line: Line, ruler: Ruler, basis: Size = 0 }
 
 // Whether the line stands just as she locked it. If it doesn't, it's refitted.
+pub spec fn is_held(lock: Lock, words: [Word], ruler: Ruler) -> Bool {
+  line = lock.line
+  fits_centered = line.is_permitted(words)
+    and words[line.end() - 1].centers_line
+    and line_width(line, words[line.first..line.end()], ruler) <= ruler.measure
+  is_obedient(line, ruler)
+    and ruler.gap == lock.ruler.gap
+    and (ruler.measure == lock.ruler.measure or fits_centered)
+}
+
 pub fn Lock.holds(self, words: [Word], ruler: Ruler) -> Bool {
+  claim result == is_held(self, words, ruler)
+
   if ruler.gap != @ruler.gap or not @line.obeys(ruler) { return false }
   if ruler.measure == @ruler.measure { return true }
 
@@ -160,16 +172,16 @@ pub fn Panel.lock(edit self, line: Line, basis: Size = 0) {
   claim if succeeds { @locks.has(lock) } else { identical(self, old self) }
 
   // A line that the pen forbids is always refused, so a new lock holds.
-  claim if succeeds { lock.holds(@words, @pen.ruler()) }
+  claim if succeeds { is_held(lock, @words, @pen.ruler()) }
 
   // Any other sound line that has no locked word is never refused, and becomes the newest lock.
   claim if is_sound(@words, line)
-      and line.obeys(@pen.ruler())
+      and is_obedient(line, @pen.ruler())
       and (old @locks).all(other => are_apart(other.line, line)) {
     succeeds and identical(@locks, old @locks + [lock])
   }
 
-  if not keep_to_limit(line.settings, @pen.ruler()) { fail Conflict.over_limit }
+  if not line.is_within_limit(@pen.ruler()) { fail Conflict.over_limit }
   if not line.obeys(@pen.ruler()) { fail Conflict.out_of_date }
   @keep(Lock { line, ruler: @pen.ruler(), basis })
 }

@@ -63,12 +63,21 @@ pub fn Ruler.least_ease(self, gaps: Int) -> Int { gaps * (@least_gap() - @gap) }
 
 pub fn Ruler.most_ease(self, gaps: Int) -> Int { gaps * @opens_by }
 
-pub fn Ruler.permits_ease(self, ease: Int, gaps: Int) -> Bool {
-  @least_ease(gaps) <= ease <= @most_ease(gaps)
+// How much wider this many gaps can be than they are at their narrowest.
+pub fn Ruler.play(self, gaps: Int) -> Int {
+  claim result == play_of(self, gaps)
+
+  @most_ease(gaps) - @least_ease(gaps)
 }
 
-// How much wider this many gaps can be than they are at their narrowest.
-pub fn Ruler.play(self, gaps: Int) -> Int { @most_ease(gaps) - @least_ease(gaps) }
+pub spec fn play_of(ruler: Ruler, gaps: Int) -> Int {
+  gaps * (min(ruler.closes_by, ruler.gap) + ruler.opens_by)
+}
+
+// Whether this many gaps can share the ease, with none outside her range.
+pub spec fn keeps_to_range(ease: Int, gaps: Int, ruler: Ruler) -> Bool {
+  -gaps * min(ruler.closes_by, ruler.gap) <= ease <= gaps * ruler.opens_by
+}
 
 const nanometers_per_hundredth = 10_000
 

@@ -2,9 +2,9 @@
 // very blocks that are drawn.
 import ./line {
   Block, Line, Span, are_evenly_spaced, count_stacks, follows, holds_its_stretches, is_fitted,
-  is_fitted_in_forms, is_true_to, line_width, share_a_place,
+  is_fitted_in_forms, is_obedient, is_true_to, line_width, share_a_place,
 }
-import ./panel { Panel, are_apart }
+import ./panel { Panel, are_apart, is_held }
 import ./pen { Pen, Ruler }
 import ./planner { Layout, honors }
 import ./words { Word }
@@ -79,7 +79,7 @@ pub fn Plan.of(panel: Panel) -> Plan {
     match panel.lock_at(row.line.first) {
       none => row.hold == :free
       some(lock) => row.hold
-        == if lock.holds(words, panel.pen.ruler()) { Hold.locked } else { :refitted }
+        == if is_held(lock, words, panel.pen.ruler()) { Hold.locked } else { :refitted }
     }
   }
 
@@ -123,11 +123,15 @@ pub fn Plan.of(panel: Panel) -> Plan {
 }
 
 fn Row.of(line: Line, panel: Panel, ruler: Ruler) -> Row {
-  proved require line.is_permitted(panel.words) and line.obeys(ruler)
+  proved require line.is_permitted(panel.words) and is_obedient(line, ruler)
   proved require planner.is_well_filled(line, panel, ruler)
   claim is_as_full_as_it_may_be(result, panel.words, ruler)
   claim if result.hold == :free and result.shortfall < 0 {
     every word in line.first..line.end() - 1 { panel.words[word].link == :tied }
+  }
+
+  claim if ruler.most_stretches is some(limit) {
+    result.blocks.sum(it => it.stretches.size) <= limit
   }
 
   claim result.line == line and is_drawn_from_its_line(result, panel.words, ruler)

@@ -5,11 +5,12 @@ import ./breaks
 import ./costs { give_cost, stack_cost }
 import ./fitting { fit, fit_to }
 import ./line {
-  Line, Setting, Span, are_permitted, count_stacks, have_same_forms, is_fitted, is_fitted_in_forms,
-  is_no_worse, keep_to_limit, line_width, stand_plain, width_of, word_width,
+  Line, Setting, Span, are_centered, are_permitted, count_stacks, count_stretches, fit_plainly,
+  have_same_forms, is_fitted, is_fitted_in_forms, is_no_worse, keep_to_limit, line_width,
+  is_obedient, plain_line, same_width,
 }
 import ./outlines { Outline }
-import ./panel { Lock, Panel, are_apart, is_sound, may_break_at }
+import ./panel { Lock, Panel, are_apart, is_held, is_sound, may_break_at }
 import ./pen { Ruler }
 import ./words { Word }
 
@@ -19,11 +20,11 @@ pub spec fn honors(line: Line, lock: Lock, words: [Word], ruler: Ruler) -> Bool 
   line.first == lock.line.first
     and line.settings.size == lock.line.settings.size
     and (every i in 0..line.settings.size { line.settings[i].form == lock.line.settings[i].form })
-    and (not lock.holds(words, ruler) or line == lock.line)
+    and (not is_held(lock, words, ruler) or line == lock.line)
 }
 
 pub spec fn is_allowed(line: Line, panel: Panel, ruler: Ruler) -> Bool {
-  is_sound(panel.words, line) and line.obeys(ruler) and every lock in panel.locks {
+  is_sound(panel.words, line) and is_obedient(line, ruler) and every lock in panel.locks {
     are_apart(line, lock.line) or honors(line, lock, panel.words, ruler)
   }
 }
@@ -38,7 +39,7 @@ pub spec fn is_well_filled(line: Line, panel: Panel, ruler: Ruler) -> Bool {
     none => is_fitted(line, words, ruler)
       and (width <= ruler.measure
         or every i in line.first..line.end() - 1 { panel.words[i].link == :tied })
-    some(lock) => lock.holds(panel.words, ruler) or is_fitted_in_forms(line, words, ruler)
+    some(lock) => is_held(lock, panel.words, ruler) or is_fitted_in_forms(line, words, ruler)
   }
 }
 
@@ -83,10 +84,17 @@ pub proof fn locking_moves_no_line(panel: Panel, locked: Panel, lock: Lock) {
 
   if break_lines(panel, lock.ruler) returns before {
     if before.lines.has(lock.line) and lock.basis == before.basis {
-      prove last_basis(locked, lock.ruler) == before.basis
-      prove identical(locked.with_oldest_locks(before.basis), panel.with_oldest_locks(before.basis))
-      prove search(panel.with_oldest_locks(before.basis), lock.ruler) == before.lines
-      prove every newer in locked.locks[before.basis..] { before.lines.has(newer.line) }
+      if break_lines(locked, lock.ruler) returns _ {
+        prove is_held(lock, locked.words, lock.ruler)
+        prove every older in panel.locks[before.basis..] { is_held(older, panel.words, lock.ruler) }
+        prove last_basis(locked, lock.ruler) == before.basis
+        prove identical(
+          locked.with_oldest_locks(before.basis),
+          panel.with_oldest_locks(before.basis),
+        )
+        prove search(panel.with_oldest_locks(before.basis), lock.ruler) == before.lines
+        prove every newer in locked.locks[before.basis..] { before.lines.has(newer.line) }
+      }
     }
   }
 }
@@ -94,6 +102,11 @@ pub proof fn locking_moves_no_line(panel: Panel, locked: Panel, lock: Lock) {
 // The basis of the plan that the newest lock was made from. It takes in any lock that has to be
 // refitted, since only the search does that.
 fn last_basis(panel: Panel, ruler: Ruler) -> Size {
+  spec recorded = min(panel.locks.last()?.basis else 0, panel.locks.size)
+  claim recorded <= result <= panel.locks.size
+  claim every i in result..panel.locks.size { is_held(panel.locks[i], panel.words, ruler) }
+  claim result == recorded or not is_held(panel.locks[result - 1], panel.words, ruler)
+
   locks = panel.locks
   newest = locks.last() else return 0
   last_refitted = locks.find_last_where(lock => not lock.holds(panel.words, ruler)) else -1
@@ -174,12 +187,29 @@ fn sum_over(ends: [List<Size>], figures: [Int]) -> Int {
   total
 }
 
-// Each line is fitted between the one that's settled above it and the best draft for the one below.
 fn search_among(ends: [List<Size>], look: Look, panel: Panel, ruler: Ruler) -> List<Line> {
   proved require breaks.are_usable(ends, panel, ruler)
   claim run_to(result, panel.words.size)
   claim every line in result { is_allowed(line, panel, ruler) }
   claim every line in result { is_well_filled(line, panel, ruler) }
+
+  lines = fit_downward(ends, look, panel, ruler)
+  if ruler.has_range() { settle(lines, panel, ruler) } else { lines }
+}
+
+spec fn has_usable_ends(line: Line, panel: Panel, ruler: Ruler) -> Bool {
+  may_break_at(panel.words, line.first)
+    and breaks.may_run(panel, line.first, line.end())
+    and breaks.fits_or_is_whole(panel, ruler, line.first, line.end())
+}
+
+// Each line is fitted between the one that's settled above it and the best draft for the one below.
+fn fit_downward(ends: [List<Size>], look: Look, panel: Panel, ruler: Ruler) -> List<Line> {
+  proved require breaks.are_usable(ends, panel, ruler)
+  claim run_to(result, panel.words.size)
+  claim every line in result { is_allowed(line, panel, ruler) }
+  claim every line in result { is_well_filled(line, panel, ruler) }
+  claim every line in result { has_usable_ends(line, panel, ruler) }
   claim every j in 0..result.size {
     every i in 0..j { result[i].end() <= result[j].first }
   }
@@ -196,16 +226,29 @@ fn search_among(ends: [List<Size>], look: Look, panel: Panel, ruler: Ruler) -> L
     lines.push(line)
   }
 
-  if ruler.has_range() { settle(edit lines, panel, ruler) }
   lines
 }
 
 // A line may have given way to a draft that wasn't taken. So each is fitted again between its real
 // neighbors, until none can undo a stack or bring its gaps nearer the usual.
-fn settle(edit lines: List<Line>, panel: Panel, ruler: Ruler) {
+fn settle(fitted: [Line], panel: Panel, ruler: Ruler) -> List<Line> {
+  proved require every line in fitted {
+    has_usable_ends(line, panel, ruler)
+      and is_allowed(line, panel, ruler)
+      and is_well_filled(line, panel, ruler)
+  }
+
+  claim have_same_breaks(result, fitted)
+  claim every line in result { is_allowed(line, panel, ruler) }
+  claim every line in result { is_well_filled(line, panel, ruler) }
+
   tries = affordable_eases(panel.words.sum(count_lengths), ruler)
-  var i = 0
+  var lines: List<Line> = fitted, i = 0
   while i < lines.size {
+    invariant have_same_breaks(lines, fitted) and i >= 0
+    invariant every line in lines { is_allowed(line, panel, ruler) }
+    invariant every line in lines { is_well_filled(line, panel, ruler) }
+
     line = lines[i]
     around = [i - 1, i + 1].flat_map(at => lines.get(at)?.stretch_spans(panel.words, ruler) else [])
     flaws = flaws_between(around, line, panel, ruler)
@@ -220,6 +263,13 @@ fn settle(edit lines: List<Line>, panel: Panel, ruler: Ruler) {
 
     i += 1
   }
+
+  lines
+}
+
+spec fn have_same_breaks(a: [Line], b: [Line]) -> Bool {
+  a.size == b.size
+    and every i in 0..a.size { a[i].first == b[i].first and a[i].end() == b[i].end() }
 }
 
 fn flaws_between(around: [Span], line: Line, panel: Panel, ruler: Ruler) -> (Int, Int) {
@@ -307,7 +357,7 @@ fn outlines_over(
     none => copy panel.words[first..end]
   }
 
-  if stand_plain(words, ruler) { return [Outline { spans: [], cost: 0 }] }
+  if plain_line(words, ruler) is not none { return [Outline { spans: [], cost: 0 }] }
   aim = Aim.of(words, ruler, look.eases)
   eases = if look.lists_eases { aim.eases.size } else { 1 }
   var found = outlines.sample(words, aim, eases, look.ways)
@@ -340,8 +390,10 @@ fn fit_line(
 fn refit(words: [Word], lock: Lock, ruler: Ruler, avoid: [Span], tries: Size) -> Line {
   proved require lock.line.is_permitted(words)
   spec own = words[lock.line.first..lock.line.end()]
-  claim result.is_permitted(words) and result.obeys(ruler) and honors(result, lock, words, ruler)
-  claim lock.holds(words, ruler) or is_fitted_in_forms(result, own, ruler)
+  claim result.is_permitted(words)
+    and is_obedient(result, ruler)
+    and honors(result, lock, words, ruler)
+  claim is_held(lock, words, ruler) or is_fitted_in_forms(result, own, ruler)
 
   if lock.holds(words, ruler) { return lock.line }
   pinned = pin_forms(words, lock.line)
@@ -354,25 +406,25 @@ fn refit(words: [Word], lock: Lock, ruler: Ruler, avoid: [Span], tries: Size) ->
   // Each way to write the line in these forms is a way to write the pinned words, at the same
   // width.
   proof same_width(own, settings, pinned, fitted.settings, ruler.gap, own.size)
+  spec unstretched = settings.map(it => Setting { form: it.form, stretches: [] })
+  spec usual = pinned.map(_ => Setting { form: 0, stretches: [] })
+  proof same_width(own, unstretched, pinned, usual, ruler.gap, own.size)
+  prove are_centered(own) == are_centered(pinned)
+  prove count_stretches(settings) == count_stretches(fitted.settings)
   prove every other: List<Setting> {
-    if are_permitted(other, own)
+    if not fit_plainly(pinned, ruler)
+        and are_permitted(other, own)
         and keep_to_limit(other, ruler)
         and have_same_forms(other, settings) {
       is_no_worse(line_width(fitted, pinned, ruler), own, other, ruler)
     }
   } by {
     spec twin = other.map(it => Setting { ..it, form: 0 })
-    prove are_permitted(twin, pinned)
+    prove are_permitted(twin, pinned) and count_stretches(twin) == count_stretches(other)
     same_width(own, other, pinned, twin, ruler.least_gap(), own.size)
   }
 
   Line { first: lock.line.first, settings, ease: fitted.ease }
-}
-
-proof fn same_width(a: [Word], in_a: [Setting], b: [Word], in_b: [Setting], gap: Int, count: Int) {
-  require a.size == in_a.size == b.size == in_b.size
-  require every i in 0..a.size { word_width(a[i], in_a[i]) == word_width(b[i], in_b[i]) }
-  claim width_of(a, in_a, gap, count) == width_of(b, in_b, gap, count)
 }
 
 // The line's words, each with no other form than the one that it has there.

@@ -5,7 +5,7 @@ import ./line {
   Setting, are_permitted, count_stretches, is_as_close, keep_to_limit, least_width, narrowest_form,
   width_of, word_width,
 }
-import ./pen { Ruler, StretchLimit, max_measure }
+import ./pen { Ruler, StretchLimit, keeps_to_range, max_measure, play_of }
 import ./words { Form, Join, Word }
 
 // Widths that take this many stretches. Those are only counted if there's a limit on them.
@@ -20,6 +20,8 @@ spec fn covers(ranges: [Range], width: Int, stretches: Int) -> Bool {
 }
 
 pub spec fn Reach.has(self, width: Int, stretches: Int) -> Bool {
+  opaque
+
   covers(@ranges, width, stretches)
 }
 
@@ -35,6 +37,9 @@ pub spec fn Reach.is_at_least(self, least: Int) -> Bool {
 
 // Unlike an Int, its width has no limit, so a claim can add to it.
 spec data Bound { width: Int }
+
+// The same, for a number of stretches.
+spec data Count { stretches: Int }
 
 // The reach of a line that has no words yet. The first word makes up for the gap.
 pub fn Reach.new(gap: Length) -> Reach { Reach { ranges: [Range { low: -gap, high: -gap }] } }
@@ -52,17 +57,43 @@ pub fn Reach.of(words: [Word], ruler: Ruler) -> Reach {
   claim result.has(least_width(words, ruler.least_gap()), 0)
 
   var reach = Reach(ruler.least_gap())
-  for word in words {
+  for i, word in words {
+    invariant every settings: List<Setting> {
+      if are_permitted(settings, words) and keep_to_limit(settings, ruler) {
+        reach.has(width_of(words, settings, ruler.least_gap(), i), count_stretches(settings[..i]))
+      }
+    }
+
+    spec before = reach
     reach = reach.with_word(word, ruler.least_gap(), ruler.most_stretches)
+    prove every settings: List<Setting> {
+      if are_permitted(settings, words) and keep_to_limit(settings, ruler) {
+        reach.has(
+          width_of(words, settings, ruler.least_gap(), i + 1),
+          count_stretches(settings[..i + 1]),
+        )
+      }
+    } by {
+      spec width = width_of(words, settings, ruler.least_gap(), i)
+      spec used = Count { stretches: count_stretches(settings[..i]) }
+      prove count_stretches(settings[..i + 1])
+        == used.stretches + settings[i].stretches.count(it => it > 0)
+      prove count_stretches(settings[..i + 1]) <= count_stretches(settings)
+      prove before.has(width, used.stretches) and settings[i].is_permitted(word)
+      prove reach.has(
+        width + ruler.least_gap() + word_width(word, settings[i]),
+        used.stretches + settings[i].stretches.count(it => it > 0),
+      )
+    }
   }
 
   reach
 }
 
 pub fn Reach.with_word(self, word: Word, gap: Length, limit: StretchLimit?) -> Reach {
-  claim every before: Int, used: Int, setting: Setting {
-    stretches = used + setting.stretches.count(it => it > 0)
-    if @has(before, used) and setting.is_permitted(word) and is_within(stretches, limit) {
+  claim every before: Int, used: Count, setting: Setting {
+    stretches = used.stretches + setting.stretches.count(it => it > 0)
+    if @has(before, used.stretches) and setting.is_permitted(word) and is_within(stretches, limit) {
       result.has(before + gap + word_width(word, setting), stretches)
     }
   }
@@ -76,7 +107,30 @@ pub fn Reach.with_word(self, word: Word, gap: Length, limit: StretchLimit?) -> R
   }
 
   var reach = Reach { ranges: [] }
-  for form in word.forms { reach = reach.union(@with_form(form, gap, limit)) }
+  for i, form in word.forms {
+    invariant every before: Int, used: Count, setting: Setting {
+      stretches = used.stretches + setting.stretches.count(it => it > 0)
+      if setting.form < i
+          and @has(before, used.stretches)
+          and setting.is_permitted(word)
+          and is_within(stretches, limit) {
+        reach.has(before + gap + word_width(word, setting), stretches)
+      }
+    }
+
+    in_form = @with_form(form, gap, limit)
+    prove every before: Int, used: Count, setting: Setting {
+      stretches = used.stretches + setting.stretches.count(it => it > 0)
+      if setting.form == i
+          and @has(before, used.stretches)
+          and setting.is_permitted(word)
+          and is_within(stretches, limit) {
+        in_form.has(before + gap + word_width(word, setting), stretches)
+      }
+    }
+
+    reach = reach.union(in_form)
+  }
 
   reach
 }
@@ -87,9 +141,9 @@ spec fn suit(stretches: [Length], form: Form) -> Bool {
 }
 
 fn Reach.with_form(self, form: Form, gap: Length, limit: StretchLimit?) -> Reach {
-  claim every before: Int, used: Int, lengths: List<Length> {
-    stretches = used + lengths.count(it => it > 0)
-    if @has(before, used) and suit(lengths, form) and is_within(stretches, limit) {
+  claim every before: Int, used: Count, lengths: List<Length> {
+    stretches = used.stretches + lengths.count(it => it > 0)
+    if @has(before, used.stretches) and suit(lengths, form) and is_within(stretches, limit) {
       result.has(before + gap + form.width + lengths.sum(it => Int(it)), stretches)
     }
   }
@@ -104,9 +158,9 @@ fn Reach.with_form(self, form: Form, gap: Length, limit: StretchLimit?) -> Reach
 
   var reach = @plus(gap + form.width, gap + form.width)
   for j, join in form.joins {
-    invariant every before: Int, used: Int, lengths: List<Length> {
-      if @has(before, used) and suit(lengths, form) {
-        stretches = used + lengths[..j].count(it => it > 0)
+    invariant every before: Int, used: Count, lengths: List<Length> {
+      if @has(before, used.stretches) and suit(lengths, form) {
+        stretches = used.stretches + lengths[..j].count(it => it > 0)
         width = before + gap + form.width + lengths[..j].sum(it => Int(it))
         if is_within(stretches, limit) { reach.has(width, stretches) }
       }
@@ -120,9 +174,11 @@ fn Reach.with_form(self, form: Form, gap: Length, limit: StretchLimit?) -> Reach
 
 // Leaves out the widths that have no stretch to spare.
 fn Reach.stretched(self, join: Join, limit: StretchLimit?) -> Reach {
-  claim every width: Int, used: Int, added: Int {
-    if @has(width, used) and join.least <= added <= join.most and is_within(used + 1, limit) {
-      result.has(width + added, used + 1)
+  claim every width: Int, used: Count, added: Int {
+    if @has(width, used.stretches)
+        and join.least <= added <= join.most
+        and is_within(used.stretches + 1, limit) {
+      result.has(width + added, used.stretches + 1)
     }
   }
 
@@ -135,8 +191,10 @@ fn Reach.stretched(self, join: Join, limit: StretchLimit?) -> Reach {
 }
 
 fn Reach.plus(self, least: Int, most: Int) -> Reach {
-  claim every width: Int, stretches: Int, added: Int {
-    if @has(width, stretches) and least <= added <= most { result.has(width + added, stretches) }
+  claim every width: Int, used: Count, added: Int {
+    if @has(width, used.stretches) and least <= added <= most {
+      result.has(width + added, used.stretches)
+    }
   }
 
   Reach { ranges: @ranges.map(it => Range { ..it, low: it.low + least, high: it.high + most }) }
@@ -148,8 +206,10 @@ const beyond_any_width = 1 << 24
 // Ranges that meet are merged, or their number would double at every join. So are those beyond the
 // longest line, where only the least width matters.
 fn Reach.union(self, other: Reach) -> Reach {
-  claim every width: Int, stretches: Int {
-    if @has(width, stretches) or other.has(width, stretches) { result.has(width, stretches) }
+  claim every width: Int, used: Count {
+    if @has(width, used.stretches) or other.has(width, used.stretches) {
+      result.has(width, used.stretches)
+    }
   }
 
   claim every bound: Bound {
@@ -161,8 +221,8 @@ fn Reach.union(self, other: Reach) -> Reach {
   var ranges = List<Range>()
   sorted = (@ranges + other.ranges).sorted_by(it => it.stretches * beyond_any_width + it.low)
   for i, range in sorted {
-    invariant every width: Int, stretches: Int {
-      if covers(sorted[..i], width, stretches) { covers(ranges, width, stretches) }
+    invariant every width: Int, used: Count {
+      if covers(sorted[..i], width, used.stretches) { covers(ranges, width, used.stretches) }
     }
 
     invariant if ranges.last() is some(last) {
@@ -187,8 +247,8 @@ fn Reach.union(self, other: Reach) -> Reach {
 // The greatest width that stays inside the margin, or the narrowest of all if none does. The line
 // has this many gaps to open.
 pub fn Reach.closest(self, ruler: Ruler, gaps: Size) -> Int {
-  claim every width: Int, stretches: Int, opening: Int {
-    if @has(width, stretches) and 0 <= opening <= ruler.play(gaps) {
+  claim every width: Int, used: Count, opening: Int {
+    if @has(width, used.stretches) and 0 <= opening <= play_of(ruler, gaps) {
       is_as_close(result, width + opening, ruler.measure)
     }
   }
@@ -216,7 +276,7 @@ fn Reach.ease_ranges(self, width: Int, ruler: Ruler, gaps: Size) -> List<Range> 
 
 // Each of them, with those that are nearest the usual first.
 pub fn Reach.eases(self, width: Int, ruler: Ruler, gaps: Size) -> List<Int> {
-  claim every ease in result { ruler.permits_ease(ease, gaps) }
+  claim every ease in result { keeps_to_range(ease, gaps, ruler) }
 
   var found = List<Int>(), next = ruler.least_ease(gaps)
   for range in @ease_ranges(width, ruler, gaps).sorted_by(it => it.low) {

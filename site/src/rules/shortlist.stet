@@ -1,7 +1,7 @@
 // A long text with many joins can be broken into full lines in a great many ways, and trying the
 // stretches of each would be slow. This keeps the breaks that need the least stretching or
 // squeezing, and those whose gaps have to give the least.
-import ./line { stand_plain }
+import ./line { plain_line }
 import ./pen { Ruler }
 import ./words { Word }
 
@@ -60,7 +60,7 @@ fn count_lines(ends: [List<Size>]) -> Int {
 
 // How far a line's words are from filling it as they usually stand.
 fn strain(words: [Word], first: Int, end: Int, ruler: Ruler) -> Int {
-  if stand_plain(words[first..end], ruler) { return 0 }
+  if plain_line(words[first..end], ruler) is not none { return 0 }
   usual = words[first..end].sum(word => word.forms[0].width + ruler.gap) - ruler.gap
 
   // Lines that tie are all kept, and gaps that give make many more of them. So there, each has a
