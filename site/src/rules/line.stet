@@ -83,7 +83,6 @@ pub fn gaps_after(words: Size, ruler: Ruler, ease: Int) -> List<Int> {
   var gaps = List<Int>()
   for i in 0..words - 1 {
     invariant gaps.size == i and gaps.sum(gap => gap - ruler.gap) == i * share + min(i, wider)
-    invariant every k in 0..i { gaps[k] == ruler.gap + share + Int(k < wider) }
 
     gaps.push(ruler.gap + share + Int(i < wider))
   }

@@ -56,6 +56,11 @@ spec fn is_as_full_as_it_may_be(row: Row, words: [Word], ruler: Ruler) -> Bool {
   }
 }
 
+spec fn hold_of(first: Size, panel: Panel, ruler: Ruler) -> Hold {
+  lock = panel.lock_at(first) else return :free
+  if is_held(lock, panel.words, ruler) { :locked } else { :refitted }
+}
+
 pub fn Plan.of(panel: Panel) -> Plan {
   spec words = panel.words
   claim result.words == words and result.pen == panel.pen
@@ -76,11 +81,7 @@ pub fn Plan.of(panel: Panel) -> Plan {
 
   // A line is shown as locked just when it is, and as refitted just when its lock doesn't hold.
   claim every row in result.rows {
-    match panel.lock_at(row.line.first) {
-      none => row.hold == :free
-      some(lock) => row.hold
-        == if is_held(lock, words, panel.pen.ruler()) { Hold.locked } else { :refitted }
-    }
+    row.hold == hold_of(row.line.first, panel, panel.pen.ruler())
   }
 
   claim every row in result.rows { is_as_full_as_it_may_be(row, words, panel.pen.ruler()) }
@@ -134,6 +135,7 @@ fn Row.of(line: Line, panel: Panel, ruler: Ruler) -> Row {
     result.blocks.sum(it => it.stretches.size) <= limit
   }
 
+  claim result.hold == hold_of(line.first, panel, ruler)
   claim result.line == line and is_drawn_from_its_line(result, panel.words, ruler)
   claim result.blocks.map(it => Int(it.word)) == range_list(line.first, line.end())
 

@@ -64,27 +64,7 @@ pub fn Reach.of(words: [Word], ruler: Ruler) -> Reach {
       }
     }
 
-    spec before = reach
     reach = reach.with_word(word, ruler.least_gap(), ruler.most_stretches)
-    prove every settings: List<Setting> {
-      if are_permitted(settings, words) and keep_to_limit(settings, ruler) {
-        reach.has(
-          width_of(words, settings, ruler.least_gap(), i + 1),
-          count_stretches(settings[..i + 1]),
-        )
-      }
-    } by {
-      spec width = width_of(words, settings, ruler.least_gap(), i)
-      spec used = Count { stretches: count_stretches(settings[..i]) }
-      prove count_stretches(settings[..i + 1])
-        == used.stretches + settings[i].stretches.count(it => it > 0)
-      prove count_stretches(settings[..i + 1]) <= count_stretches(settings)
-      prove before.has(width, used.stretches) and settings[i].is_permitted(word)
-      prove reach.has(
-        width + ruler.least_gap() + word_width(word, settings[i]),
-        used.stretches + settings[i].stretches.count(it => it > 0),
-      )
-    }
   }
 
   reach
@@ -107,30 +87,7 @@ pub fn Reach.with_word(self, word: Word, gap: Length, limit: StretchLimit?) -> R
   }
 
   var reach = Reach { ranges: [] }
-  for i, form in word.forms {
-    invariant every before: Int, used: Count, setting: Setting {
-      stretches = used.stretches + setting.stretches.count(it => it > 0)
-      if setting.form < i
-          and @has(before, used.stretches)
-          and setting.is_permitted(word)
-          and is_within(stretches, limit) {
-        reach.has(before + gap + word_width(word, setting), stretches)
-      }
-    }
-
-    in_form = @with_form(form, gap, limit)
-    prove every before: Int, used: Count, setting: Setting {
-      stretches = used.stretches + setting.stretches.count(it => it > 0)
-      if setting.form == i
-          and @has(before, used.stretches)
-          and setting.is_permitted(word)
-          and is_within(stretches, limit) {
-        in_form.has(before + gap + word_width(word, setting), stretches)
-      }
-    }
-
-    reach = reach.union(in_form)
-  }
+  for form in word.forms { reach = reach.union(@with_form(form, gap, limit)) }
 
   reach
 }
