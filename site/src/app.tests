@@ -262,6 +262,13 @@ test "pressing a button while she's typing does just what it does once the figur
   expect settled_screen(hasty) == settled_screen(careful)
 }
 
+test "centering a line takes one press, though the width that she has typed moves the button" {
+  tab = open_with(panel: Panel([Word("بسم")]))
+  tab.type("Width", "10")
+  click_slowly(tab, "Center this line")
+  expect fills(tab) == ["Centered, 60 dots spare"]
+}
+
 test "a button that's still there to press keeps the focus after Enter" {
   button = each(
     "Next word",

@@ -60,7 +60,7 @@ test "a locked heading is stretched by hand, stays centered, and is kept while i
 test "centering is offered only where a line is sure to end, and not on a locked line" {
   tab = open_heading()
   tab.click("Lock line 1")
-  expect tab.is_checked(switch) and tab.is_disabled(switch)
+  expect tab.attribute(switch, "aria-pressed") == "true" and tab.is_disabled(switch)
   tab.click("May break")
   expect toasts(tab).contains("Unlock it first") and fills(tab)[0] == "Centered, 12¼ dots spare"
 
@@ -68,7 +68,7 @@ test "centering is offered only where a line is sure to end, and not on a locked
   tab.click("May break")
   expect not tab.is_visible(switch) and not fills(tab)[0].contains("Centered")
   tab.click("Undo")
-  expect not is_locked(tab, 1) and tab.is_checked(switch)
+  expect not is_locked(tab, 1) and tab.attribute(switch, "aria-pressed") == "true"
 }
 
 test "a centered last line lets the others fill, until a word is added after it" {

@@ -26,3 +26,4 @@ bdi { font-size: 1.1rem; color: var(--foreground); }
 .link-chooser { display: grid; gap: 0.35rem; }
 .link-chooser .segmented { display: flex; }
 .link-chooser button { flex: 1; padding-inline: 0.3rem; }
+.centering[aria-pressed="true"] { color: var(--primary); box-shadow: inset 0 0 0 1.5px var(--primary); }

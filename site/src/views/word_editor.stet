@@ -32,16 +32,16 @@ view WordFields(index: Size, word: Word) {
     <LinkChooser index={index} link={word.link} next={next.text}/>
   }
   if may_center(desk.panel.words, index) {
-    <label>
-      <input
-        type="checkbox"
-        role="switch"
-        checked={word.centers_line}
-        disabled={is_locked}
-        on.change={desk.set_centered(index, checked)}
-      />
+    // A checkbox would lose its click to a figure that she was typing, as fields.stet explains.
+    <button
+      class="small centering"
+      aria-pressed={word.centers_line}
+      disabled={is_locked}
+      on.click={desk.set_centered(index, not word.centers_line)}
+    >
+      <Icon name={if word.centers_line { icons.square_check } else { icons.square }}/>
       "Center this line"
-    </label>
+    </button>
   }
 }
 
