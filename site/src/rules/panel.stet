@@ -97,7 +97,7 @@ pub fn Panel.lock_at(self, first: Size) -> read Lock? {
 pub table Conflict | message: Str {
   locked           | "That would change a locked line. Unlock it first."
   out_of_date      | "That part of the panel has changed."
-  over_limit       | "That’s more stretches than “Most stretches on a line” allows. Take another out first, or raise the limit in the Pen tab."
+  over_limit       | "That’s more than “Most stretches on a line” allows, in the Pen tab."
 }
 
 pub fn Panel.set_pen(edit self, pen: Pen) {

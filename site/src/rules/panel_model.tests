@@ -1,5 +1,6 @@
 // A model that finds the best plans for a panel of real size, with its locks. It tries every break
 // and every way to write each line, as model.tests does, but keeps its answers in tables.
+import ./fitting { ornament_cost }
 import ./line { Line, Setting }
 import ./model { Sketch }
 import ./panel { Lock, Panel }
@@ -11,7 +12,7 @@ import ./words { Word }
 data Run { first: Int, last: Int }
 
 // One way to write some words.
-data Shape { width: Int, runs: List<Run>, give: Int = 0 }
+data Shape { width: Int, runs: List<Run>, give: Int = 0, ornament: Int = 0 }
 
 fn shape_of(word: Word, setting: Setting) -> Shape {
   marks = model.draw([word], [setting], 0)
@@ -22,13 +23,18 @@ fn shape_of(word: Word, setting: Setting) -> Shape {
     runs[runs.size - 1].last = at
   }
 
-  Shape { width: marks.size, runs }
+  Shape { width: marks.size, runs, ornament: ornament_cost([setting]) }
 }
 
 fn Shape.then(self, gap: Int, next: Shape) -> Shape {
   start = @width + gap
   moved = next.runs.map(run => Run { first: start + run.first, last: start + run.last })
-  Shape { ..self, width: start + next.width, runs: @runs + moved }
+  Shape {
+    ..self,
+    width: start + next.width,
+    runs: @runs + moved,
+    ornament: @ornament + next.ornament,
+  }
 }
 
 // A spacing has the gap before each of a line's words, which is 0 for the first. A quarter dot at a
@@ -111,7 +117,8 @@ fn plain_shape(panel: Panel, first: Size, end: Size) -> Shape? {
     width += panel.pen.gap + panel.words[first + i].forms[form].width
   }
 
-  if width <= panel.pen.ruler().measure { Shape { width, runs: [] } } else { none }
+  ornament = ornament_cost(forms.map(form => Setting { form, stretches: [] }))
+  if width <= panel.pen.ruler().measure { Shape { width, runs: [], ornament } } else { none }
 }
 
 // The spacings that a line may take. A lock leaves it one, unless it's refitted.
@@ -240,9 +247,12 @@ fn choices(panel: Panel, options: [List<Shape>], first: Size) -> List<Choice> {
   found
 }
 
-// The stacked pairs of some lines, and then how far their gaps are from the usual in all.
-pub data Flaws { stacks: Int = 0, give: Int = 0 }
+// The stacked pairs of some lines, then how far their gaps are from the usual in all, and then how
+// far they are from plain writing.
+pub data Flaws { stacks: Int = 0, give: Int = 0, ornament: Int = 0 }
 pub Flaws is Ordered
+
+pub fn Flaws.without_ornament(self) -> Flaws { Flaws { ..self, ornament: 0 } }
 
 // A way to write a line, with the fewest flaws that there can be from it down.
 data Opening { shape: Shape, flaws: Flaws }
@@ -257,7 +267,7 @@ fn fewest_from(shape: Shape, below: [Opening]) -> Flaws {
   }
 
   rest = fewest else Flaws {}
-  Flaws { ..rest, give: rest.give + shape.give }
+  Flaws { ..rest, give: rest.give + shape.give, ornament: rest.ornament + shape.ornament }
 }
 
 // The plans that have the least sum of squared shortfalls. For each word, `lines` has the lines of
@@ -350,7 +360,9 @@ pub fn stacks_in(lines: [Line], panel: Panel) -> Int {
 }
 
 pub fn flaws_in(lines: [Line], panel: Panel) -> Flaws {
-  Flaws { stacks: stacks_in(lines, panel), give: shapes_of(lines, panel).sum(it => it.give) }
+  shapes = shapes_of(lines, panel)
+  (give, ornament) = (shapes.sum(it => it.give), shapes.sum(it => it.ornament))
+  Flaws { stacks: stacks_in(lines, panel), give, ornament }
 }
 
 fn flaws_between(neighbors: [Shape], shape: Shape) -> Flaws {

@@ -3,7 +3,7 @@
 import ./aims { Aim }
 import ./breaks
 import ./costs { give_cost, stack_cost }
-import ./fitting { fit, fit_to }
+import ./fitting { fit, fit_to, ornament_cost }
 import ./line {
   Line, Setting, Span, are_centered, are_permitted, count_stacks, count_stretches, fit_plainly,
   have_same_forms, is_fitted, is_fitted_in_forms, is_no_worse, keep_to_limit, line_width,
@@ -169,8 +169,14 @@ fn search(panel: Panel, ruler: Ruler) -> List<Line> {
   }
 
   others = search_among(ends, Look { ..look, ways, lists_eases: true }, panel, ruler)
-  if flaws_in(others, panel, ruler) < flaws { others } else { lines }
+  found = flaws_in(others, panel, ruler)
+
+  // The first look lets a line give for the one below it, where the other way round may be plainer.
+  is_plainer = ruler.has_range() and found == flaws and ornament_in(others) < ornament_in(lines)
+  if found < flaws or is_plainer { others } else { lines }
 }
+
+fn ornament_in(lines: [Line]) -> Int { lines.sum(line => ornament_cost(line.settings)) }
 
 // The stacks, and how much the gaps give in all.
 fn flaws_in(lines: [Line], panel: Panel, ruler: Ruler) -> (Int, Int) {

@@ -108,3 +108,16 @@ test "of the many ways to fill every line, one whose gaps are the usual is taken
   ruler = Ruler { measure: 280, gap: 4, closes_by: 2, opens_by: 2 }
   expect break_lines(Panel(words), ruler).lines.all(line => line.ease == 0)
 }
+
+test "if either of two lines could give to avoid a stack, the plainer plan is taken" {
+  words = [
+    word(56, joins: [(40, 12, 36)]),
+    word(44, link: :line_end),
+    word(36),
+    word(50, joins: [(15, 12, 36)]),
+  ]
+  lines = break_lines(Panel(words), Ruler { measure: 120, gap: 4, opens_by: 1 }).lines
+
+  // It's the longer stretch that's made shorter.
+  expect lines.map(line => line.ease) == [0, 1]
+}
