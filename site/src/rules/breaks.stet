@@ -42,23 +42,41 @@ pub spec fn are_usable(ends: [List<Size>], panel: Panel, ruler: Ruler) -> Bool {
 // For each word, the places where a line that begins there can end in one of the best plans. Those
 // are the plans with the least sum of squared shortfalls, so that two lines a little short are
 // preferred to one that's very short. The list is empty for a word that begins no such line.
-pub fn best_ends(panel: Panel, ruler: Ruler) -> List<List<Size>> {
-  claim are_usable(result, panel, ruler)
+// `steady` has just those of the plans whose gaps have to give the least.
+pub data BestEnds { steady: List<List<Size>>, all: List<List<Size>> }
+
+pub fn best_ends(panel: Panel, ruler: Ruler) -> BestEnds {
+  claim are_usable(result.steady, panel, ruler) and are_usable(result.all, panel, ruler)
 
   count = panel.words.size
   var least = List.filled(count + 1, 0), ends = List.filled(count, List<Size>())
-  var gives = Map<(Int, Int), Int>()
+  var least_give = List.filled(count + 1, 0), steady_ends = List.filled(count, List<Size>())
   for first in reverse 0..count {
+    invariant are_usable(ends, panel, ruler) and are_usable(steady_ends, panel, ruler)
+
     totals = endings(panel, ruler, first).map(it => (it, it.shortfall.pow(2) + least[it.end]))
     least[first] = totals.map(it => it.1).min() else continue
     best = totals.filter(it => it.1 == least[first]).map(it => it.0)
     ends[first] = best.map(it => it.end)
-    for ending in best {
-      if ending.give > 0 { gives[(first, ending.end)] = ending.give }
-    }
+
+    gives = best.map(it => (it.end, it.give + least_give[it.end]))
+    least_give[first] = gives.map(it => it.1).min() else continue
+    steady_ends[first] = gives.filter(it => it.1 == least_give[first]).map(it => it.0)
   }
 
-  shortlist(ends, gives, panel.words, ruler)
+  steady = shortlist(steady_ends, panel.words, ruler)
+  if not ruler.has_range() { return BestEnds { steady, all: steady } }
+  BestEnds { steady, all: merged(steady, shortlist(ends, panel.words, ruler)) }
+}
+
+fn merged(a: [List<Size>], b: [List<Size>]) -> List<List<Size>> {
+  require a.size == b.size
+  claim result.size == a.size
+  claim every first in 0..a.size {
+    every end in result[first] { a[first].has(end) or b[first].has(end) }
+  }
+
+  List.filled_by(a.size, first => a[first] + b[first].filter(end => not a[first].has(end)))
 }
 
 fn endings(panel: Panel, ruler: Ruler, first: Size) -> List<Ending> {

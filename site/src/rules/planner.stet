@@ -1,7 +1,7 @@
 // Plans a whole panel. Of the line breaks that come closest to the margin, it looks for those whose
 // stretches can be kept from standing above one another.
 import ./aims { Aim }
-import ./breaks
+import ./breaks { BestEnds }
 import ./costs { give_cost, stack_cost }
 import ./fitting { fit, fit_to, ornament_cost }
 import ./line {
@@ -126,8 +126,9 @@ const max_second_ways = 600
 // words may have, its own length and the limit on stretches. This is the most that may be spent so.
 const easing_effort = 300_000_000
 
-// If gaps may give, the second look is also taken whenever this many eases can be afforded.
-const least_second_eases = 16
+// If gaps may give, there's a last look at more breaks. It lists the ways with each of a line's
+// eases, so that neighbors can give together, if this many eases can be afforded.
+const least_listed_eases = 16
 
 // There are always the nearest two, since a line may be able to open or to close by as little.
 fn affordable_eases(lengths: Int, ruler: Ruler) -> Size {
@@ -143,37 +144,58 @@ fn count_lengths(word: Word) -> Int {
 // those have all of the `eases` that a line tries, and otherwise just the nearest.
 data Look { ways: Size, eases: Size, lists_eases: Bool, stack_cost: Int }
 
-fn search(panel: Panel, ruler: Ruler) -> List<Line> {
-  claim run_to(result, panel.words.size)
-  claim every line in result { is_allowed(line, panel, ruler) }
-  claim every line in result { is_well_filled(line, panel, ruler) }
-
-  ends = breaks.best_ends(panel, ruler)
-
+fn Look.first(ends: [List<Size>], panel: Panel, ruler: Ruler) -> Look {
   // One stack is worse than all the give that the panel's gaps have.
-  look = Look {
+  Look {
     ways: first_ways,
     eases: affordable_eases(sum_over(ends, panel.words.map(count_lengths)), ruler),
     lists_eases: false,
     stack_cost: stack_cost + give_cost * ruler.play(panel.words.size),
   }
+}
 
-  lines = search_among(ends, look, panel, ruler)
+fn affordable_ways(ends: [List<Size>], words: [Word]) -> Size {
+  joins = sum_over(ends, words.map(word => word.forms.sum(form => form.joins.size)))
+  (second_effort / max(1, joins)).clamp(first_ways, max_second_ways)
+}
+
+fn search(panel: Panel, ruler: Ruler) -> List<Line> {
+  claim run_to(result, panel.words.size)
+  claim every line in result { is_allowed(line, panel, ruler) }
+  claim every line in result { is_well_filled(line, panel, ruler) }
+
+  BestEnds { steady, all } = breaks.best_ends(panel, ruler)
+  lines = search_steadily(steady, panel, ruler)
   flaws = flaws_in(lines, panel, ruler)
-  if flaws == (0, 0) { return lines }
+  if flaws == (0, 0) or not ruler.has_range() { return lines }
 
-  joins = sum_over(ends, panel.words.map(word => word.forms.sum(form => form.joins.size)))
-  ways = (second_effort / max(1, joins)).clamp(first_ways, max_second_ways)
-  if ways < 2 * first_ways and not (ruler.has_range() and look.eases >= least_second_eases) {
-    return lines
+  first = Look.first(all, panel, ruler)
+  look = Look {
+    ..first,
+    ways: affordable_ways(all, panel.words),
+    lists_eases: first.eases >= least_listed_eases,
   }
 
-  others = search_among(ends, Look { ..look, ways, lists_eases: true }, panel, ruler)
-  found = flaws_in(others, panel, ruler)
+  others = search_among(all, look, panel, ruler)
+  is_better = (flaws_in(others, panel, ruler), ornament_in(others)) < (flaws, ornament_in(lines))
+  if is_better { others } else { lines }
+}
 
-  // The first look lets a line give for the one below it, where the other way round may be plainer.
-  is_plainer = ruler.has_range() and found == flaws and ornament_in(others) < ornament_in(lines)
-  if found < flaws or is_plainer { others } else { lines }
+// Looks among the ways whose gaps give no more than the margin needs.
+fn search_steadily(ends: [List<Size>], panel: Panel, ruler: Ruler) -> List<Line> {
+  proved require breaks.are_usable(ends, panel, ruler)
+  claim run_to(result, panel.words.size)
+  claim every line in result { is_allowed(line, panel, ruler) }
+  claim every line in result { is_well_filled(line, panel, ruler) }
+
+  look = Look.first(ends, panel, ruler)
+  lines = search_among(ends, look, panel, ruler)
+  flaws = flaws_in(lines, panel, ruler)
+  ways = affordable_ways(ends, panel.words)
+  if flaws == (0, 0) or ways < 2 * first_ways { return lines }
+
+  others = search_among(ends, Look { ..look, ways }, panel, ruler)
+  if flaws_in(others, panel, ruler) < flaws { others } else { lines }
 }
 
 fn ornament_in(lines: [Line]) -> Int { lines.sum(line => ornament_cost(line.settings)) }

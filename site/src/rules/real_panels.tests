@@ -164,6 +164,18 @@ test "on a long panel, no line's gaps give more than they have to" (seed: u32) {
   expect not could_improve_one(planned_lines(panel), panel)
 }
 
+// Each of these has many ways to fill its lines, and the planner once took one whose gaps gave.
+test "a flawless panel keeps its usual gaps when they're allowed to give" {
+  set_time_limit(120s)
+  var rng = random.new(each(11, 61, 425, 638, 917, 1145, 1606, 1679))
+  pen = Pen { most_stretches: StretchLimit.of(rng.below(3) * 2 - 1) }
+  words = List.filled_by(20 + rng.below(200), _ => Word { ..draw_word(edit rng, 1.0), link: :open })
+  expect Plan.of(Panel(words, pen: pen)).summary().is_flawless()
+
+  plan = Plan.of(Panel(words, pen: Pen { ..pen, closes_by: 2, opens_by: 2 }))
+  expect plan.summary().is_flawless() and plan.rows.all(row => row.line.ease == 0)
+}
+
 // A styled panel with headings. It has had lines locked and set by hand under other settings.
 fn draw_centered_panel(seed: Int) -> Panel {
   var rng = random.new(seed + 2), panel = draw_styled_panel(seed)

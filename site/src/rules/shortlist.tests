@@ -9,7 +9,7 @@ fn kept_of(count: Size) -> (List<List<Size>>, List<List<Size>>) {
       .filter(end => end <= count and end != count - 1)
   })
 
-  (ends, shortlist(ends, Map(), words, Ruler { measure: 100, gap: 4 }))
+  (ends, shortlist(ends, words, Ruler { measure: 100, gap: 4 }))
 }
 
 test "a short panel keeps every line that one of its plans has" {
@@ -33,7 +33,6 @@ test "lines that tie don't swell the list, if gaps may give" {
       .filter(end => end == 300 or end <= 296)
   })
 
-  kept =
-    shortlist(ends, Map(), List.filled(300, word(42)), Ruler { measure: 280, gap: 4, opens_by: 2 })
+  kept = shortlist(ends, List.filled(300, word(42)), Ruler { measure: 280, gap: 4, opens_by: 2 })
   expect kept.sum(it => it.size) <= 5 * 50
 }
