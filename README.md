@@ -81,7 +81,8 @@ plain letters and marks. That never adds, drops or reorders a word.
   measurements, ties and locks, and each join stays between the same two letters.
 - Text that a PDF gave backward stays backward, and has to be typed again. A non-joiner that the PDF
   left out isn't put back either.
-- The verse stop ۝ is drawn as a small rosette, whatever fonts there are.
+- The verse stop ۝ is drawn as a small rosette, whatever fonts there are. On the panel and the
+  guide, a number that follows it goes inside.
 
 ### Joins
 
@@ -122,24 +123,32 @@ These are **proved** of every plan that's returned, by the claims on `Plan.of` i
 - Each word has one of its own forms. Only permitted joins are stretched, each within its range.
 - A stretch begins at its join's "Starts at", pushed along by the word's earlier stretches, and stays
   inside its word. It carries the mark of a guess just when that position is one.
-- The words follow each other from the right margin, a gap apart, and a line's shortfall is exactly
-  what they leave.
-- A locked line keeps its words and forms. It keeps its stretches too, while the line's length in
-  dots and the gap are those that it was locked with, and otherwise it's marked as refitted.
+- No line, locked or free, has a gap outside her range or below 0, or more stretches than her limit.
+  A line's gaps differ by a quarter dot at most, with the wider ones first.
+- A line's words, its gaps and what it leaves add up exactly to its length. It starts at the right
+  margin, unless it's centered and has dots spare, which are split as described above.
+- A free centered line that fits in usual forms, at the usual gap, with no stretch, is written so. A
+  refitted one is too, in its own forms.
+- A locked line keeps its words and forms. It keeps its stretches and gaps too, just when the rules
+  under Locks say so, and otherwise it's marked as refitted.
 
 These are **proved** too, each as far as it says:
 
 - Locking a free line moves no line, whatever else is locked. That's proved of the planner, when the
   lock records its plan's `basis`. That the page hands the basis on is only tested.
 - Making a plan takes at most two searches, however many lines are locked. A search may take a
-  second look at its stacks, and how long it takes is only measured.
+  second and a third look at its stacks, and how long it takes is only measured.
 - Two stretches count as stacked just when they share a quarter dot on neighboring lines. A plan is
-  called flawless just when it has no stack and every line is full. The other figures in the summary,
-  and drawing the red marks, are only tested.
+  called flawless just when it has no stack and no line is short or over. The other figures in the
+  summary, its wording, and drawing the red marks, are only tested.
+- Only the last word, or one with Always break, has the mark of a centered line. No method that
+  changes a panel switches it on a locked line, and a line beyond the limit can't be locked. Which
+  marks and locks outlast an edit of the text is only tested.
 - A change to a word's width, join or tie that's accepted stores what was entered, and leaves its
   other forms and joins and the other words alone, except that a width or a position may move that
-  form's guesses. So does adding or removing a form, and a new alternate never takes a guessed width.
-  Unlocking changes neither the words nor the pen. Reading the number that's typed is only tested.
+  form's guesses. So does adding or removing a form, and a new alternate never takes a guessed
+  width. Taking away Always break also drops the word's mark. Unlocking changes neither the words
+  nor the pen. Reading the number that's typed is only tested.
 - A new join's position is a guess, and stays one until she enters it. On an unlocked line, a width
   or a position is never refused if it fits with the figures that she has entered. That the guesses
   are then inside the word and in order is checked on every call. Where they go, and which other
@@ -155,8 +164,8 @@ These are **proved** too, each as far as it says:
 - A trial of another nib has the same words and keeps the locks. Editing the text keeps the pen, and
   can only move a lock along or drop it. Where the lock goes is only tested.
 - An edited text is counted as dropping a measured word just when some word's widths, forms and
-  joins are on no like word afterward, in plain letters. Showing that warning, and counting the ties
-  and locks that are dropped, are only tested.
+  joins are on no like word afterward, in plain letters. Showing that warning, and counting the ties,
+  locks and centered lines that are dropped, are only tested.
 - Keeping a replaced panel pushes out no other but the oldest of ten. That the page keeps each one
   is only tested.
 - The margin is the last quarter dot that fits, and the guide's sheets cover the length that they're
@@ -166,20 +175,30 @@ These are **checked on every call**. They're proved of the width that the planne
 panics if it misses that width:
 
 - An unlocked line comes as close to the margin as its words can, and a refitted line as close as
-  its locked forms can. If either has to cross the margin, it does so by the least.
+  its locked forms can, within the range and the limit, unless it's centered and fits plainly. If
+  either has to cross the margin, it does so by the least.
 - An unlocked line crosses the margin only if it's one word, or one phrase that's kept together.
 
 These are **only tested**:
 
 - That a plan is always returned, and that its breaks are the best ones. Plans are compared with a
   model that tries every break, on small panels and on several hundred of 15 to 50 words, whose lines
-  may be locked as proposed, set by hand or refitted.
+  may be locked as proposed, set by hand, refitted or centered, with and without a range and a limit.
+- That a panel which uses none of those gets the plan that it always did. The gate compares 305
+  panels with what the earlier planner gave.
 - Avoiding stacks. The search matches that model wherever no line can be written in more than 60
   ways, and the best breaks give no more than 24 lines to choose from. Beyond that it tries only some
   of the ways, so it may leave a stack that could have been avoided. If a stack is left, it looks
   again at up to 600 ways, unless the panel has too many joins, as a long one usually does. It still
   missed in 10 of 6,000 random panels of 15 to 50 words, and the gate repeats about 1,000 of them.
   Lines with over 20,000 ways are too much for the model, so those panels weren't compared.
+- Easing the gaps. **The search among equally full plans is bounded.** It looks first among the
+  breaks whose gaps have to give the least, and then among more. Each line tries the gaps that are
+  nearest the usual: all of them on a short panel with a modest range, and as few as two on the
+  longest. So it may leave a stack that wider give would have avoided, or give more in all than
+  another plan would. Last, each line is fitted again between its neighbors, so that no one line's
+  gaps could come nearer the usual without a stack. Of 6,000 random panels with up to 5,000 ways to
+  a line, it left a needless stack in 1 and gave too much in 3. The gate repeats about 750 of them.
 - Preferring plain writing, among plans that are otherwise as good.
 - Which letters join, splitting a typed text into words, and which measurements and ties are kept
   when the text is edited.
@@ -188,16 +207,20 @@ These are **only tested**:
 - That a click isn't lost to a figure that she was typing, and where the focus goes.
 - All that's drawn, saved and printed. One script measures the guide in a real PDF, which hasn't been
   tried on a real printer.
-- Speed. Another script plans 400 words in the built page, with and without lines that were set by
-  hand. A search takes about 0.2 s on lines of 70 dots, and 1 to 2.5 s on lines of 600. The slowest
-  panels that were tried took 4 s, and the page doesn't answer meanwhile.
+- Speed. Two scripts plan 400 words in the built page. With gaps that give ½ dot each way and a
+  limit of 2, a change takes 0.1 to 0.2 s on lines of 70 dots, and took 0.7 s where every line had
+  to stack. Lines that were set by hand can double that. On lines of 600 dots a search takes 1 to 3
+  s, and with a limit of 9 the slowest that was tried took 11 s. The page doesn't answer meanwhile.
 
 ## The code
 
-- site/src/rules/ has no state and no views. `breaks` finds where lines may end, `fitting` fills one
-  line, `planner` keeps the stretches apart, and `plan` is what's drawn. `retyping` and `matching`
-  carry her work over to an edited text.
-- site/src/desk.stet has the panel, its saving and Undo, and site/src/views/ has what's on the screen.
+- site/src/rules/ has no state and no views. `breaks` finds where lines may end, `aims` the width
+  and gaps that one line can have, and `fitting` fills it. `planner` keeps the stretches apart, and
+  `plan` is what's drawn. `retyping` and `matching` carry her work over to an edited text.
+- site/src/desk.stet has the panel, its saving and Undo, and site/src/views/ has what's on the
+  screen.
+- site/fonts/ has a font of one character, for where the verse stop is set as type, and the script
+  that writes it.
 
 The page uses Stet's look, zoomable, data_table, undo, uploads, icons, dialog, menus, tabs, toasts,
 tooltips and shortcuts. It leaves out range_slider, because a stretch's range is typed as exact
