@@ -74,12 +74,19 @@ pub view Measurements() {
 // The words' order is the point of the table, so it can't be sorted.
 view MeasurementTable() {
   live columns = [
-    data_table.column("word", "Word", sortable: false, width: 90),
+    data_table.column("word", "Word", sortable: false, width: 100),
     data_table.column("line", "Line", sortable: false, width: 55),
-    data_table.column("form", "Form", sortable: false, width: 110),
+    data_table.column("form", "Form", sortable: false, width: 150),
     data_table.column("width", "Dots in all", sortable: false, width: 85, numeric: true),
     data_table.column("place", "From the right margin", sortable: false, width: 160, numeric: true),
-    data_table.column("gap", "Gap after", sortable: false, width: 130, numeric: true),
+    data_table.column(
+      "gap",
+      "Gap after",
+      sortable: false,
+      width: 130,
+      numeric: true,
+      cell_class: "wrap",
+    ),
     data_table.column("stretches", "Stretches", sortable: false, cell_class: "wrap"),
   ]
   live table = data_table.table(entries(desk.plan), it => it.id, @columns, is_paged: false)
