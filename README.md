@@ -129,7 +129,7 @@ These are **proved** of every plan that's returned, by the claims on `Plan.of` i
   margin, unless it's centered and has dots spare, which are split as described above.
 - A free centered line that fits in usual forms, at the usual gap, with no stretch, is written so. A
   refitted one is too, in its own forms.
-- A locked line keeps its words and forms. It keeps its stretches and gaps too, just when the rules
+- A locked line keeps its words and forms. It keeps its stretches and gaps too, whenever the rules
   under Locks say so, and otherwise it's marked as refitted.
 
 These are **proved** too, each as far as it says:
@@ -209,8 +209,9 @@ These are **only tested**:
   tried on a real printer.
 - Speed. Two scripts plan 400 words in the built page. With gaps that give ½ dot each way and a
   limit of 2, a change takes 0.1 to 0.2 s on lines of 70 dots, and took 0.7 s where every line had
-  to stack. Lines that were set by hand can double that. On lines of 600 dots a search takes 1 to 3
-  s, and with a limit of 9 the slowest that was tried took 11 s. The page doesn't answer meanwhile.
+  to stack. Lines that were set by hand can double that. On lines of 600 dots a search takes
+  1 to 4 s, and with a limit of 9 the slowest that was tried took 11 s. The page doesn't answer
+  meanwhile.
 
 ## The code
 

@@ -51,6 +51,12 @@ pub spec fn run_to(lines: [Line], end: Int) -> Bool {
     and every i in 1..lines.size { lines[i].first == lines[i - 1].end() }
 }
 
+spec fn share_no_word(lines: [Line]) -> Bool {
+  every j in 0..lines.size {
+    every i in 0..j { lines[i].end() <= lines[j].first }
+  }
+}
+
 // `basis` is how many of the panel's locks, from the oldest on, these lines were searched for with.
 // They keep the newer locks without having been told of them.
 pub data Layout { lines: List<Line>, basis: Size }
@@ -160,7 +166,7 @@ fn affordable_ways(ends: [List<Size>], words: [Word]) -> Size {
 }
 
 fn search(panel: Panel, ruler: Ruler) -> List<Line> {
-  claim run_to(result, panel.words.size)
+  claim run_to(result, panel.words.size) and share_no_word(result)
   claim every line in result { is_allowed(line, panel, ruler) }
   claim every line in result { is_well_filled(line, panel, ruler) }
 
@@ -184,7 +190,7 @@ fn search(panel: Panel, ruler: Ruler) -> List<Line> {
 // Looks among the ways whose gaps give no more than the margin needs.
 fn search_steadily(ends: [List<Size>], panel: Panel, ruler: Ruler) -> List<Line> {
   proved require breaks.are_usable(ends, panel, ruler)
-  claim run_to(result, panel.words.size)
+  claim run_to(result, panel.words.size) and share_no_word(result)
   claim every line in result { is_allowed(line, panel, ruler) }
   claim every line in result { is_well_filled(line, panel, ruler) }
 
@@ -217,7 +223,7 @@ fn sum_over(ends: [List<Size>], figures: [Int]) -> Int {
 
 fn search_among(ends: [List<Size>], look: Look, panel: Panel, ruler: Ruler) -> List<Line> {
   proved require breaks.are_usable(ends, panel, ruler)
-  claim run_to(result, panel.words.size)
+  claim run_to(result, panel.words.size) and share_no_word(result)
   claim every line in result { is_allowed(line, panel, ruler) }
   claim every line in result { is_well_filled(line, panel, ruler) }
 
@@ -234,13 +240,10 @@ spec fn has_usable_ends(line: Line, panel: Panel, ruler: Ruler) -> Bool {
 // Each line is fitted between the one that's settled above it and the best draft for the one below.
 fn fit_downward(ends: [List<Size>], look: Look, panel: Panel, ruler: Ruler) -> List<Line> {
   proved require breaks.are_usable(ends, panel, ruler)
-  claim run_to(result, panel.words.size)
+  claim run_to(result, panel.words.size) and share_no_word(result)
   claim every line in result { is_allowed(line, panel, ruler) }
   claim every line in result { is_well_filled(line, panel, ruler) }
   claim every line in result { has_usable_ends(line, panel, ruler) }
-  claim every j in 0..result.size {
-    every i in 0..j { result[i].end() <= result[j].first }
-  }
 
   drafts = draft_backward(ends, look, panel, ruler)
 
