@@ -17,7 +17,8 @@ It's written in Stet, whose pages are experimental. It has only been tried in Ch
    locked line can be moved. The dialog says first what would be dropped.
 2. **Words.** Type each word's width in dots. Until then it's a guess, and is drawn dashed. Press the
    dot between two letters to permit a stretch there, and give its range. Once it's measured, add its
-   alternate forms. Mark phrases with Keep together, and headings with Center this line.
+   alternate forms, and use it for any like words. Mark phrases with Keep together, and headings with
+   Center this line.
 3. **Pen.** Set the nib, the length of the line, how far the gaps may give and the most stretches on
    a line. The list shows how the nearby nibs would do.
 4. **Locks.** Lock a line that you like. You can then set its forms and stretches by hand.
@@ -70,6 +71,19 @@ one.
 - A stretch that starts at a guess has "≈" before its place in the table of millimeters. The Guide
   tab and each printed sheet say how many of the plan's stretches do, if any.
 
+### Like words
+
+Like words have the same plain letters, whatever their vowel marks. A measured word that has some
+gets a button, such as "Use for 2 like words".
+
+- It gives them this word's width, alternates and joins in place of their own, and they then count as
+  measured. A "Starts at" that's a guess arrives as a guess.
+- Each keeps its spelling, its tie or break, and its centering. It's a copy, made once.
+- The page says how many words changed, leaving out any that had those measurements already. One
+  Undo takes back the whole press, and a press that changed nothing leaves nothing to undo.
+- A like word on a locked line is left as it is, and the page says so if it would have changed. The
+  button still counts it. A word on a locked line can give its own measurements.
+
 ### Pasted text
 
 When a text is accepted, Unicode's Arabic presentation forms, which a PDF often has, become their
@@ -88,6 +102,9 @@ plain letters and marks. That never adds, drops or reorders a word.
 
 A stretch can be newly permitted only between letters that join. A saved word that has one elsewhere
 keeps it until she takes it away, and doesn't pass it on to a like word that's added to the text.
+"Use for like words" doesn't pass it on either, though a like word keeps one that they both have. A
+saved word's presentation forms don't count as joining, so it gets no new join beside one until its
+text is next accepted.
 
 ## What the brief left open
 
