@@ -109,6 +109,58 @@ spec fn differs_only_in_places(form: Form, before: Form) -> Bool {
     }
 }
 
+// Like words have the same skeleton.
+pub fn Word.skeleton(self) -> Text { script.skeleton(@plain().text) }
+
+// The word with a like word's measurements in place of its own.
+pub fn Word.measured_as(self, like: Word) -> Word {
+  claim result == Word { ..self, forms: result.forms, is_measured: true }
+  claim adds_no_stray_join(result, self)
+
+  // However the two are spelled, it has the other's forms, and no figure that isn't from them.
+  claim result.forms.size == like.forms.size
+    and every i, form in like.forms { has_figures_from(result.forms[i], form) }
+
+  // In plain letters, it's an exact copy unless that would stretch letters that don't join.
+  claim if script.plain(@text) == @text
+      and script.plain(like.text) == like.text
+      and every form in like.forms {
+        every join in form.joins { script.join_places(@text).has(join.place) }
+      } {
+    result.forms == like.forms
+  }
+
+  given = like.plain().forms
+  forms = List.filled_by(given.size, i => {
+    joins = given[i].joins.map(join => Join { ..join, place: @own_place(join.place) })
+    Form { ..given[i], joins: joins.filter(join => @may_have_join(i, join.place)) }
+  })
+
+  Word { ..self, forms, is_measured: true }
+}
+
+spec fn has_figures_from(form: Form, like: Form) -> Bool {
+  form.name == like.name and form.width == like.width and every join in form.joins {
+    any given in like.joins { join == Join { ..given, place: join.place } }
+  }
+}
+
+// Where a place among the word's plain letters is in its own spelling. One that's inside a ligature
+// gets 0, where no join can be.
+fn Word.own_place(self, plain_place: Size) -> Size {
+  if @plain().text == @text { return plain_place }
+  for place in reverse 1..script.letters(@text).size {
+    if script.plain_place(@text, place) == plain_place { return place }
+  }
+
+  0
+}
+
+// A form may keep a stray join, but can't be given one.
+fn Word.may_have_join(self, form: Size, place: Size) -> Bool {
+  script.join_places(@text).has(place) or (form < @forms.size and @forms[form].has_join(place))
+}
+
 // Whether she has given it a width, an alternate or a join.
 pub fn Word.has_entries(self) -> Bool {
   @is_measured or @forms.size > 1 or not @forms[0].joins.is_empty()

@@ -129,3 +129,53 @@ test "any changes are either made or refused" (changes: List<Change>) {
 test "a change to a form that has gone is refused" {
   expect pen_word().after(:change_form(1, :permit(1))) fails :missing
 }
+
+// A measured word that's 10 dots wide, whose joins start 1 dot in, 2 dots in and so on.
+fn saved_word(text: Str, places: [Size]) -> Word {
+  joins = List.filled_by(places.size, i => {
+    Join { place: places[i], at: 4 * (i + 1), least: 4, most: 8 }
+  })
+
+  Word { text, forms: [Form { name: "Usual", width: 40, joins }], is_measured: true }
+}
+
+test "like words have the same letters, whatever their marks and however they were pasted" {
+  expect Word(each("قَلَمٌ", "قلـٔم", "\u{fed7}\u{fee0}\u{fee2}")).skeleton() == Word("قلم").skeleton()
+  expect Word(each("قلب", "ملق", "القلم", "قل\u{200c}م")).skeleton() != Word("قلم").skeleton()
+}
+
+test "a word takes all of a like word's measurements, and keeps the rest of itself" {
+  like = pen_word()
+    .usual(:permit(1))
+    .usual(:permit(2))
+    .usual(:move_join(2, 20))
+    .after(:add_form)
+    .after(:change_form(1, :permit(2)))
+  word = Word { ..Word("قَلَمٌ").usual(:permit(2)), link: :line_end, centers_line: true }
+  measured = word.measured_as(like)
+  expect measured == Word { ..word, forms: like.forms, is_measured: true }
+  expect measured.positions() == ["≈2¾", "5"]
+  expect measured.measured_as(pen_word()).forms == [Form { name: "Usual", width: 32 }]
+}
+
+test "a join between letters that don't join is copied only to a form that has it too" {
+  like = saved_word("وقلم", [1, 2])
+  expect Word("وقلم").measured_as(like).forms[0].joins == like.forms[0].joins[1..]
+  expect saved_word("وقلم", [1]).usual(:set_width(20)).measured_as(like) == like
+  expect like.measured_as(saved_word("وقلم", [])).forms[0].joins.is_empty()
+}
+
+test "a copied join stays between its own two letters, in a word that was saved as pasted" {
+  // The ligature is one letter that stands for two, and the mark is a letter that stands for none.
+  (pasted, place, spelled, plain_place) =
+    each(("ا\u{fef9}سلام", 3, "الإسلام", 4), ("ر\u{fe76}حمن", 3, "رحمن", 2))
+  (saved, plain) = (saved_word(pasted, [place]), saved_word(spelled, [plain_place]))
+  expect Word(spelled).measured_as(saved) == plain
+  expect Word(pasted).measured_as(plain) == saved and Word(pasted).measured_as(saved) == saved
+}
+
+test "a pasted word gets no join inside a ligature, or beside a presentation form" {
+  like = saved_word("الله", [2, 3])
+  pasted = each("\u{fdf2}", "ا\u{fedf}\u{fee0}\u{feea}")
+  expect Word(pasted).measured_as(like) == saved_word(pasted, [])
+}
