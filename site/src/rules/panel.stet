@@ -126,6 +126,68 @@ pub fn Panel.change_word(edit self, index: Size, change: Change) {
   @words[index] = @words[index].after(change)
 }
 
+spec fn are_like(words: [Word], a: Int, b: Int) -> Bool {
+  a != b and words[a].skeleton() == words[b].skeleton()
+}
+
+// Which other words have the same letters as this one.
+pub fn Panel.like_words(self, index: Size) -> List<Size> {
+  require index < @words.size
+  claim every i: Size {
+    result.has(i) == (i < @words.size and are_like(@words, i, index))
+  }
+
+  skeleton = @words[index].skeleton()
+  List
+    .filled_by(@words.size, i => Size(i))
+    .filter(i => i != index and @words[i].skeleton() == skeleton)
+}
+
+// How many like words changed, and how many more would have but for a lock.
+pub data Copied { changed: Int = 0, locked: Int = 0 }
+
+// Gives a measured word's measurements to its like words, except for those on a locked line.
+pub fn Panel.use_for_like_words(edit self, index: Size) -> Copied {
+  spec before = old @words
+  claim succeeds == (index < before.size and before[index].is_measured)
+  claim if fails { identical(self, old self) }
+  claim @locks == old @locks and @pen == old @pen and @words.size == before.size
+  claim if succeeds {
+    every i, word in before {
+      is_given = are_like(before, i, index) and not old @is_locked(i)
+      @words[i] == if is_given { word.measured_as(before[index]) } else { word }
+    }
+  }
+
+  claim if succeeds {
+    result.changed == range_list(0, before.size).count(i => @words[i] != before[i])
+  }
+
+  // Whatever is copied, she loses no spelling, tie, break or centering, and no word with other
+  // letters or on a locked line is touched.
+  claim every i, word in before {
+    now = @words[i]
+    now == Word { ..word, forms: now.forms, is_measured: now.is_measured }
+      and (now == word or (are_like(before, i, index) and not old @is_locked(i)))
+  }
+
+  if index >= @words.size or not @words[index].is_measured { fail Conflict.out_of_date }
+  var words = @words, copied = Copied {}
+  for i in @like_words(index) {
+    measured = @words[i].measured_as(@words[index])
+    if measured == @words[i] { continue }
+    if @is_locked(i) {
+      copied.locked += 1
+    } else {
+      words[i] = measured
+      copied.changed += 1
+    }
+  }
+
+  @words = words
+  copied
+}
+
 // Says what may happen after a word. It's refused if a locked line would have to change.
 pub fn Panel.set_link(edit self, index: Size, link: Link) {
   claim @locks == old @locks and @pen == old @pen

@@ -1,5 +1,5 @@
 import ./line { Setting }
-import ./samples { word }
+import ./samples { form, word }
 
 fn plain_line(first: Size, count: Size) -> Line {
   Line { first, settings: List.filled(count, Setting { form: 0, stretches: [] }) }
@@ -64,4 +64,66 @@ test "centering can't be switched on a locked line, even by taking away its brea
   panel.lock(plain_line(0, 2))
   expect panel.set_centered(1, not is_centered) fails Conflict.locked
   if is_centered { expect panel.set_link(1, :open) fails Conflict.locked }
+}
+
+fn widths(panel: Panel) -> List<Int> { panel.words.map(word => Int(word.forms[0].width)) }
+
+test "a word's measurements go to its like words, and those that had them aren't counted" {
+  other = Word { ..word(30), text: "مستقيمة" }
+  guessed = Word { ..word(10), is_measured: false }
+  var panel = Panel([word(20), other, word(10), word(10), guessed])
+  expect panel.like_words(2) == [0, 3, 4] and panel.like_words(1) == []
+  expect panel.use_for_like_words(each(4, 5)) fails Conflict.out_of_date
+  expect panel.use_for_like_words(2) == Copied { changed: 2 }
+  expect panel.words == [word(10), other, word(10), word(10), word(10)]
+  expect panel.use_for_like_words(2) == Copied {}
+}
+
+test "a like word on a locked line is left alone, but can give its own measurements" {
+  var panel = Panel([word(10), word(10), word(20), word(30)])
+  panel.lock(plain_line(1, 2))
+  expect panel.use_for_like_words(0) == Copied { changed: 1, locked: 1 }
+  expect widths(panel) == [10, 10, 20, 10]
+  expect panel.use_for_like_words(2) == Copied { changed: 2, locked: 1 }
+  expect widths(panel) == [20, 10, 20, 20] and panel.locks.size == 1
+}
+
+// Each spelling has a number, which like words share.
+const spellings: List<(Text, Int)> = [("قلم", 1), ("قَلَمٌ", 1), ("قلب", 2), ("قَلْب", 2), ("لقم", 3)]
+
+type Spelling = Size where it < 5
+data Drawn { spelling: Spelling, is_wide: Bool, link: Link, is_measured: Bool, is_locked: Bool }
+
+test "using a word for its like words does what a plain model does" (drawn: [Drawn; 6]) {
+  before = drawn.map(it => Word {
+    text: spellings[it.spelling].0,
+    forms: if it.is_wide { [form(20, joins: [(4, 4, 8)]), form(30)] } else { [form(10)] },
+    link: it.link,
+    is_measured: it.is_measured,
+    centers_line: it.link == :line_end and it.is_wide,
+  })
+
+  var panel = Panel(before)
+  for i, word in before {
+    line = Line { first: i, settings: [Setting.plain(word, 0)] }
+    if drawn[i].is_locked and is_sound(before, line) { panel.lock(line) }
+  }
+
+  index = each(0..6)
+  if not before[index].is_measured { return }
+  var expected = copy before, counts = Copied {}
+  for i, it in drawn {
+    if spellings[it.spelling].1 != spellings[drawn[index].spelling].1 { continue }
+    if it.is_measured and it.is_wide == drawn[index].is_wide { continue }
+    if panel.is_locked(i) {
+      counts.locked += 1
+      continue
+    }
+
+    (expected[i].forms, expected[i].is_measured) = (before[index].forms, true)
+    counts.changed += 1
+  }
+
+  expect panel.use_for_like_words(index) == counts
+  expect panel.words == expected
 }
