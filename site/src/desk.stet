@@ -5,12 +5,13 @@ import extra/undo { History }
 import widgets/toasts
 import ./examples { Example }
 import ./rules/line { Line }
-import ./rules/panel { Conflict, Panel }
+import ./rules/panel { Conflict, Copied, Panel }
 import ./rules/pen { Pen }
 import ./rules/plan { Plan }
 import ./rules/retyping { Typed }
 import ./rules/shelf { Shelf }
 import ./rules/words { Change, Link, Refusal }
+import ./wording
 
 var history = History<Panel>.new(max_steps: 200)
 
@@ -78,6 +79,16 @@ pub fn change_word(index: Size, how: Change) {
       Refusal(refusal) => refusal.message
     })
   }
+}
+
+pub fn use_for_like_words(index: Size) {
+  var copied = Copied {}
+  change(it => copied = it.use_for_like_words(index)) catch conflict {
+    return refuse(conflict.message)
+  }
+
+  toasts.show(wording.changed_words(copied.changed))
+  if copied.locked > 0 { refuse(wording.locked_like_words(copied.locked)) }
 }
 
 pub fn set_link(index: Size, link: Link) {

@@ -63,6 +63,14 @@ pub fn guessed_stretches(plan: Plan) -> Text? {
   "{count.with_noun("stretch starts", "stretches start")} at a guess."
 }
 
+pub fn changed_words(count: Int) -> Text {
+  if count == 0 { "No word changed." } else { "{count.with_noun("word", "words")} changed." }
+}
+
+pub fn locked_like_words(count: Int) -> Text {
+  "{count.with_noun("like word is", "like words are")} on a locked line, and didn’t change."
+}
+
 pub table hold(hold: Hold) -> Str {
   :free     => "Lock this line"
   :locked   => "Locked exactly as it is"

@@ -28,6 +28,7 @@ view WordFields(index: Size, word: Word) {
       <Icon name={icons.plus}/>"Add an alternate form"
     </button>
   </fieldset>
+  if word.is_measured { <LikeWordsButton index={index}/> }
   if desk.panel.words.get(index + 1) is some(next) {
     <LinkChooser index={index} link={word.link} next={next.text}/>
   }
@@ -43,6 +44,16 @@ view WordFields(index: Size, word: Word) {
       "Center this line"
     </button>
   }
+}
+
+view LikeWordsButton(index: Size) {
+  count = desk.panel.like_words(index).size
+
+  if count == 0 { return }
+
+  <button class="small" on.click={desk.use_for_like_words(index)}>
+    <Icon name={icons.copy_check}/>"Use for {count.with_noun("like word", "like words")}"
+  </button>
 }
 
 // The arrows point the way that the text is read.
