@@ -43,6 +43,13 @@ body, bdi { font-family: "Verse Stop", var(--font-sans); }
 .hint { margin: 0; font-size: 0.85rem; color: var(--muted-foreground); }
 .fields { display: grid; grid-auto-flow: column; grid-auto-columns: minmax(0, 1fr); gap: 0.6rem; }
 
+/* The table's columns are narrow, so its text wraps and isn't cut off. On a smaller screen, rows are cards. */
+@media print, (width > 48rem) {
+  .measurements :is(th, td) { padding: 0.25rem 0.375rem; overflow-wrap: anywhere; }
+  .measurements :is(th, td, th *) { white-space: normal; }
+  .measurements :is(th, td):is(:nth-child(3), :last-child) { padding-inline-start: 0.875rem; }
+}
+
 @media screen and (min-width: 961px) {
   .workspace > aside { position: sticky; top: 0.75rem; max-height: calc(100dvh - 5.25rem); overflow-y: auto; }
 }

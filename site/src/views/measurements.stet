@@ -71,19 +71,20 @@ pub view Measurements() {
   if @is_open { <MeasurementTable/> }
 }
 
-// The words' order is the point of the table, so it can't be sorted.
+// The words' order is the point of the table, so it can't be sorted. The widths leave room for the
+// stretches in a window of 1,150 px, even with scroll bars.
 view MeasurementTable() {
   live columns = [
-    data_table.column("word", "Word", sortable: false, width: 100),
-    data_table.column("line", "Line", sortable: false, width: 55),
-    data_table.column("form", "Form", sortable: false, width: 150),
-    data_table.column("width", "Dots in all", sortable: false, width: 85, numeric: true),
-    data_table.column("place", "From the right margin", sortable: false, width: 160, numeric: true),
+    data_table.column("word", "Word", sortable: false, width: 90),
+    data_table.column("line", "Line", sortable: false, width: 48),
+    data_table.column("form", "Form", sortable: false, width: 110),
+    data_table.column("width", "Dots in all", sortable: false, width: 56, numeric: true),
+    data_table.column("place", "From the right margin", sortable: false, width: 128, numeric: true),
     data_table.column(
       "gap",
       "Gap after",
       sortable: false,
-      width: 130,
+      width: 100,
       numeric: true,
       cell_class: "wrap",
     ),

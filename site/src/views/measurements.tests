@@ -1,8 +1,9 @@
-import test_tabs { css }
+import test_tabs { BrowserTab, css }
 import ../helpers { enter, kalem, open_with, open_words, small_panel }
 import ../rules/panel { Panel }
+import ../rules/pen { Pen }
 import ../rules/samples { form, word_of }
-import ../rules/words { Form }
+import ../rules/words { Form, Join, Word }
 
 test "each word and stretch is listed with its place on the paper" with test_tabs {
   tab = open_with()
@@ -37,4 +38,28 @@ test "gaps that aren't the usual are listed, and shown on their line" with test_
   cells = tab.texts(css(".measurements tbody :is(th, td)")).chunks(7)
   expect cells.map(row => row[4..6].join(" | "))
     == ["0–36 mm | 1½ dots, 6 mm", "42–78 mm | 1¼ dots, 5 mm", "83–120 mm | "]
+}
+
+// A browser may take 15 px each for the page's scroll bar and the table's, which these tests lack.
+fn expect_whole_table_in_sight(tab: BrowserTab) {
+  tab.resize(1150 - each(0, 30), 800)
+  tab.click("Measurements in millimeters")
+  table = tab.bounding_box(css(".measurements"))
+  last = tab.bounding_box(css(".measurements th", text: "Stretches"))
+  expect tab.count(css(".measurements thead th")) == 7
+  expect last.x + last.width <= table.x + table.width
+  expect not tab.overflows_horizontally(css("html, .measurements, .measurements :is(th, td)"))
+}
+
+test "every column is in sight in a window of 1,150 px" with test_tabs {
+  join = Join { place: 1, at: 3 * 4, least: 3 * 4, most: 4 * 4 }
+  word = Word { ..kalem("7"), forms: [Form { name: "Usual", width: 7 * 4, joins: [join] }] }
+  expect_whole_table_in_sight(open_with(panel: Panel([word, word, word], pen: small_panel().pen)))
+}
+
+test "long words, names and figures aren't cut off in that window" with test_tabs {
+  long = Form { ..form(401, joins: [(8, 13, 13), (391, 17, 17)]), name: "Returning ya, very long" }
+  word = Word { ..word_of([long]), text: "فَأَسْقَيْنَاكُمُوهُ" }
+  pen = Pen { nib: 475, room: 155_000, gap: 5 }
+  expect_whole_table_in_sight(open_with(panel: Panel(List.filled(30, word), pen: pen)))
 }
