@@ -165,27 +165,38 @@ pub fn Panel.use_for_like_words(edit self, index: Size) -> Copied {
 
   // Whatever is copied, she loses no spelling, tie, break or centering, and no word with other
   // letters or on a locked line is touched.
-  claim every i, word in before {
-    now = @words[i]
-    now == Word { ..word, forms: now.forms, is_measured: now.is_measured }
-      and (now == word or (are_like(before, i, index) and not old @is_locked(i)))
-  }
-
-  if index >= @words.size or not @words[index].is_measured { fail Conflict.out_of_date }
-  var words = @words, copied = Copied {}
-  for i in @like_words(index) {
-    measured = @words[i].measured_as(@words[index])
-    if measured == @words[i] { continue }
-    if @is_locked(i) {
-      copied.locked += 1
-    } else {
-      words[i] = measured
-      copied.changed += 1
+  claim if succeeds {
+    every i, word in before {
+      now = @words[i]
+      now == Word { ..word, forms: now.forms, is_measured: now.is_measured }
+        and (now == word or (are_like(before, i, index) and not old @is_locked(i)))
     }
   }
 
+  if index >= @words.size or not @words[index].is_measured { fail Conflict.out_of_date }
+  likes = @like_words(index)
+  offered = List.filled_by(@words.size, i => {
+    if likes.has(i) { @words[i].measured_as(@words[index]) } else { @words[i] }
+  })
+
+  words = List.filled_by(@words.size, i => if @is_locked(i) { @words[i] } else { offered[i] })
+  copied = Copied { changed: count_changed(words, @words), locked: count_changed(offered, words) }
   @words = words
   copied
+}
+
+fn count_changed(words: [Word], before: [Word]) -> Int {
+  require words.size == before.size
+  claim result == range_list(0, before.size).count(i => words[i] != before[i])
+
+  var count = 0
+  for at, word in before {
+    invariant count == range_list(0, at).count(i => words[i] != before[i])
+
+    if words[at] != word { count += 1 }
+  }
+
+  count
 }
 
 // Says what may happen after a word. It's refused if a locked line would have to change.

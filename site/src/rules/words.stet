@@ -131,18 +131,44 @@ pub fn Word.measured_as(self, like: Word) -> Word {
   }
 
   given = like.plain().forms
-  forms = List.filled_by(given.size, i => {
-    joins = given[i].joins.map(join => Join { ..join, place: @own_place(join.place) })
-    Form { ..given[i], joins: joins.filter(join => @may_have_join(i, join.place)) }
-  })
+  forms = List.filled_by(given.size, i => @own_form(i, given[i]))
+  prove every place: Size {
+    script.join_places(@text).has(place)
+      or forms.count(it => it.has_join(place)) <= @forms.count(it => it.has_join(place))
+  } by {
+    if not script.join_places(@text).has(place) { no_more_joins(forms, @forms, place) }
+  }
 
   Word { ..self, forms, is_measured: true }
+}
+
+proof fn no_more_joins(forms: [Form], before: [Form], place: Size) {
+  require every i, form in forms {
+    not form.has_join(place) or (i < before.size and before[i].has_join(place))
+  }
+
+  claim forms.count(it => it.has_join(place)) <= before.count(it => it.has_join(place))
+
+  if forms.size > 0 and before.size > 0 { no_more_joins(forms[1..], before[1..], place) }
 }
 
 spec fn has_figures_from(form: Form, like: Form) -> Bool {
   form.name == like.name and form.width == like.width and every join in form.joins {
     any given in like.joins { join == Join { ..given, place: join.place } }
   }
+}
+
+// A form of the word's plain letters, as the word can have it at `index`.
+fn Word.own_form(self, index: Size, given: Form) -> Form {
+  claim has_figures_from(result, given)
+  claim every join in result.joins { @may_have_join(index, join.place) }
+  claim if script.plain(@text) == @text
+      and every join in given.joins { script.join_places(@text).has(join.place) } {
+    result == given
+  }
+
+  joins = given.joins.map(join => Join { ..join, place: @own_place(join.place) })
+  Form { ..given, joins: joins.filter(join => @may_have_join(index, join.place)) }
 }
 
 // Where a place among the word's plain letters is in its own spelling. One that's inside a ligature
