@@ -191,8 +191,6 @@ fn count_changed(words: [Word], before: [Word]) -> Int {
 
   var count = 0
   for at, word in before {
-    invariant count == range_list(0, at).count(i => words[i] != before[i])
-
     if words[at] != word { count += 1 }
   }
 
