@@ -179,3 +179,31 @@ test "a pasted word gets no join inside a ligature, or beside a presentation for
   pasted = each("\u{fdf2}", "ا\u{fedf}\u{fee0}\u{feea}")
   expect Word(pasted).measured_as(like) == saved_word(pasted, [])
 }
+
+// The ways in which each part of بلاس might have been pasted.
+const pasted_parts: List<List<Text>> = [
+  ["ب", "بَ", "ب\u{fe76}", "\u{fe91}"],
+  ["لا", "لَا", "ل\u{fe76}ا", "\u{fefc}"],
+  ["س", "سَ", "س\u{fe76}", "\u{feb1}"],
+]
+
+// A word with joins anywhere, as a saved file may have them.
+fn draw_spelling(edit rng: Rng) -> Word {
+  text = (pasted_parts + pasted_parts).map(ways => ways[rng.below(ways.size)]).join("")
+  var places = List<Size>()
+  for place in 1..script.letters(text).size {
+    is_before_mark = script.letters(text)[place] == "\u{fe76}"
+    if not is_before_mark and rng.chance(0.5) { places.push(place) }
+  }
+
+  saved_word(text, places)
+}
+
+test "however two like words were pasted, a copied join is between the same letters" (seed: u32) {
+  var rng = random.new(seed)
+  (word, like) = (draw_spelling(edit rng), draw_spelling(edit rng))
+  measured = word.measured_as(like)
+  expect word.skeleton() == like.skeleton()
+  expect measured.plain().forms[0].joins.all(join => like.plain().forms[0].joins.has(join))
+  expect measured.measured_as(like) == measured and like.measured_as(like) == like
+}
