@@ -174,6 +174,11 @@ These are **proved** too, each as far as it says:
   method that changes a panel. After the text is edited, such a stretch is only on a word whose
   forms came from one that had it. Which letters join, and that a like word which is added doesn't
   get that stretch, are only tested.
+- Using a word for its like words changes no other word, none on a locked line, and nothing but their
+  measurements. Each of the rest gets the word's forms and counts as measured, and the count of words
+  that changed is exact. The copy is exact too, if both words are in plain letters and each join is
+  between letters that join. Which words are alike, which joins are copied otherwise, the count of
+  locked words, and that one Undo takes back a press, are only tested.
 - The count of stretches that start at a guess is above 0 just when one does. Its exact figure, and
   showing it and the "≈", are only tested.
 - Making a saved word plain changes none of its widths, positions, ranges or ties. That each join
@@ -223,12 +228,12 @@ These are **only tested**:
   end of a word, to see that no word is added, dropped or reordered.
 - That a click isn't lost to a figure that she was typing, and where the focus goes.
 - All that's drawn, saved and printed. One script measures the guide in a real PDF, which hasn't been
-  tried on a real printer.
-- Speed. Two scripts plan 400 words in the built page. With gaps that give ½ dot each way and a
+  tried on a real printer. The table of millimeters fits a window of 1,150 px.
+- Speed. Three scripts plan 400 words in the built page. With gaps that give ½ dot each way and a
   limit of 2, a change takes 0.1 to 0.2 s on lines of 70 dots, and took 0.7 s where every line had
   to stack. Lines that were set by hand can double that. On lines of 600 dots a search takes
   1 to 4 s, and with a limit of 9 the slowest that was tried took 11 s. The page doesn't answer
-  meanwhile.
+  meanwhile. Using one word for 399 like words took 0.2 s on lines of 70 dots.
 
 ## The code
 
