@@ -132,69 +132,73 @@ text is next accepted.
 
 ## The rules, and how they're checked
 
+The proofs are about the plan and the panel's figures. Reading what she types, and all that's drawn,
+worded, saved, undone or printed, is only tested.
+
 These are **proved** of every plan that's returned, by the claims on `Plan.of` in
 [plan.stet](site/src/rules/plan.stet):
 
-- Every word of the panel appears once, in its original order.
-- Words that are kept together stay on one line, and a break that's set is kept.
+- Every word of the panel appears once, in its original order. Splitting a text into those words is
+  only tested.
+- Words that are kept together stay on one line, and Always break ends a line.
 - Each word has one of its own forms. Only permitted joins are stretched, each within its range.
 - A stretch begins at its join's "Starts at", pushed along by the word's earlier stretches, and stays
-  inside its word. It carries the mark of a guess just when that position is one.
+  inside its word. It counts as starting at a guess just when that position is one.
 - No line, locked or free, has a gap outside her range or below 0, or more stretches than her limit.
   A line's gaps differ by a quarter dot at most, with the wider ones first.
 - A line's words, its gaps and what it leaves add up exactly to its length. It starts at the right
   margin, unless it's centered and has dots spare, which are split as described above.
-- A free centered line that fits in usual forms, at the usual gap, with no stretch, is written so. A
-  refitted one is too, in its own forms.
+- An unlocked centered line that fits in usual forms, at the usual gap, with no stretch, is written
+  so. A refitted one is too, in its own forms.
 - A locked line keeps its words and forms. It keeps its stretches and gaps too, whenever the rules
-  under Locks say so, and otherwise it's marked as refitted.
+  under Locks say so, and otherwise it counts as refitted.
 
-These are **proved** too, each as far as it says:
+These are **proved** of the planner and the pen:
 
-- Locking a free line moves no line, whatever else is locked. That's proved of the planner, when the
-  lock records its plan's `basis`. That the page hands the basis on is only tested.
-- Making a plan takes at most two searches, however many lines are locked. A search may take a
-  second and a third look at its stacks, and how long it takes is only measured.
-- Two stretches count as stacked just when they share a quarter dot on neighboring lines. A plan is
-  called flawless just when it has no stack and no line is short or over. The other figures in the
-  summary, its wording, and drawing the red marks, are only tested.
-- Only the last word, or one with Always break, has the mark of a centered line. No method that
-  changes a panel switches it on a locked line, and a line beyond the limit can't be locked. Which
-  marks and locks outlast an edit of the text is only tested.
-- A change to a word's width, join or tie that's accepted stores what was entered, and leaves its
-  other forms and joins and the other words alone, except that a width or a position may move that
-  form's guesses. So does adding or removing a form, and a new alternate never takes a guessed
-  width. Taking away Always break also drops the word's mark. Unlocking changes neither the words
-  nor the pen. Reading the number that's typed is only tested.
-- A new join's position is a guess, and stays one until she enters it. On an unlocked line, a width
-  or a position is never refused if it fits with the figures that she has entered. That the guesses
-  are then inside the word and in order is checked on every call. Where they go, and which other
-  entries are refused, are only tested.
-- No change to a word permits a stretch between letters that don't join, and that's claimed of every
-  method that changes a panel. After the text is edited, such a stretch is only on a word whose
-  forms came from one that had it. Which letters join, and that a like word which is added doesn't
-  get that stretch, are only tested.
-- Using a word for its like words changes no other word, none on a locked line, and nothing but their
-  measurements. Each of the rest gets the word's forms and counts as measured, and the count of words
-  that changed is exact. The copy is exact too, if both words are in plain letters and each join is
-  between letters that join. Which words are alike, which joins are copied otherwise, the count of
-  locked words, and that one Undo takes back a press, are only tested.
-- The count of stretches that start at a guess is above 0 just when one does. Its exact figure, and
-  showing it and the "≈", are only tested.
-- Making a saved word plain changes none of its widths, positions, ranges or ties. That each join
-  stays between the same letters, and that the accepted text finds that word, are only tested.
-- A trial of another nib has the same words and keeps the locks. Editing the text keeps the pen, and
-  can only move a lock along or drop it. Where the lock goes is only tested.
-- An edited text is counted as dropping a measured word just when some word's widths, forms and
-  joins are on no like word afterward, in plain letters. Showing that warning, and counting the ties,
-  locks and centered lines that are dropped, are only tested.
-- Keeping a replaced panel pushes out no other but the oldest of ten. That the page keeps each one
-  is only tested.
-- The margin is the last quarter dot that fits, and the guide's sheets cover the length that they're
-  given. Turning dots into millimeters, and working out that length, are only tested.
+- Locking a line as it was proposed moves no line. That the page tells the planner which plan she
+  locked it from is only tested.
+- A plan takes at most two searches, however many lines are locked. Their time is only measured.
+- Two stretches are stacked just when they share a quarter dot on neighboring lines. A plan is called
+  full, or "full or centered", just when it has no stack and no line is short or over.
+- The count of stacks is above 0 just when there is one, and so is the count of stretches that start
+  at a guess. Their exact figures, and the rest of the summary, are only tested.
+- A trial of another nib has the same words and keeps the locks.
+- The margin is the last quarter dot that fits, and the guide's sheets leave no part of the guide
+  out. Turning dots into millimeters, and so the guide's size, is only tested.
+
+These are **proved** of her changes to a panel:
+
+- A width, a join or a tie that's accepted is stored as it was entered. Neither that, nor adding or
+  removing a form, changes any other form, join or word. There are two exceptions: a width or a
+  position may move that form's guesses, and taking away Always break takes away the centering.
+- On an unlocked line, a width or a position is never refused if it fits with the figures that she
+  has entered. Which other entries are refused is only tested.
+- A new alternate never takes a guessed width.
+- A new join's position is a guess until she enters it, or replaces it with a like word's. That a
+  guess is inside its word and in order is checked on every call. Just where it goes is only tested.
+- No change to a word permits a stretch between letters that don't join. An edit of the text can
+  only carry over one that the panel had already.
+- Only the last word, or one with Always break, can center its line. A locked line's centering can't
+  be switched on or off.
+- A line with more stretches than her limit can't be locked. Unlocking changes no word, and nothing
+  about the pen.
+- "Use for like words" changes only like words that aren't on a locked line, and only their
+  measurements. It counts exactly how many changed. Each then counts as measured, and has this
+  word's widths and alternates. It has the same joins too, if both words are in plain letters and
+  each join is between letters that join. Which joins are copied otherwise, and the count of locked
+  words, are only tested.
+- Editing the text keeps the pen, and a lock can only move along or be dropped. She's warned of
+  dropped measurements just when some word's are on no like word afterward. Which word gets which
+  measurements, and which ties, locks and centering are kept or warned of, is only tested.
+- Making a saved word's letters plain changes none of its widths, positions, ranges or ties. That
+  each join stays between the same letters is only tested.
+- Keeping a replaced panel pushes out only the oldest of ten. Each changed copy of a panel counts as
+  one of the ten, so copies of one panel can push out another.
+
+Several of those rules depend on which letters join and which words are alike. Both are only tested.
 
 These are **checked on every call**. They're proved of the width that the planner aims for, and it
-panics if it misses that width:
+stops with an error if it misses that width:
 
 - An unlocked line comes as close to the margin as its words can, and a refitted line as close as
   its locked forms can, within the range and the limit, unless it's centered and fits plainly. If
@@ -206,8 +210,8 @@ These are **only tested**:
 - That a plan is always returned, and that its breaks are the best ones. Plans are compared with a
   model that tries every break, on small panels and on several hundred of 15 to 50 words, whose lines
   may be locked as proposed, set by hand, refitted or centered, with and without a range and a limit.
-- That a panel which uses none of those gets the plan that it always did. The gate compares 305
-  panels with what the earlier planner gave.
+- That a panel with no range, limit or centered line gets the plan that it always did. The gate
+  compares 305 panels with what the earlier planner gave.
 - Avoiding stacks. The search matches that model wherever no line can be written in more than 60
   ways, and the best breaks give no more than 24 lines to choose from. Beyond that it tries only some
   of the ways, so it may leave a stack that could have been avoided. If a stack is left, it looks
@@ -222,13 +226,14 @@ These are **only tested**:
   gaps could come nearer the usual without a stack. Of 6,000 random panels with up to 5,000 ways to
   a line, it left a needless stack in 1 and gave too much in 3. The gate repeats about 750 of them.
 - Preferring plain writing, among plans that are otherwise as good.
-- Which letters join, splitting a typed text into words, and which measurements and ties are kept
-  when the text is edited.
+- That a like word which is added to the text gets no stretch between letters that don't join, and
+  that one Undo takes back a press of "Use for like words".
 - Making letters plain. Every presentation form is tried alone, and at the start, the middle and the
   end of a word, to see that no word is added, dropped or reordered.
 - That a click isn't lost to a figure that she was typing, and where the focus goes.
-- All that's drawn, saved and printed. One script measures the guide in a real PDF, which hasn't been
-  tried on a real printer. The table of millimeters fits a window of 1,150 px.
+- That the guide prints at full size. One script measures it in a real PDF, which hasn't been tried
+  on a real printer.
+- That the table of millimeters fits a window of 1,150 px.
 - Speed. Three scripts plan 400 words in the built page. With gaps that give ½ dot each way and a
   limit of 2, a change takes 0.1 to 0.2 s on lines of 70 dots, and took 0.7 s where every line had
   to stack. Lines that were set by hand can double that. On lines of 600 dots a search takes
