@@ -86,3 +86,85 @@ changes the wrong word.**
   قلم and the same word with a comma after it.
 - **Do very long stretches need to be quick?** Two of the random panels, with stretches of up to
   200 dots, took 17 and 22 s to open on a busy machine. README.md gives 11 s as the slowest.
+
+## 2027-01-09, second review, of 13941a2
+
+The code is as it was for the review above, so its bugs still stand, and the numbers here go on from
+them.
+
+### What was tried
+
+This one looked at locks, the guide, the keyboard and getting earlier work back, on the built page
+in Chromium. These showed nothing wrong:
+
+- About 4,000 random steps on 140 panels of up to about 30 words: locking, unlocking, setting by
+  hand, changing the pen, picking a trial nib and editing the text. After each, a separate program
+  checked the locks, refits, shortfalls, red marks and best breaks, but not whether a stack could
+  have been avoided. Each panel was then undone step by step, redone and reloaded.
+- Guides of 1 to 65 sheets on all three papers, with nibs of 0.5 to 30 mm. In the print layout, every
+  block, stretch and baseline was within 0.03 mm of its place, and each PDF had a page to a sheet.
+- Typing widths faster than 400 words can be planned, leaving a typed figure by a tab, the menu or
+  Ctrl+P, and pressing Escape again and again in the text dialog.
+- Saving a locked panel to a file and opening it twice, going Back to a page that another tab had
+  changed, and storage that was full, which the page reports.
+- Pasting far too much. 24,000 words with no line break took 48 s, but a bare text box took 28 s.
+
+### Bugs, worst first
+
+The nib is 4 mm and the line 120 mm, unless it says otherwise.
+
+**7. Opening the oldest kept panel, and then pressing Undo, loses that panel.** Unlike the question
+above, this needs no changed copies.
+
+- Input: make and measure eleven different panels, so that the Panel menu has ten. Open the oldest.
+  The page says "Undo brings back the panel before it", so press Undo. Then change a width, or reload.
+- Right: the oldest is still in the menu. She only looked at it, made no new panel, and undid the
+  look.
+- Seen: after Undo the menu has nine panels, and the oldest isn't among them. Only Redo has it, and
+  after the change or the reload it's gone for good, with no warning. Opening the newest kept panel
+  in its place also leaves nine, and loses the oldest at once.
+
+**8. With a fine nib, the guide puts a line's shortfall on the line above.**
+
+- Input: a nib of 1 mm, a line of 30 mm and a line spacing of 8. قلم نون خط قلب are 14, 15, 12 and 12
+  wide, so line 1 is full and line 2 is 5 short. Open the Guide tab.
+- Right: "5 dots short" is by line 2. A line that can't reach the margin shows its shortfall.
+- Seen: it's printed over line 1's last word, with line 1's baseline running through it, level with
+  the number 1. "Centered, … spare" does the same. With the usual spacing of 12, a note is still
+  nearer the baseline above than its own, at 1 mm and at 0.5 mm.
+
+**9. An alternate that's named in Arabic script shows the wrong width.**
+
+- Input: كان قلم, 9 and 15½ wide. Give كان an alternate named كاف مبسوطة that's 13½ wide, which fills
+  the line.
+- Right: its caption has "13½", as the table of millimeters does.
+- Seen: on the panel and on the guide, the caption has "13" at its left end, then the name, and "½"
+  at its right end. The width reads as 13.
+
+**10. Ctrl+Z in a field can take back an earlier figure, and leave the latest.**
+
+- Input: قلم is 12 wide, with a join from 3 to 9 long. Type 10 as its width and press Enter. Click
+  Longest and press the up arrow, for 9¼. Press Ctrl+Z, and then Next word.
+- Right: a width of 10 and a Longest of 9, as the Undo button would give.
+- Seen: the focus jumps to Width, and the word is saved as 12 wide with a Longest of 9¼. Also, just
+  after a width is entered for a guess, and Enter has gone on to the next word, Ctrl+Z does nothing.
+
+**11. The up arrow can stick, on a figure that the plan doesn't have.**
+
+- Input: a word is 12 wide. Type 11.75 and, without Enter, press the up arrow twice.
+- Right: 12, and then 12¼, as it steps from any other typed figure.
+- Seen: the field stays at 11.75 and the plan at 12. Leaving the field then saves 11¾.
+
+### For the owner to decide
+
+- **Should one end of a range move the other without a word?** Enter a Shortest of 5. Slip, and enter
+  1 as Longest, then correct that to 10. Shortest is now 1, so stretches that she ruled out are
+  permitted, and the page never said that it had changed.
+- **Is the guide meant for fine nibs and close lines?** Its widths, form names and "≈" shrink with
+  the nib, to type of 3 points at 1 mm. At a spacing of 8, each width is printed inside the blocks of
+  the line below, where it can be taken for theirs.
+- **Should "words to measure" skip a locked line?** Lock line 1 of a new panel. The button then goes
+  to word 1 at every press, whose field is disabled. Measuring with Enter stops there too.
+- **Should a lock take a line that she hasn't seen?** In bug 4's panel, type 20 as the first word's
+  width and, without Enter, click the lock beside خط قلب. It locks نون alone, 18 short, which has
+  just become line 2.
