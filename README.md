@@ -25,10 +25,21 @@ It's written in Stet, whose pages are experimental. It has only been tried in Ch
 5. **Guide.** Print at 100%. A large guide runs over several overlapping sheets, and each has a
    100 mm bar to check the printer by.
 
-Changes to the panel can be undone until the page is closed, and it can be saved to a file. The Panel
-menu keeps the last ten panels that were replaced by a new one, an example or a file. The examples'
-measurements are only plausible, and the type on the page only shows which word goes where. A browser
-that's killed can lose its last minute of changes.
+Changes to the panel can be undone until the page is closed, and it can be saved to a file. The
+examples' measurements are only plausible, and the type on the page only shows which word goes where.
+A browser that's killed can lose its last minute of changes.
+
+### Kept panels
+
+The Panel menu keeps up to ten panels besides the open one. Moving among them never loses one.
+
+- A kept panel that's opened changes places with the one that was open, which becomes the newest. It's
+  still one panel when it's changed, and only its latest state is kept.
+- Only a new panel, an example or a file can push out the oldest of ten.
+- Undo and Redo put the menu back as it was, too. So undoing a new panel takes that one away, and
+  brings back any that it pushed out.
+- An example that's just as it came isn't kept, and a kept panel isn't listed while the open one is
+  just like it.
 
 ### Filling a line
 
@@ -192,8 +203,8 @@ These are **proved** of her changes to a panel:
   measurements, and which ties, locks and centering are kept or warned of, is only tested.
 - Making a saved word's letters plain changes none of its widths, positions, ranges or ties. That
   each join stays between the same letters is only tested.
-- Keeping a replaced panel pushes out only the oldest of ten. Each changed copy of a panel counts as
-  one of the ten, so copies of one panel can push out another.
+- Keeping a replaced panel pushes out only the oldest of ten, and exchanging the open panel for a
+  kept one loses and copies none. That the page does the right one of these is only tested.
 
 Several of those rules depend on which letters join and which words are alike. Both are only tested.
 
@@ -230,6 +241,8 @@ These are **only tested**:
   that one Undo takes back a press of "Use for like words".
 - Making letters plain. Every presentation form is tried alone, and at the start, the middle and the
   end of a word, to see that no word is added, dropped or reordered.
+- That moving among panels loses none, with Undo, Redo and reloads. Random moves are compared with a
+  model, and one script switches between the largest panels in a browser whose storage is full.
 - That a click isn't lost to a figure that she was typing, and where the focus goes.
 - That the guide prints at full size. One script measures it in a real PDF, which hasn't been tried
   on a real printer.

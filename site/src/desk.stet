@@ -13,43 +13,80 @@ import ./rules/shelf { Shelf }
 import ./rules/words { Change, Link, Refusal }
 import ./wording
 
-var history = History<Panel>.new(max_steps: 200)
+// What Undo brings back. The shelf goes with the panel, since opening one moves it off the shelf.
+data State { panel: Panel, shelf: Frozen<Shelf> }
 
-// Once another tab has changed the panel, Undo here would erase that work.
+var history = History<State>.new(max_steps: 200)
+
+// Once another tab has changed either of these, Undo here would erase that work.
 live store = storage.slot("panel", Example.poem.panel(), on.outside_change: @history.clear())
-live shelf = storage.slot("shelf", Shelf {})
+live shelf_store = storage.slot("shelf", Shelf(), on.outside_change: @history.clear())
+
+// The steps of Undo share this.
+live shelf = Frozen.of(@shelf_store.value)
 
 pub live panel = @store.value
 pub live plan = Plan.of(@panel)
-pub live earlier_panels = @shelf.value.panels.filter(earlier => earlier != @panel)
+pub live earlier_panels = @shelf.panels.filter(earlier => earlier != @panel)
 pub live is_saved_panel_unreadable = @store.is_unreadable
 pub live can_undo = @history.can_undo()
 pub live can_redo = @history.can_redo()
 
-fn change<E>(make_change: fn(edit Panel) fails E) fails E {
-  var changed = copy @panel
+fn present() -> State {
+  if not @shelf.may_have_open_panel { return State { panel: @panel, shelf: @shelf } }
+  State { panel: @panel, shelf: Frozen.of(@shelf.value.without_open_panel(@panel)) }
+}
+
+fn save(state: State) {
+  if state.shelf != @shelf { @shelf_store.set(state.shelf.value) }
+  @store.set(state.panel)
+
+  // In a full browser, there may be room for a closed panel only once it has been replaced.
+  if @shelf_store.has_failed { @shelf_store.set(state.shelf.value) }
+}
+
+fn change_state<E>(make_change: fn(edit State) fails E) fails E {
+  var changed = present()
   @history.change(edit changed, it => make_change(edit it))
-  @store.set(changed)
+  save(changed)
+}
+
+fn change<E>(make_change: fn(edit Panel) fails E) fails E {
+  change_state(it => make_change(edit it.panel))
 }
 
 // Says why nothing was changed.
 pub fn refuse(reason: Str) { toasts.show(reason, kind: :warning) }
 
 pub fn undo() {
-  var earlier = copy @panel
-  if @history.undo(edit earlier) { @store.set(earlier) }
+  var earlier = present()
+  if @history.undo(edit earlier) { save(earlier) }
 }
 
 pub fn redo() {
-  var later = copy @panel
-  if @history.redo(edit later) { @store.set(later) }
+  var later = present()
+  if @history.redo(edit later) { save(later) }
 }
 
-// Puts the present panel on the shelf, unless it's an example just as it came.
+// An example that's just as it came is in the menu anyway.
+fn worth_keeping(panel: Panel) -> Panel? {
+  if Example.all.any(it => it.panel() == panel) { none } else { panel }
+}
+
+// Opens a new panel, an example or a file, which may push the oldest panel off the shelf.
 pub fn open(other: Panel) {
-  present = copy @panel
-  if not Example.all.any(it => it.panel() == present) { @shelf.change(it => it.add(present)) }
-  change(it => it = other)
+  change_state(it => {
+    if worth_keeping(it.panel) is some(closed) { it.shelf.edit_value(shelf => shelf.add(closed)) }
+    it.panel = other
+  })
+}
+
+pub fn open_earlier(earlier: Panel) {
+  change_state(it => {
+    index = it.shelf.panels.find(earlier) else return refuse(Conflict.out_of_date.message)
+    closed = worth_keeping(it.panel)
+    it.panel = it.shelf.edit_value(shelf => shelf.swap(index, closed))
+  })
 }
 
 pub fn set_text(typed: [Typed]) {

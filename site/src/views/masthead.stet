@@ -15,6 +15,15 @@ type Typing = new_panel | same_panel
 
 fn open(panel: Panel, name: Str) {
   desk.open(panel)
+  show_opened(name)
+}
+
+fn open_earlier(panel: Panel) {
+  desk.open_earlier(panel)
+  show_opened("your earlier panel")
+}
+
+fn show_opened(name: Str) {
   focus.select(0)
   toasts.show("Opened {name}. Undo brings back the panel before it.")
 }
@@ -97,7 +106,7 @@ view PanelMenu(on.new) {
     }
     if not desk.earlier_panels.is_empty() { <hr/> }
     for i, earlier in desk.earlier_panels key i {
-      <menus.MenuItem on.click={open(earlier, "your earlier panel")}>
+      <menus.MenuItem on.click={open_earlier(earlier)}>
         <span>
           <bdi lang="ar">{opening_words(earlier)}</bdi>
           ", with a {hundredths_text(earlier.pen.nib)} mm nib"

@@ -1,5 +1,6 @@
 // The panels that the Panel menu keeps.
 import json
+import random { Rng }
 import test_tabs { BrowserTab, css, open_blank_tab, open_tab }
 import ../examples { Example }
 import ../helpers { enter, kalem, widths }
@@ -20,12 +21,12 @@ fn open_kept(tab: BrowserTab, text: Str) {
   tab.click(css("[role=menuitem] bdi", text: text))
 }
 
-// The open panel's word, and then those of the kept panels, from the newest.
+// The open panel's first word, and then those of the kept panels, from the newest.
 fn panels(tab: BrowserTab) -> Text {
   tab.click("Panel")
   kept = tab.texts(css("[role=menuitem] bdi"))
   tab.press("escape")
-  "{tab.texts(css(".specimen")).join(" ")}: {kept.join(" ")}"
+  "{tab.texts(css(".lines .script"))[0]}: {kept.join(" ")}"
 }
 
 fn open_eleven() -> BrowserTab {
@@ -90,24 +91,73 @@ fn choose_file(tab: BrowserTab, name: Str, panel: Panel) {
   tab.type(css("input[type=file]"), name)
 }
 
-type Move = open_kept(u8) | change | undo | redo | reload | add(Addition)
+test "a panel that an older page left both open and in the menu is one panel" {
+  (open, other) = (Work { name: "قلم", width: "9" }, Work { name: "نون", width: "9" })
+  tab = open_saved(open, [other, open])
+  expect panels(tab) == "قلم: نون"
+  if each(false, true) { enter(tab, "Width", "10") }
+  open_kept(tab, "نون")
+  expect panels(tab) == "نون: قلم"
+}
+
+test "a kept panel isn't lost when the open one is just like it for a while" {
+  tab = open_saved(Work { name: "قلم", width: "9" }, [Work { name: "قلم", width: "10" }])
+  enter(tab, "Width", "10")
+  if each(false, true) { tab.reload() }
+  enter(tab, "Width", "11")
+  open_kept(tab, "قلم")
+  expect widths(tab, 1) == ["10"] and panels(tab) == "قلم: قلم"
+}
+
+test "two tabs take turns to open kept panels, and neither loses one" {
+  (first, second) = (open_eleven(), open_tab("/"))
+  open_kept(first, "a")
+  open_kept(second, "b")
+  expect first.is_disabled("Undo")
+  enter(first, "Width", "10")
+  open_kept(first, "c")
+  expect second.is_disabled("Undo") and panels(second) == "c: b a k j i h g f e d"
+}
+
+test "a panel that was closed while the browser couldn't save is saved with the next change" {
+  tab = open_saved(Work { name: "قلم", width: "9" }, [Work { name: "نون", width: "9" }])
+  tab.set_storage_full(true)
+  open_kept(tab, "نون")
+  tab.set_storage_full(false)
+  enter(tab, "Width", "10")
+  tab.reload()
+  expect panels(tab) == "نون: قلم"
+}
+
+type Move = open_kept | change | undo | redo | reload | add(Addition)
 type Addition = new_panel | example | file
 
-test "whatever she does, she has each panel once and as she left it, but for the oldest of ten" (
-  free_places: u8,
-  moves: [Move; 12],
-) {
-  set_time_limit(180s)
+fn draw_move(edit rng: Rng) -> Move {
+  match rng.below(12) {
+    0..=2 => :open_kept
+    3..=4 => :change
+    5..=7 => :undo
+    8..=9 => :redo
+    10 => :reload
+    else => :add(Addition.all[rng.below(Addition.all.size)])
+  }
+}
+
+test "whatever she does, she has each panel once and as she left it, but for the oldest of ten" {
+  set_time_limit(120s)
+  count = each(0..=10)
+  var rng = random.new(u32(count))
   first = Work { name: "first", width: "9" }
-  kept = List.filled_by(10 - free_places % 11, i => Work { name: "kept{i}", width: "9" })
+  kept = List.filled_by(count, i => Work { name: "kept{i}", width: "9" })
   tab = open_saved(first, kept)
   var works = Works { open: first, kept }, past = List<Works>(), future = List<Works>()
-  for step, move in moves {
+  for step in 0..60 {
+    move = draw_move(edit rng)
     before = copy works
     match move {
-      :open_kept(choice) => {
+      :open_kept => {
         if works.kept.is_empty() { continue }
-        chosen = works.kept.remove(choice % works.kept.size)
+        chosen = works.kept.remove(rng.below(works.kept.size))
         open_kept(tab, chosen.name)
         works.switch_to(chosen)
       }
@@ -131,8 +181,8 @@ test "whatever she does, she has each panel once and as she left it, but for the
         tab.reload()
       }
       :add(addition) => {
-        // Each Latin letter is guessed to be 2½ dots wide.
-        added = Work { name: "{Char('A' + u8(step))}x", width: "≈5" }
+        // Each digit is guessed to be 2½ dots wide.
+        added = Work { name: step.zero_pad(2), width: "≈5" }
         match addition {
           :new_panel => make(tab, added.name)
           :file => choose_file(tab, "{step}.json", Panel([Word(added.name)]))
@@ -147,7 +197,7 @@ test "whatever she does, she has each panel once and as she left it, but for the
       }
     }
 
-    if move is :open_kept(_) | :change | :add(_) and works != before {
+    if move is :open_kept | :change | :add(_) and works != before {
       past.push(before)
       future.clear()
     }
