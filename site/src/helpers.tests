@@ -50,13 +50,20 @@ pub fn open_with(panel: Panel = small_panel(), browser: Str = "tab") -> BrowserT
   tab
 }
 
-// A new panel, with a 3 mm nib, a line of 210 mm and a gap of 1 dot.
-pub fn open_new(text: Str) -> BrowserTab {
-  tab = open_with(panel: Panel([]))
+// A new panel. The usual pen has a 3 mm nib, a line of 210 mm and a gap of 1 dot.
+pub fn open_new(text: Str, pen: Pen = Pen {}) -> BrowserTab {
+  tab = open_with(panel: Panel([], pen: pen))
   tab.click("Panel")
   tab.click("New panel…")
   tab.type("Text", text)
   tab.click("Use this text")
+  tab
+}
+
+// A new panel whose line is 30 dots, with its first words measured.
+pub fn open_measured(text: Str, figures: [Str]) -> BrowserTab {
+  tab = open_new(text, pen: small_panel().pen)
+  for figure in figures { enter(tab, "Width", figure) }
   tab
 }
 

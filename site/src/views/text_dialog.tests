@@ -1,5 +1,7 @@
-import test_tabs { css }
-import ../helpers { is_locked, open_new, open_with, widths }
+import test_tabs { BrowserTab, css }
+import ../helpers {
+  fills, is_locked, kalem, open_measured, open_new, open_with, small_panel, widths,
+}
 import ../rules/plan { Plan }
 import ../rules/words { Form, Word }
 
@@ -119,4 +121,46 @@ test "a saved word stays in presentation forms until its text is accepted, and t
   expect tab.texts(css(".effects p")) == ["1 word, 0 to measure."]
   tab.click("Use this text")
   expect tab.texts(css(".specimen")) == ["قلم"] and widths(tab, 1) == ["9"] and is_locked(tab, 1)
+}
+
+fn words_on(tab: BrowserTab, line: Int) -> List<Text> {
+  tab.texts(css(".lines li:nth-child({line}) .script"))
+}
+
+test "a word whose dagger alif is seated on a space stays whole" {
+  text = "اهدنا الصر{each("\u{200a}", "\u{202f}", " ")}\u{670}\u{2060}ط المستقيم"
+  tab = open_measured(text, ["9", "20", "28"])
+  for again in [text, "اهدنا الصر\u{670}\u{2060}ط المستقيم"] {
+    expect words_on(tab, 1) == ["اهدنا", "الصر\u{670}\u{2060}ط"]
+    expect fills(tab) == ["Full", "2 dots short"]
+    tab.click("Edit text")
+    tab.type("Text", again)
+    expect tab.texts(css(".effects p")) == ["3 words, 0 to measure."]
+    tab.click("Use this text")
+  }
+}
+
+test "a pause mark belongs to the word before it" {
+  tab = open_measured("لا ريب \u{6db} فيه", ["10", "19", "28"])
+  expect (words_on(tab, 1), words_on(tab, 2)) == (["لا", "ريب\u{6db}"], ["فيه"])
+  expect fills(tab) == ["Full", "2 dots short"]
+}
+
+test "a space with no mark after it still parts two words, and a sign is no mark" {
+  (text, count) =
+    each(("قلم\u{200a}نون", 2), ("قلم\u{202f}نون", 2), ("۞ قلم نون ۩", 4), ("قلم ۝", 2))
+  expect open_new(text).count(css(".pick")) == count
+}
+
+test "a saved panel keeps a mark as a word, until its text is accepted" {
+  words = [("لا", "10"), ("ريب", "19"), ("\u{6db}", "1"), ("فيه", "28")].map(((text, width)) => {
+    Word { ..kalem(width), text }
+  })
+
+  tab = open_with(panel: Panel(words, pen: small_panel().pen))
+  expect widths(tab, 2) == ["1", "28"] and fills(tab) == ["Full", "Full"]
+  tab.click("Edit text")
+  expect tab.texts(css(".effects p")) == ["3 words, 0 to measure.", "This drops 1 measured word."]
+  tab.click("Use this text")
+  expect words_on(tab, 1) == ["لا", "ريب\u{6db}"] and fills(tab) == ["Full", "2 dots short"]
 }
