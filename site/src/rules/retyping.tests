@@ -280,3 +280,50 @@ test "a locked line that would stop being centered is unlocked" {
   expect losses(panel, retyped(panel, "قلم حسن\nكتاب خط نون"))
     == Losses { measured_words: 0, ties: 0, locks: 1, centered_lines: 1 }
 }
+
+type Kind = letter | mark | space | unseen | tatweel | new_line
+
+// What a text may be pasted with. The signs are read as letters are, and the last mark is a
+// presentation form.
+table characters(kind: Kind) -> Str {
+  :letter   => "بار۝۞۩"
+  :mark     => "\u{64e}\u{654}\u{670}\u{6d6}\u{6db}\u{6e2}\u{8f0}\u{301}\u{fe76}"
+  :space    => " \t\u{a0}\u{1680}\u{2003}\u{2009}\u{200a}\u{2028}\u{202f}\u{205f}\u{3000}"
+  :unseen   => "\u{34f}\u{200b}\u{200d}\u{200f}\u{2060}"
+  :tatweel  => "ـ"
+  :new_line => "\n"
+}
+
+fn seen(text: Str) -> Text {
+  text.char_list().filter(c => not unicode.is_default_ignorable(c)).map(c => "{c}").join("")
+}
+
+test "a word ends at a new line, or at spaces that no mark follows, and nowhere else" (
+  choices: List<(Kind, u8)>,
+) {
+  pasted = choices[..min(choices.size, 400)].map(((kind, choice)) => {
+    among = characters(kind).char_list()
+    (kind, "{among[choice % among.size]}")
+  })
+
+  var expected = List<Text>(), has_ended = true
+  for i, (kind, character) in pasted {
+    is_before_mark = pasted[i + 1..].first_where(it => it.0 is not :space | :unseen)?.0 == :mark
+    if kind == :new_line or (kind == :space and not is_before_mark) { has_ended = true }
+    if kind is :letter | :mark or (kind == :tatweel and is_before_mark) {
+      if has_ended { expected.push("") }
+      expected[expected.size - 1].add(script.plain(character))
+      has_ended = false
+    }
+  }
+
+  typed = read(pasted.map(it => it.1).join(""))
+  expect typed.map(it => seen(it.text)) == expected
+
+  // No mark is parted from a word on its line, and accepting the text again changes nothing.
+  for i in 1..typed.size {
+    expect typed[i - 1].ends_line or unicode.mark_category(typed[i].text.char_list()[0]) is none
+  }
+
+  expect retype(Panel([]), typed).map(panel => read(text_of(panel.words))) == typed
+}
