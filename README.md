@@ -97,13 +97,18 @@ gets a button, such as "Use for 2 like words".
 
 ### Pasted text
 
+**Spaces of any kind directly before a mark don't end a word, though a new line does.** The spaces are
+dropped, so a pause mark after a space belongs to the word before it. The signs ۝, ۞ and ۩ aren't
+marks, and an unseen character between the spaces and the mark makes no difference.
+
 When a text is accepted, Unicode's Arabic presentation forms, which a PDF often has, become their
-plain letters and marks. That never adds, drops or reorders a word.
+plain letters and marks, and are then parted into words as those would be.
 
 - A mark stays on the letter before it. A sign for one word, such as ﷲ, is spelled out, and a sign
   for a whole phrase, such as ﷺ, ﷻ or ﷽, stays as it is.
 - A saved panel is left alone until its text is next accepted. Its words then keep their
-  measurements, ties and locks, and each join stays between the same two letters.
+  measurements, ties and locks, and each join stays between the same two letters. But one that begins
+  with a mark then joins the word before it on its line of text, and the dialog says what that drops.
 - Text that a PDF gave backward stays backward, and has to be typed again. A non-joiner that the PDF
   left out isn't put back either.
 - The verse stop ۝ is drawn as a small rosette, whatever fonts there are. On the panel and the
@@ -240,7 +245,9 @@ These are **only tested**:
 - That a like word which is added to the text gets no stretch between letters that don't join, and
   that one Undo takes back a press of "Use for like words".
 - Making letters plain. Every presentation form is tried alone, and at the start, the middle and the
-  end of a word, to see that no word is added, dropped or reordered.
+  end of a word, to see that it parts words as its plain spelling does.
+- Where words end. Random texts of letters, marks, spaces and unseen characters are compared with a
+  model, and accepted a second time.
 - That moving among panels loses none, with Undo, Redo and reloads. Random moves are compared with a
   model, and one script switches between the largest panels in a browser whose storage is full.
 - That a click isn't lost to a figure that she was typing, and where the focus goes.

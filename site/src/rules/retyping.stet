@@ -15,7 +15,9 @@ pub data Typed { text: Text, ends_line: Bool }
 
 pub fn read(text: Str) -> List<Typed> {
   var found = List<Typed>()
-  for line in script.without_stretches(script.plain(text)).lines() {
+  for pasted in script.plain(text).lines() {
+    line = script.without_stretches(script.without_spaces_before_marks(pasted))
+
     // A pasted text often has direction marks between its words, which aren't words themselves.
     for word in unicode.words(line) {
       visible = unicode.trim_where(word, unicode.is_default_ignorable)

@@ -188,12 +188,15 @@ fn presentation_forms() -> List<Text> {
   found
 }
 
-test "no presentation form adds, drops or reorders a word, wherever in one it stands" {
+fn is_mark_first(text: Str) -> Bool { unicode.mark_category(text.char_list()[0]) is not none }
+
+test "a presentation form parts words just as its plain spelling does, wherever in one it stands" {
   for form in presentation_forms() {
     spelled = script.plain(form)
     typed = read("1 {form} 2{form}\n{form}3 4{form}5")
-    expect typed.map(it => it.text) == ["1", spelled, "2{spelled}", "{spelled}3", "4{spelled}5"]
-    expect typed.map(it => it.ends_line) == [false, false, true, false, false]
+    opening: List<Text> = if is_mark_first(spelled) { ["1{spelled}"] } else { ["1", spelled] }
+    expect typed.map(it => it.text) == opening + ["2{spelled}", "{spelled}3", "4{spelled}5"]
+    expect typed.map(it => it.ends_line) == opening.map(_ => false) + [true, false, false]
     expect spelled == unicode.nfkc(spelled) or form == "ﷺ" or form == "ﷻ"
   }
 }
@@ -226,7 +229,13 @@ fn draw_pasted(edit rng: Rng, forms: [Text]) -> Word {
 test "accepting a saved panel's text makes it plain, and keeps all of her work" (seed: u32) {
   var rng = random.new(seed)
   forms = presentation_forms()
-  words = List.filled_by(rng.below(12), _ => draw_pasted(edit rng, forms))
+  var words = List.filled_by(rng.below(12), _ => draw_pasted(edit rng, forms))
+
+  // Only a new line keeps a mark from the word before it.
+  for i in 1..words.size {
+    if is_mark_first(script.plain(words[i].text)) { words[i - 1].link = :line_end }
+  }
+
   var panel = Panel(words + [Word("خط")])
   for row in Plan.of(panel).rows {
     if rng.chance(0.5) { panel.lock(row.line) }
@@ -322,7 +331,7 @@ test "a word ends at a new line, or at spaces that no mark follows, and nowhere 
 
   // No mark is parted from a word on its line, and accepting the text again changes nothing.
   for i in 1..typed.size {
-    expect typed[i - 1].ends_line or unicode.mark_category(typed[i].text.char_list()[0]) is none
+    expect typed[i - 1].ends_line or not is_mark_first(typed[i].text)
   }
 
   expect retype(Panel([]), typed).map(panel => read(text_of(panel.words))) == typed

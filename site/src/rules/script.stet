@@ -36,11 +36,28 @@ fn is_visible_mark(c: Char) -> Bool {
 pub fn without_stretches(text: Str) -> Text {
   var kept = ""
   for i, part in text.split_text(tatweel) {
-    if i > 0 and is_visible_mark(base(part)) { kept.add(tatweel) }
+    if i > 0 and begins_with_mark(part) { kept.add(tatweel) }
     kept.add(part)
   }
 
   kept
+}
+
+fn begins_with_mark(text: Str) -> Bool {
+  is_visible_mark(base(unicode.trim_where(text, unicode.is_default_ignorable)))
+}
+
+// Some texts seat a mark on a space, but it belongs on the letter before it. What can't be seen,
+// such as a direction mark, doesn't keep the two apart.
+pub fn without_spaces_before_marks(line: Str) -> Text {
+  var kept = List<Text>(), is_before_mark = false
+  for c in reverse line.char_list() {
+    is_space = unicode.trim("{c}").is_empty()
+    if not is_space and not unicode.is_default_ignorable(c) { is_before_mark = is_visible_mark(c) }
+    if not (is_space and is_before_mark) { kept.push("{c}") }
+  }
+
+  kept.reversed().join("")
 }
 
 // Turns Unicode's Arabic presentation forms, which a PDF often has, into plain letters and marks.
