@@ -1,5 +1,5 @@
 import test_tabs { BrowserTab, css }
-import ../helpers { enter, kalem, open_with, open_words, small_panel }
+import ../helpers { enter, kalem, open_new, open_with, open_words, small_panel }
 import ../rules/panel { Panel }
 import ../rules/pen { Pen }
 import ../rules/samples { form, word_of }
@@ -35,9 +35,39 @@ test "gaps that aren't the usual are listed, and shown on their line" with test_
   expect tab.texts(css(".lines .gap")) == ["1½", "1¼"]
 
   tab.click("Measurements in millimeters")
-  cells = tab.texts(css(".measurements tbody :is(th, td)")).chunks(7)
-  expect cells.map(row => row[4..6].join(" | "))
+  expect cells(tab).map(row => row[4..6].join(" | "))
     == ["0–36 mm | 1½ dots, 6 mm", "42–78 mm | 1¼ dots, 5 mm", "83–120 mm | "]
+}
+
+fn cells(tab: BrowserTab) -> List<List<Text>> {
+  tab.texts(css(".measurements tbody :is(th, td)")).chunks(7).map(row => row.map(it => it))
+}
+
+test "a guessed width is marked, and so is every place on its line" with test_tabs {
+  tab = open_new("قلم نون\nخط", pen: small_panel().pen)
+  for (word, width) in [("Word 2, نون", "9"), ("Word 3, خط", "6")] {
+    tab.click(word)
+    enter(tab, "Width", width)
+  }
+
+  tab.click("Measurements in millimeters")
+  expect cells(tab).map(row => row[3..6].join(" | "))
+    == ["≈7½ | ≈0–30 mm | 1 dot, 4 mm", "9 | ≈34–70 mm | ", "6 | 0–24 mm | "]
+
+  tab.click("Word 1, قلم")
+  enter(tab, "Width", "8")
+  expect cells(tab).map(row => row[3..6].join(" | "))
+    == ["8 | 0–32 mm | 1 dot, 4 mm", "9 | 36–72 mm | ", "6 | 0–24 mm | "]
+  expect not tab.has_text(css(".measurements"), "≈")
+}
+
+test "a stretch beside a guessed width is marked, but doesn't start at a guess" with test_tabs {
+  tab = open_words([kalem("10", join: ("6", "3", "9")), Word { ..kalem("12"), is_measured: false }])
+  tab.click("Measurements in millimeters")
+  expect cells(tab).map(row => "{row[3]} | {row[4]} | {row[6]}")
+    == ["17 | ≈0–68 mm | 7 dots at ≈24–52 mm", "≈12 | ≈72–120 mm | "]
+  tab.click("Guide")
+  expect tab.texts(css(".alert, .guess-count")) == ["The width of 1 word is only a guess."]
 }
 
 // A browser may take 15 px each for the page's scroll bar and the table's, which these tests lack.
