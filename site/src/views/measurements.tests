@@ -3,7 +3,7 @@ import ../helpers { enter, kalem, open_new, open_with, open_words, small_panel }
 import ../rules/panel { Panel }
 import ../rules/pen { Pen }
 import ../rules/samples { form, word_of }
-import ../rules/words { Form, Join, Word }
+import ../rules/words { Form, Join, Link, Word }
 
 test "each word and stretch is listed with its place on the paper" with test_tabs {
   tab = open_with()
@@ -68,6 +68,45 @@ test "a stretch beside a guessed width is marked, but doesn't start at a guess" 
     == ["17 | ≈0–68 mm | 7 dots at ≈24–52 mm", "≈12 | ≈72–120 mm | "]
   tab.click("Guide")
   expect tab.texts(css(".alert, .guess-count")) == ["The width of 1 word is only a guess."]
+}
+
+data Drawn {
+  width: u8,
+  is_measured: Bool,
+  has_alternate: Bool,
+  is_join_guessed: Bool,
+  ends_line: Bool,
+}
+
+// An older page let a word have an alternate while its usual width was a guess.
+fn Drawn.word(self) -> Word {
+  join = Join { place: 1, at: 4, least: 4, most: 20, is_guess: @is_join_guessed }
+  usual = Form { name: "Usual", width: 8 + Int(@width) % 60, joins: [join] }
+  alternates: List<Form> = if @has_alternate {
+    [Form { ..usual, name: "Wide", width: 70 }]
+  } else {
+    []
+  }
+
+  link: Link = if @ends_line { :line_end } else { :open }
+  Word { ..word_of([usual] + alternates, link: link), is_measured: @is_measured }
+}
+
+test "a figure has “≈” just when it's a guess, or a place that a guess could move" (
+  drawn: [Drawn; 8],
+  is_centered: Bool,
+) {
+  var panel = Panel(drawn.map(it => it.word()), pen: small_panel().pen)
+  panel.set_centered(7, is_centered)
+  listed = entries(Plan.of(panel))
+  is_guess = List.filled_by(8, i => listed[i].form == "Usual" and not drawn[i].is_measured)
+  for i, row in listed {
+    may_move = any k in 0..8 { is_guess[k] and listed[k].line == row.line }
+    expect row.width.starts_with("≈") == is_guess[i] and row.place.starts_with("≈") == may_move
+    is_stretch_marked = not row.stretches.is_empty() and (may_move or drawn[i].is_join_guessed)
+    expect row.stretches.split_text("≈").list().size == if is_stretch_marked { 2 } else { 1 }
+    expect not row.gap.contains("≈")
+  }
 }
 
 // A browser may take 15 px each for the page's scroll bar and the table's, which these tests lack.
