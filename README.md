@@ -79,6 +79,8 @@ one.
 - A position that she enters pushes along any guess that's in its way, which stays inside its word
   and in the order of the letters. A width that's still a guess grows to take that position in.
   A guess that was pushed stays there until the width changes.
+- In the table of millimeters, a word whose width is a guess has "≈" before its dots. So does every
+  place on its line, a word's or a stretch's. That doesn't make a stretch start at a guess.
 - A stretch that starts at a guess has "≈" before its place in the table of millimeters. The Guide
   tab and each printed sheet say how many of the plan's stretches do, if any.
 
@@ -250,6 +252,7 @@ These are **only tested**:
   model, and accepted a second time.
 - That moving among panels loses none, with Undo, Redo and reloads. Random moves are compared with a
   model, and one script switches between the largest panels in a browser whose storage is full.
+- Which figures in the table of millimeters have "≈", on random panels.
 - That a click isn't lost to a figure that she was typing, and where the focus goes.
 - That the guide prints at full size. One script measures it in a real PDF, which hasn't been tried
   on a real printer.

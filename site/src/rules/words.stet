@@ -192,7 +192,7 @@ pub fn Word.has_entries(self) -> Bool {
   @is_measured or @forms.size > 1 or not @forms[0].joins.is_empty()
 }
 
-fn Word.has_guessed_width(self, form: Size) -> Bool { form == 0 and not @is_measured }
+pub fn Word.has_guessed_width(self, form: Size) -> Bool { form == 0 and not @is_measured }
 
 pub fn Word.narrowest(self) -> Int {
   @forms.map(form => Int(form.width)).min() else panic("every word has a form")

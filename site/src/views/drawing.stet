@@ -54,7 +54,7 @@ view Band(span: Span, ...rect) {
 
 view WordBlock(word: Word, block: Block) {
   form = word.forms.get(block.form) else return
-  is_guess = block.form == 0 and not word.is_measured
+  is_guess = word.has_guessed_width(block.form)
 
   <g class="word" class.alternate={block.form > 0} class.guessed={is_guess}>
     <Band class="block" span={block.span}/>

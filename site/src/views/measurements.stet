@@ -20,38 +20,47 @@ pub data Entry {
 
 pub Entry is fields.Fields
 
-fn entry(plan: Plan, line: Int, block: Block, gap: Span?) -> Entry {
+fn entry(plan: Plan, line: Int, block: Block, gap: Span?, is_line_guessed: Bool) -> Entry {
   word = plan.words[block.word]
   Entry {
     id: "{block.word}",
     word: word.text,
     line,
     form: word.forms[block.form].name,
-    width: dots.text(block.span.length()),
-    place: place(plan, block.span),
+    width: "{sign(word.has_guessed_width(block.form))}{dots.text(block.span.length())}",
+    place: place(plan, block.span, is_line_guessed),
     gap: gap.map(it => describe_gap(plan, it.length())) else "",
-    stretches: block.stretches.map(it => describe(plan, it)).join("; "),
+    stretches: block.stretches.map(it => describe(plan, it, is_line_guessed)).join("; "),
   }
 }
 
-fn describe(plan: Plan, stretch: Stretch) -> Text {
-  sign = if stretch.starts_at_guess { "≈" } else { "" }
-  "{dots.with_unit(stretch.span.length())} at {sign}{place(plan, stretch.span)}"
+fn sign(is_guess: Bool) -> Str {
+  if is_guess { "≈" } else { "" }
+}
+
+fn describe(plan: Plan, stretch: Stretch, is_line_guessed: Bool) -> Text {
+  is_guess = is_line_guessed or stretch.starts_at_guess
+  "{dots.with_unit(stretch.span.length())} at {place(plan, stretch.span, is_guess)}"
 }
 
 fn describe_gap(plan: Plan, length: Int) -> Text {
   "{dots.with_unit(length)}, {plan.pen.millimeters_text(length)} mm"
 }
 
-fn place(plan: Plan, span: Span) -> Text {
-  "{plan.pen.millimeters_text(span.start)}–{plan.pen.millimeters_text(span.end)} mm"
+fn place(plan: Plan, span: Span, is_guess: Bool) -> Text {
+  "{sign(is_guess)}{plan.pen.millimeters_text(span.start)}–{plan.pen.millimeters_text(span.end)} mm"
 }
 
 fn entries(plan: Plan) -> List<Entry> {
   var found = List<Entry>()
   for i, row in plan.rows {
     gaps = row.gaps()
-    for at, block in row.blocks { found.push(entry(plan, i + 1, block, gaps.get(at))) }
+
+    // A width can move even the words before it, by changing their stretches, gaps or centering.
+    is_guessed = row.blocks.any(block => plan.words[block.word].has_guessed_width(block.form))
+    for at, block in row.blocks {
+      found.push(entry(plan, i + 1, block, gaps.get(at), is_guessed))
+    }
   }
 
   found

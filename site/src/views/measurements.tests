@@ -128,7 +128,7 @@ test "every column is in sight in a window of 1,150 px" with test_tabs {
 
 test "long words, names and figures aren't cut off in that window" with test_tabs {
   long = Form { ..form(401, joins: [(8, 13, 13), (391, 17, 17)]), name: "Returning ya, very long" }
-  word = Word { ..word_of([long]), text: "فَأَسْقَيْنَاكُمُوهُ" }
+  word = Word { ..word_of([long]), text: "فَأَسْقَيْنَاكُمُوهُ", is_measured: each(true, false) }
   pen = Pen { nib: 475, room: 155_000, gap: 5 }
   expect_whole_table_in_sight(open_with(panel: Panel(List.filled(30, word), pen: pen)))
 }
