@@ -1,7 +1,8 @@
 // The button that uses one word's measurements for its like words. A line is 30 dots.
 import test_tabs { BrowserTab, css }
 import ../helpers {
-  click_slowly, enter, fills, is_locked, kalem, open_new, open_with, small_panel, stretches, widths,
+  click_slowly, enter, fills, is_locked, kalem, open_measured, open_new, open_with, small_panel,
+  stretches, widths,
 }
 import ../rules/panel { Panel }
 import ../rules/words { Form, Join, Word }
@@ -166,4 +167,19 @@ test "the button follows the text, when an edit takes the selected word away" {
   tab.type("Text", "قلم قلم")
   tab.click("Use this text")
   expect offers(tab) == ["Use for 1 like word"] and tab.count(css(".toast")) == 0
+}
+
+test "a letter with a hamza or a madda is that letter, however it's typed" {
+  text = each(
+    "ك\u{627}\u{654}ن ك\u{623}ن كان",
+    "ك\u{627}\u{64e}\u{654}ن ك\u{623}ن كان",
+    "\u{622}ن \u{627}\u{653}ن ان",
+  )
+  tab = open_measured(text, ["9", "10", "11"])
+  words = text.split(' ').list()
+  tab.click("Word 3, {words[2]}")
+  expect offers(tab) == []
+  tab.click("Word 1, {words[0]}")
+  tab.click("Use for 1 like word")
+  expect tab.is_visible("1 word changed.") and all_widths(tab) == ["9", "9", "11"]
 }

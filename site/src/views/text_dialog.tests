@@ -164,3 +164,15 @@ test "a saved panel keeps a mark as a word, until its text is accepted" {
   tab.click("Use this text")
   expect words_on(tab, 1) == ["لا", "ريب\u{6db}"] and fills(tab) == ["Full", "2 dots short"]
 }
+
+test "a word keeps its measurements if its hamza is typed another way, but not if it's left out" {
+  tab = open_measured("ك\u{623}ن", ["10"])
+  tab.click("Edit text")
+  tab.type("Text", "ك\u{627}\u{654}ن")
+  expect tab.texts(css(".effects p")) == ["1 word, 0 to measure."]
+  tab.click("Use this text")
+  expect widths(tab, 1) == ["10"]
+  tab.click("Edit text")
+  tab.type("Text", "كان")
+  expect tab.texts(css(".effects p")) == ["1 word, 1 to measure.", "This drops 1 measured word."]
+}
