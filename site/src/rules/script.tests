@@ -89,3 +89,38 @@ test "a sign for a whole phrase stays, and so does all that's no Arabic presenta
 test "no stretch is offered beside the high hamza that one presentation form is spelled with" {
   expect join_places(plain("ب\u{fbdd}ب")) == [1]
 }
+
+// The last two are ones that Unicode itself wouldn't look past.
+const vowel_marks: List<Text> = ["", "\u{64e}", "\u{651}\u{650}", "\u{670}", "\u{657}", "\u{6e1}"]
+
+test "any letter with any mark is the one character that Unicode has for both, or else itself" {
+  vowel = each(vowel_marks)
+  for letter in arabic_characters().filter(unicode.is_letter) {
+    if "{letter}" == tatweel { continue }
+    for mark in arabic_characters().filter(is_visible_mark) {
+      meant = "ب{unicode.compose_chars(letter, mark) else letter}ب"
+      for typed in ["ب{letter}{vowel}{mark}ب", "ب{letter}{mark}{vowel}ب"] {
+        expect skeleton(typed) == meant
+      }
+
+      // On a tatweel, a mark has no letter for a seat.
+      expect skeleton("ب{letter}{vowel}{tatweel}{mark}ب") == "ب{letter}ب"
+    }
+  }
+}
+
+test "a letter has the same joins and guessed width, whether it's one character or two" {
+  for letter in arabic_characters() {
+    (whole, parted) = ("ل{letter}ب", "ل{unicode.nfd("{letter}")}ب")
+    expect join_places(parted) == join_places(whole) and guess_width(parted) == guess_width(whole)
+  }
+}
+
+test "a letter takes one hamza or madda, and any other is a mark" {
+  expect skeleton("\u{627}\u{654}\u{653}") == "\u{623}" and skeleton("\u{623}\u{653}") == "\u{623}"
+  expect skeleton("\u{648}\u{653}\u{654}") == "\u{624}"
+}
+
+fn arabic_characters() -> List<Char> {
+  List.filled_by(0x100, i => Char.of(0x600 + i) else panic("not a character"))
+}
