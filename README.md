@@ -89,6 +89,9 @@ one.
 Like words have the same plain letters, whatever their vowel marks. A measured word that has some
 gets a button, such as "Use for 2 like words".
 
+- A letter with a hamza or madda that Unicode also has as one character is that letter however it's
+  typed, even with a vowel mark between the two. Those are آ, أ, إ, ؤ, ئ, ۀ, ۂ and ۓ, and it goes for
+  Edit text too. Any other hamza or madda is a mark, such as one on a tatweel, on ى or on ه.
 - It gives them this word's width, alternates and joins in place of their own, and they then count as
   measured. A "Starts at" that's a guess arrives as a guess.
 - Each keeps its spelling, its tie or break, and its centering. It's a copy, made once.
@@ -214,6 +217,7 @@ These are **proved** of her changes to a panel:
   kept one loses and copies none. That the page does the right one of these is only tested.
 
 Several of those rules depend on which letters join and which words are alike. Both are only tested.
+Every letter of Unicode's main Arabic block is tried with every mark there, against Unicode's tables.
 
 These are **checked on every call**. They're proved of the width that the planner aims for, and it
 stops with an error if it misses that width:

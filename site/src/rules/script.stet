@@ -93,10 +93,21 @@ pub fn plain_place(word: Str, place: Size) -> Size {
 
 fn base(letter: Str) -> Char { letter.char_list().first() else ' ' }
 
+// The letters that Unicode has both as one character, and as another letter with a hamza or a
+// madda. Like `plain_spellings`, this is worked out when the page is built.
+const composed: Map<Text, Char> = Map.of("آأإؤئۀۂۓ".char_list(), c => (unicode.nfd("{c}"), c))
+
+// A letter as one character. What a tatweel carries isn't on the letter before it.
+fn unmarked(letter: Str) -> Char {
+  (own, _) = letter.cut_text(tatweel)
+  seat = base(letter)
+  own.char_list().filter_map(mark => composed.get("{seat}{mark}")).first() else seat
+}
+
 // A word without its vowel marks. Two words with the same skeleton have the same joins.
 pub fn skeleton(word: Str) -> Text {
   letters(word)
-    .map(it => if it.contains(non_joiner) { "{base(it)}{non_joiner}" } else { "{base(it)}" })
+    .map(it => "{unmarked(it)}{if it.contains(non_joiner) { non_joiner } else { "" }}")
     .join("")
 }
 

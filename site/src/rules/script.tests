@@ -65,7 +65,15 @@ test "only a tatweel that carries nothing is dropped, and one that stays moves n
   tidied = without_stretches("ق{spelled.join("")}")
   expect tidied == "ق{spelled.filter(part => part != tatweel).join("")}"
 
-  bare = "ق{parts.filter(it => it.0 != '\u{640}').map(it => "{it.0}").join("")}"
+  seated = parts.filter(it => it.0 != '\u{640}').map(((seat, mark)) => {
+    if mark.starts_with("\u{654}") {
+      unicode.compose_chars(seat, '\u{654}') else seat
+    } else {
+      seat
+    }
+  })
+
+  bare = "ق{seated.map(it => "{it}").join("")}"
   expect skeleton(tidied) == bare and join_places(tidied) == join_places(bare)
 }
 
