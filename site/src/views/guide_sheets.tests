@@ -6,6 +6,7 @@ import ../helpers {
 import ../rules/panel { Panel }
 import ../rules/pen { Pen }
 import ../rules/samples { word }
+import ../rules/words { Word }
 
 with test_tabs
 
@@ -211,4 +212,47 @@ test "a centered line is printed where it stands" {
   expect printed_box(tab, ".sheet .word:first-child .block")[0] == "36"  // 24 and the border.
   expect tab.texts(css(".sheet .spare")) == ["Centered, 12¼ dots spare"]
   expect tab.count(css(".sheet .missed")) == 0
+}
+
+// What an element covers, in millimeters from its sheet's top left corner.
+data Area { left: F64, top: F64, right: F64, bottom: F64 }
+
+fn area(tab: BrowserTab, selector: Str, sheet: Int = 1) -> Area {
+  paper = tab.bounding_box(css(".sheet:nth-child({sheet}) > svg"))
+  part = tab.bounding_box(css(".sheet:nth-child({sheet}) {selector}"))
+  scale = 277.0 / paper.width
+  (left, top) = ((part.x - paper.x) * scale, (part.y - paper.y) * scale)
+  Area { left, top, right: left + part.width * scale, bottom: top + part.height * scale }
+}
+
+fn Area.level(self) -> F64 { (@top + @bottom) / 2.0 }
+
+fn Area.touches(self, other: Area) -> Bool {
+  @left < other.right and other.left < @right and @top < other.bottom and other.top < @bottom
+}
+
+fn on_line(line: Int, selector: Str) -> Text { ":nth-child({line} of .ruled-line) {selector}" }
+
+test "a line's note is by that line, with a fine nib and close lines too" {
+  set_time_limit(120s)
+  (nib, spacing) = (each(100, 200, 400), each(8, 12))
+  words = [("قلم", "14"), ("نون", "15"), ("خط", "12"), ("قلب", "12")].map(((text, width)) => {
+    Word { ..kalem(width), text }
+  })
+
+  tab = open_with(panel: Panel(words, pen: Pen { nib, room: 30 * nib, spacing: 4 * spacing }))
+  for expected in ["5 dots short", "Centered, 5 dots spare"] {
+    tab.click("Guide")
+    expect tab.texts(css(".missed, .sheet .spare")) == [expected]
+    note = area(tab, ":is(.missed, .spare)")
+    away = [1, 2].map(line => (area(tab, on_line(line, ".baseline")).level() - note.level()).abs())
+    expect away[1] < away[0]
+    for word in [".word:first-child", ".word:last-child"] {
+      expect not note.touches(area(tab, on_line(1, word)))
+    }
+
+    tab.click("Words")
+    tab.click("Word 4, قلب")
+    tab.click("Center this line")
+  }
 }
