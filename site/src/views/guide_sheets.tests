@@ -1,3 +1,4 @@
+import json
 import test_tabs { BrowserTab, css }
 import ../helpers {
   attributes, enter, fills, kalem, open_new, open_with, open_words, small_panel, stretches, toasts,
@@ -254,5 +255,48 @@ test "a line's note is by that line, with a fine nib and close lines too" {
     tab.click("Words")
     tab.click("Word 4, قلب")
     tab.click("Center this line")
+  }
+}
+
+// Three words that keep together, and make a line that's this many quarters of a dot long.
+fn line_of(length: Int) -> List<Word> {
+  third = length / 3
+  [word(third, link: :tied), word(third, link: :tied), word(length - 2 * third, link: :line_end)]
+}
+
+// The middle line is 8 mm over. It leaves room on the sheet, leaves only the border, ends just
+// before a seam, or ends just after one.
+test "any note is whole on a sheet, at full size, by its own baseline and off the other lines" {
+  set_time_limit(180s)
+  (nib, spacing) = each((50, 32), (100, 32), (100, 48), (200, 32), (400, 48))
+  tab = open_with()
+  for room in [11_200, 24_500, 24_700, 28_000] {
+    pen = Pen { nib, room, spacing, gap: 0 }
+    measure = pen.ruler().measure
+    var panel =
+      Panel(line_of(measure - 1) + line_of(measure + 3200 / nib) + line_of(measure - 42), pen: pen)
+    panel.set_centered(8, true)
+    tab.store(:local, "panel", json.encode(panel))
+    tab.click("Guide")
+    for line in 1..=3 {
+      part = on_line(line, ":is(.missed, .spare)")
+      sheet = List.filled_by(tab.count(css(".sheet")), i => i + 1).first_where(it => {
+        seen = area(tab, part, sheet: it)
+        0.0 <= seen.left and seen.right <= 277.0
+      }) else panic("no sheet has all of line {line}'s note, where the line is {room} long")
+
+      note = area(tab, part, sheet: sheet)
+      expect note.bottom - note.top >= 2.8
+      away = (area(tab, on_line(line, ".baseline"), sheet: sheet).level() - note.level()).abs()
+      expect away < pen.millimeters(spacing) / 2.0
+
+      // It's off its own words too, wherever the sheet has room.
+      for other in 1..=3 {
+        if other == line and room == 24_500 { continue }
+        expect not note.touches(
+          area(tab, on_line(other, ":nth-child(3 of .word) .block"), sheet: sheet)
+        )
+      }
+    }
   }
 }
