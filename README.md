@@ -127,6 +127,15 @@ keeps it until she takes it away, and doesn't pass it on to a like word that's a
 saved word's presentation forms don't count as joining, so it gets no new join beside one until its
 text is next accepted.
 
+### Notes on the guide
+
+A note of dots short, over or spare is printed in 2.8 mm type, just past the left end of its own
+baseline. Lines can't be too close for it. Even with a 0.5 mm nib and a spacing of 8, it's nearer its
+own baseline than any other, and clear of the other lines' words.
+
+A note never takes another sheet, and moves along so that no sheet's edge cuts it. Where the paper ends
+too near the margin, it comes inside, and may cover a little of its own line.
+
 ## What the brief left open
 
 - **Which comes first, the margin or an unstacked stretch?** The margin. Of the breaks with the least
@@ -260,6 +269,8 @@ These are **only tested**:
 - That a click isn't lost to a figure that she was typing, and where the focus goes.
 - That the guide prints at full size. One script measures it in a real PDF, which hasn't been tried
   on a real printer.
+- Where the guide's notes are. They're measured on A4, with nibs of 0.5 to 4 mm and spacings of 8
+  and 12.
 - That the table of millimeters fits a window of 1,150 px.
 - Speed. Three scripts plan 400 words in the built page. With gaps that give ½ dot each way and a
   limit of 2, a change takes 0.1 to 0.2 s on lines of 70 dots, and took 0.7 s where every line had

@@ -35,6 +35,8 @@ const foot = 8
 
 fn height(plan: Plan) -> Int { plan.height() + foot }
 
-fn with_border(plan: Plan, quarters: Int) -> Size {
-  (plan.pen.millimeters(quarters).ceil().to_int() else panic("a length is finite")) + 2 * border
+fn with_border(plan: Plan, quarters: Int) -> Size { whole_millimeters(plan, quarters) + 2 * border }
+
+pub fn whole_millimeters(plan: Plan, quarters: Int) -> Size {
+  plan.pen.millimeters(quarters).ceil().to_int() else panic("a length is finite")
 }

@@ -42,3 +42,18 @@ pub fn starts(total: Size, window: Int) -> List<Int> {
 expect starts(277, 277) == [0]
 expect starts(278, 277) == [0, 267]
 expect starts(545, 277) == [0, 267, 534]
+
+spec fn is_on_a_sheet(at: Int, length: Int, starts: [Int], window: Int) -> Bool {
+  any start in starts { start <= at and at + length <= start + window }
+}
+
+// Where to put a label that would begin at `wanted`, so that no edge of a sheet cuts it.
+pub fn place_whole(wanted: Size, length: Size, starts: [Int], window: Size) -> Int {
+  require starts.size > 0 and length <= window
+  claim is_on_a_sheet(result, length, starts, window)
+
+  start = starts.first_where(it => wanted + length <= it + window) else starts[starts.size - 1]
+  Int(wanted).clamp(start, start + window - length)
+}
+
+expect [257, 258, 267, 524, 525].map(at => place_whole(at, 20, [0, 267], 277)) == [257, 267, 267, 524, 524]

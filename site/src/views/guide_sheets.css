@@ -6,6 +6,9 @@ text { font: 2.8px var(--font-sans); fill: #333; }
 .missed, .guess-count { fill: var(--red); }
 .name, .missed, .guess-count { font-weight: 700; }
 
+/* Where a note has to stand inside the margin, this keeps the ruling off its letters. */
+.missed, .spare { stroke: #fff; stroke-width: 0.6; stroke-linejoin: round; paint-order: stroke; }
+
 .margins, .baseline, .bar, .seam { fill: none; stroke: #000; }
 .baseline, .bar { stroke-width: 0.25; }
 .seam { stroke: #2a62b8; stroke-width: 0.25; stroke-dasharray: 3 2; }

@@ -3,7 +3,7 @@ import ../desk
 import ../guide { border }
 import ../rules/dots
 import ../rules/pen { hundredths_text }
-import ../rules/plan { Plan }
+import ../rules/plan { Plan, Row }
 import ../rules/sheets { footer_height, overlap }
 import ../wording
 import ./drawing { LineDrawing, ascent, descent }
@@ -98,19 +98,33 @@ view Ruling(plan: Plan, from: Int, to: Int) {
         <g transform="scale({1.0 / plan.pen.millimeters(1)})">
           <path class="baseline" d="M4 0H{-plan.pen.millimeters(plan.measure) - 4.0}"/>
           <text class="number" x="5" y="1">"{index + 1}"</text>
-          if row.shortfall != 0 or row.spare > 0 {
-            <text
-              class={if row.spare > 0 { "spare" } else { "missed" }}
-              x={1.0 - plan.pen.millimeters(plan.measure)}
-              y={-1.0 - plan.pen.millimeters(ascent)}
-            >
-              {wording.fill(row)}
-            </text>
-          }
+          if row.shortfall != 0 or row.spare > 0 { <Note plan={plan} row={row}/> }
         </g>
       </g>
     }
   </g>
+}
+
+// Says what a line leaves, just past its left end, or as near as it can be whole on a sheet. It
+// hangs below the baseline, but never below its line's blocks, which the next line's may touch.
+view Note(plan: Plan, row: Row) {
+  text = wording.fill(row)
+  length = text.char_count() * 3 / 2
+  line_end = border + guide.whole_millimeters(plan, plan.measure - min(row.shortfall, 0))
+
+  // It has a millimeter clear on each side, and the baseline runs 4 past the margin.
+  right =
+    sheets.place_whole(line_end + 4, length + 2, guide.columns, guide.printing.paper.window_width())
+
+  <text
+    class={if row.spare > 0 { "spare" } else { "missed" }}
+    x={border - right - 1 - length}
+    y={min(3.0, plan.pen.millimeters(descent) - 1.0)}
+    textLength={length}
+    lengthAdjust="spacingAndGlyphs"
+  >
+    {text}
+  </text>
 }
 
 view Footer(plan: Plan, width: Int, name: Str) {
