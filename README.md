@@ -25,7 +25,7 @@ It's written in Stet, whose pages are experimental. It has only been tried in Ch
 5. **Guide.** Print at 100%. A large guide runs over several overlapping sheets, and each has a
    100 mm bar to check the printer by.
 
-Changes to the panel can be undone until the page is closed, and it can be saved to a file. The
+The last 200 changes can be undone until the page is closed, and the panel can be saved to a file. The
 examples' measurements are only plausible, and the type on the page only shows which word goes where.
 A browser that's killed can lose its last minute of changes.
 
@@ -160,6 +160,20 @@ too near the margin, it comes inside, and may cover a little of its own line.
 - **Limits.** A panel has up to 400 words, a line is up to 600 nib widths long, one measurement is up
   to 200 dots, and a guide has up to 150 sheets.
 
+## Known limits
+
+The owner has chosen to leave these. The numbers are those in [REVIEWS.md](REVIEWS.md).
+
+- **4.** Clicking a lock while a new nib is still being typed can lock the line with the old nib's
+  stretches.
+- **5.** Undo goes back only 200 changes.
+- **6.** On a phone, scrolling down a long table of millimeters can skip rows.
+- **9.** An alternate that's named in Arabic script has its width split on the panel and the guide, so
+  13½ reads as 13. The table has it right.
+- **10.** Ctrl+Z in a field can take back an earlier figure in another field, and leave the latest.
+  The Undo button doesn't.
+- **11.** The up arrow sticks when the typed figure is a quarter below the saved one.
+
 ## The rules, and how they're checked
 
 The proofs are about the plan and the panel's figures. Reading what she types, and all that's drawn,
@@ -283,8 +297,8 @@ These are **only tested**:
 - site/src/rules/ has no state and no views. `breaks` finds where lines may end, `aims` the width
   and gaps that one line can have, and `fitting` fills it. `planner` keeps the stretches apart, and
   `plan` is what's drawn. `retyping` and `matching` carry her work over to an edited text.
-- site/src/desk.stet has the panel, its saving and Undo, and site/src/views/ has what's on the
-  screen.
+- site/src/desk.stet has the panel and the kept ones, their saving and Undo, and site/src/views/ has
+  what's on the screen.
 - site/fonts/ has a font of one character, for where the verse stop is set as type, and the script
   that writes it.
 
