@@ -86,12 +86,13 @@ one.
 
 ### Like words
 
-Like words have the same plain letters, whatever their vowel marks. A measured word that has some
-gets a button, such as "Use for 2 like words".
+Like words have the same plain letters, whatever their vowel marks. A letter with a hamza or madda
+that Unicode also has as one character is that letter however it's typed, even with a vowel mark
+between the two. Those are آ, أ, إ, ؤ, ئ, ۀ, ۂ and ۓ. Any other hamza or madda is a mark, such as one
+on a tatweel, on ى or on ه. Edit text compares words in the same way.
 
-- A letter with a hamza or madda that Unicode also has as one character is that letter however it's
-  typed, even with a vowel mark between the two. Those are آ, أ, إ, ؤ, ئ, ۀ, ۂ and ۓ, and it goes for
-  Edit text too. Any other hamza or madda is a mark, such as one on a tatweel, on ى or on ه.
+A measured word that has like words gets a button, such as "Use for 2 like words".
+
 - It gives them this word's width, alternates and joins in place of their own, and they then count as
   measured. A "Starts at" that's a guess arrives as a guess.
 - Each keeps its spelling, its tie or break, and its centering. It's a copy, made once.

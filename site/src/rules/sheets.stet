@@ -56,4 +56,5 @@ pub fn place_whole(wanted: Size, length: Size, starts: [Int], window: Size) -> I
   Int(wanted).clamp(start, start + window - length)
 }
 
-expect [257, 258, 267, 524, 525].map(at => place_whole(at, 20, [0, 267], 277)) == [257, 267, 267, 524, 524]
+expect [257, 258, 267, 524, 525].map(at => place_whole(at, 20, [0, 267], 277))
+  == [257, 267, 267, 524, 524]
