@@ -1,7 +1,8 @@
 import json
 import test_tabs { BrowserTab, becomes_true, css, open_blank_tab, open_tab, wait }
 import ./helpers {
-  attributes, click_slowly, enter, fills, is_locked, open_with, small_panel, stretches, widths,
+  attributes, cells, click_slowly, enter, fills, is_locked, open_measured, open_with, small_panel,
+  stretches, widths,
 }
 import ./rules/line { Line, Setting }
 import ./rules/panel { Panel }
@@ -16,6 +17,31 @@ test "the page opens on an example whose lines are full" {
   expect tab.texts(css(".verdict h2")) == ["4 lines of 70 dots"]
   expect tab.texts(css(".verdict .size")) == ["210 × 144 mm"]
   expect tab.texts(css(".fill")) == ["Full", "Full", "Full", "Full"]
+}
+
+test "a new panel is measured, stretched to two full lines and printed on one sheet" {
+  tab = open_measured("قلم حسن كتاب خط", ["10", "12", "15", "11"])
+  for (button, letter, start) in [("Word 1, قلم", 2, "6"), ("Word 4, خط", 1, "5")] {
+    tab.click(button)
+    tab.click("Permit stretch after letter {letter} of Usual")
+    enter(tab, "Starts at, after letter {letter} of Usual", start)
+  }
+
+  expect fills(tab) == ["Full", "Full"] and tab.is_visible("Every line is full")
+  tab.click("Measurements in millimeters")
+  expect cells(tab).map(row => row[6]) == ["7 dots at 24–52 mm", "", "", "3 dots at 84–96 mm"]
+  tab.click("Guide")
+  expect tab.value("Printer paper") == "a4" and tab.is_visible("Print 1 sheet")
+}
+
+test "the panel, the text's dialog and the Guide tab count the same words to measure" {
+  tab = open_measured("قلم نون خط", ["9"])
+  expect tab.is_visible("2 words to measure")
+  tab.click("Edit text")
+  expect tab.texts(css(".effects p")) == ["3 words, 2 to measure."]
+  tab.click("Cancel")
+  tab.click("Guide")
+  expect tab.texts(css(".alert")) == ["The width of 2 words is only a guess."]
 }
 
 test "blocks are drawn from right to left, at their measured widths" {
@@ -130,6 +156,15 @@ test "changes can be undone and redone" {
   expect is_locked(tab, 1) and not is_locked(tab, 2)
   tab.click("Redo")
   expect is_locked(tab, 2)
+}
+
+test "two hundred changes can be undone" {
+  set_time_limit(120s)
+  tab = open_with(panel: Panel([word(9 * 4)], pen: small_panel().pen))
+  for _ in 0..200 { tab.press_in("Width", "up") }
+  expect tab.value("Width") == "59"
+  for _ in 0..200 { tab.click("Undo") }
+  expect tab.value("Width") == "9" and tab.is_disabled("Undo")
 }
 
 test "two tabs share the panel, and neither can undo the other's work" {

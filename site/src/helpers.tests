@@ -100,6 +100,11 @@ pub fn places(tab: BrowserTab, line: Int) -> List<(Int, Int)> {
   List.filled_by(count, i => span_of(tab, "{within} :nth-child({i + 1} of .word) .block"))
 }
 
+// The rows of the table of millimeters, which has to be open.
+pub fn cells(tab: BrowserTab) -> List<List<Text>> {
+  tab.texts(css(".measurements tbody :is(th, td)")).chunks(7).map(row => row.map(it => it))
+}
+
 pub fn is_locked(tab: BrowserTab, line: Int) -> Bool {
   tab.attribute("Lock line {line}", "aria-pressed") == "true"
 }

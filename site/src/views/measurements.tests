@@ -1,5 +1,7 @@
 import test_tabs { BrowserTab, css }
-import ../helpers { enter, kalem, open_new, open_with, open_words, small_panel }
+import ../helpers {
+  cells, enter, fills, kalem, open_measured, open_new, open_with, open_words, small_panel,
+}
 import ../rules/panel { Panel }
 import ../rules/pen { Pen }
 import ../rules/samples { form, word_of }
@@ -8,13 +10,12 @@ import ../rules/words { Form, Join, Link, Word }
 test "each word and stretch is listed with its place on the paper" with test_tabs {
   tab = open_with()
   tab.click("Measurements in millimeters")
-  expect tab.texts(css(".measurements tbody :is(th, td)")).chunks(7).map(row => row.join(" | "))
-    == [
-      "قلم | 1 | Usual | 17 | 0–68 mm | 1 dot, 4 mm | 7 dots at 24–52 mm",
-      "حسن | 1 | Usual | 12 | 72–120 mm |  | ",
-      "كتاب | 2 | Usual | 15 | 0–60 mm | 1 dot, 4 mm | ",
-      "خط | 2 | Usual | 11 | 64–108 mm |  | ",
-    ]
+  expect cells(tab).map(row => row.join(" | ")) == [
+    "قلم | 1 | Usual | 17 | 0–68 mm | 1 dot, 4 mm | 7 dots at 24–52 mm",
+    "حسن | 1 | Usual | 12 | 72–120 mm |  | ",
+    "كتاب | 2 | Usual | 15 | 0–60 mm | 1 dot, 4 mm | ",
+    "خط | 2 | Usual | 11 | 64–108 mm |  | ",
+  ]
 }
 
 test "an alternate form is listed by its name, with both of its stretches" with test_tabs {
@@ -39,8 +40,13 @@ test "gaps that aren't the usual are listed, and shown on their line" with test_
     == ["0–36 mm | 1½ dots, 6 mm", "42–78 mm | 1¼ dots, 5 mm", "83–120 mm | "]
 }
 
-fn cells(tab: BrowserTab) -> List<List<Text>> {
-  tab.texts(css(".measurements tbody :is(th, td)")).chunks(7).map(row => row.map(it => it))
+test "a line with one gap gives it in the singular" with test_tabs {
+  tab = open_measured("قلم نون", ["14", "14½"])
+  tab.click("Pen")
+  enter(tab, "Gaps may open by", "½")
+  expect fills(tab) == ["Full"] and tab.texts(css(".note .gaps")) == ["gap of 1½"]
+  tab.click("Measurements in millimeters")
+  expect cells(tab).map(row => row[5]) == ["1½ dots, 6 mm", ""]
 }
 
 test "a guessed width is marked, and so is every place on its line" with test_tabs {

@@ -64,6 +64,14 @@ test "each nib in the list says how the panel would come out, and can be picked"
   expect tab.texts(css(".trial strong")) == nibs
 }
 
+test "a nib that's too fine for the line isn't in the list" {
+  tab = open_pen()
+  enter(tab, "Nib width", "0.6")
+  enter(tab, "Line length", "360")
+  wait(1s)
+  expect tab.texts(css(".trial strong")) == ["0.6 mm", "0.7 mm", "0.8 mm", "0.9 mm"]
+}
+
 test "a locked line keeps its words under a wider nib, and says how far it's over" {
   tab = open_pen()
   tab.click("Lock line 2")

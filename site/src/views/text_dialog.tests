@@ -1,6 +1,6 @@
 import test_tabs { BrowserTab, css }
 import ../helpers {
-  fills, is_locked, kalem, open_measured, open_new, open_with, small_panel, widths,
+  cells, enter, fills, is_locked, kalem, open_measured, open_new, open_with, small_panel, widths,
 }
 import ../rules/plan { Plan }
 import ../rules/words { Form, Word }
@@ -29,6 +29,31 @@ test "it warns of what would be lost, and Cancel loses nothing" {
   expect widths(tab, 2) == ["15", "11"]
   tab.click("Edit text")
   expect tab.value("Text") == "قلم حسن كتاب خط"
+}
+
+test "Undo brings back all that an edit drops, and the lock is refitted and held as before" {
+  tab = open_measured("قلم نون", ["10", "12"])
+  for label in ["Word 1, قلم", "Keep together", "Word 2, نون", "Center this line", "Lock line 1"] {
+    tab.click(label)
+  }
+
+  tab.click("Edit text")
+  tab.type("Text", "خط")
+  expect tab.is_visible("This drops 2 measured words, 1 tie, 1 lock, 1 centered line.")
+  tab.click("Use this text")
+  tab.click("Undo")
+  tab.click("Measurements in millimeters")
+  expect tab.count(css(".lines .tie")) == 1 and is_locked(tab, 1)
+  expect fills(tab) == ["Centered, 7 dots spare"]
+  expect cells(tab).map(row => row[4]) == ["14–54 mm", "58–106 mm"]
+
+  tab.click("Pen")
+  enter(tab, "Gap between words", "2")
+  expect tab.is_visible("refitted") and fills(tab) == ["Centered, 6 dots spare"]
+  expect cells(tab).map(row => row[4]) == ["12–52 mm", "60–108 mm"]
+  enter(tab, "Gap between words", "1")
+  expect not tab.is_visible("refitted") and fills(tab) == ["Centered, 7 dots spare"]
+  expect cells(tab).map(row => row[4]) == ["14–54 mm", "58–106 mm"]
 }
 
 test "a text can't be blank, or longer than a panel may be" {
