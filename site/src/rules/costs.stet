@@ -2,7 +2,7 @@
 // least that the rest of the line can cost from there.
 import ./aims { Frame }
 import ./dots { Length }
-import ./line { Span }
+import ./line { Setting, Span }
 import ./pen { Ruler, StretchLimit }
 import ./words { Form, Join, Word }
 
@@ -20,6 +20,11 @@ pub fn stretch_cost(length: Int) -> Int {
 
 pub fn form_cost(index: Size) -> Int {
   if index == 0 { 0 } else { alternate_cost }
+}
+
+// A line's ornament is its stretches and its alternate forms.
+pub fn ornament_cost(settings: [Setting]) -> Int {
+  settings.sum(it => form_cost(it.form) + it.stretches.sum(length => stretch_cost(length)))
 }
 
 const impossible = 1 << 50

@@ -1,21 +1,15 @@
 // Chooses the forms, stretches and gaps for one line, once its words are known. The costs only
 // advise, and whatever is taken comes from the choices that the word permits.
 import ./aims { Aim }
-import ./costs {
-  Prospect, best_form, best_stretch, find_prospects, form_cost, full_allowance, stretch_cost,
-}
+import ./costs { Prospect, best_form, best_stretch, find_prospects, full_allowance }
 import ./dots { Length }
 import ./line {
-  Line, Setting, Span, are_permitted, count_stacks, count_stretches, is_fitted, keep_to_limit,
-  least_width, line_width, is_obedient, plain_line,
+  Line, Setting, Span, are_permitted, count_stretches, is_fitted, keep_to_limit, least_width,
+  line_width, is_obedient, plain_line,
 }
 import ./pen { Ruler }
+import ./scores { Score }
 import ./words { Word }
-
-// How far a line strays from plain writing.
-pub fn ornament_cost(settings: [Setting]) -> Int {
-  settings.sum(it => form_cost(it.form) + it.stretches.sum(length => stretch_cost(length)))
-}
 
 // Writes these words as a line that begins at the first of them, and comes as close to the margin
 // as it can unless it's centered and fits plainly. It tries up to `tries` eases.
@@ -40,8 +34,7 @@ pub fn fit(words: [Word], ruler: Ruler, avoid: [Span], tries: Size = 1) -> Line 
   line
 }
 
-// Of the ways that meet the aim, this takes one whose stretches overlap the fewest of the spans in
-// `avoid`, then one whose gaps are nearest the usual, and then the plainest.
+// Of the ways that meet the aim, this takes one with the best score beside the spans in `avoid`.
 pub fn fit_to(words: [Word], aim: Aim, avoid: [Span]) -> Line {
   claim result.first == 0 and are_permitted(result.settings, words)
   claim keep_to_limit(result.settings, aim.ruler) and aim.eases.has(result.ease)
@@ -49,20 +42,16 @@ pub fn fit_to(words: [Word], aim: Aim, avoid: [Span]) -> Line {
   var best = fit_with_ease(words, aim, aim.eases[0], avoid)
   if aim.eases.size == 1 { return best }
 
-  var least = score(best, words, aim.ruler, avoid)
+  var least = Score.of_line(best, avoid, words, aim.ruler)
   for ease in aim.eases[1..] {
-    if least.0 == 0 and ease.abs() > least.1 { break }
+    // The nearest eases come first, so from here on they only give more.
+    if least.stacks == 0 and ease.abs() > least.give { break }
     other = fit_with_ease(words, aim, ease, avoid)
-    found = score(other, words, aim.ruler, avoid)
+    found = Score.of_line(other, avoid, words, aim.ruler)
     if found < least { (best, least) = (other, found) }
   }
 
   best
-}
-
-fn score(line: Line, words: [Word], ruler: Ruler, avoid: [Span]) -> (Int, Int, Int) {
-  stacks = count_stacks(avoid, line.stretch_spans(words, ruler))
-  (stacks, line.ease.abs(), ornament_cost(line.settings))
 }
 
 fn fit_with_ease(words: [Word], aim: Aim, ease: Int, avoid: [Span]) -> Line {

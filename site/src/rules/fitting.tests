@@ -1,3 +1,4 @@
+import ./costs { ornament_cost }
 import ./model { Sketch }
 import ./samples { form, word, word_of }
 

@@ -1,9 +1,9 @@
 // Lists different ways to write one line, for the planner to try against its neighbors.
 import ./aims { Aim }
 import ./costs {
-  Prospect, Stage, find_prospects, form_cost, full_allowance, give_cost, stretch_cost,
+  Prospect, Stage, find_prospects, form_cost, full_allowance, give_cost, ornament_cost,
+  stretch_cost,
 }
-import ./fitting { ornament_cost }
 import ./line { Line, Span }
 import ./pen { Ruler }
 import ./words { Join, Word }

@@ -1,6 +1,6 @@
 // A model that finds the best plans for a panel of real size, with its locks. It tries every break
 // and every way to write each line, as model.tests does, but keeps its answers in tables.
-import ./fitting { ornament_cost }
+import ./costs { ornament_cost }
 import ./line { Line, Setting }
 import ./model { Sketch }
 import ./panel { Lock, Panel }

@@ -3,7 +3,7 @@
 import ./aims { Aim }
 import ./breaks { BestEnds }
 import ./costs { give_cost, stack_cost }
-import ./fitting { fit, fit_to, ornament_cost }
+import ./fitting { fit, fit_to }
 import ./line {
   Line, Setting, Span, are_centered, are_permitted, count_stacks, count_stretches, fit_plainly,
   have_same_forms, is_fitted, is_fitted_in_forms, is_no_worse, keep_to_limit, line_width,
@@ -12,6 +12,7 @@ import ./line {
 import ./outlines { Outline }
 import ./panel { Lock, Panel, are_apart, is_held, is_sound, may_break_at }
 import ./pen { Ruler }
+import ./scores { Score }
 import ./words { Word }
 
 // A locked line keeps its words and their forms. It keeps its stretches and gaps too, for as long
@@ -172,8 +173,8 @@ fn search(panel: Panel, ruler: Ruler) -> List<Line> {
 
   BestEnds { steady, all } = breaks.best_ends(panel, ruler)
   lines = search_steadily(steady, panel, ruler)
-  flaws = flaws_in(lines, panel, ruler)
-  if flaws == (0, 0) or not ruler.has_range() { return lines }
+  score = Score.of_lines(lines, panel.words, ruler)
+  if score.is_clean() or not ruler.has_range() { return lines }
 
   first = Look.first(all, panel, ruler)
   look = Look {
@@ -183,8 +184,7 @@ fn search(panel: Panel, ruler: Ruler) -> List<Line> {
   }
 
   others = search_among(all, look, panel, ruler)
-  is_better = (flaws_in(others, panel, ruler), ornament_in(others)) < (flaws, ornament_in(lines))
-  if is_better { others } else { lines }
+  if Score.of_lines(others, panel.words, ruler) < score { others } else { lines }
 }
 
 // Looks among the ways whose gaps give no more than the margin needs.
@@ -196,22 +196,12 @@ fn search_steadily(ends: [List<Size>], panel: Panel, ruler: Ruler) -> List<Line>
 
   look = Look.first(ends, panel, ruler)
   lines = search_among(ends, look, panel, ruler)
-  flaws = flaws_in(lines, panel, ruler)
+  score = Score.of_lines(lines, panel.words, ruler)
   ways = affordable_ways(ends, panel.words)
-  if flaws == (0, 0) or ways < 2 * first_ways { return lines }
+  if score.is_clean() or ways < 2 * first_ways { return lines }
 
   others = search_among(ends, Look { ..look, ways }, panel, ruler)
-  if flaws_in(others, panel, ruler) < flaws { others } else { lines }
-}
-
-fn ornament_in(lines: [Line]) -> Int { lines.sum(line => ornament_cost(line.settings)) }
-
-// The stacks, and how much the gaps give in all.
-fn flaws_in(lines: [Line], panel: Panel, ruler: Ruler) -> (Int, Int) {
-  spans = lines.map(line => line.stretch_spans(panel.words, ruler))
-  var stacks = 0
-  for i in 1..spans.size { stacks += count_stacks(spans[i - 1], spans[i]) }
-  (stacks, lines.sum(line => line.ease.abs()))
+  if Score.of_lines(others, panel.words, ruler).is_cleaner_than(score) { others } else { lines }
 }
 
 // Adds up a figure for each word, which counts once for each of these lines that it's on.
@@ -282,10 +272,10 @@ fn settle(fitted: [Line], panel: Panel, ruler: Ruler) -> List<Line> {
 
     line = lines[i]
     around = [i - 1, i + 1].flat_map(at => lines.get(at)?.stretch_spans(panel.words, ruler) else [])
-    flaws = flaws_between(around, line, panel, ruler)
-    if flaws != (0, 0) {
+    score = Score.of_line(line, around, panel.words, ruler)
+    if not score.is_clean() {
       other = fit_line(panel, ruler, line.first, line.end(), around, tries)
-      if flaws_between(around, other, panel, ruler) < flaws {
+      if Score.of_line(other, around, panel.words, ruler).is_cleaner_than(score) {
         lines[i] = other
         i = max(0, i - 1)
         continue
@@ -301,10 +291,6 @@ fn settle(fitted: [Line], panel: Panel, ruler: Ruler) -> List<Line> {
 spec fn have_same_breaks(a: [Line], b: [Line]) -> Bool {
   a.size == b.size
     and every i in 0..a.size { a[i].first == b[i].first and a[i].end() == b[i].end() }
-}
-
-fn flaws_between(around: [Span], line: Line, panel: Panel, ruler: Ruler) -> (Int, Int) {
-  (count_stacks(around, line.stretch_spans(panel.words, ruler)), line.ease.abs())
 }
 
 // One way to write a line. `cost` is the least that was found for it and all the lines below it.
