@@ -9,6 +9,7 @@ import ./line {
   have_same_forms, is_fitted, is_fitted_in_forms, is_no_worse, keep_to_limit, line_width,
   is_obedient, plain_line, same_width,
 }
+import ./looks { Look }
 import ./outlines { Outline }
 import ./panel { Lock, Panel, are_apart, is_held, is_sound, may_break_at }
 import ./pen { Ruler }
@@ -120,98 +121,34 @@ fn last_basis(panel: Panel, ruler: Ruler) -> Size {
   max(min(newest.basis, locks.size), last_refitted + 1)
 }
 
-// A search is exhaustive as long as no line can be written in more ways than this, and the
-// shortlist has left no line out.
-const first_ways = 60
-
-// If that leaves a stack, there's a second look at more of the ways. Its work goes by their number
-// times the joins on the lines that it tries, so this is the most that the product may be.
-const second_effort = 15_000
-const max_second_ways = 600
-
-// Each ease that's tried takes another pass over a line. Its work goes by the lengths that its
-// words may have, its own length and the limit on stretches. This is the most that may be spent so.
-const easing_effort = 300_000_000
-
-// If gaps may give, there's a last look at more breaks. It lists the ways with each of a line's
-// eases, so that neighbors can give together, if this many eases can be afforded.
-const least_listed_eases = 16
-
-// There are always the nearest two, since a line may be able to open or to close by as little.
-fn affordable_eases(lengths: Int, ruler: Ruler) -> Size {
-  work = lengths * ruler.measure * (1 + (ruler.most_stretches else 0) / 3)
-  max(2, easing_effort / max(1, work))
-}
-
-fn count_lengths(word: Word) -> Int {
-  word.forms.sum(form => 1 + form.joins.sum(join => join.most - join.least + 1))
-}
-
-// How hard one look at the stacks tries. It lists up to `ways` for each line. With `lists_eases`,
-// those have all of the `eases` that a line tries, and otherwise just the nearest.
-data Look { ways: Size, eases: Size, lists_eases: Bool, stack_cost: Int }
-
-fn Look.first(ends: [List<Size>], panel: Panel, ruler: Ruler) -> Look {
-  // One stack is worse than all the give that the panel's gaps have.
-  Look {
-    ways: first_ways,
-    eases: affordable_eases(sum_over(ends, panel.words.map(count_lengths)), ruler),
-    lists_eases: false,
-    stack_cost: stack_cost + give_cost * ruler.play(panel.words.size),
-  }
-}
-
-fn affordable_ways(ends: [List<Size>], words: [Word]) -> Size {
-  joins = sum_over(ends, words.map(word => word.forms.sum(form => form.joins.size)))
-  (second_effort / max(1, joins)).clamp(first_ways, max_second_ways)
-}
-
 fn search(panel: Panel, ruler: Ruler) -> List<Line> {
   claim run_to(result, panel.words.size) and share_no_word(result)
   claim every line in result { is_allowed(line, panel, ruler) }
   claim every line in result { is_well_filled(line, panel, ruler) }
 
+  // The first look is among the breaks whose gaps give no more than the margin needs.
   BestEnds { steady, all } = breaks.best_ends(panel, ruler)
-  lines = search_steadily(steady, panel, ruler)
-  score = Score.of_lines(lines, panel.words, ruler)
-  if score.is_clean() or not ruler.has_range() { return lines }
+  first = Look.first(steady, panel.words, ruler)
+  var lines = take_look(first, steady, panel, ruler)
+  var score = Score.of_lines(lines, panel.words, ruler)
 
-  first = Look.first(all, panel, ruler)
-  look = Look {
-    ..first,
-    ways: affordable_ways(all, panel.words),
-    lists_eases: first.eases >= least_listed_eases,
+  // If that leaves a stack or any give, the second tries more ways to write the same lines.
+  if not score.is_clean() and first.with_more_ways(steady, panel.words) is some(second) {
+    others = take_look(second, steady, panel, ruler)
+    found = Score.of_lines(others, panel.words, ruler)
+    if found.is_cleaner_than(score) { (lines, score) = (others, found) }
   }
 
-  others = search_among(all, look, panel, ruler)
-  if Score.of_lines(others, panel.words, ruler) < score { others } else { lines }
+  // If some is still left, and gaps may give, the last is among all of the best breaks.
+  if not score.is_clean() and ruler.has_range() {
+    others = take_look(Look.last(all, panel.words, ruler), all, panel, ruler)
+    if Score.of_lines(others, panel.words, ruler) < score { lines = others }
+  }
+
+  lines
 }
 
-// Looks among the ways whose gaps give no more than the margin needs.
-fn search_steadily(ends: [List<Size>], panel: Panel, ruler: Ruler) -> List<Line> {
-  proved require breaks.are_usable(ends, panel, ruler)
-  claim run_to(result, panel.words.size) and share_no_word(result)
-  claim every line in result { is_allowed(line, panel, ruler) }
-  claim every line in result { is_well_filled(line, panel, ruler) }
-
-  look = Look.first(ends, panel, ruler)
-  lines = search_among(ends, look, panel, ruler)
-  score = Score.of_lines(lines, panel.words, ruler)
-  ways = affordable_ways(ends, panel.words)
-  if score.is_clean() or ways < 2 * first_ways { return lines }
-
-  others = search_among(ends, Look { ..look, ways }, panel, ruler)
-  if Score.of_lines(others, panel.words, ruler).is_cleaner_than(score) { others } else { lines }
-}
-
-// Adds up a figure for each word, which counts once for each of these lines that it's on.
-fn sum_over(ends: [List<Size>], figures: [Int]) -> Int {
-  var total = 0
-  for first, found in ends { total += found.sum(end => figures[first..end].sum()) }
-  total
-}
-
-fn search_among(ends: [List<Size>], look: Look, panel: Panel, ruler: Ruler) -> List<Line> {
+fn take_look(look: Look, ends: [List<Size>], panel: Panel, ruler: Ruler) -> List<Line> {
   proved require breaks.are_usable(ends, panel, ruler)
   claim run_to(result, panel.words.size) and share_no_word(result)
   claim every line in result { is_allowed(line, panel, ruler) }
@@ -236,12 +173,13 @@ fn fit_downward(ends: [List<Size>], look: Look, panel: Panel, ruler: Ruler) -> L
   claim every line in result { has_usable_ends(line, panel, ruler) }
 
   drafts = draft_backward(ends, look, panel, ruler)
+  penalty = stack_penalty(panel, ruler)
 
   var lines = List<Line>(), above = List<Span>(), first: Size = 0
   while first < panel.words.size {
-    draft = cheapest_under(above, drafts[first], look) else panic("a best plan goes on")
+    draft = cheapest_under(above, drafts[first], penalty) else panic("a best plan goes on")
     end = draft.end
-    below = cheapest_under(draft.spans, drafts[end], look)?.spans else []
+    below = cheapest_under(draft.spans, drafts[end], penalty)?.spans else []
     line = fit_line(panel, ruler, first, end, above + below, look.eases)
     (above, first) = (line.stretch_spans(panel.words, ruler), end)
     lines.push(line)
@@ -263,7 +201,7 @@ fn settle(fitted: [Line], panel: Panel, ruler: Ruler) -> List<Line> {
   claim every line in result { is_allowed(line, panel, ruler) }
   claim every line in result { is_well_filled(line, panel, ruler) }
 
-  tries = affordable_eases(panel.words.sum(count_lengths), ruler)
+  tries = looks.settling_eases(panel.words, ruler)
   var lines: List<Line> = fitted, i = 0
   while i < lines.size {
     invariant have_same_breaks(lines, fitted) and i >= 0
@@ -296,17 +234,23 @@ spec fn have_same_breaks(a: [Line], b: [Line]) -> Bool {
 // One way to write a line. `cost` is the least that was found for it and all the lines below it.
 data Draft { end: Size, spans: List<Span>, cost: Int }
 
-fn Draft.cost_under(self, above: [Span], look: Look) -> Int {
-  @cost + look.stack_cost * count_stacks(above, @spans)
+// What a stack adds to a draft's cost. Unlike the costs within one line, a draft's include the give
+// of all the lines below it, and one stack has to be worse than all that they could have.
+fn stack_penalty(panel: Panel, ruler: Ruler) -> Int {
+  stack_cost + give_cost * ruler.play(panel.words.size)
+}
+
+fn Draft.cost_under(self, above: [Span], penalty: Int) -> Int {
+  @cost + penalty * count_stacks(above, @spans)
 }
 
 // The drafts have to be sorted with the cheapest first.
-fn cheapest_under(above: [Span], drafts: [Draft], look: Look) -> read Draft? {
-  var best = 0, least = (try drafts.first()).cost_under(above, look)
+fn cheapest_under(above: [Span], drafts: [Draft], penalty: Int) -> read Draft? {
+  var best = 0, least = (try drafts.first()).cost_under(above, penalty)
   for i, draft in drafts {
     // Stacks only add to a draft's cost, so no later one can do better.
     if draft.cost >= least { break }
-    cost = draft.cost_under(above, look)
+    cost = draft.cost_under(above, penalty)
     if cost < least { (best, least) = (i, cost) }
   }
 
@@ -351,8 +295,9 @@ fn drafts_over(
 ) -> List<Draft> {
   claim every draft in result { draft.end == end }
 
+  penalty = stack_penalty(panel, ruler)
   outlines_over(below, panel, ruler, first, end, look).map(outline => {
-    rest = cheapest_under(outline.spans, below, look)?.cost_under(outline.spans, look) else 0
+    rest = cheapest_under(outline.spans, below, penalty)?.cost_under(outline.spans, penalty) else 0
     Draft { end, spans: outline.spans, cost: outline.cost + rest }
   })
 }
