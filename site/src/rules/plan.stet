@@ -6,7 +6,8 @@ import ./line {
 }
 import ./panel { Panel, are_apart, is_held }
 import ./pen { Pen, Ruler }
-import ./planner { Layout, honors }
+import ./planner { Layout }
+import ./validity { honors, is_well_filled }
 import ./words { Word }
 
 // A line that's `refitted` has a lock that doesn't hold, so its stretches and gaps were chosen
@@ -125,7 +126,7 @@ pub fn Plan.of(panel: Panel) -> Plan {
 
 fn Row.of(line: Line, panel: Panel, ruler: Ruler) -> Row {
   proved require line.is_permitted(panel.words) and is_obedient(line, ruler)
-  proved require planner.is_well_filled(line, panel, ruler)
+  proved require is_well_filled(line, panel, ruler)
   claim is_as_full_as_it_may_be(result, panel.words, ruler)
   claim if result.hold == :free and result.shortfall < 0 {
     every word in line.first..line.end() - 1 { panel.words[word].link == :tied }

@@ -6,67 +6,23 @@ import ./costs { give_cost, stack_cost }
 import ./fitting { fit, fit_to }
 import ./line {
   Line, Setting, Span, are_centered, are_permitted, count_stacks, count_stretches, fit_plainly,
-  have_same_forms, is_fitted, is_fitted_in_forms, is_no_worse, keep_to_limit, line_width,
-  is_obedient, plain_line, same_width,
+  have_same_forms, is_fitted_in_forms, is_no_worse, keep_to_limit, line_width, is_obedient,
+  plain_line, same_width,
 }
 import ./looks { Look }
 import ./outlines { Outline }
-import ./panel { Lock, Panel, are_apart, is_held, is_sound, may_break_at }
+import ./panel { Lock, Panel, is_held, may_break_at }
 import ./pen { Ruler }
 import ./scores { Score }
+import ./validity { are_valid, honors, is_valid }
 import ./words { Word }
-
-// A locked line keeps its words and their forms. It keeps its stretches and gaps too, for as long
-// as its lock holds.
-pub spec fn honors(line: Line, lock: Lock, words: [Word], ruler: Ruler) -> Bool {
-  line.first == lock.line.first
-    and line.settings.size == lock.line.settings.size
-    and (every i in 0..line.settings.size { line.settings[i].form == lock.line.settings[i].form })
-    and (not is_held(lock, words, ruler) or line == lock.line)
-}
-
-pub spec fn is_allowed(line: Line, panel: Panel, ruler: Ruler) -> Bool {
-  is_sound(panel.words, line) and is_obedient(line, ruler) and every lock in panel.locks {
-    are_apart(line, lock.line) or honors(line, lock, panel.words, ruler)
-  }
-}
-
-// A line that isn't locked is fitted, and crosses the margin only if its words can't be parted. One
-// that's refitted is fitted in its own forms.
-pub spec fn is_well_filled(line: Line, panel: Panel, ruler: Ruler) -> Bool {
-  if line.end() > panel.words.size { return false }
-  words = panel.words[line.first..line.end()]
-  width = line_width(line, words, ruler)
-  match panel.lock_at(line.first) {
-    none => is_fitted(line, words, ruler)
-      and (width <= ruler.measure
-        or every i in line.first..line.end() - 1 { panel.words[i].link == :tied })
-    some(lock) => is_held(lock, panel.words, ruler) or is_fitted_in_forms(line, words, ruler)
-  }
-}
-
-// The lines follow on from each other, from the first word up to `end`.
-pub spec fn run_to(lines: [Line], end: Int) -> Bool {
-  if lines.is_empty() { return end == 0 }
-  lines[0].first == 0
-    and lines[lines.size - 1].end() == end
-    and every i in 1..lines.size { lines[i].first == lines[i - 1].end() }
-}
-
-spec fn share_no_word(lines: [Line]) -> Bool {
-  every j in 0..lines.size {
-    every i in 0..j { lines[i].end() <= lines[j].first }
-  }
-}
 
 // `basis` is how many of the panel's locks, from the oldest on, these lines were searched for with.
 // They keep the newer locks without having been told of them.
 pub data Layout { lines: List<Line>, basis: Size }
 
 pub fn break_lines(panel: Panel, ruler: Ruler) -> Layout {
-  claim run_to(result.lines, panel.words.size)
-  claim every line in result.lines { is_allowed(line, panel, ruler) }
-  claim every line in result.lines { is_well_filled(line, panel, ruler) }
+  claim are_valid(result.lines, panel, ruler)
 
   // A search is slow on a long panel, so their number mustn't grow with the locks.
   claim search.calls.size <= 2
@@ -122,9 +78,7 @@ fn last_basis(panel: Panel, ruler: Ruler) -> Size {
 }
 
 fn search(panel: Panel, ruler: Ruler) -> List<Line> {
-  claim run_to(result, panel.words.size) and share_no_word(result)
-  claim every line in result { is_allowed(line, panel, ruler) }
-  claim every line in result { is_well_filled(line, panel, ruler) }
+  claim are_valid(result, panel, ruler)
 
   // The first look is among the breaks whose gaps give no more than the margin needs.
   BestEnds { steady, all } = breaks.best_ends(panel, ruler)
@@ -150,9 +104,7 @@ fn search(panel: Panel, ruler: Ruler) -> List<Line> {
 
 fn take_look(look: Look, ends: [List<Size>], panel: Panel, ruler: Ruler) -> List<Line> {
   proved require breaks.are_usable(ends, panel, ruler)
-  claim run_to(result, panel.words.size) and share_no_word(result)
-  claim every line in result { is_allowed(line, panel, ruler) }
-  claim every line in result { is_well_filled(line, panel, ruler) }
+  claim are_valid(result, panel, ruler)
 
   lines = fit_downward(ends, look, panel, ruler)
   if ruler.has_range() { settle(lines, panel, ruler) } else { lines }
@@ -167,9 +119,7 @@ spec fn has_usable_ends(line: Line, panel: Panel, ruler: Ruler) -> Bool {
 // Each line is fitted between the one that's settled above it and the best draft for the one below.
 fn fit_downward(ends: [List<Size>], look: Look, panel: Panel, ruler: Ruler) -> List<Line> {
   proved require breaks.are_usable(ends, panel, ruler)
-  claim run_to(result, panel.words.size) and share_no_word(result)
-  claim every line in result { is_allowed(line, panel, ruler) }
-  claim every line in result { is_well_filled(line, panel, ruler) }
+  claim are_valid(result, panel, ruler)
   claim every line in result { has_usable_ends(line, panel, ruler) }
 
   drafts = draft_backward(ends, look, panel, ruler)
@@ -192,21 +142,17 @@ fn fit_downward(ends: [List<Size>], look: Look, panel: Panel, ruler: Ruler) -> L
 // neighbors, until none can undo a stack or bring its gaps nearer the usual.
 fn settle(fitted: [Line], panel: Panel, ruler: Ruler) -> List<Line> {
   proved require every line in fitted {
-    has_usable_ends(line, panel, ruler)
-      and is_allowed(line, panel, ruler)
-      and is_well_filled(line, panel, ruler)
+    has_usable_ends(line, panel, ruler) and is_valid(line, panel, ruler)
   }
 
   claim have_same_breaks(result, fitted)
-  claim every line in result { is_allowed(line, panel, ruler) }
-  claim every line in result { is_well_filled(line, panel, ruler) }
+  claim every line in result { is_valid(line, panel, ruler) }
 
   tries = looks.settling_eases(panel.words, ruler)
   var lines: List<Line> = fitted, i = 0
   while i < lines.size {
     invariant have_same_breaks(lines, fitted) and i >= 0
-    invariant every line in lines { is_allowed(line, panel, ruler) }
-    invariant every line in lines { is_well_filled(line, panel, ruler) }
+    invariant every line in lines { is_valid(line, panel, ruler) }
 
     line = lines[i]
     around = [i - 1, i + 1].flat_map(at => lines.get(at)?.stretch_spans(panel.words, ruler) else [])
@@ -342,8 +288,7 @@ fn fit_line(
 ) -> Line {
   proved require may_break_at(panel.words, first) and breaks.may_run(panel, first, end)
   proved require breaks.fits_or_is_whole(panel, ruler, first, end)
-  claim result.first == first and result.end() == end and is_allowed(result, panel, ruler)
-  claim is_well_filled(result, panel, ruler)
+  claim result.first == first and result.end() == end and is_valid(result, panel, ruler)
 
   if panel.lock_at(first) is some(lock) { return refit(panel.words, lock, ruler, avoid, tries) }
   Line { ..fit(panel.words[first..end], ruler, avoid, tries: tries), first }

@@ -2,7 +2,7 @@
 import ./panel { Panel, are_apart }
 import ./pen { Nib, Pen, can_rule }
 import ./plan { Plan }
-import ./planner { honors }
+import ./validity { honors }
 
 const steps_each_way = 3
 
