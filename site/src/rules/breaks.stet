@@ -1,5 +1,5 @@
 // Chooses where lines may end, by their widths alone.
-import ./line { least_width, plain_line }
+import ./line { Line, least_width, plain_line }
 import ./panel { Panel, may_break_at }
 import ./pen { Ruler }
 import ./reach { Reach }
@@ -28,6 +28,12 @@ pub spec fn fits_or_is_whole(panel: Panel, ruler: Ruler, first: Int, end: Int) -
   panel.lock_at(first) is not none
     or least_width(panel.words[first..end], ruler.least_gap()) <= ruler.measure
     or every i in first..end - 1 { panel.words[i].link == :tied }
+}
+
+pub spec fn has_usable_ends(line: Line, panel: Panel, ruler: Ruler) -> Bool {
+  may_break_at(panel.words, line.first)
+    and may_run(panel, line.first, line.end())
+    and fits_or_is_whole(panel, ruler, line.first, line.end())
 }
 
 // `ends` has a list for each word, and a line that begins there may end at any place in it.

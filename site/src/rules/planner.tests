@@ -1,7 +1,9 @@
 import random
 import ./dots { Length }
+import ./line { Setting }
 import ./model { Sketch }
 import ./samples { form, word, word_of }
+import ./words { Word }
 
 fn lines_of(panel: Panel, measure: Length) -> List<Line> {
   break_lines(panel, Ruler { measure, gap: 0 }).lines
