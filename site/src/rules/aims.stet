@@ -1,8 +1,10 @@
 // What a line's words aim for: the width that's closest to the margin, and the gaps with which they
 // can be written at it.
-import ./line { gaps_after, indent, is_closest, least_width }
+import ./line { least_width }
 import ./pen { Ruler, keeps_to_range }
+import ./placing { gaps_after, indent }
 import ./reach { Reach }
+import ./well_fitted { is_closest }
 import ./words { Word }
 
 // `eases` has the ones that are nearest the usual first.

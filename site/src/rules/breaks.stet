@@ -1,9 +1,10 @@
 // Chooses where lines may end, by their widths alone.
-import ./line { Line, least_width, plain_line }
+import ./line { Line, least_width }
 import ./panel { Panel, may_break_at }
 import ./pen { Ruler }
 import ./reach { Reach }
 import ./shortlist { shortlist }
+import ./well_fitted { plain_line }
 
 // A place for a line to end, how far that line would be from the margin, and the least that its
 // gaps would have to give for that. What a centered line has spare counts for nothing.

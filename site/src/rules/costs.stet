@@ -2,8 +2,9 @@
 // least that the rest of the line can cost from there.
 import ./aims { Frame }
 import ./dots { Length }
-import ./line { Setting, Span }
+import ./line { Setting }
 import ./pen { Ruler, StretchLimit }
+import ./placing { Span }
 import ./words { Form, Join, Word }
 
 // Any amount of ornament is better than one stacked pair of stretches, or than gaps that give by

@@ -4,13 +4,15 @@ import ./aims { Aim }
 import ./breaks { has_usable_ends }
 import ./costs { give_cost, stack_cost }
 import ./fitting { fit_to }
-import ./line { Line, Span, count_stacks, plain_line }
+import ./line { Line }
 import ./looks { Look }
 import ./outlines { Outline }
 import ./panel { Panel }
 import ./pen { Ruler }
+import ./placing { Span, count_stacks, stretch_spans }
 import ./refitting { fit_line, pin_forms }
 import ./validity { are_valid }
+import ./well_fitted { plain_line }
 
 // Each line is fitted between the one that's been fitted above it and the best draft for the one
 // below.
@@ -28,7 +30,7 @@ pub fn fit_downward(ends: [List<Size>], look: Look, panel: Panel, ruler: Ruler) 
     end = draft.end
     below = cheapest_under(draft.spans, drafts[end], penalty)?.spans else []
     line = fit_line(panel, ruler, first, end, above + below, look.eases)
-    (above, first) = (line.stretch_spans(panel.words, ruler), end)
+    (above, first) = (stretch_spans(line, panel.words, ruler), end)
     lines.push(line)
   }
 

@@ -4,11 +4,13 @@ import ./aims { Aim }
 import ./costs { Prospect, best_form, best_stretch, find_prospects, full_allowance }
 import ./dots { Length }
 import ./line {
-  Line, Setting, Span, are_permitted, count_stretches, is_fitted, keep_to_limit, least_width,
-  line_width, is_obedient, plain_line,
+  Line, Setting, are_permitted, count_stretches, keep_to_limit, least_width, line_width,
+  is_obedient,
 }
 import ./pen { Ruler }
+import ./placing { Span }
 import ./scores { Score }
+import ./well_fitted { is_fitted, plain_line }
 import ./words { Word }
 
 // Writes these words as a line that begins at the first of them, and comes as close to the margin

@@ -1,5 +1,6 @@
 import ./costs { ornament_cost }
 import ./model { Sketch }
+import ./placing { stretch_spans }
 import ./samples { form, word, word_of }
 
 fn stretches(words: [Word], measure: Length, avoid: [Span] = []) -> List<List<Length>> {
@@ -54,7 +55,7 @@ test "no other way comes closer, or stacks less, or is plainer" (
   upper = fit(upper_words, ruler, [])
   upper_marks = model.draw(upper_words, upper.settings, gap)
 
-  settings = fit(words, ruler, upper.stretch_spans(upper_words, ruler)).settings
+  settings = fit(words, ruler, stretch_spans(upper, upper_words, ruler)).settings
   ways = model.closest_ways(words, gap, measure)
   scores =
     ways.map(way => (model.stacked_pairs(upper_marks, way.marks), ornament_cost(way.settings)))

@@ -1,6 +1,6 @@
 // Cuts a word's text at its stretches and verse stops, so that each part can be drawn in its
 // measured place.
-import ./line { Block, Span }
+import ./placing { Block, Span }
 import ./script
 
 // A verse stop is drawn as a rosette, and its text is the number that goes inside, if any.
@@ -82,7 +82,7 @@ test "a verse stop is a piece of its own, with its number" {
 }
 
 test "a word is cut on both sides of a stretch" {
-  stretch = line.Stretch { place: 2, span: Span { start: 14, end: 20 } }
+  stretch = placing.Stretch { place: 2, span: Span { start: 14, end: 20 } }
   block = Block { word: 0, form: 0, span: Span { start: 10, end: 25 }, stretches: [stretch] }
   expect pieces("قَلم", block) == [
     Piece { text: "قَل\u{200d}", span: Span { start: 10, end: 14 } },
@@ -92,7 +92,7 @@ test "a word is cut on both sides of a stretch" {
 
 test "a word with two stretches has each letter in one piece" {
   stretches = [(1, 12, 15), (3, 21, 30)].map(((place, start, end)) => {
-    line.Stretch { place, span: Span { start, end } }
+    placing.Stretch { place, span: Span { start, end } }
   })
 
   block = Block { word: 0, form: 0, span: Span { start: 10, end: 34 }, stretches }
@@ -104,11 +104,11 @@ test "a word with two stretches has each letter in one piece" {
 // The first four joins of مستقيم are at any of the positions in a word that's 3 wide.
 test "each letter is in just one piece, in order, and every piece has room" (joins: [u8?; 4]) {
   ats = joins.map(join => (join else 0) % 4).sorted()
-  var stretches = List<line.Stretch>()
+  var stretches = List<placing.Stretch>()
   for i, join in joins {
     if join is none { continue }
     start = ats[i] + 5 * stretches.size
-    stretches.push(line.Stretch { place: i + 1, span: Span { start, end: start + 5 } })
+    stretches.push(placing.Stretch { place: i + 1, span: Span { start, end: start + 5 } })
   }
 
   span = Span { start: 0, end: 3 + 5 * stretches.size }

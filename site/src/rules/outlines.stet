@@ -4,8 +4,9 @@ import ./costs {
   Prospect, Stage, find_prospects, form_cost, full_allowance, give_cost, ornament_cost,
   stretch_cost,
 }
-import ./line { Line, Span }
+import ./line { Line }
 import ./pen { Ruler }
+import ./placing { Span, stretch_spans }
 import ./words { Join, Word }
 
 // All that its neighbors need to know of a line: where it's stretched, and what that costs.
@@ -13,7 +14,7 @@ pub data Outline { spans: List<Span>, cost: Int }
 
 pub fn Outline.of(line: Line, words: [Word], ruler: Ruler) -> Outline {
   cost = give_cost * line.ease.abs() + ornament_cost(line.settings)
-  Outline { spans: line.stretch_spans(words, ruler), cost }
+  Outline { spans: stretch_spans(line, words, ruler), cost }
 }
 
 // A line that has been written as far as `position`, and may take `allowance` more stretches.

@@ -1,13 +1,15 @@
 // The finished plan, as the page draws and prints it. The brief's rules are claimed here, of the
 // very blocks that are drawn.
-import ./line {
-  Block, Line, Span, are_evenly_spaced, count_stacks, follows, holds_its_stretches, is_fitted,
-  is_fitted_in_forms, is_obedient, is_true_to, line_width, share_a_place,
-}
+import ./line { Line, is_obedient, line_width }
 import ./panel { Panel, are_apart, is_held }
 import ./pen { Pen, Ruler }
+import ./placing {
+  Block, Span, are_evenly_spaced, count_stacks, follows, holds_its_stretches, is_true_to,
+  place_words, share_a_place,
+}
 import ./planner { Layout }
 import ./validity { honors, is_well_filled }
+import ./well_fitted { is_fitted, is_fitted_in_forms }
 import ./words { Word }
 
 // A line that's `refitted` has a lock that doesn't hold, so its stretches and gaps were chosen
@@ -140,7 +142,7 @@ fn Row.of(line: Line, panel: Panel, ruler: Ruler) -> Row {
   claim result.line == line and is_drawn_from_its_line(result, panel.words, ruler)
   claim result.blocks.map(it => Int(it.word)) == range_list(line.first, line.end())
 
-  blocks = line.blocks(panel.words, ruler)
+  blocks = place_words(line, panel.words, ruler)
   hold: Hold = match panel.lock_at(line.first) {
     some(lock) if lock.holds(panel.words, ruler) => :locked
     some(_) => :refitted

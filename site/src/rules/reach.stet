@@ -2,10 +2,11 @@
 // be one unbroken range, since a join can't be stretched by less than its shortest stretch.
 import ./dots { Length }
 import ./line {
-  Setting, are_permitted, count_stretches, is_as_close, keep_to_limit, least_width, narrowest_form,
-  width_of, word_width,
+  Setting, are_permitted, count_stretches, keep_to_limit, least_width, narrowest_form, width_of,
+  word_width,
 }
 import ./pen { Ruler, StretchLimit, keeps_to_range, max_measure, play_of }
+import ./well_fitted { is_as_close }
 import ./words { Form, Join, Word }
 
 // Widths that take this many stretches. Those are only counted if there's a limit on them.

@@ -2,12 +2,14 @@
 import ./breaks
 import ./fitting { fit }
 import ./line {
-  Line, Setting, Span, are_centered, are_permitted, count_stretches, fit_plainly, have_same_forms,
-  is_fitted_in_forms, is_no_worse, is_obedient, keep_to_limit, line_width, same_width,
+  Line, Setting, are_centered, are_permitted, count_stretches, is_obedient, keep_to_limit,
+  line_width, same_width,
 }
 import ./panel { Lock, Panel, is_held, may_break_at }
 import ./pen { Ruler }
+import ./placing { Span }
 import ./validity { honors, is_valid }
+import ./well_fitted { fit_plainly, have_same_forms, is_fitted_in_forms, is_no_worse }
 import ./words { Word }
 
 // The line has the words from `first` up to `end`. It keeps clear of the spans in `avoid` if it

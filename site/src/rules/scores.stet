@@ -1,7 +1,8 @@
 // Ranks ways to write the same words that all come equally close to the margin.
 import ./costs { ornament_cost }
-import ./line { Line, Span, count_stacks }
+import ./line { Line }
 import ./pen { Ruler }
+import ./placing { Span, count_stacks, stretch_spans }
 import ./words { Word }
 
 // The lower score is the better. Stacks count first, then how far the gaps give from the usual, and
@@ -12,14 +13,14 @@ pub Score is Ordered
 // `around` has the stretches on the neighboring lines.
 pub fn Score.of_line(line: Line, around: [Span], words: [Word], ruler: Ruler) -> Score {
   Score {
-    stacks: count_stacks(around, line.stretch_spans(words, ruler)),
+    stacks: count_stacks(around, stretch_spans(line, words, ruler)),
     give: line.ease.abs(),
     ornament: ornament_cost(line.settings),
   }
 }
 
 pub fn Score.of_lines(lines: [Line], words: [Word], ruler: Ruler) -> Score {
-  spans = lines.map(line => line.stretch_spans(words, ruler))
+  spans = lines.map(line => stretch_spans(line, words, ruler))
   var stacks = 0
   for i in 1..spans.size { stacks += count_stacks(spans[i - 1], spans[i]) }
   Score {

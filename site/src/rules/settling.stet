@@ -4,6 +4,7 @@ import ./line { Line }
 import ./looks
 import ./panel { Panel }
 import ./pen { Ruler }
+import ./placing { stretch_spans }
 import ./refitting { fit_line }
 import ./scores { Score }
 import ./validity { is_valid }
@@ -25,7 +26,8 @@ pub fn settle(fitted: [Line], panel: Panel, ruler: Ruler) -> List<Line> {
     invariant every line in lines { is_valid(line, panel, ruler) }
 
     line = lines[i]
-    around = [i - 1, i + 1].flat_map(at => lines.get(at)?.stretch_spans(panel.words, ruler) else [])
+    neighbors = [i - 1, i + 1].filter_map(at => lines.get(at))
+    around = neighbors.flat_map(it => stretch_spans(it, panel.words, ruler))
     score = Score.of_line(line, around, panel.words, ruler)
     if not score.is_clean() {
       other = fit_line(panel, ruler, line.first, line.end(), around, tries)

@@ -1,8 +1,8 @@
 // A long text with many joins can be broken into full lines in a great many ways, and trying the
 // stretches of each would be slow. This keeps the breaks that need the least stretching or
 // squeezing.
-import ./line { plain_line }
 import ./pen { Ruler }
+import ./well_fitted { plain_line }
 import ./words { Word }
 
 // A panel gets this many candidate lines, and a few more for each line that it has.

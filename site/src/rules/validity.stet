@@ -1,8 +1,9 @@
 // What the planner promises of its lines. Each stage of the search claims this, and plan.stet
 // draws the brief's rules from it.
-import ./line { Line, is_fitted, is_fitted_in_forms, is_obedient, line_width }
+import ./line { Line, is_obedient, line_width }
 import ./panel { Lock, Panel, are_apart, is_held, is_sound }
 import ./pen { Ruler }
+import ./well_fitted { is_fitted, is_fitted_in_forms }
 import ./words { Word }
 
 // A locked line keeps its words and their forms. It keeps its stretches and gaps too, for as long

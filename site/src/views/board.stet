@@ -4,7 +4,7 @@ import extra/zoomable { Zoomable }
 import ../desk
 import ../focus
 import ../rules/dots { quarters_per_dot }
-import ../rules/line { Block }
+import ../rules/placing { Block }
 import ../rules/plan { Plan, Row }
 import ../wording
 import ./drawing { LineDrawing, ascent, descent }

@@ -3,7 +3,7 @@
 // negative x.
 import ../rules/dots { quarters_per_dot }
 import ../rules/lettering
-import ../rules/line { Block, Span }
+import ../rules/placing { Block, Span }
 import ../rules/plan { Plan }
 import ../rules/words { Word }
 

@@ -4,7 +4,7 @@ import icons { Icon }
 import extra/data_table
 import ../desk
 import ../rules/dots
-import ../rules/line { Block, Span, Stretch }
+import ../rules/placing { Block, Span, Stretch }
 import ../rules/plan { Plan }
 
 pub data Entry {

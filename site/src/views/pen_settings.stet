@@ -2,9 +2,9 @@
 import worker
 import ../desk
 import ../rules/dots { Length }
-import ../rules/line { Span }
 import ../rules/panel { Panel }
 import ../rules/pen { DotRule, Nib, Pen, Room, Spacing, StretchLimit, hundredths_text }
+import ../rules/placing { Span }
 import ../rules/plan { Plan }
 import ../rules/trials
 import ../wording
