@@ -95,7 +95,7 @@ test "beside a line that was set by hand, locking another moves nothing, even af
   words = [plain, plain, plain, plain, stiff, stiff, supple, plain, plain, stiff, stiff, supple]
   last = word(30, joins: [(5, 1, 9)])
   var panel = Panel(words + [last], pen: Pen { nib: 400, room: 3600, gap: 2 })
-  panel.lock(Line { first: 12, settings: [Setting.plain(last, 0)] })
+  panel.lock(Line { first: 12, settings: [Setting.unstretched(last, 0)] })
 
   tab = open_with(panel: panel)
   before = tab.texts(css(".line-drawing"))
@@ -107,7 +107,7 @@ test "beside a line that was set by hand, locking another moves nothing, even af
 
 test "a panel that was saved before locks had a basis opens with its locks" {
   var panel = small_panel()
-  panel.lock(Line { first: 0, settings: panel.words[..2].map(it => Setting.plain(it, 0)) })
+  panel.lock(Line { first: 0, settings: panel.words[..2].map(it => Setting.unstretched(it, 0)) })
   saved = json.encode(panel).replace(`,"basis":0`, "")
   expect not saved.contains("basis")
 

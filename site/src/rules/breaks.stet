@@ -4,7 +4,7 @@ import ./panel { Panel, may_break_at }
 import ./pen { Ruler }
 import ./reach { Reach }
 import ./shortlist { shortlist }
-import ./well_fitted { plain_line }
+import ./well_fitted { usual_centered_line }
 
 // A place for a line to end, how far that line would be from the margin, and the least that its
 // gaps would have to give for that. What a centered line has spare counts for nothing.
@@ -117,11 +117,11 @@ fn endings(panel: Panel, ruler: Ruler, first: Size) -> List<Ending> {
     width = reach.closest(ruler, end - first - 1)
     shortfall = ruler.measure - width
     if may_break_at(panel.words, end) and (shortfall >= 0 or found.is_empty()) {
-      is_plain = plain_line(panel.words[first..end], ruler) is not none
+      needs_no_give = usual_centered_line(panel.words[first..end], ruler) is not none
       found.push(Ending {
         end,
         shortfall: if word.centers_line { min(shortfall, 0) } else { shortfall },
-        give: if is_plain { 0 } else { reach.least_give(width, ruler, end - first - 1) },
+        give: if needs_no_give { 0 } else { reach.least_give(width, ruler, end - first - 1) },
       })
     }
 

@@ -118,12 +118,12 @@ fn find_prospect(form: Form, gap: Int, rest: Stage, starts: Starts, avoid: [Span
 }
 
 fn costs_before(join: Join, allowance: Int, after: Stage, starts: Starts, avoid: [Span]) -> Costs {
-  plain = after.table(allowance)
-  if allowance == 0 { return plain }
+  skipped = after.table(allowance)
+  if allowance == 0 { return skipped }
   stretched = after.table(allowance - 1)
   window = Span {
-    start: min(plain.from, stretched.from - join.most),
-    end: max(plain.end(), stretched.end()),
+    start: min(skipped.from, stretched.from - join.most),
+    end: max(skipped.end(), stretched.end()),
   }
 
   costs_in(starts.trim(window, allowance), at => best_stretch(join, at, allowance, after, avoid).1)
@@ -177,11 +177,11 @@ pub fn best_stretch(
   var stacks = 0
   start = position + join.at
   for length in max(join.least, rest.from - position)..min(join.most + 1, rest.end() - position) {
-    plain_cost = stretch_cost(length) + rest.at(position + length)
-    if plain_cost + stack_cost * stacks >= least { continue }
+    unstacked_cost = stretch_cost(length) + rest.at(position + length)
+    if unstacked_cost + stack_cost * stacks >= least { continue }
     span = Span { start, end: start + length }
     stacks = avoid.count(other => other.overlaps(span))
-    cost = plain_cost + stack_cost * stacks
+    cost = unstacked_cost + stack_cost * stacks
     if cost < least { (best, least) = (length, cost) }
   }
 

@@ -12,7 +12,7 @@ import ./pen { Ruler }
 import ./placing { Span, count_stacks, stretch_spans }
 import ./refitting { fit_line, pin_forms }
 import ./validity { are_valid }
-import ./well_fitted { plain_line }
+import ./well_fitted { usual_centered_line }
 
 // Each line is fitted between the one that's been fitted above it and the best draft for the one
 // below.
@@ -108,7 +108,7 @@ fn drafts_over(
   })
 }
 
-// A draft can't know what will be above it. So beside the plainest way to write the line, and the
+// A draft can't know what will be above it. So beside the simplest way to write the line, and the
 // one that best suits the line below, there's a spread of others.
 fn outlines_over(
   below: [Draft],
@@ -125,13 +125,13 @@ fn outlines_over(
     none => copy panel.words[first..end]
   }
 
-  if plain_line(words, ruler) is not none { return [Outline { spans: [], cost: 0 }] }
+  if usual_centered_line(words, ruler) is not none { return [Outline { spans: [], cost: 0 }] }
   aim = Aim.of(words, ruler, look.eases)
   eases = if look.lists_eases { aim.eases.size } else { 1 }
   var found = outlines.sample(words, aim, eases, look.ways)
-  plainest = Outline.of(fit_to(words, aim, []), words, ruler)
-  found.push(plainest)
-  if below.first() is some(next) and count_stacks(plainest.spans, next.spans) > 0 {
+  simplest = Outline.of(fit_to(words, aim, []), words, ruler)
+  found.push(simplest)
+  if below.first() is some(next) and count_stacks(simplest.spans, next.spans) > 0 {
     found.push(Outline.of(fit_to(words, aim, next.spans), words, ruler))
   }
 

@@ -10,11 +10,11 @@ import ./line {
 import ./pen { Ruler }
 import ./placing { Span }
 import ./scores { Score }
-import ./well_fitted { is_fitted, plain_line }
+import ./well_fitted { is_fitted, usual_centered_line }
 import ./words { Word }
 
 // Writes these words as a line that begins at the first of them, and comes as close to the margin
-// as it can unless it's centered and fits plainly. It tries up to `tries` eases.
+// as it can unless it's centered and fits as it usually stands. It tries up to `tries` eases.
 pub fn fit(words: [Word], ruler: Ruler, avoid: [Span], tries: Size = 1) -> Line {
   require not words.is_empty()
   claim result.first == 0 and are_permitted(result.settings, words) and is_obedient(result, ruler)
@@ -23,7 +23,7 @@ pub fn fit(words: [Word], ruler: Ruler, avoid: [Span], tries: Size = 1) -> Line 
     line_width(result, words, ruler) <= ruler.measure
   }
 
-  if plain_line(words, ruler) is some(plain) { return plain }
+  if usual_centered_line(words, ruler) is some(usual) { return usual }
 
   aim = Aim.of(words, ruler, tries)
   line = fit_to(words, aim, avoid)
@@ -67,7 +67,7 @@ fn fit_with_ease(words: [Word], aim: Aim, ease: Int, avoid: [Span]) -> Line {
     invariant allowance == full_allowance(aim.ruler) - count_stretches(settings) and allowance >= 0
 
     setting = choose_setting(word, start, allowance, prospects[i], avoid)
-    start += word.forms[setting.form].width + setting.stretches.sum(it => Int(it)) + frame.gaps[i]
+    start += setting.width(word) + frame.gaps[i]
     allowance -= setting.stretches.count(it => it > 0)
     settings.push(setting)
   }

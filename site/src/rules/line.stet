@@ -9,7 +9,7 @@ import ./words { Word }
 pub data Setting { form: Size, stretches: List<Length> }
 
 // One of a word's forms, with nothing stretched.
-pub fn Setting.plain(word: Word, form: Size) -> Setting {
+pub fn Setting.unstretched(word: Word, form: Size) -> Setting {
   Setting { form, stretches: List.filled(word.forms[form].joins.size, 0) }
 }
 
@@ -73,6 +73,12 @@ pub spec fn word_width(word: Word, setting: Setting) -> Int {
   (word.forms.get(setting.form)?.width else 0) + setting.stretches.sum(it => Int(it))
 }
 
+pub fn Setting.width(self, word: Word) -> Int {
+  claim result == word_width(word, self)
+
+  word.forms[@form].width + @stretches.sum(it => Int(it))
+}
+
 // How wide the first `count` words are in these settings, with the gaps between them.
 pub spec fn width_of(words: [Word], settings: [Setting], gap: Int, count: Int) -> Int {
   decreases count
@@ -109,8 +115,7 @@ pub fn Line.width(self, words: [Word], ruler: Ruler) -> Int {
   for i, setting in @settings {
     invariant width == width_of(words[@first..@end()], @settings, ruler.gap, i)
 
-    form = words[@first + i].forms[setting.form]
-    width += ruler.gap + form.width + setting.stretches.sum(it => Int(it))
+    width += ruler.gap + setting.width(words[@first + i])
   }
 
   width + @ease

@@ -1,14 +1,14 @@
 import ./line { Setting }
 import ./samples { form, word }
 
-fn plain_line(first: Size, count: Size) -> Line {
+fn unstretched_line(first: Size, count: Size) -> Line {
   Line { first, settings: List.filled(count, Setting { form: 0, stretches: [] }) }
 }
 
 // Five words, of which the second and third are a locked line.
 fn sample() -> Panel {
   var panel = Panel(List.filled(5, word(10)))
-  panel.lock(plain_line(1, 2))
+  panel.lock(unstretched_line(1, 2))
   panel
 }
 
@@ -31,16 +31,16 @@ test "nothing can be tied across a locked line's ends, or broken inside it" {
 
 test "a line that overlaps a lock, or splits a phrase, can't be locked" {
   var panel = sample()
-  expect panel.lock(plain_line(2, 2)) fails Conflict.out_of_date
+  expect panel.lock(unstretched_line(2, 2)) fails Conflict.out_of_date
   panel.set_link(3, :tied)
-  expect panel.lock(plain_line(3, 1)) fails Conflict.out_of_date
-  panel.lock(plain_line(3, 2))
+  expect panel.lock(unstretched_line(3, 1)) fails Conflict.out_of_date
+  panel.lock(unstretched_line(3, 2))
   expect panel.locks.size == 2
 }
 
 test "locking a line twice leaves one lock" {
   var panel = sample()
-  panel.lock(plain_line(1, 2))
+  panel.lock(unstretched_line(1, 2))
   expect panel == sample()
 }
 
@@ -61,7 +61,7 @@ test "centering can't be switched on a locked line, even by taking away its brea
   var panel = Panel([word(10), word(10, link: :line_end), word(10)])
   is_centered = each(true, false)
   panel.set_centered(1, is_centered)
-  panel.lock(plain_line(0, 2))
+  panel.lock(unstretched_line(0, 2))
   expect panel.set_centered(1, not is_centered) fails Conflict.locked
   if is_centered { expect panel.set_link(1, :open) fails Conflict.locked }
 }
@@ -81,7 +81,7 @@ test "a word's measurements go to its like words, and those that had them aren't
 
 test "a like word on a locked line is left alone, but can give its own measurements" {
   var panel = Panel([word(10), word(10), word(20), word(30)])
-  panel.lock(plain_line(1, 2))
+  panel.lock(unstretched_line(1, 2))
   expect panel.use_for_like_words(0) == Copied { changed: 1, locked: 1 }
   expect widths(panel) == [10, 10, 20, 10]
   expect panel.use_for_like_words(2) == Copied { changed: 2, locked: 1 }
@@ -105,7 +105,7 @@ test "using a word for its like words does what a plain model does" (drawn: [Dra
 
   var panel = Panel(before)
   for i, word in before {
-    line = Line { first: i, settings: [Setting.plain(word, 0)] }
+    line = Line { first: i, settings: [Setting.unstretched(word, 0)] }
     if drawn[i].is_locked and is_sound(before, line) { panel.lock(line) }
   }
 

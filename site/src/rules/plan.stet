@@ -47,9 +47,9 @@ spec fn is_drawn_from_its_line(row: Row, words: [Word], ruler: Ruler) -> Bool {
     }
 }
 
-// No permitted way to write a free line's words falls less short, unless it's centered and is
-// written plainly. It crosses the margin only if they all do, and then by the least. That goes for
-// a refitted line too, of the ways that keep its forms.
+// No permitted way to write a free line's words falls less short, unless it's centered and fits
+// as it usually stands. It crosses the margin only if they all do, and then by the least. That goes
+// for a refitted line too, of the ways that keep its forms.
 spec fn is_as_full_as_it_may_be(row: Row, words: [Word], ruler: Ruler) -> Bool {
   own = words[row.line.first..row.line.end()]
   line_width(row.line, own, ruler) + row.shortfall + row.spare == ruler.measure and match row.hold {

@@ -74,7 +74,7 @@ fn lines_in(plan: Plan) -> List<Line> { plan.rows.map(row => row.line) }
 
 fn unstretched(line: Line, words: [Word]) -> Line {
   settings = List.filled_by(line.settings.size, i => {
-    Setting.plain(words[line.first + i], line.settings[i].form)
+    Setting.unstretched(words[line.first + i], line.settings[i].form)
   })
 
   Line { ..line, settings }

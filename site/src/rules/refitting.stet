@@ -9,7 +9,7 @@ import ./panel { Lock, Panel, is_held, may_break_at }
 import ./pen { Ruler }
 import ./placing { Span }
 import ./validity { honors, is_valid }
-import ./well_fitted { fit_plainly, have_same_forms, is_fitted_in_forms, is_no_worse }
+import ./well_fitted { are_centered_and_fit, have_same_forms, is_fitted_in_forms, is_no_worse }
 import ./words { Word }
 
 // The line has the words from `first` up to `end`. It keeps clear of the spans in `avoid` if it
@@ -56,7 +56,7 @@ fn refit(words: [Word], lock: Lock, ruler: Ruler, avoid: [Span], tries: Size) ->
   prove are_centered(own) == are_centered(pinned)
   prove count_stretches(settings) == count_stretches(fitted.settings)
   prove every other: List<Setting> {
-    if not fit_plainly(pinned, ruler)
+    if not are_centered_and_fit(pinned, ruler)
         and are_permitted(other, own)
         and keep_to_limit(other, ruler)
         and have_same_forms(other, settings) {

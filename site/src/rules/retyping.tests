@@ -125,7 +125,7 @@ fn draw_verse(edit rng: Rng, number: Int) -> Verse {
 }
 
 fn Verse.line(self, first: Size) -> Line {
-  Line { first, settings: @words.map(word => Setting.plain(word, 0)) }
+  Line { first, settings: @words.map(word => Setting.unstretched(word, 0)) }
 }
 
 test "a verse keeps its measurements, ties and lock, whatever is cut, moved or added" (seed: u32) {

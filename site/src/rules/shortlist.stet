@@ -2,7 +2,7 @@
 // stretches of each would be slow. This keeps the breaks that need the least stretching or
 // squeezing.
 import ./pen { Ruler }
-import ./well_fitted { plain_line }
+import ./well_fitted { usual_centered_line }
 import ./words { Word }
 
 // A panel gets this many candidate lines, and a few more for each line that it has.
@@ -41,7 +41,7 @@ fn count_lines(ends: [List<Size>]) -> Int {
 
 // How far a line's words are from filling it as they usually stand.
 fn strain(words: [Word], first: Int, end: Int, ruler: Ruler) -> Int {
-  if plain_line(words[first..end], ruler) is not none { return 0 }
+  if usual_centered_line(words[first..end], ruler) is not none { return 0 }
   usual = words[first..end].sum(word => word.forms[0].width + ruler.gap) - ruler.gap
 
   // Lines that tie are all kept, and gaps that give make many more of them. So there, each has a

@@ -8,14 +8,14 @@ import ./words { Word }
 
 // Whether these words make a centered line that fits in usual forms, at the usual gap, with no
 // stretch.
-pub spec fn fit_plainly(words: [Word], ruler: Ruler) -> Bool {
+pub spec fn are_centered_and_fit(words: [Word], ruler: Ruler) -> Bool {
   usual = words.map(_ => Setting { form: 0, stretches: [] })
   are_centered(words) and width_of(words, usual, ruler.gap, words.size) <= ruler.measure
 }
 
 // These words as they're written then. Returns none if they aren't centered, or don't fit so.
-pub fn plain_line(words: [Word], ruler: Ruler) -> Line? {
-  claim (result is not none) == fit_plainly(words, ruler)
+pub fn usual_centered_line(words: [Word], ruler: Ruler) -> Line? {
+  claim (result is not none) == are_centered_and_fit(words, ruler)
   claim if result is some(line) {
     line.first == 0
       and are_permitted(line.settings, words)
@@ -25,7 +25,7 @@ pub fn plain_line(words: [Word], ruler: Ruler) -> Line? {
   }
 
   if not are_centered(words) { return none }
-  line = Line { first: 0, settings: words.map(word => Setting.plain(word, 0)) }
+  line = Line { first: 0, settings: words.map(word => Setting.unstretched(word, 0)) }
   spec usual = words.map(_ => Setting { form: 0, stretches: [] })
   proof same_width(words, line.settings, words, usual, ruler.gap, words.size)
   if line.width(words, ruler) <= ruler.measure { line } else { none }
@@ -74,10 +74,10 @@ pub spec fn is_closest_in_forms(width: Int, words: [Word], kept: [Setting], rule
   }
 }
 
-// A centered line that fits plainly is written so. Any other comes as close to the margin as it
-// can.
+// A centered line that fits as it usually stands is written so. Any other comes as close to the
+// margin as it can.
 pub spec fn is_fitted(line: Line, own: [Word], ruler: Ruler) -> Bool {
-  if fit_plainly(own, ruler) {
+  if are_centered_and_fit(own, ruler) {
     is_bare(line) and every setting in line.settings { setting.form == 0 }
   } else {
     is_closest(line_width(line, own, ruler), own, ruler)

@@ -7,7 +7,7 @@ import ../rules/words { Join, Word }
 
 fn set_form(take line: Line, at: Size, word: Word, form: Size) {
   if line.settings[at].form == form { return }
-  line.settings[at] = Setting.plain(word, form)
+  line.settings[at] = Setting.unstretched(word, form)
   desk.lock(line)
 }
 

@@ -27,7 +27,7 @@ test "a locked stretch can be set by hand, within its range or to none" {
 test "each slider sets its own join, of its own word" {
   twice = word(40, joins: [(8, 4, 20), (24, 4, 20)])
   var panel = Panel([word(120), twice, twice], pen: small_panel().pen)
-  panel.lock(Line { first: 1, settings: List.filled(2, Setting.plain(twice, 0)) })
+  panel.lock(Line { first: 1, settings: List.filled(2, Setting.unstretched(twice, 0)) })
   tab = open_with(panel: panel)
   tab.click("Word 3, مستقيم")
   for (join, notch) in [(1, "4"), (2, "8")] {
