@@ -13,6 +13,13 @@ pub fn text_of(words: [Word]) -> Text {
 
 pub data Typed { text: Text, ends_line: Bool }
 
+// The skeleton that it will have as a Word. `read` has made its letters plain already.
+fn Typed.skeleton(self) -> Text { script.skeleton(@text) }
+
+fn Typed.link(self) -> Link {
+  if @ends_line { :line_end } else { :open }
+}
+
 pub fn read(text: Str) -> List<Typed> {
   var found = List<Typed>()
   for pasted in script.plain(text).lines() {
@@ -56,23 +63,14 @@ pub fn retype(panel: Panel, typed: [Typed]) -> Panel? {
   }
 
   if typed.size > max_words { return none }
-  models = panel.words.map(word => word.plain())
-  before = models.map(word => script.skeleton(word.text))
-  after = typed.map(word => script.skeleton(word.text))
+  before = panel.words.map(word => word.skeleton())
+  after = typed.map(word => word.skeleton())
+
+  // A word's source is the word of the old text that it still is. One with none has been added.
   sources = find_sources(panel, before, after)
-
-  words = List.filled_by(typed.size, i => {
-    model = sources[i] else find_twin(panel.words, before, after[i])
-    word = model.map(at => models[at]) else Word(typed[i].text)
-    link: Link = if typed[i].ends_line { :line_end } else { kept_tie(panel.words, sources, i) }
-    was_centering = sources[i] is some(at) and panel.words[at].centers_line
-    centers_line = was_centering and (link == :line_end or i == typed.size - 1)
-    renamed = Word { ..word, text: typed[i].text, link, centers_line }
-
-    // A word keeps its own stray joins, which its locked line may need, but a twin doesn't get
-    // them.
-    had_stray_join = sources[i] is some(at) and panel.words[at].has_stray_join()
-    if had_stray_join { renamed } else { renamed.without_stray_joins() }
+  words = List.filled_by(typed.size, i => match sources[i] {
+    some(at) => kept_word(panel.words[at], typed[i], sequel_of(sources, i))
+    none => added_word(typed[i], find_like_word(panel.words, before, after[i]))
   })
 
   var retyped = Panel(words, pen: panel.pen)
@@ -84,9 +82,41 @@ spec fn is_moved(lock: Lock, earlier: Lock) -> Bool {
   lock == Lock { ..earlier, line: Line { ..earlier.line, first: lock.line.first } }
 }
 
-fn kept_tie(old_words: [Word], sources: [Size?], index: Size) -> Link {
-  source = sources[index] else return :open
-  if old_words[source].link == :tied and are_in_a_row(sources, index, 2) { :tied } else { :open }
+// What comes after a kept word in the new text.
+type Sequel = same_word | other_word | end_of_text
+
+fn sequel_of(sources: [Size?], index: Size) -> Sequel {
+  if index == sources.size - 1 { return :end_of_text }
+  if are_in_a_row(sources, index, 2) { :same_word } else { :other_word }
+}
+
+fn kept_word(source: Word, typed: Typed, sequel: Sequel) -> Word {
+  is_still_tied = source.link == :tied and sequel == :same_word and not typed.ends_line
+  word = Word {
+    ..source.plain(),
+    text: typed.text,
+    link: if is_still_tied { :tied } else { typed.link() },
+    centers_line: source.centers_line and (typed.ends_line or sequel == :end_of_text),
+  }
+
+  // It keeps its own stray joins, which its locked line may need, but a new spelling gives it none.
+  if source.has_stray_join() { word } else { word.without_stray_joins() }
+}
+
+// It takes the measurements of any like word, but not its stray joins, its tie or its centering.
+fn added_word(typed: Typed, like: read Word?) -> Word {
+  measurements = like?.plain() else Word(typed.text)
+  word = Word { ..measurements, text: typed.text, link: typed.link(), centers_line: false }
+  word.without_stray_joins()
+}
+
+// The first word with this skeleton that has been measured, or else the first that hasn't.
+fn find_like_word(words: [Word], skeletons: [Text], skeleton: Str) -> read Word? {
+  for i, word in words {
+    if skeletons[i] == skeleton and word.is_measured { return word }
+  }
+
+  words[try skeletons.find_where(other => other == skeleton)]
 }
 
 fn carry_over(edit panel: Panel, lock: Lock, old_words: [Word], sources: [Size?]) {
@@ -104,14 +134,6 @@ fn carry_over(edit panel: Panel, lock: Lock, old_words: [Word], sources: [Size?]
   panel.keep(Lock { ..lock, line: moved }) catch _ {}
 }
 
-fn find_twin(words: [Word], skeletons: [Text], skeleton: Str) -> Size? {
-  for i, word in words {
-    if skeletons[i] == skeleton and word.is_measured { return i }
-  }
-
-  skeletons.find_where(other => other == skeleton)
-}
-
 // Whether the `count` words from `first` on were next to each other in the old text too.
 fn are_in_a_row(sources: [Size?], first: Size, count: Size) -> Bool {
   start = sources[first] else return false
@@ -125,7 +147,7 @@ pub fn losses(before: Panel, after: Panel) -> Losses {
   // She's warned just when something that she entered for a word is in no word of the new text.
   claim (result.measured_words > 0) == any word in before.words {
     word.has_entries() and not any other in after.words {
-      script.skeleton(other.plain().text) == script.skeleton(word.plain().text)
+      other.skeleton() == word.skeleton()
         and other.plain().forms == word.plain().forms
         and other.is_measured == word.is_measured
     }
@@ -143,8 +165,7 @@ pub fn losses(before: Panel, after: Panel) -> Losses {
 }
 
 fn entries_of(word: Word) -> (Text, List<Form>, Bool) {
-  plain = word.plain()
-  (script.skeleton(plain.text), plain.forms, word.is_measured)
+  (word.skeleton(), word.plain().forms, word.is_measured)
 }
 
 fn count_ties(panel: Panel) -> Int { panel.words.count(word => word.link == :tied) }

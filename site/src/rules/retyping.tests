@@ -45,13 +45,13 @@ test "a word that's moved or repeated keeps its measurements" {
   expect measured(retyped(sample(), "خط قلم حسن كتاب قلم")) == [14, 11, 12, 13, 11]
 }
 
-test "a new word takes the measurements of a twin that has been measured" {
+test "a new word takes the measurements of a like word that has been measured" {
   var panel = retyped(Panel([]), "خط قلم خط")
   panel.change_word(2, :change_form(0, :set_width(9)))
   expect measured(retyped(panel, "خط قلم خط خط")) == [0, 0, 9, 9]
 }
 
-test "a saved join between letters that don't join stays on its own word, and goes to no twin" {
+test "a saved join between letters that don't join stays on its own word, and goes to no other" {
   joins = [1, 3].map(place => Join { place, at: 4 * place, least: 4, most: 8 })
   word = Word { text: "دولت", forms: [Form { name: "Usual", width: 30, joins }] }
   expect retyped(Panel([word]), "دولت دولت").words.map(it => it.forms[0].joins)

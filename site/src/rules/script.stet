@@ -62,6 +62,8 @@ pub fn without_spaces_before_marks(line: Str) -> Text {
 
 // Turns Unicode's Arabic presentation forms, which a PDF often has, into plain letters and marks.
 pub fn plain(text: Str) -> Text {
+  // Few words have any, and each of a panel's is asked several times for every key that she types.
+  if not text.chars.any(c => plain_spellings.has(c)) { return text }
   text.char_list().map(c => plain_spellings.get(c) else "{c}").join("")
 }
 
