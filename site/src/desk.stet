@@ -4,45 +4,45 @@ import storage
 import extra/undo { History }
 import widgets/toasts
 import ./examples { Example }
+import ./rules/keeping { KeptPanels }
 import ./rules/line { Line }
 import ./rules/panel { Conflict, Copied, Panel }
 import ./rules/pen { Pen }
 import ./rules/plan { Plan }
 import ./rules/retyping { Typed }
-import ./rules/shelf { Shelf }
 import ./rules/words { Change, Link, Refusal }
 import ./wording
 
-// What Undo brings back. The shelf goes with the panel, since opening one moves it off the shelf.
-data State { panel: Panel, shelf: Frozen<Shelf> }
+// What Undo brings back. The kept panels go with the open one, since opening one takes it from
+// them.
+data State { panel: Panel, kept: Frozen<KeptPanels> }
 
 var history = History<State>.new(max_steps: 200)
 
-// Once another tab has changed either of these, Undo here would erase that work.
+// Once another tab has changed either of these, Undo here would erase that work. Browsers already
+// have the kept panels under the name "shelf".
 live store = storage.slot("panel", Example.poem.panel(), on.outside_change: @history.clear())
-live shelf_store = storage.slot("shelf", Shelf(), on.outside_change: @history.clear())
+live kept_store = storage.slot("shelf", KeptPanels.empty(), on.outside_change: @history.clear())
 
-// The steps of Undo share this.
-live shelf = Frozen.of(@shelf_store.value)
+// The steps of Undo share these. Any repair is saved with her next change.
+live kept_as_saved = Frozen.of(@kept_store.value)
+live kept = @kept_as_saved.repaired(@panel).map(it => Frozen.of(it)) else @kept_as_saved
 
 pub live panel = @store.value
 pub live plan = Plan.of(@panel)
-pub live earlier_panels = @shelf.panels.filter(earlier => earlier != @panel)
+pub live kept_panels = @kept.panels.filter(other => other != @panel)
 pub live is_saved_panel_unreadable = @store.is_unreadable
 pub live can_undo = @history.can_undo()
 pub live can_redo = @history.can_redo()
 
-fn present() -> State {
-  if not @shelf.may_have_open_panel { return State { panel: @panel, shelf: @shelf } }
-  State { panel: @panel, shelf: Frozen.of(@shelf.value.without_open_panel(@panel)) }
-}
+fn present() -> State { State { panel: @panel, kept: @kept } }
 
 fn save(state: State) {
-  if state.shelf != @shelf { @shelf_store.set(state.shelf.value) }
+  if state.kept != @kept_as_saved { @kept_store.set(state.kept.value) }
   @store.set(state.panel)
 
   // In a full browser, there may be room for a closed panel only once it has been replaced.
-  if @shelf_store.has_failed { @shelf_store.set(state.shelf.value) }
+  if @kept_store.has_failed { @kept_store.set(state.kept.value) }
 }
 
 fn change_state<E>(make_change: fn(edit State) fails E) fails E {
@@ -73,19 +73,19 @@ fn worth_keeping(panel: Panel) -> Panel? {
   if Example.all.any(it => it.panel() == panel) { none } else { panel }
 }
 
-// Opens a new panel, an example or a file, which may push the oldest panel off the shelf.
+// Opens a new panel, an example or a file, which may push out the oldest kept panel.
 pub fn open(other: Panel) {
   change_state(it => {
-    if worth_keeping(it.panel) is some(closed) { it.shelf.edit_value(shelf => shelf.add(closed)) }
+    if worth_keeping(it.panel) is some(closed) { it.kept.edit_value(panels => panels.add(closed)) }
     it.panel = other
   })
 }
 
-pub fn open_earlier(earlier: Panel) {
+pub fn open_kept(chosen: Panel) {
   change_state(it => {
-    index = it.shelf.panels.find(earlier) else return refuse(Conflict.out_of_date.message)
+    index = it.kept.panels.find(chosen) else return refuse(Conflict.out_of_date.message)
     closed = worth_keeping(it.panel)
-    it.panel = it.shelf.edit_value(shelf => shelf.swap(index, closed))
+    it.panel = it.kept.edit_value(panels => panels.swap(index, closed))
   })
 }
 

@@ -18,8 +18,8 @@ fn open(panel: Panel, name: Str) {
   show_opened(name)
 }
 
-fn open_earlier(panel: Panel) {
-  desk.open_earlier(panel)
+fn open_kept(panel: Panel) {
+  desk.open_kept(panel)
   show_opened("your earlier panel")
 }
 
@@ -104,12 +104,12 @@ view PanelMenu(on.new) {
         {example.label}
       </menus.MenuItem>
     }
-    if not desk.earlier_panels.is_empty() { <hr/> }
-    for i, earlier in desk.earlier_panels key i {
-      <menus.MenuItem on.click={open_earlier(earlier)}>
+    if not desk.kept_panels.is_empty() { <hr/> }
+    for i, kept in desk.kept_panels key i {
+      <menus.MenuItem on.click={open_kept(kept)}>
         <span>
-          <bdi lang="ar">{opening_words(earlier)}</bdi>
-          ", with a {hundredths_text(earlier.pen.nib)} mm nib"
+          <bdi lang="ar">{opening_words(kept)}</bdi>
+          ", with a {hundredths_text(kept.pen.nib)} mm nib"
         </span>
       </menus.MenuItem>
     }
