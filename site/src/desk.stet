@@ -9,7 +9,6 @@ import ./rules/line { Line }
 import ./rules/panel { Conflict, Copied, Panel }
 import ./rules/pen { Pen }
 import ./rules/plan { Plan }
-import ./rules/retyping { Typed }
 import ./rules/words { Change, Link, Refusal }
 import ./wording
 
@@ -89,10 +88,8 @@ pub fn open_kept(chosen: Panel) {
   })
 }
 
-pub fn set_text(typed: [Typed]) {
-  retyped = retyping.retype(@panel, typed) else panic("the dialog refuses too long a text")
-  change(it => it = retyped)
-}
+// Unlike `open`, this is a change to the same panel, so the menu keeps nothing.
+pub fn accept_retyped(retyped: Panel) { change(it => it = retyped) }
 
 pub fn toggle_lock(line: Line) {
   if @panel.is_locked(line.first) { unlock(line.first) } else { lock(line) }

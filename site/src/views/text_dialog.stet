@@ -22,7 +22,7 @@ pub view TextDialog(is_new: Bool, on.close) {
 
   fn accept() {
     panel = @retyped else return
-    if is_new { desk.open(panel) } else { desk.set_text(@typed) }
+    if is_new { desk.open(panel) } else { desk.accept_retyped(panel) }
     focus.select(0)
     on.close()
     focus.select_unmeasured()
