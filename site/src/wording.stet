@@ -1,7 +1,9 @@
-// How the page puts a plan's figures into words.
+// How the page puts the figures of a plan, or of a change to the panel, into words.
 import ./rules/dots
 import ./rules/pen { Pen }
 import ./rules/plan { Hold, Plan, Row, Summary }
+import ./rules/retyping { Losses }
+import ./rules/words { count_unmeasured }
 
 pub fn fill(row: Row) -> Text {
   if row.spare > 0 { return "Centered, {dots.with_unit(row.spare)} spare" }
@@ -56,11 +58,35 @@ pub fn flaws(summary: Summary) -> List<Text> {
   found
 }
 
+// Returns none if every word has been measured.
+pub fn guessed_widths(plan: Plan) -> Text? {
+  count = count_unmeasured(plan.words)
+  if count == 0 { return none }
+  "The width of {count.with_noun("word", "words")} is only a guess."
+}
+
 // Returns none if no stretch starts at a guess.
 pub fn guessed_stretches(plan: Plan) -> Text? {
   count = plan.guessed_stretches()
   if count == 0 { return none }
   "{count.with_noun("stretch starts", "stretches start")} at a guess."
+}
+
+// Returns none if a new text drops nothing.
+pub fn losses(lost: Losses) -> Text? {
+  var found = List<Text>()
+  if lost.measured_words > 0 {
+    found.push(lost.measured_words.with_noun("measured word", "measured words"))
+  }
+
+  if lost.ties > 0 { found.push(lost.ties.with_noun("tie", "ties")) }
+  if lost.locks > 0 { found.push(lost.locks.with_noun("lock", "locks")) }
+  if lost.centered_lines > 0 {
+    found.push(lost.centered_lines.with_noun("centered line", "centered lines"))
+  }
+
+  if found.is_empty() { return none }
+  "This drops {found.join(", ")}."
 }
 
 pub fn changed_words(count: Int) -> Text {

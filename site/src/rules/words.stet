@@ -85,6 +85,8 @@ pub fn Word.has_entries(self) -> Bool {
 
 pub fn Word.has_guessed_width(self, form: Size) -> Bool { form == 0 and not @is_measured }
 
+pub fn count_unmeasured(words: [Word]) -> Int { words.count(word => not word.is_measured) }
+
 pub fn Word.narrowest(self) -> Int {
   @forms.map(form => Int(form.width)).min() else panic("every word has a form")
 }

@@ -6,6 +6,7 @@ import ../focus
 import ../rules/dots { quarters_per_dot }
 import ../rules/placing { Block }
 import ../rules/plan { Plan, Row }
+import ../rules/words { count_unmeasured }
 import ../wording
 import ./drawing { LineDrawing, ascent, descent }
 
@@ -42,7 +43,7 @@ view Legend() {
 
 view Verdict(plan: Plan) {
   summary = plan.summary()
-  guesses = plan.words.count(word => not word.is_measured)
+  guesses = count_unmeasured(plan.words)
 
   <div class="verdict" role="status">
     <h2>"{summary.lines.with_noun("line", "lines")} of {dots.with_unit(plan.measure)}"</h2>

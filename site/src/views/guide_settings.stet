@@ -19,8 +19,6 @@ pub action print_guide() {
 }
 
 pub view GuideSettings() {
-  guesses = desk.panel.words.count(word => not word.is_measured)
-
   <p class="hint">
     "The guide has the margins, the baselines, and every word and stretch at full size. Lay it under your paper on a light box, or prick the marks through."
   </p>
@@ -42,10 +40,8 @@ pub view GuideSettings() {
     />
     "Show the words in pale type"
   </label>
-  if guesses > 0 {
-    <p class="alert warning">
-      "The width of {guesses.with_noun("word", "words")} is only a guess."
-    </p>
+  if wording.guessed_widths(desk.plan) is some(warning) {
+    <p class="alert warning">{warning}</p>
   }
   if wording.guessed_stretches(desk.plan) is some(warning) {
     <p class="alert warning">{warning}</p>

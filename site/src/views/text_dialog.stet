@@ -5,7 +5,9 @@ import widgets/dialog
 import ../desk
 import ../focus
 import ../rules/panel { Panel, max_words }
-import ../rules/retyping { Losses }
+import ../rules/retyping
+import ../rules/words { count_unmeasured }
+import ../wording
 
 fn opening_text(is_new: Bool) -> Text {
   if is_new { "" } else { retyping.text_of(desk.panel.words) }
@@ -90,24 +92,10 @@ pub view TextDialog(is_new: Bool, on.close) {
 }
 
 view Effects(before: Panel, after: Panel) {
-  guesses = after.words.count(word => not word.is_measured)
-  lost = list_losses(retyping.losses(before, after))
-
-  <p>"{after.words.size.with_noun("word", "words")}, {guesses} to measure."</p>
-  if not lost.is_empty() { <p class="danger">"This drops {lost.join(", ")}."</p> }
-}
-
-fn list_losses(losses: Losses) -> List<Text> {
-  var found = List<Text>()
-  if losses.measured_words > 0 {
-    found.push(losses.measured_words.with_noun("measured word", "measured words"))
+  <p>
+    "{after.words.size.with_noun("word", "words")}, {count_unmeasured(after.words)} to measure."
+  </p>
+  if wording.losses(retyping.losses(before, after)) is some(warning) {
+    <p class="danger">{warning}</p>
   }
-
-  if losses.ties > 0 { found.push(losses.ties.with_noun("tie", "ties")) }
-  if losses.locks > 0 { found.push(losses.locks.with_noun("lock", "locks")) }
-  if losses.centered_lines > 0 {
-    found.push(losses.centered_lines.with_noun("centered line", "centered lines"))
-  }
-
-  found
 }
