@@ -79,6 +79,13 @@ fn baseline(plan: Plan, index: Size) -> Int {
   index * plan.pen.spacing + (plan.pen.spacing + ascent - descent) / 2
 }
 
+// How far a baseline runs past each margin, in millimeters. Its number and its note stand beyond
+// that.
+const overhang = 4
+
+// The room that's left clear beside a number or a note, in millimeters.
+const clearance = 1
+
 // Draws the lines that come near the part of the guide between `from` and `to`.
 view Ruling(plan: Plan, from: Int, to: Int) {
   reach = plan.pen.millimeters(ascent + descent)
@@ -96,8 +103,11 @@ view Ruling(plan: Plan, from: Int, to: Int) {
         <LineDrawing plan={plan} index={index}/>
         // The baseline and its labels are the same size on paper, whatever the nib.
         <g transform="scale({1.0 / plan.pen.millimeters(1)})">
-          <path class="baseline" d="M4 0H{-plan.pen.millimeters(plan.measure) - 4.0}"/>
-          <text class="number" x="5" y="1">"{index + 1}"</text>
+          <path
+            class="baseline"
+            d="M{overhang} 0H{-plan.pen.millimeters(plan.measure) - F64(overhang)}"
+          />
+          <text class="number" x={overhang + clearance} y="1">"{index + 1}"</text>
           if row.shortfall != 0 or row.spare > 0 { <Note plan={plan} row={row}/> }
         </g>
       </g>
@@ -105,20 +115,26 @@ view Ruling(plan: Plan, from: Int, to: Int) {
   </g>
 }
 
+// A note is placed before it's drawn, so it's given a length and set to just that. In the sheets'
+// type of 2.8 mm, a character is about this many tenths of a millimeter wide.
+const character_tenths = 15
+
 // Says what a line leaves, just past its left end, or as near as it can be whole on a sheet. It
 // hangs below the baseline, but never below its line's blocks, which the next line's may touch.
 view Note(plan: Plan, row: Row) {
   text = wording.fill(row)
-  length = text.char_count() * 3 / 2
+  length = text.char_count() * character_tenths / 10
   line_end = border + guide.whole_millimeters(plan, plan.measure - min(row.shortfall, 0))
-
-  // It has a millimeter clear on each side, and the baseline runs 4 past the margin.
-  right =
-    sheets.place_whole(line_end + 4, length + 2, guide.columns, guide.printing.paper.window_width())
+  right = sheets.place_whole(
+    line_end + overhang,
+    length + 2 * clearance,
+    guide.columns,
+    guide.printing.paper.window_width(),
+  )
 
   <text
     class={if row.spare > 0 { "spare" } else { "missed" }}
-    x={border - right - 1 - length}
+    x={border - right - clearance - length}
     y={min(3.0, plan.pen.millimeters(descent) - 1.0)}
     textLength={length}
     lengthAdjust="spacingAndGlyphs"
