@@ -1,8 +1,8 @@
 import json
-import test_tabs { BrowserTab, becomes_true, css, open_blank_tab, open_tab, wait }
+import test_tabs { BrowserTab, becomes_true, css, open_tab, wait }
 import ./helpers {
-  attributes, cells, click_slowly, enter, fills, is_locked, open_measured, open_with, small_panel,
-  stretches, widths,
+  attributes, cells, click_slowly, enter, fills, is_locked, open_json, open_measured, open_with,
+  open_words, small_panel, stretches, widths,
 }
 import ./rules/line { Line, Setting }
 import ./rules/panel { Panel }
@@ -111,9 +111,7 @@ test "a panel that was saved before locks had a basis opens with its locks" {
   saved = json.encode(panel).replace(`,"basis":0`, "")
   expect not saved.contains("basis")
 
-  tab = open_blank_tab()
-  tab.store(:local, "panel", saved)
-  tab.visit("/")
+  tab = open_json(saved)
   expect is_locked(tab, 1) and fills(tab) == ["7 dots short", "3 dots short"]
 }
 
@@ -121,26 +119,18 @@ test "a panel that was saved before positions could be guesses has them as enter
   saved = json.encode(small_panel()).replace(`,"is_guess":false`, "")
   expect not saved.contains("is_guess")
 
-  tab = open_blank_tab()
-  tab.store(:local, "panel", saved)
-  tab.visit("/")
+  tab = open_json(saved)
   expect stretches(tab) == ["+7"] and fills(tab) == ["Full", "3 dots short"]
   enter(tab, "Width", "12")
   expect tab.value("Starts at, after letter 2 of Usual") == "6"
 }
 
 test "a panel that was saved before lines could be filled in other ways opens as it was" {
-  tab = open_blank_tab()
-  tab.store(
-    :local,
-    "panel",
-    """
-      \{"words": [\{"text": "قلم", "forms": [\{"name": "Usual", "width": 40}]}],
-      "locks": [\{"line": \{"first": 0, "settings": [\{"form": 0, "stretches": []}]},
-      "ruler": \{"measure": 120, "gap": 4}}], "pen": \{"nib": 400, "room": 12000}}
-      """,
-  )
-  tab.visit("/")
+  tab = open_json("""
+    \{"words": [\{"text": "قلم", "forms": [\{"name": "Usual", "width": 40}]}],
+    "locks": [\{"line": \{"first": 0, "settings": [\{"form": 0, "stretches": []}]},
+    "ruler": \{"measure": 120, "gap": 4}}], "pen": \{"nib": 400, "room": 12000}}
+    """)
   expect is_locked(tab, 1) and fills(tab) == ["20 dots short"] and not tab.is_visible("refitted")
 }
 
@@ -160,7 +150,7 @@ test "changes can be undone and redone" {
 
 test "two hundred changes can be undone" {
   set_time_limit(120s)
-  tab = open_with(panel: Panel([word(9 * 4)], pen: small_panel().pen))
+  tab = open_words([word(9 * 4)])
   for _ in 0..200 { tab.press_in("Width", "up") }
   expect tab.value("Width") == "59"
   for _ in 0..200 { tab.click("Undo") }
@@ -183,9 +173,7 @@ test "the work goes on when the browser can't save it" {
 }
 
 test "a saved panel that can't be read is reported" {
-  tab = open_blank_tab()
-  tab.store(:local, "panel", `{"words": 7}`)
-  tab.visit("/")
+  tab = open_json(`{"words": 7}`)
   expect tab.has_text(css(".alert"), "couldn’t be read")
 }
 

@@ -36,27 +36,40 @@ pub fn kalem(width: Str, join: (Str, Str, Str)? = none, link: Link = :open) -> W
 
 fn quarters(figure: Str) -> Length { dots.read(figure) else panic("that isn't a length") }
 
-// Opens the Pen tab on these words. A line is 30 dots, and a quarter dot is a millimeter.
-pub fn open_words(words: List<Word>) -> BrowserTab {
-  tab = open_with(panel: Panel(words, pen: small_panel().pen))
-  tab.click("Pen")
+pub fn open_with(panel: Panel = small_panel(), browser: Str = "tab") -> BrowserTab {
+  open_json(json.encode(panel), browser: browser)
+}
+
+// Opens the page on a panel that was saved as this text.
+pub fn open_json(saved: Str, browser: Str = "tab") -> BrowserTab {
+  tab = open_blank_tab(browser: browser)
+  tab.store(:local, "panel", saved)
+  tab.visit("/")
   tab
 }
 
-pub fn open_with(panel: Panel = small_panel(), browser: Str = "tab") -> BrowserTab {
-  tab = open_blank_tab(browser: browser)
-  tab.store(:local, "panel", json.encode(panel))
-  tab.visit("/")
-  tab
+// A line is 30 dots, and a quarter dot is a millimeter.
+pub fn open_words(words: List<Word>) -> BrowserTab {
+  open_with(panel: Panel(words, pen: small_panel().pen))
+}
+
+// Replaces the open panel by a new one.
+pub fn make_panel(tab: BrowserTab, text: Str) {
+  tab.click("Panel")
+  tab.click("New panel…")
+  tab.type("Text", text)
+  tab.click("Use this text")
+}
+
+pub fn choose_file(tab: BrowserTab, contents: [u8], name: Str = "panel.json") {
+  tab.add_file(name, "application/json", contents)
+  tab.type(css("input[type=file]"), name)
 }
 
 // A new panel. The usual pen has a 3 mm nib, a line of 210 mm and a gap of 1 dot.
 pub fn open_new(text: Str, pen: Pen = Pen {}) -> BrowserTab {
   tab = open_with(panel: Panel([], pen: pen))
-  tab.click("Panel")
-  tab.click("New panel…")
-  tab.type("Text", text)
-  tab.click("Use this text")
+  make_panel(tab, text)
   tab
 }
 

@@ -92,6 +92,7 @@ test "a centered line that doesn't fit plainly is fitted like any other" {
     ("1", "Full", "Every line is full", (60, 120)),
   )
   tab = open_words([kalem("14½", link: :tied), kalem("15")])
+  tab.click("Pen")
   enter(tab, "Gaps may close by", closes_by)
   tab.click("Word 2, قلم")
   tab.click(switch)

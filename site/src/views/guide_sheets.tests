@@ -49,7 +49,7 @@ test "the guide is drawn at full size" {
 // pushes it to 36, where it stands over the stretch on the next line.
 test "a word's second stretch is printed, and marked as stacked, where the first has pushed it" {
   words = [word(92, joins: [(8, 12, 12), (24, 16, 16)]), word(100, joins: [(40, 20, 20)])]
-  tab = open_with(panel: Panel(words, pen: small_panel().pen))
+  tab = open_words(words)
   tab.click("Guide")
   expect tab.texts(css(".sheet .stacked .caption")) == ["+4", "+5"]
   box = printed_box(tab, ".sheet .ruled-line:not(:last-child) .stacked rect")
@@ -198,6 +198,7 @@ test "every sheet states any range and limit" {
 
 test "gaps that give are printed at their full size, with their figures" {
   tab = open_words([kalem("9", link: :tied), kalem("9"), kalem("9¼")])
+  tab.click("Pen")
   enter(tab, "Gaps may open by", "½")
   tab.click("Guide")
   expect tab.texts(css(".sheet .gap")) == ["1½", "1¼"]

@@ -1,14 +1,9 @@
 import test_tabs { BrowserTab, css, open_tab }
-import ../helpers { fills, is_locked, open_with, small_panel, toasts }
+import ../helpers { choose_file, fills, is_locked, make_panel, open_with, small_panel, toasts }
 import ../rules/plan { Plan }
 import ../rules/words { Word }
 
 with test_tabs
-
-fn choose_file(tab: BrowserTab, contents: [u8]) {
-  tab.add_file("panel.json", "application/json", contents)
-  tab.type(css("input[type=file]"), "panel.json")
-}
 
 test "a panel that's saved to a file opens as it was" {
   tab = open_with()
@@ -57,15 +52,14 @@ test "a panel that an example replaced can be brought back after a reload" {
 type Replacement = example | file | new_panel
 
 fn replace_by(tab: BrowserTab, how: Replacement) {
-  if how == :file {
-    return choose_file(tab, json.encode(Panel([Word("نون")])).bytes)
+  match how {
+    :example => {
+      tab.click("Panel")
+      tab.click("Ibn al-Bawwab, on writing")
+    }
+    :file => choose_file(tab, json.encode(Panel([Word("نون")])).bytes)
+    :new_panel => make_panel(tab, "بسم")
   }
-
-  tab.click("Panel")
-  if how == :example { return tab.click("Ibn al-Bawwab, on writing") }
-  tab.click("New panel…")
-  tab.type("Text", "بسم")
-  tab.click("Use this text")
 }
 
 test "however a panel is replaced, and replaced again, it can be brought back as it was" {

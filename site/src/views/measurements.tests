@@ -20,7 +20,7 @@ test "each word and stretch is listed with its place on the paper" with test_tab
 
 test "an alternate form is listed by its name, with both of its stretches" with test_tabs {
   long = Form { ..form(92, joins: [(8, 12, 12), (24, 16, 16)]), name: "Long" }
-  tab = open_with(panel: Panel([word_of([form(40), long])], pen: small_panel().pen))
+  tab = open_words([word_of([form(40), long])])
   tab.click("Measurements in millimeters")
   expect tab.texts(css(".measurements tbody :is(th, td)")).join(" | ")
     == "مستقيم | 1 | Long | 30 | 0–120 mm |  | 3 dots at 8–20 mm; 4 dots at 36–52 mm"
@@ -28,6 +28,7 @@ test "an alternate form is listed by its name, with both of its stretches" with 
 
 test "gaps that aren't the usual are listed, and shown on their line" with test_tabs {
   tab = open_words([kalem("9"), kalem("9"), kalem("9¼")])
+  tab.click("Pen")
   expect tab.count(css(".gaps, .gap")) == 0
   enter(tab, "Gaps may open by", "¼")
   expect tab.texts(css(".note .gaps")) == ["gaps of 1¼"]
@@ -129,7 +130,7 @@ fn expect_whole_table_in_sight(tab: BrowserTab) {
 test "every column is in sight in a window of 1,150 px" with test_tabs {
   join = Join { place: 1, at: 3 * 4, least: 3 * 4, most: 4 * 4 }
   word = Word { ..kalem("7"), forms: [Form { name: "Usual", width: 7 * 4, joins: [join] }] }
-  expect_whole_table_in_sight(open_with(panel: Panel([word, word, word], pen: small_panel().pen)))
+  expect_whole_table_in_sight(open_words([word, word, word]))
 }
 
 test "long words, names and figures aren't cut off in that window" with test_tabs {

@@ -3,18 +3,11 @@ import json
 import random { Rng }
 import test_tabs { BrowserTab, css, open_blank_tab, open_tab }
 import ../examples { Example }
-import ../helpers { enter, kalem, widths }
+import ../helpers { choose_file, enter, kalem, make_panel, widths }
 import ../rules/panel { Panel }
 import ../rules/words { Word }
 
 with test_tabs
-
-fn make(tab: BrowserTab, text: Str) {
-  tab.click("Panel")
-  tab.click("New panel…")
-  tab.type("Text", text)
-  tab.click("Use this text")
-}
 
 fn open_kept(tab: BrowserTab, text: Str) {
   tab.click("Panel")
@@ -31,7 +24,7 @@ fn panels(tab: BrowserTab) -> Text {
 
 fn open_eleven() -> BrowserTab {
   tab = open_tab("/")
-  for letter in "abcdefghijk".chars { make(tab, "{letter}") }
+  for letter in "abcdefghijk".chars { make_panel(tab, "{letter}") }
   tab
 }
 
@@ -54,7 +47,7 @@ test "opening one of ten kept panels, and undoing or redoing that, loses none" {
 
 test "a kept panel that's opened and changed is still one panel" {
   tab = open_tab("/")
-  for text in ["قلم", "نون", "خط"] { make(tab, text) }
+  for text in ["قلم", "نون", "خط"] { make_panel(tab, text) }
   for width in 10..=21 {
     open_kept(tab, if width % 2 == 0 { "نون" } else { "خط" })
     enter(tab, "Width", "{width}")
@@ -84,11 +77,6 @@ fn open_saved(open: Work, kept: [Work]) -> BrowserTab {
   tab.store(:local, "shelf", "\{\"panels\":{json.encode(kept.map(it => it.panel()))}}")
   tab.visit("/")
   tab
-}
-
-fn choose_file(tab: BrowserTab, name: Str, panel: Panel) {
-  tab.add_file(name, "application/json", json.encode(panel).bytes)
-  tab.type(css("input[type=file]"), name)
 }
 
 test "a panel that an older page left both open and in the menu is one panel" {
@@ -184,8 +172,9 @@ test "whatever she does, she has each panel once and as she left it, but for the
         // Each digit is guessed to be 2½ dots wide.
         added = Work { name: step.zero_pad(2), width: "≈5" }
         match addition {
-          :new_panel => make(tab, added.name)
-          :file => choose_file(tab, "{step}.json", Panel([Word(added.name)]))
+          :new_panel => make_panel(tab, added.name)
+          :file =>
+            choose_file(tab, json.encode(Panel([Word(added.name)])).bytes, name: "{step}.json")
           :example => {
             tab.click("Panel")
             tab.click(Example.prayer.label)

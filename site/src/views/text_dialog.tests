@@ -1,6 +1,7 @@
 import test_tabs { BrowserTab, css }
 import ../helpers {
-  cells, enter, fills, is_locked, kalem, open_measured, open_new, open_with, small_panel, widths,
+  cells, enter, fills, is_locked, kalem, make_panel, open_measured, open_new, open_with, open_words,
+  widths,
 }
 import ../rules/plan { Plan }
 import ../rules/words { Form, Word }
@@ -66,10 +67,7 @@ test "a text can't be blank, or longer than a panel may be" {
 test "a new panel starts afresh, and Undo brings back the old one" {
   tab = open_with()
   tab.click("Word 4, خط")
-  tab.click("Panel")
-  tab.click("New panel…")
-  tab.type("Text", "قلم\nخط")
-  tab.click("Use this text")
+  make_panel(tab, "قلم\nخط")
   expect (widths(tab, 1), widths(tab, 2)) == (["≈7½"], ["≈8½"])
   tab.click("Undo")
   expect widths(tab, 1) == ["10", "12"]
@@ -182,7 +180,7 @@ test "a saved panel keeps a mark as a word, until its text is accepted" {
     Word { ..kalem(width), text }
   })
 
-  tab = open_with(panel: Panel(words, pen: small_panel().pen))
+  tab = open_words(words)
   expect widths(tab, 2) == ["1", "28"] and fills(tab) == ["Full", "Full"]
   tab.click("Edit text")
   expect tab.texts(css(".effects p")) == ["3 words, 0 to measure.", "This drops 1 measured word."]
