@@ -2,7 +2,7 @@ import json
 import test_tabs { BrowserTab, becomes_true, css, open_tab, wait }
 import ./helpers {
   attributes, cells, click_slowly, enter, fills, is_locked, open_json, open_measured, open_with,
-  open_words, small_panel, stretches, widths,
+  open_words, small_panel, stretches, widths, word_in_dots,
 }
 import ./rules/line { Line, Setting }
 import ./rules/panel { Panel }
@@ -150,7 +150,7 @@ test "changes can be undone and redone" {
 
 test "two hundred changes can be undone" {
   set_time_limit(120s)
-  tab = open_words([word(9 * 4)])
+  tab = open_words([word_in_dots(9)])
   for _ in 0..200 { tab.press_in("Width", "up") }
   expect tab.value("Width") == "59"
   for _ in 0..200 { tab.click("Undo") }

@@ -1,40 +1,47 @@
-// Opens the page on a small panel whose plans can be worked out by hand, and reads it back.
+// What the page's tests share: small panels whose plans can be worked out by hand, ways to open and
+// change them, and ways to read the page back.
 import json
 import test_tabs { BrowserTab, css, open_blank_tab, wait }
-import ./rules/dots { Length }
+import ./rules/dots { Hundredths, Length }
 import ./rules/panel { Panel }
 import ./rules/pen { Pen }
 import ./rules/words { Form, Join, Link, Word }
 
-fn word(text: Str, dots: Int, joins: List<Join> = []) -> Word {
-  Word { text, forms: [Form { name: "Usual", width: dots * 4, joins }], is_measured: true }
-}
-
-// The line is 30 dots long, with a gap of 1. The first two words make 23 dots and can stretch
-// to 30. The last two make 27, and can't stretch.
-pub fn small_panel() -> Panel {
-  words = [
-    word("قلم", 10, joins: [Join { place: 2, at: 6 * 4, least: 3 * 4, most: 9 * 4 }]),
-    word("حسن", 12),
-    word("كتاب", 15),
-    word("خط", 11),
-  ]
-
-  Panel(words, pen: Pen { nib: 400, room: 12_000 })
-}
-
-// A measured قلم that's this many dots wide. Its join is given as where it starts, and its range.
-pub fn kalem(width: Str, join: (Str, Str, Str)? = none, link: Link = :open) -> Word {
+// A measured word, with its figures in dots as the page shows them. Any join is after its second
+// letter, and is given as where it starts and its range.
+pub fn word_in_dots(
+  width: Hundredths,
+  text: Str = "قلم",
+  join: (Hundredths, Hundredths, Hundredths)? = none,
+  link: Link = :open,
+) -> Word {
   var joins = List<Join>()
   if join is some((at, least, most)) {
     joins.push(Join { place: 2, at: quarters(at), least: quarters(least), most: quarters(most) })
   }
 
   form = Form { name: "Usual", width: quarters(width), joins }
-  Word { text: "قلم", forms: [form], link, is_measured: true }
+  Word { text, forms: [form], link, is_measured: true }
 }
 
-fn quarters(figure: Str) -> Length { dots.read(figure) else panic("that isn't a length") }
+fn quarters(figure: Hundredths) -> Length {
+  require figure.units % 25 == 0
+
+  figure.units / 25
+}
+
+// The line is 30 dots long, with a gap of 1. The first two words make 23 dots and can stretch
+// to 30. The last two make 27, and can't stretch.
+pub fn small_panel() -> Panel {
+  words = [
+    word_in_dots(10, join: (6, 3, 9)),
+    word_in_dots(12, text: "حسن"),
+    word_in_dots(15, text: "كتاب"),
+    word_in_dots(11, text: "خط"),
+  ]
+
+  Panel(words, pen: Pen { nib: 400, room: 12_000 })
+}
 
 pub fn open_with(panel: Panel = small_panel(), browser: Str = "tab") -> BrowserTab {
   open_json(json.encode(panel), browser: browser)

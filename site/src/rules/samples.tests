@@ -1,4 +1,5 @@
-// Words for tests, which are described by their measurements alone.
+// Words for tests, which are described by their measurements alone. Those are in quarters of a dot,
+// as they are throughout the rules.
 import ./dots { Length }
 import ./words { Form, Join, Link, Width, Word }
 

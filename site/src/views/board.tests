@@ -1,7 +1,7 @@
 import test_tabs { BrowserTab, css, wait }
 import ../helpers {
-  attributes, enter, fills, is_locked, kalem, open_new, open_words, places, span_of, stretches,
-  toasts,
+  attributes, enter, fills, is_locked, open_new, open_words, places, span_of, stretches, toasts,
+  word_in_dots,
 }
 
 with test_tabs
@@ -10,10 +10,10 @@ const switch = "Center this line"
 
 fn open_heading() -> BrowserTab {
   tab = open_words([
-    kalem("9", join: ("4", "3", "9")),
-    kalem("7¾", link: :line_end),
-    kalem("14", join: ("10", "3", "9")),
-    kalem("11"),
+    word_in_dots(9, join: (4, 3, 9)),
+    word_in_dots(7.75, link: :line_end),
+    word_in_dots(14, join: (10, 3, 9)),
+    word_in_dots(11),
   ])
   tab.click("Word 2, قلم")
   tab.click(switch)
@@ -72,7 +72,7 @@ test "centering is offered only where a line is sure to end, and not on a locked
 }
 
 test "a centered last line lets the others fill, until a word is added after it" {
-  tab = open_words([kalem("9"), kalem("9"), kalem("10"), kalem("9")])
+  tab = open_words([word_in_dots(9), word_in_dots(9), word_in_dots(10), word_in_dots(9)])
   expect fills(tab) == ["11 dots short", "10 dots short"]
   tab.click("Word 4, قلم")
   tab.click(switch)
@@ -91,7 +91,7 @@ test "a centered line that doesn't fit plainly is fitted like any other" {
     ("0", "½ dot over", "1 line too long", (62, 122)),
     ("1", "Full", "Every line is full", (60, 120)),
   )
-  tab = open_words([kalem("14½", link: :tied), kalem("15")])
+  tab = open_words([word_in_dots(14.5, link: :tied), word_in_dots(15)])
   tab.click("Pen")
   enter(tab, "Gaps may close by", closes_by)
   tab.click("Word 2, قلم")

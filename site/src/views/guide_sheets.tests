@@ -1,8 +1,8 @@
 import json
 import test_tabs { BrowserTab, css }
 import ../helpers {
-  attributes, enter, fills, kalem, open_new, open_with, open_words, small_panel, stretches, toasts,
-  widths,
+  attributes, enter, fills, open_new, open_with, open_words, small_panel, stretches, toasts, widths,
+  word_in_dots,
 }
 import ../rules/panel { Panel }
 import ../rules/pen { Pen }
@@ -197,7 +197,7 @@ test "every sheet states any range and limit" {
 }
 
 test "gaps that give are printed at their full size, with their figures" {
-  tab = open_words([kalem("9", link: :tied), kalem("9"), kalem("9¼")])
+  tab = open_words([word_in_dots(9, link: :tied), word_in_dots(9), word_in_dots(9.25)])
   tab.click("Pen")
   enter(tab, "Gaps may open by", "½")
   tab.click("Guide")
@@ -207,7 +207,7 @@ test "gaps that give are printed at their full size, with their figures" {
 }
 
 test "a centered line is printed where it stands" {
-  tab = open_words([kalem("9"), kalem("7¾")])
+  tab = open_words([word_in_dots(9), word_in_dots(7.75)])
   tab.click("Word 2, قلم")
   tab.click("Center this line")
   tab.click("Guide")
@@ -238,9 +238,12 @@ fn on_line(line: Int, selector: Str) -> Text { ":nth-child({line} of .ruled-line
 test "a line's note is by that line, with a fine nib and close lines too" {
   set_time_limit(120s)
   (nib, spacing) = (each(100, 200, 400), each(8, 12))
-  words = [("قلم", "14"), ("نون", "15"), ("خط", "12"), ("قلب", "12")].map(((text, width)) => {
-    Word { ..kalem(width), text }
-  })
+  words = [
+    word_in_dots(14),
+    word_in_dots(15, text: "نون"),
+    word_in_dots(12, text: "خط"),
+    word_in_dots(12, text: "قلب"),
+  ]
 
   tab = open_with(panel: Panel(words, pen: Pen { nib, room: 30 * nib, spacing: 4 * spacing }))
   for expected in ["5 dots short", "Centered, 5 dots spare"] {

@@ -1,6 +1,6 @@
 import test_tabs { css }
 import ../helpers {
-  enter, fills, kalem, open_with, open_words, places, small_panel, stretches, toasts, widths,
+  enter, fills, open_with, open_words, places, small_panel, stretches, toasts, widths, word_in_dots,
 }
 import ../rules/line { Line, Setting }
 import ../rules/panel { Panel }
@@ -53,7 +53,7 @@ test "a locked word's form can be chosen by hand, and stays under another nib" {
 }
 
 test "a stretch beyond the limit is refused, and a lower limit refits the line for a while" {
-  tab = open_words(List.filled(3, kalem("7", join: ("3", "3", "4"))))
+  tab = open_words(List.filled(3, word_in_dots(7, join: (3, 3, 4))))
   tab.click("Pen")
   tab.type("Most stretches on a line", "2")
   tab.click("Lock line 1")
@@ -79,7 +79,7 @@ test "a stretch beyond the limit is refused, and a lower limit refits the line f
 }
 
 test "a lock keeps its gaps, through a stretch by hand, and while the range permits them" {
-  tab = open_words([kalem("14", join: ("4", "3", "9")), kalem("14½")])
+  tab = open_words([word_in_dots(14, join: (4, 3, 9)), word_in_dots(14.5)])
   tab.click("Pen")
   enter(tab, "Gaps may open by", "½")
   tab.click("Lock line 1")

@@ -1,8 +1,8 @@
 // The button that uses one word's measurements for its like words. A line is 30 dots.
 import test_tabs { BrowserTab, css }
 import ../helpers {
-  click_slowly, enter, fills, is_locked, kalem, open_measured, open_new, open_words, stretches,
-  widths,
+  click_slowly, enter, fills, is_locked, open_measured, open_new, open_words, stretches, widths,
+  word_in_dots,
 }
 import ../rules/words { Form, Join, Word }
 
@@ -43,7 +43,7 @@ test "a measured word is used for its like words, whatever their vowel marks" {
 }
 
 test "a join is copied with its range, and is saved, and a second press changes nothing" {
-  tab = open_words(List.filled(3, kalem("7")))
+  tab = open_words(List.filled(3, word_in_dots(7)))
   expect fills(tab) == ["7 dots short"]
   tab.click("Permit stretch after letter 1 of Usual")
   enter(tab, "Starts at, after letter 1 of Usual", "3")
@@ -64,7 +64,7 @@ test "a like word's own joins and alternates are replaced, and Undo brings them 
     Form { name: "Usual", width: 11 * 4, joins: [join] },
     Form { name: "Wide", width: 16 * 4 },
   ]
-  tab = open_words([kalem("14"), Word { ..kalem("11"), forms }])
+  tab = open_words([word_in_dots(14), Word { ..word_in_dots(11), forms }])
   before = tab.stored(:local, "panel")
   expect fills(tab) == ["Full"]
   tab.click("Word 1, قلم")
@@ -111,8 +111,8 @@ test "a guess arrives as a guess, and a later change isn't copied until she pres
 }
 
 test "each like word keeps its tie, its break and its centering" {
-  heading = Word { ..kalem("9", link: :line_end), centers_line: true }
-  tab = open_words([kalem("6"), kalem("9", link: :tied), heading, kalem("6")])
+  heading = Word { ..word_in_dots(9, link: :line_end), centers_line: true }
+  tab = open_words([word_in_dots(6), word_in_dots(9, link: :tied), heading, word_in_dots(6)])
   tab.click("Use for 3 like words")
   expect tab.is_visible("2 words changed.") and widths(tab, 1) == ["6", "6", "6"]
   expect fills(tab) == ["Centered, 10 dots spare", "24 dots short"]
@@ -121,7 +121,7 @@ test "each like word keeps its tie, its break and its centering" {
 }
 
 test "a width that she's still typing is the one that's copied, and is a step of its own" {
-  tab = open_words(List.filled(3, kalem("9")))
+  tab = open_words(List.filled(3, word_in_dots(9)))
   expect fills(tab) == ["1 dot short"]
   tab.type("Width", "8")
   button = "Use for 2 like words"
@@ -132,7 +132,7 @@ test "a width that she's still typing is the one that's copied, and is a step of
 }
 
 test "a press that changes nothing leaves what could be redone, and the button keeps the focus" {
-  tab = open_words([kalem("9"), kalem("9")])
+  tab = open_words([word_in_dots(9), word_in_dots(9)])
   enter(tab, "Width", "8")
   tab.click("Undo")
   tab.press_in("Use for 1 like word", "enter")
@@ -143,7 +143,7 @@ test "a press that changes nothing leaves what could be redone, and the button k
 }
 
 test "the page says when a lock kept a like word from changing, and a locked word can be used" {
-  tab = open_words([kalem("8"), kalem("7", link: :line_end), kalem("9")])
+  tab = open_words([word_in_dots(8), word_in_dots(7, link: :line_end), word_in_dots(9)])
   tab.click("Lock line 2")
   tab.click("Use for 2 like words")
   expect all_widths(tab) == ["8", "8", "9"] and is_locked(tab, 2)
@@ -155,7 +155,7 @@ test "the page says when a lock kept a like word from changing, and a locked wor
 }
 
 test "the button follows the text, when an edit takes the selected word away" {
-  tab = open_words(List.filled(4, kalem("6")))
+  tab = open_words(List.filled(4, word_in_dots(6)))
   tab.click("Word 4, قلم")
   expect offers(tab) == ["Use for 3 like words"]
   tab.click("Edit text")

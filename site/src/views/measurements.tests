@@ -1,6 +1,6 @@
 import test_tabs { BrowserTab, css }
 import ../helpers {
-  cells, enter, fills, kalem, open_measured, open_new, open_with, open_words, small_panel,
+  cells, enter, fills, open_measured, open_new, open_with, open_words, small_panel, word_in_dots,
 }
 import ../rules/panel { Panel }
 import ../rules/pen { Pen }
@@ -27,7 +27,7 @@ test "an alternate form is listed by its name, with both of its stretches" with 
 }
 
 test "gaps that aren't the usual are listed, and shown on their line" with test_tabs {
-  tab = open_words([kalem("9"), kalem("9"), kalem("9¼")])
+  tab = open_words([word_in_dots(9), word_in_dots(9), word_in_dots(9.25)])
   tab.click("Pen")
   expect tab.count(css(".gaps, .gap")) == 0
   enter(tab, "Gaps may open by", "¼")
@@ -69,7 +69,10 @@ test "a guessed width is marked, and so is every place on its line" with test_ta
 }
 
 test "a stretch beside a guessed width is marked, but doesn't start at a guess" with test_tabs {
-  tab = open_words([kalem("10", join: ("6", "3", "9")), Word { ..kalem("12"), is_measured: false }])
+  tab = open_words([
+    word_in_dots(10, join: (6, 3, 9)),
+    Word { ..word_in_dots(12), is_measured: false },
+  ])
   tab.click("Measurements in millimeters")
   expect cells(tab).map(row => "{row[3]} | {row[4]} | {row[6]}")
     == ["17 | ≈0–68 mm | 7 dots at ≈24–52 mm", "≈12 | ≈72–120 mm | "]
@@ -129,7 +132,7 @@ fn expect_whole_table_in_sight(tab: BrowserTab) {
 
 test "every column is in sight in a window of 1,150 px" with test_tabs {
   join = Join { place: 1, at: 3 * 4, least: 3 * 4, most: 4 * 4 }
-  word = Word { ..kalem("7"), forms: [Form { name: "Usual", width: 7 * 4, joins: [join] }] }
+  word = Word { ..word_in_dots(7), forms: [Form { name: "Usual", width: 7 * 4, joins: [join] }] }
   expect_whole_table_in_sight(open_words([word, word, word]))
 }
 

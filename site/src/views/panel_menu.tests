@@ -3,7 +3,8 @@ import json
 import random { Rng }
 import test_tabs { BrowserTab, css, open_blank_tab, open_tab }
 import ../examples { Example }
-import ../helpers { choose_file, enter, kalem, make_panel, widths }
+import ../helpers { choose_file, enter, make_panel, widths, word_in_dots }
+import ../rules/dots { Hundredths }
 import ../rules/panel { Panel }
 import ../rules/words { Word }
 
@@ -69,7 +70,10 @@ fn Works.switch_to(edit self, other: Work?) {
   @open = other
 }
 
-fn Work.panel(self) -> Panel { Panel([Word { ..kalem(@width), text: @name }]) }
+fn Work.panel(self) -> Panel {
+  width = Hundredths.read(@width) else panic("a saved panel's word has been measured")
+  Panel([word_in_dots(width, text: @name)])
+}
 
 fn open_saved(open: Work, kept: [Work]) -> BrowserTab {
   tab = open_blank_tab()

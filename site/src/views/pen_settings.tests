@@ -1,6 +1,6 @@
 import test_tabs { BrowserTab, css, wait }
 import ../helpers {
-  enter, fills, kalem, open_words, places, small_panel, span_of, stretches, toasts, widths,
+  enter, fills, open_words, places, small_panel, span_of, stretches, toasts, widths, word_in_dots,
 }
 import ../rules/words { Word }
 
@@ -96,7 +96,7 @@ test "the list of nibs follows the locks" {
 const limit_field = "Most stretches on a line"
 
 test "a limit on stretches outranks the margin, is saved and can be undone" {
-  tab = open_pen(words: List.filled(3, kalem("7", join: ("3", "3", "4"))))
+  tab = open_pen(words: List.filled(3, word_in_dots(7, join: (3, 3, 4))))
   expect tab.value(limit_field) == "none" and fills(tab) == ["Full"] and stretches(tab).size == 2
   tab.type(limit_field, "0")
   expect fills(tab) == ["7 dots short"] and stretches(tab) == []
@@ -111,8 +111,8 @@ test "a limit on stretches outranks the margin, is saved and can be undone" {
 }
 
 test "breaks are chosen knowing the limit, and so are the other nibs' plans" {
-  short = kalem("10", join: ("4", "3", "5"))
-  tab = open_pen(words: [short, short, kalem("6"), kalem("23", join: ("12", "3", "9"))])
+  short = word_in_dots(10, join: (4, 3, 5))
+  tab = open_pen(words: [short, short, word_in_dots(6), word_in_dots(23, join: (12, 3, 9))])
   expect fills(tab) == ["Full", "Full"] and widths(tab, 1) == ["10", "10"]
   tab.type(limit_field, "1")
   expect fills(tab) == ["2 dots short", "Full"] and widths(tab, 1) == ["10", "10", "6"]
@@ -122,7 +122,7 @@ test "breaks are chosen knowing the limit, and so are the other nibs' plans" {
 }
 
 test "gaps open to reach the margin, with the wider one on the right" {
-  tab = open_pen(words: [kalem("9"), kalem("9"), kalem("9¼")])
+  tab = open_pen(words: [word_in_dots(9), word_in_dots(9), word_in_dots(9.25)])
   expect tab.value("Gaps may open by") == "0" and fills(tab) == ["¾ dot short"]
   enter(tab, "Gaps may open by", "¼")
   expect fills(tab) == ["¼ dot short"] and places(tab, 1) == [(0, 36), (41, 77), (82, 119)]
@@ -133,7 +133,7 @@ test "gaps open to reach the margin, with the wider one on the right" {
 }
 
 test "gaps close to take in another word, and Undo brings back the two lines" {
-  tab = open_pen(words: [kalem("10"), kalem("9½"), kalem("9")])
+  tab = open_pen(words: [word_in_dots(10), word_in_dots(9.5), word_in_dots(9)])
   expect fills(tab) == ["20 dots short", "10½ dots short"]
   enter(tab, "Gaps may close by", "¼")
   expect fills(tab) == ["Full"] and places(tab, 1) == [(0, 40), (43, 81), (84, 120)]
@@ -142,13 +142,13 @@ test "gaps close to take in another word, and Undo brings back the two lines" {
 }
 
 test "no gap closes below 0, even on a line that's over" {
-  tab = open_pen(words: [kalem("16", link: :tied), kalem("15")])
+  tab = open_pen(words: [word_in_dots(16, link: :tied), word_in_dots(15)])
   enter(tab, "Gaps may close by", "5")
   expect fills(tab) == ["1 dot over"] and places(tab, 1) == [(0, 64), (64, 124)]
 }
 
 test "gaps make up what the limit leaves" {
-  tab = open_pen(words: List.filled(3, kalem("7", join: ("3", "3", "4"))))
+  tab = open_pen(words: List.filled(3, word_in_dots(7, join: (3, 3, 4))))
   tab.type(limit_field, "1")
   enter(tab, "Gaps may open by", "1½")
   expect fills(tab) == ["Full"] and stretches(tab) == ["+4"]
@@ -162,10 +162,10 @@ fn stretch_on(tab: BrowserTab, line: Int) -> (Int, Int) {
 
 test "two lines' gaps give together to avoid a stack, and go back once there's no need" {
   tab = open_pen(words: [
-    kalem("14", join: ("10", "3", "9")),
-    kalem("11", link: :line_end),
-    kalem("9"),
-    kalem("16", join: ("3½", "3", "9")),
+    word_in_dots(14, join: (10, 3, 9)),
+    word_in_dots(11, link: :line_end),
+    word_in_dots(9),
+    word_in_dots(16, join: (3.5, 3, 9)),
   ])
   expect fills(tab) == ["Full", "Full"] and tab.texts(css(".verdict .badge")) == ["1 stack"]
 

@@ -1,7 +1,7 @@
 import test_tabs { BrowserTab, css }
 import ../helpers {
-  cells, enter, fills, is_locked, kalem, make_panel, open_measured, open_new, open_with, open_words,
-  widths,
+  cells, enter, fills, is_locked, make_panel, open_measured, open_new, open_with, open_words,
+  widths, word_in_dots,
 }
 import ../rules/plan { Plan }
 import ../rules/words { Form, Word }
@@ -176,11 +176,12 @@ test "a space with no mark after it still parts two words, and a sign is no mark
 }
 
 test "a saved panel keeps a mark as a word, until its text is accepted" {
-  words = [("لا", "10"), ("ريب", "19"), ("\u{6db}", "1"), ("فيه", "28")].map(((text, width)) => {
-    Word { ..kalem(width), text }
-  })
-
-  tab = open_words(words)
+  tab = open_words([
+    word_in_dots(10, text: "لا"),
+    word_in_dots(19, text: "ريب"),
+    word_in_dots(1, text: "\u{6db}"),
+    word_in_dots(28, text: "فيه"),
+  ])
   expect widths(tab, 2) == ["1", "28"] and fills(tab) == ["Full", "Full"]
   tab.click("Edit text")
   expect tab.texts(css(".effects p")) == ["3 words, 0 to measure.", "This drops 1 measured word."]
