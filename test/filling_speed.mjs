@@ -20,22 +20,16 @@ const panels = {
   })),
 };
 
-// Widens a word by a quarter dot, and returns the least time that the page took to show that.
+// Widens a word three times, and returns the least time that the page took to show that.
 async function timeChange(page, words, pen) {
   await page.visit({ panel: { words, locks: [], pen: { nib: 300, room: 21000, ...pen } } });
   const times = [];
-  for (let i = 0; i < 3; i++) {
-    times.push(await page.evaluate(`new Promise(resolve => {
-      const began = performance.now();
-      document.querySelector("#width").dispatchEvent(new KeyboardEvent("keydown", { key: "ArrowUp", bubbles: true }));
-      requestAnimationFrame(() => setTimeout(() => resolve(performance.now() - began)));
-    })`));
-  }
+  for (let i = 0; i < 3; i++) times.push(await page.timeWidening());
 
   const saved = await page.evaluate(`JSON.parse(localStorage.panel).words[0].forms[0].width`);
   assert.equal(saved, words[0].forms[0].width + 3);
   assert.equal(await page.evaluate(`document.querySelectorAll(".lines .word").length`), 400);
-  return Math.round(Math.min(...times));
+  return Math.min(...times);
 }
 
 await withPage(async page => {

@@ -17,16 +17,10 @@ const small = panelOf("نون", 1);
 const saved = page => page.evaluate(`[JSON.parse(localStorage.panel), ...JSON.parse(localStorage.shelf).panels]
   .map(it => it.words[0].text + " " + it.words.length)`);
 
-const time = (page, act) => page.evaluate(`new Promise(resolve => {
-  const began = performance.now();
-  ${act};
-  requestAnimationFrame(() => setTimeout(() => resolve(Math.round(performance.now() - began))));
-})`);
-
 async function openKept(page, text) {
   await page.click("Panel");
   await page.waitFor("[role=menuitem] bdi");
-  return time(page,
+  return page.time(
     `[...document.querySelectorAll("[role=menuitem] bdi")].find(it => it.textContent.startsWith("${text}")).click()`);
 }
 
@@ -34,8 +28,7 @@ await withPage(async page => {
   await page.visit({ panel: large[0], shelf: { panels: [...large.slice(1), small] } });
   const all = (await saved(page)).sort();
   const opening = await openKept(page, "قلم9");
-  const change = await time(page,
-    `document.querySelector("#width").dispatchEvent(new KeyboardEvent("keydown", { key: "ArrowUp", bubbles: true }))`);
+  const change = await page.timeWidening();
   console.log(`Eleven panels: ${opening} ms to open one, and ${change} ms to change a width`);
 
   await page.evaluate(`for (let size = 1 << 22; size >= 1; size >>= 1) {

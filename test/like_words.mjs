@@ -10,25 +10,18 @@ const words = Array.from({ length: 400 }, (_, i) => i === 0
   ? { text: "مستقيم", forms, is_measured: true }
   : { text: i % 2 ? "مُسْتَقِيمٌ" : "مستقيم", forms: [{ name: "Usual", width: 36 + i % 31 }] });
 
-const time = (page, act) => page.evaluate(`new Promise(resolve => {
-  const began = performance.now();
-  ${act};
-  requestAnimationFrame(() => setTimeout(() => resolve(Math.round(performance.now() - began))));
-})`);
-
 const savedWords = page => page.evaluate("JSON.parse(localStorage.panel).words");
 
 await withPage(async page => {
   await page.visit({ panel: { words, locks: [], pen: { nib: 300, room: 21000 } } });
-  const press = await time(page,
+  const press = await page.time(
     `[...document.querySelectorAll("button")].find(it => it.textContent === "Use for 399 like words").click()`);
   assert.match(await page.evaluate(`document.querySelector(".toast").textContent`), /^399 words changed\./);
   const saved = await savedWords(page);
   assert.equal(saved[0].forms[0].joins.length, 2);
   assert.deepEqual(saved, words.map(({ text }) => ({ ...saved[0], text })));
 
-  const change = await time(page,
-    `document.querySelector("#width").dispatchEvent(new KeyboardEvent("keydown", { key: "ArrowUp", bubbles: true }))`);
+  const change = await page.timeWidening();
   console.log(`399 like words: ${press} ms, against ${change} ms for one width`);
   assert.ok(press < Math.max(1000, 10 * change), "The press took too long.");
 

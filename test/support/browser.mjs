@@ -63,7 +63,18 @@ async function openPage(command, address) {
     evaluate(`[...document.querySelectorAll("button")]
       .find(it => (it.ariaLabel ?? it.textContent) === ${JSON.stringify(label)}).click()`);
 
-  return { send, evaluate, waitFor, visit, click };
+  // Runs a statement in the page, and returns how many milliseconds it took to show the result.
+  const time = statement => evaluate(`new Promise(resolve => {
+    const began = performance.now();
+    ${statement};
+    requestAnimationFrame(() => setTimeout(() => resolve(Math.round(performance.now() - began))));
+  })`);
+
+  // The up arrow widens the selected word by a quarter dot.
+  const timeWidening = () =>
+    time(`document.querySelector("#width").dispatchEvent(new KeyboardEvent("keydown", { key: "ArrowUp", bubbles: true }))`);
+
+  return { send, evaluate, waitFor, visit, click, time, timeWidening };
 }
 
 export async function withPage(work) {
