@@ -113,7 +113,7 @@ pub fn span_of(tab: BrowserTab, selector: Str) -> (Int, Int) {
   (-x - width, -x)
 }
 
-// The same, of each word on a line.
+// Where each word on a line starts and ends, in quarters of a dot.
 pub fn places(tab: BrowserTab, line: Int) -> List<(Int, Int)> {
   within = ".lines li:nth-child({line})"
   count = tab.count(css("{within} .word"))

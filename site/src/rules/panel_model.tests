@@ -103,8 +103,9 @@ fn squares_of(width: Int, panel: Panel, end: Size) -> Int {
   if left > 0 and is_centered(panel, end) { 0 } else { left * left }
 }
 
-// The one way to write a centered line that fits plainly. A refitted one has its locked forms.
-fn plain_shape(panel: Panel, first: Size, end: Size) -> Shape? {
+// The one way to write a centered line that fits as it usually stands. A refitted one has its
+// locked forms.
+fn usual_centered_shape(panel: Panel, first: Size, end: Size) -> Shape? {
   if not is_centered(panel, end) { return none }
   var forms = List.filled(end - first, Size(0))
   if panel.locks.first_where(it => it.line.first == first) is some(lock) {
@@ -173,7 +174,7 @@ fn widened(tallies: Set<Tally>, shapes: [Shape], pen: Pen) -> Set<Tally> {
 // its words.
 fn line_shapes(panel: Panel, first: Size, options: [List<Shape>], width: Int) -> List<Shape> {
   end = first + options.size
-  if plain_shape(panel, first, end) is some(plain) { return [plain] }
+  if usual_centered_shape(panel, first, end) is some(usual) { return [usual] }
 
   var rests: List<Set<Tally>> = [Set.of([Tally { width: 0 }])]
   for shapes in reverse options[1..] { rests.insert(0, widened(rests[0], shapes, panel.pen)) }
@@ -197,7 +198,7 @@ fn line_shapes(panel: Panel, first: Size, options: [List<Shape>], width: Int) ->
 
 // How many there are, without listing them.
 fn count_ways(panel: Panel, first: Size, options: [List<Shape>], width: Int) -> Int {
-  if plain_shape(panel, first, first + options.size) is not none { return 1 }
+  if usual_centered_shape(panel, first, first + options.size) is not none { return 1 }
   var counts = Map<Tally, Int>()
   counts[Tally { width: 0 }] = 1
   for shapes in options {
@@ -229,7 +230,7 @@ fn choices(panel: Panel, options: [List<Shape>], first: Size) -> List<Choice> {
     inside = widths.filter(width => width <= ruler.measure).max()
     choice = Choice {
       end,
-      width: plain_shape(panel, first, end)?.width else inside else widths.min() else 0,
+      width: usual_centered_shape(panel, first, end)?.width else inside else widths.min() else 0,
     }
 
     if lock is some(kept) {
@@ -248,7 +249,7 @@ fn choices(panel: Panel, options: [List<Shape>], first: Size) -> List<Choice> {
 }
 
 // The stacked pairs of some lines, then how far their gaps are from the usual in all, and then how
-// far they are from plain writing.
+// much ornament they have. The model keeps this apart from the planner's Score, which it checks.
 pub data Flaws { stacks: Int = 0, give: Int = 0, ornament: Int = 0 }
 pub Flaws is Ordered
 

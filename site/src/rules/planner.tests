@@ -62,7 +62,7 @@ test "a locked line is kept as it is, and keeps its words and forms under anothe
 }
 
 // A plan's sum of squared shortfalls, and its number of stacked pairs.
-fn score(words: List<Word>, ruler: Ruler) -> (Int, Int) {
+fn squares_and_stacks(words: List<Word>, ruler: Ruler) -> (Int, Int) {
   var squares = 0, stacks = 0, above = List<Int>()
   for line in break_lines(Panel(words), ruler).lines {
     marks = model.draw(words[line.first..line.end()], line.settings, ruler.gap)
@@ -78,7 +78,8 @@ type SmallMeasure = Int where 0 <= it <= 22
 
 test "no other breaks come closer to the margin" (sketches: [Sketch; 5], measure: SmallMeasure) {
   words = sketches.map(it => it.word())
-  expect score(words, Ruler { measure, gap: 1 }).0 == model.least_squares(words, 1, measure)
+  expect squares_and_stacks(words, Ruler { measure, gap: 1 }).0
+    == model.least_squares(words, 1, measure)
 }
 
 // Generated words seldom force a stack, so these are drawn to be crowded.
@@ -94,7 +95,7 @@ test "on small crowded panels, no other plan stacks less" {
     measure = 24 + rng.below(6)
     best = model.fewest_stacks(words, 1, measure)
     if best > 0 { stacked += 1 }
-    expect score(words, Ruler { measure, gap: 1 }).1 == best
+    expect squares_and_stacks(words, Ruler { measure, gap: 1 }).1 == best
   }
 
   expect stacked > 0
@@ -102,7 +103,7 @@ test "on small crowded panels, no other plan stacks less" {
 
 test "a long text with many ways to break it is still planned without a flaw" {
   words = List.filled_by(120, i => word(36 + i * 7 % 31, joins: [(8, 12, 36), (28, 12, 44)]))
-  expect score(words, Ruler { measure: 280, gap: 4 }) == (0, 0)
+  expect squares_and_stacks(words, Ruler { measure: 280, gap: 4 }) == (0, 0)
 }
 
 test "of the many ways to fill every line, one whose gaps are the usual is taken" {

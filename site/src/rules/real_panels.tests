@@ -80,7 +80,8 @@ test "on a real panel, no other breaks come closer to the margin" (seed: u32) {
   }
 }
 
-// The same, once she has said how its lines may be filled.
+// A panel from `draw_panel`, which has then been given any range for its gaps and limit on
+// stretches.
 fn draw_styled_panel(seed: Int) -> Panel {
   var panel = draw_panel(seed), rng = random.new(seed + 1)
   (closes_by, opens_by) = ([0, 1, 2, 6][rng.below(4)], rng.below(4))
@@ -102,8 +103,8 @@ test "however lines may be filled, no other breaks come closer to the margin" (s
 // The model would take too long over a line that has more ways than this.
 const most_listed = 20_000
 
-// This panel has a line with over 7,000 ways, far more than the planner tries. It's left with two
-// stacks, and could have had none. No other may be added.
+// The panel with this seed has a line with over 7,000 ways, far more than the planner tries. It's
+// left with two stacks, and could have had none. No other may be added.
 const known_miss = 952
 
 test "on real panels, no other plan stacks less, apart from the known miss" {
@@ -126,8 +127,8 @@ test "on real panels, no other plan stacks less, apart from the known miss" {
   expect compared >= 950 and stacked >= 500 and refitted >= 100
 }
 
-// Its best plans have too many ways for the planner to try, and it's left with a stack too many. No
-// other may be added.
+// The styled panel with this seed has too many ways for the planner to try, and is left with a
+// stack too many. No other may be added.
 const known_styled_miss = 374
 
 test "however lines may be filled, no other plan stacks less or has gaps nearer the usual" {
