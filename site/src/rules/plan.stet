@@ -141,6 +141,7 @@ fn Row.of(line: Line, panel: Panel, ruler: Ruler) -> Row {
   claim result.hold == hold_of(line.first, panel, ruler)
   claim result.line == line and is_drawn_from_its_line(result, panel.words, ruler)
   claim result.blocks.map(it => Int(it.word)) == range_list(line.first, line.end())
+  claim every word: Int { result.blocks.any(it => it.word == word) == line.has(word) }
 
   blocks = place_words(line, panel.words, ruler)
   hold: Hold = match panel.lock_at(line.first) {
