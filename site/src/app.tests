@@ -1,8 +1,8 @@
 import json
 import test_tabs { BrowserTab, becomes_true, css, open_tab, wait }
 import ./helpers {
-  attributes, cells, click_slowly, enter, fills, is_locked, open_json, open_measured, open_with,
-  open_words, small_panel, stretches, widths, word_in_dots,
+  attributes, cells, click_slowly, enter, fills, is_locked, make_panel, open_json, open_measured,
+  open_with, open_words, small_panel, stretches, widths, word_in_dots,
 }
 import ./rules/line { Line, Setting }
 import ./rules/panel { Panel }
@@ -19,8 +19,19 @@ test "the page opens on an example whose lines are full" {
   expect tab.texts(css(".fill")) == ["Full", "Full", "Full", "Full"]
 }
 
+// These are the steps that README.md gives a new user.
 test "a new panel is measured, stretched to two full lines and printed on one sheet" {
-  tab = open_measured("قلم حسن كتاب خط", ["10", "12", "15", "11"])
+  tab = open_tab("/")
+  tab.click("Pen")
+  enter(tab, "Nib width", "4")
+  enter(tab, "Line length", "120")
+  make_panel(tab, "قلم حسن كتاب خط")
+  for width in ["10", "12", "15", "11"] {
+    expect tab.is_focused("Width")
+    enter(tab, "Width", width)
+  }
+
+  expect fills(tab) == ["7 dots short", "3 dots short"]
   for (button, letter, start) in [("Word 1, قلم", 2, "6"), ("Word 4, خط", 1, "5")] {
     tab.click(button)
     tab.click("Permit stretch after letter {letter} of Usual")
