@@ -25,8 +25,8 @@ pub fn Look.with_more_ways(self, ends: [List<Size>], words: [Word]) -> Look? {
 
 const least_listed_eases = 16
 
-// It lists the ways with each of a line's eases, so that neighbors can give together, but only if
-// it can afford enough eases for that.
+// The last look lists the ways with each of a line's eases, so that neighbors can give together,
+// but only if it can afford enough eases for that.
 pub fn Look.last(ends: [List<Size>], words: [Word], ruler: Ruler) -> Look {
   eases = Look.first(ends, words, ruler).eases
   Look { ways: affordable_ways(ends, words), eases, lists_eases: eases >= least_listed_eases }

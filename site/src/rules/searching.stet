@@ -26,7 +26,7 @@ pub fn search(panel: Panel, ruler: Ruler) -> List<Line> {
     if found.is_cleaner_than(score) { (lines, score) = (others, found) }
   }
 
-  // If some is still left, and gaps may give, the last is among all of the best breaks.
+  // If some is still left, and gaps may give, the last takes in breaks whose gaps give more.
   if not score.is_clean() and ruler.has_range() {
     others = take_look(Look.last(all, panel.words, ruler), all, panel, ruler)
     if Score.of_lines(others, panel.words, ruler) < score { lines = others }
